@@ -1,0 +1,3 @@
+# fishlots
+
+Grades a night's catch by size and freshness, and groups it into lots for the auction.
