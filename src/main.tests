@@ -1,10 +1,9 @@
 // These tests run the real main on a simulated machine.
 import server/scenarios { CommandResult, run_command }
-
-const demo_rules: Str = embed "../demo/rules.json"
+import ./samples
 
 fn with_tool(scene: fn()) {
-  scenarios.run(main, autostart: false, files: [("rules.json", demo_rules)], scene)
+  scenarios.run(main, autostart: false, files: [("rules.json", samples.rules_json)], scene)
 }
 
 test "the rules are read from a file" with scenarios {

@@ -1,13 +1,13 @@
-const demo: Str = embed "../demo/rules.json"
+import ./samples
 
 // Returns why the demo's rules are refused after this edit.
 fn refusal(before: Str, after: Str) -> Text {
-  _ = parse(demo.replace(before, after)) catch e { return "{e}" }
+  _ = parse(samples.rules_json.replace(before, after)) catch e { return "{e}" }
   "accepted"
 }
 
 test "the demo's rules are read" {
-  species = parse(demo).species
+  species = parse(samples.rules_json).species
   expect species.map(one => one.code) == ["COD", "PLE", "MAC"]
   expect species[0].gutted_to_whole == 1.17
   expect species[1].sizes[0] == SizeBand { grade: "1", min_whole_g: 0, min_length_mm: 410 }
