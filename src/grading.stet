@@ -91,16 +91,16 @@ pub fn whole_weight(grams: Grams, state: State, factor: Factor) -> WholeGrams {
   }
 }
 
-fn is_in_band(whole_grams: WholeGrams, length: Millimeters, band: SizeBand) -> Bool {
+pub fn is_in_band(whole_grams: WholeGrams, length: Millimeters, band: SizeBand) -> Bool {
   whole_grams >= band.min_whole_g and length >= band.min_length_mm
 }
 
-fn is_within_limit(fish: Reading, limit: FreshnessLimit) -> Bool {
+pub fn is_within_limit(fish: Reading, limit: FreshnessLimit) -> Bool {
   fish.age <= limit.max_hours * seconds_per_hour and fish.temperature <= limit.max_temp_c.units
 }
 
 // What a fish of this length and condition would weigh, in grams × condition_scale.
-fn scaled_weight_at(condition: Condition, length: Millimeters) -> Int {
+pub fn scaled_weight_at(condition: Condition, length: Millimeters) -> Int {
   condition.units * length * length * length
 }
 
