@@ -6,6 +6,8 @@ import ./units { Grams, Millimeters, Thousandths, WholeGrams }
 pub data Rules { species: List<Species> }
   where are_distinct(species.map(each => each.code)), "two species have the same code"
 
+pub type SpeciesId = index of Rules.species
+
 pub data Species {
   code: Name,
   name: Name,
