@@ -1,7 +1,13 @@
 // Inputs that the tests of several modules share.
+import time
 import ./rules { Rules, Species }
 
 pub const rules_json: Str = embed "../demo/rules.json"
 
 pub fn demo_rules() -> Rules { rules.parse(rules_json) }
 pub fn cod() -> Species { demo_rules().species[0] }
+
+pub const header = "boat,species,state,length_mm,weight_g,temp_c,caught_at"
+pub const sale_time_text = "2027-01-07T05:00:00Z"
+
+pub fn sale_time() -> Moment { time.parse(sale_time_text) else panic("that's a time") }

@@ -1,0 +1,179 @@
+// Reads the conveyor's log: a CSV file with a header, and then one fish on each line. A damaged
+// line is still a fish, so it's returned with whatever could be read, and never stops the sale.
+import csv
+import time
+import ./grading { Reading, State }
+import ./lots { BoatId }
+import ./rules { Rules, SpeciesId }
+import ./units { AgeSeconds, Grams, Millidegrees, Millimeters, Thousandths, WholeGrams }
+
+pub type Column = boat | species | state | length_mm | weight_g | temp_c | caught_at
+
+pub type HeaderError = absent | not_csv | missing(Column) | repeated(Column)
+
+pub HeaderError is Shown {
+  fn text(self) -> Text {
+    match self {
+      :absent => "the log is empty, and needs at least a header"
+      :not_csv => "the header isn't valid CSV"
+      :missing(column) => "the header has no column named {column.name}"
+      :repeated(column) => "the header has more than one column named {column.name}"
+    }
+  }
+}
+
+pub table Fault     | message: Str {
+  damaged_line      | "damaged line"
+  boat              | "unusable boat name"
+  species           | "species not in the rules"
+  state             | "not marked whole or gutted"
+  length            | "unusable length"
+  weight            | "unusable weight"
+  temperature       | "unusable temperature"
+  catch_time        | "unusable catch time"
+  caught_after_sale | "caught after the sale opens"
+}
+
+pub type Entry = measured(Measured) | misread(Misread)
+
+pub data Measured { line: Int, boat: BoatId, species: SpeciesId, reading: Reading }
+
+pub data Misread {
+  line: Int,
+  faults: List<Fault>,
+  boat: Text? = none,
+  species_code: Text? = none,
+  grams: Grams? = none,
+  whole_grams: WholeGrams? = none,
+}
+
+pub type Reader {
+  auction: read Rules,
+  sale_time: Moment,
+  positions: List<Size>,  // Where each Column is among a line's cells.
+  cell_count: Size,
+  species_ids: Map<Text, SpeciesId>,
+  boat_ids: Map<Text, BoatId> = Map(),
+}
+
+pub fn Reader.new(header: [u8], auction: Rules, sale_time: Moment) -> Reader {
+  headings = split_cells(header) else fail HeaderError.not_csv
+  positions = Column.all.map(column => {
+    if headings.count(heading => heading == column.name) > 1 { fail HeaderError.repeated(column) }
+    Size(
+      headings.find_where(heading => heading == column.name) else fail HeaderError.missing(column)
+    )
+  })
+
+  var species_ids = Map<Text, SpeciesId>()
+  for id: SpeciesId, species in auction.species { species_ids[species.code] = id }
+  Reader { auction, sale_time, positions, cell_count: headings.size, species_ids }
+}
+
+// Returns the names in the order of their ids.
+pub fn Reader.boat_names(self) -> List<Text> { @boat_ids.keys() }
+
+pub fn Reader.read(edit self, line: Int, text: [u8]) -> Entry {
+  damaged = Entry.misread(Misread { line, faults: [:damaged_line] })
+  cells = split_cells(text) else return damaged
+
+  // With a cell too many or too few, any of them may be in the wrong column.
+  if cells.size != @cell_count { return damaged }
+
+  boat_name = parse_name(cells[@position(:boat)])
+  species_code = parse_name(cells[@position(:species)])
+  species = @species_ids.get(cells[@position(:species)])
+  state = State.from_name(cells[@position(:state)])
+  length = parse_length(cells[@position(:length_mm)])
+  grams = parse_weight(cells[@position(:weight_g)])
+  temperature = parse_temperature(cells[@position(:temp_c)])
+  caught = time.parse(cells[@position(:caught_at)])
+  age = if caught is some(moment) { age_at(@sale_time, moment) } else { none }
+
+  if boat_name is some(name)
+      and species is some(id)
+      and complete(state, grams, length, temperature, age) is some(reading) {
+    return :measured(Measured { line, boat: @boat_id(name), species: id, reading })
+  }
+
+  var faults = List<Fault>()
+  if boat_name is none { faults.push(:boat) }
+  if species is none { faults.push(:species) }
+  if state is none { faults.push(:state) }
+  if length is none { faults.push(:length) }
+  if grams is none { faults.push(:weight) }
+  if temperature is none { faults.push(:temperature) }
+  if caught is some(moment) and moment > @sale_time {
+    faults.push(:caught_after_sale)
+  } else if age is none {
+    faults.push(:catch_time)
+  }
+
+  whole_grams = @whole_weight(grams, state, species)
+  :misread(Misread { line, faults, boat: boat_name, species_code, grams, whole_grams })
+}
+
+fn Reader.position(self, column: Column) -> Size { @positions[Int(column)] }
+
+fn Reader.boat_id(edit self, name: Str) -> BoatId {
+  @boat_ids.get_or_insert(name, BoatId(@boat_ids.size))
+}
+
+// A misread fish was still landed, so it counts toward the whole weight wherever that's known.
+fn Reader.whole_weight(self, grams: Grams?, state: State?, species: SpeciesId?) -> WholeGrams? {
+  landed = try grams
+  match try state {
+    :whole => WholeGrams(landed)
+    :gutted => grading.whole_weight(landed, :gutted, @auction.species[try species].gutted_to_whole)
+  }
+}
+
+// Each line is split by itself, so that a stray quote can't swallow the fish after it.
+fn split_cells(text: [u8]) -> List<Text>? {
+  rows = csv.rows(text.utf8_lossy(), ',') catch _ { return none }
+  [row] = rows else return none
+  row.map(cell => "{cell.trim()}")
+}
+
+fn complete(
+  state: State?,
+  grams: Grams?,
+  length: Millimeters?,
+  temperature: Millidegrees?,
+  age: AgeSeconds?,
+) -> Reading? {
+  Reading {
+    state: try state,
+    grams: try grams,
+    length: try length,
+    temperature: try temperature,
+    age: try age,
+  }
+}
+
+// Bytes that aren't UTF-8 have all become U+FFFD by now, which could make two boats look like one.
+fn parse_name(cell: Str) -> Str? {
+  if rules.is_name(cell) and not cell.contains("\u{fffd}") { cell } else { none }
+}
+
+fn parse_length(cell: [u8]) -> Millimeters? { Millimeters.of(try parse_measurement(cell)) }
+fn parse_weight(cell: [u8]) -> Grams? { Grams.of(try parse_measurement(cell)) }
+
+// A sensor that reports 0 didn't measure the fish.
+fn parse_measurement(cell: [u8]) -> Int? {
+  number = try cell.parse_digits(10)
+  if number > 0 { number } else { none }
+}
+
+fn parse_temperature(cell: Str) -> Millidegrees? { i32.of((try Thousandths.read(cell)).units) }
+
+// Rounds up, so that a fish that's a moment past a limit doesn't pass it.
+fn age_at(sale_time: Moment, caught: Moment) -> AgeSeconds? {
+  claim if result is some(age) {
+    elapsed = sale_time.micros() - caught.micros()
+    elapsed >= 0 and (age - 1) * 1_000_000 < elapsed <= age * 1_000_000
+  }
+
+  if caught > sale_time { return none }
+  u32.of((sale_time.micros() - caught.micros()).ceil_div(1_000_000))
+}

@@ -1,0 +1,91 @@
+import ./samples { demo_rules, header, sale_time }
+
+const sound_line = "Havbris,COD,gutted,600,2000,-0.5,2027-01-07T04:00:00Z"
+const sound = Reading { state: :gutted, grams: 2000, length: 600, temperature: -500, age: 3600 }
+
+fn entry_of(text: [u8], headings: Str = header) -> Entry {
+  auction = demo_rules()
+  var reader = Reader(headings, auction, sale_time())
+  reader.read(2, text)
+}
+
+fn reading_of(text: [u8], headings: Str = header) -> Reading? {
+  if entry_of(text, headings) is :measured(fish) { fish.reading } else { none }
+}
+
+fn faults_after(before: Str, after: [u8]) -> List<Fault> {
+  if entry_of(sound_line.bytes.replace(before, after)) is :misread(fish) { fish.faults } else { [] }
+}
+
+test "a line may have quotes, spaces and a UTC offset" {
+  expect reading_of(sound_line) == sound
+  expect reading_of(`"Havbris, Jr", COD ,gutted,"600",2000,-.50,2027-01-07T05:30:00+01:30`) == sound
+}
+
+test "columns are found by name, and others are ignored" {
+  headings = "caught_at,belt,temp_c,weight_g,length_mm,state,species,boat"
+  expect reading_of("2027-01-07T04:00:00Z,3,-0.5,2000,600,gutted,COD,Havbris", headings) == sound
+}
+
+test "a header must name each column once" {
+  expect entry_of(sound_line, header.replace("weight_g", "weight_kg")) fails :missing(:weight_g)
+  expect entry_of(sound_line, header + ",boat") fails :repeated(:boat)
+  expect entry_of(sound_line, `"` + header) fails :not_csv
+}
+
+test "each cell that can't be used is named" {
+  expect faults_after("Havbris", "") == [:boat]
+  expect faults_after("Havbris", "\u{1b}[2J") == [:boat]
+  expect faults_after("Havbris", ['S', 'j', 0xf8]) == [:boat]
+  expect faults_after("COD,gutted", "cod,filleted") == [:species, :state]
+  for length in ["", "0", "-600", "60.5", "30001"] {
+    expect faults_after("600", length) == [:length]
+  }
+
+  for weight in ["", "0", "2kg", "100000001", "4294969296", "99999999999999999999"] {
+    expect faults_after("2000", weight) == [:weight]
+  }
+
+  for degrees in ["", "-", "NaN", "0.0001", "4294967.296"] {
+    expect faults_after("-0.5", degrees) == [:temperature]
+  }
+
+  expect faults_after("Z", "") == [:catch_time]
+  expect faults_after("2027-01-07", "2026-02-29") == [:catch_time]
+  expect faults_after("2027", "0001") == [:catch_time]
+  expect faults_after("2027", "9999") == [:caught_after_sale]
+  expect faults_after("04:00:00", "05:00:00.5") == [:caught_after_sale]
+}
+
+test "no cell is trusted if the line can't be lined up with the header" {
+  damaged =
+    each(sound_line.replace("-0.5", "-0,5"), sound_line.replace("600,", ""), `"` + sound_line)
+  expect entry_of(damaged) == :misread(Misread { line: 2, faults: [:damaged_line] })
+}
+
+test "a misread fish keeps its weights" {
+  expect entry_of(sound_line.replace("-0.5", "ERR")) == :misread(Misread {
+    line: 2,
+    faults: [:temperature],
+    boat: "Havbris",
+    species_code: "COD",
+    grams: 2000,
+    whole_grams: 2340,
+  })
+}
+
+test "an age is rounded up to a whole second" {
+  expect reading_of(sound_line.replace("04:00:00", "03:59:59.999"))?.age == 3601
+  expect reading_of(sound_line.replace("04:00:00", "05:00:00"))?.age == 0
+}
+
+test "a boat keeps its id" {
+  auction = demo_rules()
+  var reader = Reader(header, auction, sale_time())
+  for (name, id) in [("Sjøblomst", 0), ("Sjöblomst", 1), (" Sjøblomst", 0)] {
+    expect reader.read(2, sound_line.replace("Havbris", name)) is :measured(fish)
+      and fish.boat == BoatId(id)
+  }
+
+  expect reader.boat_names() == ["Sjøblomst", "Sjöblomst"]
+}
