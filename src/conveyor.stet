@@ -48,8 +48,8 @@ pub data Misread {
 }
 
 pub type Reader {
-  auction: read Rules,
-  sale_time: Moment,
+  pub readonly auction: Rules,
+  pub readonly sale_time: Moment,
   positions: List<Size>,  // Where each Column is among a line's cells.
   cell_count: Size,
   species_ids: Map<Text, SpeciesId>,

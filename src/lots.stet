@@ -4,7 +4,7 @@ import ./rules { BoxGrams, SpeciesId }
 import ./units { Grams, WholeGrams }
 
 // Boats are numbered in the order that they first appear in the log.
-pub type BoatId = distinct Size
+pub type BoatId = distinct Int
 
 // What all the fish in a lot have in common.
 pub data Kind { boat: BoatId, species: SpeciesId, state: State, grade: Grade }

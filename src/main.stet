@@ -2,21 +2,58 @@
 import cli
 import io
 import system
+import time
+import ./conveyor { HeaderError }
+import ./landing { Intake, Landing }
+import ./report
 import ./rules { Rules }
 
 // Grades a night's catch, and prints the sale catalog, the inspection list and the landing totals.
 data Options {
-  rules: cli.File,  // the auction's tables, in JSON
+  rules: cli.File,     // the auction's tables, in JSON
+  at: time.Timestamp,  // when the sale opens, such as 2027-01-07T06:00:00+01:00
+  log: cli.File?,      // the conveyor's log, in CSV, or else standard input
 }
 
-Options is cli.Cli { rules as "--rules FILE" }
+Options is cli.Cli { rules as "--rules FILE", at as "--at TIME", log as "LOG" }
 
 // The ways that a run can fail. Each one holds the message for the user.
-type Failure = bad_input(Text)
+type Failure = unreadable_lines(Text) | bad_input(Text) | write_failed(Text)
 
 fn read_rules(file: cli.File) -> Rules {
   text = io.reader(file.path()).read_all() catch e { fail Failure.bad_input("{e.unquoted()}") }
   rules.parse(text) catch e { fail Failure.bad_input("{file.text()}: {e}") }
+}
+
+fn grade_log(path: Path?, auction: Rules, sale_time: Moment) -> Landing {
+  var log = io.reader_or_stdin(path)
+  header = log.read_line() else fail HeaderError.absent
+  var intake = Intake(header, auction, sale_time)
+  log.each_line(line => intake.add_line(line))
+  intake.finish()
+}
+
+fn read_log(file: cli.File?, auction: Rules, sale_time: Moment) -> Landing {
+  grade_log(file?.path(), auction, sale_time) catch e {
+    fail Failure.bad_input(match e {
+      io.Error(problem) => "{problem.unquoted()}"
+      HeaderError(problem) => "{file?.text() else "standard input"}: {problem}"
+    })
+  }
+}
+
+fn run(options: Options) {
+  night = read_log(options.log, read_rules(options.rules), options.at.moment())
+  io.write_stdout(report.text(night)) catch e {
+    fail Failure.write_failed("the report is incomplete: {e.unquoted()}")
+  }
+
+  misread = night.sale.held.count(fish => fish is :misread(_))
+  if misread > 0 {
+    fail Failure.unreadable_lines(
+      "couldn't grade {misread.with_noun("line", "lines")}: see the inspection list"
+    )
+  }
 }
 
 fn report_error(exit_code: u8, message: Str) -> u8 {
@@ -25,7 +62,13 @@ fn report_error(exit_code: u8, message: Str) -> u8 {
 
 fn main() -> u8 {
   options = cli.read<Options>("fishlots") catch e { return cli.report(e) }
-  auction = read_rules(options.rules) catch :bad_input(message) { return report_error(2, message) }
-  Console.print("{auction.species.size} species")
+  run(options) catch failure {
+    return match failure {
+      :unreadable_lines(message) => report_error(1, message)
+      :bad_input(message) => report_error(2, message)
+      :write_failed(message) => report_error(3, message)
+    }
+  }
+
   0
 }

@@ -1,15 +1,80 @@
 // These tests run the real main on a simulated machine.
-import server/scenarios { CommandResult, run_command }
-import ./samples
+import server/scenarios { CommandResult, run_command, start_command }
+import ./samples { header }
+
+const demo_log: Str = embed "../demo/catch.csv"
+const demo_report: Str = embed "../demo/report.txt"
+const usual_options = "--rules rules.json --at 2027-01-07T05:00:00Z"
 
 fn with_tool(scene: fn()) {
-  scenarios.run(main, autostart: false, files: [("rules.json", samples.rules_json)], scene)
+  files = [("rules.json", samples.rules_json), ("catch.csv", demo_log)]
+  scenarios.run(main, autostart: false, files: files.map(x => (x.0, x.1.bytes)), scene)
 }
 
-test "the rules are read from a file" with scenarios {
+fn demo_result() -> CommandResult {
+  CommandResult {
+    exit_code: 1,
+    stdout: demo_report,
+    stderr: "fishlots: couldn't grade 2 lines: see the inspection list\n",
+  }
+}
+
+fn refusal(message: Str) -> CommandResult {
+  CommandResult { exit_code: 2, stderr: "fishlots: {message}\n" }
+}
+
+test "the demo, from a file" with scenarios {
   with_tool(() => {
-    expect run_command("--rules rules.json") == CommandResult { stdout: "3 species\n" }
-    expect run_command("--rules x")
-      == CommandResult { exit_code: 2, stderr: "fishlots: x: no such file or folder\n" }
+    expect run_command("{usual_options} catch.csv") == demo_result()
+  })
+}
+
+test "the demo as a spreadsheet saves it, from standard input" with scenarios {
+  input = "\u{feff}" + demo_log.trim().replace("\n", "\r\n")
+  with_tool(() => {
+    expect run_command(usual_options, input: input) == demo_result()
+  })
+}
+
+test "a night with no fish" with scenarios {
+  with_tool(() => {
+    outcome = run_command(usual_options, input: "{header}\n\n")
+    expect outcome.exit_code == 0
+    expect outcome.stdout.contains("Z\n(none)\n\nINSPECTION LIST\n(none)\n")
+  })
+}
+
+test "the inspection list gives every reason, and counts blank lines" with scenarios {
+  input = "{header}\n\nAda,COD,whole,340,100,-99.9,2027-01-01T04:59:59Z\nAda,COD,wh"
+  with_tool(() => {
+    lines = run_command(usual_options, input: input).stdout.lines().map(line => "{line}")
+    expect lines[5]
+      == "   3  Ada   COD          0.100  too light for 340 mm; "
+        + "below every size band (340 mm); too cold (-99.9 °C); too old or warm (144.1 h, -99.9 °C)"
+    expect lines[6] == "   4  ?     ?                ?  damaged line"
+  })
+}
+
+test "nothing is printed if the input can't be used" with scenarios {
+  with_tool(() => {
+    expect run_command("{usual_options} x") == refusal("x: no such file or folder")
+    expect run_command(usual_options, input: "")
+      == refusal("standard input: the log is empty, and needs at least a header")
+    expect run_command("{usual_options} rules.json")
+      == refusal("rules.json: the header has no column named boat")
+    expect run_command(usual_options.replace("rules.json", "x"))
+      == refusal("x: no such file or folder")
+    expect run_command(usual_options.replace("rules.json", "catch.csv"))
+      is CommandResult { exit_code: 2, stdout: "", .. }
+    expect run_command("--rules rules.json --at 05:00 catch.csv")
+      is CommandResult { exit_code: 2, stdout: "", .. }
+  })
+}
+
+test "a report that's cut off isn't a success" with scenarios {
+  with_tool(() => {
+    process = start_command("{usual_options} catch.csv")
+    process.close_output()
+    expect process.wait_for_exit(1m) == 3
   })
 }

@@ -1,0 +1,109 @@
+// Turns the conveyor's log into the night's result, with names for its ids, in the order to print.
+import ./conveyor { Reader }
+import ./grading { State }
+import ./lots { BoatId, Kind, Lot }
+import ./rules { Rules }
+import ./sale { Grader, Held, Sale }
+
+pub data Landing { auction: Rules, sale_time: Moment, boat_names: List<Text>, sale: Sale }
+
+// Takes the log a line at a time.
+pub type Intake { reader: Reader, grader: Grader, line: Int = 1 }
+
+pub fn Intake.new(header: [u8], auction: Rules, sale_time: Moment) -> Intake {
+  Intake { reader: Reader(header, auction, sale_time), grader: Grader(auction) }
+}
+
+pub fn Intake.add_line(edit self, text: [u8]) {
+  @line += 1
+  if not text.trim().is_empty() { @grader.add(@reader.read(@line, text)) }
+}
+
+pub fn Intake.finish(take self) -> Landing {
+  Intake { reader, grader, .. } = take self
+  Landing {
+    auction: reader.auction,
+    sale_time: reader.sale_time,
+    boat_names: reader.boat_names(),
+    sale: grader.finish(),
+  }
+}
+
+pub fn Landing.boat_name(self, boat: BoatId) -> Str { @boat_names[Size(boat)] }
+
+// A lot as the catalog lists it.
+pub data Listing {
+  number: Int,
+  boat: Str,
+  species: read rules.Species,
+  state: State,
+  size: Str,
+  freshness: Str,
+  lot: read Lot,
+}
+
+// Lots are numbered by boat, then as the rules order their species and grades.
+pub fn Landing.catalog(self) -> List<Listing> {
+  kinds = @sale.lots.by_kind.keys().sorted_by(kind => {
+    (
+      @boat_name(kind.boat),
+      Int(kind.species),
+      Int(kind.state),
+      kind.grade.size,
+      kind.grade.freshness,
+    )
+  })
+
+  List.filled_by(kinds.size, at => @listing(at + 1, kinds[at]))
+}
+
+fn Landing.listing(self, number: Int, kind: Kind) -> Listing {
+  species = @auction.species[kind.species]
+  Listing {
+    number,
+    boat: @boat_name(kind.boat),
+    species,
+    state: kind.state,
+    size: species.sizes[kind.grade.size].grade,
+    freshness: species.freshness[kind.grade.freshness].grade,
+    lot: @sale.lots.by_kind.get(kind) else panic("the kind is one of the map's keys"),
+  }
+}
+
+// A fish as the inspection list has it. A field is none if the log doesn't tell.
+pub data Inspection {
+  line: Int,
+  boat: Str?,
+  species_code: Str?,
+  grams: u32?,
+  whole_grams: u32?,
+  cause: read Held,
+}
+
+// The list is in the log's order.
+pub fn Landing.inspection_list(self) -> List<Inspection> {
+  var list = List.filled_by(@sale.held.size, at => @inspection(@sale.held[at]))
+  list.sort_by_int(fish => fish.line)
+  list
+}
+
+fn Landing.inspection(self, cause: Held) -> Inspection {
+  match cause {
+    :misread(fish) => Inspection {
+      line: fish.line,
+      boat: fish.boat,
+      species_code: fish.species_code,
+      grams: fish.grams,
+      whole_grams: fish.whole_grams,
+      cause,
+    }
+    :refused(fish, verdict) => Inspection {
+      line: fish.line,
+      boat: @boat_name(fish.boat),
+      species_code: @auction.species[fish.species].code,
+      grams: fish.reading.grams,
+      whole_grams: verdict.whole_grams,
+      cause,
+    }
+  }
+}
