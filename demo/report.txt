@@ -14,3 +14,18 @@ Line  Boat            Species  Landed kg  Reason
    7  Silver Darling  JOD          0.910  species not in the rules
   12  Havbris         COD          4.110  too heavy for 610 mm
   13  Havbris         COD          3.015  unusable temperature
+
+LANDING TOTALS BY BOAT
+Boat            Species  Fish  In lots kg  Inspection kg  Landed kg  Whole kg
+Havbris         COD         6      29.085          7.125     36.210    42.367
+Havbris         PLE         2       1.025          0.000      1.025     1.050
+Silver Darling  JOD         1       0.000          0.910      0.910     0.910
+Silver Darling  MAC         5       1.328          0.432      1.760     1.760
+
+LANDING TOTALS BY SPECIES
+Species  Fish  In lots kg  Inspection kg  Landed kg  Whole kg
+COD         6      29.085          7.125     36.210    42.367
+JOD         1       0.000          0.910      0.910     0.910
+MAC         5       1.328          0.432      1.760     1.760
+PLE         2       1.025          0.000      1.025     1.050
+Total      14      31.438          8.467     39.905    46.087

@@ -78,3 +78,24 @@ test "a report that's cut off isn't a success" with scenarios {
     expect process.wait_for_exit(1m) == 3
   })
 }
+
+test "the totals say what they couldn't count" with scenarios {
+  input = """
+    {header}
+    Ada,COD,whole,600,,1,2027-01-07T04:00:00Z
+    Ada,LIN,gutted,900,4000,1,2027-01-07T04:00:00Z
+    """
+  ending = """
+    LANDING TOTALS BY SPECIES
+    Species  Fish  In lots kg  Inspection kg  Landed kg  Whole kg
+    COD         1       0.000          0.000      0.000     0.000
+    LIN         1       0.000          4.000      4.000     4.000
+    Total       2       0.000          4.000      4.000     4.000
+    The weights leave out 1 fish with no usable weight.
+    Whole kg has the landed weight of 1 fish that couldn't be converted.
+
+    """
+  with_tool(() => {
+    expect run_command(usual_options, input: input).stdout.ends_with(ending)
+  })
+}

@@ -4,14 +4,20 @@ import unicode { Align }
 import ./grading { Reading, Verdict }
 import ./landing { Inspection, Landing, Listing }
 import ./sale { Held }
+import ./totals { Share, Total }
 import ./units { AgeSeconds, Thousandths }
 
 const unknown = "?"
 
 pub fn text(night: Landing) -> Text {
+  catalog = night.catalog()
+  inspection_list = night.inspection_list()
+  shares = totals.shares(catalog, inspection_list)
   [
-    "SALE CATALOG for {time.Timestamp.of(night.sale_time)}\n{catalog_table(night.catalog())}",
-    "INSPECTION LIST\n{inspection_table(night.inspection_list())}",
+    "SALE CATALOG for {time.Timestamp.of(night.sale_time)}\n{catalog_table(catalog)}",
+    "INSPECTION LIST\n{inspection_table(inspection_list)}",
+    "LANDING TOTALS BY BOAT\n{boat_table(shares)}",
+    "LANDING TOTALS BY SPECIES\n{species_table(shares)}{caveats(inspection_list)}",
   ].join("\n")
 }
 
@@ -44,8 +50,8 @@ fn inspection_table(list: [Inspection]) -> Text {
   columns = [right("Line"), left("Boat"), left("Species"), right("Landed kg"), left("Reason")]
   layout(columns, list.map(fish => [
     "{fish.line}",
-    fish.boat else unknown,
-    fish.species_code else unknown,
+    name(fish.boat),
+    name(fish.species_code),
     if fish.grams is some(grams) { kilograms(grams) } else { unknown },
     reasons(fish.cause),
   ]))
@@ -78,6 +84,52 @@ fn hours(age: AgeSeconds) -> Text {
   tenths = (Int(age) * 10).ceil_div(units.seconds_per_hour)
   "{tenths / 10}.{tenths % 10}"
 }
+
+fn boat_table(shares: [Share]) -> Text {
+  groups = totals.add_up_by(shares, share => (name(share.boat), name(share.species_code)))
+  rows = groups.entry_list()
+    .sorted_by(group => group.key)
+    .map(group => { total_row([group.key.0, group.key.1], group.value) })
+
+  layout(total_columns([left("Boat"), left("Species")]), rows)
+}
+
+fn species_table(shares: [Share]) -> Text {
+  groups = totals.add_up_by(shares, share => name(share.species_code))
+  var rows = groups.entry_list()
+    .sorted_by(group => group.key)
+    .map(group => { total_row([group.key], group.value) })
+
+  rows.push(total_row(["Total"], totals.add_up(shares)))
+  layout(total_columns([left("Species")]), rows)
+}
+
+fn total_columns(labels: [Column]) -> List<Column> {
+  labels + ["Fish", "In lots kg", "Inspection kg", "Landed kg", "Whole kg"].map(right)
+}
+
+fn total_row(labels: [Text], total: Total) -> List<Text> {
+  weights = [total.lot_grams, total.held_grams, total.landed_grams(), total.whole_grams]
+  labels + ["{total.fish}"] + weights.map(kilograms)
+}
+
+// Says where the totals fall short of what was really landed.
+fn caveats(list: [Inspection]) -> Text {
+  unweighed = list.count(fish => fish.grams is none)
+  unconverted = list.count(fish => fish.grams is not none and fish.whole_grams is none)
+  var notes = ""
+  if unweighed > 0 {
+    notes.add("The weights leave out {unweighed} fish with no usable weight.\n")
+  }
+
+  if unconverted > 0 {
+    notes.add("Whole kg has the landed weight of {unconverted} fish that couldn't be converted.\n")
+  }
+
+  notes
+}
+
+fn name(known: Str?) -> Text { known else unknown }
 
 fn kilograms(grams: Int) -> Text { Thousandths.units(grams).text() }
 
