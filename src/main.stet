@@ -5,17 +5,21 @@ import system
 import time
 import ./conveyor { HeaderError }
 import ./landing { Intake, Landing }
+import ./packing
 import ./report
 import ./rules { Rules }
 
 // Grades a night's catch, and prints the sale catalog, the inspection list and the landing totals.
 data Options {
-  rules: cli.File,     // the auction's tables, in JSON
-  at: time.Timestamp,  // when the sale opens, such as 2027-01-07T06:00:00+01:00
-  log: cli.File?,      // the conveyor's log, in CSV, or else standard input
+  rules: cli.File,          // the auction's tables, in JSON
+  at: time.Timestamp,       // when the sale opens, such as 2027-01-07T06:00:00+01:00
+  packing_list: cli.File?,  // also save each fish's lot and box, in CSV
+  log: cli.File?,           // the conveyor's log, in CSV, or else standard input
 }
 
-Options is cli.Cli { rules as "--rules FILE", at as "--at TIME", log as "LOG" }
+Options is cli.Cli {
+  rules as "--rules FILE", at as "--at TIME", packing_list as "--packing-list FILE", log as "LOG"
+}
 
 // The ways that a run can fail. Each one holds the message for the user.
 type Failure = unreadable_lines(Text) | bad_input(Text) | write_failed(Text)
@@ -42,8 +46,29 @@ fn read_log(file: cli.File?, auction: Rules, sale_time: Moment) -> Landing {
   }
 }
 
+fn is_an_input(output: Path, options: Options) -> Bool {
+  log: Path = options.log?.path() else "/dev/stdin"
+  io.is_same_file(output, options.rules.path()) or io.is_same_file(output, log)
+}
+
+fn save_packing_list(night: Landing, output: Path, options: Options) {
+  if is_an_input(output, options) {
+    fail Failure.bad_input("--packing-list is one of the inputs")
+  }
+
+  io.save_or_print(output, add => packing.write(night, add))
+}
+
 fn run(options: Options) {
   night = read_log(options.log, read_rules(options.rules), options.at.moment())
+
+  // This comes first, so that no catalog is printed beside an earlier run's packing list.
+  if options.packing_list is some(file) {
+    save_packing_list(night, file.path(), options) catch io.Error(e) {
+      fail Failure.write_failed("can't save the packing list: {e.unquoted()}")
+    }
+  }
+
   io.write_stdout(report.text(night)) catch e {
     fail Failure.write_failed("the report is incomplete: {e.unquoted()}")
   }

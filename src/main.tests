@@ -1,5 +1,7 @@
 // These tests run the real main on a simulated machine.
-import server/scenarios { CommandResult, run_command, start_command }
+import server/scenarios {
+  CommandResult, check_all_or_nothing, read_file, run_command, start_command, write_file,
+}
 import ./samples { header }
 
 const demo_log: Str = embed "../demo/catch.csv"
@@ -97,5 +99,49 @@ test "the totals say what they couldn't count" with scenarios {
     """
   with_tool(() => {
     expect run_command(usual_options, input: input).stdout.ends_with(ending)
+  })
+}
+
+test "the packing list has each fish once" with scenarios {
+  expected = """
+    lot,box,line,weight_g
+    1,1,8,9120
+    1,1,9,10875
+    1,2,10,7040
+    2,1,11,2050
+    3,1,14,520
+    4,1,15,505
+    5,1,4,575
+    6,1,2,352
+    6,1,3,401
+    inspection,,5,52
+    inspection,,6,380
+    inspection,,7,910
+    inspection,,12,4110
+    inspection,,13,3015
+
+    """
+  with_tool(() => {
+    expect run_command("{usual_options} --packing-list boxes.csv catch.csv") == demo_result()
+    expect read_file("boxes.csv") == expected
+  })
+}
+
+test "the packing list never replaces an input" with scenarios {
+  with_tool(() => {
+    for name in ["./catch.csv", "rules.json"] {
+      expect run_command("{usual_options} --packing-list {name} catch.csv")
+        == refusal("--packing-list is one of the inputs")
+    }
+
+    expect read_file("catch.csv") == demo_log and read_file("rules.json") == samples.rules_json
+  })
+}
+
+test "whatever fails, the packing list is the old one or the new one" with scenarios {
+  with_tool(() => {
+    write_file("one.csv", "{header}\nAda,COD,whole,600,2000,1,2027-01-07T04:00:00Z\n")
+    write_file("boxes.csv", "yesterday's list")
+    check_all_or_nothing("{usual_options} --packing-list boxes.csv one.csv")
   })
 }
