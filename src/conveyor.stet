@@ -1,6 +1,7 @@
 // Reads the conveyor's log: a CSV file with a header, and then one fish on each line. A damaged
 // line is still a fish, so it's returned with whatever could be read, and never stops the sale.
 import csv
+import masks
 import time
 import ./grading { Reading, State }
 import ./lots { BoatId }
@@ -52,8 +53,9 @@ pub type Reader {
   pub readonly sale_time: Moment,
   positions: List<Size>,  // Where each Column is among a line's cells.
   cell_count: Size,
-  species_ids: Map<Text, SpeciesId>,
-  boat_ids: Map<Text, BoatId> = Map(),
+  cell_starts: List<Int>,  // Scratch space for the fast path.
+  species_ids: Map<List<u8>, SpeciesId>,
+  boat_ids: Map<List<u8>, BoatId> = Map(),
 }
 
 pub fn Reader.new(header: [u8], auction: Rules, sale_time: Moment) -> Reader {
@@ -65,15 +67,76 @@ pub fn Reader.new(header: [u8], auction: Rules, sale_time: Moment) -> Reader {
     )
   })
 
-  var species_ids = Map<Text, SpeciesId>()
-  for id: SpeciesId, species in auction.species { species_ids[species.code] = id }
-  Reader { auction, sale_time, positions, cell_count: headings.size, species_ids }
+  var species_ids = Map<List<u8>, SpeciesId>()
+  for id: SpeciesId, species in auction.species { species_ids[species.code.bytes] = id }
+  cell_starts = List.filled(headings.size + 1, 0)
+  Reader { auction, sale_time, positions, cell_count: headings.size, cell_starts, species_ids }
 }
 
 // Returns the names in the order of their ids.
-pub fn Reader.boat_names(self) -> List<Text> { @boat_ids.keys() }
+pub fn Reader.boat_names(self) -> List<Text> { @boat_ids.map((name, _) => name.utf8_lossy()) }
 
 pub fn Reader.read(edit self, line: Int, text: [u8]) -> Entry {
+  if @read_usual(line, text) is some(fish) { return :measured(fish) }
+  @read_any(line, text)
+}
+
+// The fast path, which allocates nothing. It takes a sound line with no quotes or padding, from a
+// boat that's been seen before, and leaves any other to `read_any`.
+fn Reader.read_usual(edit self, line: Int, text: [u8]) -> Measured? {
+  if not find_cell_starts(text, edit @cell_starts) { return none }
+
+  cells = Cells { text, starts: @cell_starts, positions: @positions }
+  reading = Reading {
+    state: try parse_state(cells.get(:state)),
+    grams: try parse_weight(cells.get(:weight_g)),
+    length: try parse_length(cells.get(:length_mm)),
+    temperature: try parse_temperature(try cells.get(:temp_c).utf8()),
+    age: try age_at(@sale_time, try time.parse(cells.get(:caught_at))),
+  }
+
+  boat = try @boat_ids.get(cells.get(:boat))
+  Measured { line, boat, species: try @species_ids.get(cells.get(:species)), reading }
+}
+
+data Cells { text: [u8], starts: [Int], positions: [Size] }
+
+inline fn Cells.get(self, column: Column) -> [u8] {
+  position = @positions[Int(column)]
+  @text[@starts[position]..@starts[position + 1] - 1]
+}
+
+const window = 32
+
+// Finds where each cell starts, and where one more would if the line ended in a comma. Returns
+// false if the line has another number of cells, needs a real CSV parser or is too short for a
+// fish.
+simd fn find_cell_starts(text: [u8], edit starts: [Int]) -> Bool {
+  if text.size < window { return false }
+
+  starts[0] = 0
+  var found = 1
+  for done in 0..text.size by window {
+    // The last window overlaps the one before, so that it doesn't read past the line.
+    at = min(done, text.size - window)
+    bytes = text[at..at + window]
+    if masks.bitmask_x32(k => (bytes[k] == '"') | (bytes[k] == '\r')) != 0 { return false }
+
+    var commas = u64(masks.bitmask_x32(k => bytes[k] == ',')) >> (done - at)
+    while commas != 0 {
+      if found == starts.size { return false }
+      starts[found] = done + masks.first_set_bit(commas) + 1
+      found += 1
+      commas = masks.clear_first_set_bit(commas)
+    }
+  }
+
+  if found != starts.size - 1 { return false }
+  starts[found] = text.size + 1
+  true
+}
+
+fn Reader.read_any(edit self, line: Int, text: [u8]) -> Entry {
   damaged = Entry.misread(Misread { line, faults: [:damaged_line] })
   cells = split_cells(text) else return damaged
 
@@ -83,7 +146,7 @@ pub fn Reader.read(edit self, line: Int, text: [u8]) -> Entry {
   boat_name = parse_name(cells[@position(:boat)])
   species_code = parse_name(cells[@position(:species)])
   species = @species_ids.get(cells[@position(:species)])
-  state = State.from_name(cells[@position(:state)])
+  state = parse_state(cells[@position(:state)])
   length = parse_length(cells[@position(:length_mm)])
   grams = parse_weight(cells[@position(:weight_g)])
   temperature = parse_temperature(cells[@position(:temp_c)])
@@ -116,7 +179,7 @@ pub fn Reader.read(edit self, line: Int, text: [u8]) -> Entry {
 fn Reader.position(self, column: Column) -> Size { @positions[Int(column)] }
 
 fn Reader.boat_id(edit self, name: Str) -> BoatId {
-  @boat_ids.get_or_insert(name, BoatId(@boat_ids.size))
+  @boat_ids.get_or_insert(name.bytes, BoatId(@boat_ids.size))
 }
 
 // A misread fish was still landed, so it counts toward the whole weight wherever that's known.
@@ -154,6 +217,10 @@ fn complete(
 // Bytes that aren't UTF-8 have all become U+FFFD by now, which could make two boats look like one.
 fn parse_name(cell: Str) -> Str? {
   if rules.is_name(cell) and not cell.contains("\u{fffd}") { cell } else { none }
+}
+
+fn parse_state(cell: [u8]) -> State? {
+  if cell == "whole".bytes { :whole } else if cell == "gutted".bytes { :gutted } else { none }
 }
 
 fn parse_length(cell: [u8]) -> Millimeters? { Millimeters.of(try parse_measurement(cell)) }

@@ -89,3 +89,33 @@ test "a boat keeps its id" {
 
   expect reader.boat_names() == ["Sjøblomst", "Sjöblomst"]
 }
+
+// Returns a reader that has already seen this line's boat.
+fn primed_reader(headings: Str, text: Str) -> Reader {
+  var reader = Reader(headings, demo_rules(), sale_time())
+  _ = reader.read(2, text)
+  reader
+}
+
+test "the fast path takes a usual line of any length" {
+  for size in 1..=70 {
+    text = sound_line.replace("Havbris", "x".repeat(size))
+    var reader = primed_reader(header, text)
+    expect reader.read_usual(3, text)?.reading == sound
+  }
+}
+
+test "the fast path agrees with the general one, wherever a line is damaged" {
+  original = "ignored,{sound_line},ignored"
+  var reader = primed_reader("before,{header},after", original)
+  bytes = original.bytes
+  for at in 0..bytes.size {
+    expect reader.read(3, bytes[..at]) == reader.read_any(3, bytes[..at])
+    for byte in [u8(','), '"', '\r', '\t', ' ', '0', '9', '-', '.', 'e', 0, 0xff] {
+      for replaced in 0..=1 {
+        text = concat([bytes[..at], [byte], bytes[at + replaced..]])
+        expect reader.read(3, text) == reader.read_any(3, text)
+      }
+    }
+  }
+}
