@@ -8,6 +8,7 @@ import ./totals { Share, Total }
 import ./units { AgeSeconds, Thousandths }
 
 const unknown = "?"
+const max_aligned_bytes = 80
 
 pub fn text(night: Landing) -> Text {
   catalog = night.catalog()
@@ -141,5 +142,20 @@ fn right(heading: Str) -> Column { Column { heading, align: :right } }
 fn layout(columns: [Column], take rows: List<List<Text>>) -> Text {
   if rows.is_empty() { return "(none)\n" }
   rows.insert(0, columns.map(column => column.heading))
-  unicode.format_table(rows, columns.map(column => column.align))
+  alignments = columns.map(column => column.align)
+
+  // A row with a huge cell is laid out alone, or one line of junk would widen all the others.
+  var set_aside = List<(Int, Text)>()
+  for at in 0..rows.size {
+    if rows[at][..columns.size - 1].any(cell => cell.size > max_aligned_bytes) {
+      set_aside.push((at, unicode.format_table([replace(edit rows[at], [])], alignments)))
+    }
+  }
+
+  aligned = unicode.format_table(rows, alignments)
+  if set_aside.is_empty() { return aligned }
+
+  var lines = aligned.lines().map(line => "{line}\n")
+  for (at, line) in set_aside { lines[at] = line }
+  lines.join("")
 }

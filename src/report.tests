@@ -151,3 +151,11 @@ test "a random night matches the model" (seed: u32, extra_fish: u8) {
   expect sections[3]
     == model_totals("", fish) + [model_total("Total", fish) else panic("there's a fish")]
 }
+
+test "a huge name is printed in full, and doesn't widen the other rows" {
+  junk = "x".repeat(1000)
+  expect layout(
+    [left("Boat"), right("Fish")],
+    [["Ada", "1"], [junk, "2"], ["Bo", "3"], [junk, "4"]],
+  ) == "Boat  Fish\nAda      1\n{junk}  2\nBo       3\n{junk}  4\n"
+}
