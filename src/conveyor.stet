@@ -8,6 +8,9 @@ import ./lots { BoatId }
 import ./rules { Rules, SpeciesId }
 import ./units { AgeSeconds, Grams, Millidegrees, Millimeters, Thousandths, WholeGrams }
 
+// What the report shows for a name that couldn't be read, so no boat can be called this.
+pub const unknown_name = "?"
+
 pub type Column = boat | species | state | length_mm | weight_g | temp_c | caught_at
 
 pub type HeaderError = absent | not_csv | missing(Column) | repeated(Column)
@@ -216,7 +219,11 @@ fn complete(
 
 // Bytes that aren't UTF-8 have all become U+FFFD by now, which could make two boats look like one.
 fn parse_name(cell: Str) -> Str? {
-  if rules.is_name(cell) and not cell.contains("\u{fffd}") { cell } else { none }
+  if rules.is_name(cell) and cell != unknown_name and not cell.contains("\u{fffd}") {
+    cell
+  } else {
+    none
+  }
 }
 
 fn parse_state(cell: [u8]) -> State? {

@@ -35,6 +35,7 @@ test "a header must name each column once" {
 
 test "each cell that can't be used is named" {
   expect faults_after("Havbris", "") == [:boat]
+  expect faults_after("Havbris", "?") == [:boat]
   expect faults_after("Havbris", "\u{1b}[2J") == [:boat]
   expect faults_after("Havbris", ['S', 'j', 0xf8]) == [:boat]
   expect faults_after("COD,gutted", "cod,filleted") == [:species, :state]

@@ -1,13 +1,13 @@
 // The printed report.
 import time
 import unicode { Align }
+import ./conveyor { unknown_name }
 import ./grading { Reading, Verdict }
 import ./landing { Inspection, Landing, Listing }
 import ./sale { Held }
 import ./totals { Share, Total }
 import ./units { AgeSeconds, Thousandths }
 
-const unknown = "?"
 const max_aligned_bytes = 80
 
 pub fn text(night: Landing) -> Text {
@@ -53,7 +53,7 @@ fn inspection_table(list: [Inspection]) -> Text {
     "{fish.line}",
     name(fish.boat),
     name(fish.species_code),
-    if fish.grams is some(grams) { kilograms(grams) } else { unknown },
+    if fish.grams is some(grams) { kilograms(grams) } else { "?" },
     reasons(fish.cause),
   ]))
 }
@@ -130,7 +130,7 @@ fn caveats(list: [Inspection]) -> Text {
   notes
 }
 
-fn name(known: Str?) -> Text { known else unknown }
+fn name(known: Str?) -> Text { known else unknown_name }
 
 fn kilograms(grams: Int) -> Text { Thousandths.units(grams).text() }
 
