@@ -46,6 +46,20 @@ fn Sale.place(edit self, fish: Measured, verdict: Verdict, box_grams: BoxGrams) 
   )
 }
 
+inline fn block_of(batch: [Measured]) -> Block {
+  require batch.size <= lanes
+  claim every lane, fish in batch { result.reading(lane) == fish.reading }
+
+  var block = Block.new()
+  for lane, fish in batch {
+    invariant every done in 0..lane { block.reading(done) == batch[done].reading }
+
+    block.set(lane, fish.reading)
+  }
+
+  block
+}
+
 fn Sale.grade_batch(edit self, batch: [Measured], auction: Rules, position: Size) {
   proved require position < auction.species.size, batch.size <= lanes
   proved require every fish in batch { Int(fish.species) == position }
@@ -56,8 +70,7 @@ fn Sale.grade_batch(edit self, batch: [Measured], auction: Rules, position: Size
   claim @grams() == (old self).grams() + grams_of(batch)
 
   species = auction.species[position]
-  var block = Block.new()
-  for lane, fish in batch { block.set(lane, fish.reading) }
+  block = block_of(batch)
   verdicts = block.grade(species)
 
   for lane, fish in batch {
