@@ -51,11 +51,7 @@ inline fn block_of(batch: [Measured]) -> Block {
   claim every lane, fish in batch { result.reading(lane) == fish.reading }
 
   var block = Block.new()
-  for lane, fish in batch {
-    invariant every done in 0..lane { block.reading(done) == batch[done].reading }
-
-    block.set(lane, fish.reading)
-  }
+  for lane, fish in batch { block.set(lane, fish.reading) }
 
   block
 }
