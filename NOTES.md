@@ -12,3 +12,17 @@
 4. The SIMD grades match the plain version's exactly.
 5. No fish is sold as larger or fresher than it is, or with a weight that doesn't suit its length.
 6. No box is empty, and none is over its weight unless it holds a single fish.
+
+## Other rules
+- Boxes are filled in the log's order, and one is closed as soon as the next fish doesn't fit. A fish that's heavier than a box gets its own.
+- Lots are numbered by boat name in byte order, then by the rules' order of species, whole before gutted, size and freshness.
+- Boats and species are matched exactly, case included, once the spaces around them are dropped.
+- A boat's name is unusable if it's blank, is `?`, has a control character or isn't UTF-8.
+- A length over 30 m, a weight over 100 tonnes or a catch over 136 years old is unusable, so that grading fits 32-bit lanes. So is a catch after the sale opens.
+- The header is the first line. Later blank lines are skipped, and every other line is one fish, even if it repeats another. A quoted cell can't span lines.
+- No cell is trusted in a line that has broken quotes or the wrong number of cells, not even its weight.
+- Fish on the inspection list count in the landing totals. One with no usable weight adds none, and one that can't be converted adds its landed weight as its whole weight. A footnote counts each.
+- Whole weights are rounded for each fish, with half a gram going up. Ages are rounded up to a second.
+- The inspection list gives every unusable cell of a line, or if there's none, every check that the fish failed.
+- The rules are refused if they have an unknown field, a repeated code or grade, or a grade that an earlier one hides. A factor is from 1 to 20, hours are whole, and other decimals have at most three places.
+- The packing list is saved whole or not at all, before the report is printed, and never over an input.
