@@ -4,12 +4,14 @@ import csv
 import masks
 import time
 import ./grading { Reading, State }
-import ./lots { BoatId }
 import ./rules { Rules, SpeciesId }
 import ./units { AgeSeconds, Grams, Millidegrees, Millimeters, Thousandths, WholeGrams }
 
 // What the report shows for a name that couldn't be read, so no boat can be called this.
 pub const unknown_name = "?"
+
+// Boats are numbered in the order that they first appear in the log.
+pub type BoatId = distinct Int
 
 pub type Column = boat | species | state | length_mm | weight_g | temp_c | caught_at
 

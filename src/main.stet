@@ -4,9 +4,9 @@ import io
 import system
 import time
 import ./conveyor { HeaderError }
-import ./landing { Intake, Landing }
-import ./packing
-import ./report
+import ./plain/landing { Intake, Landing }
+import ./plain/packing
+import ./plain/report
 import ./rules { Rules }
 
 // Grades a night's catch, and prints the sale catalog, the inspection list and the landing totals.

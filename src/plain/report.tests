@@ -4,8 +4,8 @@ import random
 import time
 import ./landing { Intake }
 import ./packing
-import ./rules { Species }
-import ./samples
+import /src/rules { Species }
+import /src/samples
 
 // These are in alphabetical order.
 const boats: List<Text> = ["Ada", "Bo", "Sjøblomst"]

@@ -1,10 +1,10 @@
 // Sends each fish to its lot or to the inspection list. Fish wait by species until they fill a
 // block, so the log is graded as it streams in, while the readings are still in the cache.
-import ./blocks { Block, lanes }
-import ./conveyor { Entry, Measured, Misread }
-import ./grading { Verdict }
+import /src/blocks { Block, lanes }
+import /src/conveyor { Entry, Measured, Misread }
+import /src/grading { Verdict }
 import ./lots { Fish, Kind, Lots }
-import ./rules { BoxGrams, Rules, SpeciesId }
+import /src/rules { BoxGrams, Rules, SpeciesId }
 
 // A fish on the inspection list.
 pub type Held = misread(Misread) | refused(Measured, Verdict)

@@ -1,12 +1,12 @@
 // The printed report.
 import time
 import unicode { Align }
-import ./conveyor { unknown_name }
-import ./grading { Reading, Verdict }
+import /src/conveyor { unknown_name }
+import /src/grading { Reading, Verdict }
 import ./landing { Inspection, Landing, Listing }
 import ./sale { Held }
 import ./totals { Share, Total }
-import ./units { AgeSeconds, Thousandths }
+import /src/units { AgeSeconds, Thousandths }
 
 const max_aligned_bytes = 80
 

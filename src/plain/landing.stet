@@ -1,8 +1,8 @@
 // Turns the conveyor's log into the night's result, with names for its ids, in the order to print.
-import ./conveyor { Reader }
-import ./grading { State }
-import ./lots { BoatId, Kind, Lot }
-import ./rules { Rules }
+import /src/conveyor { BoatId, Reader }
+import /src/grading { State }
+import ./lots { Kind, Lot }
+import /src/rules { Rules }
 import ./sale { Grader, Held, Sale }
 
 pub data Landing { auction: Rules, sale_time: Moment, boat_names: List<Text>, sale: Sale }

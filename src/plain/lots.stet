@@ -1,10 +1,8 @@
 // Gathers like fish into lots, and fills each lot's boxes in the order that its fish arrive.
-import ./grading { Grade, State }
-import ./rules { BoxGrams, SpeciesId }
-import ./units { Grams, WholeGrams }
-
-// Boats are numbered in the order that they first appear in the log.
-pub type BoatId = distinct Int
+import /src/conveyor { BoatId }
+import /src/grading { Grade, State }
+import /src/rules { BoxGrams, SpeciesId }
+import /src/units { Grams, WholeGrams }
 
 // What all the fish in a lot have in common.
 pub data Kind { boat: BoatId, species: SpeciesId, state: State, grade: Grade }
