@@ -89,7 +89,8 @@ pub fn Reader.read(edit self, line: Int, text: [u8]) -> Entry {
 // The fast path, which allocates nothing. It takes a sound line with no quotes or padding, from a
 // boat that's been seen before, and leaves any other to `read_any`.
 fn Reader.read_usual(edit self, line: Int, text: [u8]) -> Measured? {
-  if not find_cell_starts(text, edit @cell_starts) { return none }
+  // The CSV parser drops a byte-order mark, so here it mustn't be taken for part of a name.
+  if text.starts_with("\u{feff}") or not find_cell_starts(text, edit @cell_starts) { return none }
 
   cells = Cells { text, starts: @cell_starts, positions: @positions }
   reading = Reading {

@@ -120,3 +120,9 @@ test "the fast path agrees with the general one, wherever a line is damaged" {
     }
   }
 }
+
+test "a line that starts with a byte-order mark is read the same, whatever came before it" {
+  var reader = primed_reader(header, sound_line.replace("Havbris", "\"\u{feff}Havbris\""))
+  text = "\u{feff}{sound_line}"
+  expect reader.read(3, text) == reader.read_any(3, text)
+}
