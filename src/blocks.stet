@@ -63,6 +63,21 @@ pub fn Verdicts.verdict(self, lane: Lane) -> Verdict {
   }
 }
 
+// Numbers each lane's grade from 1, by size and then by freshness, or gives 0 for no grade.
+pub inline fn Verdicts.grade_numbers(self, freshness_count: u32) -> [u64; lanes] {
+  var numbers = [u64(0); lanes]
+  for k in 0..lanes {
+    is_flagged = (@too_light[k] | @too_heavy[k] | @too_cold[k]) != 0
+    is_sold = (not is_flagged) & (@size[k] != 0) & (@freshness[k] != 0)
+    number = u64(max(@size[k], 1) - 1) * u64(freshness_count) + u64(@freshness[k])
+    numbers[k] = if is_sold { number } else { 0 }
+  }
+
+  numbers
+}
+
+pub fn Verdicts.whole_weight(self, lane: Lane) -> WholeGrams { @whole_grams[lane] }
+
 fn decode_rank(code: u32) -> Rank? {
   if code == 0 { none } else { Int(code) - 1 }
 }

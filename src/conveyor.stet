@@ -101,6 +101,7 @@ fn Reader.read_usual(edit self, line: Int, text: [u8]) -> Measured? {
     age: try age_at(@sale_time, try time.parse(cells.get(:caught_at))),
   }
 
+  if cells.get(:boat) == unknown_name.bytes { return none }
   boat = try @boat_ids.get(cells.get(:boat))
   Measured { line, boat, species: try @species_ids.get(cells.get(:species)), reading }
 }
@@ -184,7 +185,10 @@ fn Reader.read_any(edit self, line: Int, text: [u8]) -> Entry {
 
 fn Reader.position(self, column: Column) -> Size { @positions[Int(column)] }
 
-fn Reader.boat_id(edit self, name: Str) -> BoatId {
+pub fn Reader.species_id(self, code: Str) -> SpeciesId? { @species_ids.get(code.bytes) }
+
+// Numbers the name if it's new. `unknown_name` can have a number too, though it's no boat.
+pub fn Reader.boat_id(edit self, name: Str) -> BoatId {
   @boat_ids.get_or_insert(name.bytes, BoatId(@boat_ids.size))
 }
 

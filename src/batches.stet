@@ -1,0 +1,67 @@
+// A batch is a stretch of the log, graded, with its like fish side by side. It depends on no other
+// batch, so it numbers its own lines, boats and species codes.
+import ./flaws { Flaws }
+import ./grading { Grade, State }
+import ./units { AgeSeconds, Grams, Millidegrees }
+
+// So a line, and the position of anything that a line adds, fits in 16 bits.
+pub const max_lines = 65_535
+
+pub data Batch {
+  line_count: Size,
+  boats: List<Text>,
+  unknown_codes: List<Text>,  // These are numbered after the rules' species.
+  groups: List<Group>,
+  runs: List<Run>,
+  sold: Sold,
+  held: List<Held>,  // in the log's order
+}
+
+// The fish that have a boat, a species code and a state in common.
+pub data Group { boat: u16, code: u32, state: State, held: HeldTotal = HeldTotal {} }
+
+// What some fish on the inspection list add up to.
+pub data HeldTotal {
+  fish: Int = 0,
+  grams: Int = 0,
+  whole_grams: Int = 0,
+  misread: Int = 0,
+  unweighed: Int = 0,
+  unconverted: Int = 0,
+}
+
+pub fn HeldTotal.add(edit self, other: HeldTotal) {
+  @fish += other.fish
+  @grams += other.grams
+  @whole_grams += other.whole_grams
+  @misread += other.misread
+  @unweighed += other.unweighed
+  @unconverted += other.unconverted
+}
+
+// Fish of one lot, in the log's order. They follow the fish of the run before. If a lot has several
+// runs in a batch, those are in the log's order too.
+pub data Run { group: u16, count: u16, grade: Grade, whole_grams: Int }
+
+// The fish that go into lots, in four bytes each.
+pub data Sold { fish: List<Fish>, heavy_by_line: Map<u16, Grams> }
+
+// `grams` is 0 for a fish whose weight doesn't fit, and no fish weighs nothing.
+pub data Fish { line: u16, grams: u16 }
+
+pub inline fn Sold.grams(self, fish: Fish) -> Grams {
+  if fish.grams != 0 { return fish.grams }
+  @heavy_by_line.get(fish.line) else panic("a heavy fish's weight is kept")
+}
+
+// A fish on the inspection list. `grams` is 0 if it's unknown, and so are the other measurements of
+// a misread fish.
+pub data Held {
+  line: u16,
+  group: u16,
+  flaws: Flaws,
+  grams: Grams,
+  length: u16 = 0,
+  temperature: Millidegrees = 0,
+  age: AgeSeconds = 0,
+}

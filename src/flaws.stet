@@ -1,0 +1,33 @@
+// Why a fish is on the inspection list, as a set of bits, so that the list takes little memory.
+import ./conveyor { Fault }
+import ./grading { Verdict }
+
+// The checks that a measured fish can fail, in the order that the report gives them.
+pub type Check = too_light | too_heavy | too_small | too_cold | too_old_or_warm
+
+// A fish has faults if its line couldn't be read, and otherwise checks that it failed.
+pub type Flaws { bits: u16 }
+
+const first_check_bit = Fault.all.size
+
+pub fn Flaws.of_faults(faults: [Fault]) -> Flaws {
+  var bits: u16 = 0
+  for fault in faults { bits |= u16(1) << Int(fault) }
+  Flaws { bits }
+}
+
+pub fn Flaws.of_verdict(verdict: Verdict) -> Flaws {
+  Flaws {
+    bits: bit(:too_light, verdict.is_too_light)
+      | bit(:too_heavy, verdict.is_too_heavy)
+      | bit(:too_small, verdict.size is none)
+      | bit(:too_cold, verdict.is_too_cold)
+      | bit(:too_old_or_warm, verdict.freshness is none),
+  }
+}
+
+fn bit(check: Check, is_failed: Bool) -> u16 { u16(is_failed) << (first_check_bit + Int(check)) }
+
+pub fn Flaws.is_misread(self) -> Bool { @bits % (1 << first_check_bit) != 0 }
+pub fn Flaws.has_fault(self, fault: Fault) -> Bool { (@bits >> Int(fault)) & 1 != 0 }
+pub fn Flaws.has_failed(self, check: Check) -> Bool { @bits & bit(check, true) != 0 }

@@ -1,0 +1,59 @@
+import ./logs
+import ./plain/landing { Intake }
+import ./rules { FreshnessLimit, Rules, SizeBand }
+import ./samples { demo_rules, header, sale_time }
+
+// A lot's boat, species, state and grade, and the line and weight of each of its fish.
+type Contents = Map<(Text, Int, State, grading.Grade), List<(Int, u32)>>
+
+fn expect_plain_places(lines: [List<u8>], auction: Rules) {
+  var intake = Intake(header, auction, sale_time())
+  var sorter = Sorter(Reader(header, auction, sale_time()))
+  for line in lines {
+    intake.add_line(line)
+    sorter.add_line(line)
+  }
+
+  plain = intake.finish()
+  var expected: Contents = Map()
+  for kind, lot in plain.sale.lots.by_kind {
+    expected[(plain.boat_name(kind.boat), Int(kind.species), kind.state, kind.grade)] =
+      lot.boxes.flat_map(box => box.fish.map(fish => (fish.line - 2, u32(fish.grams))))
+  }
+
+  batch = sorter.finish()
+  var found: Contents = Map(), start = 0
+  for run in batch.runs {
+    group = batch.groups[run.group]
+    edit lot =
+      found.get_or_insert((batch.boats[group.boat], group.code, group.state, run.grade), [])
+    for fish in batch.sold.fish[start..start + run.count] {
+      lot.push((fish.line, batch.sold.grams(fish)))
+    }
+
+    start += run.count
+  }
+
+  expect found == expected and start == batch.sold.fish.size
+  expect batch.held.map(fish => (Int(fish.line), u32(fish.grams)))
+    == plain.inspection_list().map(fish => (fish.line - 2, fish.grams else 0))
+}
+
+test "each fish goes where the plain version puts it" (seed: u32, count: u8) {
+  expect_plain_places(logs.any_lines(seed, count), demo_rules())
+}
+
+test "a lot's fish stay in order when lots share a place in the cache" {
+  var auction = demo_rules()
+  auction.species[0].sizes =
+    List.filled_by(130, n => SizeBand { grade: "{n}", min_length_mm: u32(1000 - n) })
+  auction.species[0].freshness =
+    List.filled_by(128, n => FreshnessLimit { grade: "{n}", max_hours: u32(n + 1), max_temp_c: 5 })
+
+  // These two grades' numbers are 128 × 128 apart, which is the cache's size.
+  lines = List.filled_by(9, n => {
+    copy "Ada,COD,whole,{1000 - 128 * (n % 2)},800{n},1,2027-01-07T04:00:00Z".bytes
+  })
+
+  expect_plain_places(lines, auction)
+}
