@@ -1,0 +1,24 @@
+// Reads the same lines by the plain version and by the fast one.
+import ./conveyor { Reader }
+import ./night { Night }
+import ./plain/landing { Intake, Landing }
+import ./samples { demo_rules, header, sale_time }
+import ./sorter { Sorter }
+
+pub fn plain_night(lines: [List<u8>], headings: Str = header) -> Landing {
+  var intake = Intake(headings, demo_rules(), sale_time())
+  for line in lines { intake.add_line(line) }
+  intake.finish()
+}
+
+pub fn night_in_batches(lines: [List<u8>], batch_lines: Int, piece_rows: Size) -> Night {
+  reader = Reader(header, demo_rules(), sale_time())
+  var joined = Night(reader.auction, sale_time(), piece_rows)
+  for part in lines.chunks(batch_lines) {
+    var batch = Sorter(reader)
+    for line in part { batch.add_line(line) }
+    joined.add(batch.finish())
+  }
+
+  joined
+}

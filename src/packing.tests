@@ -1,0 +1,26 @@
+import ./logs
+import ./nights
+import ./plain/packing as plain_packing
+
+fn expect_plain_list(lines: [List<u8>], batch_lines: Int, piece_rows: Size) {
+  var expected = List<u8>()
+  plain_packing.write(nights.plain_night(lines), piece => expected.extend(piece))
+
+  joined = nights.night_in_batches(lines, batch_lines, piece_rows)
+  found = pieces(joined, joined.catalog()).flat_map(piece => text(joined, piece))
+  expect found.utf8_lossy() == expected.utf8_lossy()
+}
+
+test "the list is the plain one, however it's divided" (seed: u32, count: u8, batch: u8, rows: u8) {
+  expect_plain_list(logs.any_lines(seed, count), 10 + Int(batch), 1 + rows % 8)
+}
+
+test "a box stays open from one batch and piece to the next" {
+  // A box of cod holds 25 kg, so it takes the first three exactly, and the next needs its own.
+  fish = [(9000, 1000), (8000, 950), (8000, 950), (70_000, 1900), (8000, 950), (17_001, 1200)]
+  lines = fish.repeat(70).map(((grams, length)) => {
+    copy "Ada,COD,whole,{length},{grams},1,2027-01-07T04:00:00Z".bytes
+  })
+
+  expect_plain_list(lines, each(7, 1000), each(1, 10, 1000))
+}
