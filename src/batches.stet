@@ -18,13 +18,20 @@ pub data Batch {
 }
 
 // The fish that have a boat, a species code and a state in common.
-pub data Group { boat: u16, code: u32, state: State, held: HeldTotal = HeldTotal {} }
+pub data Group {
+  boat: u16,
+  code: u32,
+  state: State,
+  held: HeldTotal = HeldTotal {},
+  last_held_line: u16 = 0,
+}
 
 // What some fish on the inspection list add up to.
 pub data HeldTotal {
   fish: Int = 0,
   grams: Int = 0,
   whole_grams: Int = 0,
+  most_grams: Grams = 0,
   misread: Int = 0,
   unweighed: Int = 0,
   unconverted: Int = 0,
@@ -34,6 +41,7 @@ pub fn HeldTotal.add(edit self, other: HeldTotal) {
   @fish += other.fish
   @grams += other.grams
   @whole_grams += other.whole_grams
+  @most_grams = max(@most_grams, other.most_grams)
   @misread += other.misread
   @unweighed += other.unweighed
   @unconverted += other.unconverted

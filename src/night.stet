@@ -5,15 +5,22 @@ import ./boxing { Boxing }
 import ./grading { Grade, State }
 import ./rules { BoxGrams, Rules }
 
-// What one boat landed under one species code. Either may be `conveyor.unknown_name`.
-pub data Account {
-  boat: u32,
-  code: u32,
+pub data Total {
   sold_fish: Int = 0,
   sold_grams: Int = 0,
   sold_whole_grams: Int = 0,
   held: HeldTotal = HeldTotal {},
 }
+
+pub fn Total.add(edit self, other: Total) {
+  @sold_fish += other.sold_fish
+  @sold_grams += other.sold_grams
+  @sold_whole_grams += other.sold_whole_grams
+  @held.add(other.held)
+}
+
+// What one boat landed under one species code. Either may be `conveyor.unknown_name`.
+pub data Account { boat: u32, code: u32, total: Total = Total {}, last_held_line: Int = 0 }
 
 // What all the fish in a lot have in common.
 pub data Kind { account: u32, state: State, size: u32, freshness: u32 }
@@ -65,7 +72,7 @@ pub fn Night.add(edit self, take batch: Batch) {
   accounts = batch.groups.map(group => {
     known = @auction.species.size
     code = if group.code < known { group.code } else { unknown_codes[group.code - known] }
-    @open_account(boats[group.boat], code, group.held)
+    @open_account(boats[group.boat], code, group)
   })
 
   var start = 0
@@ -85,9 +92,14 @@ pub fn Night.add(edit self, take batch: Batch) {
   @next_line += batch.line_count
 }
 
-fn Night.open_account(edit self, boat: u32, code: u32, held: HeldTotal) -> u32 {
+fn Night.open_account(edit self, boat: u32, code: u32, group: Group) -> u32 {
   position = @accounts.position_or_insert((boat, code), Account { boat, code })
-  @accounts.value_at(position).held.add(held)
+  edit account = @accounts.value_at(position)
+  account.total.held.add(group.held)
+  if group.held.fish > 0 {
+    account.last_held_line = max(account.last_held_line, @next_line + group.last_held_line)
+  }
+
   u32(position)
 }
 
@@ -109,7 +121,7 @@ fn Night.add_run(edit self, run: Run, group: Group, account: u32, stretch: Stret
   }
 
   grams = lot.add(stretch, sold, @auction.species[group.code].box_g)
-  edit total = @accounts.value_at(account)
+  edit total = @accounts.value_at(account).total
   total.sold_fish += run.count
   total.sold_grams += grams
   total.sold_whole_grams += run.whole_grams
@@ -133,12 +145,15 @@ fn Lot.add(edit self, stretch: Stretch, sold: Sold, box_grams: BoxGrams) -> Int 
 
 pub fn Night.misread_count(self) -> Int {
   var count = 0
-  for _, account in @accounts { count += account.held.misread }
+  for _, account in @accounts { count += account.total.held.misread }
   count
 }
 
+pub fn Night.boat_ranks(self) -> List<u32> { ranks(@boats) }
+pub fn Night.code_ranks(self) -> List<u32> { ranks(@codes) }
+
 // Returns each name's place in byte order.
-pub fn ranks(names: Map<Text, u32>) -> List<u32> {
+fn ranks(names: Map<Text, u32>) -> List<u32> {
   var places = List.filled(names.size, u32(0))
   in_order = List.filled_by(names.size, at => at).sorted_by(at => names.key_at(at)[..])
   for place, at in in_order { places[at] = u32(place) }
@@ -147,7 +162,7 @@ pub fn ranks(names: Map<Text, u32>) -> List<u32> {
 
 // Returns the lots' positions, by boat, and then as the rules order their species and grades.
 pub fn Night.catalog(self) -> List<u32> {
-  boat_ranks = ranks(@boats)
+  boat_ranks = @boat_ranks()
   var order = List.filled_by(@lots.size, at => u32(at))
   order.sort_by_int(at => @lots.key_at(at).freshness)
   order.sort_by_int(at => Int(@lots.key_at(at).state) * (1 << 32) + @lots.key_at(at).size)

@@ -56,7 +56,9 @@ pub fn Piles.new(auction: Rules) -> Piles {
 
 pub fn Piles.hold(edit self, fish: Held, total: HeldTotal) {
   @held.push(fish)
-  @groups[fish.group].held.add(total)
+  edit group = @groups[fish.group]
+  group.held.add(HeldTotal { ..total, most_grams: fish.grams })
+  group.last_held_line = max(group.last_held_line, fish.line)
 }
 
 // Grades the waiting fish, and leaves none waiting.

@@ -1,0 +1,274 @@
+// The printed report. Once its tables are measured, it's made in pieces that don't depend on each
+// other.
+import time
+import ./batches { HeldTotal }
+import ./grading { State }
+import ./night { Account, Kept, Night, Total }
+import ./reasons
+import ./tables { Cell, Pen, Printer, Ruler, can_align }
+
+data SpeciesCells { title: Cell, sizes: List<Cell>, freshness: List<Cell> }
+
+pub type Report {
+  catalog: List<u32>,
+  accounts: List<u32>,  // by boat and then by code
+  boats: List<Cell>,
+  codes: List<Cell>,
+  species: List<SpeciesCells>,
+  states: List<Cell>,
+  catalog_ruler: Ruler = Ruler.new(),
+  inspection_ruler: Ruler = Ruler.new(),
+  boat_ruler: Ruler = Ruler.new(),
+}
+
+pub type Piece =
+  | ready(List<u8>)
+  | lots(Size, Size)      // a range of the catalog
+  | inspection(Size)      // a batch
+  | accounts(Size, Size)  // a range of the totals by boat
+
+pub fn Report.new(night: Night, take catalog: List<u32>) -> Report {
+  (boat_ranks, code_ranks) = (night.boat_ranks(), night.code_ranks())
+  var accounts = List.filled_by(night.accounts.size, at => u32(at))
+  accounts.sort_by_int(at => {
+    account = night.accounts.value_at(at)
+    Int(boat_ranks[account.boat]) * code_ranks.size + code_ranks[account.code]
+  })
+
+  var report = Report {
+    catalog,
+    accounts,
+    boats: night.boats.map((name, _) => Cell(name)),
+    codes: night.codes.map((code, _) => Cell(code)),
+    species: night.auction.species.map(species => SpeciesCells {
+      title: Cell("{species.code} {species.name}"),
+      sizes: species.sizes.map(band => Cell(band.grade)),
+      freshness: species.freshness.map(limit => Cell(limit.grade)),
+    }),
+    states: State.all.map(state => Cell(state.name)),
+  }
+
+  report.measure(night)
+  report
+}
+
+fn Report.measure(edit self, night: Night) {
+  var catalog = Ruler.new(), inspection = Ruler.new(), boats = Ruler.new()
+  catalog_headings(edit catalog)
+  for at in 0..@catalog.size { @lot_row(edit catalog, night, at) }
+
+  inspection_headings(edit inspection)
+  total_headings(edit boats, ["Boat", "Species"])
+  for _, account in night.accounts {
+    @account_row(edit boats, account)
+
+    // None of an account's fish is wider than its last line and its greatest weight.
+    held = account.total.held
+    if held.fish > 0 {
+      @inspection_row(edit inspection, account, account.last_held_line, held.most_grams)
+    }
+  }
+
+  (@catalog_ruler, @inspection_ruler, @boat_ruler) = (catalog, inspection, boats)
+}
+
+// Returns the report's pieces, in order.
+pub fn Report.pieces(self, night: Night) -> List<Piece> {
+  // A row here is about four times as long as one of the packing list.
+  rows = max(night.piece_rows / 4, 1)
+  var lots = List<Piece>(), held = List<Piece>(), accounts = List<Piece>()
+  for at in 0..@catalog.size by rows { lots.push(:lots(at, min(at + rows, @catalog.size))) }
+  for at in 0..@accounts.size by rows {
+    accounts.push(:accounts(at, min(at + rows, @accounts.size)))
+  }
+
+  for at, batch in night.batches {
+    if not batch.held.is_empty() { held.push(:inspection(at)) }
+  }
+
+  title = "SALE CATALOG for {time.Timestamp.of(night.sale_time)}"
+  section(title, @catalog_ruler, lots, (edit pen) => catalog_headings(edit pen))
+    + section("\nINSPECTION LIST", @inspection_ruler, held, (edit pen) => {
+      inspection_headings(edit pen)
+      pen.out.extend("  Reason")
+    })
+    + section("\nLANDING TOTALS BY BOAT", @boat_ruler, accounts, (edit pen) => {
+      total_headings(edit pen, ["Boat", "Species"])
+    })
+    + [Piece.ready(@species_section(night))]
+}
+
+fn section(title: Str, ruler: Ruler, rows: [Piece], headings: fn(edit Printer)) -> List<Piece> {
+  var pen = Printer(ruler)
+  pen.out.extend("{title}\n")
+  if rows.is_empty() { pen.out.extend("(none)") } else { headings(edit pen) }
+  pen.end_row()
+  [Piece.ready(take pen.out)] + rows
+}
+
+pub fn Report.text(self, night: Night, piece: Piece) -> List<u8> {
+  match piece {
+    :ready(bytes) => bytes
+    :lots(start, end) => print_rows(@catalog_ruler, end - start, (edit pen, at) => {
+      @lot_row(edit pen, night, start + at)
+    })
+    :inspection(batch) => @inspection_rows(night, night.batches[batch])
+    :accounts(start, end) => print_rows(@boat_ruler, end - start, (edit pen, at) => {
+      @account_row(edit pen, night.accounts.value_at(@accounts[start + at]))
+    })
+  }
+}
+
+fn print_rows(ruler: Ruler, count: Int, draw: fn(edit Printer, Int)) -> List<u8> {
+  var pen = Printer(ruler)
+  pen.out.reserve(count * 128)
+  for at in 0..count {
+    draw(edit pen, at)
+    pen.end_row()
+  }
+
+  take pen.out
+}
+
+fn headings<P: Pen>(edit pen: P, left: [Str], right: [Str]) {
+  for heading in left { pen.left(Cell(heading)) }
+  for heading in right { pen.right(heading) }
+}
+
+fn catalog_headings<P: Pen>(edit pen: P) {
+  pen.begin_row(true)
+  pen.right("Lot")
+  headings(
+    edit pen,
+    ["Boat", "Species", "State", "Size", "Freshness"],
+    ["Boxes", "Fish", "Landed kg"],
+  )
+}
+
+fn Report.lot_row<P: Pen>(self, edit pen: P, night: Night, at: Int) {
+  kind = night.lots.key_at(@catalog[at])
+  lot = night.lots.value_at(@catalog[at])
+  account = night.accounts.value_at(kind.account)
+  boat = @boats[account.boat]
+  species = @species[account.code]
+  size = species.sizes[kind.size]
+  freshness = species.freshness[kind.freshness]
+
+  pen.begin_row(
+    can_align(boat) and can_align(species.title) and can_align(size) and can_align(freshness)
+  )
+  pen.number(at + 1)
+  pen.left(boat)
+  pen.left(species.title)
+  pen.left(@states[Int(kind.state)])
+  pen.left(size)
+  pen.left(freshness)
+  pen.number(lot.boxing.boxes)
+  pen.number(lot.fish_count)
+  pen.kilograms(lot.grams)
+}
+
+// The reason comes last, so it's neither measured nor padded.
+fn inspection_headings<P: Pen>(edit pen: P) {
+  pen.begin_row(true)
+  pen.right("Line")
+  headings(edit pen, ["Boat", "Species"], ["Landed kg"])
+}
+
+fn Report.inspection_row<P: Pen>(self, edit pen: P, account: Account, line: Size, grams: Size) {
+  pen.begin_row(@can_align(account))
+  pen.number(line)
+  pen.left(@boats[account.boat])
+  pen.left(@codes[account.code])
+  if grams == 0 { pen.right("?") } else { pen.kilograms(grams) }
+}
+
+fn Report.inspection_rows(self, night: Night, batch: Kept) -> List<u8> {
+  print_rows(@inspection_ruler, batch.held.size, (edit pen, at) => {
+    fish = batch.held[at]
+    account = night.accounts.value_at(batch.accounts[fish.group])
+    @inspection_row(edit pen, account, batch.first_line + fish.line, fish.grams)
+    pen.out.extend("  ")
+    reasons.add(edit pen.out, fish)
+  })
+}
+
+fn Report.can_align(self, account: Account) -> Bool {
+  can_align(@boats[account.boat]) and can_align(@codes[account.code])
+}
+
+fn total_headings<P: Pen>(edit pen: P, labels: [Str]) {
+  pen.begin_row(true)
+  headings(edit pen, labels, ["Fish", "In lots kg", "Inspection kg", "Landed kg", "Whole kg"])
+}
+
+fn Report.account_row<P: Pen>(self, edit pen: P, account: Account) {
+  pen.begin_row(@can_align(account))
+  pen.left(@boats[account.boat])
+  pen.left(@codes[account.code])
+  total_cells(edit pen, account.total)
+}
+
+fn total_cells<P: Pen>(edit pen: P, total: Total) {
+  pen.number(total.sold_fish + total.held.fish)
+  pen.kilograms(total.sold_grams)
+  pen.kilograms(total.held.grams)
+  pen.kilograms(total.sold_grams + total.held.grams)
+  pen.kilograms(total.sold_whole_grams + total.held.whole_grams)
+}
+
+fn Report.species_section(self, night: Night) -> List<u8> {
+  var totals = List.filled(@codes.size, Total {}), all = Total {}
+  code_ranks = night.code_ranks()
+  var names = List.filled(@codes.size, Cell(""))
+  for code, rank in code_ranks { names[rank] = @codes[code] }
+  for _, account in night.accounts {
+    totals[code_ranks[account.code]].add(account.total)
+    all.add(account.total)
+  }
+
+  var rows = List<(Cell, Total)>()
+  for rank, total in totals {
+    if total != Total {} { rows.push((names[rank], total)) }
+  }
+
+  rows.push((Cell("Total"), all))
+
+  var ruler = Ruler.new()
+  total_headings(edit ruler, ["Species"])
+  for (name, total) in rows { species_row(edit ruler, name, total) }
+
+  var pen = Printer(ruler)
+  pen.out.extend("\nLANDING TOTALS BY SPECIES\n")
+  total_headings(edit pen, ["Species"])
+  pen.end_row()
+  for (name, total) in rows {
+    species_row(edit pen, name, total)
+    pen.end_row()
+  }
+
+  pen.out.extend(caveats(all.held))
+  take pen.out
+}
+
+fn species_row<P: Pen>(edit pen: P, name: Cell, total: Total) {
+  pen.begin_row(can_align(name))
+  pen.left(name)
+  total_cells(edit pen, total)
+}
+
+// Says where the totals fall short of what was really landed.
+fn caveats(held: HeldTotal) -> Text {
+  var notes = ""
+  if held.unweighed > 0 {
+    notes.add("The weights leave out {held.unweighed} fish with no usable weight.\n")
+  }
+
+  if held.unconverted > 0 {
+    notes.add(
+      "Whole kg has the landed weight of {held.unconverted} fish that couldn't be converted.\n"
+    )
+  }
+
+  notes
+}
