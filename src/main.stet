@@ -4,9 +4,10 @@ import io
 import system
 import time
 import ./conveyor { HeaderError }
-import ./plain/landing { Intake, Landing }
-import ./plain/packing
-import ./plain/report
+import ./input
+import ./night { Night }
+import ./packing
+import ./report { Report }
 import ./rules { Rules }
 
 // Grades a night's catch, and prints the sale catalog, the inspection list and the landing totals.
@@ -29,16 +30,8 @@ fn read_rules(file: cli.File) -> Rules {
   rules.parse(text) catch e { fail Failure.bad_input("{file.text()}: {e}") }
 }
 
-fn grade_log(path: Path?, auction: Rules, sale_time: Moment) -> Landing {
-  var log = io.reader_or_stdin(path)
-  header = log.read_line() else fail HeaderError.absent
-  var intake = Intake(header, auction, sale_time)
-  log.each_line(line => intake.add_line(line))
-  intake.finish()
-}
-
-fn read_log(file: cli.File?, auction: Rules, sale_time: Moment) -> Landing {
-  grade_log(file?.path(), auction, sale_time) catch e {
+fn read_log(file: cli.File?, auction: Rules, sale_time: Moment) -> Night {
+  input.read_night(file?.path(), auction, sale_time) catch e {
     fail Failure.bad_input(match e {
       io.Error(problem) => "{problem.unquoted()}"
       HeaderError(problem) => "{file?.text() else "standard input"}: {problem}"
@@ -51,29 +44,36 @@ fn is_an_input(output: Path, options: Options) -> Bool {
   io.is_same_file(output, options.rules.path()) or io.is_same_file(output, log)
 }
 
-fn save_packing_list(night: Landing, output: Path, options: Options) {
+fn save_packing_list(night: Night, catalog: [u32], output: Path, options: Options) {
   if is_an_input(output, options) {
     fail Failure.bad_input("--packing-list is one of the inputs")
   }
 
-  io.save_or_print(output, add => packing.write(night, add))
+  io.save_or_print(output, add => {
+    for piece in packing.pieces(night, catalog) { add(packing.text(night, piece)) }
+  })
+}
+
+fn print_report(night: Night, report: Report) {
+  for piece in report.pieces(night) { io.write_stdout(report.text(night, piece)) }
 }
 
 fn run(options: Options) {
   night = read_log(options.log, read_rules(options.rules), options.at.moment())
+  catalog = night.catalog()
 
   // This comes first, so that no catalog is printed beside an earlier run's packing list.
   if options.packing_list is some(file) {
-    save_packing_list(night, file.path(), options) catch io.Error(e) {
+    save_packing_list(night, catalog, file.path(), options) catch io.Error(e) {
       fail Failure.write_failed("can't save the packing list: {e.unquoted()}")
     }
   }
 
-  io.write_stdout(report.text(night)) catch e {
+  print_report(night, Report(night, catalog)) catch e {
     fail Failure.write_failed("the report is incomplete: {e.unquoted()}")
   }
 
-  misread = night.sale.held.count(fish => fish is :misread(_))
+  misread = night.misread_count()
   if misread > 0 {
     fail Failure.unreadable_lines(
       "couldn't grade {misread.with_noun("line", "lines")}: see the inspection list"

@@ -2,6 +2,10 @@
 import ./conveyor { Reader }
 import ./night { Night }
 import ./plain/landing { Intake, Landing }
+import ./packing
+import ./plain/packing as plain_packing
+import ./plain/report as plain_report
+import ./report { Report }
 import ./samples { demo_rules, header, sale_time }
 import ./sorter { Sorter }
 
@@ -21,4 +25,21 @@ pub fn night_in_batches(lines: [List<u8>], batch_lines: Int, piece_rows: Size) -
   }
 
   joined
+}
+
+// The report and the packing list.
+pub fn plain_outputs(lines: [List<u8>], headings: Str = header) -> (Text, Text) {
+  plain = plain_night(lines, headings)
+  var list = List<u8>()
+  plain_packing.write(plain, piece => list.extend(piece))
+  (plain_report.text(plain), list.utf8_lossy())
+}
+
+pub fn outputs(joined: Night) -> (Text, Text) {
+  catalog = joined.catalog()
+  report = Report(joined, catalog)
+  (
+    report.pieces(joined).flat_map(piece => report.text(joined, piece)).utf8_lossy(),
+    packing.pieces(joined, catalog).flat_map(piece => packing.text(joined, piece)).utf8_lossy(),
+  )
 }

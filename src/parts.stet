@@ -1,0 +1,72 @@
+// Cuts the log into parts that can be graded side by side, and turns a part into batches. Each
+// `fetch` fills a buffer with the log's bytes from an offset.
+import ./batches { Batch, max_lines }
+import ./conveyor { Reader }
+import ./sorter { Sorter }
+
+// How much is fetched at a time. It stays in the cache while it's read.
+const window_bytes = 65_000
+
+// Returns the whole lines that start at `start` or later, and before `end`, as a range of offsets.
+// `start` comes after the header.
+pub fn whole_lines<E>(
+  start: Size,
+  end: Size,
+  log_size: Size,
+  fetch: fn(Size, edit [u8]) fails E,
+) -> (Size, Size) {
+  require 0 < start < end <= log_size
+
+  first = after_newline(start - 1, end, fetch)
+  if first == end { return (end, end) }
+  (first, after_newline(end - 1, log_size, fetch))
+}
+
+// Returns the offset after the next newline, or `end` if there's none before that.
+fn after_newline<E>(start: Size, end: Size, fetch: fn(Size, edit [u8]) fails E) -> Size {
+  var buffer = [u8(0); 4096]
+  for at in start..end by buffer.size {
+    edit piece = buffer[..min(buffer.size, end - at)]
+    fetch(at, edit piece)
+    if piece.find('\n') is some(found) { return at + found + 1 }
+  }
+
+  end
+}
+
+// Grades the lines from `start` to `end`. Only the log's last line may lack its newline.
+pub fn grade<E>(
+  reader: Reader,
+  start: Size,
+  end: Size,
+  fetch: fn(Size, edit [u8]) fails E,
+) -> List<Batch> {
+  var done = List<Batch>(), sorter = Sorter(reader), at = start
+  var window = List.filled(window_bytes, u8(0))
+  while at < end {
+    edit text = window[..min(window_bytes, end - at)]
+    fetch(at, edit text)
+
+    // A line that's cut off is fetched again, at the start of the next window.
+    var size = (text.find_last('\n') else -1) + 1, long_line = List<u8>()
+    if size == 0 {
+      size = after_newline(at, end, fetch) - at
+      long_line = List.filled(size, u8(0))
+      fetch(at, edit long_line)
+    }
+
+    for line in (if long_line.is_empty() { text[..size] } else { long_line[..] }).lines() {
+      if sorter.line_count == max_lines { done.push(replace(edit sorter, Sorter(reader)).finish()) }
+      sorter.add_line(line)
+    }
+
+    at += size
+  }
+
+  done.push(sorter.finish())
+  done
+}
+
+pub fn grade_text(reader: Reader, text: [u8]) -> List<Batch> {
+  grade(reader, 0, text.size, (at, edit into) => into.copy_from(text[at..at + into.size]))
+}

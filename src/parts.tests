@@ -1,0 +1,52 @@
+import ./logs
+import ./night { Night }
+import ./nights
+import ./samples { demo_rules, header, sale_time }
+
+const sound_line = "Ada,COD,whole,600,2000,1,2027-01-07T04:00:00Z"
+
+// `body` is the log after its header.
+fn expect_plain_outputs(body: [u8], part_bytes: Int) {
+  log = concat([header, "\n", body])
+  reader = Reader(header, demo_rules(), sale_time())
+  var joined = Night(reader.auction, sale_time())
+  for start in header.size + 1..log.size by part_bytes {
+    (first, last) = whole_lines(
+      start,
+      min(start + part_bytes, log.size),
+      log.size,
+      (at, edit into) => { into.copy_from(log[at..at + into.size]) },
+    )
+
+    for batch in grade_text(reader, log[first..last]) { joined.add(batch) }
+  }
+
+  expect nights.outputs(joined) == nights.plain_outputs(body.lines().map(line => copy line))
+}
+
+test "a log gives the plain outputs, wherever it's cut" (seed: u32, count: u8, part_bytes: u16) {
+  ending = ["\n", "\r\n"][seed % 2]
+  body = logs.any_lines(seed, count).flat_map(line => concat([line, ending]))
+  expect_plain_outputs(body[..max(body.size - seed / 2 % 3, 0)], 200 + Int(part_bytes))
+}
+
+test "a part may be cut at any byte of a line" {
+  expect_plain_outputs(
+    "{sound_line}\r\n\n{sound_line}\n{sound_line}",
+    each(1, 2, 45, 46, 47, 48, 49),
+  )
+}
+
+test "a line may be longer than a window, and than a part" {
+  padding = " ".repeat(window_bytes - sound_line.size + each(-2, -1, 0, 5000))
+  long_line = sound_line + padding
+  expect_plain_outputs(
+    "{sound_line}\n{long_line}\r\n{long_line}\n{long_line}",
+    each(30_000, 1 << 20),
+  )
+}
+
+test "a part may have more lines than a batch" {
+  blanks = "\n".repeat(max_lines - each(1, 2))
+  expect_plain_outputs("{sound_line}\n{blanks}{sound_line}\nx\n{sound_line}\n", 1 << 20)
+}
