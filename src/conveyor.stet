@@ -78,6 +78,11 @@ pub fn Reader.new(header: [u8], auction: Rules, sale_time: Moment) -> Reader {
   Reader { auction, sale_time, positions, cell_count: headings.size, cell_starts, species_ids }
 }
 
+// Whether the log has just the seven columns, in the order that Column lists them.
+pub fn Reader.has_usual_columns(self) -> Bool {
+  @cell_count == @positions.size and @positions.is_sorted()
+}
+
 // Returns the names in the order of their ids.
 pub fn Reader.boat_names(self) -> List<Text> { @boat_ids.map((name, _) => name.utf8_lossy()) }
 

@@ -3,9 +3,7 @@
 import ./batches { Batch, max_lines }
 import ./conveyor { Reader }
 import ./sorter { Sorter }
-
-// How much is fetched at a time. It stays in the cache while it's read.
-const window_bytes = 65_000
+import ./windows { Window }
 
 // Returns the whole lines that start at `start` or later, and before `end`, as a range of offsets.
 // `start` comes after the header.
@@ -42,25 +40,24 @@ pub fn grade<E>(
   fetch: fn(Size, edit [u8]) fails E,
 ) -> List<Batch> {
   var done = List<Batch>(), sorter = Sorter(reader), at = start
-  var window = List.filled(window_bytes, u8(0))
+  var window = Window.new()
   while at < end {
-    edit text = window[..min(window_bytes, end - at)]
-    fetch(at, edit text)
-
     // A line that's cut off is fetched again, at the start of the next window.
-    var size = (text.find_last('\n') else -1) + 1, long_line = List<u8>()
-    if size == 0 {
-      size = after_newline(at, end, fetch) - at
-      long_line = List.filled(size, u8(0))
-      fetch(at, edit long_line)
+    size = window.load(min(windows.capacity, end - at), (edit into) => fetch(at, edit into))
+    if sorter.line_count + max(window.line_count, 1) > max_lines {
+      done.push(replace(edit sorter, Sorter(reader)).finish())
     }
 
-    for line in (if long_line.is_empty() { text[..size] } else { long_line[..] }).lines() {
-      if sorter.line_count == max_lines { done.push(replace(edit sorter, Sorter(reader)).finish()) }
-      sorter.add_line(line)
+    if size > 0 {
+      sorter.add_window(window)
+      at += size
+    } else {
+      // This line is longer than a window, or has no newline.
+      var text = List.filled(after_newline(at, end, fetch) - at, u8(0))
+      fetch(at, edit text)
+      sorter.add_line(text.strip_suffix("\r\n") else text.strip_suffix("\n") else text)
+      at += text.size
     }
-
-    at += size
   }
 
   done.push(sorter.finish())

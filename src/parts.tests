@@ -38,7 +38,7 @@ test "a part may be cut at any byte of a line" {
 }
 
 test "a line may be longer than a window, and than a part" {
-  padding = " ".repeat(window_bytes - sound_line.size + each(-2, -1, 0, 5000))
+  padding = " ".repeat(windows.capacity - sound_line.size + each(-2, -1, 0, 5000))
   long_line = sound_line + padding
   expect_plain_outputs(
     "{sound_line}\n{long_line}\r\n{long_line}\n{long_line}",

@@ -1,9 +1,14 @@
 // Turns lines of the log into a batch.
+import hint
+import cpu/simd512
 import ./batches { Batch, Group, Held, HeldTotal, max_lines }
 import ./conveyor { BoatId, Misread, Reader, unknown_name }
 import ./flaws { Flaws }
 import ./grading { Reading, State }
+import ./heads { Heads, Meaning }
 import ./piles { Piles, Waiting }
+import ./tails { Calendar, Tails, lines_at_once }
+import ./windows { Window }
 
 pub type Sorter {
   reader: Reader,
@@ -12,6 +17,8 @@ pub type Sorter {
   group_ids: Map<(u16, u32, State), u16> = Map(),
   waiting: List<Waiting>,  // by species
   piles: Piles,
+  calendar: Calendar,
+  heads: Heads = Heads.new(),
 }
 
 pub fn Sorter.new(reader: Reader) -> Sorter {
@@ -19,22 +26,77 @@ pub fn Sorter.new(reader: Reader) -> Sorter {
     reader,
     waiting: List.filled(reader.auction.species.size, Waiting.new()),
     piles: Piles(reader.auction),
+    calendar: Calendar(reader.sale_time),
+  }
+}
+
+pub fn Sorter.add_window(edit self, window: Window) {
+  require @line_count + window.line_count <= max_lines
+
+  if not @reader.has_usual_columns() {
+    for number in 0..window.line_count { @add_line(window.line(number)) }
+    return
+  }
+
+  var tails = Tails.new()
+  for first in 0..window.line_count by lines_at_once {
+    tails.read(window, first, @calendar)
+    @add_tails(window, first, tails)
+  }
+}
+
+// The hot loop. A line whose tail was read and whose head is known needs no more reading.
+simd fn Sorter.add_tails(edit self, window: Window, first: Size, tails: Tails) {
+  require first < window.line_count, @line_count + window.line_count - first <= max_lines
+
+  simd512.enable()
+  count = min(lines_at_once, window.line_count - first)
+  first_line = @line_count
+  @line_count += count
+  for k in 0..count {
+    line = u16(first_line + k)
+    start = Int(window.ends[first + k]) + 1
+    head = window.bytes[start..start + heads.longest]
+    if @heads.find(head, tails.head_size[k]) is some(meaning) {
+      @add_fish(line, meaning.group, meaning.species, Reading {
+        state: meaning.state,
+        grams: tails.grams[k],
+        length: tails.length[k],
+        temperature: tails.temperature[k],
+        age: tails.age[k],
+      })
+    } else {
+      hint.cold_path()
+      if @read_line(line, window.line(first + k)) is some(meaning) {
+        @heads.add(head, tails.head_size[k], meaning)
+      }
+    }
   }
 }
 
 pub fn Sorter.add_line(edit self, text: [u8]) {
   require @line_count < max_lines
 
-  line = u16(@line_count)
   @line_count += 1
-  if text.trim().is_empty() { return }
+  _ = @read_line(u16(@line_count - 1), text)
+}
+
+// Returns what the line's head means, if the line is sound.
+fn Sorter.read_line(edit self, line: u16, text: [u8]) -> Meaning? {
+  hint.no_inline()
+  if text.trim().is_empty() { return none }
 
   match @reader.read(line, text) {
     :measured(fish) => {
-      group = @group_id(fish.boat, u32(Int(fish.species)), fish.reading.state)
-      @add_fish(line, group, Int(fish.species), fish.reading)
+      (species, state) = (u32(Int(fish.species)), fish.reading.state)
+      group = @group_id(fish.boat, species, state)
+      @add_fish(line, group, species, fish.reading)
+      Meaning { group, species, state }
     }
-    :misread(fish) => @hold_misread(line, fish)
+    :misread(fish) => {
+      @hold_misread(line, fish)
+      none
+    }
   }
 }
 
