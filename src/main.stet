@@ -6,6 +6,7 @@ import time
 import ./conveyor { HeaderError }
 import ./input
 import ./night { Night }
+import ./output
 import ./packing
 import ./report { Report }
 import ./rules { Rules }
@@ -39,23 +40,21 @@ fn read_log(file: cli.File?, auction: Rules, sale_time: Moment) -> Night {
   }
 }
 
-fn is_an_input(output: Path, options: Options) -> Bool {
+fn is_an_input(path: Path, options: Options) -> Bool {
   log: Path = options.log?.path() else "/dev/stdin"
-  io.is_same_file(output, options.rules.path()) or io.is_same_file(output, log)
+  io.is_same_file(path, options.rules.path()) or io.is_same_file(path, log)
 }
 
-fn save_packing_list(night: Night, catalog: [u32], output: Path, options: Options) {
-  if is_an_input(output, options) {
+fn save_packing_list(night: Night, catalog: [u32], path: Path, options: Options) {
+  if is_an_input(path, options) {
     fail Failure.bad_input("--packing-list is one of the inputs")
   }
 
-  io.save_or_print(output, add => {
-    for piece in packing.pieces(night, catalog) { add(packing.text(night, piece)) }
-  })
+  output.save(path, packing.pieces(night, catalog), piece => packing.text(night, piece))
 }
 
 fn print_report(night: Night, report: Report) {
-  for piece in report.pieces(night) { io.write_stdout(report.text(night, piece)) }
+  output.print(report.pieces(night), piece => report.text(night, piece))
 }
 
 fn run(options: Options) {

@@ -59,3 +59,10 @@ expect_exit 2 --packing-list night.csv < night.csv
 # A pipe delivers the log in pieces of other sizes.
 cat night.csv | expect_exit 1 > piped.txt
 cmp report.txt piped.txt
+
+# The packing list can go to a pipe, or through a link.
+ln -s linked.csv link.csv
+expect_exit 1 --packing-list link.csv night.csv > /dev/null
+cmp boxes.csv linked.csv
+cat boxes.csv report.txt > both.txt
+expect_exit 1 --packing-list /dev/stdout < night.csv | cmp both.txt -
