@@ -54,7 +54,7 @@ pub type Night {
   next_line: Int = 2,
 }
 
-pub fn Night.new(auction: Rules, sale_time: Moment, piece_rows: Size = 16_000) -> Night {
+pub fn Night.new(auction: Rules, sale_time: Moment, piece_rows: Size = 11_000) -> Night {
   var codes = Map<Text, u32>()
   for species in auction.species { _ = number(edit codes, species.code) }
   Night { auction, sale_time, piece_rows, codes }

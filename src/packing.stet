@@ -1,9 +1,9 @@
 // The packing list: a CSV file that says where each fish goes, box by box. It's made in pieces
 // that don't depend on each other.
+import ./batches { Fish }
 import ./boxing { Boxing }
-import ./digits
 import ./night { Kept, Night, Stretch }
-import ./rules { BoxGrams }
+import ./rows { Rows }
 
 // Some of one lot's stretches, and how its boxes stood before them.
 data Portion { number: Size, lot: u32, start: Size, end: Size, fish_count: Int, boxing: Boxing }
@@ -53,76 +53,35 @@ pub fn text(night: Night, piece: Piece) -> List<u8> {
   }
 }
 
-// Room for a row's lot and box, and for the whole row.
-const label_bytes = 2 * digits.most_bytes
-const row_bytes = 4 * digits.most_bytes
-
 fn lot_rows(night: Night, portions: [Portion]) -> List<u8> {
-  var out = List<u8>(), end: Size = 0
-  out.reserve(portions.sum(portion => portion.fish_count) * 26 + 4096)
+  // Each stretch is in another batch. Asking for them all first lets the waits overlap.
   for portion in portions {
-    account = night.accounts.value_at(night.lots.key_at(portion.lot).account)
-    var label = Label(portion.number, portion.boxing, night.auction.species[account.code].box_g)
-    stretches = night.lots.value_at(portion.lot).stretches[portion.start..portion.end]
-    for at, stretch in stretches {
-      // Each stretch is in another batch, and so isn't in the cache.
-      if stretches.get(at + 2) is some(later) {
-        night.batches[later.batch].sold.fish.prefetch(later.start)
-      }
-
-      end = label.put_rows(edit out, end, night.batches[stretch.batch], stretch)
+    for stretch in stretches_of(night, portion) {
+      fish = fish_in(night, stretch)
+      for at in 0..min(fish.size, 256) by 16 { fish.prefetch(at) }
+      fish.prefetch(fish.size - 1)
     }
   }
 
-  out.truncate(end)
-  out
-}
-
-// How the rows of the open box begin, such as "12,3,".
-type Label {
-  text: [u8; label_bytes] = [0; label_bytes],
-  box_at: Size = 0,
-  size: Size = 0,
-  boxing: Boxing,
-  box_grams: BoxGrams,
-}
-
-fn Label.new(lot: Size, boxing: Boxing, box_grams: BoxGrams) -> Label {
-  var label = Label { boxing, box_grams }
-  label.box_at = put_cell(edit label.text, 0, lot, ',')
-  label.size = put_cell(edit label.text, label.box_at, boxing.boxes, ',')
-  label
-}
-
-simd fn Label.put_rows(
-  edit self,
-  edit out: List<u8>,
-  start: Size,
-  batch: Kept,
-  stretch: Stretch,
-) -> Size {
-  var end = start, boxing = @boxing
-  for fish in batch.sold.fish[stretch.start..Int(stretch.start) + stretch.count] {
-    grams = batch.sold.grams(fish)
-    box = boxing.boxes
-    boxing.add(grams, @box_grams)
-    if boxing.boxes != box { @size = put_cell(edit @text, @box_at, boxing.boxes, ',') }
-
-    if end + row_bytes > out.size { out.grow_by(4096, 0) }
-    edit row = out[end..end + row_bytes]
-    row[..label_bytes].copy_from(@text)
-    weight_at = put_cell(edit row, @size, batch.first_line + fish.line, ',')
-    end += put_cell(edit row, weight_at, grams, '\n')
+  var rows = Rows(portions.sum(portion => portion.fish_count))
+  for portion in portions {
+    account = night.accounts.value_at(night.lots.key_at(portion.lot).account)
+    rows.begin_lot(portion.number, portion.boxing, night.auction.species[account.code].box_g)
+    for stretch in stretches_of(night, portion) {
+      batch = night.batches[stretch.batch]
+      rows.add(fish_in(night, stretch), batch.sold, batch.first_line)
+    }
   }
 
-  @boxing = boxing
-  end
+  rows.finish()
 }
 
-inline fn put_cell(edit out: [u8], at: Size, number: Size, separator: u8) -> Size {
-  end = digits.put(edit out, at, number)
-  out[end] = separator
-  end + 1
+fn stretches_of(night: Night, portion: Portion) -> [Stretch] {
+  night.lots.value_at(portion.lot).stretches[portion.start..portion.end]
+}
+
+fn fish_in(night: Night, stretch: Stretch) -> [Fish] {
+  night.batches[stretch.batch].sold.fish[stretch.start..Int(stretch.start) + stretch.count]
 }
 
 fn inspection_rows(batch: Kept) -> List<u8> {
