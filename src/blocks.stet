@@ -63,17 +63,17 @@ pub fn Verdicts.verdict(self, lane: Lane) -> Verdict {
   }
 }
 
-// Numbers each lane's grade from 1, by size and then by freshness, or gives 0 for no grade.
-pub inline fn Verdicts.grade_numbers(self, freshness_count: u32) -> [u64; lanes] {
-  var numbers = [u64(0); lanes]
-  for k in 0..lanes {
-    is_flagged = (@too_light[k] | @too_heavy[k] | @too_cold[k]) != 0
-    is_sold = (not is_flagged) & (@size[k] != 0) & (@freshness[k] != 0)
-    number = u64(max(@size[k], 1) - 1) * u64(freshness_count) + u64(@freshness[k])
-    numbers[k] = if is_sold { number } else { 0 }
-  }
+pub inline fn Verdicts.is_sold(self, lane: Lane) -> Bool {
+  claim result == (@verdict(lane).sale_grade() is not none)
 
-  numbers
+  is_flagged = (@too_light[lane] | @too_heavy[lane] | @too_cold[lane]) != 0
+  (not is_flagged) & (@size[lane] != 0) & (@freshness[lane] != 0)
+}
+
+// Numbers a sold fish's grade from 1, by size and then by freshness. It's for a species with fewer
+// than 65,536 grades.
+pub inline fn Verdicts.grade_number(self, lane: Lane, freshness_count: u16) -> u32 {
+  u32(u16(max(@size[lane], 1) - 1)) * freshness_count + @freshness[lane]
 }
 
 pub fn Verdicts.whole_weight(self, lane: Lane) -> WholeGrams { @whole_grams[lane] }

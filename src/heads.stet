@@ -1,12 +1,19 @@
 // Remembers what the heads of recent lines meant. A head is a line's boat, species and state, just
 // as they're written, with any quotes or padding and the comma after them.
 import masks
+import cpu/simd512
 import ./grading { State }
+import ./windows { Window }
 
 pub const longest = 64
 const slot_bits = 13
 
 pub data Meaning { group: u16, species: u32, state: State }
+
+// Its species is out of range.
+pub const unknown = Meaning { species: u32.max_value(), group: 0, state: :whole }
+
+pub fn Meaning.is_known(self) -> Bool { @species != unknown.species }
 
 data Head { text: [u8; longest], size: u32, meaning: Meaning }
 
@@ -15,12 +22,7 @@ pub type Heads { known: List<Head>, slots: List<u16> } where slots.size == 1 << 
 
 pub fn Heads.new() -> Heads {
   // No head is this long, so the slots can start as zeros.
-  unmatched = Head {
-    text: [0; longest],
-    size: longest + 1,
-    meaning: Meaning { group: 0, species: 0, state: :whole },
-  }
-
+  unmatched = Head { text: [0; longest], size: longest + 1, meaning: unknown }
   Heads { known: [unmatched], slots: List.filled(1 << slot_bits, 0) }
 }
 
@@ -35,14 +37,33 @@ inline fn slot_of(line: [u8], size: u32) -> Int {
   Int(mixed >> (64 - slot_bits))
 }
 
-// `line` has at least the head's `size` bytes, and then whatever follows them.
-pub inline fn Heads.find(self, line: [u8], size: u32) -> Meaning? {
+// Finds what the heads mean, for the lines from `first` on.
+pub simd fn Heads.find_all(
+  self,
+  window: Window,
+  first: Size,
+  sizes: [u32],
+  edit meanings: [Meaning],
+) {
+  require first + sizes.size <= windows.capacity, meanings.size == sizes.size
+
+  simd512.enable()
+  text = window.bytes[..windows.padded_size]
+  ends = window.ends[first..first + sizes.size]
+  for k, size in sizes {
+    start = Int(ends[k]) + 1
+    meanings[k] = @find(text[start..start + longest], size)
+  }
+}
+
+// `line` has the head's `size` bytes, and then whatever follows them.
+pub inline fn Heads.find(self, line: [u8], size: u32) -> Meaning {
   require line.size == longest
 
-  if size > longest { return none }
+  if size > longest { return unknown }
   head = @known[@slots[slot_of(line, size)]]
   same = masks.first_set_bit(masks.bitmask_x64(k => line[k] != head.text[k]))
-  if (head.size == size) & (same >= size) { head.meaning } else { none }
+  if head.size == size and same >= size { head.meaning } else { unknown }
 }
 
 pub fn Heads.add(edit self, line: [u8], size: u32, meaning: Meaning) {

@@ -39,13 +39,13 @@ pub fn grade<E>(
   end: Size,
   fetch: fn(Size, edit [u8]) fails E,
 ) -> List<Batch> {
-  var done = List<Batch>(), sorter = Sorter(reader), at = start
+  var done = List<Batch>(), sorter = Sorter(reader, min((end - start) / 48, max_lines)), at = start
   var window = Window.new()
   while at < end {
     // A line that's cut off is fetched again, at the start of the next window.
     size = window.load(min(windows.capacity, end - at), (edit into) => fetch(at, edit into))
     if sorter.line_count + max(window.line_count, 1) > max_lines {
-      done.push(replace(edit sorter, Sorter(reader)).finish())
+      done.push(replace(edit sorter, Sorter(reader, min((end - at) / 48, max_lines))).finish())
     }
 
     if size > 0 {

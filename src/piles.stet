@@ -1,18 +1,17 @@
 // Grades the fish of one batch a block at a time, and sorts them into runs of like fish.
+import hint
+import masks
+import cpu/simd512
 import ./batches { Fish, Group, Held, HeldTotal, Run, Sold }
-import ./blocks { Block, Lane, lanes }
+import ./blocks { Block, Lane, Verdicts, lanes }
 import ./flaws { Flaws }
 import ./grading { Grade, Reading, Verdict }
 import ./rules { Rules, Species }
 import ./units { Grams }
 
-// Fish of one species that are waiting to fill a block.
-pub type Waiting {
-  block: Block = Block.new(),
-  lines: [u16; lanes] = [0; lanes],
-  groups: [u16; lanes] = [0; lanes],
-  count: Int = 0,
-}
+// Fish of one species that are waiting to fill a block. A tag is a fish's group × 65,536 + its
+// line.
+pub type Waiting { block: Block = Block.new(), tags: [u32; lanes] = [0; lanes], count: u32 = 0 }
 
 pub fn Waiting.new() -> Waiting { Waiting {} }
 
@@ -20,38 +19,47 @@ pub fn Waiting.new() -> Waiting { Waiting {} }
 pub inline fn Waiting.add(edit self, line: u16, group: u16, reading: Reading) -> Bool {
   lane = Lane(@count)
   @block.set(lane, reading)
-  @lines[lane] = line
-  @groups[lane] = group
-  @count = lane + 1
+  @tags[lane] = (u32(group) << 16) | line
+  @count = u32(lane + 1)
   lane == lanes - 1
 }
 
-// A run that's being gathered. Its key is its group × `stride` + its grade's number.
-data Pile { key: u64, whole_grams: u64 = 0, count: u32 = 0 }
+// A fish's key is its group × `stride` + its grade's number. Each key below this has the pile of
+// that number. Larger ones only come of thousands of groups or grades, and are looked up in a map.
+const direct_keys = 1 << 16
 
-data Graded { pile: u16, line: u16, grams: Grams }
+// Pile 0 is no key's, and takes the fish that are refused.
+const no_pile = 0
 
-const cache_size = 1 << 14
+// A pile's tally is its count × this + its whole grams, which come to less than this in any batch.
+const one_fish: u64 = 1 << 48
 
 pub type Piles {
-  pub groups: List<Group> = [],
-  stride: u64,  // More than any grade's number. It's odd, to spread keys over the cache.
-  piles: List<Pile>,
-  runs: List<Run> = [],
-  // The latest pile for each key's low bits. If two keys take turns here, each starts a new pile
-  // every time, which costs time but keeps the fish in order.
-  cache: List<u16>,
-  graded: List<Graded> = [],
+  pub readonly groups: List<Group> = [],
+  stride: Size,  // More than any grade's number.
+  tallies: List<u64> = [0],
+  large_keys: Map<(u16, Grade), u32> = Map(),
+
+  // The graded fish, a block at a time. Each is its low 16 bits of grams × 65,536 + its line.
+  graded: List<u32> = [],
+  graded_piles: List<u32> = [],
+  heavy_by_line: Map<u16, Grams> = Map(),
   held: List<Held> = [],
 }
 
-pub fn Piles.new(auction: Rules) -> Piles {
+pub fn Piles.new(auction: Rules, expected_fish: Int) -> Piles {
   most_grades = auction.species.map(one => one.sizes.size * one.freshness.size).max() else 0
-  Piles {
-    stride: u64(most_grades + 1) | 1,
-    piles: [Pile { key: 0 }],  // This matches no key, so the cache can start as zeros.
-    cache: List.filled(cache_size, u16(0)),
-  }
+  var piles = Piles { stride: most_grades + 1 }
+  piles.graded.reserve(expected_fish)
+  piles.graded_piles.reserve(expected_fish)
+  piles
+}
+
+// Returns the group's number.
+pub fn Piles.add_group(edit self, group: Group) -> u16 {
+  @groups.push(group)
+  @tallies.grow_to(min(@groups.size * @stride, direct_keys), 0)
+  u16(@groups.size - 1)
 }
 
 pub fn Piles.hold(edit self, fish: Held, total: HeldTotal) {
@@ -63,32 +71,73 @@ pub fn Piles.hold(edit self, fish: Held, total: HeldTotal) {
 
 // Grades the waiting fish, and leaves none waiting.
 pub simd fn Piles.grade(edit self, edit waiting: Waiting, species: Species) {
+  simd512.enable()
+  count = min(waiting.count, lanes)
   verdicts = waiting.block.grade(species)
-  numbers = verdicts.grade_numbers(u32(species.freshness.size))
-  for lane in 0..min(waiting.count, lanes) {
-    line = waiting.lines[lane]
-    group = waiting.groups[lane]
-    if numbers[lane] == 0 {
-      @refuse(line, group, waiting.block.reading(lane), verdicts.verdict(lane))
-      continue
-    }
 
-    key = u64(group) * @stride + numbers[lane]
-    var pile = @cache[Int(key % cache_size)]
-    if @piles[pile].key != key { pile = @start_pile(key, group, verdicts.verdict(lane)) }
-    @piles[pile].count += 1
-    @piles[pile].whole_grams += verdicts.whole_weight(lane)
-    @graded.push(Graded { pile, line, grams: waiting.block.reading(lane).grams })
+  var piles = [u32(no_pile); lanes], fish = [u32(0); lanes]
+  if max(@groups.size, 1) * @stride < direct_keys {
+    (stride, freshness_count) = (u16(@stride), u16(species.freshness.size))
+    for k in 0..lanes {
+      key = (waiting.tags[k] >> 16) * stride + verdicts.grade_number(k, freshness_count)
+      piles[k] = if verdicts.is_sold(k) { key } else { no_pile }
+    }
+  } else {
+    hint.cold_path()
+    for k in 0..count {
+      if verdicts.verdict(k).sale_grade() is some(sold) {
+        piles[k] = @any_pile(u16(waiting.tags[k] >> 16), sold, species)
+      }
+    }
+  }
+
+  var unusual: u32 = 0
+  for k in 0..lanes {
+    grams = waiting.block.reading(k).grams
+    fish[k] = (waiting.tags[k] & 0xffff) | if grams <= 0xffff { grams <<% 16 } else { 0 }
+    unusual |= if (piles[k] == no_pile) | (grams > 0xffff) { u32(1) << k } else { 0 }
+  }
+
+  first = @graded.size
+  @graded.extend(fish)
+  @graded_piles.extend(piles)
+  @graded.truncate(first + count)
+  @graded_piles.truncate(first + count)
+  for k, pile in piles[..count] { @tallies[pile] += one_fish + verdicts.whole_weight(k) }
+
+  var left = u64(unusual) & ((u64(1) << count) - 1)
+  while left != 0 {
+    lane = Lane(masks.first_set_bit(left))
+    @note_unusual(waiting.tags[lane], waiting.block.reading(lane), verdicts.verdict(lane))
+    left = masks.clear_first_set_bit(left)
   }
 
   waiting.count = 0
 }
 
-fn Piles.refuse(edit self, line: u16, group: u16, fish: Reading, verdict: Verdict) {
+fn Piles.any_pile(edit self, group: u16, grade: Grade, species: Species) -> u32 {
+  key = group * @stride + grade.size * species.freshness.size + grade.freshness + 1
+  if key < direct_keys { return u32(key) }
+
+  @large_keys.get_or_insert_by((group, grade), () => {
+    @tallies.grow_to(direct_keys, 0)
+    @tallies.push(0)
+    u32(@tallies.size - 1)
+  })
+}
+
+// For a fish that's refused, or whose weight doesn't fit in 16 bits.
+fn Piles.note_unusual(edit self, tag: u32, fish: Reading, verdict: Verdict) {
+  line = u16(tag & 0xffff)
+  if verdict.sale_grade() is not none {
+    @heavy_by_line[line] = fish.grams
+    return
+  }
+
   @hold(
     Held {
       line,
-      group,
+      group: u16(tag >> 16),
       flaws: Flaws.of_verdict(verdict),
       grams: fish.grams,
       length: u16(fish.length),
@@ -99,39 +148,55 @@ fn Piles.refuse(edit self, line: u16, group: u16, fish: Reading, verdict: Verdic
   )
 }
 
-fn Piles.start_pile(edit self, key: u64, group: u16, verdict: Verdict) -> u16 {
-  grade = verdict.sale_grade() else panic("a fish with a grade's number has a grade")
-  pile = u16(@piles.size)
-  @piles.push(Pile { key })
-  @runs.push(Run { group, count: 0, grade, whole_grams: 0 })
-  @cache[Int(key % cache_size)] = pile
-  pile
-}
-
 pub data Sorted { groups: List<Group>, runs: List<Run>, sold: Sold, held: List<Held> }
 
 // It's a counting sort, which keeps each run's fish in the order that they were graded.
-pub fn Piles.finish(take self) -> Sorted {
-  var runs = take @runs, held = take @held
-  var next = List.filled(@piles.size, u32(0)), count: u32 = 0
-  for at in 1..@piles.size {
-    pile = @piles[at]
-    next[at] = count
-    count += pile.count
-    runs[at - 1].count = u16(pile.count)
-    runs[at - 1].whole_grams = Int(pile.whole_grams)
+pub fn Piles.finish(take self, auction: Rules) -> Sorted {
+  var runs = List<Run>(), next = List.filled(@tallies.size, u32(0)), count: u32 = 0
+  for pile, tally in @tallies {
+    if pile == no_pile or tally == 0 { continue }
+
+    run = @run_of(pile, tally, auction)
+    next[pile] = count
+    count += run.count
+    runs.push(run)
   }
 
-  var fish = List.filled(count, Fish { line: 0, grams: 0 }), heavy_by_line = Map<u16, Grams>()
-  for one in @graded {
-    grams = u16.of(one.grams) else 0
-    if grams == 0 { heavy_by_line[one.line] = one.grams }
-    at = next[one.pile]
-    fish[at] = Fish { line: one.line, grams }
-    next[one.pile] = at + 1
-  }
+  var fish = List.filled(count, Fish { line: 0, grams: 0 })
+  scatter(@graded, @graded_piles, edit next, edit fish)
 
+  var held = take @held
   held.sort_by_int(one => one.line)
   held.shrink_to_fit()
-  Sorted { groups: take @groups, runs, sold: Sold { fish, heavy_by_line }, held }
+  Sorted {
+    groups: take @groups,
+    runs,
+    sold: Sold { fish, heavy_by_line: take @heavy_by_line },
+    held,
+  }
+}
+
+fn Piles.run_of(self, pile: Int, tally: u64, auction: Rules) -> Run {
+  (group, grade) = @kind_of(pile, auction)
+  Run { group, count: u16(tally / one_fish), grade, whole_grams: Int(tally % one_fish) }
+}
+
+fn Piles.kind_of(self, pile: Int, auction: Rules) -> (u16, Grade) {
+  if pile >= direct_keys { return @large_keys.key_at(pile - direct_keys) }
+
+  (group, position) = (u16(pile / @stride), pile % @stride - 1)
+  freshness_count = auction.species[@groups[group].code].freshness.size
+  (group, Grade { size: position / freshness_count, freshness: position % freshness_count })
+}
+
+fn scatter(graded: [u32], piles: [u32], edit next: [u32], edit fish: [Fish]) {
+  require piles.size == graded.size
+
+  for k, pile in piles {
+    if pile == no_pile { continue }
+
+    at = next[pile]
+    fish[at] = Fish { line: u16(graded[k] & 0xffff), grams: u16(graded[k] >> 16) }
+    next[pile] = at + 1
+  }
 }

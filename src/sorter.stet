@@ -1,6 +1,5 @@
 // Turns lines of the log into a batch.
 import hint
-import cpu/simd512
 import ./batches { Batch, Group, Held, HeldTotal, max_lines }
 import ./conveyor { BoatId, Misread, Reader, unknown_name }
 import ./flaws { Flaws }
@@ -21,11 +20,11 @@ pub type Sorter {
   heads: Heads = Heads.new(),
 }
 
-pub fn Sorter.new(reader: Reader) -> Sorter {
+pub fn Sorter.new(reader: Reader, expected_fish: Int = 0) -> Sorter {
   Sorter {
     reader,
     waiting: List.filled(reader.auction.species.size, Waiting.new()),
-    piles: Piles(reader.auction),
+    piles: Piles(reader.auction, expected_fish),
     calendar: Calendar(reader.sale_time),
   }
 }
@@ -38,40 +37,79 @@ pub fn Sorter.add_window(edit self, window: Window) {
     return
   }
 
-  var tails = Tails.new()
+  var tails = Tails.new(), meanings = [heads.unknown; lines_at_once]
   for first in 0..window.line_count by lines_at_once {
+    count = min(lines_at_once, window.line_count - first)
     tails.read(window, first, @calendar)
-    @add_tails(window, first, tails)
+    @heads.find_all(window, first, tails.head_size[..count], edit meanings[..count])
+    @add_lines(window, first, tails, edit meanings[..count])
   }
 }
 
-// The hot loop. A line whose tail was read and whose head is known needs no more reading.
-simd fn Sorter.add_tails(edit self, window: Window, first: Size, tails: Tails) {
-  require first < window.line_count, @line_count + window.line_count - first <= max_lines
+fn Sorter.add_lines(
+  edit self,
+  window: Window,
+  first: Size,
+  tails: Tails,
+  edit meanings: [Meaning],
+) {
+  require meanings.size <= lines_at_once, @line_count + meanings.size <= max_lines
 
-  simd512.enable()
-  count = min(lines_at_once, window.line_count - first)
-  first_line = @line_count
-  @line_count += count
-  for k in 0..count {
-    line = u16(first_line + k)
-    start = Int(window.ends[first + k]) + 1
-    head = window.bytes[start..start + heads.longest]
-    if @heads.find(head, tails.head_size[k]) is some(meaning) {
-      @add_fish(line, meaning.group, meaning.species, Reading {
-        state: meaning.state,
-        grams: tails.grams[k],
-        length: tails.length[k],
-        temperature: tails.temperature[k],
-        age: tails.age[k],
-      })
+  var k: Size = 0
+  loop {
+    k = add_until_event(edit @waiting, @line_count, tails, meanings, k)
+    if k == meanings.size { break }
+
+    meaning = meanings[k]
+    if meaning.is_known() {
+      @piles.grade(edit @waiting[meaning.species], @reader.auction.species[meaning.species])
     } else {
-      hint.cold_path()
-      if @read_line(line, window.line(first + k)) is some(meaning) {
-        @heads.add(head, tails.head_size[k], meaning)
+      // An earlier one of these lines may have just made its head known.
+      start = Int(window.ends[first + k]) + 1
+      head = window.bytes[start..start + heads.longest]
+      meanings[k] = @heads.find(head, tails.head_size[k])
+      if meanings[k].is_known() { continue }
+
+      if @read_line(u16(@line_count + k), window.line(first + k)) is some(learned) {
+        @heads.add(head, tails.head_size[k], learned)
       }
     }
+
+    k += 1
   }
+
+  @line_count += meanings.size
+}
+
+// The hot loop, which calls nothing. It returns the first line from `start` on that fills a block
+// or has no meaning yet, or the number of lines if there's none.
+fn add_until_event(
+  edit waiting: [Waiting],
+  first_line: Size,
+  tails: Tails,
+  meanings: [Meaning],
+  start: Size,
+) -> Size {
+  require meanings.size <= lines_at_once, first_line + meanings.size <= max_lines
+
+  hint.no_inline()
+  for k in start..meanings.size {
+    meaning = meanings[k]
+
+    // An unknown head has a species that's out of range.
+    edit queue = waiting.get(meaning.species) else return k
+    is_full = queue.add(u16(first_line + k), meaning.group, Reading {
+      state: meaning.state,
+      grams: tails.grams[k],
+      length: tails.length[k],
+      temperature: tails.temperature[k],
+      age: tails.age[k],
+    })
+
+    if is_full { return k }
+  }
+
+  meanings.size
 }
 
 pub fn Sorter.add_line(edit self, text: [u8]) {
@@ -109,10 +147,11 @@ inline fn Sorter.add_fish(edit self, line: u16, group: u16, species: Int, readin
 
 fn Sorter.group_id(edit self, boat_id: BoatId, code: u32, state: State) -> u16 {
   boat = u16(Int(boat_id))
-  @group_ids.get_or_insert_by((boat, code, state), () => {
-    @piles.groups.push(Group { boat, code, state })
-    u16(@piles.groups.size - 1)
-  })
+  @group_ids.get_or_insert_by((boat, code, state), () => @piles.add_group(Group {
+    boat,
+    code,
+    state,
+  }))
 }
 
 // A fish with no weight adds none, and one that can't be converted adds its landed weight as its
@@ -142,7 +181,7 @@ fn Sorter.code_id(edit self, code: Str) -> u32 {
 pub fn Sorter.finish(take self) -> Batch {
   var piles = take @piles, waiting = take @waiting
   for at, species in @reader.auction.species { piles.grade(edit waiting[at], species) }
-  sorted = piles.finish()
+  sorted = piles.finish(@reader.auction)
   Batch {
     line_count: @line_count,
     boats: @reader.boat_names(),

@@ -43,16 +43,19 @@ test "each fish goes where the plain version puts it" (seed: u32, count: u8) {
   expect_plain_places(logs.any_lines(seed, count), demo_rules())
 }
 
-test "a lot's fish stay in order when lots share a place in the cache" {
+test "each fish goes where the plain version puts it, if there are too many lots to index" {
   var auction = demo_rules()
   auction.species[0].sizes =
-    List.filled_by(130, n => SizeBand { grade: "{n}", min_length_mm: u32(1000 - n) })
+    List.filled_by(each(100, 600), n => { SizeBand { grade: "{n}", min_length_mm: u32(1000 - n) } })
+
   auction.species[0].freshness =
     List.filled_by(128, n => FreshnessLimit { grade: "{n}", max_hours: u32(n + 1), max_temp_c: 5 })
 
-  // These two grades' numbers are 128 × 128 apart, which is the cache's size.
-  lines = List.filled_by(9, n => {
-    copy "Ada,COD,whole,{1000 - 128 * (n % 2)},800{n},1,2027-01-07T04:00:00Z".bytes
+  // The later boats' keys are too large, and so are the smallest fish's under the longer table.
+  lines = List.filled_by(200, n => {
+    length = [1000, 901, 420][n % 3]
+    grams = length.pow(3) / 100_000 + n
+    copy "Boat {n % (1 + n / 20)},COD,whole,{length},{grams},1,2027-01-07T0{n % 2 + 3}:00:00Z".bytes
   })
 
   expect_plain_places(lines, auction)
