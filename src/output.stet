@@ -37,9 +37,16 @@ fn Saving.add(edit self, take text: List<u8>) {
   @unsynced += text.size
   if @unsynced < @sync_bytes { return }
 
-  // A sync keeps running when its wait times out, and if it fails, so does every later call.
+  // This only starts a sync, which keeps running when its wait is canceled. A time limit would
+  // cancel it too, but only after a millisecond.
   (@unsynced, @has_synced) = (0, true)
-  tasks.limit_waits(1us, () => @out.sync()) catch io.Error { reason: :busy | :canceled, .. } {}
+  (failure, _) = tasks.race(() => try_sync(edit @out), () => tasks.yield_now())
+  if failure is some(e) and e.reason is not (:busy | :canceled) { fail e }
+}
+
+fn try_sync(edit out: Writer) -> io.Error? {
+  out.sync() catch e { return e }
+  none
 }
 
 fn save_in_turns<P>(path: Path, pieces: [P], text: concurrent fn(P) -> List<u8>) {
