@@ -1,7 +1,7 @@
 // A batch is a stretch of the log, graded, with its like fish side by side. It depends on no other
 // batch, so it numbers its own lines, boats and species codes.
 import ./flaws { Flaws }
-import ./grading { Grade, State }
+import ./grading { State }
 import ./units { AgeSeconds, Grams, Millidegrees }
 
 // So a line, and the position of anything that a line adds, fits in 16 bits.
@@ -22,6 +22,9 @@ pub data Group {
   boat: u16,
   code: u32,
   state: State,
+  first_run: u16 = 0,  // Its runs are side by side, in the order of their grades.
+  run_count: u16 = 0,
+  sold_whole_grams: Int = 0,
   held: HeldTotal = HeldTotal {},
   last_held_line: u16 = 0,
 }
@@ -47,9 +50,21 @@ pub fn HeldTotal.add(edit self, other: HeldTotal) {
   @unconverted += other.unconverted
 }
 
-// Fish of one lot, in the log's order. They follow the fish of the run before. If a lot has several
-// runs in a batch, those are in the log's order too.
-pub data Run { group: u16, count: u16, grade: Grade, whole_grams: Int }
+// The fish of one lot, in the log's order. They follow the fish of the run before.
+pub type Run { bits: u64 }
+
+pub fn Run.new(grade: Int, end: u16) -> Run {
+  require 0 <= grade < 1 << 48
+  claim result.grade() == grade and result.end() == end
+
+  Run { bits: u64(grade) * 65_536 + end }
+}
+
+// A species' grades are numbered from 0, by size and then by freshness.
+pub fn Run.grade(self) -> Int { Int(@bits / 65_536) }
+
+// Where the run ends among the batch's fish.
+pub fn Run.end(self) -> Int { Int(@bits % 65_536) }
 
 // The fish that go into lots, in four bytes each.
 pub data Sold { fish: List<Fish>, heavy_by_line: Map<u16, Grams> }

@@ -3,7 +3,7 @@ import cores
 import io
 import ./batches { Batch }
 import ./conveyor { HeaderError, Reader }
-import ./night { Night }
+import ./night { Ledger, Night }
 import ./parts
 import ./rules { Rules }
 
@@ -35,21 +35,23 @@ fn read_header(edit log: io.Reader, auction: Rules, sale_time: Moment) -> Reader
   Reader(log.read_line() else fail HeaderError.absent, auction, sale_time)
 }
 
-fn add_batches(edit joined: Night, take batches: List<Batch>) {
-  for batch in take batches { joined.add(batch) }
+fn add_batches(edit ledger: Ledger, take batches: List<Batch>) {
+  for batch in take batches { ledger.add(batch) }
 }
 
 // Each core reads its own parts, since copying them from the system takes as long as grading them.
 fn read_file(file: io.File, start: Size, size: Size, reader: Reader) -> Night {
   part_bytes = ((size - start) / least_parts).clamp(least_part_bytes, most_part_bytes)
   starts = List.filled_by((size - start).ceil_div(part_bytes), n => start + n * part_bytes)
-  cores.fold(
-    starts,
-    :in_order,
-    Night(reader.auction, reader.sale_time),
-    at => read_part(file, at, min(at + part_bytes, size), size, reader),
-    (edit joined, take batches) => add_batches(edit joined, batches),
-  )
+  cores
+    .fold(
+      starts,
+      :in_order,
+      Ledger(reader.auction),
+      at => read_part(file, at, min(at + part_bytes, size), size, reader),
+      (edit ledger, take batches) => add_batches(edit ledger, batches),
+    )
+    .finish(reader.sale_time)
 }
 
 fn read_part(file: io.File, start: Size, end: Size, size: Size, reader: Reader) -> List<Batch> {
@@ -87,14 +89,14 @@ fn Stream.next(edit self) -> List<u8>? {
 fn read_stream(take log: io.Reader, auction: Rules, sale_time: Moment) -> Night {
   var stream = Stream { log }
   reader = read_header(edit stream.log, auction, sale_time)
-  (whole_night, _) = cores.fold_stream(
+  (whole, _) = cores.fold_stream(
     stream,
     Stream.next,
     :in_order,
-    Night(auction, sale_time),
+    Ledger(auction),
     text => parts.grade_text(reader, text),
-    (edit joined, take batches) => add_batches(edit joined, batches),
+    (edit ledger, take batches) => add_batches(edit ledger, batches),
   )
 
-  whole_night
+  whole.finish(sale_time)
 }

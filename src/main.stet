@@ -45,12 +45,12 @@ fn is_an_input(path: Path, options: Options) -> Bool {
   io.is_same_file(path, options.rules.path()) or io.is_same_file(path, log)
 }
 
-fn save_packing_list(night: Night, catalog: [u32], path: Path, options: Options) {
+fn save_packing_list(night: Night, path: Path, options: Options) {
   if is_an_input(path, options) {
     fail Failure.bad_input("--packing-list is one of the inputs")
   }
 
-  output.save(path, packing.pieces(night, catalog), piece => packing.text(night, piece))
+  output.save(path, packing.pieces(night), piece => packing.text(night, piece))
 }
 
 fn print_report(night: Night, report: Report) {
@@ -59,16 +59,15 @@ fn print_report(night: Night, report: Report) {
 
 fn run(options: Options) {
   night = read_log(options.log, read_rules(options.rules), options.at.moment())
-  catalog = night.catalog()
 
   // This comes first, so that no catalog is printed beside an earlier run's packing list.
   if options.packing_list is some(file) {
-    save_packing_list(night, catalog, file.path(), options) catch io.Error(e) {
+    save_packing_list(night, file.path(), options) catch io.Error(e) {
       fail Failure.write_failed("can't save the packing list: {e.unquoted()}")
     }
   }
 
-  print_report(night, Report(night, catalog)) catch e {
+  print_report(night, Report(night)) catch e {
     fail Failure.write_failed("the report is incomplete: {e.unquoted()}")
   }
 

@@ -1,9 +1,8 @@
-// Joins the log's batches into the night's lots and totals. The fish stay in their batches, and a
-// lot only says where they are.
-import ./batches { Batch, Group, Held, HeldTotal, Run, Sold }
-import ./boxing { Boxing }
-import ./grading { Grade, State }
-import ./rules { BoxGrams, Rules }
+// Joins the log's batches into the night's lots and totals.
+import ./batches { Batch, Group, HeldTotal }
+import ./grading { State }
+import ./lots { Family, Kept, Lot, Visit }
+import ./rules { Rules }
 
 pub data Total {
   sold_fish: Int = 0,
@@ -22,42 +21,39 @@ pub fn Total.add(edit self, other: Total) {
 // What one boat landed under one species code. Either may be `conveyor.unknown_name`.
 pub data Account { boat: u32, code: u32, total: Total = Total {}, last_held_line: Int = 0 }
 
-// What all the fish in a lot have in common.
-pub data Kind { account: u32, state: State, size: u32, freshness: u32 }
-
-// Some fish of one lot, side by side in a batch.
-pub data Stretch { batch: u32, start: u16, count: u16 }
-
-// A place in a lot from which the packing list can carry on, without the fish before it.
-pub data Mark { stretch: Size, fish_count: Int, boxing: Boxing }
-
-pub data Lot {
-  fish_count: Int = 0,
-  grams: Int = 0,
-  boxing: Boxing = Boxing.new(),
-  stretches: List<Stretch> = [],
-  marks: List<Mark> = [],
+pub data Night {
+  auction: Rules,
+  sale_time: Moment,
+  piece_rows: Size,  // About how many rows of output to make at a time.
+  boats: List<Text>,
+  codes: List<Text>,  // The rules' species come first.
+  accounts: List<Account>,
+  batches: List<Kept>,
+  visits: List<Visit>,
+  families: List<Family>,
+  lots: List<Lot>,  // in the catalog's order
 }
 
-// What's kept of a batch. `accounts` has one for each of its groups.
-pub data Kept { first_line: Int, sold: Sold, held: List<Held>, accounts: List<u32> }
+pub fn Night.misread_count(self) -> Int { @accounts.sum(account => account.total.held.misread) }
 
-pub type Night {
-  pub readonly auction: Rules,
-  pub readonly sale_time: Moment,
-  pub readonly piece_rows: Size,  // About how many rows of output to make at a time.
-  pub readonly boats: Map<Text, u32> = Map(),
-  pub readonly codes: Map<Text, u32>,  // The rules' species come first.
-  pub readonly accounts: Map<(u32, u32), Account> = Map(),
-  pub readonly lots: Map<Kind, Lot> = Map(),
-  pub readonly batches: List<Kept> = [],
+// A visit, and the family that it's for.
+data Arrival { account: u32, state: State, visit: Visit }
+
+// The night so far.
+pub type Ledger {
+  auction: Rules,
+  boats: Map<Text, u32> = Map(),
+  codes: Map<Text, u32>,
+  accounts: Map<(u32, u32), Account> = Map(),
+  batches: List<Kept> = [],
+  arrivals: List<Arrival> = [],
   next_line: Int = 2,
 }
 
-pub fn Night.new(auction: Rules, sale_time: Moment, piece_rows: Size = 11_000) -> Night {
+pub fn Ledger.new(auction: Rules) -> Ledger {
   var codes = Map<Text, u32>()
   for species in auction.species { _ = number(edit codes, species.code) }
-  Night { auction, sale_time, piece_rows, codes }
+  Ledger { auction, codes }
 }
 
 // A name's number is also its position in the map.
@@ -65,25 +61,20 @@ fn number(edit names: Map<Text, u32>, name: Str) -> u32 {
   names.get_or_insert(name, u32(names.size))
 }
 
-// Batches have to come in the log's order.
-pub fn Night.add(edit self, take batch: Batch) {
+// Batches have to come in the log's order. Only one core can add at a time, so this does nothing
+// for each fish or run.
+pub fn Ledger.add(edit self, take batch: Batch) {
   boats = batch.boats.map(name => number(edit @boats, name))
   unknown_codes = batch.unknown_codes.map(code => number(edit @codes, code))
   accounts = batch.groups.map(group => {
     known = @auction.species.size
     code = if group.code < known { group.code } else { unknown_codes[group.code - known] }
-    @open_account(boats[group.boat], code, group)
+    @add_group(boats[group.boat], code, group)
   })
-
-  var start = 0
-  for run in batch.runs {
-    stretch = Stretch { batch: u32(@batches.size), start: u16(start), count: run.count }
-    @add_run(run, batch.groups[run.group], accounts[run.group], stretch, batch.sold)
-    start += run.count
-  }
 
   @batches.push(Kept {
     first_line: @next_line,
+    runs: take batch.runs,
     sold: take batch.sold,
     held: take batch.held,
     accounts,
@@ -92,7 +83,8 @@ pub fn Night.add(edit self, take batch: Batch) {
   @next_line += batch.line_count
 }
 
-fn Night.open_account(edit self, boat: u32, code: u32, group: Group) -> u32 {
+// Returns the group's account.
+fn Ledger.add_group(edit self, boat: u32, code: u32, group: Group) -> u32 {
   position = @accounts.position_or_insert((boat, code), Account { boat, code })
   edit account = @accounts.value_at(position)
   account.total.held.add(group.held)
@@ -100,76 +92,63 @@ fn Night.open_account(edit self, boat: u32, code: u32, group: Group) -> u32 {
     account.last_held_line = max(account.last_held_line, @next_line + group.last_held_line)
   }
 
+  account.total.sold_whole_grams += group.sold_whole_grams
+  if group.run_count > 0 {
+    visit = Visit {
+      batch: u32(@batches.size),
+      first_run: group.first_run,
+      run_count: group.run_count,
+    }
+
+    @arrivals.push(Arrival { account: u32(position), state: group.state, visit })
+  }
+
   u32(position)
 }
 
-fn Night.add_run(edit self, run: Run, group: Group, account: u32, stretch: Stretch, sold: Sold) {
-  kind = Kind {
-    account,
-    state: group.state,
-    size: u32(run.grade.size),
-    freshness: u32(run.grade.freshness),
+// Lots are numbered by boat, and then as the rules order their species and grades.
+pub fn Ledger.finish(take self, sale_time: Moment, piece_rows: Size = 11_000) -> Night {
+  boats = @boats.keys()
+  var accounts = @accounts.values(), arrivals = take @arrivals
+  boat_ranks = ranks(boats)
+  order = accounts.map(account => Int(boat_ranks[account.boat]) * @codes.size + account.code)
+
+  // The sort is stable, so each family's visits stay in the log's order.
+  arrivals.sort_by_int(arrival => order[arrival.account] * 2 + Int(arrival.state))
+  var families = List<Family>(), end_visit: u32 = 0
+  for alike in arrivals.chunks_by(arrival => (arrival.account, arrival.state)) {
+    (account, state, first_visit) = (alike[0].account, alike[0].state, end_visit)
+    box_grams = @auction.species[accounts[account].code].box_g
+    end_visit += u32(alike.size)
+    families.push(Family { account, state, box_grams, first_visit, end_visit })
   }
 
-  edit lot = @lots.get_or_insert_by(kind, () => Lot {})
-  if lot.fish_count - (lot.marks.last()?.fish_count else 0) >= @piece_rows {
-    lot.marks.push(Mark {
-      stretch: lot.stretches.size,
-      fish_count: lot.fish_count,
-      boxing: lot.boxing,
-    })
+  visits = arrivals.map(arrival => arrival.visit)
+  all_lots = lots.gather(families, visits, @batches, piece_rows)
+  for lot in all_lots {
+    edit total = accounts[families[lot.family].account].total
+    total.sold_fish += lot.fish_count
+    total.sold_grams += lot.grams
   }
 
-  grams = lot.add(stretch, sold, @auction.species[group.code].box_g)
-  edit total = @accounts.value_at(account).total
-  total.sold_fish += run.count
-  total.sold_grams += grams
-  total.sold_whole_grams += run.whole_grams
-}
-
-// Returns the weight that it added.
-fn Lot.add(edit self, stretch: Stretch, sold: Sold, box_grams: BoxGrams) -> Int {
-  var boxing = @boxing, added = 0
-  for fish in sold.fish[stretch.start..Int(stretch.start) + stretch.count] {
-    grams = sold.grams(fish)
-    boxing.add(grams, box_grams)
-    added += grams
+  Night {
+    auction: take @auction,
+    sale_time,
+    piece_rows,
+    boats,
+    codes: @codes.keys(),
+    accounts,
+    batches: take @batches,
+    visits,
+    families,
+    lots: all_lots,
   }
-
-  @boxing = boxing
-  @fish_count += stretch.count
-  @grams += added
-  @stretches.push(stretch)
-  added
 }
-
-pub fn Night.misread_count(self) -> Int {
-  var count = 0
-  for _, account in @accounts { count += account.total.held.misread }
-  count
-}
-
-pub fn Night.boat_ranks(self) -> List<u32> { ranks(@boats) }
-pub fn Night.code_ranks(self) -> List<u32> { ranks(@codes) }
 
 // Returns each name's place in byte order.
-fn ranks(names: Map<Text, u32>) -> List<u32> {
+pub fn ranks(names: [Text]) -> List<u32> {
   var places = List.filled(names.size, u32(0))
-  in_order = List.filled_by(names.size, at => at).sorted_by(at => names.key_at(at)[..])
+  in_order = List.filled_by(names.size, at => at).sorted_by(at => names[at][..])
   for place, at in in_order { places[at] = u32(place) }
   places
-}
-
-// Returns the lots' positions, by boat, and then as the rules order their species and grades.
-pub fn Night.catalog(self) -> List<u32> {
-  boat_ranks = @boat_ranks()
-  var order = List.filled_by(@lots.size, at => u32(at))
-  order.sort_by_int(at => @lots.key_at(at).freshness)
-  order.sort_by_int(at => Int(@lots.key_at(at).state) * (1 << 32) + @lots.key_at(at).size)
-  order.sort_by_int(at => {
-    account = @accounts.value_at(@lots.key_at(at).account)
-    Int(boat_ranks[account.boat]) * @codes.size + account.code
-  })
-
-  order
 }

@@ -1,6 +1,6 @@
 // Reads the same lines by the plain version and by the fast one.
 import ./conveyor { Reader }
-import ./night { Night }
+import ./night { Ledger, Night }
 import ./plain/landing { Intake, Landing }
 import ./packing
 import ./plain/packing as plain_packing
@@ -17,14 +17,14 @@ pub fn plain_night(lines: [List<u8>], headings: Str = header) -> Landing {
 
 pub fn night_in_batches(lines: [List<u8>], batch_lines: Int, piece_rows: Size) -> Night {
   reader = Reader(header, demo_rules(), sale_time())
-  var joined = Night(reader.auction, sale_time(), piece_rows)
+  var joined = Ledger(reader.auction)
   for part in lines.chunks(batch_lines) {
     var batch = Sorter(reader)
     for line in part { batch.add_line(line) }
     joined.add(batch.finish())
   }
 
-  joined
+  joined.finish(sale_time(), piece_rows)
 }
 
 // The report and the packing list.
@@ -36,10 +36,9 @@ pub fn plain_outputs(lines: [List<u8>], headings: Str = header) -> (Text, Text) 
 }
 
 pub fn outputs(joined: Night) -> (Text, Text) {
-  catalog = joined.catalog()
-  report = Report(joined, catalog)
+  report = Report(joined)
   (
     report.pieces(joined).flat_map(piece => report.text(joined, piece)).utf8_lossy(),
-    packing.pieces(joined, catalog).flat_map(piece => packing.text(joined, piece)).utf8_lossy(),
+    packing.pieces(joined).flat_map(piece => packing.text(joined, piece)).utf8_lossy(),
   )
 }

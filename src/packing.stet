@@ -2,19 +2,20 @@
 // that don't depend on each other.
 import ./batches { Fish }
 import ./boxing { Boxing }
-import ./night { Kept, Night, Stretch }
+import ./lots { Kept }
+import ./night { Night }
 import ./rows { Rows }
 
-// Some of one lot's stretches, and how its boxes stood before them.
-data Portion { number: Size, lot: u32, start: Size, end: Size, fish_count: Int, boxing: Boxing }
+// A lot's fish in a range of the visits, and how its boxes stood before them.
+data Portion { lot: Size, first_visit: u32, end_visit: u32, fish_count: Int, boxing: Boxing }
 
 pub type Piece = heading | lots(List<Portion>) | inspection(Size)
 
 // Returns the list's pieces, in order.
-pub fn pieces(night: Night, catalog: [u32]) -> List<Piece> {
+pub fn pieces(night: Night) -> List<Piece> {
   var all: List<Piece> = [:heading], portions = List<Portion>(), rows = 0
-  for at, lot in catalog {
-    for_each_portion(night, at + 1, lot, portion => {
+  for lot in 0..night.lots.size {
+    for_each_portion(night, lot, portion => {
       portions.push(portion)
       rows += portion.fish_count
       if rows >= night.piece_rows {
@@ -32,17 +33,24 @@ pub fn pieces(night: Night, catalog: [u32]) -> List<Piece> {
   all
 }
 
-fn for_each_portion(night: Night, number: Size, position: u32, visit: fn(Portion)) {
-  lot = night.lots.value_at(position)
-  var start: Size = 0, done = 0, boxing = Boxing.new()
-  for mark in lot.marks {
-    fish_count = mark.fish_count - done
-    visit(Portion { number, lot: position, start, end: mark.stretch, fish_count, boxing })
-    (start, done, boxing) = (mark.stretch, mark.fish_count, mark.boxing)
+fn for_each_portion(night: Night, lot: Size, f: fn(Portion)) {
+  whole = night.lots[lot]
+  family = night.families[whole.family]
+  var first_visit = family.first_visit, done = 0, boxing = Boxing.new()
+  for mark in whole.marks {
+    f(Portion {
+      lot,
+      first_visit,
+      end_visit: mark.visit,
+      fish_count: mark.fish_count - done,
+      boxing,
+    })
+
+    (first_visit, done, boxing) = (mark.visit, mark.fish_count, mark.boxing)
   }
 
-  fish_count = lot.fish_count - done
-  visit(Portion { number, lot: position, start, end: lot.stretches.size, fish_count, boxing })
+  fish_count = whole.fish_count - done
+  f(Portion { lot, first_visit, end_visit: family.end_visit, fish_count, boxing })
 }
 
 pub fn text(night: Night, piece: Piece) -> List<u8> {
@@ -54,34 +62,27 @@ pub fn text(night: Night, piece: Piece) -> List<u8> {
 }
 
 fn lot_rows(night: Night, portions: [Portion]) -> List<u8> {
-  // Each stretch is in another batch. Asking for them all first lets the waits overlap.
+  var rows = Rows(portions.sum(portion => portion.fish_count)), runs = List<(u32, [Fish])>()
   for portion in portions {
-    for stretch in stretches_of(night, portion) {
-      fish = fish_in(night, stretch)
-      for at in 0..min(fish.size, 256) by 16 { fish.prefetch(at) }
-      fish.prefetch(fish.size - 1)
-    }
-  }
+    lot = night.lots[portion.lot]
 
-  var rows = Rows(portions.sum(portion => portion.fish_count))
-  for portion in portions {
-    account = night.accounts.value_at(night.lots.key_at(portion.lot).account)
-    rows.begin_lot(portion.number, portion.boxing, night.auction.species[account.code].box_g)
-    for stretch in stretches_of(night, portion) {
-      batch = night.batches[stretch.batch]
-      rows.add(fish_in(night, stretch), batch.sold, batch.first_line)
+    // Each run is in another batch. Asking for them all first lets the waits for memory overlap.
+    runs.clear()
+    for visit in night.visits[portion.first_visit..portion.end_visit] {
+      fish = night.batches[visit.batch].fish_of(visit, lot.grade)
+      if fish.is_empty() { continue }
+
+      for at in 0..min(fish.size + 15, 256) by 16 { fish.prefetch(at) }
+      runs.push((visit.batch, fish))
+    }
+
+    rows.begin_lot(portion.lot + 1, portion.boxing, night.families[lot.family].box_grams)
+    for (at, fish) in runs {
+      rows.add(fish, night.batches[at].sold, night.batches[at].first_line)
     }
   }
 
   rows.finish()
-}
-
-fn stretches_of(night: Night, portion: Portion) -> [Stretch] {
-  night.lots.value_at(portion.lot).stretches[portion.start..portion.end]
-}
-
-fn fish_in(night: Night, stretch: Stretch) -> [Fish] {
-  night.batches[stretch.batch].sold.fish[stretch.start..Int(stretch.start) + stretch.count]
 }
 
 fn inspection_rows(batch: Kept) -> List<u8> {

@@ -7,7 +7,7 @@ fn expect_plain_list(lines: [List<u8>], batch_lines: Int, piece_rows: Size) {
   plain_packing.write(nights.plain_night(lines), piece => expected.extend(piece))
 
   joined = nights.night_in_batches(lines, batch_lines, piece_rows)
-  found = pieces(joined, joined.catalog()).flat_map(piece => text(joined, piece))
+  found = pieces(joined).flat_map(piece => text(joined, piece))
   expect found.utf8_lossy() == expected.utf8_lossy()
 }
 

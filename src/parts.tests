@@ -1,5 +1,5 @@
 import ./logs
-import ./night { Night }
+import ./night { Ledger }
 import ./nights
 import ./samples { demo_rules, header, sale_time }
 
@@ -9,7 +9,7 @@ const sound_line = "Ada,COD,whole,600,2000,1,2027-01-07T04:00:00Z"
 fn expect_plain_outputs(body: [u8], part_bytes: Int) {
   log = concat([header, "\n", body])
   reader = Reader(header, demo_rules(), sale_time())
-  var joined = Night(reader.auction, sale_time())
+  var joined = Ledger(reader.auction)
   for start in header.size + 1..log.size by part_bytes {
     (first, last) = whole_lines(
       start,
@@ -21,7 +21,8 @@ fn expect_plain_outputs(body: [u8], part_bytes: Int) {
     for batch in grade_text(reader, log[first..last]) { joined.add(batch) }
   }
 
-  expect nights.outputs(joined) == nights.plain_outputs(body.lines().map(line => copy line))
+  expect nights.outputs(joined.finish(sale_time()))
+    == nights.plain_outputs(body.lines().map(line => copy line))
 }
 
 test "a log gives the plain outputs, wherever it's cut" (seed: u32, count: u8, part_bytes: u16) {

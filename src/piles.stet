@@ -38,7 +38,7 @@ pub type Piles {
   pub readonly groups: List<Group> = [],
   stride: Size,  // More than any grade's number.
   tallies: List<u64> = [0],
-  large_keys: Map<(u16, Grade), u32> = Map(),
+  large_keys: Map<Int, u32> = Map(),
 
   // The graded fish, a block at a time. Each is its low 16 bits of grams × 65,536 + its line.
   graded: List<u32> = [],
@@ -119,7 +119,7 @@ fn Piles.any_pile(edit self, group: u16, grade: Grade, species: Species) -> u32 
   key = group * @stride + grade.size * species.freshness.size + grade.freshness + 1
   if key < direct_keys { return u32(key) }
 
-  @large_keys.get_or_insert_by((group, grade), () => {
+  @large_keys.get_or_insert_by(key, () => {
     @tallies.grow_to(direct_keys, 0)
     @tallies.push(0)
     u32(@tallies.size - 1)
@@ -151,15 +151,26 @@ fn Piles.note_unusual(edit self, tag: u32, fish: Reading, verdict: Verdict) {
 pub data Sorted { groups: List<Group>, runs: List<Run>, sold: Sold, held: List<Held> }
 
 // It's a counting sort, which keeps each run's fish in the order that they were graded.
-pub fn Piles.finish(take self, auction: Rules) -> Sorted {
-  var runs = List<Run>(), next = List.filled(@tallies.size, u32(0)), count: u32 = 0
-  for pile, tally in @tallies {
-    if pile == no_pile or tally == 0 { continue }
+pub fn Piles.finish(take self) -> Sorted {
+  // Each pile with fish, after its key.
+  var piles = List<(Int, Int)>()
+  for key, tally in @tallies.first_items(direct_keys) {
+    if key != no_pile and tally != 0 { piles.push((key, key)) }
+  }
 
-    run = @run_of(pile, tally, auction)
+  piles.append(@large_keys.map((key, pile) => (key, Int(pile))).sorted())
+
+  var groups = take @groups, runs = List<Run>(), count: u32 = 0
+  var next = List.filled(@tallies.size, u32(0))
+  runs.reserve_exact(piles.size)
+  for (key, pile) in piles {
+    edit group = groups[key / @stride]
+    if group.run_count == 0 { group.first_run = u16(runs.size) }
+    group.run_count += 1
+    group.sold_whole_grams += Int(@tallies[pile] % one_fish)
     next[pile] = count
-    count += run.count
-    runs.push(run)
+    count += u32(@tallies[pile] / one_fish)
+    runs.push(Run(key % @stride - 1, u16(count)))
   }
 
   var fish = List.filled(count, Fish { line: 0, grams: 0 })
@@ -168,25 +179,7 @@ pub fn Piles.finish(take self, auction: Rules) -> Sorted {
   var held = take @held
   held.sort_by_int(one => one.line)
   held.shrink_to_fit()
-  Sorted {
-    groups: take @groups,
-    runs,
-    sold: Sold { fish, heavy_by_line: take @heavy_by_line },
-    held,
-  }
-}
-
-fn Piles.run_of(self, pile: Int, tally: u64, auction: Rules) -> Run {
-  (group, grade) = @kind_of(pile, auction)
-  Run { group, count: u16(tally / one_fish), grade, whole_grams: Int(tally % one_fish) }
-}
-
-fn Piles.kind_of(self, pile: Int, auction: Rules) -> (u16, Grade) {
-  if pile >= direct_keys { return @large_keys.key_at(pile - direct_keys) }
-
-  (group, position) = (u16(pile / @stride), pile % @stride - 1)
-  freshness_count = auction.species[@groups[group].code].freshness.size
-  (group, Grade { size: position / freshness_count, freshness: position % freshness_count })
+  Sorted { groups, runs, sold: Sold { fish, heavy_by_line: take @heavy_by_line }, held }
 }
 
 fn scatter(graded: [u32], piles: [u32], edit next: [u32], edit fish: [Fish]) {

@@ -3,14 +3,14 @@
 import time
 import ./batches { HeldTotal }
 import ./grading { State }
-import ./night { Account, Kept, Night, Total }
+import ./lots { Kept }
+import ./night { Account, Night, Total, ranks }
 import ./reasons
 import ./tables { Cell, Pen, Printer, Ruler, can_align }
 
 data SpeciesCells { title: Cell, sizes: List<Cell>, freshness: List<Cell> }
 
 pub type Report {
-  catalog: List<u32>,
   accounts: List<u32>,  // by boat and then by code
   boats: List<Cell>,
   codes: List<Cell>,
@@ -27,19 +27,18 @@ pub type Piece =
   | inspection(Size)      // a batch
   | accounts(Size, Size)  // a range of the totals by boat
 
-pub fn Report.new(night: Night, take catalog: List<u32>) -> Report {
-  (boat_ranks, code_ranks) = (night.boat_ranks(), night.code_ranks())
+pub fn Report.new(night: Night) -> Report {
+  (boat_ranks, code_ranks) = (ranks(night.boats), ranks(night.codes))
   var accounts = List.filled_by(night.accounts.size, at => u32(at))
   accounts.sort_by_int(at => {
-    account = night.accounts.value_at(at)
+    account = night.accounts[at]
     Int(boat_ranks[account.boat]) * code_ranks.size + code_ranks[account.code]
   })
 
   var report = Report {
-    catalog,
     accounts,
-    boats: night.boats.map((name, _) => Cell(name)),
-    codes: night.codes.map((code, _) => Cell(code)),
+    boats: night.boats.map(name => Cell(name)),
+    codes: night.codes.map(code => Cell(code)),
     species: night.auction.species.map(species => SpeciesCells {
       title: Cell("{species.code} {species.name}"),
       sizes: species.sizes.map(band => Cell(band.grade)),
@@ -55,11 +54,11 @@ pub fn Report.new(night: Night, take catalog: List<u32>) -> Report {
 fn Report.measure(edit self, night: Night) {
   var catalog = Ruler.new(), inspection = Ruler.new(), boats = Ruler.new()
   catalog_headings(edit catalog)
-  for at in 0..@catalog.size { @lot_row(edit catalog, night, at) }
+  for at in 0..night.lots.size { @lot_row(edit catalog, night, at) }
 
   inspection_headings(edit inspection)
   total_headings(edit boats, ["Boat", "Species"])
-  for _, account in night.accounts {
+  for account in night.accounts {
     @account_row(edit boats, account)
 
     // None of an account's fish is wider than its last line and its greatest weight.
@@ -77,7 +76,7 @@ pub fn Report.pieces(self, night: Night) -> List<Piece> {
   // A row here is about four times as long as one of the packing list.
   rows = max(night.piece_rows / 4, 1)
   var lots = List<Piece>(), held = List<Piece>(), accounts = List<Piece>()
-  for at in 0..@catalog.size by rows { lots.push(:lots(at, min(at + rows, @catalog.size))) }
+  for at in 0..night.lots.size by rows { lots.push(:lots(at, min(at + rows, night.lots.size))) }
   for at in 0..@accounts.size by rows {
     accounts.push(:accounts(at, min(at + rows, @accounts.size)))
   }
@@ -114,7 +113,7 @@ pub fn Report.text(self, night: Night, piece: Piece) -> List<u8> {
     })
     :inspection(batch) => @inspection_rows(night, night.batches[batch])
     :accounts(start, end) => print_rows(@boat_ruler, end - start, (edit pen, at) => {
-      @account_row(edit pen, night.accounts.value_at(@accounts[start + at]))
+      @account_row(edit pen, night.accounts[@accounts[start + at]])
     })
   }
 }
@@ -146,13 +145,13 @@ fn catalog_headings<P: Pen>(edit pen: P) {
 }
 
 fn Report.lot_row<P: Pen>(self, edit pen: P, night: Night, at: Int) {
-  kind = night.lots.key_at(@catalog[at])
-  lot = night.lots.value_at(@catalog[at])
-  account = night.accounts.value_at(kind.account)
+  lot = night.lots[at]
+  family = night.families[lot.family]
+  account = night.accounts[family.account]
   boat = @boats[account.boat]
   species = @species[account.code]
-  size = species.sizes[kind.size]
-  freshness = species.freshness[kind.freshness]
+  size = species.sizes[lot.grade / species.freshness.size]
+  freshness = species.freshness[lot.grade % species.freshness.size]
 
   pen.begin_row(
     can_align(boat) and can_align(species.title) and can_align(size) and can_align(freshness)
@@ -160,7 +159,7 @@ fn Report.lot_row<P: Pen>(self, edit pen: P, night: Night, at: Int) {
   pen.number(at + 1)
   pen.left(boat)
   pen.left(species.title)
-  pen.left(@states[Int(kind.state)])
+  pen.left(@states[Int(family.state)])
   pen.left(size)
   pen.left(freshness)
   pen.number(lot.boxing.boxes)
@@ -186,7 +185,7 @@ fn Report.inspection_row<P: Pen>(self, edit pen: P, account: Account, line: Size
 fn Report.inspection_rows(self, night: Night, batch: Kept) -> List<u8> {
   print_rows(@inspection_ruler, batch.held.size, (edit pen, at) => {
     fish = batch.held[at]
-    account = night.accounts.value_at(batch.accounts[fish.group])
+    account = night.accounts[batch.accounts[fish.group]]
     @inspection_row(edit pen, account, batch.first_line + fish.line, fish.grams)
     pen.out.extend("  ")
     reasons.add(edit pen.out, fish)
@@ -219,10 +218,10 @@ fn total_cells<P: Pen>(edit pen: P, total: Total) {
 
 fn Report.species_section(self, night: Night) -> List<u8> {
   var totals = List.filled(@codes.size, Total {}), all = Total {}
-  code_ranks = night.code_ranks()
+  code_ranks = ranks(night.codes)
   var names = List.filled(@codes.size, Cell(""))
   for code, rank in code_ranks { names[rank] = @codes[code] }
-  for _, account in night.accounts {
+  for account in night.accounts {
     totals[code_ranks[account.code]].add(account.total)
     all.add(account.total)
   }

@@ -10,7 +10,7 @@ test "the report is the plain one, however it's divided" (
 ) {
   lines = logs.any_lines(seed, count)
   joined = nights.night_in_batches(lines, 10 + Int(batch), rows)
-  report = Report(joined, joined.catalog())
+  report = Report(joined)
   found = report.pieces(joined).flat_map(piece => report.text(joined, piece))
   expect found.utf8_lossy() == plain_report.text(nights.plain_night(lines))
 }

@@ -181,7 +181,7 @@ fn Sorter.code_id(edit self, code: Str) -> u32 {
 pub fn Sorter.finish(take self) -> Batch {
   var piles = take @piles, waiting = take @waiting
   for at, species in @reader.auction.species { piles.grade(edit waiting[at], species) }
-  sorted = piles.finish(@reader.auction)
+  sorted = piles.finish()
   Batch {
     line_count: @line_count,
     boats: @reader.boat_names(),

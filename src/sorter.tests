@@ -1,10 +1,11 @@
+import ./grading { Grade }
 import ./logs
 import ./plain/landing { Intake }
 import ./rules { FreshnessLimit, Rules, SizeBand }
 import ./samples { demo_rules, header, sale_time }
 
 // A lot's boat, species, state and grade, and the line and weight of each of its fish.
-type Contents = Map<(Text, Int, State, grading.Grade), List<(Int, u32)>>
+type Contents = Map<(Text, Int, State, Grade), List<(Int, u32)>>
 
 fn expect_plain_places(lines: [List<u8>], auction: Rules) {
   var intake = Intake(header, auction, sale_time())
@@ -23,15 +24,18 @@ fn expect_plain_places(lines: [List<u8>], auction: Rules) {
 
   batch = sorter.finish()
   var found: Contents = Map(), start = 0
-  for run in batch.runs {
-    group = batch.groups[run.group]
-    edit lot =
-      found.get_or_insert((batch.boats[group.boat], group.code, group.state, run.grade), [])
-    for fish in batch.sold.fish[start..start + run.count] {
-      lot.push((fish.line, batch.sold.grams(fish)))
-    }
+  for group in batch.groups {
+    for run in batch.runs[group.first_run..Int(group.first_run) + group.run_count] {
+      freshness_count = auction.species[group.code].freshness.size
+      grade = Grade {
+        size: run.grade() / freshness_count,
+        freshness: run.grade() % freshness_count,
+      }
 
-    start += run.count
+      found[(batch.boats[group.boat], group.code, group.state, grade)] =
+        batch.sold.fish[start..run.end()].map(fish => (Int(fish.line), u32(batch.sold.grams(fish))))
+      start = run.end()
+    }
   }
 
   expect found == expected and start == batch.sold.fish.size
