@@ -41,6 +41,15 @@ fn add_batches(edit ledger: Ledger, take batches: List<Batch>) {
 
 // Each core reads its own parts, since copying them from the system takes as long as grading them.
 fn read_file(file: io.File, start: Size, size: Size, reader: Reader) -> Night {
+  if size - start <= least_part_bytes {
+    var ledger = Ledger(reader.auction)
+    add_batches(
+      edit ledger,
+      parts.grade(reader, start, size, (at, edit into) => fetch(file, at, edit into)),
+    )
+    return ledger.finish(reader.sale_time)
+  }
+
   part_bytes = ((size - start) / least_parts).clamp(least_part_bytes, most_part_bytes)
   starts = List.filled_by((size - start).ceil_div(part_bytes), n => start + n * part_bytes)
   cores

@@ -4,6 +4,9 @@ import file_changes { Writer }
 import io
 import tasks
 
+// So few pieces aren't worth starting other cores for.
+const few_pieces = 8
+
 // Saves the pieces' text as `io.save_or_print` would. The disk is slower than the cores, so it's
 // set to work after every `sync_bytes`, and not only at the end.
 pub fn save<P>(
@@ -12,6 +15,10 @@ pub fn save<P>(
   sync_bytes: Size = 8_000_000,
   text: concurrent fn(P) -> List<u8>,
 ) {
+  if pieces.size <= few_pieces {
+    return io.save_or_print(path, add => for piece in pieces { add(text(piece)) })
+  }
+
   // A Writer is only for a plain file. The general call takes a link, a pipe or a device, and says
   // what's wrong with a bad path.
   stat = io.stat_no_follow(path) catch _ { return save_in_turns(path, pieces, text) }
@@ -58,5 +65,6 @@ fn save_in_turns<P>(path: Path, pieces: [P], text: concurrent fn(P) -> List<u8>)
 }
 
 pub fn print<P>(pieces: [P], text: concurrent fn(P) -> List<u8>) {
+  if pieces.size <= few_pieces { return io.write_stdout(pieces.flat_map(text)) }
   _ = cores.fold(pieces, :in_order, 0, text, (edit _, take bytes) => io.write_stdout(bytes))
 }

@@ -10,10 +10,10 @@ fn disk_with_list() -> FakeDisk {
 with Fs, Disk, FileInfo, FileControl = disk_with_list()
 
 fn save_rows() {
-  save("list.csv", [1, 2, 3, 4, 5], sync_bytes: 4, row => copy "{row}\n".bytes)
+  save("list.csv", [1, 2, 3, 4, 5, 6, 7, 8, 9], sync_bytes: 8, row => copy "{row}\n".bytes)
 }
 
-const rows = "1\n2\n3\n4\n5\n"
+const rows = "1\n2\n3\n4\n5\n6\n7\n8\n9\n"
 
 test "pieces are saved in order, across early syncs" {
   save_rows()
