@@ -1,5 +1,4 @@
 // Grades the fish of one batch a block at a time, and sorts them into runs of like fish.
-import hint
 import masks
 import cpu/simd512
 import ./batches { Fish, Group, Held, HeldTotal, Run, Sold }
@@ -83,7 +82,6 @@ pub simd fn Piles.grade(edit self, edit waiting: Waiting, species: Species) {
       piles[k] = if verdicts.is_sold(k) { key } else { no_pile }
     }
   } else {
-    hint.cold_path()
     for k in 0..count {
       if verdicts.verdict(k).sale_grade() is some(sold) {
         piles[k] = @any_pile(u16(waiting.tags[k] >> 16), sold, species)

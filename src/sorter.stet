@@ -1,5 +1,4 @@
 // Turns lines of the log into a batch.
-import hint
 import ./batches { Batch, Group, Held, HeldTotal, max_lines }
 import ./conveyor { BoatId, Misread, Reader, unknown_name }
 import ./flaws { Flaws }
@@ -92,7 +91,6 @@ fn add_until_event(
 ) -> Size {
   require meanings.size <= lines_at_once, first_line + meanings.size <= max_lines
 
-  hint.no_inline()
   for k in start..meanings.size {
     meaning = meanings[k]
 
@@ -121,7 +119,6 @@ pub fn Sorter.add_line(edit self, text: [u8]) {
 
 // Returns what the line's head means, if the line is sound.
 fn Sorter.read_line(edit self, line: u16, text: [u8]) -> Meaning? {
-  hint.no_inline()
   if text.trim().is_empty() { return none }
 
   match @reader.read(line, text) {
