@@ -17,8 +17,8 @@ pub fn Cell.new(name: Str) -> Cell {
 
   // The library cleans and measures a name as it lays it out, so this has it lay out a sample.
   sample = unicode.format_table([[name, "|"], ["", "|"]], [])
-  [shown, padding] = sample.lines() else panic("a table has a line for each row")
-  Cell { text: shown.trim_suffix("  |"), width: padding.trim_suffix("  |").size, is_huge }
+  (shown, some(padding)) = sample.cut_text("  |\n") else panic("a table has a line for each row")
+  Cell { text: shown, width: padding.trim_suffix("  |\n").size, is_huge }
 }
 
 // Each call draws the row's next cell. Names go to the left of a column, and numbers to its right.
@@ -119,3 +119,5 @@ test "a column is as wide as its widest name on a terminal, apart from a huge on
 
   expect printer.out.utf8_lossy() == "Sjø    0.007\n{junk}  123456.789\n福丸  12.050\n"
 }
+
+expect Cell("\u{feff}Ada") == Cell { text: "\u{feff}Ada", width: 3, is_huge: false }
