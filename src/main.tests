@@ -2,6 +2,8 @@
 import server/scenarios {
   CommandResult, check_all_or_nothing, read_file, run_command, start_command, write_file,
 }
+import ./logs
+import ./nights
 import ./samples { header }
 
 const demo_log: Str = embed "../demo/catch.csv"
@@ -143,5 +145,19 @@ test "whatever fails, the packing list is the old one or the new one" with scena
     write_file("one.csv", "{header}\nAda,COD,whole,600,2000,1,2027-01-07T04:00:00Z\n")
     write_file("boxes.csv", "yesterday's list")
     check_all_or_nothing("{usual_options} --packing-list boxes.csv one.csv")
+  })
+}
+
+test "a log that several cores grade gives the plain outputs" with scenarios {
+  set_time_limit(120s)
+
+  // The padding makes the log long enough for several parts, with few lines to grade.
+  padding = "\n{" ".repeat(2000)}\n"
+  log = concat([header, "\n", logs.any_lines(1, 600).flat_map(line => concat([line, padding]))])
+  (report, list) = nights.plain_outputs(log.lines()[1..].map(line => copy line))
+  with_tool(() => {
+    write_file("long.csv", log)
+    expect run_command("{usual_options} --packing-list boxes.csv long.csv").stdout == report
+    expect read_file("boxes.csv") == list
   })
 }

@@ -1,3 +1,4 @@
+import random
 import ./logs
 import ./night { Ledger }
 import ./nights
@@ -6,11 +7,11 @@ import ./samples { demo_rules, header, sale_time }
 const sound_line = "Ada,COD,whole,600,2000,1,2027-01-07T04:00:00Z"
 
 // `body` is the log after its header.
-fn expect_plain_outputs(body: [u8], part_bytes: Int) {
-  log = concat([header, "\n", body])
-  reader = Reader(header, demo_rules(), sale_time())
+fn expect_plain_outputs(body: [u8], part_bytes: Int, headings: Str = header) {
+  log = concat([headings, "\n", body])
+  reader = Reader(headings, demo_rules(), sale_time())
   var joined = Ledger(reader.auction)
-  for start in header.size + 1..log.size by part_bytes {
+  for start in headings.size + 1..log.size by part_bytes {
     (first, last) = whole_lines(
       start,
       min(start + part_bytes, log.size),
@@ -22,7 +23,7 @@ fn expect_plain_outputs(body: [u8], part_bytes: Int) {
   }
 
   expect nights.outputs(joined.finish(sale_time()))
-    == nights.plain_outputs(body.lines().map(line => copy line))
+    == nights.plain_outputs(body.lines().map(line => copy line), headings)
 }
 
 test "a log gives the plain outputs, wherever it's cut" (seed: u32, count: u8, part_bytes: u16) {
@@ -50,4 +51,41 @@ test "a line may be longer than a window, and than a part" {
 test "a part may have more lines than a batch" {
   blanks = "\n".repeat(max_lines - each(1, 2))
   expect_plain_outputs("{sound_line}\n{blanks}{sound_line}\nx\n{sound_line}\n", 1 << 20)
+}
+
+test "the columns may be in another order" (seed: u32, count: u8) {
+  headings = "caught_at,boat,belt,species,state,weight_g,length_mm,temp_c"
+  var rng = random.new(seed)
+  lines = List.filled_by(count, _ => {
+    cells = logs.any_cells(edit rng, 20)
+    line = [cells[6], cells[0], "3", cells[1], cells[2], cells[4], cells[3], cells[5]].join(",")
+    logs.damage(edit rng, 20, line)
+  })
+
+  body = lines.flat_map(line => concat([line, "\n"]))
+  expect_plain_outputs(body, 1 << 20, headings)
+}
+
+test "swapped numbers aren't read as if they were in the usual order" {
+  headings = "boat,species,state,weight_g,length_mm,temp_c,caught_at"
+  line = "Ada,COD,whole,2000,600,1,2027-01-07T04:00:00Z\n"
+  expect_plain_outputs(line.repeat(3), 1 << 20, headings)
+}
+
+test "a line is never taken for another whose head is nearly the same" {
+  tail = ",2000,1,2027-01-07T04:00:00Z\n"
+  heads = [
+    "Ada,COD,whole,600",
+    "Ada,COD,whole,10600",  // The tail's reader takes this for a head that ends in 1.
+    "Ada,COD,whole,00600",
+    "Ada,COD,whole, 600",
+    "Ada,COD,600",
+    `"Ada",COD,whole,600`,
+    "Pride of the 1st North Sea Line,COD,whole,600",  // These two have the same hash.
+    "Pride of the 2nd North Sea Line,COD,whole,600",
+    "{"x".repeat(52)}1,COD,whole,600",  // This is the longest head that's remembered.
+    "{"x".repeat(52)}12,COD,whole,600",
+  ]
+
+  expect_plain_outputs(heads.map(head => head + tail).join("").repeat(30), 1 << 20)
 }
