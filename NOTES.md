@@ -17,6 +17,7 @@
 - Boxes are filled in the log's order, and one is closed as soon as the next fish doesn't fit. A fish that's heavier than a box gets its own.
 - Lots are numbered by boat name in byte order, then by the rules' order of species, whole before gutted, size and freshness.
 - Boats and species are matched exactly, case included, once the spaces around them are dropped.
+- A byte-order mark at the start of any line is dropped.
 - A boat's name is unusable if it's blank, is `?`, has a control character or isn't UTF-8.
 - A length over 30 m, a weight over 100 tonnes or a catch over 136 years old is unusable, so that grading fits 32-bit lanes. So is a catch after the sale opens.
 - The header is the first line. Later blank lines are skipped, and every other line is one fish, even if it repeats another. A quoted cell can't span lines.

@@ -41,18 +41,42 @@ They're JSON, like [demo/rules.json](demo/rules.json), whose numbers are made up
 A fish goes to inspection if it gets no size or no freshness grade, is outside `condition` or is too cold. The rest form one lot for each boat, species, state, size and freshness.
 
 ## Speed
-A log of 400,000 fish takes about 0.1 s and 18 MB on one core, mostly in reading it. This makes one:
+These are for a busy harbor's night on four cores, with the report and the packing list both written to files:
 
-    awk -v count=400000 -f demo/night.awk > tmp/night.csv
+| Fish | Log | Time | Memory |
+|-|-|-|-|
+| 400,000 | 26 MB | 0.03 s | 17 MB |
+| 20 million | 1.3 GB | 0.5 s | 124 MB |
 
-src/blocks.stet grades 32 fish at a time with SIMD. By bench/grade.stet, that's three to four times as fast as the plain version in src/grading.stet.
+Nearly half of the longer run is spent saving the packing list's 437 MB. This makes its log:
+
+    stet build bench/harbor.stet -o tmp/harbor && tmp/harbor 20000000 > tmp/harbor.csv
+    tmp/fishlots --rules bench/rules.json --at 2027-01-07T06:00:00+01:00 --packing-list tmp/boxes.csv tmp/harbor.csv > tmp/report.txt
+
+A log is read fastest from a file, with just the seven columns in the order above, plain numbers, and catch times in whole seconds from the sale's month or the one before. Any other line gets the same answer from a general reader, and a log of those takes two to five times as long. Builds use the profile in src/main.counts, and bench/profile.sh says how to take it again.
+
+| Step | In src/ |
+|-|-|
+| Each core reads its own parts of the log, 64 KB at a time | input, parts, windows |
+| SIMD reads the measurements of 16 lines at once, and a line's boat, species and state are looked up by their bytes | sorter, tails, heads |
+| SIMD grades 32 fish of a species at once, and each stretch of the log is sorted by lot, in four bytes a fish | blocks, piles, batches |
+| The batches are joined, and their lots are boxed | night, lots, boxing |
+| Every core makes pieces of the packing list and the report, which are written in order | packing, rows, report, tables, reasons, output |
+
+src/grading.stet and src/plain/ are the plain version, which handles one fish at a time. The command doesn't run src/plain/, which is there for the tests to compare it with.
 
 ## What's proved
-- The SIMD grades, flags and whole weights equal the plain version's, for every fish and table.
-- No fish is passed for sale as larger or fresher than it is, or with a weight that doesn't suit its length. A sound fish is passed, at the best grade that it qualifies for.
+Of the code that the command runs:
+- For a block of fish, the SIMD grades, flags and whole weights equal the plain version's, for every fish and table.
+- By those grades, no fish is passed for sale as larger or fresher than it is, or with a weight that doesn't suit its length. A sound fish is passed, at the best grade that it qualifies for.
+- A fish is added to the open box if it fits in the room that's left there, and otherwise starts a new one.
+
+Of the plain version only:
 - Each fish that has been read is placed exactly once: in the lot for its own boat, species, state and grade, or on the inspection list. Together those weigh what was read, to the gram.
 - A box weighs what its fish do, and a lot what its boxes do. No box is empty, and only a box with one fish can be over its lot's limit.
 - Grouping the totals by boat or by species gains or loses no fish and no gram.
 
 ## What's only tested or checked at run time
-Reading the rules and the log, giving a lot its species' box limit and its fish's whole weights, and turning the lots into the printed tables and the packing list are only tested. Tests compare random nights with a slow model, and the reader's fast path with its general one. test/full_night.sh audits 400,000 fish through the built program. Sums are checked for overflow, and ids for range, at run time.
+That the command places, boxes and adds up the fish as the plain version does is only tested. So are reading the rules and the log, filling the blocks, giving a lot its species' box limit, and printing.
+
+Tests compare the command's report and packing list with the plain version's, byte for byte, on random and damaged logs that are cut into parts at random. They compare the plain version with a slow model, and both fast readers with the general one. A simulation fails the disk as the packing list is saved. test/full_night.sh audits 400,000 fish through the built program. Sums are checked for overflow, and ids for range, at run time.

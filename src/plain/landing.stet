@@ -1,4 +1,5 @@
 // Turns the conveyor's log into the night's result, with names for its ids, in the order to print.
+// This folder is the plain version. Tests compare the command with it, so change a rule here first.
 import /src/conveyor { BoatId, Reader }
 import /src/grading { State }
 import ./lots { Kind, Lot }
