@@ -41,6 +41,7 @@ simd fn find_newlines(bytes: [u8], size: Size, edit ends: [LineEnd]) -> Size {
   simd512.enable()
   var count: Size = 0
   for at in margin..margin + size by 64 {
+    // There are no more newlines than bytes, so `ends` has room for them all.
     invariant count <= at - margin
 
     block = bytes[at..at + 64]
