@@ -1,4 +1,4 @@
-// Makes up logs for the demo's rules, with every kind of line that a conveyor could write.
+// Makes up logs for the demo's species, with every kind of line that a conveyor could write.
 import random { Rng }
 import time
 import ./samples
@@ -78,14 +78,19 @@ const odd_times: List<Text> = [
 
 fn pick(edit rng: Rng, choices: [Text]) -> Text { choices[rng.below(choices.size)] }
 
-fn catch_time(edit rng: Rng) -> Text {
+fn catch_time(edit rng: Rng, sale_time: Moment) -> Text {
   age = if rng.below(2) == 0 { 12h * rng.below(8) } else { 1s * rng.below(250_000) }
+  since = if rng.below(4) == 0 { sale_time } else { Moment.from_seconds(sale_time.seconds()) }
   (zone, offset) = [("Z", 0m), ("+01:00", 1h), ("-03:30", -210m)][rng.below(3)]
-  "{time.Timestamp.of(samples.sale_time() - age + offset)}".replace("Z", zone)
+  "{time.Timestamp.of(since - age + offset)}".replace("Z", zone)
 }
 
 // Returns the cells in the order of `samples.header`. About one cell in `rarity` is odd.
-pub fn any_cells(edit rng: Rng, rarity: Int) -> List<Text> {
+pub fn any_cells(
+  edit rng: Rng,
+  rarity: Int,
+  sale_time: Moment = samples.sale_time(),
+) -> List<Text> {
   centimeters = if rng.below(30) == 0 { 190 } else { 20 + rng.below(80) }
   tenths = rng.below(70) - 17
   var cells: List<Text> = [
@@ -95,7 +100,7 @@ pub fn any_cells(edit rng: Rng, rarity: Int) -> List<Text> {
     "{centimeters * 10}",
     "{centimeters.pow(3) * (55 + rng.below(90)) / 10_000}",
     (F64(tenths) / 10.0).to_fixed(1),
-    catch_time(edit rng),
+    catch_time(edit rng, sale_time),
   ]
 
   odd = [odd_boats, odd_codes, odd_states, odd_numbers, odd_numbers, odd_degrees, odd_times]
@@ -123,11 +128,11 @@ pub fn damage(edit rng: Rng, rarity: Int, line: Str) -> List<u8> {
   bytes
 }
 
-pub fn any_lines(seed: u32, count: Int) -> List<List<u8>> {
+pub fn any_lines(seed: u32, count: Int, sale_time: Moment = samples.sale_time()) -> List<List<u8>> {
   var rng = random.new(seed)
   rarity = [4, 20, 300][rng.below(3)]
   List.filled_by(count, _ => {
-    line = any_cells(edit rng, rarity).join(",")
+    line = any_cells(edit rng, rarity, sale_time).join(",")
     damage(edit rng, rarity, line)
   })
 }

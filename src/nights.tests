@@ -6,11 +6,15 @@ import ./packing
 import ./plain/packing as plain_packing
 import ./plain/report as plain_report
 import ./report { Report }
-import ./samples { demo_rules, header, sale_time }
+import ./samples { Auction, demo_auction, demo_rules, header, sale_time }
 import ./sorter { Sorter }
 
-pub fn plain_night(lines: [List<u8>], headings: Str = header) -> Landing {
-  var intake = Intake(headings, demo_rules(), sale_time())
+pub fn plain_night(
+  lines: [List<u8>],
+  headings: Str = header,
+  auction: Auction = demo_auction(),
+) -> Landing {
+  var intake = Intake(headings, auction.rules, auction.sale_time)
   for line in lines { intake.add_line(line) }
   intake.finish()
 }
@@ -28,8 +32,12 @@ pub fn night_in_batches(lines: [List<u8>], batch_lines: Int, piece_rows: Size) -
 }
 
 // The report and the packing list.
-pub fn plain_outputs(lines: [List<u8>], headings: Str = header) -> (Text, Text) {
-  plain = plain_night(lines, headings)
+pub fn plain_outputs(
+  lines: [List<u8>],
+  headings: Str = header,
+  auction: Auction = demo_auction(),
+) -> (Text, Text) {
+  plain = plain_night(lines, headings, auction)
   var list = List<u8>()
   plain_packing.write(plain, piece => list.extend(piece))
   (plain_report.text(plain), list.utf8_lossy())

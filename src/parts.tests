@@ -1,15 +1,22 @@
 import random
+import ./auctions
 import ./logs
 import ./night { Ledger }
 import ./nights
-import ./samples { demo_rules, header, sale_time }
+import ./samples { Auction, demo_auction, header }
 
 const sound_line = "Ada,COD,whole,600,2000,1,2027-01-07T04:00:00Z"
 
 // `body` is the log after its header.
-fn expect_plain_outputs(body: [u8], part_bytes: Int, headings: Str = header) {
+fn expect_plain_outputs(
+  body: [u8],
+  part_bytes: Int,
+  headings: Str = header,
+  auction: Auction = demo_auction(),
+  piece_rows: Size = 11_000,
+) {
   log = concat([headings, "\n", body])
-  reader = Reader(headings, demo_rules(), sale_time())
+  reader = Reader(headings, auction.rules, auction.sale_time)
   var joined = Ledger(reader.auction)
   for start in headings.size + 1..log.size by part_bytes {
     (first, last) = whole_lines(
@@ -22,14 +29,20 @@ fn expect_plain_outputs(body: [u8], part_bytes: Int, headings: Str = header) {
     for batch in grade_text(reader, log[first..last]) { joined.add(batch) }
   }
 
-  expect nights.outputs(joined.finish(sale_time()))
-    == nights.plain_outputs(body.lines().map(line => copy line), headings)
+  expect nights.outputs(joined.finish(auction.sale_time, piece_rows))
+    == nights.plain_outputs(body.lines().map(line => copy line), headings, auction)
 }
 
 test "a log gives the plain outputs, wherever it's cut" (seed: u32, count: u8, part_bytes: u16) {
   ending = ["\n", "\r\n"][seed % 2]
   body = logs.any_lines(seed, count).flat_map(line => concat([line, ending]))
   expect_plain_outputs(body[..max(body.size - seed / 2 % 3, 0)], 200 + Int(part_bytes))
+}
+
+test "any auction gives the plain outputs" (seed: u32, count: u8, part_bytes: u16, rows: u8) {
+  auction = auctions.any_auction(seed)
+  body = logs.any_lines(seed, count, auction.sale_time).flat_map(line => concat([line, "\n"]))
+  expect_plain_outputs(body, 200 + Int(part_bytes), header, auction, 1 + rows % 8)
 }
 
 test "a part may be cut at any byte of a line" {
