@@ -1,25 +1,9 @@
 // Joins the log's batches into the night's lots and totals.
-import ./batches { Batch, Group, HeldTotal }
+import ./batches { Batch, Group }
 import ./grading { State }
 import ./lots { Family, Kept, Lot, Visit }
 import ./rules { Rules }
-
-pub data Total {
-  sold_fish: Int = 0,
-  sold_grams: Int = 0,
-  sold_whole_grams: Int = 0,
-  held: HeldTotal = HeldTotal {},
-}
-
-pub fn Total.add(edit self, other: Total) {
-  @sold_fish += other.sold_fish
-  @sold_grams += other.sold_grams
-  @sold_whole_grams += other.sold_whole_grams
-  @held.add(other.held)
-}
-
-// What one boat landed under one species code. Either may be `conveyor.unknown_name`.
-pub data Account { boat: u32, code: u32, total: Total = Total {}, last_held_line: Int = 0 }
+import ./totals { Account, ranks }
 
 pub data Night {
   auction: Rules,
@@ -143,12 +127,4 @@ pub fn Ledger.finish(take self, sale_time: Moment, piece_rows: Size = 11_000) ->
     families,
     lots: all_lots,
   }
-}
-
-// Returns each name's place in byte order.
-pub fn ranks(names: [Text]) -> List<u32> {
-  var places = List.filled(names.size, u32(0))
-  in_order = List.filled_by(names.size, at => at).sorted_by(at => names[at][..])
-  for place, at in in_order { places[at] = u32(place) }
-  places
 }

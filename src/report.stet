@@ -4,9 +4,10 @@ import time
 import ./batches { HeldTotal }
 import ./grading { State }
 import ./lots { Kept }
-import ./night { Account, Night, Total, ranks }
+import ./night { Night }
 import ./reasons
 import ./tables { Cell, Pen, Printer, Ruler, can_align }
+import ./totals { Account, Total }
 
 data SpeciesCells { title: Cell, sizes: List<Cell>, freshness: List<Cell> }
 
@@ -28,15 +29,8 @@ pub type Piece =
   | accounts(Size, Size)  // a range of the totals by boat
 
 pub fn Report.new(night: Night) -> Report {
-  (boat_ranks, code_ranks) = (ranks(night.boats), ranks(night.codes))
-  var accounts = List.filled_by(night.accounts.size, at => u32(at))
-  accounts.sort_by_int(at => {
-    account = night.accounts[at]
-    Int(boat_ranks[account.boat]) * code_ranks.size + code_ranks[account.code]
-  })
-
   var report = Report {
-    accounts,
+    accounts: totals.by_boat(night.accounts, night.boats, night.codes),
     boats: night.boats.map(name => Cell(name)),
     codes: night.codes.map(code => Cell(code)),
     species: night.auction.species.map(species => SpeciesCells {
@@ -217,20 +211,9 @@ fn total_cells<P: Pen>(edit pen: P, total: Total) {
 }
 
 fn Report.species_section(self, night: Night) -> List<u8> {
-  var totals = List.filled(@codes.size, Total {}), all = Total {}
-  code_ranks = ranks(night.codes)
-  var names = List.filled(@codes.size, Cell(""))
-  for code, rank in code_ranks { names[rank] = @codes[code] }
-  for account in night.accounts {
-    totals[code_ranks[account.code]].add(account.total)
-    all.add(account.total)
-  }
-
-  var rows = List<(Cell, Total)>()
-  for rank, total in totals {
-    if total != Total {} { rows.push((names[rank], total)) }
-  }
-
+  all = totals.overall(night.accounts)
+  var rows =
+    totals.by_species(night.accounts, night.codes).map(row => (@codes[row.code], row.total))
   rows.push((Cell("Total"), all))
 
   var ruler = Ruler.new()
