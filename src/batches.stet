@@ -1,5 +1,6 @@
 // A batch is a stretch of the log, graded, with its like fish side by side. It depends on no other
 // batch, so it numbers its own lines, boats and species codes.
+import ./boxing { Weighed }
 import ./flaws { Flaws }
 import ./grading { State }
 import ./units { AgeSeconds, Grams, Millidegrees }
@@ -12,7 +13,6 @@ pub data Batch {
   boats: List<Text>,
   unknown_codes: List<Text>,  // These are numbered after the rules' species.
   groups: List<Group>,
-  runs: List<Run>,
   sold: Sold,
   held: List<Held>,  // in the log's order
 }
@@ -67,14 +67,59 @@ pub fn Run.grade(self) -> Int { Int(@bits / 65_536) }
 pub fn Run.end(self) -> Int { Int(@bits % 65_536) }
 
 // The fish that go into lots, in four bytes each.
-pub data Sold { fish: List<Fish>, heavy_by_line: Map<u16, Grams> }
+pub data Sold { runs: List<Run>, fish: List<Fish>, heavy_by_line: Map<u16, Grams> }
 
 // `grams` is 0 for a fish whose weight doesn't fit, and no fish weighs nothing.
 pub data Fish { line: u16, grams: u16 }
 
 pub inline fn Sold.grams(self, fish: Fish) -> Grams {
+  claim result == @weigh(fish).grams
+
   if fish.grams != 0 { return fish.grams }
   @heavy_by_line.get(fish.line) else panic("a heavy fish's weight is kept")
+}
+
+pub fn Sold.fish_in(self, run: Int) -> [Fish] {
+  claim result == @run_fish(run)
+
+  start = if run == 0 { 0 } else { @runs[run - 1].end() }
+  @fish[start..@runs[run].end()]
+}
+
+// Returns a group's fish of one grade. There may be none.
+pub fn Sold.fish_of(self, first_run: u16, run_count: u16, grade: Int) -> [Fish] {
+  claim if @is_in_order(first_run, run_count) { result == @grade_fish(first_run, run_count, grade) }
+
+  runs = @runs[first_run..Int(first_run) + run_count]
+  at = runs.partition_point(run => run.grade() < grade)
+  if at == runs.size or runs[at].grade() != grade { return [] }
+  @fish_in(first_run + at)
+}
+
+pub spec fn Sold.weigh(self, fish: Fish) -> Weighed {
+  grams = if fish.grams != 0 { Int(fish.grams) } else { Int(@heavy_by_line.get(fish.line) else 0) }
+  Weighed { line: fish.line, grams }
+}
+
+pub spec fn Sold.run_fish(self, run: Int) -> [Fish] {
+  if not (0 <= run < @runs.size) { return [] }
+  (start, end) = (if run == 0 { 0 } else { @runs[run - 1].end() }, @runs[run].end())
+  if start <= end <= @fish.size { @fish[start..end] } else { [] }
+}
+
+// Whether these runs exist, and each has a later grade than those before it.
+pub spec fn Sold.is_in_order(self, first_run: Int, run_count: Int) -> Bool {
+  0 <= first_run <= first_run + run_count <= @runs.size
+    and every later in first_run..first_run + run_count {
+      every run in first_run..later { @runs[run].grade() < @runs[later].grade() }
+    }
+}
+
+pub spec fn Sold.grade_fish(self, first_run: Int, run_count: Int, grade: Int) -> [Fish] {
+  if not (0 <= first_run <= first_run + run_count <= @runs.size) { return [] }
+  at = @runs[first_run..first_run + run_count].find_where(run => run.grade() == grade)
+    else return []
+  @run_fish(first_run + at)
 }
 
 // A fish on the inspection list. `grams` is 0 if it's unknown, and so are the other measurements of

@@ -1,18 +1,12 @@
 // Gathers the batches' runs into lots, and counts their boxes. The fish stay in their batches.
 import parallel
-import ./batches { Fish, Held, Run, Sold }
+import ./batches { Fish, Held, Sold }
 import ./boxing { Boxing }
 import ./grading { State }
 import ./rules { BoxGrams }
 
 // What's kept of a batch. `accounts` has one for each of its groups.
-pub data Kept {
-  first_line: Int,
-  runs: List<Run>,
-  sold: Sold,
-  held: List<Held>,
-  accounts: List<u32>,
-}
+pub data Kept { first_line: Int, sold: Sold, held: List<Held>, accounts: List<u32> }
 
 // The runs that one group has in one batch.
 pub data Visit { batch: u32, first_run: u16, run_count: u16 }
@@ -36,19 +30,6 @@ pub data Lot {
   grams: Int = 0,
   boxing: Boxing = Boxing.new(),
   marks: List<Mark> = [],
-}
-
-// Returns the fish of one grade. There may be none.
-pub fn Kept.fish_of(self, visit: Visit, grade: Int) -> [Fish] {
-  runs = @runs[visit.first_run..Int(visit.first_run) + visit.run_count]
-  at = runs.partition_point(run => run.grade() < grade)
-  if at == runs.size or runs[at].grade() != grade { return [] }
-  @fish_in(visit.first_run + at)
-}
-
-fn Kept.fish_in(self, run: Int) -> [Fish] {
-  start = if run == 0 { 0 } else { @runs[run - 1].end() }
-  @sold.fish[start..@runs[run].end()]
 }
 
 // About how many visits make work enough for a core.
@@ -85,26 +66,29 @@ fn box_family(
 ) {
   for at in family.first_visit..family.end_visit {
     // Each visit is to another batch, and so isn't in the cache.
-    if visits.get(at + 4) is some(later) { batches[later.batch].runs.prefetch(later.first_run) }
+    if visits.get(at + 4) is some(later) {
+      batches[later.batch].sold.runs.prefetch(later.first_run)
+    }
+
     if visits.get(at + 2) is some(later) { prefetch_fish(batches[later.batch], later) }
 
     visit = visits[at]
     batch = batches[visit.batch]
     for run in Int(visit.first_run)..Int(visit.first_run) + visit.run_count {
-      grade = batch.runs[run].grade()
+      grade = batch.sold.runs[run].grade()
       edit lot = by_grade.get_or_insert_by(grade, () => Lot { family: position, grade })
       if lot.fish_count - (lot.marks.last()?.fish_count else 0) >= mark_rows {
         lot.marks.push(Mark { visit: u32(at), fish_count: lot.fish_count, boxing: lot.boxing })
       }
 
-      lot.add(batch.fish_in(run), batch.sold, family.box_grams)
+      lot.add(batch.sold.fish_in(run), batch.sold, family.box_grams)
     }
   }
 }
 
 fn prefetch_fish(batch: Kept, visit: Visit) {
-  start = if visit.first_run == 0 { 0 } else { batch.runs[visit.first_run - 1].end() }
-  end = batch.runs[Int(visit.first_run) + visit.run_count - 1].end()
+  start = if visit.first_run == 0 { 0 } else { batch.sold.runs[visit.first_run - 1].end() }
+  end = batch.sold.runs[Int(visit.first_run) + visit.run_count - 1].end()
   for at in start..min(end + 15, start + 256) by 16 { batch.sold.fish.prefetch(at) }
 }
 

@@ -58,7 +58,6 @@ pub fn Ledger.add(edit self, take batch: Batch) {
 
   @batches.push(Kept {
     first_line: @next_line,
-    runs: take batch.runs,
     sold: take batch.sold,
     held: take batch.held,
     accounts,

@@ -69,7 +69,7 @@ fn lot_rows(night: Night, portions: [Portion]) -> List<u8> {
     // Each run is in another batch. Asking for them all first lets the waits for memory overlap.
     runs.clear()
     for visit in night.visits[portion.first_visit..portion.end_visit] {
-      fish = night.batches[visit.batch].fish_of(visit, lot.grade)
+      fish = night.batches[visit.batch].sold.fish_of(visit.first_run, visit.run_count, lot.grade)
       if fish.is_empty() { continue }
 
       for at in 0..min(fish.size + 15, 256) by 16 { fish.prefetch(at) }

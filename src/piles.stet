@@ -146,7 +146,7 @@ fn Piles.note_unusual(edit self, tag: u32, fish: Reading, verdict: Verdict) {
   )
 }
 
-pub data Sorted { groups: List<Group>, runs: List<Run>, sold: Sold, held: List<Held> }
+pub data Sorted { groups: List<Group>, sold: Sold, held: List<Held> }
 
 // It's a counting sort, which keeps each run's fish in the order that they were graded.
 pub fn Piles.finish(take self) -> Sorted {
@@ -177,7 +177,7 @@ pub fn Piles.finish(take self) -> Sorted {
   var held = take @held
   held.sort_by_int(one => one.line)
   held.shrink_to_fit()
-  Sorted { groups, runs, sold: Sold { fish, heavy_by_line: take @heavy_by_line }, held }
+  Sorted { groups, sold: Sold { runs, fish, heavy_by_line: take @heavy_by_line }, held }
 }
 
 fn scatter(graded: [u32], piles: [u32], edit next: [u32], edit fish: [Fish]) {

@@ -13,6 +13,7 @@ test "a row is spelled the same on both sides of each of the table's limits" {
   weights: List<Grams> = [1, 9, 10, 65_535, 65_536, 999, 100_000_000, 10_000]
   lines: List<u16> = [0, 1, 2, 3, 4, 10, 9999, 65_534]
   sold = Sold {
+    runs: [],
     fish: List.filled_by(8, n => Fish { line: lines[n], grams: u16.of(weights[n]) else 0 }),
     heavy_by_line: Map.of_pairs([(lines[4], weights[4]), (lines[6], weights[6])]),
   }

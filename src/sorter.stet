@@ -184,7 +184,6 @@ pub fn Sorter.finish(take self) -> Batch {
     boats: @reader.boat_names(),
     unknown_codes: @unknown_codes.keys(),
     groups: take sorted.groups,
-    runs: take sorted.runs,
     sold: take sorted.sold,
     held: take sorted.held,
   }

@@ -25,7 +25,7 @@ fn expect_plain_places(lines: [List<u8>], auction: Rules) {
   batch = sorter.finish()
   var found: Contents = Map(), start = 0
   for group in batch.groups {
-    for run in batch.runs[group.first_run..Int(group.first_run) + group.run_count] {
+    for run in batch.sold.runs[group.first_run..Int(group.first_run) + group.run_count] {
       freshness_count = auction.species[group.code].freshness.size
       grade = Grade {
         size: run.grade() / freshness_count,
