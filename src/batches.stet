@@ -2,7 +2,8 @@
 // batch, so it numbers its own lines, boats and species codes.
 import ./boxing { Weighed }
 import ./flaws { Flaws }
-import ./grading { State }
+import ./grading { Grade, Reading, State }
+import ./rules { Species }
 import ./units { AgeSeconds, Grams, Millidegrees }
 
 // So a line, and the position of anything that a line adds, fits in 16 bits.
@@ -28,6 +29,8 @@ pub data Group {
   held: HeldTotal = HeldTotal {},
   last_held_line: u16 = 0,
 }
+
+pub spec fn Group.key(self) -> (u16, u32, State) { (@boat, @code, @state) }
 
 // What some fish on the inspection list add up to.
 pub data HeldTotal {
@@ -132,4 +135,28 @@ pub data Held {
   length: u16 = 0,
   temperature: Millidegrees = 0,
   age: AgeSeconds = 0,
+}
+
+// Where a fish of a batch is, or should be. Its grade is none on the inspection list.
+pub spec data Graded { group: Int, grade: Int?, fish: Weighed }
+
+pub spec fn Held.graded(self) -> Graded {
+  Graded { group: @group, grade: none, fish: Weighed { line: @line, grams: @grams } }
+}
+
+pub spec fn grade_number(grade: Grade, species: Species) -> Int {
+  grade.size * species.freshness.size + grade.freshness
+}
+
+// A fish whose line was sound.
+pub spec data Measured { line: Int, group: Int, reading: Reading }
+
+// Where the plain version of grading sends it.
+pub spec fn Measured.graded(self, species: Species) -> Graded {
+  grade = grading.grade(@reading, species).sale_grade()
+  Graded {
+    group: @group,
+    grade: if grade is some(sold) { grade_number(sold, species) } else { none },
+    fish: Weighed { line: @line, grams: @reading.grams },
+  }
 }

@@ -1,25 +1,47 @@
 // Grades the fish of one batch a block at a time, and sorts them into runs of like fish.
 import masks
 import cpu/simd512
-import ./batches { Fish, Group, Held, HeldTotal, Run, Sold }
+import ./batches { Fish, Graded, Group, Held, HeldTotal, Measured, Run, Sold }
 import ./blocks { Block, Lane, Verdicts, lanes }
+import ./boxing { Weighed }
 import ./flaws { Flaws }
-import ./grading { Grade, Reading, Verdict }
+import ./grading { Grade, Reading, State, Verdict }
 import ./rules { Rules, Species }
 import ./units { Grams }
 
 // Fish of one species that are waiting to fill a block. A tag is a fish's group × 65,536 + its
 // line.
-pub type Waiting { block: Block = Block.new(), tags: [u32; lanes] = [0; lanes], count: u32 = 0 }
+pub type Waiting {
+  block: Block = Block.new(),
+  tags: [u32; lanes] = [0; lanes],
+  count: u32 = 0,
+  pub readonly fish: ProofOnly<List<Measured>> = proof_only([]),
+}
+  claim @fish.size == @count and @count <= lanes
+  claim every lane, fish in @fish {
+    lane < lanes
+      and fish == Measured {
+        line: @tags[lane] & 0xffff,
+        group: @tags[lane] >> 16,
+        reading: @block.reading(lane),
+      }
+  }
 
-pub fn Waiting.new() -> Waiting { Waiting {} }
+pub fn Waiting.new() -> Waiting {
+  claim result.fish.is_empty()
+
+  Waiting {}
+}
 
 // Returns true if the block is now full.
 pub inline fn Waiting.add(edit self, line: u16, group: u16, reading: Reading) -> Bool {
+  claim @fish == old @fish + [Measured { line, group, reading }]
+
   lane = Lane(@count)
   @block.set(lane, reading)
   @tags[lane] = (u32(group) << 16) | line
   @count = u32(lane + 1)
+  @fish = proof_only(@fish + [Measured { line, group, reading }])
   lane == lanes - 1
 }
 
@@ -35,7 +57,7 @@ const one_fish: u64 = 1 << 48
 
 pub type Piles {
   pub readonly groups: List<Group> = [],
-  stride: Size,  // More than any grade's number.
+  pub readonly stride: Size,  // More than any grade's number.
   tallies: List<u64> = [0],
   large_keys: Map<Int, u32> = Map(),
 
@@ -44,9 +66,28 @@ pub type Piles {
   graded_piles: List<u32> = [],
   heavy_by_line: Map<u16, Grams> = Map(),
   held: List<Held> = [],
+
+  // The same fish, as the plain version grades them.
+  fish: ProofOnly<List<Graded>> = proof_only([]),
 }
+  claim @stride > 0 and @tallies.size > 0
+  claim every group in @groups { group.run_count == 0 }
+  claim are_large_keys_sound(@large_keys, @tallies.size)
+  claim are_tallied(@graded_piles, @tallies)
+  claim are_stored(@fish, @graded, @graded_piles, @stride, @large_keys)
+  claim every line, grams in @heavy_by_line {
+    @fish.any(one => one.fish == Weighed { line, grams })
+  }
+
+  // The groups' totals have the fish on the inspection list.
+  claim @groups.sum(group => group.held.fish) == @held.size
+  claim @groups.sum(group => group.held.grams) == @held.sum(fish => fish.grams)
 
 pub fn Piles.new(auction: Rules, expected_fish: Int) -> Piles {
+  claim every species in auction.species { result.has_room_for(species) }
+  claim result.groups.is_empty() and result.has_heavy_weights()
+  claim every fish: Graded { result.copies(fish) == 0 }
+
   most_grades = auction.species.map(one => one.sizes.size * one.freshness.size).max() else 0
   var piles = Piles { stride: most_grades + 1 }
   piles.graded.reserve(expected_fish)
@@ -55,13 +96,26 @@ pub fn Piles.new(auction: Rules, expected_fish: Int) -> Piles {
 }
 
 // Returns the group's number.
-pub fn Piles.add_group(edit self, group: Group) -> u16 {
-  @groups.push(group)
+pub fn Piles.add_group(edit self, boat: u16, code: u32, state: State) -> u16 {
+  claim result == old @groups.size and @keys() == (old self).keys() + [(boat, code, state)]
+  claim @stride == old @stride and @has_heavy_weights() == (old self).has_heavy_weights()
+  claim every fish: Graded { @copies(fish) == (old self).copies(fish) }
+
+  @groups.push(Group { boat, code, state })
   @tallies.grow_to(min(@groups.size * @stride, direct_keys), 0)
   u16(@groups.size - 1)
 }
 
 pub fn Piles.hold(edit self, fish: Held, total: HeldTotal) {
+  proved require total.fish == 1, total.grams == fish.grams
+  claim @is_like(old self)
+  claim @held == old @held + [fish]
+    and @fish == old @fish
+    and identical(@heavy_by_line, old @heavy_by_line)
+  claim every other: Graded {
+    @copies(other) == (old self).copies(other) + Int(other == fish.graded())
+  }
+
   @held.push(fish)
   edit group = @groups[fish.group]
   group.held.add(HeldTotal { ..total, most_grams: fish.grams })
@@ -70,50 +124,182 @@ pub fn Piles.hold(edit self, fish: Held, total: HeldTotal) {
 
 // Grades the waiting fish, and leaves none waiting.
 pub simd fn Piles.grade(edit self, edit waiting: Waiting, species: Species) {
+  proved require @has_room_for(species), @has_heavy_weights()
+  proved require every fish in waiting.fish { fish.group < @groups.size }
+  claim @is_like(old self) and @has_heavy_weights() and waiting.fish.is_empty()
+
+  // Each fish goes once to where the plain version of grading sends it, with its line and weight.
+  claim every fish: Graded {
+    @copies(fish) == (old self).copies(fish) + (old waiting).graded(species).count_of(fish)
+  }
+
   simd512.enable()
   count = min(waiting.count, lanes)
   verdicts = waiting.block.grade(species)
+  spec due = waiting.graded(species)
+  prove are_verdicts(due, waiting, verdicts, species)
 
-  var piles = [u32(no_pile); lanes], fish = [u32(0); lanes]
-  if max(@groups.size, 1) * @stride < direct_keys {
-    (stride, freshness_count) = (u16(@stride), u16(species.freshness.size))
-    for k in 0..lanes {
-      key = (waiting.tags[k] >> 16) * stride + verdicts.grade_number(k, freshness_count)
-      piles[k] = if verdicts.is_sold(k) { key } else { no_pile }
-    }
+  piles = if max(@groups.size, 1) * @stride < direct_keys {
+    @direct_piles(waiting, verdicts, species, proof_only(due))
   } else {
-    for k in 0..count {
-      if verdicts.verdict(k).sale_grade() is some(sold) {
-        piles[k] = @any_pile(u16(waiting.tags[k] >> 16), sold, species)
-      }
-    }
+    @any_piles(waiting, verdicts, species, proof_only(due))
   }
 
-  var unusual: u32 = 0
+  var fish = [u32(0); lanes], unusual: u32 = 0
   for k in 0..lanes {
+    invariant every j in 0..k {
+      unpack(fish[j])
+        == short(Weighed { line: waiting.tags[j] & 0xffff, grams: waiting.block.reading(j).grams })
+    }
+
+    invariant every j in 0..lanes {
+      has_bit(unusual, j)
+        == (j < k and (piles[j] == no_pile or waiting.block.reading(j).grams > 0xffff))
+    }
+
     grams = waiting.block.reading(k).grams
-    fish[k] = (waiting.tags[k] & 0xffff) | if grams <= 0xffff { grams <<% 16 } else { 0 }
+    fish[k] = pack(waiting.tags[k], grams)
     unusual |= if (piles[k] == no_pile) | (grams > 0xffff) { u32(1) << k } else { 0 }
   }
+
+  @store(fish, piles, count, verdicts, proof_only(due))
+
+  var left = u64(unusual) & ((u64(1) << count) - 1)
+  spec stored = self
+  spec var from = 0
+  prove every k in 0..64 { has_bit(left, k) == (k < count and is_unusual(due[k])) }
+  while left != 0 {
+    invariant 0 <= from <= count and @is_like(stored) and @fish == stored.fish
+    invariant every k in 0..64 {
+      has_bit(left, k) == (from <= k < count and is_unusual(due[k]))
+    }
+
+    invariant every line, _ in stored.heavy_by_line { @heavy_by_line.has(line) }
+    invariant every one in due[..from] { has_weight(@heavy_by_line, one) }
+    invariant @held.map(one => one.graded())
+      == stored.held.map(one => one.graded()) + due[..from].filter(one => one.grade is none)
+
+    lane = Lane(masks.first_set_bit(left))
+    prove every k in from..lane { not is_unusual(due[k]) }
+    prove due[..lane].filter(one => one.grade is none)
+      == due[..from].filter(one => one.grade is none)
+    @note_unusual(
+      waiting.tags[lane],
+      waiting.block.reading(lane),
+      verdicts.verdict(lane),
+      proof_only(due[lane]),
+    )
+    left = masks.clear_first_set_bit(left)
+    spec from = lane + 1
+  }
+
+  prove every k in from..count { not is_unusual(due[k]) }
+  prove due.filter(one => one.grade is none) == due[..from].filter(one => one.grade is none)
+  waiting.count = 0
+  waiting.fish = proof_only([])
+}
+
+inline fn pack(tag: u32, grams: Grams) -> u32 {
+  claim unpack(result) == short(Weighed { line: tag & 0xffff, grams })
+
+  (tag & 0xffff) | if grams <= 0xffff { grams <<% 16 } else { 0 }
+}
+
+inline fn Piles.direct_piles(
+  self,
+  waiting: Waiting,
+  verdicts: Verdicts,
+  species: Species,
+  due: ProofOnly<List<Graded>>,
+) -> [u32; lanes] {
+  require max(@groups.size, 1) * @stride < direct_keys
+  proved require are_verdicts(due, waiting, verdicts, species), @has_room_for(species)
+  proved require every fish in due { fish.group < @groups.size }
+  claim every k, fish in due { is_its_pile(result[k], fish, @stride, @large_keys) }
+
+  (stride, freshness_count) = (u16(@stride), u16(species.freshness.size))
+  var piles = [u32(no_pile); lanes]
+  for k in 0..lanes {
+    invariant every j in 0..min(k, due.size) { is_its_pile(piles[j], due[j], @stride, @large_keys) }
+
+    key = (waiting.tags[k] >> 16) * stride + verdicts.grade_number(k, freshness_count)
+    piles[k] = if verdicts.is_sold(k) { key } else { no_pile }
+  }
+
+  piles
+}
+
+inline fn Piles.any_piles(
+  edit self,
+  waiting: Waiting,
+  verdicts: Verdicts,
+  species: Species,
+  due: ProofOnly<List<Graded>>,
+) -> [u32; lanes] {
+  proved require are_verdicts(due, waiting, verdicts, species), @has_room_for(species)
+  claim identical(self, Piles { ..old self, tallies: @tallies, large_keys: @large_keys })
+  claim every k, fish in due { is_its_pile(result[k], fish, @stride, @large_keys) }
+
+  var piles = [u32(no_pile); lanes]
+  for k in 0..min(waiting.count, lanes) {
+    invariant identical(self, Piles { ..old self, tallies: @tallies, large_keys: @large_keys })
+    invariant every j in 0..k { is_its_pile(piles[j], due[j], @stride, @large_keys) }
+    invariant every j in k..lanes { piles[j] == no_pile }
+
+    if verdicts.verdict(k).sale_grade() is some(sold) {
+      piles[k] = @any_pile(u16(waiting.tags[k] >> 16), sold, species)
+    }
+  }
+
+  piles
+}
+
+inline fn Piles.store(
+  edit self,
+  fish: [u32; lanes],
+  piles: [u32; lanes],
+  count: u32,
+  verdicts: Verdicts,
+  due: ProofOnly<List<Graded>>,
+) {
+  require count <= lanes
+  proved require are_stored(due, fish[..count], piles[..count], @stride, @large_keys)
+  claim @is_like(old self) and @fish == old @fish + due
+  claim @held == old @held and identical(@heavy_by_line, old @heavy_by_line)
 
   first = @graded.size
   @graded.extend(fish)
   @graded_piles.extend(piles)
   @graded.truncate(first + count)
   @graded_piles.truncate(first + count)
-  for k, pile in piles[..count] { @tallies[pile] += one_fish + verdicts.whole_weight(k) }
+  @fish = proof_only(@fish + due)
+  prove @graded == old @graded + fish[..count]
+    and @graded_piles == old @graded_piles + piles[..count]
+  tally(edit @tallies, piles[..count], verdicts, proof_only(old @graded_piles))
+}
 
-  var left = u64(unusual) & ((u64(1) << count) - 1)
-  while left != 0 {
-    lane = Lane(masks.first_set_bit(left))
-    @note_unusual(waiting.tags[lane], waiting.block.reading(lane), verdicts.verdict(lane))
-    left = masks.clear_first_set_bit(left)
+inline fn tally(
+  edit tallies: [u64],
+  piles: [u32],
+  verdicts: Verdicts,
+  earlier: ProofOnly<List<u32>>,
+) {
+  require piles.size <= lanes
+  proved require are_tallied(earlier, tallies)
+  claim are_tallied(earlier + piles, tallies)
+
+  for k, pile in piles {
+    invariant are_tallied(earlier + piles[..k], tallies)
+
+    tallies[pile] += one_fish + verdicts.whole_weight(k)
   }
-
-  waiting.count = 0
 }
 
 fn Piles.any_pile(edit self, group: u16, grade: Grade, species: Species) -> u32 {
+  claim identical(self, Piles { ..old self, tallies: @tallies, large_keys: @large_keys })
+  claim pile_of(group * @stride + batches.grade_number(grade, species) + 1, @large_keys) == result
+  claim every key, pile in old @large_keys { @large_keys.get(key) == pile }
+
   key = group * @stride + grade.size * species.freshness.size + grade.freshness + 1
   if key < direct_keys { return u32(key) }
 
@@ -125,7 +311,21 @@ fn Piles.any_pile(edit self, group: u16, grade: Grade, species: Species) -> u32 
 }
 
 // For a fish that's refused, or whose weight doesn't fit in 16 bits.
-fn Piles.note_unusual(edit self, tag: u32, fish: Reading, verdict: Verdict) {
+fn Piles.note_unusual(
+  edit self,
+  tag: u32,
+  fish: Reading,
+  verdict: Verdict,
+  due: ProofOnly<Graded>,
+) {
+  proved require @fish.has(due), (due.grade is none) == (verdict.sale_grade() is none)
+  proved require due.group == tag >> 16,
+    due.fish == Weighed { line: tag & 0xffff, grams: fish.grams }
+  claim @is_like(old self) and @fish == old @fish and has_weight(@heavy_by_line, due)
+  claim every line, _ in old @heavy_by_line { @heavy_by_line.has(line) }
+  claim @held.map(one => one.graded())
+    == (old @held).map(one => one.graded()) + [due].filter(one => one.grade is none)
+
   line = u16(tag & 0xffff)
   if verdict.sale_grade() is not none {
     @heavy_by_line[line] = fish.grams
@@ -189,5 +389,115 @@ fn scatter(graded: [u32], piles: [u32], edit next: [u32], edit fish: [Fish]) {
     at = next[pile]
     fish[at] = Fish { line: u16(graded[k] & 0xffff), grams: u16(graded[k] >> 16) }
     next[pile] = at + 1
+  }
+}
+
+// The rest of this file defines the words that the claims use.
+
+pub spec fn Waiting.graded(self, species: Species) -> [Graded] {
+  @fish.map(fish => fish.graded(species))
+}
+
+// How many times the fish is in its place.
+pub spec fn Piles.copies(self, fish: Graded) -> Int {
+  if fish.grade is none {
+    @held.map(one => one.graded()).count_of(fish)
+  } else {
+    @fish.count_of(fish)
+  }
+}
+
+pub spec fn Piles.has_room_for(self, species: Species) -> Bool {
+  species.sizes.size * species.freshness.size < @stride
+}
+
+pub spec fn Piles.keys(self) -> [(u16, u32, State)] { @groups.map(group => group.key()) }
+
+// Whether the groups and the grades are numbered as they were.
+pub spec fn Piles.is_like(self, other: Piles) -> Bool {
+  @stride == other.stride and @keys() == other.keys()
+}
+
+pub spec fn Piles.has_heavy_weights(self) -> Bool {
+  every fish in @fish { has_weight(@heavy_by_line, fish) }
+}
+
+spec fn is_unusual(one: Graded) -> Bool { one.grade is none or one.fish.grams > 0xffff }
+
+spec fn has_weight(heavy_by_line: Map<u16, Grams>, one: Graded) -> Bool {
+  one.grade is none
+    or one.fish.grams <= 0xffff
+    or (0 <= one.fish.line <= 0xffff and heavy_by_line.has(u16(one.fish.line)))
+}
+
+spec fn unpack(bits: u32) -> Weighed { Weighed { line: bits & 0xffff, grams: bits >> 16 } }
+
+spec fn short(fish: Weighed) -> Weighed {
+  Weighed { line: fish.line, grams: if fish.grams <= 0xffff { fish.grams } else { 0 } }
+}
+
+spec fn pile_of(key: Int, large_keys: Map<Int, u32>) -> Int? {
+  if key < direct_keys { return key }
+  if key > Int.max_value() { return none }
+  Int(try large_keys.get(key))
+}
+
+spec fn is_its_pile(pile: Int, fish: Graded, stride: Int, large_keys: Map<Int, u32>) -> Bool {
+  grade = fish.grade else return pile == no_pile
+  fish.group >= 0
+    and 0 <= grade < stride - 1
+    and pile != no_pile
+    and pile_of(fish.group * stride + grade + 1, large_keys) == pile
+}
+
+// Each large key has a pile to itself, after the direct ones.
+spec fn are_large_keys_sound(large_keys: Map<Int, u32>, pile_count: Int) -> Bool {
+  every key, pile in large_keys {
+    key >= direct_keys
+      and direct_keys <= pile < pile_count
+      and every other, its_pile in large_keys {
+        if its_pile == pile { other == key }
+      }
+  }
+}
+
+spec fn is_tally(tally: Int, count: Int) -> Bool {
+  count * one_fish <= tally <= count * (one_fish + 2_000_000_000)
+}
+
+spec fn are_tallied(piles: [u32], tallies: [u64]) -> Bool {
+  (every pile in piles { pile < tallies.size })
+    and every at, tally in tallies { is_tally(tally, piles.count(pile => pile == at)) }
+}
+
+spec fn are_stored(
+  fish: [Graded],
+  graded: [u32],
+  piles: [u32],
+  stride: Int,
+  large_keys: Map<Int, u32>,
+) -> Bool {
+  graded.size == fish.size and piles.size == fish.size and every k, one in fish {
+    unpack(graded[k]) == short(one.fish) and is_its_pile(piles[k], one, stride, large_keys)
+  }
+}
+
+// Whether `due` is where the block's verdicts send the waiting fish.
+spec fn are_verdicts(
+  due: [Graded],
+  waiting: Waiting,
+  verdicts: Verdicts,
+  species: Species,
+) -> Bool {
+  due.size == waiting.count and due.size <= lanes and every k, one in due {
+    one.group == waiting.tags[k] >> 16
+      and one.fish
+        == Weighed { line: waiting.tags[k] & 0xffff, grams: waiting.block.reading(k).grams }
+      and if verdicts.verdict(k).sale_grade() is some(sold) {
+        one.grade == batches.grade_number(sold, species)
+          and batches.grade_number(sold, species) < species.sizes.size * species.freshness.size
+      } else {
+        one.grade is none
+      }
   }
 }

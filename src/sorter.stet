@@ -1,5 +1,5 @@
 // Turns lines of the log into a batch.
-import ./batches { Batch, Group, Held, HeldTotal, max_lines }
+import ./batches { Batch, Held, HeldTotal, max_lines }
 import ./conveyor { BoatId, Misread, Reader, unknown_name }
 import ./flaws { Flaws }
 import ./grading { Reading, State }
@@ -144,11 +144,7 @@ inline fn Sorter.add_fish(edit self, line: u16, group: u16, species: Int, readin
 
 fn Sorter.group_id(edit self, boat_id: BoatId, code: u32, state: State) -> u16 {
   boat = u16(Int(boat_id))
-  @group_ids.get_or_insert_by((boat, code, state), () => @piles.add_group(Group {
-    boat,
-    code,
-    state,
-  }))
+  @group_ids.get_or_insert_by((boat, code, state), () => @piles.add_group(boat, code, state))
 }
 
 // A fish with no weight adds none, and one that can't be converted adds its landed weight as its
