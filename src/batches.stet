@@ -112,17 +112,41 @@ pub spec fn Sold.run_fish(self, run: Int) -> [Fish] {
 
 // Whether these runs exist, and each has a later grade than those before it.
 pub spec fn Sold.is_in_order(self, first_run: Int, run_count: Int) -> Bool {
-  0 <= first_run <= first_run + run_count <= @runs.size
-    and every later in first_run..first_run + run_count {
-      every run in first_run..later { @runs[run].grade() < @runs[later].grade() }
+  every later in first_run..first_run + run_count {
+    0 <= later < @runs.size
+      and every run in first_run..later { run >= 0 and @runs[run].grade() < @runs[later].grade() }
+  }
+}
+
+pub spec fn Sold.run_of(self, first_run: Int, run_count: Int, grade: Int) -> Int? {
+  claim if result is some(run) {
+    first_run <= run < first_run + run_count
+      and 0 <= run < @runs.size
+      and @runs[run].grade() == grade
+  } else {
+    every run, each in @runs {
+      if first_run <= run < first_run + run_count { each.grade() != grade }
     }
+  }
+
+  decreases run_count
+
+  if run_count <= 0 { return none }
+  last = first_run + run_count - 1
+  if 0 <= last < @runs.size and @runs[last].grade() == grade {
+    last
+  } else {
+    @run_of(first_run, run_count - 1, grade)
+  }
 }
 
 pub spec fn Sold.grade_fish(self, first_run: Int, run_count: Int, grade: Int) -> [Fish] {
-  if not (0 <= first_run <= first_run + run_count <= @runs.size) { return [] }
-  at = @runs[first_run..first_run + run_count].find_where(run => run.grade() == grade)
-    else return []
-  @run_fish(first_run + at)
+  run = @run_of(first_run, run_count, grade) else return []
+  @run_fish(run)
+}
+
+pub spec fn Sold.weighed(self, group: Group, grade: Int) -> [Weighed] {
+  @grade_fish(group.first_run, group.run_count, grade).map(fish => @weigh(fish))
 }
 
 // A fish on the inspection list. `grams` is 0 if it's unknown, and so are the other measurements of
@@ -159,4 +183,20 @@ pub spec fn Measured.graded(self, species: Species) -> Graded {
     grade: if grade is some(sold) { grade_number(sold, species) } else { none },
     fish: Weighed { line: @line, grams: @reading.grams },
   }
+}
+
+// A batch's fish, once they're sorted. `held` is in the log's order.
+pub data Sorted { groups: List<Group>, sold: Sold, held: List<Held> }
+
+// How many times the fish is in its place.
+pub spec fn Sorted.copies(self, one: Graded) -> Int {
+  grade = one.grade else return @held.map(fish => fish.graded()).count_of(one)
+  if not (0 <= one.group < @groups.size) { return 0 }
+  @sold.weighed(@groups[one.group], grade).count_of(one.fish)
+}
+
+pub spec fn Sorted.is_sound(self) -> Bool {
+  (every group in @groups { @sold.is_in_order(group.first_run, group.run_count) })
+    and @groups.sum(group => group.held.fish) == @held.size
+    and @groups.sum(group => group.held.grams) == @held.sum(fish => fish.grams)
 }

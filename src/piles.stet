@@ -1,7 +1,7 @@
 // Grades the fish of one batch a block at a time, and sorts them into runs of like fish.
 import masks
 import cpu/simd512
-import ./batches { Fish, Graded, Group, Held, HeldTotal, Measured, Run, Sold }
+import ./batches { Fish, Graded, Group, Held, HeldTotal, Measured, Run, Sold, Sorted }
 import ./blocks { Block, Lane, Verdicts, lanes }
 import ./boxing { Weighed }
 import ./flaws { Flaws }
@@ -76,7 +76,7 @@ pub type Piles {
   claim are_tallied(@graded_piles, @tallies)
   claim are_stored(@fish, @graded, @graded_piles, @stride, @large_keys)
   claim every line, grams in @heavy_by_line {
-    @fish.any(one => one.fish == Weighed { line, grams })
+    @fish.any(one => one.grade is not none and one.fish == Weighed { line, grams })
   }
 
   // The groups' totals have the fish on the inspection list.
@@ -346,29 +346,29 @@ fn Piles.note_unusual(
   )
 }
 
-pub data Sorted { groups: List<Group>, sold: Sold, held: List<Held> }
-
 // It's a counting sort, which keeps each run's fish in the order that they were graded.
 pub fn Piles.finish(take self) -> Sorted {
-  // Each pile with fish, after its key.
-  var piles = List<(Int, Int)>()
-  for key, tally in @tallies.first_items(direct_keys) {
-    if key != no_pile and tally != 0 { piles.push((key, key)) }
+  proved require @has_heavy_weights()
+  proved require every one: Graded, other: Graded {
+    if @copies(one) > 0 and @copies(other) > 0 and one.fish.line == other.fish.line { one == other }
   }
 
-  piles.append(@large_keys.map((key, pile) => (key, Int(pile))).sorted())
+  // Each fish is in the run of its own group and grade, with its line and weight, or is still held.
+  claim every fish: Graded {
+    if fish.group < result.groups.size { result.copies(fish) == (old self).copies(fish) }
+  }
 
-  var groups = take @groups, runs = List<Run>(), count: u32 = 0
-  var next = List.filled(@tallies.size, u32(0))
-  runs.reserve_exact(piles.size)
-  for (key, pile) in piles {
-    edit group = groups[key / @stride]
-    if group.run_count == 0 { group.first_run = u16(runs.size) }
-    group.run_count += 1
-    group.sold_whole_grams += Int(@tallies[pile] % one_fish)
-    next[pile] = count
-    count += u32(@tallies[pile] / one_fish)
-    runs.push(Run(key % @stride - 1, u16(count)))
+  claim result.groups.map(group => group.key()) == (old self).keys() and result.is_sound()
+
+  spec piled = self
+  piles = @used_piles()
+  var groups = take @groups, next = List.filled(@tallies.size, u32(0))
+  (runs, count) = lay_out(piles, @tallies, edit next, @stride, proof_only(piled.graded_piles))
+  link_runs(edit groups, piles, @tallies, @stride)
+
+  spec starts = next
+  prove are_apart(starts, piled.graded_piles) by {
+    runs_are_apart(runs, piles, starts, piled.graded_piles)
   }
 
   var fish = List.filled(count, Fish { line: 0, grams: 0 })
@@ -377,19 +377,163 @@ pub fn Piles.finish(take self) -> Sorted {
   var held = take @held
   held.sort_by_int(one => one.line)
   held.shrink_to_fit()
-  Sorted { groups, sold: Sold { runs, fish, heavy_by_line: take @heavy_by_line }, held }
+  proof permutation_map(held, piled.held, one => one.graded())
+
+  sold = Sold { runs, fish, heavy_by_line: take @heavy_by_line }
+  prove every at, used in piles {
+    sold.run_fish(at) == members(piled.graded, piled.graded_piles, used.pile)
+  }
+
+  prove every one in piled.fish {
+    if one.grade is not none { weigh(sold, short(one.fish)) == one.fish }
+  } by {
+    weight_is_kept(piled, sold, one)
+  }
+
+  prove every at, group in groups { sold.is_in_order(group.first_run, group.run_count) } by {
+    runs_are_in_order(sold, piles, group, at, piled.stride)
+  }
+
+  prove every one: Graded {
+    if 0 <= one.group < groups.size and one.grade is some(grade) {
+      sold.weighed(groups[one.group], grade).count_of(one.fish) == piled.fish.count_of(one)
+    }
+  } by {
+    run_has_the_fish(piled, sold, piles, groups[one.group], one)
+  }
+
+  Sorted { groups, sold, held }
+}
+
+// A pile that has fish. It becomes one run.
+data Used { key: Int, pile: Int }
+
+fn Piles.used_piles(self) -> List<Used> {
+  claim @are_used(result)
+
+  var piles = List<Used>()
+  for key, tally in @tallies.first_items(direct_keys) {
+    invariant is_ascending(piles)
+    invariant every used in piles { 0 < used.key < key and used.pile == used.key }
+    invariant every earlier in 1..key {
+      if @tallies[earlier] != 0 { piles.has(Used { key: earlier, pile: earlier }) }
+    }
+
+    if key != no_pile and tally != 0 { piles.push(Used { key, pile: key }) }
+  }
+
+  var large = @large_keys.map((key, pile) => Used { key, pile })
+  spec unsorted = large
+  large.sort_by_int(used => used.key)
+  proof permutation_distinct(large, unsorted, used => used.key)
+  prove is_ascending(large)
+  prove every used in large { @large_keys.get(used.key) == used.pile }
+  prove every key, pile in @large_keys { large.has(Used { key, pile }) }
+  piles.append(large)
+  prove every k, pile in @graded_piles {
+    if pile != no_pile { @tallies[pile] != 0 and piles.any(used => used.pile == pile) }
+  } by {
+    prove is_its_pile(pile, @fish[k], @stride, @large_keys)
+  }
+
+  piles
+}
+
+// Returns a run for each pile, and how many fish they have. It notes where each pile starts.
+fn lay_out(
+  piles: [Used],
+  tallies: [u64],
+  edit starts: [u32],
+  stride: Size,
+  graded_piles: ProofOnly<List<u32>>,
+) -> (List<Run>, u32) {
+  proved require are_tallied(graded_piles, tallies), stride > 0
+  proved require piles.all_distinct(used => used.pile)
+  claim is_laid_out(result.0, piles, starts, graded_piles)
+  claim every at, run in result.0 {
+    run.grade() == piles[at].key % stride - 1 and run.end() <= result.1
+  }
+
+  var runs = List<Run>(), count: u32 = 0
+  runs.reserve_exact(piles.size)
+  for done, used in piles {
+    invariant is_laid_out(runs, piles[..done], starts, graded_piles)
+    invariant count == if done == 0 { 0 } else { runs[done - 1].end() }
+    invariant every at, run in runs {
+      run.grade() == piles[at].key % stride - 1 and run.end() <= count
+    }
+
+    starts[used.pile] = count
+    count += u32(tallies[used.pile] / one_fish)
+    prove tallies[used.pile] / one_fish == graded_piles.count(pile => pile == used.pile)
+    runs.push(Run(used.key % stride - 1, u16(count)))
+  }
+
+  (runs, count)
+}
+
+fn link_runs(edit groups: [Group], piles: [Used], tallies: [u64], stride: Size) {
+  proved require is_ascending(piles), stride > 0, every group in groups { group.run_count == 0 }
+  claim every at, group in groups { owns_its_runs(group, at, piles, stride) }
+  claim groups.map(group => group.key()) == (old groups).map(group => group.key())
+  claim groups.sum(group => group.held.fish) == (old groups).sum(group => group.held.fish)
+  claim groups.sum(group => group.held.grams) == (old groups).sum(group => group.held.grams)
+
+  for run, used in piles {
+    invariant every at, group in groups { owns_its_runs(group, at, piles[..run], stride) }
+    invariant every at, group in groups { group.key() == (old groups)[at].key() }
+
+    prove every earlier in 0..run {
+      piles[earlier].key / stride <= piles[run - 1].key / stride <= used.key / stride
+    } by {
+      quotients_ascend(piles[earlier].key, piles[run - 1].key, stride)
+      quotients_ascend(piles[run - 1].key, used.key, stride)
+    }
+
+    edit group = groups[used.key / stride]
+    spec was = group
+    prove owns_its_runs(was, used.key / stride, piles[..run], stride)
+    prove if was.run_count > 0 { piles[was.first_run].key / stride == used.key / stride }
+    prove if was.run_count > 0 {
+      piles[run - 1].key / stride == used.key / stride and was.first_run + was.run_count == run
+    }
+
+    if group.run_count == 0 { group.first_run = u16(run) }
+    group.run_count += 1
+    group.sold_whole_grams += Int(tallies[used.pile] % one_fish)
+  }
 }
 
 fn scatter(graded: [u32], piles: [u32], edit next: [u32], edit fish: [Fish]) {
   require piles.size == graded.size
+  proved require are_apart(next, piles)
+  claim every pile in 1..next.size { has_at(fish, (old next)[pile], members(graded, piles, pile)) }
 
   for k, pile in piles {
+    invariant every other in 1..next.size {
+      next[other] == (old next)[other] + piles[..k].count(one => one == other)
+    }
+
+    invariant every other in 1..next.size {
+      has_at(fish, (old next)[other], members(graded[..k], piles[..k], other))
+    }
+
+    prove graded[..k + 1][..k] == graded[..k] and piles[..k + 1][..k] == piles[..k]
     if pile == no_pile { continue }
 
+    prove piles[..k].count(one => one == pile) < piles.count(one => one == pile)
+    prove every other in 1..next.size {
+      piles[..k].count(one => one == other) <= piles.count(one => one == other)
+    }
+
     at = next[pile]
-    fish[at] = Fish { line: u16(graded[k] & 0xffff), grams: u16(graded[k] >> 16) }
+    fish[at] = unpack_fish(graded[k])
     next[pile] = at + 1
   }
+}
+
+inline fn unpack_fish(bits: u32) -> Fish {
+  Fish { line: u16(bits & 0xffff), grams: u16(bits >> 16) }
 }
 
 // The rest of this file defines the words that the claims use.
@@ -500,4 +644,191 @@ spec fn are_verdicts(
         one.grade is none
       }
   }
+}
+
+spec fn is_ascending(piles: [Used]) -> Bool {
+  every later, used in piles {
+    every at in 0..later { piles[at].key < used.key }
+  }
+}
+
+// Whether these are all the piles that have fish, in the order of their keys.
+spec fn Piles.are_used(self, piles: [Used]) -> Bool {
+  is_ascending(piles)
+    and piles.all_distinct(used => used.pile)
+    and (every used in piles {
+      used.key > 0 and 0 < used.pile < @tallies.size and pile_of(used.key, @large_keys) == used.pile
+    })
+    and every pile in @graded_piles { pile == no_pile or piles.any(used => used.pile == pile) }
+}
+
+// Whether each pile has a run of its size, which starts where the one before it ends.
+spec fn is_laid_out(runs: [Run], piles: [Used], starts: [u32], graded_piles: [u32]) -> Bool {
+  runs.size == piles.size and every at, used in piles {
+    0 <= used.pile < starts.size
+      and starts[used.pile] == (if at == 0 { 0 } else { runs[at - 1].end() })
+      and runs[at].end() == starts[used.pile] + graded_piles.count(pile => pile == used.pile)
+      and every earlier in 0..at { runs[earlier].end() <= starts[used.pile] }
+  }
+}
+
+spec fn owns_its_runs(group: Group, number: Int, piles: [Used], stride: Int) -> Bool {
+  stride > 0
+    and (group.run_count == 0 or group.first_run + group.run_count <= piles.size)
+    and every run, used in piles {
+      (used.key / stride == number) == (group.first_run <= run < group.first_run + group.run_count)
+    }
+}
+
+// Whether no two piles would be written over each other.
+spec fn are_apart(starts: [u32], piles: [u32]) -> Bool {
+  every a in 1..starts.size {
+    every b in 1..starts.size {
+      (a_size, b_size) = (piles.count(pile => pile == a), piles.count(pile => pile == b))
+      a == b
+        or a_size == 0
+        or b_size == 0
+        or starts[a] + a_size <= starts[b]
+        or starts[b] + b_size <= starts[a]
+    }
+  }
+}
+
+spec fn has_at(fish: [Fish], start: Int, part: [Fish]) -> Bool {
+  every at, one in part { 0 <= start + at < fish.size and fish[start + at] == one }
+}
+
+// One pile's fish, in the order that they were graded.
+spec fn members(graded: [u32], piles: [u32], pile: Int) -> [Fish] {
+  require graded.size == piles.size
+  claim result.size == piles.count(one => one == pile)
+
+  if graded.is_empty() { return [] }
+  last = graded.size - 1
+  members(graded[..last], piles[..last], pile)
+    + if piles[last] == pile { [unpack_fish(graded[last])] } else { [] }
+}
+
+spec fn weigh(sold: Sold, short_fish: Weighed) -> Weighed {
+  if not (0 <= short_fish.line <= 0xffff and 0 <= short_fish.grams <= 0xffff) { return short_fish }
+  sold.weigh(Fish { line: u16(short_fish.line), grams: u16(short_fish.grams) })
+}
+
+proof fn runs_are_apart(runs: [Run], piles: [Used], starts: [u32], graded_piles: [u32]) {
+  require is_laid_out(runs, piles, starts, graded_piles)
+  require every pile in graded_piles { pile == no_pile or piles.any(used => used.pile == pile) }
+  claim are_apart(starts, graded_piles)
+
+  prove every a in 1..starts.size {
+    if graded_piles.count(pile => pile == a) > 0 { piles.any(used => used.pile == a) }
+  }
+}
+
+proof fn weight_is_kept(piles: Piles, sold: Sold, one: Graded) {
+  require piles.has_heavy_weights(),
+    identical(sold.heavy_by_line, piles.heavy_by_line),
+    piles.fish.has(one),
+    one.grade is not none
+  require every a: Graded, b: Graded {
+    if piles.copies(a) > 0 and piles.copies(b) > 0 and a.fish.line == b.fish.line { a == b }
+  }
+
+  claim weigh(sold, short(one.fish)) == one.fish
+
+  prove piles.copies(one) > 0
+  prove every other in piles.fish {
+    if other.grade is not none { piles.copies(other) > 0 }
+  }
+}
+
+proof fn key_is_unique(group: Int, rest: Int, key: Int, stride: Int) {
+  require 0 <= rest < stride, group >= 0, key >= 0
+  claim (key == group * stride + rest) == (key / stride == group and key % stride == rest)
+}
+
+proof fn runs_are_in_order(sold: Sold, piles: [Used], group: Group, number: Int, stride: Int) {
+  require owns_its_runs(group, number, piles, stride),
+    is_ascending(piles),
+    sold.runs.size == piles.size
+  require every at, run in sold.runs {
+    piles[at].key > 0 and run.grade() == piles[at].key % stride - 1
+  }
+
+  claim sold.is_in_order(group.first_run, group.run_count)
+
+  prove every at in group.first_run..group.first_run + group.run_count {
+    piles[at].key == number * stride + sold.runs[at].grade() + 1
+  }
+}
+
+// A pile has just the fish with its key.
+proof fn pile_has_the_fish(piles: Piles, sold: Sold, pile: Int, one: Graded, count: Int) {
+  require 0 <= count <= piles.fish.size,
+    one.grade is not none,
+    is_its_pile(pile, one, piles.stride, piles.large_keys)
+  require every fish in piles.fish {
+    if fish.grade is not none { weigh(sold, short(fish.fish)) == fish.fish }
+  }
+
+  claim members(piles.graded[..count], piles.graded_piles[..count], pile)
+      .map(fish => sold.weigh(fish))
+      .count_of(one.fish)
+    == piles.fish[..count].count_of(one)
+  decreases count
+
+  if count > 0 {
+    last = count - 1
+    pile_has_the_fish(piles, sold, pile, one, last)
+    prove piles.graded[..count][..last] == piles.graded[..last]
+      and piles.graded_piles[..count][..last] == piles.graded_piles[..last]
+    other = piles.fish[last]
+    prove is_its_pile(piles.graded_piles[last], other, piles.stride, piles.large_keys)
+    if other.grade is some(its_grade) and one.grade is some(grade) {
+      key = other.group * piles.stride + its_grade + 1
+      key_is_unique(one.group, grade + 1, key, piles.stride)
+      key_is_unique(other.group, its_grade + 1, key, piles.stride)
+      prove sold.weigh(unpack_fish(piles.graded[last])) == other.fish
+    }
+
+    prove (piles.graded_piles[last] == pile)
+      == (other.group == one.group and other.grade == one.grade)
+  }
+}
+
+proof fn run_has_the_fish(piles: Piles, sold: Sold, used: [Used], group: Group, one: Graded) {
+  require piles.are_used(used),
+    owns_its_runs(group, one.group, used, piles.stride),
+    sold.runs.size == used.size,
+    one.group >= 0
+  require every at, run in sold.runs {
+    run.grade() == used[at].key % piles.stride - 1
+      and sold.run_fish(at) == members(piles.graded, piles.graded_piles, used[at].pile)
+  }
+
+  require every fish in piles.fish {
+    if fish.grade is not none { weigh(sold, short(fish.fish)) == fish.fish }
+  }
+
+  claim if one.grade is some(grade) {
+    sold.weighed(group, grade).count_of(one.fish) == piles.fish.count_of(one)
+  }
+
+  if one.grade is some(grade) {
+    if sold.run_of(group.first_run, group.run_count, grade) is some(at) {
+      key_is_unique(one.group, grade + 1, used[at].key, piles.stride)
+      pile_has_the_fish(piles, sold, used[at].pile, one, piles.fish.size)
+    } else if piles.fish.find_where(fish => fish == one) is some(k) {
+      prove is_its_pile(piles.graded_piles[k], one, piles.stride, piles.large_keys)
+      if used.find_where(each => each.pile == piles.graded_piles[k]) is some(at) {
+        key_is_unique(one.group, grade + 1, used[at].key, piles.stride)
+        prove group.first_run <= at < group.first_run + group.run_count
+          and sold.runs[at].grade() == grade
+      }
+    }
+  }
+}
+
+proof fn quotients_ascend(low: Int, high: Int, stride: Int) {
+  require low <= high, stride > 0
+  claim low / stride <= high / stride
 }
