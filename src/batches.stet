@@ -12,7 +12,7 @@ pub const max_lines = 65_535
 pub data Batch {
   line_count: Size,
   boats: List<Text>,
-  unknown_codes: List<Text>,  // These are numbered after the rules' species.
+  codes: List<Text>,  // The rules' species come first.
   groups: List<Group>,
   sold: Sold,
   held: List<Held>,  // in the log's order

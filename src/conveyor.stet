@@ -4,6 +4,7 @@ import csv
 import masks
 import time
 import ./grading { Reading, State }
+import ./names { Names }
 import ./rules { Rules, SpeciesId }
 import ./units { AgeSeconds, Grams, Millidegrees, Millimeters, Thousandths, WholeGrams }
 
@@ -60,10 +61,15 @@ pub type Reader {
   cell_count: Size,
   cell_starts: List<Int>,  // Scratch space for the fast path.
   species_ids: Map<List<u8>, SpeciesId>,
-  boat_ids: Map<List<u8>, BoatId> = Map(),
+  pub readonly boats: Names = Names.new(),
 }
+  claim every code, id in @species_ids {
+    @auction.species.get(Int(id)) is some(species) and species.code.bytes == code
+  }
 
 pub fn Reader.new(header: [u8], auction: Rules, sale_time: Moment) -> Reader {
+  claim if succeeds { result.auction == auction }
+
   headings = split_cells(header) else fail HeaderError.not_csv
   positions = Column.all.map(column => {
     if headings.count(heading => heading == column.name) > 1 { fail HeaderError.repeated(column) }
@@ -83,10 +89,10 @@ pub fn Reader.has_usual_columns(self) -> Bool {
   @cell_count == @positions.size and @positions.is_sorted()
 }
 
-// Returns the names in the order of their ids.
-pub fn Reader.boat_names(self) -> List<Text> { @boat_ids.map((name, _) => name.utf8_lossy()) }
-
 pub fn Reader.read(edit self, line: Int, text: [u8]) -> Entry {
+  claim @extends(old self)
+  claim if result is :measured(fish) { @knows(fish) }
+
   if @read_usual(line, text) is some(fish) { return :measured(fish) }
   @read_any(line, text)
 }
@@ -94,6 +100,9 @@ pub fn Reader.read(edit self, line: Int, text: [u8]) -> Entry {
 // The fast path, which allocates nothing. It takes a sound line with no quotes or padding, from a
 // boat that's been seen before, and leaves any other to `read_any`.
 fn Reader.read_usual(edit self, line: Int, text: [u8]) -> Measured? {
+  claim @extends(old self)
+  claim if result is some(fish) { @knows(fish) }
+
   // The CSV parser drops a byte-order mark, so here it mustn't be taken for part of a name.
   if text.starts_with("\u{feff}") or not find_cell_starts(text, edit @cell_starts) { return none }
 
@@ -107,7 +116,7 @@ fn Reader.read_usual(edit self, line: Int, text: [u8]) -> Measured? {
   }
 
   if cells.get(:boat) == unknown_name.bytes { return none }
-  boat = try @boat_ids.get(cells.get(:boat))
+  boat = BoatId(try @boats.find(cells.get(:boat)))
   Measured { line, boat, species: try @species_ids.get(cells.get(:species)), reading }
 }
 
@@ -149,6 +158,9 @@ simd fn find_cell_starts(text: [u8], edit starts: [Int]) -> Bool {
 }
 
 fn Reader.read_any(edit self, line: Int, text: [u8]) -> Entry {
+  claim @extends(old self)
+  claim if result is :measured(fish) { @knows(fish) }
+
   damaged = Entry.misread(Misread { line, faults: [:damaged_line] })
   cells = split_cells(text) else return damaged
 
@@ -190,11 +202,23 @@ fn Reader.read_any(edit self, line: Int, text: [u8]) -> Entry {
 
 fn Reader.position(self, column: Column) -> Size { @positions[Int(column)] }
 
-pub fn Reader.species_id(self, code: Str) -> SpeciesId? { @species_ids.get(code.bytes) }
-
 // Numbers the name if it's new. `unknown_name` can have a number too, though it's no boat.
 pub fn Reader.boat_id(edit self, name: Str) -> BoatId {
-  @boat_ids.get_or_insert(name.bytes, BoatId(@boat_ids.size))
+  claim @extends(old self) and @boats.all().get(Int(result)) == name.bytes
+
+  BoatId(@boats.number(name))
+}
+
+// Whether this has the earlier reader's rules, and every boat has kept its id.
+pub spec fn Reader.extends(self, earlier: Reader) -> Bool {
+  @auction == earlier.auction and earlier.boats.all().is_prefix_of(@boats.all())
+}
+
+// Whether the fish's ids are this reader's, and it weighs something.
+pub spec fn Reader.knows(self, fish: Measured) -> Bool {
+  0 <= Int(fish.boat) < @boats.all().size
+    and 0 <= Int(fish.species) < @auction.species.size
+    and fish.reading.grams > 0
 }
 
 // A misread fish was still landed, so it counts toward the whole weight wherever that's known.

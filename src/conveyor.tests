@@ -88,7 +88,7 @@ test "a boat keeps its id" {
       and fish.boat == BoatId(id)
   }
 
-  expect reader.boat_names() == ["Sjøblomst", "Sjöblomst"]
+  expect reader.boats.list() == ["Sjøblomst", "Sjöblomst"]
 }
 
 // Returns a reader that has already seen this line's boat.

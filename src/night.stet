@@ -2,6 +2,7 @@
 import ./batches { Batch, Group }
 import ./grading { State }
 import ./lots { Family, Kept, Lot, Visit }
+import ./names { Names }
 import ./rules { Rules }
 import ./totals { Account, ranks }
 
@@ -26,36 +27,22 @@ data Arrival { account: u32, state: State, visit: Visit }
 // The night so far.
 pub type Ledger {
   auction: Rules,
-  boats: Map<Text, u32> = Map(),
-  codes: Map<Text, u32>,
+  boats: Names = Names.new(),
+  codes: Names,
   accounts: Map<(u32, u32), Account> = Map(),
   batches: List<Kept> = [],
   arrivals: List<Arrival> = [],
   next_line: Int = 2,
 }
 
-pub fn Ledger.new(auction: Rules) -> Ledger {
-  var codes = Map<Text, u32>()
-  for species in auction.species { _ = number(edit codes, species.code) }
-  Ledger { auction, codes }
-}
-
-// A name's number is also its position in the map.
-fn number(edit names: Map<Text, u32>, name: Str) -> u32 {
-  names.get_or_insert(name, u32(names.size))
-}
+pub fn Ledger.new(auction: Rules) -> Ledger { Ledger { auction, codes: Names.of_species(auction) } }
 
 // Batches have to come in the log's order. Only one core can add at a time, so this does nothing
 // for each fish or run.
 pub fn Ledger.add(edit self, take batch: Batch) {
-  boats = batch.boats.map(name => number(edit @boats, name))
-  unknown_codes = batch.unknown_codes.map(code => number(edit @codes, code))
-  accounts = batch.groups.map(group => {
-    known = @auction.species.size
-    code = if group.code < known { group.code } else { unknown_codes[group.code - known] }
-    @add_group(boats[group.boat], code, group)
-  })
-
+  boats = batch.boats.map(name => @boats.number(name))
+  codes = batch.codes.map(code => @codes.number(code))
+  accounts = batch.groups.map(group => @add_group(boats[group.boat], codes[group.code], group))
   @batches.push(Kept {
     first_line: @next_line,
     sold: take batch.sold,
@@ -91,10 +78,10 @@ fn Ledger.add_group(edit self, boat: u32, code: u32, group: Group) -> u32 {
 
 // Lots are numbered by boat, and then as the rules order their species and grades.
 pub fn Ledger.finish(take self, sale_time: Moment, piece_rows: Size = 11_000) -> Night {
-  boats = @boats.keys()
+  (boats, codes) = (@boats.list(), @codes.list())
   var accounts = @accounts.values(), arrivals = take @arrivals
   boat_ranks = ranks(boats)
-  order = accounts.map(account => Int(boat_ranks[account.boat]) * @codes.size + account.code)
+  order = accounts.map(account => Int(boat_ranks[account.boat]) * codes.size + account.code)
 
   // The sort is stable, so each family's visits stay in the log's order.
   arrivals.sort_by_int(arrival => order[arrival.account] * 2 + Int(arrival.state))
@@ -119,7 +106,7 @@ pub fn Ledger.finish(take self, sale_time: Moment, piece_rows: Size = 11_000) ->
     sale_time,
     piece_rows,
     boats,
-    codes: @codes.keys(),
+    codes,
     accounts,
     batches: take @batches,
     visits,

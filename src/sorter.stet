@@ -4,6 +4,7 @@ import ./conveyor { BoatId, Misread, Reader, unknown_name }
 import ./flaws { Flaws }
 import ./grading { Reading, State }
 import ./heads { Heads, Meaning }
+import ./names { Names }
 import ./piles { Piles, Waiting }
 import ./tails { Calendar, Tails, lines_at_once }
 import ./windows { Window }
@@ -11,7 +12,7 @@ import ./windows { Window }
 pub type Sorter {
   reader: Reader,
   pub readonly line_count: Size = 0,
-  unknown_codes: Map<Text, u32> = Map(),
+  codes: Names,
   group_ids: Map<(u16, u32, State), u16> = Map(),
   waiting: List<Waiting>,  // by species
   piles: Piles,
@@ -22,6 +23,7 @@ pub type Sorter {
 pub fn Sorter.new(reader: Reader, expected_fish: Int = 0) -> Sorter {
   Sorter {
     reader,
+    codes: Names.of_species(reader.auction),
     waiting: List.filled(reader.auction.species.size, Waiting.new()),
     piles: Piles(reader.auction, expected_fish),
     calendar: Calendar(reader.sale_time),
@@ -151,7 +153,7 @@ fn Sorter.group_id(edit self, boat_id: BoatId, code: u32, state: State) -> u16 {
 // whole weight.
 fn Sorter.hold_misread(edit self, line: u16, fish: Misread) {
   boat = @reader.boat_id(fish.boat else unknown_name)
-  group = @group_id(boat, @code_id(fish.species_code else unknown_name), :whole)
+  group = @group_id(boat, @codes.number(fish.species_code else unknown_name), :whole)
   grams = fish.grams else 0
   @piles.hold(
     Held { line, group, flaws: Flaws.of_faults(fish.faults), grams },
@@ -166,19 +168,14 @@ fn Sorter.hold_misread(edit self, line: u16, fish: Misread) {
   )
 }
 
-fn Sorter.code_id(edit self, code: Str) -> u32 {
-  if @reader.species_id(code) is some(id) { return u32(Int(id)) }
-  @unknown_codes.get_or_insert(code, u32(@waiting.size + @unknown_codes.size))
-}
-
 pub fn Sorter.finish(take self) -> Batch {
   var piles = take @piles, waiting = take @waiting
   for at, species in @reader.auction.species { piles.grade(edit waiting[at], species) }
   sorted = piles.finish()
   Batch {
     line_count: @line_count,
-    boats: @reader.boat_names(),
-    unknown_codes: @unknown_codes.keys(),
+    boats: @reader.boats.list(),
+    codes: @codes.list(),
     groups: take sorted.groups,
     sold: take sorted.sold,
     held: take sorted.held,

@@ -25,7 +25,7 @@ pub fn Intake.finish(take self) -> Landing {
   Landing {
     auction: reader.auction,
     sale_time: reader.sale_time,
-    boat_names: reader.boat_names(),
+    boat_names: reader.boats.list(),
     sale: grader.finish(),
   }
 }
