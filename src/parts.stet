@@ -55,7 +55,7 @@ pub fn grade<E>(
       // This line is longer than a window, or has no newline.
       var text = List.filled(after_newline(at, end, fetch) - at, u8(0))
       fetch(at, edit text)
-      sorter.add_line(text.strip_suffix("\r\n") else text.strip_suffix("\n") else text)
+      sorter.add_line(text)
       at += text.size
     }
   }

@@ -120,7 +120,8 @@ pub fn Sorter.add_line(edit self, text: [u8]) {
 }
 
 // Returns what the line's head means, if the line is sound.
-fn Sorter.read_line(edit self, line: u16, text: [u8]) -> Meaning? {
+fn Sorter.read_line(edit self, line: u16, whole_line: [u8]) -> Meaning? {
+  text = windows.without_ending(whole_line)
   if text.trim().is_empty() { return none }
 
   match @reader.read(line, text) {

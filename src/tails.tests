@@ -19,7 +19,7 @@ fn count_read(tails: [List<u8>], sale_time: Moment = samples.sale_time()) -> Int
       if found.head_size[k] != head.size { continue }
 
       count += 1
-      expect reader.read(2, window.line(k)) is :measured(fish)
+      expect reader.read(2, windows.without_ending(window.line(k))) is :measured(fish)
         and fish.reading == Reading {
           state: :whole,
           grams: found.grams[k],
