@@ -266,8 +266,8 @@ fn parse_state(cell: [u8]) -> State? {
   if cell == "whole".bytes { :whole } else if cell == "gutted".bytes { :gutted } else { none }
 }
 
-fn parse_length(cell: [u8]) -> Millimeters? { Millimeters.of(try parse_measurement(cell)) }
-fn parse_weight(cell: [u8]) -> Grams? { Grams.of(try parse_measurement(cell)) }
+pub fn parse_length(cell: [u8]) -> Millimeters? { Millimeters.of(try parse_measurement(cell)) }
+pub fn parse_weight(cell: [u8]) -> Grams? { Grams.of(try parse_measurement(cell)) }
 
 // A sensor that reports 0 didn't measure the fish.
 fn parse_measurement(cell: [u8]) -> Int? {
@@ -275,10 +275,10 @@ fn parse_measurement(cell: [u8]) -> Int? {
   if number > 0 { number } else { none }
 }
 
-fn parse_temperature(cell: Str) -> Millidegrees? { i32.of((try Thousandths.read(cell)).units) }
+pub fn parse_temperature(cell: Str) -> Millidegrees? { i32.of((try Thousandths.read(cell)).units) }
 
 // Rounds up, so that a fish that's a moment past a limit doesn't pass it.
-fn age_at(sale_time: Moment, caught: Moment) -> AgeSeconds? {
+pub fn age_at(sale_time: Moment, caught: Moment) -> AgeSeconds? {
   claim if result is some(age) {
     elapsed = sale_time.micros() - caught.micros()
     elapsed >= 0 and (age - 1) * 1_000_000 < elapsed <= age * 1_000_000

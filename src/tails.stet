@@ -4,10 +4,13 @@
 //
 // Only the usual spellings are read here. Any other line is left to conveyor.stet, which says what
 // a line means.
+part proofs/tails
+
 import time
 import cpu/simd
 import cpu/simd512
-import ./units { AgeSeconds, Grams, Millidegrees, Millimeters }
+import ./conveyor
+import ./units { AgeSeconds, Grams, Millidegrees, Millimeters, Thousandths }
 import ./windows { LineEnd, Window, padded_size }
 
 pub const lines_at_once = 128
@@ -41,34 +44,71 @@ pub fn Tails.new() -> Tails { Tails {} }
 const day_seconds = 86_400
 
 // A month's dates begin with `text`, after their comma. `age` is that of a fish caught as it began.
-data Month { text: [u32; 2], days: u32, age: MonthAge }
+data Month { text: [u32; 2], days: u32, age: MonthAge, first_day: ProofOnly<time.Date> }
 
 type MonthAge = i32 where -2 * day_seconds <= it <= 63 * day_seconds
 
 // Catch times are read for the sale's month and the one before. `least_age` is 1 if the sale opens
 // between two seconds, since an age that's rounded up to 0 is then a catch after the sale.
-pub type Calendar { this_month: Month, last_month: Month, least_age: i32 }
+pub type Calendar {
+  this_month: Month,
+  last_month: Month,
+  least_age: i32,
+  pub readonly sale_time: ProofOnly<Moment>,
+}
+  claim @this_month.is_for(@sale_time) and @last_month.is_for(@sale_time)
+  claim @least_age == Int(@sale_time.micros().floor_mod(1_000_000) != 0)
 
 pub fn Calendar.new(sale_time: Moment) -> Calendar {
+  claim result.sale_time == sale_time
+
   // In some zone, it's already the next day.
   this_month = time.date(sale_time + 24h).with_day(1)
   Calendar {
     this_month: Month(this_month, sale_time),
     last_month: Month(this_month.plus_months(-1) else this_month, sale_time),
     least_age: i32(sale_time.micros().floor_mod(1_000_000) != 0),
+    sale_time: proof_only(sale_time),
   }
 }
 
 fn Month.new(first_day: time.Date, sale_time: Moment) -> Month {
+  claim if first_day.day == 1 { result.is_for(sale_time) }
+
   // In the first and last years, a zone can take a time out of range, so no day is read.
-  if first_day.year is 0 | 9999 { return Month { text: [0, 0], days: 0, age: 0 } }
+  if first_day.year is 0 | 9999 {
+    return Month { text: [0, 0], days: 0, age: 0, first_day: proof_only(first_day) }
+  }
 
   text = ",{first_day}".bytes
   Month {
     text: [text.load_le32(0), text.load_le32(4)],
     days: u32(first_day.with_day(31).day),
     age: i32((sale_time.micros() - first_day.start_of_day().micros()).ceil_div(1_000_000)),
+    first_day: proof_only(first_day),
   }
+}
+
+// Whether the rest of the line after its head is four cells, in which the general reader's parsers
+// find the numbers of lane `k`.
+pub spec fn Tails.agrees(self, k: Int, window: Window, number: Int, sale_time: Moment) -> Bool {
+  if not (0 <= k < lines_at_once and 0 <= number < window.line_count) { return false }
+  text = window.bytes
+  (start, end) = (window.ends[number] + 1 + @head_size[k], text_end(text, window.ends[number + 1]))
+  (weight_at, degrees_at, time_at) = (@weight_comma[k], @temperature_comma[k], @time_comma[k])
+  start < weight_at < degrees_at < time_at < end
+    and text[weight_at] == ','
+    and text[degrees_at] == ','
+    and text[time_at] == ','
+    and conveyor.parse_length(text[start..weight_at]) == @length[k]
+    and conveyor.parse_weight(text[weight_at + 1..degrees_at]) == @grams[k]
+    and (every cell: Text {
+      if cell.bytes == text[degrees_at + 1..time_at] {
+        conveyor.parse_temperature(cell) == @temperature[k]
+      }
+    })
+    and time.parse(text[time_at + 1..end]) is some(caught)
+    and conveyor.age_at(sale_time, caught) == @age[k]
 }
 
 // Reads the tails of the lines from `first` on. Any past the window's last line mean nothing.
@@ -78,49 +118,124 @@ fn Month.new(first_day: time.Date, sale_time: Moment) -> Month {
 pub simd fn Tails.read(edit self, window: Window, first: Size, calendar: Calendar) {
   require first <= windows.capacity
 
+  // A tail that's read has the numbers that the general reader's parsers find in its cells.
+  claim every k in 0..min(window.line_count - first, lines_at_once) {
+    @head_size[k] == 0 or @agrees(k, window, first + k, calendar.sale_time)
+  }
+
   simd.enable_gathers()
   simd512.enable()
   text = window.bytes[..padded_size]
   ends = window.ends[first..first + lines_at_once + 1]
   rows = min(window.line_count - first, lines_at_once).ceil_div(lanes)
 
+  spec count = max(rows, 0) * lanes
+
+  @read_zones(text, ends, rows)
+  @read_ages(text, calendar, rows)
+  @read_temperatures(text, rows)
+  @read_weights(text, rows)
+  @read_lengths(text, ends, rows)
+  prove every k in 0..min(window.line_count - first, lines_at_once) {
+    if @head_size[k] != 0 { @agrees(k, window, first + k, calendar.sale_time) }
+  } by {
+    prove k < count and @is_read[k] != 0
+    number_parses(text, ends[k] + 1 + @head_size[k], @weight_comma[k], @length[k])
+    number_parses(text, @weight_comma[k] + 1, @temperature_comma[k], @grams[k])
+    prove every cell: Text {
+      if cell.bytes == text[@temperature_comma[k] + 1..@time_comma[k]] {
+        conveyor.parse_temperature(cell) == @temperature[k]
+      }
+    } by {
+      temperature_parses(text, @temperature_comma[k], @time_comma[k], @temperature[k], cell)
+    }
+
+    time_parses(calendar, text, @time_comma[k], text_end(text, ends[k + 1]), @ahead[k], @age[k])
+  }
+}
+
+inline fn Tails.read_zones(edit self, text: [u8], ends: [LineEnd], rows: Rows) {
+  require text.size == padded_size, ends.size == lines_at_once + 1
+  claim every k in 0..rows * lanes {
+    if @is_read[k] != 0 {
+      is_zone(text, @time_comma[k] + 20, text_end(text, ends[k + 1]), @ahead[k])
+    }
+  }
+
   for_each_lane(rows, k => {
     zone = read_zone(text, ends[k + 1])
     (@ahead[k], @time_comma[k], @is_read[k]) = (zone.ahead, zone.comma, u32(zone.is_read))
   })
+}
+
+inline fn Tails.read_ages(edit self, text: [u8], calendar: Calendar, rows: Rows) {
+  require text.size == padded_size
+  claim every k in 0..rows * lanes {
+    if @is_read[k] != 0 {
+      old @is_read[k] != 0 and calendar.has_time(text, @time_comma[k], @ahead[k], @age[k])
+    }
+  }
 
   for_each_lane(rows, k => {
     (age, is_read) = read_age(text, @time_comma[k], @ahead[k], calendar)
     @age[k] = age
     @is_read[k] &= u32(is_read)
   })
+}
+
+inline fn Tails.read_temperatures(edit self, text: [u8], rows: Rows) {
+  require text.size == padded_size
+  claim every k in 0..rows * lanes {
+    if @is_read[k] != 0 {
+      old @is_read[k] != 0
+        and is_temperature(text, @temperature_comma[k], @time_comma[k], @temperature[k])
+    }
+  }
 
   for_each_lane(rows, k => {
     cell = read_temperature(text, @time_comma[k])
     (@temperature[k], @temperature_comma[k]) = (cell.value, cell.comma)
     @is_read[k] &= u32(cell.is_read)
   })
+}
+
+inline fn Tails.read_weights(edit self, text: [u8], rows: Rows) {
+  require text.size == padded_size
+  claim every k in 0..rows * lanes {
+    if @is_read[k] != 0 {
+      old @is_read[k] != 0 and is_weight(text, @weight_comma[k], @temperature_comma[k], @grams[k])
+    }
+  }
 
   for_each_lane(rows, k => {
     cell = read_weight(text, @temperature_comma[k])
     (@grams[k], @weight_comma[k]) = (cell.value, cell.comma)
     @is_read[k] &= u32(cell.is_read)
   })
+}
 
-  // The length has up to four digits, and its comma is checked with the rest of the head. No stage
-  // accepts a newline, so a tail that's read lies within its line.
+// The length has up to four digits, and its comma is checked with the rest of the head.
+inline fn Tails.read_lengths(edit self, text: [u8], ends: [LineEnd], rows: Rows) {
+  require text.size == padded_size, ends.size == lines_at_once + 1
+  claim every k in 0..rows * lanes {
+    if @head_size[k] != 0 {
+      @is_read[k] != 0
+        and @length[k] > 0
+        and is_number(text, ends[k] + 1 + @head_size[k], @weight_comma[k], @length[k])
+    }
+  }
+
   for_each_lane(rows, k => {
-    run = last_digits(word_before(text, @weight_comma[k]))
-    length = value(run.digits)
-    head_size = i32(@weight_comma[k] - run.count) - i32(ends[k]) - 1
+    (length, digit_count) = read_length(text, @weight_comma[k])
+    head_size = i32(@weight_comma[k] - digit_count) - i32(ends[k]) - 1
     @length[k] = length
     @head_size[k] = if (@is_read[k] != 0) & (length != 0) { u32(max(head_size, 0)) } else { 0 }
   })
 }
 
-inline fn for_each_lane(rows: Int, f: fn(Line)) {
-  require rows <= lines_at_once / lanes
+type Rows = Int where it <= lines_at_once / lanes
 
+inline fn for_each_lane(rows: Rows, f: fn(Line)) {
   for row in 0..rows {
     for lane in 0..lanes { f(row * lanes + lane) }
   }
@@ -135,6 +250,7 @@ data WeightCell { value: Grams, comma: WeightComma, is_read: Bool }
 // In a word, the first byte is the lowest.
 inline fn word_before(text: [u8], end: u32) -> u32 {
   require 4 <= end <= text.size
+  claim is_word_at(result, text, end - 4)
 
   text.load_le32(end - 4)
 }
@@ -147,6 +263,13 @@ const high_bits: u32 = 0x8080_8080
 data Digits { digits: u32 where it <= 0x0f0f_0f0f, count: u32 where it <= 4, before: u32 }
 
 inline fn last_digits(word: u32) -> Digits {
+  claim result.count == digits_at_end(word)
+  claim every at in 0..4 {
+    byte_of(result.digits, at) == if at >= 4 - result.count { byte_of(word, at) - '0' } else { 0 }
+  }
+
+  claim result.before == [0xff00_0000, 0xff_0000, 0xff00, 0xff, 0][result.count]
+
   bytes = word ^ ('0' * each_byte)
   var others = (((bytes & ~high_bits) + (0x80 - 10) * each_byte) | bytes) & high_bits
   others |= others >> 8
@@ -160,11 +283,23 @@ inline fn last_digits(word: u32) -> Digits {
 }
 
 inline fn comes_after(run: Digits, word: u32, byte: u8) -> Bool {
+  proved require byte == ',' or byte == '.'
+  claim if run.before == [0xff00_0000, 0xff_0000, 0xff00, 0xff, 0][run.count] {
+    result == (run.count < 4 and byte_of(word, 3 - run.count) == byte)
+  } by {
+    cases run.count
+    cases byte == ','
+  }
+
   (run.before != 0) & ((word ^ (u32(byte) * each_byte)) & run.before == 0)
 }
 
 // Each byte of the result is the number that the digit there makes with the next one.
 inline fn pairs(digits: u32) -> u32 {
+  claim every at in 0..3 {
+    byte_of(result, at) == 10 * (byte_of(digits, at) & 0xf) + (byte_of(digits, at + 1) & 0xf)
+  }
+
   low_bits = digits & 0x0f0f_0f0f
   low_bits * 10 + (low_bits >> 8)
 }
@@ -176,13 +311,31 @@ inline fn byte_at(word: u32, position: Int) -> u32 {
 }
 
 inline fn value(digits: u32) -> u32 {
+  claim if every at in 0..4 { byte_of(digits, at) <= 9 } {
+    result
+      == 1000 * byte_of(digits, 0)
+        + 100 * byte_of(digits, 1)
+        + 10 * byte_of(digits, 2)
+        + byte_of(digits, 3)
+  }
+
   both = pairs(digits)
   byte_at(both, 0) * 100 + byte_at(both, 2)
+}
+
+// Returns the number in up to four digits, and how many there are.
+inline fn read_length(text: [u8], end: WeightComma) -> (u32, u32) {
+  require text.size == padded_size
+  claim if result.0 != 0 { is_number(text, end - result.1, end, result.0) }
+
+  run = last_digits(word_before(text, end))
+  (value(run.digits), run.count)
 }
 
 // Up to seven digits.
 inline fn read_weight(text: [u8], end: TemperatureComma) -> WeightCell {
   require text.size == padded_size
+  claim if result.is_read { is_weight(text, result.comma, end, result.value) }
 
   (low_word, high_word) = (word_before(text, end), word_before(text, end - 4))
   (low, high) = (last_digits(low_word), last_digits(high_word))
@@ -199,6 +352,7 @@ inline fn read_weight(text: [u8], end: TemperatureComma) -> WeightCell {
 // One or two digits, perhaps with a minus sign, and perhaps with a point and up to three more.
 inline fn read_temperature(text: [u8], end: TimeComma) -> TemperatureCell {
   require text.size == padded_size
+  claim if result.is_read { is_temperature(text, result.comma, end, result.value) }
 
   last_word = word_before(text, end)
   last = last_digits(last_word)
@@ -237,6 +391,9 @@ const zone_minute_range = (word_of("\0\0" + "00"), word_of("\0\0" + "59"))
 // The end of a time, which is Z or an offset such as +01:00, and then perhaps a CR.
 inline fn read_zone(text: [u8], newline: LineEnd) -> Zone {
   require text.size == padded_size
+  claim if result.is_read {
+    is_zone(text, result.comma + 20, text_end(text, newline), result.ahead)
+  }
 
   ending = word_before(text, newline)
   has_return = ending >> 24 == '\r'
@@ -266,6 +423,7 @@ inline fn read_age(
   calendar: Calendar,
 ) -> (AgeSeconds, Bool) {
   require text.size == padded_size
+  claim if result.1 { calendar.has_time(text, comma, ahead, result.0) }
 
   (first, second) = (text.load_le32(comma), text.load_le32(comma + 4))
   (this, last) = (calendar.this_month, calendar.last_month)
@@ -281,6 +439,30 @@ inline fn read_age(
   minute = byte_at(hours, 3) * 10 + byte_at(seconds, 0)
   into_month = ((day * 24 + hour) * 60 + minute) * 60 + byte_at(pairs(seconds), 2)
   age = (if is_this_month { this.age } else { last.age }) + day_seconds + ahead - i32(into_month)
+
+  prove is_word_at(first, text, comma) and is_word_at(second, text, comma + 4)
+  prove if bad_day & high_bits == 0 {
+    text[comma + 8] == '-' and text[comma + 11] == 'T' and pair_at(text, comma + 9) == day
+  }
+
+  prove if bad_hour & high_bits == 0 {
+    text[comma + 14] == ':'
+      and pair_at(text, comma + 12) == hour
+      and text[comma + 15] == '0' + byte_at(hours, 3)
+      and byte_at(hours, 3) < 6
+  }
+
+  prove if bad_second & high_bits == 0 {
+    text[comma + 17] == ':'
+      and pair_at(text, comma + 18) == byte_at(pairs(seconds), 2)
+      and pair_at(text, comma + 18) < 60
+      and text[comma + 16] == '0' + byte_at(seconds, 0)
+      and byte_at(seconds, 0) < 10
+  }
+
+  prove if (bad_day | bad_hour | bad_second) & high_bits == 0 {
+    bad_day & high_bits == 0 and bad_hour & high_bits == 0 and bad_second & high_bits == 0
+  }
 
   is_spelled = (bad_day | bad_hour | bad_second) & high_bits == 0
   exists = (day != 0) & (day <= last_day) & (hour < 24)
