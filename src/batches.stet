@@ -2,20 +2,62 @@
 // batch, so it numbers its own lines, boats and species codes.
 import ./boxing { Weighed }
 import ./flaws { Flaws }
-import ./grading { Grade, Reading, State }
-import ./rules { Species }
+import ./grading { State }
+import ./landed { Graded, Label, Landed }
 import ./units { AgeSeconds, Grams, Millidegrees }
 
 // So a line, and the position of anything that a line adds, fits in 16 bits.
 pub const max_lines = 65_535
 
-pub data Batch {
+pub type Batch {
+  pub readonly line_count: Size,
+  pub readonly boats: List<Text>,
+  pub readonly codes: List<Text>,  // The rules' species come first.
+  pub readonly sorted: Sorted,
+  pub readonly lines: ProofOnly<List<List<u8>>>,
+  pub readonly read: ProofOnly<List<Landed>>,
+}
+  claim @sorted.is_sound() and @lines.size == @line_count
+
+  // Each line that isn't blank gave one fish, with its own line number.
+  claim landed.are_read_from(@read, @lines, 0)
+
+  // The batch has just the fish that were read, each in its own place.
+  claim @sorted.has_just(@read, @labels())
+
+pub fn Batch.new(
   line_count: Size,
-  boats: List<Text>,
-  codes: List<Text>,  // The rules' species come first.
-  groups: List<Group>,
-  sold: Sold,
-  held: List<Held>,  // in the log's order
+  take boats: List<Text>,
+  take codes: List<Text>,
+  take sorted: Sorted,
+  lines: ProofOnly<List<List<u8>>>,
+  read: ProofOnly<List<Landed>>,
+) -> Batch {
+  proved require sorted.is_sound(), lines.size == line_count, landed.are_read_from(read, lines, 0)
+  proved require sorted.has_just(read, labels_of(sorted.groups, boats, codes))
+  claim result.lines == lines and result.read == read
+
+  Batch { line_count, boats, codes, sorted, lines, read }
+}
+
+pub fn Batch.into_sorted(take self) -> Sorted {
+  claim identical(result, old @sorted)
+
+  take @sorted
+}
+
+pub spec fn Batch.labels(self) -> [Label] { labels_of(@sorted.groups, @boats, @codes) }
+
+pub spec fn labels_of(groups: [Group], boats: [Text], codes: [Text]) -> [Label] {
+  groups.map(group => Label {
+    boat: name_at(boats, group.boat),
+    code: name_at(codes, group.code),
+    state: group.state,
+  })
+}
+
+pub spec fn name_at(names: [Text], at: Int) -> [u8] {
+  if names.get(at) is some(name) { name.bytes } else { [] }
 }
 
 // The fish that have a boat, a species code and a state in common.
@@ -63,7 +105,7 @@ pub fn Run.new(grade: Int, end: u16) -> Run {
   Run { bits: u64(grade) * 65_536 + end }
 }
 
-// A species' grades are numbered from 0, by size and then by freshness.
+// As `landed.grade_number` numbers it.
 pub fn Run.grade(self) -> Int { Int(@bits / 65_536) }
 
 // Where the run ends among the batch's fish.
@@ -161,28 +203,8 @@ pub data Held {
   age: AgeSeconds = 0,
 }
 
-// Where a fish of a batch is, or should be. Its grade is none on the inspection list.
-pub spec data Graded { group: Int, grade: Int?, fish: Weighed }
-
 pub spec fn Held.graded(self) -> Graded {
   Graded { group: @group, grade: none, fish: Weighed { line: @line, grams: @grams } }
-}
-
-pub spec fn grade_number(grade: Grade, species: Species) -> Int {
-  grade.size * species.freshness.size + grade.freshness
-}
-
-// A fish whose line was sound.
-pub spec data Measured { line: Int, group: Int, reading: Reading }
-
-// Where the plain version of grading sends it.
-pub spec fn Measured.graded(self, species: Species) -> Graded {
-  grade = grading.grade(@reading, species).sale_grade()
-  Graded {
-    group: @group,
-    grade: if grade is some(sold) { grade_number(sold, species) } else { none },
-    fish: Weighed { line: @line, grams: @reading.grams },
-  }
 }
 
 // A batch's fish, once they're sorted. `held` is in the log's order.
@@ -197,6 +219,59 @@ pub spec fn Sorted.copies(self, one: Graded) -> Int {
 
 pub spec fn Sorted.is_sound(self) -> Bool {
   (every group in @groups { @sold.is_in_order(group.first_run, group.run_count) })
+    and (every fish in @held { fish.group < @groups.size })
     and @groups.sum(group => group.held.fish) == @held.size
     and @groups.sum(group => group.held.grams) == @held.sum(fish => fish.grams)
+}
+
+// The same, if the groups have these labels.
+pub spec fn Sorted.labeled_copies(self, labels: [Label], one: Landed) -> Int {
+  if one.grade is none {
+    return @held.count(fish => fish.graded().landed(labels) == one)
+  }
+
+  range_list(0, @groups.size).sum(group => @group_copies(labels, group, one))
+}
+
+pub spec fn Sorted.group_copies(self, labels: [Label], group: Int, one: Landed) -> Int {
+  if labels.get(group) == one.label {
+    @copies(Graded { group, grade: one.grade, fish: one.fish })
+  } else {
+    0
+  }
+}
+
+pub spec fn Sorted.has_just(self, read: [Landed], labels: [Label]) -> Bool {
+  every one: Landed { @labeled_copies(labels, one) == read.count_of(one) }
+}
+
+pub proof fn labels_keep_the_fish(sorted: Sorted, due: [Graded], labels: [Label]) {
+  require sorted.is_sound(),
+    labels.size == sorted.groups.size,
+    every each in due { 0 <= each.group < labels.size }
+  require every one: Graded {
+    if one.group < labels.size { sorted.copies(one) == due.count_of(one) }
+  }
+
+  claim sorted.has_just(due.map(each => each.landed(labels)), labels)
+
+  held = sorted.held.map(fish => fish.graded())
+  prove every one: Landed {
+    sorted.labeled_copies(labels, one) == due.count(each => each.landed(labels) == one)
+  } by {
+    landed.count_by_groups(due, labels, one)
+    sum_same(
+      range_list(0, labels.size),
+      group => sorted.group_copies(labels, group, one),
+      group => landed.in_group(due, labels, group, one),
+    )
+    if one.grade is none {
+      landed.count_by_groups(held, labels, one)
+      sum_same(
+        range_list(0, labels.size),
+        group => sorted.group_copies(labels, group, one),
+        group => landed.in_group(held, labels, group, one),
+      )
+    }
+  }
 }

@@ -1,5 +1,5 @@
 // Joins the log's batches into the night's lots and totals.
-import ./batches { Batch, Group }
+import ./batches { Batch, Group, Sorted }
 import ./grading { State }
 import ./lots { Family, Kept, Lot, Visit }
 import ./names { Names }
@@ -42,15 +42,13 @@ pub fn Ledger.new(auction: Rules) -> Ledger { Ledger { auction, codes: Names.of_
 pub fn Ledger.add(edit self, take batch: Batch) {
   boats = batch.boats.map(name => @boats.number(name))
   codes = batch.codes.map(code => @codes.number(code))
-  accounts = batch.groups.map(group => @add_group(boats[group.boat], codes[group.code], group))
-  @batches.push(Kept {
-    first_line: @next_line,
-    sold: take batch.sold,
-    held: take batch.held,
-    accounts,
-  })
+  accounts =
+    batch.sorted.groups.map(group => @add_group(boats[group.boat], codes[group.code], group))
+  line_count = batch.line_count
+  Sorted { sold, held, .. } = batch.into_sorted()
+  @batches.push(Kept { first_line: @next_line, sold, held, accounts })
 
-  @next_line += batch.line_count
+  @next_line += line_count
 }
 
 // Returns the group's account.

@@ -1,11 +1,12 @@
 // Grades the fish of one batch a block at a time, and sorts them into runs of like fish.
 import masks
 import cpu/simd512
-import ./batches { Fish, Graded, Group, Held, HeldTotal, Measured, Run, Sold, Sorted }
+import ./batches { Fish, Group, Held, HeldTotal, Run, Sold, Sorted }
 import ./blocks { Block, Lane, Verdicts, lanes }
 import ./boxing { Weighed }
 import ./flaws { Flaws }
 import ./grading { Grade, Reading, State, Verdict }
+import ./landed { Graded, Measured }
 import ./rules { Rules, Species }
 import ./units { Grams }
 
@@ -15,6 +16,7 @@ pub type Waiting {
   block: Block = Block.new(),
   tags: [u32; lanes] = [0; lanes],
   count: u32 = 0,
+  pub readonly species: ProofOnly<Species>,
   pub readonly fish: ProofOnly<List<Measured>> = proof_only([]),
 }
   claim @fish.size == @count and @count <= lanes
@@ -27,15 +29,16 @@ pub type Waiting {
       }
   }
 
-pub fn Waiting.new() -> Waiting {
-  claim result.fish.is_empty()
+pub fn Waiting.new(species: Species) -> Waiting {
+  claim result.fish.is_empty() and result.species == species
 
-  Waiting {}
+  Waiting { species: proof_only(species) }
 }
 
 // Returns true if the block is now full.
 pub inline fn Waiting.add(edit self, line: u16, group: u16, reading: Reading) -> Bool {
-  claim @fish == old @fish + [Measured { line, group, reading }]
+  claim @fish == old @fish + [Measured { line, group, reading }] and @species == old @species
+  claim @graded() == (old self).graded() + [Measured { line, group, reading }.graded(@species)]
 
   lane = Lane(@count)
   @block.set(lane, reading)
@@ -72,6 +75,7 @@ pub type Piles {
 }
   claim @stride > 0 and @tallies.size > 0
   claim every group in @groups { group.run_count == 0 }
+  claim every fish in @held { fish.group < @groups.size }
   claim are_large_keys_sound(@large_keys, @tallies.size)
   claim are_tallied(@graded_piles, @tallies)
   claim are_stored(@fish, @graded, @graded_piles, @stride, @large_keys)
@@ -124,19 +128,20 @@ pub fn Piles.hold(edit self, fish: Held, total: HeldTotal) {
 
 // Grades the waiting fish, and leaves none waiting.
 pub simd fn Piles.grade(edit self, edit waiting: Waiting, species: Species) {
-  proved require @has_room_for(species), @has_heavy_weights()
+  proved require waiting.species == species, @has_room_for(species), @has_heavy_weights()
   proved require every fish in waiting.fish { fish.group < @groups.size }
   claim @is_like(old self) and @has_heavy_weights() and waiting.fish.is_empty()
+  claim waiting.species == species
 
   // Each fish goes once to where the plain version of grading sends it, with its line and weight.
   claim every fish: Graded {
-    @copies(fish) == (old self).copies(fish) + (old waiting).graded(species).count_of(fish)
+    @copies(fish) == (old self).copies(fish) + (old waiting).graded().count_of(fish)
   }
 
   simd512.enable()
   count = min(waiting.count, lanes)
   verdicts = waiting.block.grade(species)
-  spec due = waiting.graded(species)
+  spec due = waiting.graded()
   prove are_verdicts(due, waiting, verdicts, species)
 
   piles = if max(@groups.size, 1) * @stride < direct_keys {
@@ -297,7 +302,7 @@ inline fn tally(
 
 fn Piles.any_pile(edit self, group: u16, grade: Grade, species: Species) -> u32 {
   claim identical(self, Piles { ..old self, tallies: @tallies, large_keys: @large_keys })
-  claim pile_of(group * @stride + batches.grade_number(grade, species) + 1, @large_keys) == result
+  claim pile_of(group * @stride + landed.grade_number(grade, species) + 1, @large_keys) == result
   claim every key, pile in old @large_keys { @large_keys.get(key) == pile }
 
   key = group * @stride + grade.size * species.freshness.size + grade.freshness + 1
@@ -538,9 +543,7 @@ inline fn unpack_fish(bits: u32) -> Fish {
 
 // The rest of this file defines the words that the claims use.
 
-pub spec fn Waiting.graded(self, species: Species) -> [Graded] {
-  @fish.map(fish => fish.graded(species))
-}
+pub spec fn Waiting.graded(self) -> [Graded] { @fish.map(fish => fish.graded(@species)) }
 
 // How many times the fish is in its place.
 pub spec fn Piles.copies(self, fish: Graded) -> Int {
@@ -638,8 +641,8 @@ spec fn are_verdicts(
       and one.fish
         == Weighed { line: waiting.tags[k] & 0xffff, grams: waiting.block.reading(k).grams }
       and if verdicts.verdict(k).sale_grade() is some(sold) {
-        one.grade == batches.grade_number(sold, species)
-          and batches.grade_number(sold, species) < species.sizes.size * species.freshness.size
+        one.grade == landed.grade_number(sold, species)
+          and landed.grade_number(sold, species) < species.sizes.size * species.freshness.size
       } else {
         one.grade is none
       }

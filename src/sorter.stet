@@ -1,11 +1,16 @@
 // Turns lines of the log into a batch.
+part proofs/sorter
+
 import ./batches { Batch, Held, HeldTotal, max_lines }
+import ./boxing { Weighed }
 import ./conveyor { BoatId, Misread, Reader, unknown_name }
 import ./flaws { Flaws }
 import ./grading { Reading, State }
 import ./heads { Heads, Meaning }
+import ./landed { Graded, Label, Landed, Measured }
 import ./names { Names }
 import ./piles { Piles, Waiting }
+import ./rules { Rules }
 import ./tails { Calendar, Tails, lines_at_once }
 import ./windows { Window }
 
@@ -18,13 +23,39 @@ pub type Sorter {
   piles: Piles,
   calendar: Calendar,
   heads: Heads = Heads.new(),
+
+  // The lines so far, and where each of their fish should end up, by names and by group.
+  pub readonly lines: ProofOnly<List<List<u8>>> = proof_only([]),
+  read: ProofOnly<List<Landed>> = proof_only([]),
+  due: ProofOnly<List<Graded>> = proof_only([]),
+  labels: ProofOnly<List<Label>> = proof_only([]),
 }
+  claim @lines.size == @line_count and landed.are_read_from(@read, @lines, 0)
+  claim are_labeled(@due, @labels, @read)
+
+  // Each fish is in its pile, is held, or is waiting to be graded.
+  claim every fish: Graded {
+    @piles.copies(fish) + waiting_copies(@waiting, fish) == @due.count_of(fish)
+  }
+
+  // A group's number stands for one boat, code and state, wherever it's kept.
+  claim are_labels(@labels, @piles.keys(), @reader.boats.all(), @codes.all())
+  claim every key, group in @group_ids { @piles.keys().get(group) == key }
+  claim every known in @heads.all() { is_meaning(known.meaning, @labels, @reader.auction) }
+
+  claim @waiting.size <= heads.unknown.species
+  claim are_queues(@waiting, @reader.auction, @labels.size)
+  claim names.codes_of(@reader.auction).is_prefix_of(@codes.all())
+  claim @piles.has_heavy_weights()
+    and every species in @reader.auction.species { @piles.has_room_for(species) }
 
 pub fn Sorter.new(reader: Reader, expected_fish: Int = 0) -> Sorter {
+  claim result.lines.is_empty()
+
   Sorter {
     reader,
     codes: Names.of_species(reader.auction),
-    waiting: List.filled(reader.auction.species.size, Waiting.new()),
+    waiting: reader.auction.species.map(species => Waiting(species)),
     piles: Piles(reader.auction, expected_fish),
     calendar: Calendar(reader.sale_time),
   }
@@ -32,18 +63,33 @@ pub fn Sorter.new(reader: Reader, expected_fish: Int = 0) -> Sorter {
 
 pub fn Sorter.add_window(edit self, window: Window) {
   require @line_count + window.line_count <= max_lines
+  claim @lines == old @lines + window.lines(0, window.line_count)
 
   if not @reader.has_usual_columns() {
-    for number in 0..window.line_count { @add_line(window.line(number)) }
+    for number in 0..window.line_count {
+      invariant @lines == old @lines + window.lines(0, number)
+
+      @add_line(window.line(number))
+    }
+
     return
   }
 
   var tails = Tails.new(), meanings = [heads.unknown; lines_at_once]
-  for first in 0..window.line_count by lines_at_once {
+  for turn in 0..window.line_count.ceil_div(lines_at_once) {
+    invariant @lines == old @lines + window.lines(0, min(turn * lines_at_once, window.line_count))
+
+    first = turn * lines_at_once
     count = min(lines_at_once, window.line_count - first)
     tails.read(window, first, @calendar)
     @heads.find_all(window, first, tails.head_size[..count], edit meanings[..count])
+    prove every k in 0..count { @can_take(window, first, tails, k, meanings[k]) } by {
+      found_line_is_sound(self, window, first, tails, k, meanings[k])
+    }
+
     @add_lines(window, first, tails, edit meanings[..count])
+    prove window.lines(0, first + count)
+      == window.lines(0, first) + window.lines(first, first + count)
   }
 }
 
@@ -55,107 +101,262 @@ fn Sorter.add_lines(
   edit meanings: [Meaning],
 ) {
   require meanings.size <= lines_at_once, @line_count + meanings.size <= max_lines
-
-  var k: Size = 0
-  loop {
-    k = add_until_event(edit @waiting, @line_count, tails, meanings, k)
-    if k == meanings.size { break }
-
-    meaning = meanings[k]
-    if meaning.is_known() {
-      @piles.grade(edit @waiting[meaning.species], @reader.auction.species[meaning.species])
-    } else {
-      // An earlier one of these lines may have just made its head known.
-      start = Int(window.ends[first + k]) + 1
-      head = window.bytes[start..start + heads.longest]
-      meanings[k] = @heads.find(head, tails.head_size[k])
-      if meanings[k].is_known() { continue }
-
-      if @read_line(u16(@line_count + k), window.line(first + k)) is some(learned) {
-        @heads.add(head, tails.head_size[k], learned)
-      }
-    }
-
-    k += 1
+  proved require every k, meaning in meanings { @can_take(window, first, tails, k, meaning) }
+  proved require every k in 0..meanings.size {
+    tails.head_size[k] == 0 or tails.agrees(k, window, first + k, @calendar.sale_time)
   }
 
-  @line_count += meanings.size
+  claim @lines == old @lines + window.lines(first, first + meanings.size)
+
+  first_line = @line_count
+  var k: Size = 0
+  while k < meanings.size {
+    invariant k <= meanings.size and @line_count == first_line + k
+    invariant @lines == old @lines + window.lines(first, first + k)
+    invariant every j, meaning in meanings { @can_take(window, first, tails, j, meaning) }
+
+    spec done = k
+    k = @add_known(proof_only(window), proof_only(first), tails, meanings, k)
+    prove window.lines(first, first + k)
+      == window.lines(first, first + done) + window.lines(first + done, first + k)
+    if k == meanings.size or meanings[k].is_known() { continue }
+
+    // An earlier one of these lines may have just made its head known.
+    start = Int(window.ends[first + k]) + 1
+    head = window.bytes[start..start + heads.longest]
+    meanings[k] = @heads.find(head, tails.head_size[k])
+    proof found_line_is_sound(self, window, first, tails, k, meanings[k])
+    if meanings[k].is_known() { continue }
+
+    if @read_line(window.line(first + k)) is some(learned) {
+      @heads.add(head, tails.head_size[k], learned)
+    }
+
+    prove window.lines(first, first + k + 1)
+      == window.lines(first, first + k) + [window.line_at(first + k)]
+    k += 1
+  }
 }
 
-// The hot loop, which calls nothing. It returns the first line from `start` on that fills a block
-// or has no meaning yet, or the number of lines if there's none.
+// Adds the lines from `start` on, until one fills a block or has no meaning yet. It returns the
+// first line that it didn't add.
+inline fn Sorter.add_known(
+  edit self,
+  window: ProofOnly<Window>,
+  first: ProofOnly<Int>,
+  tails: Tails,
+  meanings: [Meaning],
+  start: Size,
+) -> Size {
+  require meanings.size <= lines_at_once, start <= meanings.size, start <= @line_count
+  proved require every k, meaning in meanings { @can_take(window, first, tails, k, meaning) }
+  claim start <= result <= meanings.size and @extends(old self)
+  claim @lines == old @lines + window.lines(first + start, first + result)
+
+  first_line = @line_count - start
+  (end, full) = add_until_event(
+    edit @waiting,
+    first_line,
+    tails,
+    meanings,
+    start,
+    proof_only(@reader.auction),
+    proof_only(@labels.size),
+  )
+
+  spec lines = window.lines(first + start, first + end)
+  spec due = taken(@reader.auction, first_line, tails, meanings, start, end)
+  spec read = due.map(one => one.landed(@labels))
+  prove every k in start..end { meanings[k] != heads.unknown }
+  prove every at, one in due {
+    one.group == meanings[start + at].group
+      and one.fish.line == first_line + start + at
+      and one.fish.grams > 0
+  }
+
+  proof landed.each_line_has_a_fish(lines)
+  proof landed.reading_carries_on(@read, @lines, 0, read, lines)
+  @line_count = first_line + end
+  (@lines, @due, @read) =
+    (proof_only(@lines + lines), proof_only(@due + due), proof_only(@read + read))
+  if full is some(species) { @grade(species) }
+  end
+}
+
+// The hot loop, which calls nothing. It returns the first line that it didn't add, and the species
+// whose block is full, if that's why it stopped.
 fn add_until_event(
   edit waiting: [Waiting],
   first_line: Size,
   tails: Tails,
   meanings: [Meaning],
   start: Size,
-) -> Size {
-  require meanings.size <= lines_at_once, first_line + meanings.size <= max_lines
-
-  for k in start..meanings.size {
-    meaning = meanings[k]
-
-    // An unknown head has a species that's out of range.
-    edit queue = waiting.get(meaning.species) else return k
-    is_full = queue.add(u16(first_line + k), meaning.group, Reading {
-      state: meaning.state,
-      grams: tails.grams[k],
-      length: tails.length[k],
-      temperature: tails.temperature[k],
-      age: tails.age[k],
-    })
-
-    if is_full { return k }
+  auction: ProofOnly<Rules>,
+  group_count: ProofOnly<Int>,
+) -> (Size, u32?) {
+  require meanings.size <= lines_at_once,
+    first_line + meanings.size <= max_lines,
+    start <= meanings.size
+  proved require are_queues(waiting, auction, group_count)
+  proved require every meaning in meanings {
+    meaning.species >= waiting.size or meaning.group < group_count
   }
 
-  meanings.size
+  claim start <= result.0 <= meanings.size and are_queues(waiting, auction, group_count)
+  claim every k in start..result.0 { meanings[k].species < waiting.size }
+  claim every fish: Graded {
+    waiting_copies(waiting, fish)
+      == waiting_copies(old waiting, fish)
+        + taken(auction, first_line, tails, meanings, start, result.0).count_of(fish)
+  }
+
+  for k in start..meanings.size {
+    invariant are_queues(waiting, auction, group_count)
+    invariant every j in start..k { meanings[j].species < waiting.size }
+    invariant every fish: Graded {
+      waiting_copies(waiting, fish)
+        == waiting_copies(old waiting, fish)
+          + taken(auction, first_line, tails, meanings, start, k).count_of(fish)
+    }
+
+    meaning = meanings[k]
+    spec next = taken_at(auction, first_line, tails, meanings, k)
+    prove taken(auction, first_line, tails, meanings, start, k + 1)
+      == taken(auction, first_line, tails, meanings, start, k) + [next]
+    spec before = waiting
+
+    // An unknown head has a species that's out of range.
+    edit queue = waiting.get(meaning.species) else return (k, none)
+    is_full = queue.add(u16(first_line + k), meaning.group, reading_at(tails, k, meaning.state))
+    proof one_more_waits(before, waiting, meaning.species, next)
+    if is_full { return (k + 1, meaning.species) }
+  }
+
+  (meanings.size, none)
 }
 
-pub fn Sorter.add_line(edit self, text: [u8]) {
-  require @line_count < max_lines
+inline fn reading_at(tails: Tails, k: Size, state: State) -> Reading {
+  require k < lines_at_once
 
-  @line_count += 1
-  _ = @read_line(u16(@line_count - 1), text)
+  Reading {
+    state,
+    grams: tails.grams[k],
+    length: tails.length[k],
+    temperature: tails.temperature[k],
+    age: tails.age[k],
+  }
+}
+
+// Grades the fish of this species that are waiting.
+fn Sorter.grade(edit self, species: Size) {
+  claim @extends(old self) and @lines == old @lines
+  claim every at, queue in @waiting {
+    if at == species or (old @waiting)[at].fish.is_empty() { queue.fish.is_empty() }
+  }
+
+  @piles.grade(edit @waiting[species], @reader.auction.species[species])
+}
+
+// The line may have its LF or CR LF.
+pub fn Sorter.add_line(edit self, line: [u8]) {
+  claim @lines == old @lines + [line]
+
+  _ = @read_line(line)
 }
 
 // Returns what the line's head means, if the line is sound.
-fn Sorter.read_line(edit self, line: u16, whole_line: [u8]) -> Meaning? {
-  text = windows.without_ending(whole_line)
-  if text.trim().is_empty() { return none }
+fn Sorter.read_line(edit self, whole_line: [u8]) -> Meaning? {
+  require @line_count < max_lines
+  claim @lines == old @lines + [whole_line] and @extends(old self)
+  claim if result is some(meaning) { is_meaning(meaning, @labels, @reader.auction) }
 
-  match @reader.read(line, text) {
-    :measured(fish) => {
-      (species, state) = (u32(Int(fish.species)), fish.reading.state)
-      group = @group_id(fish.boat, species, state)
-      @add_fish(line, group, species, fish.reading)
-      Meaning { group, species, state }
-    }
+  text = windows.without_ending(whole_line)
+  prove text.trim().is_empty() == landed.is_blank(whole_line)
+  if text.trim().is_empty() {
+    @line_count += 1
+    @lines = proof_only(@lines + [whole_line])
+    prove @lines[..@lines.size - 1] == old @lines
+    return none
+  }
+
+  match @reader.read(@line_count, text) {
+    :measured(fish) => @add_measured(fish, proof_only(whole_line))
     :misread(fish) => {
-      @hold_misread(line, fish)
+      @hold_misread(fish, proof_only(whole_line))
       none
     }
   }
 }
 
-inline fn Sorter.add_fish(edit self, line: u16, group: u16, species: Int, reading: Reading) {
-  edit waiting = @waiting[species]
-  if waiting.add(line, group, reading) {
-    @piles.grade(edit waiting, @reader.auction.species[species])
+inline fn Sorter.add_measured(
+  edit self,
+  fish: conveyor.Measured,
+  text: ProofOnly<List<u8>>,
+) -> Meaning {
+  proved require @reader.knows(fish), not landed.is_blank(text)
+  claim @lines == old @lines + [text]
+    and @extends(old self)
+    and is_meaning(result, @labels, @reader.auction)
+
+  (line, species, state) = (u16(@line_count), u32(Int(fish.species)), fish.reading.state)
+  spec label = Label {
+    boat: @reader.boats.all()[Int(fish.boat)],
+    code: @reader.auction.species[species].code.bytes,
+    state,
   }
+
+  group = @group_id(fish.boat, species, state, proof_only(label))
+  spec due =
+    Measured { line, group, reading: fish.reading }.graded(@reader.auction.species[species])
+  proof one_more_line(@read, @lines, due.landed_as(label), text)
+
+  spec before = @waiting
+  is_full = @waiting[species].add(line, group, fish.reading)
+  proof one_more_waits(before, @waiting, species, due)
+  @line_count += 1
+  (@lines, @due, @read) = (
+    proof_only(@lines + [text]),
+    proof_only(@due + [due]),
+    proof_only(@read + [due.landed_as(label)]),
+  )
+  if is_full { @grade(species) }
+  Meaning { group, species, state }
 }
 
-fn Sorter.group_id(edit self, boat_id: BoatId, code: u32, state: State) -> u16 {
+fn Sorter.group_id(
+  edit self,
+  boat_id: BoatId,
+  code: u32,
+  state: State,
+  label: ProofOnly<Label>,
+) -> u16 {
+  proved require @reader.boats.all().get(Int(boat_id)) == label.boat,
+    @codes.all().get(code) == label.code,
+    state == label.state
+  claim @labels.get(result) == label and @extends(old self) and @lines == old @lines
+
   boat = u16(Int(boat_id))
-  @group_ids.get_or_insert_by((boat, code, state), () => @piles.add_group(boat, code, state))
+  if @group_ids.get((boat, code, state)) is some(known) { return known }
+
+  group = @piles.add_group(boat, code, state)
+  @group_ids[(boat, code, state)] = group
+  @labels = proof_only(@labels + [label])
+  group
 }
 
 // A fish with no weight adds none, and one that can't be converted adds its landed weight as its
 // whole weight.
-fn Sorter.hold_misread(edit self, line: u16, fish: Misread) {
-  boat = @reader.boat_id(fish.boat else unknown_name)
-  group = @group_id(boat, @codes.number(fish.species_code else unknown_name), :whole)
-  grams = fish.grams else 0
+fn Sorter.hold_misread(edit self, fish: Misread, text: ProofOnly<List<u8>>) {
+  proved require not landed.is_blank(text)
+  claim @lines == old @lines + [text] and @extends(old self)
+
+  (boat_name, code) = (fish.boat else unknown_name, fish.species_code else unknown_name)
+  spec label = Label { boat: boat_name.bytes, code: code.bytes, state: :whole }
+  group = @group_id(@reader.boat_id(boat_name), @codes.number(code), :whole, proof_only(label))
+  (line, grams) = (u16(@line_count), fish.grams else 0)
+  spec due = Graded { group, grade: none, fish: Weighed { line, grams } }
+  proof one_more_line(@read, @lines, due.landed_as(label), text)
+
   @piles.hold(
     Held { line, group, flaws: Flaws.of_faults(fish.faults), grams },
     HeldTotal {
@@ -167,18 +368,37 @@ fn Sorter.hold_misread(edit self, line: u16, fish: Misread) {
       unconverted: Int(fish.grams is not none and fish.whole_grams is none),
     },
   )
+
+  @line_count += 1
+  (@lines, @due, @read) = (
+    proof_only(@lines + [text]),
+    proof_only(@due + [due]),
+    proof_only(@read + [due.landed_as(label)]),
+  )
 }
 
 pub fn Sorter.finish(take self) -> Batch {
-  var piles = take @piles, waiting = take @waiting
-  for at, species in @reader.auction.species { piles.grade(edit waiting[at], species) }
-  sorted = piles.finish()
-  Batch {
-    line_count: @line_count,
-    boats: @reader.boats.list(),
-    codes: @codes.list(),
-    groups: take sorted.groups,
-    sold: take sorted.sold,
-    held: take sorted.held,
+  claim result.lines == old @lines
+
+  var last = take self
+  for species in 0..last.waiting.size {
+    invariant last.lines == old @lines and last.waiting.size == old @waiting.size
+    invariant every at in 0..species { last.waiting[at].fish.is_empty() }
+
+    last.grade(species)
   }
+
+  spec done = last
+  prove every fish: Graded { done.piles.copies(fish) == done.due.count_of(fish) } by {
+    sum_bounds(done.waiting, queue => queue.graded().count_of(fish), 0, 0)
+  }
+
+  proof lines_differ(done)
+  (line_count, boats, codes) = (last.line_count, last.reader.boats.list(), last.codes.list())
+  Sorter { piles, .. } = take last
+  sorted = piles.finish()
+  prove batches.labels_of(sorted.groups, boats, codes) == done.labels
+  prove done.read == done.due.map(each => each.landed(done.labels))
+  proof batches.labels_keep_the_fish(sorted, done.due, done.labels)
+  Batch(line_count, boats, codes, sorted, proof_only(done.lines), proof_only(done.read))
 }

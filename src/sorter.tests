@@ -24,8 +24,8 @@ fn expect_plain_places(lines: [List<u8>], auction: Rules) {
 
   batch = sorter.finish()
   var found: Contents = Map(), start = 0
-  for group in batch.groups {
-    for run in batch.sold.runs[group.first_run..Int(group.first_run) + group.run_count] {
+  for group in batch.sorted.groups {
+    for run in batch.sorted.sold.runs[group.first_run..Int(group.first_run) + group.run_count] {
       freshness_count = auction.species[group.code].freshness.size
       grade = Grade {
         size: run.grade() / freshness_count,
@@ -33,13 +33,15 @@ fn expect_plain_places(lines: [List<u8>], auction: Rules) {
       }
 
       found[(batch.boats[group.boat], group.code, group.state, grade)] =
-        batch.sold.fish[start..run.end()].map(fish => (Int(fish.line), u32(batch.sold.grams(fish))))
+        batch.sorted.sold.fish[start..run.end()].map(
+          fish => (Int(fish.line), u32(batch.sorted.sold.grams(fish)))
+        )
       start = run.end()
     }
   }
 
-  expect found == expected and start == batch.sold.fish.size
-  expect batch.held.map(fish => (Int(fish.line), u32(fish.grams)))
+  expect found == expected and start == batch.sorted.sold.fish.size
+  expect batch.sorted.held.map(fish => (Int(fish.line), u32(fish.grams)))
     == plain.inspection_list().map(fish => (fish.line - 2, fish.grams else 0))
 }
 

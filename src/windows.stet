@@ -116,7 +116,6 @@ inline fn list_next(
     slot == listed or (slot > listed and newlines == 0)
   claim has_listed(bytes, ends, listed + Int(old newlines != 0), at, newlines)
   claim newlines.count_ones() == max((old newlines).count_ones() - 1, 0)
-  claim (old newlines == 0) == ((old newlines).count_ones() == 0)
 
   ends[slot] = u16(at + masks.first_set_bit(newlines))
   newlines = masks.clear_first_set_bit(newlines)

@@ -1,0 +1,117 @@
+// The words in which the claims say what was read, and where it ends up. None of this is compiled.
+import ./boxing { Weighed }
+import ./grading { Grade, Reading, State }
+import ./rules { Species }
+
+// A fish's boat and species code, by name, and its state.
+pub spec data Label { boat: List<u8>, code: List<u8>, state: State }
+
+// A fish and its place. Its grade is none on the inspection list.
+pub spec data Landed { label: Label, grade: Int?, fish: Weighed }
+
+// The same within a batch, where a group's number stands for a label.
+pub spec data Graded { group: Int, grade: Int?, fish: Weighed }
+
+pub spec fn Graded.landed(self, labels: [Label]) -> Landed {
+  @landed_as(labels.get(@group) else Label { boat: [], code: [], state: :whole })
+}
+
+pub spec fn Graded.landed_as(self, label: Label) -> Landed {
+  Landed { label, grade: @grade, fish: @fish }
+}
+
+// A species' grades are numbered from 0, by size and then by freshness.
+pub spec fn grade_number(grade: Grade, species: Species) -> Int {
+  grade.size * species.freshness.size + grade.freshness
+}
+
+// A fish whose line was sound.
+pub spec data Measured { line: Int, group: Int, reading: Reading }
+
+// Where the plain version of grading sends it.
+pub spec fn Measured.graded(self, species: Species) -> Graded {
+  grade = grading.grade(@reading, species).sale_grade()
+  Graded {
+    group: @group,
+    grade: if grade is some(sold) { grade_number(sold, species) } else { none },
+    fish: Weighed { line: @line, grams: @reading.grams },
+  }
+}
+
+pub spec fn is_blank(line: [u8]) -> Bool {
+  every byte in line { byte is ' ' | '\t' | '\n' | '\r' | 12 }
+}
+
+// The positions of the lines that aren't blank.
+pub spec fn fish_lines(lines: [List<u8>]) -> [Int] {
+  claim every at, line in result {
+    0 <= line < lines.size and every earlier in 0..at { result[earlier] < line }
+  }
+
+  last = lines.last() else return []
+  fish_lines(lines[..lines.size - 1]) + if is_blank(last) { [] } else { [lines.size - 1] }
+}
+
+// Whether there's one fish for each line that isn't blank, with that line's number, and each that's
+// to be sold weighs something.
+pub spec fn are_read_from(read: [Landed], lines: [List<u8>], first_line: Int) -> Bool {
+  read.map(one => one.fish.line - first_line) == fish_lines(lines)
+    and every one in read { one.grade is none or one.fish.grams > 0 }
+}
+
+pub proof fn reading_carries_on(
+  read: [Landed],
+  lines: [List<u8>],
+  first_line: Int,
+  more: [Landed],
+  more_lines: [List<u8>],
+) {
+  require are_read_from(read, lines, first_line),
+    are_read_from(more, more_lines, first_line + lines.size)
+  claim are_read_from(read + more, lines + more_lines, first_line)
+
+  fish_lines_join(lines, more_lines)
+}
+
+proof fn fish_lines_join(lines: [List<u8>], more: [List<u8>]) {
+  claim fish_lines(lines + more)
+    == fish_lines(lines) + fish_lines(more).map(line => line + lines.size)
+
+  if more.size > 0 {
+    fish_lines_join(lines, more[..more.size - 1])
+    prove (lines + more)[..lines.size + more.size - 1] == lines + more[..more.size - 1]
+  }
+}
+
+pub proof fn each_line_has_a_fish(lines: [List<u8>]) {
+  require every line in lines { not is_blank(line) }
+  claim fish_lines(lines) == range_list(0, lines.size)
+
+  if lines.size > 0 { each_line_has_a_fish(lines[..lines.size - 1]) }
+}
+
+// The fish with a label are those of the groups that have it.
+pub proof fn count_by_groups(fish: [Graded], labels: [Label], one: Landed) {
+  require every each in fish { 0 <= each.group < labels.size }
+  claim fish.count(each => each.landed(labels) == one)
+    == range_list(0, labels.size).sum(group => in_group(fish, labels, group, one))
+
+  if fish.last() is some(last) {
+    earlier = fish[..fish.size - 1]
+    count_by_groups(earlier, labels, one)
+    sum_differs_at(
+      range_list(0, labels.size),
+      last.group,
+      group => in_group(fish, labels, group, one),
+      group => in_group(earlier, labels, group, one),
+    )
+  }
+}
+
+pub spec fn in_group(fish: [Graded], labels: [Label], group: Int, one: Landed) -> Int {
+  if labels.get(group) == one.label {
+    fish.count_of(Graded { group, grade: one.grade, fish: one.fish })
+  } else {
+    0
+  }
+}

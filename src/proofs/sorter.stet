@@ -1,0 +1,136 @@
+// The words that the sorter's claims use, and its lemmas.
+part of sorter
+
+// A fish that's waiting counts as being where it will go.
+spec fn waiting_copies(waiting: [Waiting], fish: Graded) -> Int {
+  waiting.sum(queue => queue.graded().count_of(fish))
+}
+
+spec fn are_queues(waiting: [Waiting], auction: Rules, group_count: Int) -> Bool {
+  waiting.size == auction.species.size and every at, queue in waiting {
+    queue.species == auction.species[at] and every fish in queue.fish { fish.group < group_count }
+  }
+}
+
+spec fn are_labeled(due: [Graded], labels: [Label], read: [Landed]) -> Bool {
+  read.size == due.size and every at, one in due {
+    0 <= one.group < labels.size and read[at] == one.landed_as(labels[one.group])
+  }
+}
+
+spec fn are_labels(
+  labels: [Label],
+  keys: [(u16, u32, State)],
+  boats: [List<u8>],
+  codes: [List<u8>],
+) -> Bool {
+  labels.size == keys.size and every at, label in labels {
+    boats.get(keys[at].0) == label.boat
+      and codes.get(keys[at].1) == label.code
+      and keys[at].2 == label.state
+  }
+}
+
+// Whether the meaning's group has its species and state.
+spec fn is_meaning(meaning: Meaning, labels: [Label], auction: Rules) -> Bool {
+  labels.get(meaning.group) is some(label)
+    and auction.species.get(meaning.species) is some(species)
+    and label.code == species.code.bytes
+    and label.state == meaning.state
+}
+
+// Whether every number still stands for what it did.
+spec fn Sorter.extends(self, earlier: Sorter) -> Bool {
+  @reader.auction == earlier.reader.auction
+    and earlier.labels.is_prefix_of(@labels)
+    and @calendar.sale_time == earlier.calendar.sale_time
+}
+
+// Whether the window's line `first + k` either has no meaning, or can be added by it as a fish.
+spec fn Sorter.can_take(
+  self,
+  window: Window,
+  first: Int,
+  tails: Tails,
+  k: Int,
+  meaning: Meaning,
+) -> Bool {
+  meaning == heads.unknown
+    or (is_meaning(meaning, @labels, @reader.auction)
+      and 0 <= k < lines_at_once
+      and tails.grams[k] > 0
+      and not landed.is_blank(window.line_at(first + k)))
+}
+
+// The fish that the hot loop takes from some lines, whose heads have these meanings.
+spec fn taken(
+  auction: Rules,
+  first_line: Int,
+  tails: Tails,
+  meanings: [Meaning],
+  start: Int,
+  end: Int,
+) -> [Graded] {
+  range_list(start, end).map(k => taken_at(auction, first_line, tails, meanings, k))
+}
+
+spec fn taken_at(
+  auction: Rules,
+  first_line: Int,
+  tails: Tails,
+  meanings: [Meaning],
+  k: Int,
+) -> Graded {
+  if 0 <= k < min(meanings.size, lines_at_once)
+      and auction.species.get(meanings[k].species) is some(species) {
+    Measured {
+      line: first_line + k,
+      group: meanings[k].group,
+      reading: reading_at(tails, k, meanings[k].state),
+    }.graded(species)
+  } else {
+    Graded { group: 0, grade: none, fish: Weighed { line: 0, grams: 0 } }
+  }
+}
+
+proof fn found_line_is_sound(
+  sorter: Sorter,
+  window: Window,
+  first: Int,
+  tails: Tails,
+  k: Int,
+  meaning: Meaning,
+) {
+  require 0 <= k < lines_at_once,
+    sorter.heads.allows(heads.line_start(window, first + k), tails.head_size[k], meaning)
+  require tails.head_size[k] == 0 or tails.agrees(k, window, first + k, sorter.calendar.sale_time)
+  claim sorter.can_take(window, first, tails, k, meaning)
+
+  prove if meaning != heads.unknown { window.line_at(first + k).get(tails.head_size[k] - 1) == ',' }
+}
+
+proof fn one_more_line(read: [Landed], lines: [List<u8>], fish: Landed, text: [u8]) {
+  require landed.are_read_from(read, lines, 0), not landed.is_blank(text)
+  require fish.fish.line == lines.size, fish.grade is none or fish.fish.grams > 0
+  claim landed.are_read_from(read + [fish], lines + [text], 0)
+
+  prove (lines + [text])[..lines.size] == lines
+}
+
+proof fn lines_differ(sorter: Sorter) {
+  claim every one in sorter.due {
+    every other in sorter.due {
+      if one.fish.line == other.fish.line { one == other }
+    }
+  }
+
+  prove every at, one in sorter.due { landed.fish_lines(sorter.lines).get(at) == one.fish.line }
+}
+
+proof fn one_more_waits(before: [Waiting], after: [Waiting], at: Int, next: Graded) {
+  require 0 <= at < before.size == after.size, after[at].graded() == before[at].graded() + [next]
+  require identical(after, before.with_item_at(at, after[at]))
+  claim every fish: Graded {
+    waiting_copies(after, fish) == waiting_copies(before, fish) + Int(fish == next)
+  }
+}
