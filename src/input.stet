@@ -4,7 +4,7 @@ import io
 import ./batches { Batch }
 import ./conveyor { HeaderError, Reader }
 import ./night { Ledger, Night }
-import ./parts
+import ./parts { Fetches }
 import ./rules { Rules }
 
 // A part has about as many lines as a batch can hold, unless that would leave cores idle.
@@ -42,10 +42,10 @@ fn add_batches(edit ledger: Ledger, take batches: List<Batch>) {
 // Each core reads its own parts, since copying them from the system takes as long as grading them.
 fn read_file(file: io.File, start: Size, size: Size, reader: Reader) -> Night {
   if size - start <= least_part_bytes {
-    var ledger = Ledger(reader.auction)
+    var ledger = Ledger(reader.auction), fetches = Fetches.new()
     add_batches(
       edit ledger,
-      parts.grade(reader, start, size, (at, edit into) => fetch(file, at, edit into)),
+      parts.grade(reader, start, size, edit fetches, (at, edit into) => fetch(file, at, edit into)),
     )
     return ledger.finish(reader.sale_time)
   }
@@ -64,8 +64,10 @@ fn read_file(file: io.File, start: Size, size: Size, reader: Reader) -> Night {
 }
 
 fn read_part(file: io.File, start: Size, end: Size, size: Size, reader: Reader) -> List<Batch> {
-  (first, last) = parts.whole_lines(start, end, size, (at, edit into) => fetch(file, at, edit into))
-  parts.grade(reader, first, last, (at, edit into) => fetch(file, at, edit into))
+  var fetches = Fetches.new()
+  (first, last) =
+    parts.whole_lines(start, end, size, edit fetches, (at, edit into) => fetch(file, at, edit into))
+  parts.grade(reader, first, last, edit fetches, (at, edit into) => fetch(file, at, edit into))
 }
 
 // Fails as an io.Reader does if the file has become shorter.

@@ -17,12 +17,13 @@ fn expect_plain_outputs(
 ) {
   log = concat([headings, "\n", body])
   reader = Reader(headings, auction.rules, auction.sale_time)
-  var joined = Ledger(reader.auction)
+  var joined = Ledger(reader.auction), fetches = Fetches.new()
   for start in headings.size + 1..log.size by part_bytes {
     (first, last) = whole_lines(
       start,
       min(start + part_bytes, log.size),
       log.size,
+      edit fetches,
       (at, edit into) => { into.copy_from(log[at..at + into.size]) },
     )
 
