@@ -146,6 +146,11 @@ pub spec fn Sold.weigh(self, fish: Fish) -> Weighed {
   Weighed { line: fish.line, grams }
 }
 
+// The fish with their lines in the whole log, if the batch starts at `first_line`.
+pub spec fn Sold.weigh_all(self, fish: [Fish], first_line: Int) -> [Weighed] {
+  fish.map(one => @weigh(one).moved(first_line))
+}
+
 pub spec fn Sold.run_fish(self, run: Int) -> [Fish] {
   if not (0 <= run < @runs.size) { return [] }
   (start, end) = (if run == 0 { 0 } else { @runs[run - 1].end() }, @runs[run].end())

@@ -28,6 +28,10 @@ pub inline fn Boxing.add(edit self, grams: Grams, box_grams: BoxGrams) {
 
 pub spec data Weighed { line: Int, grams: Int }
 
+pub spec fn Weighed.moved(self, lines: Int) -> Weighed {
+  Weighed { line: @line + lines, grams: @grams }
+}
+
 // How a lot's boxes stand.
 pub spec data Stand { boxes: Int, room: Int }
 
