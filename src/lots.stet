@@ -5,10 +5,17 @@ import parallel
 import ./batches { Fish, Held, Sold }
 import ./boxing { Boxing, Weighed }
 import ./grading { State }
+import ./landed { Label, Landed }
 import ./rules { BoxGrams }
 
 // What's kept of a batch. `accounts` has one for each of its groups.
-pub data Kept { first_line: Int, sold: Sold, held: List<Held>, accounts: List<u32> }
+pub data Kept {
+  first_line: Int,
+  sold: Sold,
+  held: List<Held>,
+  accounts: List<u32>,
+  labels: ProofOnly<List<Label>>,
+}
 
 // The runs that one group has in one batch.
 pub data Visit { batch: u32, first_run: u16, run_count: u16 }
@@ -202,6 +209,14 @@ fn Lot.add(edit self, fish: [Fish], sold: Sold, box_grams: BoxGrams, first_line:
   @boxing = boxing
   @fish_count += fish.size
   @grams += added
+}
+
+// The batch's part of the inspection list.
+pub spec fn Kept.held_fish(self) -> [Landed] {
+  @held.map(held => {
+    one = held.graded().landed(@labels)
+    Landed { ..one, fish: one.fish.moved(@first_line) }
+  })
 }
 
 // The fish of one grade in a visit, with their lines in the whole log.

@@ -49,6 +49,21 @@ pub fn Names.number(edit self, name: Str) -> u32 {
   @numbers.get_or_insert(name.bytes, u32(@numbers.size))
 }
 
+pub fn Names.number_all(edit self, names: [Text]) -> List<u32> {
+  claim (old self).all().is_prefix_of(@all()) and result.size == names.size
+  claim every at, name in names { @all().get(result[at]) == name.bytes }
+
+  var numbers = List<u32>()
+  for done, name in names {
+    invariant (old self).all().is_prefix_of(@all()) and numbers.size == done
+    invariant every at in 0..done { @all().get(numbers[at]) == names[at].bytes }
+
+    numbers.push(@number(name))
+  }
+
+  numbers
+}
+
 pub inline fn Names.find(self, name: [u8]) -> u32? {
   claim if result is some(number) { @all().get(number) == name } else { not @all().has(name) }
 

@@ -1,23 +1,53 @@
 // Joins the log's batches into the night's lots and totals.
-import ./batches { Batch, Group, Sorted }
-import ./grading { State }
-import ./lots { Family, Kept, Lot, Visit }
-import ./names { Names }
-import ./rules { Rules }
-import ./totals { Account, ranks }
+part proofs/night
 
-pub data Night {
-  auction: Rules,
-  sale_time: Moment,
-  piece_rows: Size,  // About how many rows of output to make at a time.
-  boats: List<Text>,
-  codes: List<Text>,  // The rules' species come first.
-  accounts: List<Account>,
-  batches: List<Kept>,
-  visits: List<Visit>,
-  families: List<Family>,
-  lots: List<Lot>,  // in the catalog's order
+import ./accounts { Accounts, Owner, are_owners, label_of }
+import ./batches { Batch, Group, Sorted }
+import ./boxing { Weighed }
+import ./grading { State }
+import ./landed { Label, Landed }
+import ./lots { Family, Kept, Lot, Visit }
+import ./rules { Rules }
+import ./totals { Account, Figure, ranks, sum_of }
+import ./names
+
+// The header is line 1.
+pub const first_fish_line = 2
+
+pub type Night {
+  pub readonly auction: Rules,
+  pub readonly sale_time: Moment,
+  pub readonly piece_rows: Size,  // About how many rows of output to make at a time.
+  pub readonly boats: List<Text>,
+  pub readonly codes: List<Text>,  // The rules' species come first.
+  pub readonly accounts: List<Account>,
+  pub readonly batches: List<Kept>,
+  pub readonly visits: List<Visit>,
+  pub readonly families: List<Family>,
+  pub readonly lots: List<Lot>,  // in the catalog's order
+
+  // The log's lines after its header, and where each of their fish should end up.
+  pub readonly lines: ProofOnly<List<List<u8>>>,
+  pub readonly read: ProofOnly<List<Landed>>,
 }
+  // Each line that isn't blank gave one fish, with its own line number.
+  claim landed.are_read_from(@read, @lines, first_fish_line)
+
+  // Each of those is placed exactly once, with its own weight: in a lot of its own boat, species,
+  // state and grade, or on the inspection list.
+  claim is_permutation(@in_lots() + held_in(@batches), @read)
+  claim every batch in @batches { are_owners(batch.accounts, batch.labels, @owners()) }
+
+  // A lot's count, weight and boxes are those of its fish, and its boxes are its own species'.
+  claim lots.are_sound(@families, @visits, @batches)
+  claim lots.are_lots_of(@lots, 0, @families.size, @families, @visits, @batches)
+  claim every family in @families { has_own_limit(family, @owners(), @auction) }
+
+  // The totals have what the lots and the inspection list do.
+  claim sum_of(@accounts, :sold_fish) == @in_lots().size
+    and sum_of(@accounts, :sold_grams) == weight(@in_lots())
+  claim sum_of(@accounts, :held_fish) == held_in(@batches).size
+    and sum_of(@accounts, :held_grams) == weight(held_in(@batches))
 
 pub fn Night.misread_count(self) -> Int { @accounts.sum(account => account.total.held.misread) }
 
@@ -27,76 +57,114 @@ data Arrival { account: u32, state: State, visit: Visit }
 // The night so far.
 pub type Ledger {
   auction: Rules,
-  boats: Names = Names.new(),
-  codes: Names,
-  accounts: Map<(u32, u32), Account> = Map(),
+  accounts: Accounts,
   batches: List<Kept> = [],
   arrivals: List<Arrival> = [],
-  next_line: Int = 2,
+  next_line: Int = first_fish_line,
+  pub readonly lines: ProofOnly<List<List<u8>>> = proof_only([]),
+  read: ProofOnly<List<Landed>> = proof_only([]),
 }
+  claim @next_line == first_fish_line + @lines.size
+    and landed.are_read_from(@read, @lines, first_fish_line)
+  claim every one: Landed {
+    arrived(@arrivals, one, @accounts.owners(), @batches) + held_in(@batches).count_of(one)
+      == @read.count_of(one)
+  }
 
-pub fn Ledger.new(auction: Rules) -> Ledger { Ledger { auction, codes: Names.of_species(auction) } }
+  claim are_arrivals(@arrivals, @accounts.owners(), @batches)
+  claim every batch in @batches { are_owners(batch.accounts, batch.labels, @accounts.owners()) }
+  claim names.codes_of(@auction).is_prefix_of(@accounts.codes.all())
+  claim sum_of(@accounts.all(), :held_fish) == held_in(@batches).size
+  claim sum_of(@accounts.all(), :held_grams) == weight(held_in(@batches))
+
+pub fn Ledger.new(auction: Rules) -> Ledger {
+  claim result.lines.is_empty()
+
+  Ledger { auction, accounts: Accounts(auction) }
+}
 
 // Batches have to come in the log's order. Only one core can add at a time, so this does nothing
 // for each fish or run.
 pub fn Ledger.add(edit self, take batch: Batch) {
-  boats = batch.boats.map(name => @boats.number(name))
-  codes = batch.codes.map(code => @codes.number(code))
-  accounts =
-    batch.sorted.groups.map(group => @add_group(boats[group.boat], codes[group.code], group))
-  line_count = batch.line_count
-  Sorted { sold, held, .. } = batch.into_sorted()
-  @batches.push(Kept { first_line: @next_line, sold, held, accounts })
+  claim @lines == old @lines + old batch.lines
 
-  @next_line += line_count
+  spec (before, added) = (self, batch)
+  (first_line, position) = (@next_line, u32(@batches.size))
+  group_accounts = @accounts.add(batch, first_line)
+  @next_line += batch.line_count
+
+  Sorted { groups, sold, held } = batch.into_sorted()
+  @batches.push(Kept {
+    first_line,
+    sold,
+    held,
+    accounts: group_accounts,
+    labels: proof_only(added.labels()),
+  })
+
+  spec kept = @batches[position]
+  add_arrivals(edit @arrivals, groups, @batches[position].accounts, position)
+
+  spec more = added.read.map(one => moved(one, first_line))
+  spec owners = @accounts.owners()
+  spec new = arrivals_of(added.sorted.groups, kept.accounts, position, added.sorted.groups.size)
+  proof batch_arrives(added, position, owners, @batches)
+  proof arrivals_stay(before.arrivals, before.accounts.owners(), before.batches, owners, @batches)
+  prove held_in(@batches) == held_in(before.batches) + kept.held_fish()
+  prove every one: Landed {
+    arrived(@arrivals, one, owners, @batches)
+      == arrived(before.arrivals, one, owners, @batches) + arrived(new, one, owners, @batches)
+  }
+
+  proof landed.reading_carries_on(@read, @lines, first_fish_line, more, added.lines)
+  (@lines, @read) = (proof_only(@lines + added.lines), proof_only(@read + more))
 }
 
-// Returns the group's account.
-fn Ledger.add_group(edit self, boat: u32, code: u32, group: Group) -> u32 {
-  position = @accounts.position_or_insert((boat, code), Account { boat, code })
-  edit account = @accounts.value_at(position)
-  account.total.held.add(group.held)
-  if group.held.fish > 0 {
-    account.last_held_line = max(account.last_held_line, @next_line + group.last_held_line)
+fn add_arrivals(edit arrivals: List<Arrival>, groups: [Group], accounts: [u32], batch: u32) {
+  require accounts.size == groups.size
+  claim arrivals == old arrivals + arrivals_of(groups, accounts, batch, groups.size)
+
+  for at, group in groups {
+    invariant arrivals == old arrivals + arrivals_of(groups, accounts, batch, at)
+
+    if group.run_count > 0 { arrivals.push(Arrival(group, accounts[at], batch)) }
   }
+}
 
-  account.total.sold_whole_grams += group.sold_whole_grams
-  if group.run_count > 0 {
-    visit = Visit {
-      batch: u32(@batches.size),
-      first_run: group.first_run,
-      run_count: group.run_count,
-    }
-
-    @arrivals.push(Arrival { account: u32(position), state: group.state, visit })
-  }
-
-  u32(position)
+fn Arrival.new(group: Group, account: u32, batch: u32) -> Arrival {
+  visit = Visit { batch, first_run: group.first_run, run_count: group.run_count }
+  Arrival { account, state: group.state, visit }
 }
 
 // Lots are numbered by boat, and then as the rules order their species and grades.
 pub fn Ledger.finish(take self, sale_time: Moment, piece_rows: Size = 11_000) -> Night {
-  (boats, codes) = (@boats.list(), @codes.list())
-  var accounts = @accounts.values(), arrivals = take @arrivals
-  boat_ranks = ranks(boats)
-  order = accounts.map(account => Int(boat_ranks[account.boat]) * codes.size + account.code)
+  claim result.lines == old @lines
 
-  // The sort is stable, so each family's visits stay in the log's order.
-  arrivals.sort_by_int(arrival => order[arrival.account] * 2 + Int(arrival.state))
-  var families = List<Family>(), end_visit: u32 = 0
-  for alike in arrivals.chunks_by(arrival => (arrival.account, arrival.state)) {
-    (account, state, first_visit) = (alike[0].account, alike[0].state, end_visit)
-    box_grams = @auction.species[accounts[account].code].box_g
-    end_visit += u32(alike.size)
-    families.push(Family { account, state, box_grams, first_visit, end_visit })
-  }
-
+  spec ledger = self
+  spec owners = @accounts.owners()
+  (boats, codes) = (@accounts.boats.list(), @accounts.codes.list())
+  var totals = @accounts.list(), arrivals = take @arrivals
+  sort_arrivals(edit arrivals, totals, boats, codes.size)
+  families = find_families(arrivals, totals, @auction)
   visits = arrivals.map(arrival => arrival.visit)
+  prove are_arrivals(arrivals, owners, ledger.batches)
   all_lots = lots.gather(families, visits, @batches, piece_rows)
-  for lot in all_lots {
-    edit total = accounts[families[lot.family].account].total
-    total.sold_fish += lot.fish_count
-    total.sold_grams += lot.grams
+  add_lots(edit totals, all_lots, families)
+
+  spec sold = fish_in_lots(all_lots, families, visits, owners, ledger.batches)
+  prove owners
+    == accounts.owners_of(totals, boats.map(name => name.bytes), codes.map(code => code.bytes))
+  prove every family in families { has_own_limit(family, owners, ledger.auction) }
+  proof lots_add_up(all_lots, families, visits, owners, ledger.batches)
+  prove every one: Landed {
+    (sold + held_in(ledger.batches)).count_of(one) == ledger.read.count_of(one)
+  } by {
+    lots_have_the_arrivals(all_lots, families, arrivals, owners, ledger.batches, one)
+    permutation_sum(
+      arrivals,
+      ledger.arrivals,
+      arrival => copies(arrival, one, owners, ledger.batches),
+    )
   }
 
   Night {
@@ -105,10 +173,106 @@ pub fn Ledger.finish(take self, sale_time: Moment, piece_rows: Size = 11_000) ->
     piece_rows,
     boats,
     codes,
-    accounts,
+    accounts: totals,
     batches: take @batches,
     visits,
     families,
     lots: all_lots,
+    lines: proof_only(ledger.lines),
+    read: proof_only(ledger.read),
   }
+}
+
+// The sort is stable, so each family's visits stay in the log's order.
+fn sort_arrivals(edit arrivals: [Arrival], accounts: [Account], boats: [Text], code_count: Size) {
+  claim is_permutation(arrivals, old arrivals)
+
+  boat_ranks = ranks(boats)
+  order = accounts.map(account => Int(boat_ranks[account.boat]) * code_count + account.code)
+  arrivals.sort_by_int(arrival => order[arrival.account] * 2 + Int(arrival.state))
+}
+
+fn find_families(arrivals: [Arrival], accounts: [Account], auction: Rules) -> List<Family> {
+  claim are_families(result, arrivals, arrivals.size)
+  claim every family in result { has_limit(family, accounts, auction) }
+
+  var families = List<Family>()
+  for at, arrival in arrivals {
+    invariant are_families(families, arrivals, at)
+    invariant every family in families { has_limit(family, accounts, auction) }
+
+    (account, state, end_visit) = (arrival.account, arrival.state, u32(at + 1))
+    if edit families.last() is some(last) and last.account == account and last.state == state {
+      last.end_visit = end_visit
+    } else {
+      box_grams = auction.species[accounts[account].code].box_g
+      families.push(Family { account, state, box_grams, first_visit: u32(at), end_visit })
+    }
+  }
+
+  families
+}
+
+fn add_lots(edit accounts: [Account], all_lots: [Lot], families: [Family]) {
+  claim have_same_owners(accounts, old accounts)
+  claim every figure: Figure {
+    sum_of(accounts, figure) == sum_of(old accounts, figure) + lots_figure(all_lots, figure)
+  }
+
+  for at, lot in all_lots {
+    invariant have_same_owners(accounts, old accounts)
+    invariant every figure: Figure {
+      sum_of(accounts, figure) == sum_of(old accounts, figure) + lots_figure(all_lots[..at], figure)
+    }
+
+    edit total = accounts[families[lot.family].account].total
+    total.sold_fish += lot.fish_count
+    total.sold_grams += lot.grams
+  }
+}
+
+// The rest of this file defines the words that the claims on Night use.
+
+pub spec fn Night.owners(self) -> [Owner] {
+  accounts.owners_of(@accounts, @boats.map(name => name.bytes), @codes.map(code => code.bytes))
+}
+
+pub spec fn Night.in_lots(self) -> [Landed] {
+  fish_in_lots(@lots, @families, @visits, @owners(), @batches)
+}
+
+spec fn fish_in_lots(
+  all: [Lot],
+  families: [Family],
+  visits: [Visit],
+  owners: [Owner],
+  batches: [Kept],
+) -> [Landed] {
+  all.flat_map(lot => fish_in_lot(lot, families, visits, owners, batches))
+}
+
+// A lot's fish, each under the boat, species, state and grade that the catalog gives the lot.
+pub spec fn fish_in_lot(
+  lot: Lot,
+  families: [Family],
+  visits: [Visit],
+  owners: [Owner],
+  batches: [Kept],
+) -> [Landed] {
+  family = families.get(lot.family) else return []
+  label = label_of(family.account, family.state, owners)
+  lots.fish_of(lot.grade, family.first_visit, family.end_visit, visits, batches)
+    .map(fish => Landed { label, grade: lot.grade, fish })
+}
+
+pub spec fn held_in(batches: [Kept]) -> [Landed] { batches.flat_map(batch => batch.held_fish()) }
+
+pub spec fn weight(fish: [Landed]) -> Int { fish.sum(one => one.fish.grams) }
+
+// Whether the family's boxes hold what the rules say for the species with its code.
+spec fn has_own_limit(family: Family, owners: [Owner], auction: Rules) -> Bool {
+  owners.get(family.account) is some(owner)
+    and auction.species.any(
+      species => species.code.bytes == owner.code and species.box_g == family.box_grams
+    )
 }
