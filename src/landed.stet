@@ -83,6 +83,13 @@ proof fn fish_lines_join(lines: [List<u8>], more: [List<u8>]) {
   }
 }
 
+pub proof fn fish_lines_have(lines: [List<u8>], line: Int) {
+  claim fish_lines(lines).count_of(line)
+    == Int(lines.get(line) is some(text) and not is_blank(text))
+
+  if lines.size > 0 { fish_lines_have(lines[..lines.size - 1], line) }
+}
+
 pub proof fn each_line_has_a_fish(lines: [List<u8>]) {
   require every line in lines { not is_blank(line) }
   claim fish_lines(lines) == range_list(0, lines.size)

@@ -3,7 +3,7 @@ part proofs/night
 
 import ./accounts { Accounts, Owner, are_owners, label_of }
 import ./batches { Batch, Group, Sorted }
-import ./boxing { Weighed }
+import ./boxing { Boxed, Weighed }
 import ./grading { State }
 import ./landed { Label, Landed }
 import ./lots { Family, Kept, Lot, Visit }
@@ -231,6 +231,49 @@ fn add_lots(edit accounts: [Account], all_lots: [Lot], families: [Family]) {
   }
 }
 
+// The lots and the inspection list weigh what was read, to the gram, and so do the totals.
+pub proof fn weights_add_up(night: Night) {
+  spec (sold, held) = (night.in_lots(), held_in(night.batches))
+  claim night.lots.sum(lot => lot.grams) + weight(held) == weight(night.read)
+  claim sum_of(night.accounts, :sold_grams) + sum_of(night.accounts, :held_grams)
+    == weight(night.read)
+  claim sum_of(night.accounts, :sold_fish) + sum_of(night.accounts, :held_fish) == night.read.size
+
+  lots_add_up(night.lots, night.families, night.visits, night.owners(), night.batches)
+  permutation_sum(sold + held, night.read, one => one.fish.grams)
+}
+
+// A line that isn't blank is in exactly one lot or on the inspection list, and no other line is.
+pub proof fn each_line_is_placed_once(night: Night, line: Int) {
+  spec placed = night.in_lots() + held_in(night.batches)
+  claim placed.count(one => one.fish.line == line)
+    == Int(night.lines.get(line - first_fish_line) is some(text) and not landed.is_blank(text))
+
+  landed.fish_lines_have(night.lines, line - first_fish_line)
+  prove night.read.count(one => one.fish.line == line)
+    == night.read.map(one => one.fish.line - first_fish_line).count_of(line - first_fish_line)
+}
+
+// The catalog's count of boxes and its weight are the packing list's. No box there is empty, and
+// only one with a single fish is over its limit.
+pub proof fn boxes_keep_the_rules(night: Night, at: Int) {
+  require 0 <= at < night.lots.size
+
+  spec lot = night.lots[at]
+  spec family = night.families[lot.family]
+  claim boxing.keeps_box_rules(night.boxed(at), lot.boxing.boxes, lot.grams, family.box_grams)
+  claim night.boxed(at).size == lot.fish_count
+
+  fish = lots.fish_of(lot.grade, family.first_visit, family.end_visit, night.visits, night.batches)
+  placed = fish_in_lot(lot, night.families, night.visits, night.owners(), night.batches)
+  prove every n, one in fish { one.grams > 0 } by {
+    prove placed.has(placed[n]) and night.in_lots().has(placed[n])
+    prove night.read.has(placed[n])
+  }
+
+  boxing.boxes_keep_the_rules(fish, family.box_grams)
+}
+
 // The rest of this file defines the words that the claims on Night use.
 
 pub spec fn Night.owners(self) -> [Owner] {
@@ -263,6 +306,14 @@ pub spec fn fish_in_lot(
   label = label_of(family.account, family.state, owners)
   lots.fish_of(lot.grade, family.first_visit, family.end_visit, visits, batches)
     .map(fish => Landed { label, grade: lot.grade, fish })
+}
+
+// The same fish with their boxes, as the packing list has them.
+pub spec fn Night.boxed(self, at: Int) -> [Boxed] {
+  lot = @lots.get(at) else return []
+  family = @families.get(lot.family) else return []
+  fish = lots.fish_of(lot.grade, family.first_visit, family.end_visit, @visits, @batches)
+  boxing.no_boxes().boxed(fish, family.box_grams)
 }
 
 pub spec fn held_in(batches: [Kept]) -> [Landed] { batches.flat_map(batch => batch.held_fish()) }

@@ -1,99 +1,189 @@
 // The packing list: a CSV file that says where each fish goes, box by box. It's made in pieces
 // that don't depend on each other.
+part proofs/packing
+
 import ./batches { Fish }
-import ./boxing { Boxing }
-import ./lots { Kept }
+import ./boxing { Boxing, Weighed }
+import ./lots { Kept, Mark }
 import ./night { Night }
-import ./rows { Rows }
+import ./rows { Rows, add_cell, adding_carries_on, cell_text, rows_text }
 
 // A lot's fish in a range of the visits, and how its boxes stood before them.
 data Portion { lot: Size, first_visit: u32, end_visit: u32, fish_count: Int, boxing: Boxing }
 
 pub type Piece = heading | lots(List<Portion>) | inspection(Size)
 
+const heading = "lot,box,line,weight_g\n"
+
 // Returns the list's pieces, in order.
 pub fn pieces(night: Night) -> List<Piece> {
-  var all: List<Piece> = [:heading], portions = List<Portion>(), rows = 0
+  // However it's divided, it's the whole list.
+  claim pieces_text(night, result) == whole_list(night)
+
+  var all: List<Piece> = [:heading], waiting = List<Portion>(), rows = 0
   for lot in 0..night.lots.size {
-    for_each_portion(night, lot, portion => {
-      portions.push(portion)
+    invariant pieces_text(night, all) + portions_text(night, waiting)
+      == heading.bytes + lots_text(night, lot)
+
+    for done in 0..night.lots[lot].marks.size + 1 {
+      invariant pieces_text(night, all) + portions_text(night, waiting)
+        == heading.bytes + lots_text(night, lot) + lot_text(night, lot, boundary(night, lot, done))
+
+      portion = Portion(night, lot, done)
+      spec before = pieces_text(night, all) + portions_text(night, waiting)
+      waiting.push(portion)
+      prove pieces_text(night, all) + portions_text(night, waiting) == before + portion.text(night)
       rows += portion.fish_count
       if rows >= night.piece_rows {
-        all.push(:lots(portions.take()))
+        all.push(:lots(waiting.take()))
         rows = 0
       }
-    })
+
+      prove pieces_text(night, all) + portions_text(night, waiting) == before + portion.text(night)
+    }
   }
 
-  if rows > 0 { all.push(:lots(portions)) }
+  if not waiting.is_empty() { all.push(:lots(waiting)) }
   for at, batch in night.batches {
+    invariant pieces_text(night, all)
+      == heading.bytes
+        + lots_text(night, night.lots.size)
+        + night.batches[..at].flat_map(one => held_text(one))
+
     if not batch.held.is_empty() { all.push(:inspection(at)) }
   }
 
   all
 }
 
-fn for_each_portion(night: Night, lot: Size, f: fn(Portion)) {
+// A lot's marks cut it into portions. This is the one that comes after `done` of them.
+fn Portion.new(night: Night, lot: Size, done: Size) -> Portion {
+  require lot < night.lots.size, done <= night.lots[lot].marks.size
+  claim lot_text(night, lot, boundary(night, lot, done + 1))
+    == lot_text(night, lot, boundary(night, lot, done)) + result.text(night)
+
   whole = night.lots[lot]
   family = night.families[whole.family]
-  var first_visit = family.first_visit, done = 0, boxing = Boxing.new()
-  for mark in whole.marks {
-    f(Portion {
-      lot,
-      first_visit,
-      end_visit: mark.visit,
-      fish_count: mark.fish_count - done,
-      boxing,
-    })
-
-    (first_visit, done, boxing) = (mark.visit, mark.fish_count, mark.boxing)
+  start = if done == 0 {
+    Mark { visit: family.first_visit, fish_count: 0, boxing: Boxing.new() }
+  } else {
+    whole.marks[done - 1]
   }
 
-  fish_count = whole.fish_count - done
-  f(Portion { lot, first_visit, end_visit: family.end_visit, fish_count, boxing })
+  end = whole.marks.get(done)
+    else Mark { visit: family.end_visit, fish_count: whole.fish_count, boxing: whole.boxing }
+  portion = Portion {
+    lot,
+    first_visit: start.visit,
+    end_visit: end.visit,
+    fish_count: end.fish_count - start.fish_count,
+    boxing: start.boxing,
+  }
+
+  prove start.is_right(whole.grade, family, night.visits, night.batches)
+    and start.visit <= end.visit <= family.end_visit
+  proof portion_carries_on(night, portion)
+  portion
 }
 
 pub fn text(night: Night, piece: Piece) -> List<u8> {
+  claim result == piece_text(night, piece)
+
   match piece {
-    :heading => copy "lot,box,line,weight_g\n".bytes
+    :heading => copy heading.bytes
     :lots(portions) => lot_rows(night, portions)
     :inspection(batch) => inspection_rows(night.batches[batch])
   }
 }
 
+// Some of a batch's fish.
+data Stretch { batch: u32, fish: [Fish] }
+
 fn lot_rows(night: Night, portions: [Portion]) -> List<u8> {
-  var rows = Rows(portions.sum(portion => portion.fish_count)), runs = List<(u32, [Fish])>()
-  for portion in portions {
+  claim result == portions_text(night, portions)
+
+  var rows = Rows(portions.sum(portion => portion.fish_count)), runs = List<Stretch>()
+  for done, portion in portions {
+    invariant rows.text() == portions_text(night, portions[..done])
+
     lot = night.lots[portion.lot]
+    visits = night.visits[portion.first_visit..portion.end_visit]
 
     // Each run is in another batch. Asking for them all first lets the waits for memory overlap.
     runs.clear()
-    for visit in night.visits[portion.first_visit..portion.end_visit] {
+    for at, visit in visits {
+      invariant fish_in(night, runs)
+        == visits[..at].flat_map(one => one.fish(lot.grade, night.batches))
+
       fish = night.batches[visit.batch].sold.fish_of(visit.first_run, visit.run_count, lot.grade)
       if fish.is_empty() { continue }
 
-      for at in 0..min(fish.size + 15, 256) by 16 { fish.prefetch(at) }
-      runs.push((visit.batch, fish))
+      for ahead in 0..min(fish.size + 15, 256) by 16 { fish.prefetch(ahead) }
+      runs.push(Stretch { batch: visit.batch, fish })
     }
 
     rows.begin_lot(portion.lot + 1, portion.boxing, night.families[lot.family].box_grams)
-    for (at, fish) in runs {
-      rows.add(fish, night.batches[at].sold, night.batches[at].first_line)
-    }
+    add_runs(edit rows, night, runs)
   }
 
   rows.finish()
 }
 
+fn add_runs(edit rows: Rows, night: Night, runs: [Stretch]) {
+  claim rows.has_added(old rows, fish_in(night, runs))
+
+  for at, run in runs {
+    invariant rows.has_added(old rows, fish_in(night, runs[..at]))
+
+    spec before = rows
+    batch = night.batches[run.batch]
+    rows.add(run.fish, batch.sold, batch.first_line)
+    proof adding_carries_on(
+      old rows,
+      fish_in(night, runs[..at]),
+      before,
+      batch.sold.weigh_all(run.fish, batch.first_line),
+      rows,
+    )
+    prove fish_in(night, runs[..at + 1])
+      == fish_in(night, runs[..at]) + batch.sold.weigh_all(run.fish, batch.first_line)
+  }
+}
+
 fn inspection_rows(batch: Kept) -> List<u8> {
+  claim result == held_text(batch)
+
   var out = List<u8>()
-  for fish in batch.held {
-    out.extend("inspection,,")
-    out.extend_number(batch.first_line + fish.line, 10)
-    out.push(',')
-    if fish.grams != 0 { out.extend_number(fish.grams, 10) }
+  for at, fish in batch.held {
+    invariant out == batch.held_fish()[..at].flat_map(one => held_row(one.fish))
+
+    spec before = out
+    out.extend("inspection,")
+    add_cell(edit out, batch.first_line + fish.line)
+    if fish.grams != 0 { add_cell(edit out, fish.grams) } else { out.push(',') }
     out.push('\n')
+    prove out == before + held_row(batch.held_fish()[at].fish)
   }
 
   out
+}
+
+// The rest of this file says what the list has to be.
+
+// The heading, each lot's fish with their boxes, and then the inspection list.
+pub spec fn whole_list(night: Night) -> [u8] {
+  heading.bytes
+    + lots_text(night, night.lots.size)
+    + night.batches.flat_map(batch => held_text(batch))
+}
+
+spec fn lots_text(night: Night, count: Int) -> [u8] {
+  range_list(0, count).flat_map(lot => rows_text(signed_decimal(lot + 1), night.boxed(lot)))
+}
+
+spec fn held_text(batch: Kept) -> [u8] { batch.held_fish().flat_map(one => held_row(one.fish)) }
+
+spec fn held_row(fish: Weighed) -> [u8] {
+  weight = if fish.grams != 0 { cell_text(fish.grams) } else { [','] }
+  "inspection,".bytes + cell_text(fish.line) + weight + ['\n']
 }
