@@ -105,7 +105,7 @@ pub fn Run.new(grade: Int, end: u16) -> Run {
   Run { bits: u64(grade) * 65_536 + end }
 }
 
-// As `landed.grade_number` numbers it.
+// As `Grade.number` numbers it.
 pub fn Run.grade(self) -> Int { Int(@bits / 65_536) }
 
 // Where the run ends among the batch's fish.

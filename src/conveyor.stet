@@ -102,6 +102,10 @@ pub fn Reader.read(edit self, line: Int, text: [u8]) -> Entry {
 fn Reader.read_usual(edit self, line: Int, text: [u8]) -> Measured? {
   claim @extends(old self)
   claim if result is some(fish) { @knows(fish) }
+  claim if result is some(fish) {
+    cells = Cells { text, starts: @cell_starts, positions: @positions }
+    @has_names(fish, cells.get(:boat), cells.get(:species))
+  }
 
   // The CSV parser drops a byte-order mark, so here it mustn't be taken for part of a name.
   if text.starts_with("\u{feff}") or not find_cell_starts(text, edit @cell_starts) { return none }
@@ -161,6 +165,12 @@ fn Reader.read_any(edit self, line: Int, text: [u8]) -> Entry {
   claim @extends(old self)
   claim if result is :measured(fish) { @knows(fish) }
 
+  // The ids stand for the names in the line's own cells.
+  claim if result is :measured(fish) {
+    split_cells(text) is some(cells)
+      and @has_names(fish, cells[@position(:boat)].bytes, cells[@position(:species)].bytes)
+  }
+
   damaged = Entry.misread(Misread { line, faults: [:damaged_line] })
   cells = split_cells(text) else return damaged
 
@@ -211,7 +221,14 @@ pub fn Reader.boat_id(edit self, name: Str) -> BoatId {
 
 // Whether this has the earlier reader's rules, and every boat has kept its id.
 pub spec fn Reader.extends(self, earlier: Reader) -> Bool {
-  @auction == earlier.auction and earlier.boats.all().is_prefix_of(@boats.all())
+  @auction == earlier.auction
+    and @sale_time == earlier.sale_time
+    and earlier.boats.all().is_prefix_of(@boats.all())
+}
+
+spec fn Reader.has_names(self, fish: Measured, boat: [u8], code: [u8]) -> Bool {
+  @boats.all().get(Int(fish.boat)) == boat
+    and names.codes_of(@auction).get(Int(fish.species)) == code
 }
 
 // Whether the fish's ids are this reader's, and it weighs something.

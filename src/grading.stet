@@ -29,6 +29,21 @@ pub data Verdict {
 
 pub data Grade { size: Rank, freshness: Rank }
 
+// A species' grades are numbered from 0, by size and then by freshness.
+pub spec fn Grade.number(self, species: Species) -> Int {
+  @size * species.freshness.size + @freshness
+}
+
+pub fn Grade.from_number(number: Size, species: Species) -> Grade {
+  claim every grade: Grade {
+    if grade.freshness < species.freshness.size and grade.number(species) == number {
+      result == grade
+    }
+  }
+
+  Grade { size: number / species.freshness.size, freshness: number % species.freshness.size }
+}
+
 // Returns the grade to sell the fish at, or none if it has to be inspected.
 pub fn Verdict.sale_grade(self) -> Grade? {
   if @is_too_light or @is_too_heavy or @is_too_cold { return none }

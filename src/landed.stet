@@ -1,6 +1,6 @@
 // The words in which the claims say what was read, and where it ends up. None of this is compiled.
 import ./boxing { Weighed }
-import ./grading { Grade, Reading, State }
+import ./grading { Reading, State }
 import ./rules { Species }
 
 // A fish's boat and species code, by name, and its state.
@@ -20,11 +20,6 @@ pub spec fn Graded.landed_as(self, label: Label) -> Landed {
   Landed { label, grade: @grade, fish: @fish }
 }
 
-// A species' grades are numbered from 0, by size and then by freshness.
-pub spec fn grade_number(grade: Grade, species: Species) -> Int {
-  grade.size * species.freshness.size + grade.freshness
-}
-
 // A fish whose line was sound.
 pub spec data Measured { line: Int, group: Int, reading: Reading }
 
@@ -33,7 +28,7 @@ pub spec fn Measured.graded(self, species: Species) -> Graded {
   grade = grading.grade(@reading, species).sale_grade()
   Graded {
     group: @group,
-    grade: if grade is some(sold) { grade_number(sold, species) } else { none },
+    grade: if grade is some(sold) { sold.number(species) } else { none },
     fish: Weighed { line: @line, grams: @reading.grams },
   }
 }

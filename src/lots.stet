@@ -34,7 +34,7 @@ pub data Mark { visit: u32, fish_count: Int, boxing: Boxing }
 
 pub data Lot {
   family: u32,
-  grade: Int,  // as `Run.grade` numbers it
+  grade: Int,  // as `Grade.number` numbers it
   fish_count: Int = 0,
   grams: Int = 0,
   boxing: Boxing = Boxing.new(),

@@ -302,7 +302,7 @@ inline fn tally(
 
 fn Piles.any_pile(edit self, group: u16, grade: Grade, species: Species) -> u32 {
   claim identical(self, Piles { ..old self, tallies: @tallies, large_keys: @large_keys })
-  claim pile_of(group * @stride + landed.grade_number(grade, species) + 1, @large_keys) == result
+  claim pile_of(group * @stride + grade.number(species) + 1, @large_keys) == result
   claim every key, pile in old @large_keys { @large_keys.get(key) == pile }
 
   key = group * @stride + grade.size * species.freshness.size + grade.freshness + 1
@@ -641,8 +641,8 @@ spec fn are_verdicts(
       and one.fish
         == Weighed { line: waiting.tags[k] & 0xffff, grams: waiting.block.reading(k).grams }
       and if verdicts.verdict(k).sale_grade() is some(sold) {
-        one.grade == landed.grade_number(sold, species)
-          and landed.grade_number(sold, species) < species.sizes.size * species.freshness.size
+        one.grade == sold.number(species)
+          and sold.number(species) < species.sizes.size * species.freshness.size
       } else {
         one.grade is none
       }

@@ -2,7 +2,7 @@
 // other.
 import time
 import ./batches { HeldTotal }
-import ./grading { State }
+import ./grading { Grade, State }
 import ./lots { Kept }
 import ./night { Night }
 import ./reasons
@@ -144,8 +144,9 @@ fn Report.lot_row<P: Pen>(self, edit pen: P, night: Night, at: Int) {
   account = night.accounts[family.account]
   boat = @boats[account.boat]
   species = @species[account.code]
-  size = species.sizes[lot.grade / species.freshness.size]
-  freshness = species.freshness[lot.grade % species.freshness.size]
+  grade = Grade.from_number(lot.grade, night.auction.species[account.code])
+  size = species.sizes[grade.size]
+  freshness = species.freshness[grade.freshness]
 
   pen.begin_row(
     can_align(boat) and can_align(species.title) and can_align(size) and can_align(freshness)
