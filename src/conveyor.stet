@@ -68,7 +68,7 @@ pub type Reader {
   }
 
 pub fn Reader.new(header: [u8], auction: Rules, sale_time: Moment) -> Reader {
-  claim if succeeds { result.auction == auction }
+  claim if succeeds { result.auction == auction and result.sale_time == sale_time }
 
   headings = split_cells(header) else fail HeaderError.not_csv
   positions = Column.all.map(column => {

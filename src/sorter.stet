@@ -6,7 +6,7 @@ import ./boxing { Weighed }
 import ./conveyor { BoatId, Misread, Reader, unknown_name }
 import ./flaws { Flaws }
 import ./grading { Reading, State }
-import ./heads { Heads, Meaning }
+import ./heads { Heads, Meaning, Remembered }
 import ./landed { Graded, Label, Landed, Measured }
 import ./names { Names }
 import ./piles { Piles, Waiting }
@@ -43,6 +43,10 @@ pub type Sorter {
   claim every key, group in @group_ids { @piles.keys().get(group) == key }
   claim every known in @heads.all() { is_meaning(known.meaning, @labels, @reader.auction) }
 
+  // A head is remembered for the boat, species and state of a line that began with just its bytes.
+  claim every known in @heads.all() { was_read(known, @labels, @read, @lines) }
+
+  claim @calendar.sale_time == @reader.sale_time
   claim @waiting.size <= heads.unknown.species
   claim are_queues(@waiting, @reader.auction, @labels.size)
   claim names.codes_of(@reader.auction).is_prefix_of(@codes.all())
@@ -129,6 +133,10 @@ fn Sorter.add_lines(
     if meanings[k].is_known() { continue }
 
     if @read_line(window.line(first + k)) is some(learned) {
+      prove if tails.head_size[k] <= heads.longest {
+        head[..tails.head_size[k]].is_prefix_of(window.line_at(first + k))
+      }
+
       @heads.add(head, tails.head_size[k], learned)
     }
 
@@ -227,7 +235,14 @@ fn add_until_event(
 
     // An unknown head has a species that's out of range.
     edit queue = waiting.get(meaning.species) else return (k, none)
-    is_full = queue.add(u16(first_line + k), meaning.group, reading_at(tails, k, meaning.state))
+    is_full = queue.add(u16(first_line + k), meaning.group, Reading {
+      state: meaning.state,
+      grams: tails.grams[k],
+      length: tails.length[k],
+      temperature: tails.temperature[k],
+      age: tails.age[k],
+    })
+
     proof one_more_waits(before, waiting, meaning.species, next)
     if is_full { return (k + 1, meaning.species) }
   }
@@ -235,21 +250,9 @@ fn add_until_event(
   (meanings.size, none)
 }
 
-inline fn reading_at(tails: Tails, k: Size, state: State) -> Reading {
-  require k < lines_at_once
-
-  Reading {
-    state,
-    grams: tails.grams[k],
-    length: tails.length[k],
-    temperature: tails.temperature[k],
-    age: tails.age[k],
-  }
-}
-
 // Grades the fish of this species that are waiting.
 fn Sorter.grade(edit self, species: Size) {
-  claim @extends(old self) and @lines == old @lines
+  claim @extends(old self) and @lines == old @lines and @read == old @read
   claim every at, queue in @waiting {
     if at == species or (old @waiting)[at].fish.is_empty() { queue.fish.is_empty() }
   }
@@ -268,7 +271,7 @@ pub fn Sorter.add_line(edit self, line: [u8]) {
 fn Sorter.read_line(edit self, whole_line: [u8]) -> Meaning? {
   require @line_count < max_lines
   claim @lines == old @lines + [whole_line] and @extends(old self)
-  claim if result is some(meaning) { is_meaning(meaning, @labels, @reader.auction) }
+  claim if result is some(meaning) { @is_last_meaning(meaning) }
 
   text = windows.without_ending(whole_line)
   prove text.trim().is_empty() == landed.is_blank(whole_line)
@@ -294,9 +297,7 @@ inline fn Sorter.add_measured(
   text: ProofOnly<List<u8>>,
 ) -> Meaning {
   proved require @reader.knows(fish), not landed.is_blank(text)
-  claim @lines == old @lines + [text]
-    and @extends(old self)
-    and is_meaning(result, @labels, @reader.auction)
+  claim @lines == old @lines + [text] and @extends(old self) and @is_last_meaning(result)
 
   (line, species, state) = (u16(@line_count), u32(Int(fish.species)), fish.reading.state)
   spec label = Label {

@@ -43,10 +43,28 @@ spec fn is_meaning(meaning: Meaning, labels: [Label], auction: Rules) -> Bool {
 spec fn Sorter.extends(self, earlier: Sorter) -> Bool {
   @reader.auction == earlier.reader.auction
     and earlier.labels.is_prefix_of(@labels)
-    and @calendar.sale_time == earlier.calendar.sale_time
+    and earlier.heads.all() == @heads.all()
+    and @reader.sale_time == earlier.reader.sale_time
 }
 
-// Whether the window's line `first + k` either has no meaning, or can be added by it as a fish.
+// Whether this is the meaning of the latest line.
+spec fn Sorter.is_last_meaning(self, meaning: Meaning) -> Bool {
+  is_meaning(meaning, @labels, @reader.auction)
+    and @read.last() is some(one)
+    and one.fish.line == @lines.size - 1
+    and @labels.get(meaning.group) == one.label
+}
+
+spec fn was_read(known: Remembered, labels: [Label], read: [Landed], lines: [List<u8>]) -> Bool {
+  any one in read {
+    labels.get(known.meaning.group) == one.label
+      and lines.get(one.fish.line) is some(line)
+      and known.head.is_prefix_of(line)
+  }
+}
+
+// Whether the window's line `first + k` either has no meaning, or is a head that's remembered with
+// this one and then a tail that was read.
 spec fn Sorter.can_take(
   self,
   window: Window,
@@ -58,6 +76,8 @@ spec fn Sorter.can_take(
   meaning == heads.unknown
     or (is_meaning(meaning, @labels, @reader.auction)
       and 0 <= k < lines_at_once
+      and tails.agrees(k, window, first + k, @reader.sale_time)
+      and @heads.allows(window.line_at(first + k), tails.head_size[k], meaning)
       and tails.grams[k] > 0
       and not landed.is_blank(window.line_at(first + k)))
 }
@@ -86,7 +106,13 @@ spec fn taken_at(
     Measured {
       line: first_line + k,
       group: meanings[k].group,
-      reading: reading_at(tails, k, meanings[k].state),
+      reading: Reading {
+        state: meanings[k].state,
+        grams: tails.grams[k],
+        length: tails.length[k],
+        temperature: tails.temperature[k],
+        age: tails.age[k],
+      },
     }.graded(species)
   } else {
     Graded { group: 0, grade: none, fish: Weighed { line: 0, grams: 0 } }
