@@ -67,6 +67,27 @@ test "a part may have more lines than a batch" {
   expect_plain_outputs("{sound_line}\n{blanks}{sound_line}\nx\n{sound_line}\n", 1 << 20)
 }
 
+test "a line with no newline may come just after a full batch" {
+  expect_plain_outputs("\n".repeat(max_lines - each(0, 1)) + sound_line, 1 << 20)
+}
+
+test "the heaviest fish add up, far past 32 bits" {
+  var auction = demo_auction()
+  auction.rules.species[0].gutted_to_whole = 20
+  lines = [
+    "Ada,COD,gutted,30000,10000000,1,2027-01-07T04:00:00Z\n",
+    "Ada,COD,gutted,30000,100000000,1,2027-01-07T04:00:00Z\n",  // It's too heavy for its length.
+    "Ada,COD,whole,20000,100000000,1,2027-01-07T04:00:00Z\n",
+  ]
+
+  expect_plain_outputs(lines.join("").repeat(50), 1 << 20, header, auction)
+}
+
+test "a weight is kept on both sides of 16 bits" {
+  lines = List.filled_by(5, n => "Ada,COD,whole,1900,{65_534 + n},1,2027-01-07T04:00:00Z\n")
+  expect_plain_outputs(lines.join("").repeat(8), 1 << 20)
+}
+
 test "the columns may be in another order" (seed: u32, count: u8) {
   headings = "caught_at,boat,belt,species,state,weight_g,length_mm,temp_c"
   var rng = random.new(seed)
@@ -84,6 +105,11 @@ test "swapped numbers aren't read as if they were in the usual order" {
   headings = "boat,species,state,weight_g,length_mm,temp_c,caught_at"
   line = "Ada,COD,whole,2000,600,1,2027-01-07T04:00:00Z\n"
   expect_plain_outputs(line.repeat(3), 1 << 20, headings)
+}
+
+test "later columns aren't taken for the measurements, even if they look like them" {
+  line = "{sound_line},700,3000,2,2027-01-07T03:00:00Z\n"
+  expect_plain_outputs(line.repeat(3), 1 << 20, "{header},a,b,c,d")
 }
 
 test "a line is never taken for another whose head is nearly the same" {

@@ -1,0 +1,19 @@
+#!/bin/sh
+# A batch numbers its lines, boats and groups in 16 bits. This fills one with as many as it can have.
+set -e
+
+# The blank lines make the log long enough for its first part to hold all the fish.
+awk 'BEGIN {
+  print "boat,species,state,length_mm,weight_g,temp_c,caught_at"
+  for (n = 0; n < 70000; n++) printf "%d,COD,whole,600,2000,1,2027-01-07T04:00:00Z\n", n
+  for (n = 0; n < 60000; n++) printf "%1000s\n", ""
+}' > night.csv
+
+"$PROGRAM" --rules "$(dirname "$0")/../demo/rules.json" --at 2027-01-07T06:00:00+01:00 \
+  --packing-list boxes.csv night.csv > report.txt
+
+awk -F, '
+  NR > 1 && ($1 != NR - 1 || $2 != 1 || seen[$3]++) { print "boats share a lot: " $0; exit 1 }
+  END { if (NR != 70001) { print "a fish is missing"; exit 1 } }
+' boxes.csv
+grep -q '^Total  *70000  *140000.000  *0.000  *140000.000  *140000.000$' report.txt
