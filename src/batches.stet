@@ -264,7 +264,6 @@ pub proof fn labels_keep_the_fish(sorted: Sorted, due: [Graded], labels: [Label]
   prove every one: Landed {
     sorted.labeled_copies(labels, one) == due.count(each => each.landed(labels) == one)
   } by {
-    landed.count_by_groups(due, labels, one)
     sum_same(
       range_list(0, labels.size),
       group => sorted.group_copies(labels, group, one),

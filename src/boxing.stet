@@ -66,7 +66,6 @@ pub proof fn boxing_carries_on(start: Stand, first: [Weighed], rest: [Weighed], 
 
   if rest.size > 0 {
     boxing_carries_on(start, first, rest[..rest.size - 1], limit)
-    prove (first + rest)[..first.size + rest.size - 1] == first + rest[..rest.size - 1]
   }
 }
 

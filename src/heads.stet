@@ -75,10 +75,6 @@ pub simd fn Heads.find_all(
   text = window.bytes[..windows.padded_size]
   ends = window.ends[first..first + sizes.size]
   for k, size in sizes {
-    invariant every j in 0..k {
-      @allows(line_start(window, first + j), sizes[j], meanings[j])
-    }
-
     start = Int(ends[k]) + 1
     meanings[k] = @find(text[start..start + longest], size)
   }

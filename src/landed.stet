@@ -64,18 +64,6 @@ pub proof fn reading_carries_on(
   require are_read_from(read, lines, first_line),
     are_read_from(more, more_lines, first_line + lines.size)
   claim are_read_from(read + more, lines + more_lines, first_line)
-
-  fish_lines_join(lines, more_lines)
-}
-
-proof fn fish_lines_join(lines: [List<u8>], more: [List<u8>]) {
-  claim fish_lines(lines + more)
-    == fish_lines(lines) + fish_lines(more).map(line => line + lines.size)
-
-  if more.size > 0 {
-    fish_lines_join(lines, more[..more.size - 1])
-    prove (lines + more)[..lines.size + more.size - 1] == lines + more[..more.size - 1]
-  }
 }
 
 pub proof fn fish_lines_have(lines: [List<u8>], line: Int) {

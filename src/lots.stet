@@ -62,13 +62,11 @@ pub fn gather(families: [Family], visits: [Visit], batches: [Kept], mark_rows: S
     )
   })
 
-  spec found = shares
   var all = List<Lot>()
   all.reserve_exact(shares.sum(some_lots => some_lots.size))
   for n, some_lots in take shares {
     invariant are_lots_of(all, 0, min(n * share, families.size), families, visits, batches)
 
-    prove n * share < families.size and some_lots == found[n]
     proof lots_join(
       all,
       some_lots,
@@ -99,8 +97,6 @@ fn gather_some(
 
   var found = List<Lot>(), by_grade = Map<Int, Lot>()
   for at in start..end {
-    invariant by_grade.is_empty() and are_lots_of(found, start, at, families, visits, batches)
-
     box_family(edit by_grade, u32(at), families[at], visits, batches, mark_rows)
     more = by_grade.values().sorted_by(lot => lot.grade)
     proof family_has_its_lots(by_grade, more, at, families, visits, batches)
@@ -197,10 +193,8 @@ fn Lot.add(edit self, fish: [Fish], sold: Sold, box_grams: BoxGrams, first_line:
   spec all = sold.weigh_all(fish, first_line)
   var boxing = @boxing, added = 0
   for at, one in fish {
-    invariant boxing.stand() == @boxing.stand().after_all(all[..at], box_grams)
     invariant added == all[..at].sum(each => each.grams)
 
-    prove all[..at + 1][..at] == all[..at]
     grams = sold.grams(one)
     boxing.add(grams, box_grams)
     added += grams

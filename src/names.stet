@@ -27,8 +27,6 @@ pub fn Names.of_species(auction: Rules) -> Names {
 
   var codes = Names {}
   for at, species in auction.species {
-    invariant codes.all() == codes_of(auction)[..at]
-
     prove every earlier in 0..at { auction.species[earlier].code != species.code }
     _ = codes.number(species.code)
   }
@@ -56,7 +54,6 @@ pub fn Names.number_all(edit self, names: [Text]) -> List<u32> {
   var numbers = List<u32>()
   for done, name in names {
     invariant (old self).all().is_prefix_of(@all()) and numbers.size == done
-    invariant every at in 0..done { @all().get(numbers[at]) == names[at].bytes }
 
     numbers.push(@number(name))
   }

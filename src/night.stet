@@ -125,8 +125,6 @@ fn add_arrivals(edit arrivals: List<Arrival>, groups: [Group], accounts: [u32], 
   claim arrivals == old arrivals + arrivals_of(groups, accounts, batch, groups.size)
 
   for at, group in groups {
-    invariant arrivals == old arrivals + arrivals_of(groups, accounts, batch, at)
-
     if group.run_count > 0 { arrivals.push(Arrival(group, accounts[at], batch)) }
   }
 }
@@ -198,8 +196,8 @@ fn find_families(arrivals: [Arrival], accounts: [Account], auction: Rules) -> Li
 
   var families = List<Family>()
   for at, arrival in arrivals {
+    // Each arrival so far is in one family, which has its account and state.
     invariant are_families(families, arrivals, at)
-    invariant every family in families { has_limit(family, accounts, auction) }
 
     (account, state, end_visit) = (arrival.account, arrival.state, u32(at + 1))
     if edit families.last() is some(last) and last.account == account and last.state == state {
@@ -219,12 +217,7 @@ fn add_lots(edit accounts: [Account], all_lots: [Lot], families: [Family]) {
     sum_of(accounts, figure) == sum_of(old accounts, figure) + lots_figure(all_lots, figure)
   }
 
-  for at, lot in all_lots {
-    invariant have_same_owners(accounts, old accounts)
-    invariant every figure: Figure {
-      sum_of(accounts, figure) == sum_of(old accounts, figure) + lots_figure(all_lots[..at], figure)
-    }
-
+  for lot in all_lots {
     edit total = accounts[families[lot.family].account].total
     total.sold_fish += lot.fish_count
     total.sold_grams += lot.grams

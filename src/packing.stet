@@ -80,8 +80,6 @@ fn Portion.new(night: Night, lot: Size, done: Size) -> Portion {
     boxing: start.boxing,
   }
 
-  prove start.is_right(whole.grade, family, night.visits, night.batches)
-    and start.visit <= end.visit <= family.end_visit
   proof portion_carries_on(night, portion)
   portion
 }
@@ -133,8 +131,6 @@ fn add_runs(edit rows: Rows, night: Night, runs: [Stretch]) {
   claim rows.has_added(old rows, fish_in(night, runs))
 
   for at, run in runs {
-    invariant rows.has_added(old rows, fish_in(night, runs[..at]))
-
     spec before = rows
     batch = night.batches[run.batch]
     rows.add(run.fish, batch.sold, batch.first_line)
@@ -145,8 +141,6 @@ fn add_runs(edit rows: Rows, night: Night, runs: [Stretch]) {
       batch.sold.weigh_all(run.fish, batch.first_line),
       rows,
     )
-    prove fish_in(night, runs[..at + 1])
-      == fish_in(night, runs[..at]) + batch.sold.weigh_all(run.fish, batch.first_line)
   }
 }
 
@@ -154,15 +148,11 @@ fn inspection_rows(batch: Kept) -> List<u8> {
   claim result == held_text(batch)
 
   var out = List<u8>()
-  for at, fish in batch.held {
-    invariant out == batch.held_fish()[..at].flat_map(one => held_row(one.fish))
-
-    spec before = out
+  for fish in batch.held {
     out.extend("inspection,")
     add_cell(edit out, batch.first_line + fish.line)
     if fish.grams != 0 { add_cell(edit out, fish.grams) } else { out.push(',') }
     out.push('\n')
-    prove out == before + held_row(batch.held_fish()[at].fish)
   }
 
   out

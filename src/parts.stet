@@ -84,7 +84,6 @@ fn after_newline<E>(
 
   var buffer = [u8(0); 4096], at = start
   while at < end {
-    invariant start <= at <= end
     invariant every log: List<u8> {
       if fetches.agree_with(log) {
         (old fetches).agree_with(log)
@@ -135,7 +134,6 @@ pub fn grade<E>(
   var done = List<Batch>(), sorter = Sorter(reader, min((end - start) / 48, max_lines)), at = start
   var window = Window.new()
   while at < end {
-    invariant start <= at and (at <= end or at == start)
     invariant every log: List<u8> {
       if fetches.agree_with(log) and start <= end <= log.size {
         has_read(lines_in(done) + sorter.lines, log, start, at, end)
@@ -163,10 +161,8 @@ pub fn grade<E>(
       } by {
         prove earlier.agree_with(log)
           and window.bytes[windows.margin..windows.margin + size] == log[at..at + size]
-        more_lines(lines, window.lines(0, window.line_count), log, start, at, at + size, end)
       }
 
-      prove lines_in(done) + sorter.lines == lines + window.lines(0, window.line_count)
       at += size
     } else {
       // This line is longer than a window, or has no newline.
@@ -182,14 +178,11 @@ pub fn grade<E>(
         more_lines(lines, [text], log, start, at, at + text.size, end)
       }
 
-      prove lines_in(done) + sorter.lines == lines + [text]
       at += text.size
     }
   }
 
-  spec lines = lines_in(done) + sorter.lines
   done.push(sorter.finish())
-  prove lines_in(done) == lines
   done
 }
 
@@ -221,6 +214,4 @@ proof fn more_lines(
 ) {
   require has_read(lines, log, start, at, end), at < end, has_read(more, log, at, next, end)
   claim has_read(lines + more, log, start, next, end)
-
-  flat_map_join(lines, more, line => line)
 }

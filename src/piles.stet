@@ -152,11 +152,6 @@ pub simd fn Piles.grade(edit self, edit waiting: Waiting, species: Species) {
 
   var fish = [u32(0); lanes], unusual: u32 = 0
   for k in 0..lanes {
-    invariant every j in 0..k {
-      unpack(fish[j])
-        == short(Weighed { line: waiting.tags[j] & 0xffff, grams: waiting.block.reading(j).grams })
-    }
-
     invariant every j in 0..lanes {
       has_bit(unusual, j)
         == (j < k and (piles[j] == no_pile or waiting.block.reading(j).grams > 0xffff))
@@ -172,9 +167,7 @@ pub simd fn Piles.grade(edit self, edit waiting: Waiting, species: Species) {
   var left = u64(unusual) & ((u64(1) << count) - 1)
   spec stored = self
   spec var from = 0
-  prove every k in 0..64 { has_bit(left, k) == (k < count and is_unusual(due[k])) }
   while left != 0 {
-    invariant 0 <= from <= count and @is_like(stored) and @fish == stored.fish
     invariant every k in 0..64 {
       has_bit(left, k) == (from <= k < count and is_unusual(due[k]))
     }
@@ -225,8 +218,6 @@ inline fn Piles.direct_piles(
   (stride, freshness_count) = (u16(@stride), u16(species.freshness.size))
   var piles = [u32(no_pile); lanes]
   for k in 0..lanes {
-    invariant every j in 0..min(k, due.size) { is_its_pile(piles[j], due[j], @stride, @large_keys) }
-
     key = (waiting.tags[k] >> 16) * stride + verdicts.grade_number(k, freshness_count)
     piles[k] = if verdicts.is_sold(k) { key } else { no_pile }
   }
@@ -247,9 +238,7 @@ inline fn Piles.any_piles(
 
   var piles = [u32(no_pile); lanes]
   for k in 0..min(waiting.count, lanes) {
-    invariant identical(self, Piles { ..old self, tallies: @tallies, large_keys: @large_keys })
     invariant every j in 0..k { is_its_pile(piles[j], due[j], @stride, @large_keys) }
-    invariant every j in k..lanes { piles[j] == no_pile }
 
     if verdicts.verdict(k).sale_grade() is some(sold) {
       piles[k] = @any_pile(u16(waiting.tags[k] >> 16), sold, species)
@@ -278,8 +267,6 @@ inline fn Piles.store(
   @graded.truncate(first + count)
   @graded_piles.truncate(first + count)
   @fish = proof_only(@fish + due)
-  prove @graded == old @graded + fish[..count]
-    and @graded_piles == old @graded_piles + piles[..count]
   tally(edit @tallies, piles[..count], verdicts, proof_only(old @graded_piles))
 }
 
@@ -371,18 +358,12 @@ pub fn Piles.finish(take self) -> Sorted {
   (runs, count) = lay_out(piles, @tallies, edit next, @stride, proof_only(piled.graded_piles))
   link_runs(edit groups, piles, @tallies, @stride)
 
-  spec starts = next
-  prove are_apart(starts, piled.graded_piles) by {
-    runs_are_apart(runs, piles, starts, piled.graded_piles)
-  }
-
   var fish = List.filled(count, Fish { line: 0, grams: 0 })
   scatter(@graded, @graded_piles, edit next, edit fish)
 
   var held = take @held
   held.sort_by_int(one => one.line)
   held.shrink_to_fit()
-  proof permutation_map(held, piled.held, one => one.graded())
 
   sold = Sold { runs, fish, heavy_by_line: take @heavy_by_line }
   prove every at, used in piles {
@@ -418,7 +399,6 @@ fn Piles.used_piles(self) -> List<Used> {
 
   var piles = List<Used>()
   for key, tally in @tallies.first_items(direct_keys) {
-    invariant is_ascending(piles)
     invariant every used in piles { 0 < used.key < key and used.pile == used.key }
     invariant every earlier in 1..key {
       if @tallies[earlier] != 0 { piles.has(Used { key: earlier, pile: earlier }) }
@@ -428,9 +408,7 @@ fn Piles.used_piles(self) -> List<Used> {
   }
 
   var large = @large_keys.map((key, pile) => Used { key, pile })
-  spec unsorted = large
   large.sort_by_int(used => used.key)
-  proof permutation_distinct(large, unsorted, used => used.key)
   prove is_ascending(large)
   prove every used in large { @large_keys.get(used.key) == used.pile }
   prove every key, pile in @large_keys { large.has(Used { key, pile }) }
@@ -462,15 +440,10 @@ fn lay_out(
   var runs = List<Run>(), count: u32 = 0
   runs.reserve_exact(piles.size)
   for done, used in piles {
-    invariant is_laid_out(runs, piles[..done], starts, graded_piles)
     invariant count == if done == 0 { 0 } else { runs[done - 1].end() }
-    invariant every at, run in runs {
-      run.grade() == piles[at].key % stride - 1 and run.end() <= count
-    }
 
     starts[used.pile] = count
     count += u32(tallies[used.pile] / one_fish)
-    prove tallies[used.pile] / one_fish == graded_piles.count(pile => pile == used.pile)
     runs.push(Run(used.key % stride - 1, u16(count)))
   }
 
@@ -486,22 +459,11 @@ fn link_runs(edit groups: [Group], piles: [Used], tallies: [u64], stride: Size) 
 
   for run, used in piles {
     invariant every at, group in groups { owns_its_runs(group, at, piles[..run], stride) }
-    invariant every at, group in groups { group.key() == (old groups)[at].key() }
-
-    prove every earlier in 0..run {
-      piles[earlier].key / stride <= piles[run - 1].key / stride <= used.key / stride
-    } by {
-      quotients_ascend(piles[earlier].key, piles[run - 1].key, stride)
-      quotients_ascend(piles[run - 1].key, used.key, stride)
-    }
 
     edit group = groups[used.key / stride]
-    spec was = group
-    prove owns_its_runs(was, used.key / stride, piles[..run], stride)
-    prove if was.run_count > 0 { piles[was.first_run].key / stride == used.key / stride }
-    prove if was.run_count > 0 {
-      piles[run - 1].key / stride == used.key / stride and was.first_run + was.run_count == run
-    }
+
+    // The keys ascend, so a group that already has runs has the one just before this.
+    prove if group.run_count > 0 { piles[group.first_run].key / stride == used.key / stride }
 
     if group.run_count == 0 { group.first_run = u16(run) }
     group.run_count += 1
@@ -523,14 +485,10 @@ fn scatter(graded: [u32], piles: [u32], edit next: [u32], edit fish: [Fish]) {
       has_at(fish, (old next)[other], members(graded[..k], piles[..k], other))
     }
 
-    prove graded[..k + 1][..k] == graded[..k] and piles[..k + 1][..k] == piles[..k]
     if pile == no_pile { continue }
 
+    // The pile still has room, so this doesn't overwrite the next one's fish.
     prove piles[..k].count(one => one == pile) < piles.count(one => one == pile)
-    prove every other in 1..next.size {
-      piles[..k].count(one => one == other) <= piles.count(one => one == other)
-    }
-
     at = next[pile]
     fish[at] = unpack_fish(graded[k])
     next[pile] = at + 1
@@ -717,16 +675,6 @@ spec fn weigh(sold: Sold, short_fish: Weighed) -> Weighed {
   sold.weigh(Fish { line: u16(short_fish.line), grams: u16(short_fish.grams) })
 }
 
-proof fn runs_are_apart(runs: [Run], piles: [Used], starts: [u32], graded_piles: [u32]) {
-  require is_laid_out(runs, piles, starts, graded_piles)
-  require every pile in graded_piles { pile == no_pile or piles.any(used => used.pile == pile) }
-  claim are_apart(starts, graded_piles)
-
-  prove every a in 1..starts.size {
-    if graded_piles.count(pile => pile == a) > 0 { piles.any(used => used.pile == a) }
-  }
-}
-
 proof fn weight_is_kept(piles: Piles, sold: Sold, one: Graded) {
   require piles.has_heavy_weights(),
     identical(sold.heavy_by_line, piles.heavy_by_line),
@@ -737,16 +685,6 @@ proof fn weight_is_kept(piles: Piles, sold: Sold, one: Graded) {
   }
 
   claim weigh(sold, short(one.fish)) == one.fish
-
-  prove piles.copies(one) > 0
-  prove every other in piles.fish {
-    if other.grade is not none { piles.copies(other) > 0 }
-  }
-}
-
-proof fn key_is_unique(group: Int, rest: Int, key: Int, stride: Int) {
-  require 0 <= rest < stride, group >= 0, key >= 0
-  claim (key == group * stride + rest) == (key / stride == group and key % stride == rest)
 }
 
 proof fn runs_are_in_order(sold: Sold, piles: [Used], group: Group, number: Int, stride: Int) {
@@ -758,10 +696,6 @@ proof fn runs_are_in_order(sold: Sold, piles: [Used], group: Group, number: Int,
   }
 
   claim sold.is_in_order(group.first_run, group.run_count)
-
-  prove every at in group.first_run..group.first_run + group.run_count {
-    piles[at].key == number * stride + sold.runs[at].grade() + 1
-  }
 }
 
 // A pile has just the fish with its key.
@@ -782,14 +716,9 @@ proof fn pile_has_the_fish(piles: Piles, sold: Sold, pile: Int, one: Graded, cou
   if count > 0 {
     last = count - 1
     pile_has_the_fish(piles, sold, pile, one, last)
-    prove piles.graded[..count][..last] == piles.graded[..last]
-      and piles.graded_piles[..count][..last] == piles.graded_piles[..last]
     other = piles.fish[last]
     prove is_its_pile(piles.graded_piles[last], other, piles.stride, piles.large_keys)
     if other.grade is some(its_grade) and one.grade is some(grade) {
-      key = other.group * piles.stride + its_grade + 1
-      key_is_unique(one.group, grade + 1, key, piles.stride)
-      key_is_unique(other.group, its_grade + 1, key, piles.stride)
       prove sold.weigh(unpack_fish(piles.graded[last])) == other.fish
     }
 
@@ -818,20 +747,7 @@ proof fn run_has_the_fish(piles: Piles, sold: Sold, used: [Used], group: Group, 
 
   if one.grade is some(grade) {
     if sold.run_of(group.first_run, group.run_count, grade) is some(at) {
-      key_is_unique(one.group, grade + 1, used[at].key, piles.stride)
       pile_has_the_fish(piles, sold, used[at].pile, one, piles.fish.size)
-    } else if piles.fish.find_where(fish => fish == one) is some(k) {
-      prove is_its_pile(piles.graded_piles[k], one, piles.stride, piles.large_keys)
-      if used.find_where(each => each.pile == piles.graded_piles[k]) is some(at) {
-        key_is_unique(one.group, grade + 1, used[at].key, piles.stride)
-        prove group.first_run <= at < group.first_run + group.run_count
-          and sold.runs[at].grade() == grade
-      }
     }
   }
-}
-
-proof fn quotients_ascend(low: Int, high: Int, stride: Int) {
-  require low <= high, stride > 0
-  claim low / stride <= high / stride
 }

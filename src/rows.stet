@@ -93,17 +93,13 @@ pub fn Rows.add(edit self, fish: [Fish], sold: Sold, first_line: Int) {
   while done < fish.size {
     invariant 0 <= done <= fish.size and @has_added(old self, all[..done])
 
-    spec before = self
     next = fish[done..].first_items(rows_at_once)
     usual = @add_usual(next, first_line)
     prove usual_fish(next[..usual], first_line) == all[done..done + usual]
-    proof adding_carries_on(old self, all[..done], before, all[done..done + usual], self)
-    prove @has_added(old self, all[..done + usual])
     if usual < next.size {
       spec after_usual = self
       @add_any(first_line + next[usual].line, sold.grams(next[usual]))
       proof adding_carries_on(old self, all[..done + usual], after_usual, [all[done + usual]], self)
-      prove all[..done + usual + 1] == all[..done + usual] + [all[done + usual]]
     }
 
     done += min(usual + 1, next.size)
@@ -160,7 +156,6 @@ simd fn Rows.add_usual(edit self, fish: [Fish], first_line: Int) -> Size {
   spec name = @lot.bytes
   spec all = usual_fish(fish, first_line)
   for at, one in fish {
-    invariant count == at and end <= out.size and every earlier in fish[..at] { earlier.grams != 0 }
     invariant boxing.stand() == start.after_all(all[..at], box_grams)
     invariant out[..end] == text + rows_text(name, start.boxed(all[..at], box_grams))
 
@@ -169,8 +164,6 @@ simd fn Rows.add_usual(edit self, fish: [Fish], first_line: Int) -> Size {
 
     boxing.add(one.grams, box_grams)
     spec row = Boxed { box: boxing.boxes, fish: all[at] }
-    prove all[..at + 1][..at] == all[..at]
-    prove start.boxed(all[..at + 1], box_grams) == start.boxed(all[..at], box_grams) + [row]
     spec before = out[..end]
     size = put_row(
       edit out[end..end + row_bytes],
@@ -221,9 +214,7 @@ inline fn put_row(
   prove row[..low_at + 4] == start + four_digits(low)
   proof last_four_digits(high, low)
   newline_at = put(edit row, low_at + 4, table[grams])
-  spec cells_text = row[..newline_at]
   row[newline_at] = '\n'
-  prove row[..newline_at + 1] == cells_text + ['\n']
   newline_at + 1
 }
 

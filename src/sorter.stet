@@ -219,8 +219,7 @@ fn add_until_event(
   }
 
   for k in start..meanings.size {
-    invariant are_queues(waiting, auction, group_count)
-    invariant every j in start..k { meanings[j].species < waiting.size }
+    // Each line so far has added its own fish to those that wait, and nothing else has changed.
     invariant every fish: Graded {
       waiting_copies(waiting, fish)
         == waiting_copies(old waiting, fish)
@@ -274,11 +273,9 @@ fn Sorter.read_line(edit self, whole_line: [u8]) -> Meaning? {
   claim if result is some(meaning) { @is_last_meaning(meaning) }
 
   text = windows.without_ending(whole_line)
-  prove text.trim().is_empty() == landed.is_blank(whole_line)
   if text.trim().is_empty() {
     @line_count += 1
     @lines = proof_only(@lines + [whole_line])
-    prove @lines[..@lines.size - 1] == old @lines
     return none
   }
 

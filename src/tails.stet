@@ -129,8 +129,6 @@ pub simd fn Tails.read(edit self, window: Window, first: Size, calendar: Calenda
   ends = window.ends[first..first + lines_at_once + 1]
   rows = min(window.line_count - first, lines_at_once).ceil_div(lanes)
 
-  spec count = max(rows, 0) * lanes
-
   @read_zones(text, ends, rows)
   @read_ages(text, calendar, rows)
   @read_temperatures(text, rows)
@@ -139,7 +137,6 @@ pub simd fn Tails.read(edit self, window: Window, first: Size, calendar: Calenda
   prove every k in 0..min(window.line_count - first, lines_at_once) {
     if @head_size[k] != 0 { @agrees(k, window, first + k, calendar.sale_time) }
   } by {
-    prove k < count and @is_read[k] != 0
     number_parses(text, ends[k] + 1 + @head_size[k], @weight_comma[k], @length[k])
     number_parses(text, @weight_comma[k] + 1, @temperature_comma[k], @grams[k])
     prove every cell: Text {
@@ -286,9 +283,6 @@ inline fn comes_after(run: Digits, word: u32, byte: u8) -> Bool {
   proved require byte == ',' or byte == '.'
   claim if run.before == [0xff00_0000, 0xff_0000, 0xff00, 0xff, 0][run.count] {
     result == (run.count < 4 and byte_of(word, 3 - run.count) == byte)
-  } by {
-    cases run.count
-    cases byte == ','
   }
 
   (run.before != 0) & ((word ^ (u32(byte) * each_byte)) & run.before == 0)

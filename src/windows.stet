@@ -68,7 +68,6 @@ simd fn find_newlines(bytes: [u8], size: Size, edit ends: [LineEnd]) -> Size {
     block = bytes[at..at + 64]
     var newlines = masks.bitmask_x64(k => block[k] == '\n')
     found = newlines.count_ones()
-    prove has_listed(bytes, ends, count, at, newlines)
 
     // A fish takes over 32 bytes, so two are written without a branch, even if there are fewer.
     list_next(edit ends, count, at, edit newlines, proof_only(bytes), proof_only(count))
@@ -182,8 +181,6 @@ pub proof fn lines_are_the_bytes(window: Window, count: Int) {
     lines_are_the_bytes(window, count - 1)
     prove window.ends[1..][count - 1] == window.ends[count]
       and start_of(window.ends[1..], count - 1) == window.ends[count - 1] + 1
-    prove is_line(window.line_at(count - 1))
-    prove window.lines(0, count) == window.lines(0, count - 1) + [window.line_at(count - 1)]
   }
 }
 

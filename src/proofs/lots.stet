@@ -37,9 +37,6 @@ pub proof fn visits_join(
   require 0 <= first <= middle <= end <= visits.size
   claim fish_of(grade, first, end, visits, batches)
     == fish_of(grade, first, middle, visits, batches) + fish_of(grade, middle, end, visits, batches)
-
-  flat_map_join(visits[first..middle], visits[middle..end], visit => visit.fish(grade, batches))
-  prove visits[first..end] == visits[first..middle] + visits[middle..end]
 }
 
 proof fn one_more_visit(family: Family, at: Int, grade: Int, visits: [Visit], batches: [Kept]) {
@@ -60,7 +57,6 @@ proof fn lot_carries_on(
   require lot.has_added(before, visits[at].fish(lot.grade, batches), family.box_grams)
   claim lot.is_boxed(family, at + 1, visits, batches)
 
-  one_more_visit(family, at, lot.grade, visits, batches)
   boxing.boxing_carries_on(
     boxing.no_boxes(),
     fish_of(lot.grade, family.first_visit, at, visits, batches),
@@ -100,7 +96,6 @@ proof fn family_has_its_lots(
   }
 
   prove every grade: Int { lot_count(lots, at, grade) == Int(by_grade.has(grade)) } by {
-    prove lot_count(lots, at, grade) == lot_count(by_grade.values(), at, grade)
     prove lot_count(by_grade.values(), at, grade)
       == by_grade.entry_list().count(entry => entry.key == grade)
   }
@@ -119,11 +114,4 @@ proof fn lots_join(
   require are_lots_of(first, start, middle, families, visits, batches),
     are_lots_of(rest, middle, end, families, visits, batches)
   claim are_lots_of(first + rest, start, end, families, visits, batches)
-
-  prove every at in start..end {
-    every grade: Int {
-      lot_count(first + rest, at, grade)
-        == lot_count(if at < middle { first } else { rest }, at, grade)
-    }
-  }
 }

@@ -165,11 +165,6 @@ proof fn lots_add_up(
   spec fish = fish_in_lots(all, families, visits, owners, batches)
   claim fish.size == lots_figure(all, :sold_fish) and weight(fish) == lots_figure(all, :sold_grams)
 
-  prove every lot in all {
-    its_fish = fish_in_lot(lot, families, visits, owners, batches)
-    its_fish.size == lot.fish_count and weight(its_fish) == lot.grams
-  }
-
   flat_map_sum(
     all,
     lot => fish_in_lot(lot, families, visits, owners, batches),
@@ -212,9 +207,6 @@ proof fn families_have_the_arrivals(
     families_have_the_arrivals(families, arrivals, owners, batches, one, count - 1)
     family = families[count - 1]
     own = arrivals[family.first_visit..family.end_visit]
-    prove every arrival in own {
-      arrival.account == family.account and arrival.state == family.state
-    }
 
     prove visits[family.first_visit..family.end_visit] == own.map(arrival => arrival.visit)
     if one.grade is some(grade) {
@@ -239,10 +231,6 @@ proof fn sum_by_families(all: [Lot], family_count: Int, grade: Int, term: fn(Int
   if all.last() is some(last) {
     earlier = all[..all.size - 1]
     sum_by_families(earlier, family_count, grade, term)
-    prove every at in 0..family_count {
-      lots.lot_count(all, at, grade)
-        == lots.lot_count(earlier, at, grade) + Int(last.family == at and last.grade == grade)
-    }
 
     sum_differs_at(
       range_list(0, family_count),

@@ -67,10 +67,6 @@ proof fn portion_carries_on(night: Night, portion: Portion) {
   claim lot_text(night, portion.lot, portion.end_visit)
     == lot_text(night, portion.lot, portion.first_visit) + portion.text(night)
 
-  lots.visits_join(
-    lot.grade, family.first_visit, portion.first_visit, portion.end_visit, night.visits,
-    night.batches,
-  )
   fish =
     lots.fish_of(lot.grade, portion.first_visit, portion.end_visit, night.visits, night.batches)
   boxing.boxing_carries_on(boxing.no_boxes(), earlier, fish, family.box_grams)

@@ -131,16 +131,12 @@ proof fn found_line_is_sound(
     sorter.heads.allows(heads.line_start(window, first + k), tails.head_size[k], meaning)
   require tails.head_size[k] == 0 or tails.agrees(k, window, first + k, sorter.calendar.sale_time)
   claim sorter.can_take(window, first, tails, k, meaning)
-
-  prove if meaning != heads.unknown { window.line_at(first + k).get(tails.head_size[k] - 1) == ',' }
 }
 
 proof fn one_more_line(read: [Landed], lines: [List<u8>], fish: Landed, text: [u8]) {
   require landed.are_read_from(read, lines, 0), not landed.is_blank(text)
   require fish.fish.line == lines.size, fish.grade is none or fish.fish.grams > 0
   claim landed.are_read_from(read + [fish], lines + [text], 0)
-
-  prove (lines + [text])[..lines.size] == lines
 }
 
 proof fn lines_differ(sorter: Sorter) {
@@ -149,8 +145,6 @@ proof fn lines_differ(sorter: Sorter) {
       if one.fish.line == other.fish.line { one == other }
     }
   }
-
-  prove every at, one in sorter.due { landed.fish_lines(sorter.lines).get(at) == one.fish.line }
 }
 
 proof fn one_more_waits(before: [Waiting], after: [Waiting], at: Int, next: Graded) {

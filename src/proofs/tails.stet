@@ -158,11 +158,6 @@ pub spec fn text_end(text: [u8], newline: Int) -> Int {
 proof fn number_parses(text: [u8], start: Int, end: Int, number: Int) {
   require is_number(text, start, end, number)
   claim text[start..end].parse_digits(10) == number
-
-  prove value_of_digits(text[start..end], 10) == number by {
-    cases end - start
-    unfold value_of_digits(text[start..end], 10) 9
-  }
 }
 
 proof fn temperature_parses(text: [u8], comma: Int, end: Int, degrees: Int, cell: Str) {
@@ -172,7 +167,6 @@ proof fn temperature_parses(text: [u8], comma: Int, end: Int, degrees: Int, cell
   sign = Int(text[comma + 1] == '-')
   size = if sign == 1 { -degrees } else { degrees }
   point = sign + if is_degrees(text, comma + 1 + sign, comma + 2 + sign, end, size) { 1 } else { 2 }
-  prove is_degrees(cell.bytes, sign, point, cell.size, size)
   degrees_parse(cell, sign, point, size)
 }
 
