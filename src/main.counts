@@ -1,14 +1,18 @@
 @
-=equal#48cc9b98 9022b33e 262144 10dd8010dd8010dd8000008000006e000072000076
-=equal#84e1f7e9 d84f7ce0 32768 10dd8010dd8000007f000079000079
+=equal#48cc9b98 9022b33e 262144 10dd8010dd8010dd8000008000006e000071000075
 =equal#fd88d24e d84f7ce0 32768 10dd8010dd8000008000006e000071
-=get_cells#00000000 00000000 524288 000080
+=get_spellings#00000000 00000000 524288 000080
 =routine_is_boundary_of_row#d3adf804 5eeb9c6b 8192 174f80b5b680fcdf70
+@./src/accounts
+=Accounts_add#bf50721a 71836980 128 43af801b74909b0890000080
+=Accounts_add_group#c84dafa6 d5bebc47 32768 7027805ee87f864a80
 @./src/batches
 =HeldTotal_add#7a779050 9d0f7ca7 131072 e55080
-=Run_end#7288c4bc b7ad5df0 1048576 adc880
+=Run_end#7288c4bc b7ad5df0 524288 adc880
 =Run_grade#8241bfbf 59780604 1048576 44ad80
 =Run_new#5f3e09e5 f5c137e4 262144 1ad280
+=Sold_fish_in#98e69dab 61a0bb4d 262144 10dd806ccc8033a780
+=Sold_fish_of#92e8d350 6cd69d19 262144 d075801b7484f4f68337768100018310dd80cd498000007c721f7f
 @./src/blocks
 =Block_grade#b4f9665a cf21c004 131072 c93b801b748a9dea8a000188bb348ab176801b748af4e08a9e128abb348ac93b801b748a1b748abb348a0001801b7485df3b841b748e23088e00018bbb348e0001801b7484771e831b748d23088d00018abb348d000080
 =Block_reading#19ac26bc 91a45822 4194304 a3b88000017e00017e000080
@@ -19,19 +23,17 @@
 @./src/boxing
 =Boxing_new#c733a107 00000000 32768 000080
 @./src/conveyor
-=Reader_boat_id#de9526dd 4f99c18e 65536 2a3280
-=Reader_boat_names#58fe22f5 b4a98213 128 0001801b7486c64186000080
+=Reader_boat_id#de9526dd 34aa330f 65536 066680
 =Reader_has_usual_columns#34df3249 64821dbf 4096 10dd800001801b7485e76b85cdcb857d9701000285bb3485000101000180000080000077
 =Reader_new#ca7e3400 c5f44fc6 4 abc3800001801b74860001861b748c00028bbb3486bb348b1b74860001010001861b748a00028a000186bb348900010110dd8600018600010110dd86bb348600010100018010dd80585b801b7489dead89b68480000001000001
 =Reader_position#b8a1dcc8 cbb3154d 262144 cacd80
 =Reader_read#3e91f89b 28170a05 262144 abc3800000802a327b
-=Reader_read_any#5dc4d320 dddd82ad 65536 abc380a3b880000079bf7c7f00017f0001753bf87f585b7f00017210dd7f10dd7fabc37f2a327f10dd7800010110dd7800017510dd7800010110dd7800016310dd7800017510dd7800017510dd781b747800010110dd78000172000178abc37800017800010110dd78000178000101000078000079
-=Reader_read_usual#d8c497c4 cf3016fc 262144 cb10800001800002803e8080bb6d80bb6d806e8a80bb6d80abc380bb6d80abc3809c7f80000001e0ff806e8a8000008000007000006e00000100006c00007000000100005e00007000000100007b
-=Reader_species_id#f9abc55d ff1d63da 16384 abc38000017b00017f000080
+=Reader_read_any#5dc4d320 dddd82ad 65536 abc380a3b880000079bf7c7f00017f0001753bf87f585b7f00017210dd7f10dd7fabc37f2a327f10dd7900010110dd7900017510dd7900010110dd7900016310dd7900017510dd7900017510dd791b747800010110dd79000172000179abc37900017900010110dd79000179000101000079000079
+=Reader_read_usual#d8c497c4 42f9f7c7 262144 cb10800001800002803e8080bb6d80bb6d806e8a80bb6d80abc380bb6d80abc3809c7f80000001e0ff8000018000016e10dd805bff8000007f00007000006e00000100006d00007000000100005e00007000000100007b
 =Reader_whole_weight#b62c76c6 c0853af2 4096 10dd8010dd7f00037f00007d10dd7d30207b00007b00000100000100007d
 =age_at#380022c8 2296daab 262144 1b748000000170f680cb1080cb1080baff801b7401a0d001dbd301cb1080cb108000018000010110dd80c93b80000101000080
-=complete#b6b39f56 ad2ee0d4 32768 10dd8010dd8010dd8010dd8010dd80000080000072000076000064000076000001
-=find_cell_starts#08fbdb4e ecbe78b5 262144 1b748000006e988c801b74821f2d821b748c74ac8c38b97ce0408ca3b88300007a0001831b748c10dd8c38b986e0408c331783a3b88610dd850000016a8b8554c882bb34815cbb80000074f9e580
+=complete#b6b39f56 ad2ee0d4 32768 10dd8010dd8010dd8010dd8010dd80000080000073000076000064000076000001
+=find_cell_starts#08fbdb4e ecbe78b5 262144 1b748000006e988c801b74831f2d831b748c74ac8c38b97ce0408ca3b88300007a0001831b748c10dd8c38b986e0408c331783a3b88610dd850000016a8b8554c883bb34815cbb80000074f9e580
 =parse_length#5482ec28 0665499f 262144 abc380cb1080cb108000018000010110dd80c93b8000010110dd803e8080000180000101000180000101000080000060
 =parse_measurement#70be2e73 4ce36efe 524288 abc3801b7480000080000001000070
 =parse_name#4df68f98 a3d7968a 65536 3e80808e52803e8080000080000001
@@ -42,80 +44,88 @@
 @./src/flaws
 =Flaws_has_failed#df3218cc ac93095f 524288 8d7d80
 =Flaws_has_fault#c3579d76 fc4465dd 65536 b0ba80
-=Flaws_is_misread#0ff3fba2 99380614 131072 b8b980
+=Flaws_is_misread#0ff3fba2 99380614 65536 b8b980
 =Flaws_of_faults#a7745828 d2762e6f 16384 0001801b74822eea80000080
 =Flaws_of_verdict#88957bdd 0266bc3f 131072 7db480
 =bit#f62cfc1d d1f59015 1048576 e2b480
 @./src/grading
+=Grade_from_number#18b2af71 6838bf67 65536 801880
 =Verdict_sale_grade#f6579185 4deb8e1b 131072 00028000028000027f00007d10dd7f10dd7d00007800007d00007d
 =whole_weight#8778b405 4f381886 1024 000380000001747e80000001
 @./src/heads
 =Heads_add#3d3cce33 f4b95a37 65536 10dd801b747d80e17d00007f7e927d
-=Heads_find_all#341e8eb0 e9ec0f76 32768 c641801b748e952b8e0001016a248e1b7498a3b89838b996e04098c3ef8e909d8e00018e000184bb348e000080
+=Heads_find_all#341e8eb0 e9ec0f76 32768 c641801b748e952b8e0001016a248e1b7499a3b89938b997e04099c3ef8e909d8e00018e000184bb348e000080
 =Meaning_is_known#23f55247 f0e05795 524288 22f780
 @./src/input
 =fetch#70f683a5 812c4223 4096 abc3801b748030fd01000080000001
 @./src/lots
-=Kept_fish_in#7de902b2 61a0bb4d 262144 10dd806ccc8033a780
-=Kept_fish_of#49d92916 6cd69d19 262144 d075801b7484f4f68337768100018310dd80cd498000007c721f7f
-=Lot_add#899d2623 2912faef 131072 0001801b7486a3b886c93b86abc378000178a45386c93b820001865f4a86000001c96b80
-=box_family#ee123369 f8f04a59 4096 0001801b7486e126851b74857a9a85e126851b7485ec7a8589a3851b748befc48b00018a585b861b748bf0800123268b00010121e48bbb3485000080
+=Lot_add#899d2623 2912faef 131072 0001801b7487a3b887c93b87abc378000178a45387c93b820001875f4a87000001c96b80
+=box_family#ee123369 13989ada 4096 0001801b7486e126851b74857a9a85e126851b7485ec7a85b66b851b748b7f298a00018a585b861b748af0800123268a000101ec8c8abb3485000080
+=gather_some#5414d22b 859f0553 64 585b801b748dc8bd8d000080
 =prefetch_fish#89e1606e 884fbccf 32768 10dd80be528071b1801b7485f02f85bb3485000080
-=worker#2ff94437 3895fba5 64 07ff80cb10800001801b74822202801b748dc8bd8dbb34800000802a32012a3201
+@./src/names
+=Names_list#a78aee9f b4a98213 256 0001801b7488c64188000080
+=Names_number#2321f310 1b2db70f 65536 e81c80
+=Names_number_all#8c0908b0 b4a98213 256 0001801b7488c64188000080
+=Names_of_species#7effe052 30ee5a9c 128 585b801b7489c64189000080
 @./src/night
-=Ledger_add#2e335b41 193b66de 128 0001801b7486c641860001801b7483c641820001801b7490af2090000190cfce85e4cf90b2a980
-=Ledger_add_group#a535893c c75c331c 32768 7027805ee87ffe58801841806c3f80
-=Ledger_finish#baabc132 b2816958 4 ba8a801b7494a18d94585b80cb109b10dd9b3e809b0001951b749bbb349b0001801b74959b30950001801b749bbb349b585b801b749cf2639c2a3280
+=Arrival_new#30db0a0c 00000000 32768 000080
+=Ledger_finish#baabc132 417a2154 4 9718801b749bbb349ba11280
 =Night_misread_count#7a516838 4d246000 4 0001801b7494eddc94000080
-=Total_add#ac559b82 1e7c2020 4096 6ff780
-=number#e5764067 1b2db70f 1024 e81c80
-=ranks#3b0ae494 3c0226c5 16 0001801b748abb348a585b801b748a0dd78a000080
+=add_arrivals#0c7ee723 7c5ae9ba 128 0001801b74901b7490585b90bb3490000080
+=add_lots#b317427d 02a34121 4 0001801b749c92fa9c000080
+=find_families#1e27d80f c125d9fa 4 0001801b749b4a2d9bf5789b10dd9a00019a698695bb349b000080
+=sort_arrivals#166d4b7d 1b81dc88 4 585b801b7494a18d942a3280
 @./src/output
 =Saving_add#7b8f5b35 9c8df7b3 512 abc38043af0100018010dd8000018000010110dd80fe5880000080abc37510dd7510dd750001752a3201000101000075000001
 @./src/packing
-=for_each_portion#e7ed885b 1b9d6cdb 32768 3bd2801b7480294001000101bb3401294080000172000080
-=inspection_rows#741c6348 4ee2880d 128 0001801b7493be6d949e0e93bb3493000080
-=lot_rows#1b96c233 0b35e145 512 0001801b748eeddc8e585b801b748e087c8e1b74934de093a83b921b7495f02f95bb3493000192bb34933f7c8e1b7492e4cf92bb348e2a3280
-=pieces#8d5f59cc 905d9f6c 4 0001801b749cc6419c1b74800001800001010001801b748a10dd8a00018abb348a000080
+=Portion_new#473e45d9 85cee247 32768 6e5780585b80f08001cb10801b7480000101000180871c80
+=add_runs#7e172028 92eeef9d 32768 0001801b7485e4cf84000080
+=inspection_rows#741c6348 4dd09335 128 0001801b7493be6d939e0e9200018dbb3493000080
+=lot_rows#1b96c233 af3bc8e1 512 0001801b748eeddc8e585b801b748e087c8e1b74934de093a83b921b7495f02f95bb3493000192bb3492f7068e2a3280
+=pieces#8d5f59cc 290e0493 4 0001801b749cbb349c1b749e290f9c00018ebb349cbb349c10dd800001010001800001801b748a10dd8a00018abb348a000080
 =text#07854302 2bcc64d1 512 0004800000712a327fce7f7b000001
 @./src/parts
-=after_newline#a7fc7f16 1529160b 256 0001801b7480fca98000018000010110dd80abc38018868054c801bb3401000001000001
-=grade#0a8a45f6 98193a45 128 68ba801b748bfca98bfec68b68ba781b748bb93d8bcdcb8b000001abc30146540100010100010110dd01abc301000101abc301000101000101000101a4ad0100018b0000010000010000012a3280
+=after_newline#a7fc7f16 c745eace 256 0001801b7480fca98000018000010110dd80585b8000010110dd80abc380188680bb3401000001000001
+=grade#0a8a45f6 c1197419 128 68ba801b748bfca98bfec68b68ba781b748bb93d8bcdcb8b000001abc3018ef60100010100010110dd01585b0100010110dd01c6410100018b0000010000010000012a3280
 @./src/piles
 =Piles_add_group#cf711b62 958d811a 32768 1ec580725d80e21680
-=Piles_finish#edd83d40 040cf030 128 1030801b7499a3b899a3b899000196bb34990001801b7480278901585b801b7496be0296fc7290eec196a4ad96000001c5e580
-=Piles_grade#a006e8a7 53ec497e 131072 e3f780fc6e801b748a33ef8abb348a1b7401c81b01533401bb34010001801b748a40108ad46d8a2e138ad0e380e0408ae12680000180585b01e12680000180585b01c93b801b748acd418a498380a3b882f51280000080
+=Piles_grade#a006e8a7 69c677a4 131072 e3f780de65801b748a33ef8abb348a0001807478011b7401c81b01533401bb34010001010001801b748a40108ad46d8a2e138ad0e380e0408a997b80000180585b01e12680000180585b01568c801b748acd418a498380a3b8828d95802a3280
 =Piles_hold#27271749 120924c9 131072 d03d80
-=Piles_new#5f4ea9fb 439c1d0b 128 0001801b7489c99a8910dd80000101cb1080585b010001801b7489000289000101000289cdcb017d9789000289000180bb348900018010dd800001809dac80a4b780000001
+=Piles_new#5f4ea9fb 6f205f5b 128 0001801b7489c99a8910dd80000101cb1080585b010001801b7489000289000101000289cdcb017d9789000289000180bb348900018010dd800001809dac80f07e80000001
 =Piles_note_unusual#7e313958 044d1b5d 131072 b0b8802a3278a72b80
-=scatter#659e8f8a bcffee49 128 0001801b749f10dd9fdbda9fbb349f000080
+=Piles_used_piles#e2aa8cee a76b6c10 128 1030801b7499a3b899a3b899000196bb34990001801b74802789012a3280
+=Waiting_new#f1df7c2a 62aef67a 2048 30fd80
+=lay_out#4fbab3cc f9993be1 128 0001801b7496cdce96a4ad96000001000080
+=link_runs#ee39d7b4 20033835 128 0001801b7496be0296fc729024e396000080
+=scatter#659e8f8a d5483670 128 0001801b749f10dd9fbb4b9fbb349f000080
 @./src/reasons
-=add#3261084f 71220a76 131072 3e80801b74803e80801b7479000101000179bb34800001801b74843e80841b747f000101585b80bb3484000080
-=add_check#ed62bd49 2cd66627 65536 0006809e0e019e0e7e9e0e7e585b0143af7d000081000001
+=add#3261084f 71220a76 65536 3e80801b74803e80801b747a00010100017abb34800001801b74853e80841b7480000101585b80bb3484000080
+=add_check#ed62bd49 2cd66627 65536 0006809e0e019e0e7e9e0e7e585b0143af7e000080000001
 =add_degrees#c44e9680 082fe528 32768 1b7480000101af2080f0800100018059e480000180000180a3b8827b3680000080
 =add_hours#d70d2e10 dd9af1a7 32768 16f380cb1080cb1080baff801b7401a0d001dbd301493580
 @./src/report
 =Report_account_row#c364e618 6faab7b7 2048 d3fd80
 =Report_account_row#c95a7ec2 6faab7b7 2048 d3fd80
 =Report_can_align#8f22d469 2126beda 131072 dbb580302080000001
-=Report_inspection_row#61a28a2f 8c8e78eb 131072 d35080585b79585b80000080
+=Report_inspection_row#61a28a2f 8c8e78eb 131072 d35080585b78585b80000080
 =Report_inspection_row#f374026b 8c8e78eb 2048 d35080585b6e585b80000080
-=Report_lot_row#73ae43a3 32bd5a0c 32768 62be803e80803e8080585b80b28380d41280d412806f9480000001000001000001
-=Report_lot_row#862cb66e 32bd5a0c 32768 62be803e80803e8080585b80b28380d41280d412806f9480000001000001000001
+=Report_lot_row#73ae43a3 76382c73 32768 e64080d63f803e80803e8080585b80b28380d41280d412806f9480000001000001000001000001
+=Report_lot_row#862cb66e 76382c73 32768 e64080d63f803e80803e8080585b80b28380d41280d412806f9480000001000001000001000001
 =Report_measure#8cc6c660 1d06ad6d 4 412e801b749cc6419c43af801b7494121694cb1093ec2893000001bb3494000080
-=Report_new#8f3eafc5 b6d9b67e 4 43af801b7494572594585b801b748ac6418a0001801b748ac6418a0001801b7489585b891b748ec6418d0001891b748dc6418cbb34890001801b7483c641822a3280
-=Report_species_section#cef0b710 ef1b4dc9 4 ba8a801b748a99708a0001801b7494c6f5940001801b748a3e808a00018abb348aba8a801b748ac6418aba8a801b748a21e48a2a3280
-=print_rows#842eefbc 4339f037 16 e698801b7496327a96000080
+=Report_new#8f3eafc5 aaf64bb7 4 585b801b748ac6418a0001801b748ac6418a0001801b7489585b891b748ec6418d0001891b748dc6418cbb34890001801b7483c641822a3280
+=print_rows#842eefbc 4339f037 16 e698801b7495327a95000080
 =print_rows#9cc3fdd6 19d9b5c7 4 e698801b749428e094000080
 =print_rows#f1318234 6dfcda5d 128 e698801b749464be9497e594000001000080
 =total_cells#ac973b3a 1f181e3b 2048 9dac80d41280d41280a3e8803bdb806f9480000001000001000001000001000001
 =total_cells#ad0f79d5 1f181e3b 2048 9dac80d41280d41280a3e8803bdb806f9480000001000001000001000001000001
 @./src/rows
-=Rows_add#5171508d e8822bf1 131072 0001801b7482433f80c56e7bc93b7aabc378000178585b7b0000010f6180000080
-=Rows_add_any#f2121cdc f071aa48 32768 a45380c93b7e00017fd90580000180585b01c93b801b7484c64183000080
-=Rows_add_usual#9d2117cf e408fa12 262144 1b7480cb1080f02f80cb10800a7b80f4b380725d7e43af801b7486ea0e861b7486dd3d86c93b820001861a3686000080000001
+=Rows_add#5171508d e8822bf1 131072 0001801b7482433f80c56e7bc93b7aabc377000177585b7b0000010f6180000080
+=Rows_add_any#f2121cdc cdc1a2a8 32768 a45380c93b7e00017ed90580000180585b01b83480
+=Rows_add_usual#9d2117cf 1fd795e0 262144 1b7480cb108054c880cb10801b7480f4b380725d7fba8a801b7487ea0e871b7487dd3d87c93b8200018793d787000080000001
 =Rows_begin_lot#633f5fe2 4f99c18e 32768 2a3280
 =Rows_finish#38bdb923 27c679f4 512 cb1080000180585b01000080
+=add_cell#112a4bca 4f99c18e 262144 2a3280
 @./src/rules
 =Celsius_unmet#871e80cb 0764d60f 256 cb1080cb1080000080000001
 =FreshnessLimits_unmet#389eb3f3 cc8da559 64 10dd800000010001801b7484bb34833e80803e8080000080000001000001
@@ -125,15 +135,16 @@
 =can_reach_every_limit#953d0ea7 e0efa59d 64 0001801b74843e8083bb3483000080
 =is_name#ef6bf661 e808be26 65536 10dd803e8080f42e80000001
 @./src/sorter
-=Sorter_add_line#e3f7d54b 4606c7a0 262144 e55280
-=Sorter_add_lines#f27595cf 4d97e1c2 32768 000180abc386f9e5809f8c86911d84f980840001016a24841b748fa3b88f38b98fe0408fc3ef84909d7f00017f0001833e808403dd83585b83000183bb3485000186
-=Sorter_add_window#0d3188cd 12cc54fc 4096 3e8080585b801b748691b586bb34860000800001771b748bc7948b000077
-=Sorter_code_id#f3710b24 a3d84d6a 16384 abc3807ffb7b8f947f
-=Sorter_finish#1f6fe25d 278047dc 128 0001801b748910df8904ab80
-=Sorter_group_id#bae37141 a3ac5b82 262144 deaf8000018043af79000080
-=Sorter_hold_misread#f9814bd0 a9f8df2f 16384 10dd8000017d00017fabc38000017d00017f82518000017b011480c93b7bc93b7f686580253e7bbaeb80
-=Sorter_read_line#fe5b0372 a7b21805 262144 abc380000001de55800eb080fd7680a311760000800000012a3277000001
-=add_until_event#960600ef 7b923df8 262144 0001801b7488909d881b748888dd88fd768800007ebb348800000100007e00007a
+=Sorter_add_line#e3f7d54b 5cf6f477 131072 254780
+=Sorter_add_lines#f27595cf c3e8783f 32768 0001801b74865c06869e0e8410dd863e8086f980840001016a24841b748fa3b88f38b98fe0408fc3ef84909d7f00017f0001833e80840a0f83585b83bb3483000186000080
+=Sorter_add_window#0d3188cd 684f7405 4096 3e8080d15a80cb1080cb1080baff801b7401a0d001dbd3010001801b74864156860000800001771b748b21e48b000077
+=Sorter_finish#1f6fe25d 5b032b16 128 0001801b7489c64189e09280
+=Sorter_grade#5136a8ed d9ca7d25 131072 1aea80
+=Sorter_group_id#bae37141 46b5be18 262144 deaf8000008004ab79
+=Sorter_hold_misread#f9814bd0 f4007636 16384 10dd8000017d00017f10dd8000017d00017f2b788000017b011480c93b7bc93b7f686580253e7b6aff80
+=Sorter_new#b1d8187a 62584481 128 585b801b7489c64189be0680
+=Sorter_read_line#fe5b0372 4cfe1eb1 262144 825180b6840184d98047a6801de0809e0e7600008000000130fd77000001
+=add_until_event#960600ef 44ed97b6 262144 0001801b7488909d881b748888dd88614d88f9e57ebb348800000100007e00007a
 @./src/tables
 =Cell_new#b2566a50 e6828afb 1024 ff4480000080825174cb1074f08074000274c06d741b7401cb10012e1601253e01000274f0807400010110dd74000174000101000074000001
 =Printer_begin_row_for_Pen#7d485f38 4f99c18e 131072 2a3280
@@ -150,46 +161,53 @@
 =can_align#cd2c7dde ce6c1d28 524288 3a6080
 =digit_count#8d97d4b6 23fd1181 524288 f2ca80909d80c93b8000010110dd8000018000010110dd80585b8025e701f9e580
 @./src/tails
-=Month_new#5d7b655f a6096176 256 10dd8010dd80000001630e80cb1080cb1080baff801b7401a0d001dbd301d18a80b78280000001
+=Month_new#5d7b655f 2049c305 256 10dd8010dd802a3201630e80cb1080cb1080baff801b7401a0d001dbd301d18a806f9480000001
 =Tails_new#146d07ff 00000000 4096 000080
 =Tails_read#5d511fc4 27a94058 32768 91e080cb1080cb1080baff801b7401a0d001dbd3010001801b74861b748ea7518ed46d01b3788e00028ef0808000018e00028e53c78ebb34860001801b74861b748e93368e00018e000283000101000183274b8e00018e0001832a018ebb34860001801b74861b748ee1678e7c598e00028ec5ef8e26c48e769d8e2bbc80d1f88ef080862a258ebb34860001801b74861b748e80b08efd008c8c1c8e00018cb1b18ebb34860001801b74861b748e88f18e490b8ebb348ebb3486000080
+@./src/totals
+=Total_add#4045093d 1e7c2020 4096 6ff780
+=by_boat#097166a9 ecde7014 4 43af801b74945725942a3280
+=by_species#11721926 d971a440 4 0001801b748abb348a0001801b7494e4cf940001801b748aee128a00018abb348a2a3280
+=overall#f942d55e b4a98213 4 0001801b7494c64194000080
+=ranks#02f1b8a9 3c0226c5 8 0001801b748abb348a585b801b748a0dd78a000080
 @./src/units
 =Grams_where#20729264 afdcce09 262144 b78280
 =Millimeters_where#5b718ae2 afdcce09 262144 b78280
 @./src/windows
-=Window_line#c5317858 96520ad5 262144 9d1a80000101000180000080
-=Window_load#5a85c6ea 37a5d22a 4096 12e38000018000010110dd8000018000010110dd80936280000001
-=find_newlines#d7f89d5f d75180af 4096 c641801b7494bb34941b749f10dd9f38b994e0409f754f941b74940e2467171694bb3494000080
+=Window_line#c5317858 2fedb382 262144 c1ce80
+=Window_load#5a85c6ea e8b16b41 4096 12e38000018000010110dd80585b8000010110dd8000018000010110dd80355880000001
+=find_newlines#d7f89d5f 831d58b7 4096 d15a80cb1080cb1080baff801b7401a0d001dbd3010001801b7494e961941b749e10dd9e38b994e0409e046a941b74940d1b673f7e94000080
+=without_ending#12b0e5f2 aa88459d 262144 abc380abc380000101000180000080000001
 @csv/csv
 =Reader_next_row#165b0e62 8957103f 131072 0001800002803e808010dd8000007e54c87e1030017da67ef0e06800027ea83b0100017e14667e000068cb107e1b747e00017700017e10dd7e10dd771b7401cb1001000101000101000001cb107e00017e585b011b747e3e8077cb10771b747700017700010110dd7710dd7700017710dd0110dd010001010001010001010000771b747ea3b80100000100007e
 =Reader_read_all#e437dd28 033fb5ee 65536 00018010dd8276cb0100018210dd82000101abc38200018200017910dd8200028210dd806792010000014ee380000080000079
 =Reader_skip_line_end#14767324 a92efcbb 131072 cb108000017e0002803e80011b7401cb10012e1601253e0100020100010100018010dd80000101cb108000017e0002803e80011b7401cb10012e1601253e0100020100010100018010dd80000101f9e501000080
-=parse_cells#9844f9ec 6f3ba899 65536 303e80253e8000028010dd7a00017a00017a00018093a2840001831b748b46ba8b10dd8b10dd8a253e8a00028b38b986e0408bb1768370f68010dd80000101f080801b748846ba8810dd8810dd88253e8800028838b97ae040887407800001711b747a46ba7910dd7910dd79253e7900027938b96ee0407955a571000180000184a3b8873df4861b74851b748500028510dd803f7e01a3b88093a27f1b747f10dd7fbb340100017f00028410dd841b748400018410dd750001751b747500010100017500018493a285cb10851b7485253e8500028593a2851b7485253e8500028510dd7f00017fbb347f00018500018600007993a28400028000006900028010dd011b740100010110dd800001801b7480000180000180f9e580bb3483
+=parse_cells#9844f9ec 6f3ba899 65536 303e80253e8000028010dd7a00017a00017a00018093a2840001831b748b46ba8b10dd8b10dd8b253e8b00028b38b986e0408bb1768370f68010dd80000101f080801b748846ba8810dd8810dd88253e8800028838b97ae040887407800001721b747a46ba7a10dd7910dd79253e7900027a38b96ee0407a55a572000180000184a3b8873df4861b74851b748500028510dd803f7e01a3b88093a27f1b747f10dd7fbb340100017f00028510dd851b748500018510dd750001751b747500010100017500018593a285cb10851b7485253e8500028593a2851b7485253e8500028510dd7f00017fbb347f00018500018600007993a28400028000006900028010dd011b740100010110dd800001801b7480000180000180f9e580bb3483
 =reader#073fa368 4a87cb82 65536 cb10800001800002803e80011b7401cb10012e1601253e0100020100010100018010dd80000101000180000080
 =rows#bddc9cc3 c59aae2e 65536 825180000080000079
 @std/cores
 =Deal_Dealer_next#2a836268 4f99c18e 1024 2a3280
-=Deal_deal#3c35154d 3de78db5 1024 abc38004ba7d10dd7fcb107f0002741b747200007000007474467e3a2f0100017e00027e61127e00027e00027e10dd01000072caa97e
-=Deal_deal#77249b94 3de78db5 256 abc38004ba7d10dd7fcb107f0002791b747800007700007874467e3a2f0100017e00027e61127e00027e00027e10dd01000001caa97e
-=Deal_deal#bef0f53f 3de78db5 256 abc38004ba7d10dd7fcb107f0002781b747500007300007774467e3a2f0100017e00027e61127e00027e00027e10dd01000001caa97e
+=Deal_deal#3c35154d 3de78db5 1024 abc38004ba7d10dd7fcb107f0002751b747200007000007474467f3a2f0100017f00027f61127f00027f00027f10dd01000071caa97f
+=Deal_deal#77249b94 3de78db5 256 abc38004ba7d10dd7ecb107e0002791b747600007400007874467e3a2f0100017e00027e61127e00027e00027e10dd01000001caa97e
+=Deal_deal#bef0f53f 3de78db5 256 abc38004ba7d10dd7fcb107f0002781b747600007500007774467e3a2f0100017e00027e61127e00027e00027e10dd01000074caa97e
 =Deal_next#192ccea5 4f99c18e 1024 2a3280
-=Deal_next#c039086d 11cf7470 1024 95c680585b7ee4257d585b0100017c00028013757f00028000027f00017b585b7f00028010dd7f10dd7f585b7b10dd80000172000080000001
-=Deal_next#de57e1f0 000849f8 256 95c680585b7ee4257d585b0100017d00017c00028013757f00028000027f00017b585b7f00028010dd7f10dd7e585b7c10dd80000173000080000001
-=Deal_next#edc6e52f 11cf7470 256 95c680585b7de4257d585b0100017c00028013757f00028000027f00017b585b7f00028010dd7f10dd7e585b7c10dd80000176000080000001
+=Deal_next#c039086d 11cf7470 1024 95c680585b7ee4257c585b0100017c00028013757f00028000027f00017b585b7f00028010dd7f10dd7e585b7c10dd80000172000080000001
+=Deal_next#de57e1f0 000849f8 256 95c680585b7ee4257d585b0100017d00017c00028013757f00028000027f00017b585b7f00028010dd7f10dd7e585b7c10dd80000176000080000001
+=Deal_next#edc6e52f 11cf7470 256 95c680585b7de4257d585b0100017c00028013757f00028000027f00017b585b7f00028010dd7f10dd7e585b7c10dd80000173000080000001
 =Deal_store#dcd75dd6 b356655b 512 0002800001019e6880cb1080d02980000101000101000080
-=Deal_take_turn#214455f0 75892b6a 256 10dd80cb10800000010001801b748110dd811b7481da0c8183b87e00018010dd8000007f00007d
-=Deal_take_turn#a63a9fe0 75892b6a 256 10dd80cb10800000760001801b748110dd811b7481da0c8183b87e00018010dd8000007e00007d
-=Deal_take_turn#af6e228b 75892b6a 1024 10dd80cb10800000780001801b748110dd811b7481da0c8183b87e00018010dd8000007e00007d
+=Deal_take_turn#214455f0 75892b6a 256 10dd80cb10800000010001801b748110dd811b7481da0c8183b87e00018010dd8000007e00007d
+=Deal_take_turn#a63a9fe0 75892b6a 256 10dd80cb10800000790001801b748110dd811b7481da0c8183b87e00018010dd8000007e00007d
+=Deal_take_turn#af6e228b 75892b6a 1024 10dd80cb107f00007b00017f1b748110dd811b7481da0c8183b87f00017f10dd7f00007e00007d
 =Deal_wake_waiters#415a3ae4 9884fc83 512 000280585b73000080
-=add_results#211a7642 c05ef44c 128 dbd3801b748122737c0001801b7481f0808100010110dd81abc38100018100010110dd8100018100010110dd812a320110dd8100027d585b7b585b7d000101000080
-=add_results#2cde0a2a 4e86d6f1 64 dbd3801b748122737c0001801b7481f0808100010110dd81abc38100018100010110dd812a320110dd8100027c585b77585b7c000101000080
-=add_results#b49b5cd8 c05ef44c 256 dbd3801b748122737d0001801b7481f0808100010110dd81abc38100018100010110dd8100018100010110dd812a320110dd8100027e585b7a585b7e000101000080
+=add_results#211a7642 c05ef44c 64 dbd3801b748122737d0001801b7481f0808100010110dd81abc38100018100010110dd8100018100010110dd812a320110dd8100027e585b7a585b7e000101000080
+=add_results#2cde0a2a 4e86d6f1 64 dbd3801b748122737b0001801b7481f0808100010110dd81abc38100018100010110dd812a320110dd8100027c585b79585b7c000101000080
+=add_results#b49b5cd8 c05ef44c 256 dbd3801b748122737e0001801b7482f0808200010110dd82abc38200018200010110dd8200018200010110dd822a320110dd8200027f585b7a585b7f000101000080
 =compute_item#0c80a669 f8a54dd6 512 00038000000110dd8067450110dd80cb10801b7480abc380000180000101000101000080000001000001
 =compute_item#8dd5a53f 87fd2485 128 00038000000110dd8067450110dd80cb10801b7480cb10808051808e3f8000018000010110dd80000180000101000001000001000101000080000001000001
 =compute_item#ca169896 f8a54dd6 128 00038000000110dd8067450110dd80cb10801b7480abc380000180000101000101000080000001000001
-=fold_share#236be8f9 487a95b4 16 00018010dd88585b88000188000289585b8984d989585b84585b7f000184000388585b85abc38600010110dd8610dd8600018610dd0110dd01585b01000186000186000188000001000080
-=fold_share#aa3e0acc 487a95b4 8 00018010dd8d585b8d00018d00028d585b8d84d98d585b88585b7f00018900038d585b8aabc38b00010110dd8b10dd8b00018b10dd0110dd01585b0100018b00018b00018d000001000080
-=fold_share#c7c795b4 52e74161 8 00018010dd89585b8900018900028a585b8a84d98a585b85585b7c000389585b86abc38700010110dd8710dd8700018710dd0110dd01585b01000187000187000189000001000080
+=fold_share#236be8f9 487a95b4 16 00018010dd88585b88000188000289585b8984d989585b84585b7c000184000388585b85abc38600010110dd8610dd8600018610dd0110dd01585b01000186000186000188000001000080
+=fold_share#aa3e0acc 487a95b4 8 00018010dd8c585b8c00018c00028d585b8d84d98d585b88585b7f00018900038c585b89abc38b00010110dd8b10dd8b00018b10dd0110dd01585b0100018b00018b00018c000001000080
+=fold_share#c7c795b4 52e74161 16 00018010dd89585b89000189000289585b8984d989585b85585b7f000389585b86abc38700010110dd8710dd8700018710dd0110dd01585b01000187000187000189000001000080
 =memory_left#7b39e124 7d56c68a 2048 3e808000010100018010dd803e808000010100018010dd80000180c77580000001
 =reset_canceled_waits#7f97f956 c1d04584 1024 3e8080585b01000080
 =yield_to_others#07d5387b 4cd93e65 256 3e808010dd01585b01585b80000080
@@ -226,7 +244,7 @@
 =fill_slot#ea3de85c b29fcaf0 256 10dd802a32011b74801b7401585b01000101abc380000180825101cb1001cb1001000101585b0110dd80c93b8000010110dd80cd4980111e0100018000010110dd80000080000001
 =fill_slot#f41a88db a5ad63db 64 10dd802a32011b74801b7401585b01f080011b748000010110dd800001010001800001803e808000018000010110dd8000018043af0110dd8000018000010110dd801b7480585b010001801b7484abc384000284cb1083585b01abc383bb3483000101000180000101585b0100010110dd80cd4980111e0100018000010110dd80000080000001
 @std/hint
-=cold_path#9b73da66 00000000 8192 000080
+=cold_path#9b73da66 00000000 4096 000080
 =no_inline#bdc64ade 00000000 32768 000080
 @std/io
 =File_read_at#368c963d 85be25af 4096 abc38000008004ab01
@@ -263,7 +281,7 @@
 =Bytes_parse_any_digits#a853157b 0b24ce05 2048 10dd800000800001011b74017c1301c93b011b740127890182180100010100010110dd011b7401bc930175a10100000132d801bb3401000001000001
 =Bytes_parse_digits#83df6be4 a61ca838 524288 10dd8010dd801b7480000170abc38000018000010110dd800000802a3270
 =Bytes_quick_int#93b3fae6 a5684235 524288 10dd801b7480000001cb108033ef7f1b747f1b747f00010159407f10dd7f3f527f2a327c
-=Bytes_strip_suffix#ee20b2ae 553a35ed 262144 cb1080f0808000028042c95f000080
+=Bytes_strip_suffix#ee20b2ae 553a35ed 524288 cb1080f0808000028042c97e00007e
 =Bytes_trim#62fb3c28 62aef67a 262144 30fd80
 =Bytes_trim_end_chars#5fadb8aa 59dc4429 262144 0001801b748054c88057ce8000015f000280f08066000080
 =Bytes_trim_start_chars#690d4b31 a8cbcff2 262144 0001801b74801b748057ce80000101000280bb3401000080
@@ -276,34 +294,30 @@
 =List_put_le#f232c5f2 44e0d143 524288 769380
 =LogLine_formed#bec5dee6 22255968 4 000180abc38b00028b10dd01422501cb108bcb10019e0e01cb108bcb108bcb108bcb100110dd8b10dd8b10dd8bcb108bcb1001cb108bcb1001cb108bcdcb0100018b00018b00018b00028ba3b801758801585b8b00018b00018b00018b000080
 =Map_clear#8cfbcaaa 5c146f1a 4096 1b74801b747e64527e00017e00028000007e00007e
-=Map_find#0cf15701 d5a099e4 262144 1b74800001711b74763e807500016bbb347500017100007178a58010dd80585b8043af01000180abc301585b0143af0178a501abc30100010100010100000124e780599b7fc93b7f000101a3b87b00016d00017b00048000007f00007b82516d00016600016d00006d000001
-=Map_find#130de199 eb2b450b 262144 1b748000017d1b748010dd8000017bbb348000017a00007d78a57f10dd7f585b7f43af0100017fabc301585b0143af0178a501abc30100010100010100000124e77fcad97ec93b7e000101a3b87c00010100017c00047f00007e00007c825101000101000101000001000001
-=Map_find#3a977e2b d5a099e4 32768 1b748000016c1b74703e8070000101bb347000016c00006c78a58010dd80585b8043af01000180abc301585b0143af0178a501abc30100010100010100000124e780599b80c93b80000101a3b87900017000017900048000008000007982517000017000016a000070000001
-=Map_find#4ed204b7 8c3a0502 8192 1b74800001801b7480000280000180bb347a00017500008078a57810dd78585b7843af01000178abc301585b0143af0178a501abc30100010100010100000124e778d26078c93b78000101a3b87300016b00017300047800007800007382516b00016900016800006b000001
-=Map_find#528b3275 8c3a0502 262144 1b74800001011b7401000201000101bb340100010100000178a58010dd80585b8043af01000180abc301585b0143af0178a501abc30100010100010100000124e780d26080c93b80000101a3b877000101000177000480000080000077825101000101000101000001000001
-=Map_find#5bdf9a6d 8c3a0502 262144 1b74800001801b7483000283000180bb348100017000008078a57510dd75585b7543af01000175abc301585b0143af0178a501abc30100010100010100000124e775d26075c93b75000101a3b86b00010100016b00047500007500006b825101000101000101000001000001
-=Map_find#b3daca63 eb2b450b 16384 1b74800001701b747410dd74000170bb347300010100007078a58010dd80585b8043af01000180abc301585b0143af0178a501abc30100010100010100000124e780cad980c93b80000101a3b86d00016d00010100048000008000000182516d00016d00010100006d000001
+=Map_find#0cf15701 d5a099e4 262144 1b74800001701b74743e807400016bbb347400016f00007078a58010dd80585b8043af01000180abc301585b0143af0178a501abc30100010100010100000124e780599b80c93b80000101a3b87900016700017900048000008000007982516700015f000167000067000001
+=Map_find#130de199 eb2b450b 262144 1b748000017d1b748110dd8000017bbb348000017a00007d78a57f10dd7f585b7f43af0100017fabc301585b0143af0178a501abc30100010100010100000124e77fcad97ec93b7e000101a3b87c00010100017c00047f00007e00007c825101000101000101000001000001
+=Map_find#3a977e2b d5a099e4 32768 1b748000016c1b74703e8070000101bb347000016c00006c78a58010dd80585b8043af01000180abc301585b0143af0178a501abc30100010100010100000124e780599b80c93b80000101a3b87900016f00017900048000008000007982516f00016f00016a00006f000001
+=Map_find#528b3275 8c3a0502 262144 1b74800001011b7401000201000101bb340100010100000178a58010dd80585b8043af01000180abc301585b0143af0178a501abc30100010100010100000124e780d26080c93b80000101a3b872000101000172000480000080000072825101000101000101000001000001
+=Map_find#878cc5a1 8c3a0502 262144 1b74800001801b7483000283000180bb348100017100008078a57910dd79585b7943af01000179abc301585b0143af0178a501abc30100010100010100000124e779d26079c93b79000101a3b87200016200017200047900007900007282516200016100015e000062000001
+=Map_find#b3daca63 eb2b450b 16384 1b74800001701b747410dd74000170bb347300010100007078a58010dd80585b8043af01000180abc301585b0143af0178a501abc30100010100010100000124e780cad980c93b80000101a3b86e00016e00010100048000008000000182516e00016e00010100006e000001
+=Map_find_room_by_probing#546ffee7 83fbf4f0 256 0f7880585b8078a580585b8043af014a6d8078a57e46ba7e00007eabc37eabc301585b0143af01585b0100047e00000100007e2a3201000001
 =Map_find_room_by_probing#798e6507 83fbf4f0 512 0f7880585b8078a580585b8043af014a6d8078a58046ba80000080abc379abc301585b0143af01585b010004790000010000792a3201000001
-=Map_find_room_by_probing#8b344856 83fbf4f0 512 0f7880585b8078a580585b8043af014a6d8078a57c46ba7c00007cabc37fabc301585b0143af01585b0100047f00000100007f2a3201000001
-=Map_find_room_by_probing#f61597ee 83fbf4f0 1024 0f7880585b7f78a580585b8043af014a6d8078a57a46ba7a00007aabc380abc301585b0143af01585b010004800000010000802a3201000001
-=Map_keys#4e913189 320fb825 128 0001801b7484bb3484000080
-=Map_position_or_insert#1401bbee 3e30ce52 32768 abc380000001733c80
-=Map_position_or_insert#372c5cd8 3e30ce52 8192 abc380000080733c76
-=Map_position_or_insert#969f266b 3e30ce52 65536 abc380000080733c74
+=Map_find_room_by_probing#8b344856 83fbf4f0 512 0f7880585b7f78a580585b8043af014a6d8078a57b46ba7b00007babc37fabc301585b0143af01585b0100047f00000100007f2a3201000001
+=Map_find_room_by_probing#f61597ee 83fbf4f0 512 0f7880585b8078a580585b8043af014a6d8078a57b46ba7b00007babc37fabc301585b0143af01585b0100047f00000100007f2a3201000001
+=Map_position_or_insert#00723533 3e30ce52 65536 abc380000080733c78
 =Map_position_or_insert#c58581e5 3e30ce52 32768 abc380000080733c79
 =Map_position_or_insert#dfded030 3e30ce52 32768 abc380000001733c80
-=Map_probe#530a5d86 ecea4d65 1024 43af801b7480aad68078a5800001011030801b7480000080000001599b763f52763f7e01000001
-=Map_probe#84f08b46 ecea4d65 128 43af801b7480aad68078a57c00010110307c1b747c00007c000001599b7f3f527f3f7e01000001
-=Map_probe#f5a3b188 0bb2b497 256 43af801b7480aad68078a5800001011030801b7480000080000001cad9793f52793f7e01000001
+=Map_probe#530a5d86 ecea4d65 512 43af801b7480aad68078a5800001011030801b7480000080000001599b723f52723f7e01000001
+=Map_probe#d3cfdd4e ff391fb3 128 43af801b7480aad68078a5800001011030801b7480000080000001d260783f52783f7e01000001
+=Map_probe#f5a3b188 0bb2b497 512 43af801b7480aad68078a5800001011030801b7480000080000001cad9793f52793f7e01000001
 =Map_put#0b1e23c6 ab9f33e2 512 cb10802a32011b74800001801b7482000281000101bb348100018010dd800001011b748000018078a57910dd79585b7943af0124e779d26001c93b01000101a3b87900010100017910dd7900010110dd791b7479000201c45379645201000279000179a38f010001010001010005800001018cf57900bd01000180000080000001000001
-=Map_put#b129ba2b ab9f33e2 512 cb10802a32011b74800001801b7483000282000101bb348200018010dd800001011b748000017f78a57a10dd7a585b7a43af0124e77ad26001c93b01000101a3b87a00010100017a10dd7a00010110dd7a1b747a000201c4537a64520100027a00017aa38f760001010001760005800001018cf57a00bd76000180000080000001000001
-=Map_put#cbe4f5c8 abdf936e 32768 cb10802a32011b74800001761b747b3e807a000101bb347a00017610dd760001011b747600017678a58010dd80585b8043af0124e780599b01c93b01000101a3b88000017200018010dd8000010110dd801b7480000201c45380645201000280000180a38f750001010001750005800001018cf58000bd75000180000080000001000001
-=Map_put#e14a24af ab9f33e2 256 cb10802a32011b748000017f1b748100027f000101bb347f00017f10dd7f0001011b747f00017f78a57d10dd7d585b7d43af0124e77dd26001c93b01000101a3b87d00017200017d10dd7d00010110dd7d1b747d000201c4537d64520100027d00017da38f760001010001760005800001018cf57d00bd76000180000080000001000001
+=Map_put#6230a17f ab9f33e2 4096 cb10802a32011b748000017e1b7482000281000101bb348100017e10dd7e0001011b747e00017d78a57e10dd7e585b7e43af0124e77ed26001c93b01000101a3b87e00016b00017e10dd7e00010110dd7e1b747e000201c4537e64520100027e00017ea38f780001010001780005800001018cf57e00bd78000180000080000001000001
 =Map_put#e22eeae5 abdf936e 2048 cb10802a32011b74800001731b74773e8077000101bb347700017310dd730001011b747300017278a58010dd80585b8043af0124e780599b01c93b01000101a3b88000017100018010dd8000010110dd801b7480000201c45380645201000280000180a38f730001010001730005800001018cf58000bd73000180000080000001000001
 =Map_put#e58ab68b cbac47ef 32768 cb10802a32011b748000017d1b748110dd80000101bb348000017d10dd7d0001011b747d00017d78a57f10dd7f585b7f43af0124e77fcad901c93b01000101a3b87f00010100017f10dd7f00010110dd7f1b747f000201c4537f64520100027f00017fa38f730001010001730005800001018cf57f00bd73000180000080000001000001
 =Map_reserve#e734a675 84cc1651 256 cb108000007e993a7ecb10730e6f73000201c453736452010002731b74731b74732a327322880100007e
-=Map_set#74d5ff61 cbac47ef 8192 cb10802a32011b74800001791b747d10dd7d000101bb347d00017910dd790001011b747900017978a58010dd80585b8043af0124e780cad901c93b01000101a3b88000017100018010dd8000010110dd801b7480000201c45380645201000280000180a38f770001010001770005800001018cf58000bd77000180000080000001000001
-=Map_set#f4a9d3b8 ab9f33e2 64 cb10802a32011b748000017d1b7482000281000101bb348100017d10dd7d0001011b747d00017d78a57f10dd7f585b7f43af0124e77fd26001c93b01000101a3b87f00017300017f10dd7f00010110dd7f1b747f000201c4537f64520100027f00017ea38f790001010001790005800001018cf57e00bd79000180000080000001000001
+=Map_set#74d5ff61 cbac47ef 8192 cb10802a32011b74800001791b747d10dd7d000101bb347d00017910dd790001011b747900017978a58010dd80585b8043af0124e780cad901c93b01000101a3b88000017200018010dd8000010110dd801b7480000201c45380645201000280000180a38f770001010001770005800001018cf58000bd77000180000080000001000001
+=Map_set#be068a46 abdf936e 32768 cb10802a32011b74800001761b747b3e807a000101bb347a00017610dd760001011b747600017678a58010dd80585b8043af0124e780599b01c93b01000101a3b88000016e00018010dd8000010110dd801b7480000201c45380645201000280000180a38f750001010001750005800001018cf58000bd75000180000080000001000001
+=Map_set#f4a9d3b8 ab9f33e2 64 cb10802a32011b748000017d1b7482000281000101bb348100017d10dd7d0001011b747d00017d78a57f10dd7f585b7f43af0124e77fd26001c93b01000101a3b87f00010100017f10dd7f00010110dd7f1b747f000201c4537f64520100027f00017fa38f790001010001790005800001018cf57f00bd79000180000080000001000001
 =Map_values#5a56c255 320fb825 4096 0001801b7487bb3486000080
 =Map_values#8ad751cf 320fb825 4 0001801b7494bb3494000080
 =Set_of#0db4a01b da261cfa 128 43af801b74853e808410dd84c8c480bb3484000080
@@ -321,14 +335,14 @@
 =Slice_prefetch#3cf626b2 00000000 32768 000080
 =Slice_prefetch#b33a342c 00000000 1024 000080
 =Slice_radix_pass#5a8ec3c1 21a7505a 128 c5ef801b749525c19510dd800000010b6f80d71001997901000001ae1380bb3480ebf480000001c06d801b74953379950001801b749801ce980001801b74955d92951b749500019583b895cb1080cb10010000800001011b74011b74011b740100000170f601cb1001cb100154c8014cfb01bb3401000001
-=Slice_radix_pass#9e6614e9 3e45a6cc 4 c5ef801b7494fa919410dd800000010b6f80d71001997901000001ae1380bb3480ebf480000001c06d801b7494d2d1940001801b749401ce940001801b7494b558941b749400019483b894cb1080cb10010000800001011b74011b74011b740100000170f601cb1001cb100154c8014cfb01bb3401000001
-=Slice_radix_pass#b93ba6cd db2c1d56 8 c5ef801b7497aced9710dd800000010b6f80d71001997901000001ae1380bb347febf480000001c06d801b7497fdbc970001801b749101ce910001801b7497e170971b749700019783b897cb1080cb10790000800001791b748f1b748f1b748f00000170f68fcb108fcb108f54c88f4cfb7fbb348f000079
+=Slice_radix_pass#6b262b8c db2c1d56 8 c5ef801b7497aced9710dd800000010b6f80d71001997901000001ae1380bb347febf480000001c06d801b7497fdbc970001801b749101ce910001801b7497e170971b749700019783b897cb1080cb10790000800001791b748f1b748f1b748f00000170f68fcb108fcb108f54c88f4cfb7fbb348f000079
+=Slice_radix_pass#6df519c3 3e45a6cc 4 c5ef801b7494fa919410dd800000010b6f80d71001997901000001ae1380bb3480ebf480000001c06d801b7494d2d1940001801b749401ce940001801b7494b558941b749400019483b894cb1080cb10010000800001011b74011b74011b740100000170f601cb1001cb100154c8014cfb01bb3401000001
 =Slice_radix_sort#fd663b0e 30efa95f 128 000180cb1080cb1080cb1080ba4980af4a80f0800100018010dd800001011b74800000012a3280000001
-=Slice_sort_by_saved_keys#d049b665 c1e3b72e 4096 cb10800001801b74861b7488e76b88cdcb017d9788000288000286cdcb867d9701000286000186000286cdcb867d9701000186000288f08086bb3486000080abc3010000010001011b7401bb3401585b011b7401bb340130fd01
+=Slice_sort_by_saved_keys#6a3791c4 c1e3b72e 4096 cb10800001801b74861b7488e76b88cdcb017d9788000288000286cdcb867d9701000286000186000286cdcb867d9701000186000288f08086bb3486000080abc3010000010001011b7401bb3401585b011b7401bb340130fd01
 =Slice_sort_keyed#6a995ed4 3e67bcca 128 28da804e768010dd800001741b74803e8080000180585b7610dd8000018010dd0110dd01000101ba8a01000101000080
-=Slice_try_insertion_sort#289b65bd a44d09cc 4 44e7801b749bc4f39b0001981b749cdba09cf0809b54c898000001c5ef98bb349b000080
+=Slice_try_insertion_sort#34487a9d 8878d905 4 44e7801b7494b933940001011b74018e5001f0800154c801000001c5ef01bb3494000080
+=Slice_try_insertion_sort#41350299 a44d09cc 4 44e7801b749bc4f39b0001981b749cdba09cf0809b54c898000001c5ef98bb349b000080
 =Slice_try_insertion_sort#7feae14c d2950860 128 44e7801b7495909d9500018e1b749066c990f0808e54c88e000001c5ef8ebb3495000080
-=Slice_try_insertion_sort#efd44dcc 8878d905 4 44e7801b7494b933940001011b74018e5001f0800154c801000001c5ef01bb3494000080
 =Str_contains#d12311e2 2f671a1d 65536 1a7080
 =Str_longer_character#75ea3fe3 e852cc22 8192 cb10801b74801fbf80cb10011b740182da011b74013f5201000101cb1001ca5101000101000101af2001cb1001cb100100010100010110dd01000101000001
 =Str_next_char#c6de41f8 e8b362df 524288 10dd8000007a1b74803f528075c2741b7401cb10012e1601253e010002740000742a3201
@@ -337,20 +351,33 @@
 =Text_add_int#b94fedba f617a545 32768 cb10801b7480271f7d585b7f000080
 =Text_push_char#36f18d59 bf7107e5 512 af20803f52809e7b79ff73791b7401ff7301609c01000101000079
 =WordParts_list#fbe7c2b9 1abea02a 32 0001800001821b748210dd8010dd8010dd8010dd80253e80000280bb340110dd8200018054c880bb347f1b748410dd8310dd8310dd8310dd83253e83000283000101bb348300017fbb347d86447f5a647dbb347d9def0110dd0110dd0110dd01253e01000201000101bb340100017dabc37dbb340100017d00018010dd82000180000080
-=add_cell#e222fd5b f94887c0 65536 00bd8046ba801886808251672a3267000001
-=ascii_prefix_size#0c0b6378 aeaa3175 262144 cb108030fd5f1b74801b747f10dd7f000101ee007f7fbb7800017f1b7488cb108738b96ce04087cad97f00017fa8bc6871fc65ae926800017fbb347e1b7486cb108638b979e040865f7b7e310577f5787e00017abc7f7d70270100010100010110dd80000177000180000080
-=build_table#18911931 59939b62 32 43af801b748010dd8010dd8000010110dd801b7401585b801b748610dd86585b8643af01bb3486585b801b748612e3863f7e8610dd80f43580bb34012a3201
+=add_cell#e222fd5b f94887c0 65536 00bd8046ba801886808251652a3265000001
+=ascii_prefix_size#0c0b6378 aeaa3175 262144 cb108030fd5f1b74801b748010dd7f000101ee007f7fbb7800017f1b7488cb108738b96ce04087cad980000180a8bc6971fc65ae9269000180bb347e1b7486cb108638b979e040865f7b7e310577f5787e00017abc7f7d70270100010100010110dd80000177000180000080
+=build_table#3d1d142d 59939b62 256 43af801b748010dd8010dd8000010110dd801b747e585b7e1b748510dd84585b8443af01bb3484585b801b748712e3873f7e8710dd80f43580bb34012a3201
 =build_table#5ea1c41d 59939b62 512 43af801b748010dd8010dd8000010110dd801b747f585b7b1b748110dd81585b8143af01bb3481585b801b748d12e38d3f7e8d10dd80f43580bb34012a3201
-=build_table#85d8703b 59939b62 8 43af801b748010dd8010dd8000010110dd801b747e585b7e1b748410dd84585b8443af01bb3484585b801b748812e3883f7e8810dd80f43580bb34012a3201
 =build_table#c4d3a8ea 59939b62 16 43af801b748010dd8010dd8000010110dd801b7480585b7b1b748110dd81585b8143af01bb3481585b801b748f12e38f3f7e8f10dd80f43580bb34012a3201
 =build_table#c9fbf21e 59939b62 256 43af801b748010dd8010dd8000010110dd801b747f585b7c1b748210dd82585b8243af01bb3482585b801b748b12e38a3f7e8a10dd80f43580bb34012a3201
 =build_table#d2ab284f 59939b62 512 43af801b748010dd8010dd8000010110dd801b7479585b801b748610dd86585b8643af01bb3486585b801b748712e3863f7e8610dd80f43580bb34012a3201
-=cells_for#2e12c130 18dfdc31 1024 585b801b74831b7483000201c45383645201000283bc9381000080
+=cells_for#2e12c130 18dfdc31 2048 585b801b74821b7482000201c45382645201000282bc9381000080
 =choose_index#ecc84296 f7564351 2048 277280
 =digits_to_ascii#dd655fda 268d4c75 32768 e8a1801b7486719c86000080
-=eight_digits#3a62d901 e686137c 1048576 0e9c80
+=eight_digits#3a62d901 e686137c 524288 0e9c80
 =either#b5b41935 00000000 1048576 000080
-=empty_table#c4ae253a cb5e209e 1024 70278000017e000080
+=empty_proof_only#198a8a43 00000000 131072 000080
+=empty_proof_only#2d476cd0 00000000 524288 000080
+=empty_proof_only#3fef4f53 00000000 131072 000080
+=empty_proof_only#52d2eab1 00000000 2048 000080
+=empty_proof_only#60d30398 00000000 262144 000080
+=empty_proof_only#80e8a944 00000000 32768 000080
+=empty_proof_only#84a85548 00000000 8388608 000080
+=empty_proof_only#8b823251 00000000 262144 000080
+=empty_proof_only#90b9f745 00000000 524288 000080
+=empty_proof_only#991a3d2e 00000000 1048576 000080
+=empty_proof_only#b695fc16 00000000 262144 000080
+=empty_proof_only#bb800145 00000000 4096 000080
+=empty_proof_only#e144c2b4 00000000 4194304 000080
+=empty_proof_only#e91153d5 00000000 8388608 000080
+=empty_table#c4ae253a cb5e209e 2048 70278000017e000080
 =fill_cell#cae1a22a 3f90226a 2048 3e808000000115bd80
 =first_candidates#16b904da 85d58736 8 312a803450809c27011b740192fc0138b901e04001a3b801000101bb3401000180a3b880000001ae92801b748a92fc8a38b981e0408af080801b748a92fc8a38b982e0408a520480
 =first_index_in_long#efe429f4 64989482 4 f080801b748dbb348d1b7497b1179700028d000101bb348dbb34801b748ab1178a00028000010100018010dd80000080bb34011b740110dd0138b901e040015f7b01d5e601f57801000001319901
@@ -358,16 +385,15 @@
 =four_digits_to_ascii#121f4ab4 35a24ced 16384 71f8801b7485719c84000080
 =mark_groups#3e1f3289 80daac0d 64 0001801b7486282a85346d81000285000185000080
 =needs_larger_table#a3ba8fd3 87bdb215 2048 197980000201c45380645201000080
-=next_lead#27c4a160 08711906 2048 e17b8000010110308010dd800002803bab0120c180000180e76b0199c701fc4701bb3401345001bb34013c8001000101000101cb1d010001801b7484a3b884e8658300028399c701fc4783bb348334507fbb347e3c807000017f0001837a02831b74804e7480000280137579000080
-=plan_table#f67f095b 57e6c10a 1024 98d48000000100000178a58000018058f580253e80000080000001
+=next_lead#27c4a160 08711906 1024 e17b8000010110308010dd800002803bab0120c180000180e76b0199c701fc4701bb3401345001bb34013c8001000101000101cb1d010001801b7483a3b883e8658200028199c701fc4781bb348134507cbb347c3c807400017c0001817a02811b74804e748000028013757a000080
+=plan_table#f67f095b 57e6c10a 2048 98d48000000100000178a58000018058f580253e80000080000001
 =quick_hash_native#2ff74346 575533f1 32768 a0c58055c50165e501000101331480779b80779b011c3a8055c50165e501000101331480779b80779b01aeb080cb1080c99c807c990165e5011cd301000080
-=quick_hash_native#52bdaf92 941ad7cc 1024 b3148065e501320d80ee007e1b747fa47c7b65e57bbb347b6d3f7e65e57e00017ecb107ed2e87765e5770001771b747dd5ee7d65e57d00017d55c50165e50100010100017d00017edf6680cb1001c99c017c998065e5011cd380000080
 =quick_hash_native#55cea02f 9d6f2da0 262144 a0c58055c50165e501000101331480779b80779b011c3a8055c50165e501000101331480779b80779b01689e8055c50165e501000101331480779b01779b800fce808a940155c50165e501000101331401779b01779b01bbe401df6680cb1080c99c017c998065e5801cd380000080
 =quick_hash_native#56effffc dfc4f138 32768 a0c58055c50165e501000101331480779b80779b01aeb080cb1080c99c807c990165e5011cd301000080
-=quick_hash_native#5ea7c945 e6c000c4 262144 9a598055c50165e501000101331480779b80779b01aeb080cb1080c99c807c990165e5011cd301000080
-=quick_hash_native#e74528df 941ad7cc 262144 b3148065e501320d80ee00751b7476a47c7265e572bb34726d3f7565e575000175cb1080d2e86e65e56e00016e1b7480d5ee8065e58000018055c50165e501000101000180000180df6680cb1001c99c017c998065e5011cd380000080
+=quick_hash_native#5ea7c945 e6c000c4 131072 9a598055c50165e501000101331480779b80779b01aeb080cb1080c99c807c990165e5011cd301000080
+=quick_hash_native#e74528df 941ad7cc 262144 b3148065e501320d80ee00751b7476a47c7265e572bb34726d3f7565e575000175cb1080d2e86f65e56f00016f1b7480d5ee8065e58000018055c50165e501000101000180000180df6680cb1001c99c017c998065e5011cd380000080
 =quick_hash_native#f5abfffe 941ad7cc 64 b3148065e501320d80ee00011b7401a47c0165e501bb34016d3f0165e501000101cb1080d2e80165e5010001011b7480d5ee8065e58000018055c50165e501000101000180000180df6680cb1001c99c017c998065e5011cd380000080
-=rest_is_utf#0082ef52 8ac8f84f 16384 cb1080cb1080bc8180bc8180f2b78000018054c88054c8802e168000028000028044e7801b7483ae92821b748ce8c18c000282bb34821b748c77a88c8e5282bb348010dd82680801000182000101000180000101000080cb1073cb1071bc816ebc816ef2b76e00016e54c87154c8712e167100027100027144e7711b7473ae92721b747ae8c17a000272bb34721b747a77a87a8e5272bb346f10dd726808010001720001010001710001010000710001721b74791b7479cb1073cb107346ba7310dd7310dd7300017310dd7310dd73000173183773909d731b747300017346ba0193a201cb10011b740100010146ba0193a201cb10010001010001010001010001010001010001731b7479000101bb3479000172000072
+=rest_is_utf#0082ef52 8ac8f84f 16384 cb1080cb1080bc8180bc8180f2b78000018054c88054c8802e168000028000028044e7801b7483ae92821b748ce8c18c000282bb34821b748c77a88c8e5282bb348010dd82680801000182000101000180000101000080cb1074cb1071bc816ebc816ef2b76e00016e54c87154c8712e167100027100027144e7711b7474ae92721b747ae8c17a000272bb34721b747a77a87a8e5272bb346f10dd726808010001720001010001710001010000710001721b747a1b747acb1073cb107346ba7310dd7310dd7300017310dd7310dd73000173183773909d731b747300017346ba0193a201cb10011b740100010146ba0193a201cb10010001010001010001010001010001010001731b747a000101bb347a000172000072
 =u64_mul_high#98b4209f 942dc7f2 1048576 b97480
 =up_to_four_digits#4bbf96c5 61969e46 16384 aa5280
 @std/system
