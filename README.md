@@ -58,25 +58,45 @@ A log is read fastest from a file, with just the seven columns in the order abov
 | Step | In src/ |
 |-|-|
 | Each core reads its own parts of the log, 64 KB at a time | input, parts, windows |
-| SIMD reads the measurements of 16 lines at once, and a line's boat, species and state are looked up by their bytes | sorter, tails, heads |
+| SIMD reads the measurements of 16 lines at once, and a line's boat, species and state are looked up by their bytes | sorter, tails, heads, names |
 | SIMD grades 32 fish of a species at once, and each stretch of the log is sorted by lot, in four bytes a fish | blocks, piles, batches |
-| The batches are joined, and their lots are boxed | night, lots, boxing |
-| Every core makes pieces of the packing list and the report, which are written in order | packing, rows, report, tables, reasons, output |
+| The batches are joined, and their lots are boxed | night, accounts, lots, boxing |
+| Every core makes pieces of the packing list and the report, which are written in order | packing, rows, report, totals, tables, reasons, output |
 
-src/grading.stet and src/plain/ are the plain version, which handles one fish at a time. The command doesn't run src/plain/, which is there for the tests to compare it with.
+src/grading.stet and src/plain/ are the plain version, which handles one fish at a time. The command doesn't run src/plain/, which is there for the tests to compare it with. src/landed.stet has the words that the claims share, and src/proofs/ has their lemmas.
 
 ## What's proved
-Of the code that the command runs:
-- For a block of fish, the SIMD grades, flags and whole weights equal the plain version's, for every fish and table.
-- By those grades, no fish is passed for sale as larger or fresher than it is, or with a weight that doesn't suit its length. A sound fish is passed, at the best grade that it qualifies for.
-- A fish is added to the open box if it fits in the room that's left there, and otherwise starts a new one.
+All of this is about the code that the command runs, in a run that doesn't crash. The main claims are on `Night`, in src/night.stet.
 
-Of the plain version only:
-- Each fish that has been read is placed exactly once: in the lot for its own boat, species, state and grade, or on the inspection list. Together those weigh what was read, to the gram.
-- A box weighs what its fish do, and a lot what its boxes do. No box is empty, and only a box with one fish can be over its lot's limit.
+Placing and weighing:
+- Each fish that's read is placed exactly once, with its own line number and weight: in a lot for its own boat, species, state and grade, or on the inspection list. The grade is the one that the plain version of grading gives it.
+- The lots and the inspection list weigh what was read, to the gram. The landing totals together have that weight and that many fish.
 - Grouping the totals by boat or by species gains or loses no fish and no gram.
 
-## What's only tested or checked at run time
-That the command places, boxes and adds up the fish as the plain version does is only tested. So are reading the rules and the log, filling the blocks, giving a lot its species' box limit, and printing.
+Boxes:
+- A lot's weight and its counts of fish and boxes are those of its rows in the packing list. No box is empty, and only a box with one fish is over the limit for the lot's own species.
+- A fish is added to the open box if it fits in the room that's left there, and otherwise starts a new one.
+- The packing list's pieces, in order, are its heading, a row for each fish of each lot and a row for each fish on the inspection list, byte for byte. The tables that spell its numbers are checked as the program is built.
 
-Tests compare the command's report and packing list with the plain version's, byte for byte, on random and damaged logs that are cut into parts at random. They compare the plain version with a slow model, and both fast readers with the general one. A simulation fails the disk as the packing list is saved. test/full_night.sh audits 400,000 fish through the built program. Sums are checked for overflow, and ids for range, at run time.
+Grading:
+- For a block of fish, the SIMD grades, flags and whole weights equal the plain version's, for every fish and table.
+- By those grades, no fish is passed for sale as larger or fresher than it is, or with a weight that doesn't suit its length. A sound fish is passed, at the best grade that it qualifies for.
+
+Reading:
+- If the log doesn't change while it's read, neighboring parts meet at the start of a line, and a part's batches have each of its lines once, wherever its windows and batches end. Each line that the batches have, unless it's blank, gives one fish, and the lines are numbered in the order that the batches are joined.
+- Two boats never share an id or an account. A line only takes a remembered boat, species and state from an earlier line that began with the very same bytes.
+- When the SIMD reader takes a line, its length, weight, temperature and age are what the general reader's parsers give for the line's last four cells, at any sale time.
+
+src/plain/ has its own proofs that it places each fish once, keeps the rules about boxes and adds up its totals.
+
+## What's only tested or checked at run time
+The proofs stop at these, which are only tested:
+- **What a line says.** That's reading the rules and the header, the general reader's splitting of a line into cells and its parsers, and that the SIMD reader is only used for the usual columns. It's also that a line's head, and its last four cells, are split the same way whatever is in the rest of the line.
+- **Sharing out the work,** in src/input.stet and src/output.stet. That's cutting a pipe into parts, grading every part under the same rules, joining all their batches in order, and writing all the pieces in order.
+- **The report's text,** and the reasons that it gives for inspection.
+- **Which boat's and species' row of the totals** a fish is counted in, the Whole kg column before it's grouped, and the footnotes.
+- **The order** of the lots, of the fish in each, and of the inspection list, and that like fish make only one lot.
+
+Tests compare the command's report and packing list with the plain version's, byte for byte, on random and damaged logs that are cut into parts at random, under the demo's rules and under made-up rules and sale times. They compare the plain version with a slow model, and both fast readers with the general one. A simulation fails the disk as the packing list is saved. The scripts in test/ run the built program: they audit 400,000 fish, fill a batch with as many boats as it can hold, and compare the real vector instructions with the general reader.
+
+Sums are checked for overflow, and indexes and ids for range, at run time.
