@@ -59,6 +59,16 @@ test "the inspection list gives every reason, and counts blank lines" with scena
   })
 }
 
+test "a log that ends inside a time's offset doesn't make its last fish fresher" with scenarios {
+  // The fish is 24 h 20 min old, so it's past grade E. At +05 it would be half an hour younger.
+  input = "{header}\nAda,COD,whole,600,2000,1,2027-01-06T10:10:00+05:30".trim_suffix(":30")
+  with_tool(() => {
+    outcome = run_command(usual_options, input: input)
+    expect outcome.stdout.contains("   2  Ada   COD          2.000  unusable catch time\n")
+    expect outcome.exit_code == 1
+  })
+}
+
 test "nothing is printed if the input can't be used" with scenarios {
   with_tool(() => {
     expect run_command("{usual_options} x") == refusal("x: no such file or folder")
