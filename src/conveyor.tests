@@ -1,3 +1,5 @@
+import random
+import ./logs
 import ./samples { demo_rules, header, sale_time }
 
 const sound_line = "Havbris,COD,gutted,600,2000,-0.5,2027-01-07T04:00:00Z"
@@ -62,6 +64,13 @@ test "no cell is trusted if the line can't be lined up with the header" {
   damaged =
     each(sound_line.replace("-0.5", "-0,5"), sound_line.replace("600,", ""), `"` + sound_line)
   expect entry_of(damaged) == :misread(Misread { line: 2, faults: [:damaged_line] })
+}
+
+test "a line in the usual order is never graded if it's cut short" (seed: u32) {
+  var rng = random.new(seed)
+  text = logs.any_cells(edit rng, 20).join(",")
+  var reader = primed_reader(header, text)
+  for size in 0..text.size { expect reader.read(3, text.bytes[..size]) is :misread(_) }
 }
 
 test "a misread fish keeps its weights" {
