@@ -116,7 +116,7 @@ fn Reader.read_usual(edit self, line: Int, text: [u8]) -> Measured? {
     grams: try parse_weight(cells.get(:weight_g)),
     length: try parse_length(cells.get(:length_mm)),
     temperature: try parse_temperature(try cells.get(:temp_c).utf8()),
-    age: try age_at(@sale_time, try time.parse(cells.get(:caught_at))),
+    age: try age_at(@sale_time, try parse_time(cells.get(:caught_at))),
   }
 
   if cells.get(:boat) == unknown_name.bytes { return none }
@@ -184,7 +184,7 @@ fn Reader.read_any(edit self, line: Int, text: [u8]) -> Entry {
   length = parse_length(cells[@position(:length_mm)])
   grams = parse_weight(cells[@position(:weight_g)])
   temperature = parse_temperature(cells[@position(:temp_c)])
-  caught = time.parse(cells[@position(:caught_at)])
+  caught = parse_time(cells[@position(:caught_at)])
   age = if caught is some(moment) { age_at(@sale_time, moment) } else { none }
 
   if boat_name is some(name)
@@ -293,6 +293,14 @@ fn parse_measurement(cell: [u8]) -> Int? {
 }
 
 pub fn parse_temperature(cell: Str) -> Millidegrees? { i32.of((try Thousandths.read(cell)).units) }
+
+// The library also takes an offset with no minutes, but +05 may be all that was written of +05:30.
+pub fn parse_time(cell: [u8]) -> Moment? {
+  // It reads the spellings that the SIMD reader takes, which end as in 00Z or +05:30.
+  claim if cell.get(cell.size - 3) is some('0'..='9' | ':') { result == time.parse(cell) }
+
+  if cell.get(cell.size - 3) is some('+' | '-') { none } else { time.parse(cell) }
+}
 
 // Rounds up, so that a fish that's a moment past a limit doesn't pass it.
 pub fn age_at(sale_time: Moment, caught: Moment) -> AgeSeconds? {

@@ -24,6 +24,11 @@ test "a line may have quotes, spaces and a UTC offset" {
   expect reading_of(`"Havbris, Jr", COD ,gutted,"600",2000,-.50,2027-01-07T05:30:00+01:30`) == sound
 }
 
+test "an offset needs its minutes, but not its colon" {
+  expect reading_of(sound_line.replace("04:00:00Z", "09:30:00+0530")) == sound
+  expect faults_after("04:00:00Z", each("05:00:00+01", "01:00:00-03")) == [:catch_time]
+}
+
 test "columns are found by name, and others are ignored" {
   headings = "caught_at,belt,temp_c,weight_g,length_mm,state,species,boat"
   expect reading_of("2027-01-07T04:00:00Z,3,-0.5,2000,600,gutted,COD,Havbris", headings) == sound

@@ -107,7 +107,7 @@ pub spec fn Tails.agrees(self, k: Int, window: Window, number: Int, sale_time: M
         conveyor.parse_temperature(cell) == @temperature[k]
       }
     })
-    and time.parse(text[time_at + 1..end]) is some(caught)
+    and conveyor.parse_time(text[time_at + 1..end]) is some(caught)
     and conveyor.age_at(sale_time, caught) == @age[k]
 }
 

@@ -213,7 +213,7 @@ proof fn time_parses(calendar: Calendar, text: [u8], comma: Int, end: Int, ahead
     is_zone(text, comma + 20, end, ahead),
     age <= u32.max_value()
   claim text[comma] == ','
-    and time.parse(text[comma + 1..end]) is some(caught)
+    and conveyor.parse_time(text[comma + 1..end]) is some(caught)
     and conveyor.age_at(calendar.sale_time, caught) == age
 
   month = if calendar.this_month.has_time(text, comma, ahead, age) {
@@ -224,6 +224,7 @@ proof fn time_parses(calendar: Calendar, text: [u8], comma: Int, end: Int, ahead
 
   date_parses(month, calendar.sale_time, text, comma, ahead, age)
   cell = text[comma + 1..end]
+  prove cell[cell.size - 3] is '0'..='9' | ':'
   prove cell[..10] == text[comma + 1..comma + 11]
   if time.parsed_date(cell[..10]) is some(date) { timestamp_parses(cell, date, ahead) }
 }
