@@ -50,7 +50,12 @@ fn save_packing_list(night: Night, path: Path, options: Options) {
     fail Failure.bad_input("--packing-list is one of the inputs")
   }
 
-  output.save(path, packing.pieces(night), piece => packing.text(night, piece))
+  // A save would replace the file that the report is about to be written to.
+  if io.is_same_file(path, "/dev/stdout") {
+    output.print(packing.pieces(night), piece => packing.text(night, piece))
+  } else {
+    output.save(path, packing.pieces(night), piece => packing.text(night, piece))
+  }
 }
 
 fn print_report(night: Night, report: Report) {
