@@ -48,6 +48,12 @@ test "a night with no fish" with scenarios {
   })
 }
 
+test "a line with only a byte-order mark isn't a fish" with scenarios {
+  with_tool(() => {
+    expect run_command(usual_options, input: demo_log + "\u{feff}\r\n") == demo_result()
+  })
+}
+
 test "the inspection list gives every reason, and counts blank lines" with scenarios {
   input = "{header}\n\nAda,COD,whole,340,100,-99.9,2027-01-01T04:59:59Z\nAda,COD,wh"
   with_tool(() => {
