@@ -46,6 +46,26 @@ test "any auction gives the plain outputs" (seed: u32, count: u8, part_bytes: u1
   expect_plain_outputs(body, 200 + Int(part_bytes), header, auction, 1 + rows % 8)
 }
 
+fn outputs_of(body: [u8]) -> (Text, Text) {
+  auction = demo_auction()
+  var joined = Ledger(auction.rules)
+  for batch in grade_text(Reader(header, auction.rules, auction.sale_time), body) {
+    joined.add(batch)
+  }
+
+  nights.outputs(joined.finish(auction.sale_time))
+}
+
+test "byte-order marks and CR LF change nothing, on any kind of line" (seed: u32, count: u8) {
+  lines = logs.any_lines(seed, count).filter(line => {
+    not line.starts_with("\u{feff}") and not line.ends_with("\r")
+  })
+
+  marked = lines.flat_map(line => concat(["\u{feff}", line, "\r\n"]))
+  expect outputs_of(marked) == outputs_of(lines.flat_map(line => concat([line, "\n"])))
+  expect_plain_outputs(marked, 1 << 20)
+}
+
 test "a part may be cut at any byte of a line" {
   expect_plain_outputs(
     "{sound_line}\r\n\n{sound_line}\n{sound_line}",
