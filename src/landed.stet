@@ -33,8 +33,10 @@ pub spec fn Measured.graded(self, species: Species) -> Graded {
   }
 }
 
+// A blank line may start with a byte-order mark.
 pub spec fn is_blank(line: [u8]) -> Bool {
-  every byte in line { byte is ' ' | '\t' | '\n' | '\r' | 12 }
+  mark_size = if line is [0xef, 0xbb, 0xbf, ..] { 3 } else { 0 }
+  every at, byte in line { at < mark_size or byte is ' ' | '\t' | '\n' | '\r' | 12 }
 }
 
 // The positions of the lines that aren't blank.

@@ -273,7 +273,7 @@ fn Sorter.read_line(edit self, whole_line: [u8]) -> Meaning? {
   claim if result is some(meaning) { @is_last_meaning(meaning) }
 
   text = windows.without_ending(whole_line)
-  if text.trim().is_empty() {
+  if (text.strip_prefix("\u{feff}") else text).trim().is_empty() {
     @line_count += 1
     @lines = proof_only(@lines + [whole_line])
     return none

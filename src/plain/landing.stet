@@ -17,7 +17,8 @@ pub fn Intake.new(header: [u8], auction: Rules, sale_time: Moment) -> Intake {
 
 pub fn Intake.add_line(edit self, text: [u8]) {
   @line += 1
-  if not text.trim().is_empty() { @grader.add(@reader.read(@line, text)) }
+  unmarked = text.strip_prefix("\u{feff}") else text
+  if not unmarked.trim().is_empty() { @grader.add(@reader.read(@line, text)) }
 }
 
 pub fn Intake.finish(take self) -> Landing {
