@@ -105,6 +105,12 @@ test "a boat keeps its id" {
   expect reader.boats.list() == ["Sjøblomst", "Sjöblomst"]
 }
 
+test "a no-break space is no boat's name, and doesn't make another boat" {
+  expect faults_after("Havbris", "\u{a0}") == [:boat]
+  expect primed_reader(header, sound_line.replace("Havbris", "Havbris\u{a0}")).boats.list()
+    == ["Havbris"]
+}
+
 // Returns a reader that has already seen this line's boat.
 fn primed_reader(headings: Str, text: Str) -> Reader {
   var reader = Reader(headings, demo_rules(), sale_time())
