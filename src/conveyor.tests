@@ -1,4 +1,5 @@
 import random
+import unicode
 import ./logs
 import ./samples { demo_rules, header, sale_time }
 
@@ -109,6 +110,31 @@ test "a no-break space is no boat's name, and doesn't make another boat" {
   expect faults_after("Havbris", "\u{a0}") == [:boat]
   expect primed_reader(header, sound_line.replace("Havbris", "Havbris\u{a0}")).boats.list()
     == ["Havbris"]
+}
+
+// Only the first 65,536 are tried, which include all the spaces.
+fn chars_where(is_wanted: fn(Char) -> Bool) -> List<Char> {
+  List.filled_by(0x10000, n => u32(n)).filter_map(n => Char.of(n)).filter(is_wanted)
+}
+
+test "any space around any cell is dropped" {
+  var reader = primed_reader(header, sound_line)
+  for space in chars_where(c => c.is_space() and c is not ('\n' | '\r')) {
+    padded = sound_line.split(',').map(cell => "{space}{cell}{space}").join(",")
+    expect reader.read(3, padded) == reader.read(3, sound_line)
+    expect not rules.is_name("COD{space}") and not rules.is_name("{space}COD")
+  }
+}
+
+test "a name needs a character that can be seen" {
+  for c in chars_where(c => c.is_space() or unicode.is_default_ignorable(c)) {
+    for name in ["{c}", "{c} {c}"] {
+      expect faults_after("Havbris", "\"{name}\"") == [:boat] and not rules.is_name(name)
+    }
+  }
+
+  // Some scripts need an invisible character inside a word.
+  expect faults_after("Havbris", "Hav\u{200c}bris\u{a0}II") == []
 }
 
 // Returns a reader that has already seen this line's boat.
