@@ -16,9 +16,9 @@
 ## Other rules
 - Boxes are filled in the log's order, and one is closed as soon as the next fish doesn't fit. A fish that's heavier than a box gets its own.
 - Lots are numbered by boat name in byte order, then by the rules' order of species, whole before gutted, size and freshness.
-- Boats and species are matched exactly, case included, once the spaces around them are dropped.
+- Boats and species are matched exactly, case included, once the spaces around them are dropped. That includes no-break spaces and the rest of Unicode's.
 - A byte-order mark at the start of any line is dropped.
-- A boat's name is unusable if it's blank, is `?`, has a control character or isn't UTF-8.
+- A boat's name is unusable if it's blank or invisible, is `?`, has a control character or isn't UTF-8.
 - A length over 30 m, a weight over 100 tonnes or a catch over 136 years old is unusable, so that grading fits 32-bit lanes. So is a catch after the sale opens.
 - A catch time's offset needs its minutes, as in `+05:30` or `+0530`, since `+05` may have been cut short. Times are read to the microsecond.
 - The header is the first line. Later blank lines are skipped, and every other line is one fish, even if it repeats another. A quoted cell can't span lines.

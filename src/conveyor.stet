@@ -3,6 +3,7 @@
 import csv
 import masks
 import time
+import unicode
 import ./grading { Reading, State }
 import ./names { Names }
 import ./rules { Rules, SpeciesId }
@@ -251,7 +252,7 @@ fn Reader.whole_weight(self, grams: Grams?, state: State?, species: SpeciesId?) 
 fn split_cells(text: [u8]) -> List<Text>? {
   rows = csv.rows(text.utf8_lossy(), ',') catch _ { return none }
   [row] = rows else return none
-  row.map(cell => "{cell.trim()}")
+  row.map(cell => "{unicode.trim(cell)}")
 }
 
 fn complete(

@@ -1,6 +1,7 @@
 // The auction's rules: one table for each species, read from JSON. The types refuse a table that
 // makes no sense, so nothing downstream has to.
 import json { Json }
+import unicode
 import ./units { Grams, Millimeters, Thousandths, WholeGrams }
 
 pub data Rules { species: List<Species> }
@@ -51,7 +52,9 @@ pub fn parse(text: [u8]) -> Rules {
 }
 
 pub fn is_name(text: Str) -> Bool {
-  not text.is_empty() and text == text.trim() and not text.chars.any(c => c.is_unsafe_to_print())
+  text == unicode.trim(text)
+    and text.chars.any(c => not c.is_space() and not unicode.is_default_ignorable(c))
+    and not text.chars.any(c => c.is_unsafe_to_print())
 }
 
 fn are_distinct(names: [Name]) -> Bool { Set.of(names).size == names.size }
