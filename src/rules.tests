@@ -28,6 +28,10 @@ test "a name that's blank or used twice is refused" {
     == `"species[1].name": must be printable text with no spaces around it`
 }
 
+test "a code with a character that was lost in conversion is refused" {
+  expect refusal("PLE", "S\u{fffd}L") == `"species[1].code": has an unreadable character, U+FFFD`
+}
+
 test "a number is never rounded or forced into range" {
   expect refusal("1.17", "0.99") == `"species[0].gutted_to_whole": must be 1 to 20`
   expect refusal("1.17", "1.1705")
