@@ -137,6 +137,15 @@ test "a name needs a character that can be seen" {
   expect faults_after("Havbris", "Hav\u{200c}bris\u{a0}II") == []
 }
 
+test "under any rules, a fish is only graded as the species whose code it has" (code: List<u8>) {
+  auction = rules.parse(samples.rules_json.replace("COD", code.utf8_lossy())) catch _ { return }
+  var reader = Reader(header, auction, sale_time())
+  text = sound_line.bytes.replace("COD", code)
+  if reader.read(2, text) is :measured(fish) {
+    expect text.contains(reader.auction.species[fish.species].code)
+  }
+}
+
 // Returns a reader that has already seen this line's boat.
 fn primed_reader(headings: Str, text: Str) -> Reader {
   var reader = Reader(headings, demo_rules(), sale_time())
