@@ -26,5 +26,5 @@
 - Fish on the inspection list count in the landing totals. One with no usable weight adds none, and one that can't be converted adds its landed weight as its whole weight. A footnote counts each.
 - Whole weights are rounded for each fish, with half a gram going up. Ages are rounded up to a second.
 - The inspection list gives every unusable cell of a line, or if there's none, every check that the fish failed.
-- The rules are refused if they have an unknown field, a repeated code or grade, or a grade that an earlier one hides. A factor is from 1 to 20, hours are whole, and other decimals have at most three places.
+- The rules are refused if they have an unknown field, a repeated code or grade, a code with the replacement character U+FFFD, or a grade that an earlier one hides. A factor is from 1 to 20, hours are whole, and other decimals have at most three places.
 - The packing list is saved whole or not at all, before the report is printed, and never over an input. If it names the file that the report is going to, it's printed there first.

@@ -10,7 +10,7 @@ pub data Rules { species: List<Species> }
 pub type SpeciesId = index of Rules.species
 
 pub data Species {
-  code: Name,
+  code: Code,
   name: Name,
   gutted_to_whole: Factor,
   box_g: BoxGrams,
@@ -38,6 +38,10 @@ pub type FreshnessLimits = List<FreshnessLimit>
     can_reach_every_limit(it), "a limit is hidden by an earlier one: put the freshest first"
 
 pub type Name = Text where is_name(it), "must be printable text with no spaces around it"
+
+// The log's bytes that aren't UTF-8 all become U+FFFD, so a code with that could match two species.
+pub type Code = Name where not it.contains("\u{fffd}"), "has an unreadable character, U+FFFD"
+
 pub type Factor = Thousandths where 1 <= it <= 20
 pub type BoxGrams = Grams where it >= 1
 pub type Condition = Thousandths where 0 <= it <= 100
