@@ -168,12 +168,12 @@ fn Reader.read_any(edit self, line: Int, text: [u8]) -> Entry {
 
   // The ids stand for the names in the line's own cells.
   claim if result is :measured(fish) {
-    split_cells(text) is some(cells)
+    split_cells(text, @cell_count) is some(cells)
       and @has_names(fish, cells[@position(:boat)].bytes, cells[@position(:species)].bytes)
   }
 
   damaged = Entry.misread(Misread { line, faults: [:damaged_line] })
-  cells = split_cells(text) else return damaged
+  cells = split_cells(text, @cell_count) else return damaged
 
   // With a cell too many or too few, any of them may be in the wrong column.
   if cells.size != @cell_count { return damaged }
@@ -249,8 +249,10 @@ fn Reader.whole_weight(self, grams: Grams?, state: State?, species: SpeciesId?) 
 }
 
 // Each line is split by itself, so that a stray quote can't swallow the fish after it.
-fn split_cells(text: [u8]) -> List<Text>? {
-  rows = csv.rows(text.utf8_lossy(), ',') catch _ { return none }
+fn split_cells(text: [u8], most_cells: Int? = none) -> List<Text>? {
+  decoded = text.utf8_lossy()
+  var parser = csv.reader(decoded, ',')
+  rows = parser.read_all(most_cells) catch _ { return none }
   [row] = rows else return none
   row.map(cell => "{unicode.trim(cell)}")
 }
