@@ -3,7 +3,7 @@ part proofs/sorter
 
 import ./batches { Batch, Held, HeldTotal, max_lines }
 import ./boxing { Weighed }
-import ./conveyor { BoatId, Misread, Reader, unknown_name }
+import ./conveyor { BoatId, Entry, Misread, Reader, unknown_name }
 import ./flaws { Flaws }
 import ./grading { Reading, State }
 import ./heads { Heads, Meaning, Remembered }
@@ -272,6 +272,10 @@ fn Sorter.read_line(edit self, whole_line: [u8]) -> Meaning? {
   claim @lines == old @lines + [whole_line] and @extends(old self)
   claim if result is some(meaning) { @is_last_meaning(meaning) }
 
+  // The fish is handed on just as the reader gave it.
+  claim before Sorter.add_measured(_, given, _) { last Reader.read returned Entry.measured(given) }
+  claim before Sorter.hold_misread(_, given, _) { last Reader.read returned Entry.misread(given) }
+
   text = windows.without_ending(whole_line)
   if (text.strip_prefix("\u{feff}") else text).trim().is_empty() {
     @line_count += 1
@@ -295,6 +299,7 @@ inline fn Sorter.add_measured(
 ) -> Meaning {
   proved require @reader.knows(fish), not landed.is_blank(text)
   claim @lines == old @lines + [text] and @extends(old self) and @is_last_meaning(result)
+  claim @read.last() == place_of_measured(fish, old @line_count, old @reader)
 
   (line, species, state) = (u16(@line_count), u32(Int(fish.species)), fish.reading.state)
   spec label = Label {
@@ -347,6 +352,7 @@ fn Sorter.group_id(
 fn Sorter.hold_misread(edit self, fish: Misread, text: ProofOnly<List<u8>>) {
   proved require not landed.is_blank(text)
   claim @lines == old @lines + [text] and @extends(old self)
+  claim @read.last() == place_of_misread(fish, old @line_count)
 
   (boat_name, code) = (fish.boat else unknown_name, fish.species_code else unknown_name)
   spec label = Label { boat: boat_name.bytes, code: code.bytes, state: :whole }

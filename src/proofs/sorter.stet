@@ -47,6 +47,23 @@ spec fn Sorter.extends(self, earlier: Sorter) -> Bool {
     and @reader.sale_time == earlier.reader.sale_time
 }
 
+// Where a fish from the general reader has to end up. It's none if the ids aren't this reader's.
+spec fn place_of_measured(fish: conveyor.Measured, line: Int, reader: Reader) -> Landed? {
+  boat = try reader.boats.all().get(Int(fish.boat))
+  species = try reader.auction.species.get(Int(fish.species))
+  label = Label { boat, code: species.code.bytes, state: fish.reading.state }
+  Measured { line, group: 0, reading: fish.reading }.graded(species).landed_as(label)
+}
+
+spec fn place_of_misread(fish: Misread, line: Int) -> Landed {
+  (boat, code) = (fish.boat else unknown_name, fish.species_code else unknown_name)
+  Landed {
+    label: Label { boat: boat.bytes, code: code.bytes, state: :whole },
+    grade: none,
+    fish: Weighed { line, grams: fish.grams else 0 },
+  }
+}
+
 // Whether this is the meaning of the latest line.
 spec fn Sorter.is_last_meaning(self, meaning: Meaning) -> Bool {
   is_meaning(meaning, @labels, @reader.auction)
