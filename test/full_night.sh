@@ -60,6 +60,11 @@ expect_exit 2 --packing-list night.csv < night.csv
 cat night.csv | expect_exit 1 > piped.txt
 cmp report.txt piped.txt
 
+# Quotes make the first part slow to read, so the later ones are graded before it.
+sed '2,20000s/[^,]*$/"&"/' night.csv > slow_start.csv
+cat slow_start.csv | expect_exit 1 | cmp report.txt -
+expect_exit 1 slow_start.csv | cmp report.txt -
+
 # The packing list can go to a pipe, or through a link.
 ln -s linked.csv link.csv
 expect_exit 1 --packing-list link.csv night.csv > /dev/null
