@@ -190,11 +190,8 @@ fn prefetch_fish(batch: Kept, visit: Visit) {
 fn Lot.add(edit self, fish: [Fish], sold: Sold, box_grams: BoxGrams, first_line: ProofOnly<Int>) {
   claim @has_added(old self, sold.weigh_all(fish, first_line), box_grams)
 
-  spec all = sold.weigh_all(fish, first_line)
   var boxing = @boxing, added = 0
-  for at, one in fish {
-    invariant added == all[..at].sum(each => each.grams)
-
+  for one in fish {
     grams = sold.grams(one)
     boxing.add(grams, box_grams)
     added += grams

@@ -158,9 +158,6 @@ pub fn grade<E>(
         if fetches.agree_with(log) and start <= end <= log.size {
           has_read(lines + window.lines(0, window.line_count), log, start, at + size, end)
         }
-      } by {
-        prove earlier.agree_with(log)
-          and window.bytes[windows.margin..windows.margin + size] == log[at..at + size]
       }
 
       at += size

@@ -378,10 +378,6 @@ pub fn Piles.finish(take self) -> Sorted {
     weight_is_kept(piled, sold, one)
   }
 
-  prove every at, group in groups { sold.is_in_order(group.first_run, group.run_count) } by {
-    runs_are_in_order(sold, piles, group, at, piled.stride)
-  }
-
   prove every one: Graded {
     if 0 <= one.group < groups.size and one.grade is some(grade) {
       sold.weighed(groups[one.group], grade).count_of(one.fish) == piled.fish.count_of(one)
@@ -411,9 +407,7 @@ fn Piles.used_piles(self) -> List<Used> {
 
   var large = @large_keys.map((key, pile) => Used { key, pile })
   large.sort_by_int(used => used.key)
-  prove is_ascending(large)
   prove every used in large { @large_keys.get(used.key) == used.pile }
-  prove every key, pile in @large_keys { large.has(Used { key, pile }) }
   piles.append(large)
   prove every k, pile in @graded_piles {
     if pile != no_pile { @tallies[pile] != 0 and piles.any(used => used.pile == pile) }

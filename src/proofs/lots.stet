@@ -95,10 +95,7 @@ proof fn family_has_its_lots(
       and lot.is_boxed(family, family.end_visit, visits, batches)
   }
 
-  prove every grade: Int { lot_count(lots, at, grade) == Int(by_grade.has(grade)) } by {
-    prove lot_count(by_grade.values(), at, grade)
-      == by_grade.entry_list().count(entry => entry.key == grade)
-  }
+  prove every grade: Int { lot_count(lots, at, grade) == Int(by_grade.has(grade)) }
 }
 
 proof fn lots_join(

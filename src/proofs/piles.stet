@@ -161,17 +161,6 @@ proof fn weight_is_kept(piles: Piles, sold: Sold, one: Graded) {
   claim weigh(sold, short(one.fish)) == one.fish
 }
 
-proof fn runs_are_in_order(sold: Sold, piles: [Used], group: Group, number: Int, stride: Int) {
-  require owns_its_runs(group, number, piles, stride),
-    is_ascending(piles),
-    sold.runs.size == piles.size
-  require every at, run in sold.runs {
-    piles[at].key > 0 and run.grade() == piles[at].key % stride - 1
-  }
-
-  claim sold.is_in_order(group.first_run, group.run_count)
-}
-
 // A pile has just the fish with its key.
 proof fn pile_has_the_fish(piles: Piles, sold: Sold, pile: Int, one: Graded, count: Int) {
   require 0 <= count <= piles.fish.size,
@@ -191,7 +180,6 @@ proof fn pile_has_the_fish(piles: Piles, sold: Sold, pile: Int, one: Graded, cou
     last = count - 1
     pile_has_the_fish(piles, sold, pile, one, last)
     other = piles.fish[last]
-    prove is_its_pile(piles.graded_piles[last], other, piles.stride, piles.large_keys)
     if other.grade is some(its_grade) and one.grade is some(grade) {
       prove sold.weigh(unpack_fish(piles.graded[last])) == other.fish
     }

@@ -225,6 +225,5 @@ proof fn time_parses(calendar: Calendar, text: [u8], comma: Int, end: Int, ahead
   date_parses(month, calendar.sale_time, text, comma, ahead, age)
   cell = text[comma + 1..end]
   prove cell[cell.size - 3] is '0'..='9' | ':'
-  prove cell[..10] == text[comma + 1..comma + 11]
   if time.parsed_date(cell[..10]) is some(date) { timestamp_parses(cell, date, ahead) }
 }
