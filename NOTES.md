@@ -4,6 +4,10 @@
 - **Do size bands go by whole weight or by landed weight?** SPEC.md doesn't say. They go by whole weight here, so a fish gets the same size whether or not it was gutted. A band can ask for a length too.
 - **Where do the boat and "gutted" come from?** SPEC.md needs both, but doesn't list them among the conveyor's measurements. Here they're two more columns of its log.
 - **Is a lot one box, or many?** Here it's all of one boat's like fish, in as many boxes as they need.
+- **Should a last line with no newline go to inspection?** CSV allows one, so it's graded here. If `caught_at` is the last column, a line that was cut short is always noticed. With another column last it may not be: 12.5 °C cut to `1` is sold as fresh.
+- **Should names that only look alike be one boat?** Here an accent that's typed as one character or as two makes two boats, and so does a stray invisible character.
+- **Is a repeated header a fish?** Here it is, as is a line of bare commas, so two logs that were joined show one extra fish, with no weight, for inspection. It could be skipped instead.
+- **May a species' code be `?` or `Total`?** Both are allowed here. The first shares its row of the totals with fish whose species couldn't be read, and the second's row looks like the grand total.
 
 ## Rules that must always hold
 1. Every fish ends up in exactly one lot or on the inspection list, even if its line is damaged.
@@ -27,4 +31,4 @@
 - Whole weights are rounded for each fish, with half a gram going up. Ages are rounded up to a second.
 - The inspection list gives every unusable cell of a line, or if there's none, every check that the fish failed.
 - The rules are refused if they have an unknown field, a repeated code or grade, a code with the replacement character U+FFFD, or a grade that an earlier one hides. A factor is from 1 to 20, hours are whole, and other decimals have at most three places.
-- The packing list is saved whole or not at all, before the report is printed, and never over an input. If it names the file that the report is going to, it's printed there first.
+- The packing list is saved whole or not at all, before the report is printed, and never over an input, though a log that comes through a pipe can't be recognized. If it names the file that the report is going to, it's printed there first.

@@ -63,7 +63,7 @@ A log is read fastest from a file, with just the seven columns in the order abov
 | The batches are joined, and their lots are boxed | night, accounts, lots, boxing |
 | Every core makes pieces of the packing list and the report, which are written in order | packing, rows, report, totals, tables, reasons, output |
 
-src/grading.stet and src/plain/ are the plain version, which handles one fish at a time. The command doesn't run src/plain/, which is there for the tests to compare it with. src/landed.stet has the words that the claims share, and src/proofs/ has their lemmas.
+src/grading.stet is the plain version of grading, one fish at a time, and src/plain/ is that of the lots and the report. The command doesn't run src/plain/, which is there for the tests to compare it with. The two share the general reader and the SIMD grades, so that comparison can't find a fault in those. src/landed.stet has the words that the claims share, and src/proofs/ has their lemmas.
 
 ## What's proved
 All of this is about the code that the command runs, in a run that doesn't crash. The main claims are on `Night`, in src/night.stet.
@@ -91,12 +91,13 @@ src/plain/ has its own proofs that it places each fish once, keeps the rules abo
 
 ## What's only tested or checked at run time
 The proofs stop at these, which are only tested:
-- **What a line says.** That's reading the rules and the header, the general reader's splitting of a line into cells and its parsers, and that the SIMD reader is only used for the usual columns. It's also that a line's head, and its last four cells, are split the same way whatever is in the rest of the line.
+- **What a line says.** That's reading the rules and the header, the general reader's splitting of a line into cells and its parsers, and that the SIMD reader is only used for the usual columns. It's also that a line's head, and its last four cells, are split the same way whatever is in the rest of the line. Nothing proves that a sound line is accepted, and not sent to inspection as unreadable.
 - **Sharing out the work,** in src/input.stet and src/output.stet. That's cutting a pipe into parts, grading every part under the same rules, joining all their batches in order, and writing all the pieces in order.
+- **Where the outputs go,** that neither an input nor the report is replaced by the packing list, and the exit codes.
 - **The report's text,** and the reasons that it gives for inspection.
 - **Which boat's and species' row of the totals** a fish is counted in, the Whole kg column before it's grouped, and the footnotes.
 - **The order** of the lots, of the fish in each, and of the inspection list, and that like fish make only one lot.
 
-Tests compare the command's report and packing list with the plain version's, byte for byte, on random and damaged logs that are cut into parts at random, under the demo's rules and under made-up rules and sale times. They compare the plain version with a slow model, and both fast readers with the general one. A simulation fails the disk as the packing list is saved. The scripts in test/ run the built program: they audit 400,000 fish, fill a batch with as many boats as it can hold, and compare the real vector instructions with the general reader.
+Tests compare the command's report and packing list with the plain version's, byte for byte, on random and damaged logs that are cut into parts at random, under the demo's rules and under made-up rules and sale times. They compare the plain version with a slow model, and both fast readers with the general one. A simulation fails the disk as the packing list is saved. The scripts in test/ run the built program: they audit 400,000 fish, fill a batch with as many boats as it can hold, send both outputs to one file, and check the real vector instructions against the general reader and against grades worked out in awk.
 
 Sums are checked for overflow, and indexes and ids for range, at run time.
