@@ -1,11 +1,7 @@
 # Notes
 
 ## Open questions
-- **Do size bands go by whole weight or by landed weight?** SPEC.md doesn't say. They go by whole weight here, so a fish gets the same size whether or not it was gutted. A band can ask for a length too.
-- **Where do the boat and "gutted" come from?** SPEC.md needs both, but doesn't list them among the conveyor's measurements. Here they're two more columns of its log.
-- **Is a lot one box, or many?** Here it's all of one boat's like fish, in as many boxes as they need.
 - **Should a last line with no newline go to inspection?** CSV allows one, so it's graded here. If `caught_at` is the last column, a line that was cut short is always noticed. With another column last it may not be: 12.5 °C cut to `1` is sold as fresh.
-- **Should names that only look alike be one boat?** Here an accent that's typed as one character or as two makes two boats, and so does a stray invisible character.
 - **Is a repeated header a fish?** Here it is, as is a line of bare commas, so two logs that were joined show one extra fish, with no weight, for inspection. It could be skipped instead.
 - **May a species' code be `?` or `Total`?** Both are allowed here. The first shares its row of the totals with fish whose species couldn't be read, and the second's row looks like the grand total.
 
@@ -18,9 +14,13 @@
 6. No box is empty, and none is over its weight unless it holds a single fish.
 
 ## Other rules
+- Size bands go by whole weight, so a fish gets the same size whether or not it was gutted. A band can ask for a length too.
+- A fish's boat and state are columns of the conveyor's log.
+- A lot is all of one boat's like fish, in as many boxes as they need.
 - Boxes are filled in the log's order, and one is closed as soon as the next fish doesn't fit. A fish that's heavier than a box gets its own.
 - Lots are numbered by boat name in byte order, then by the rules' order of species, whole before gutted, size and freshness.
 - Boats and species are matched exactly, case included, once the spaces around them are dropped. That includes no-break spaces and the rest of Unicode's.
+- Names that only look alike are different boats, as when an accent is typed as one character or as two, or a name has a stray invisible character.
 - A byte-order mark at the start of any line is dropped.
 - A boat's name is unusable if it's blank or invisible, is `?`, has a control character or isn't UTF-8.
 - A length over 30 m, a weight over 100 tonnes or a catch over 136 years old is unusable, so that grading fits 32-bit lanes. So is a catch after the sale opens.

@@ -26,6 +26,11 @@ It's UTF-8 CSV, with a header and then one fish on each line, like [demo/catch.c
 | `temp_c` | Degrees Celsius, to at most three decimal places |
 | `caught_at` | An RFC 3339 time, such as `2027-01-06T23:10:00+01:00` |
 
+Take care with these:
+- **Names that only look alike are different boats,** with their own lots and totals. An accent that's typed as one character or as two makes two boats, and so does a stray invisible character.
+- **An offset needs its minutes.** `+01:00` and `+0100` work, but a conveyor that writes `+01` has all its fish sent to inspection.
+- **The packing list can replace a log that came through a pipe.** `cat log.csv | fishlots … --packing-list log.csv` loses the log. Name the log, or use `< log.csv`, and that's refused.
+
 ## The auction's rules
 They're JSON, like [demo/rules.json](demo/rules.json), whose numbers are made up. Each species has a `code`, a `name` and these:
 
