@@ -15,11 +15,13 @@ fn with_tool(scene: fn()) {
   scenarios.run(main, autostart: false, files: files.map(x => (x.0, x.1.bytes)), scene)
 }
 
-fn demo_result() -> CommandResult {
+fn demo_result() -> CommandResult { ungraded(demo_report, "2 lines") }
+
+fn ungraded(report: Str, lines: Str) -> CommandResult {
   CommandResult {
     exit_code: 1,
-    stdout: demo_report,
-    stderr: "fishlots: couldn't grade 2 lines: see the inspection list\n",
+    stdout: report,
+    stderr: "fishlots: couldn't grade {lines}: see the inspection list\n",
   }
 }
 
@@ -72,6 +74,73 @@ test "a log that ends inside a time's offset doesn't make its last fish fresher"
     outcome = run_command(usual_options, input: input)
     expect outcome.stdout.contains("   2  Ada   COD          2.000  unusable catch time\n")
     expect outcome.exit_code == 1
+  })
+}
+
+test "a log that ends inside a temperature doesn't sell a warm fish as fresh" with scenarios {
+  input = """
+    boat,species,state,length_mm,weight_g,caught_at,temp_c
+    Havbris,COD,whole,720,3600,2027-01-06T22:10:00Z,0.5
+    Havbris,COD,whole,700,3400,2027-01-06T22:10:00Z,1
+    """
+  report = """
+    SALE CATALOG for 2027-01-07T05:00:00Z
+    Lot  Boat     Species           State  Size  Freshness  Boxes  Fish  Landed kg
+      1  Havbris  COD Atlantic cod  whole  3     E              1     1      3.600
+
+    INSPECTION LIST
+    Line  Boat  Species  Landed kg  Reason
+       3  ?     ?                ?  damaged line
+
+    LANDING TOTALS BY BOAT
+    Boat     Species  Fish  In lots kg  Inspection kg  Landed kg  Whole kg
+    ?        ?           1       0.000          0.000      0.000     0.000
+    Havbris  COD         1       3.600          0.000      3.600     3.600
+
+    LANDING TOTALS BY SPECIES
+    Species  Fish  In lots kg  Inspection kg  Landed kg  Whole kg
+    ?           1       0.000          0.000      0.000     0.000
+    COD         1       3.600          0.000      3.600     3.600
+    Total       2       3.600          0.000      3.600     3.600
+    The weights leave out 1 fish with no usable weight.
+
+    """
+  with_tool(() => {
+    expect run_command(usual_options, input: input) == ungraded(report, "1 line")
+  })
+}
+
+test "a log that ends inside a boat's name doesn't credit another boat" with scenarios {
+  log = """
+    species,state,length_mm,weight_g,temp_c,caught_at,boat
+    COD,whole,720,3600,0.5,2027-01-06T22:10:00Z,Havbris II
+    COD,whole,700,3400,1,2027-01-06T22:10:00Z,Havbris
+    """
+  report = """
+    SALE CATALOG for 2027-01-07T05:00:00Z
+    Lot  Boat        Species           State  Size  Freshness  Boxes  Fish  Landed kg
+      1  Havbris II  COD Atlantic cod  whole  3     E              1     1      3.600
+
+    INSPECTION LIST
+    Line  Boat  Species  Landed kg  Reason
+       3  ?     ?                ?  damaged line
+
+    LANDING TOTALS BY BOAT
+    Boat        Species  Fish  In lots kg  Inspection kg  Landed kg  Whole kg
+    ?           ?           1       0.000          0.000      0.000     0.000
+    Havbris II  COD         1       3.600          0.000      3.600     3.600
+
+    LANDING TOTALS BY SPECIES
+    Species  Fish  In lots kg  Inspection kg  Landed kg  Whole kg
+    ?           1       0.000          0.000      0.000     0.000
+    COD         1       3.600          0.000      3.600     3.600
+    Total       2       3.600          0.000      3.600     3.600
+    The weights leave out 1 fish with no usable weight.
+
+    """
+  with_tool(() => {
+    write_file("log.csv", log.replace("\n", "\r\n"))
+    expect run_command("{usual_options} log.csv") == ungraded(report, "1 line")
   })
 }
 
