@@ -1,4 +1,6 @@
+import random
 import system { FakeDisk }
+import ./logs
 import ./nights
 import ./samples { demo_rules, header, sale_time }
 
@@ -12,6 +14,48 @@ test "a file's last line needs no newline, however many parts it has" {
   io.save("log.csv", "{header}\n{lines.join("\n")}")
   expect nights.outputs(read_night("log.csv", demo_rules(), sale_time()))
     == nights.plain_outputs(lines.map(line => copy line.bytes))
+}
+
+// The report and the packing list, which are the same from a file and from a pipe.
+fn outputs_of(log: [u8]) -> (Text, Text) {
+  io.save("log.csv", log)
+  outputs = nights.outputs(read_night("log.csv", demo_rules(), sale_time()))
+  expect nights.outputs(read_stream(io.reader("log.csv"), demo_rules(), sale_time())) == outputs
+  outputs
+}
+
+// The catalog, and the packing list's rows for its lots.
+fn sales(outputs: (Text, Text)) -> (Text, Text) {
+  ("{outputs.0.cut_text("\n\n").0}", "{outputs.1.cut_text("inspection").0}")
+}
+
+// The whole line comes first too, which makes its boat known to the fast readers.
+fn expect_safe_cuts(headings: [Text], line: [u8]) {
+  start = concat([headings.join(","), "\n", line])
+  (unsold, sold) = (sales(outputs_of(start)), sales(outputs_of(concat([start, line]))))
+  for size in 1..line.size {
+    outputs = outputs_of(concat([start, line[..size]]))
+    expect sales(outputs) == unsold or sales(outputs) == sold
+
+    // The packing list has its heading, and each fish once.
+    expect outputs.1.lines().size == 2 + Int(not line[..size].trim().is_empty())
+  }
+}
+
+test "wherever a log is cut off, its last fish is sold as its full line says, or not at all" {
+  // What's left of the boat, the temperature or the time would be sold in another lot.
+  cells: List<Text> = [
+    "Havbris II", "COD", "gutted", "700", "3400", "2.5", "2027-01-06T10:10:00+05:30",
+  ]
+  last = each("boat", "species", "state", "length_mm", "weight_g", "temp_c", "caught_at", "belt")
+  headings = logs.usual_headings().filter(name => name != last) + ["{last}"]
+  expect_safe_cuts(headings, logs.line_under(headings, cells) + each("\n", "\r\n"))
+}
+
+test "under any header, no fish is sold another way because its line was cut off" (seed: u32) {
+  var rng = random.new(seed)
+  headings = logs.any_headings(edit rng)
+  expect_safe_cuts(headings, logs.line_under(headings, logs.any_cells(edit rng, 30)) + "\n")
 }
 
 test "a file that becomes shorter while it's read gives no night" {

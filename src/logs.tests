@@ -136,3 +136,19 @@ pub fn any_lines(seed: u32, count: Int, sale_time: Moment = samples.sale_time())
     damage(edit rng, rarity, line)
   })
 }
+
+pub fn usual_headings() -> List<Text> { samples.header.split(',').map(name => "{name}") }
+
+// Returns the seven columns in any order, and up to two that are ignored.
+pub fn any_headings(edit rng: Rng) -> List<Text> {
+  var headings = usual_headings()
+  for _ in 0..rng.below(3) { headings.push(pick(edit rng, ["belt", "note", ""])) }
+  rng.shuffle(edit headings)
+  headings
+}
+
+// Makes a line for these headings, from cells in the order of `samples.header`.
+pub fn line_under(headings: [Text], cells: [Text], ignored: Str = "12") -> Text {
+  usual = usual_headings()
+  headings.map(name => if usual.find(name) is some(at) { cells[at] } else { "{ignored}" }).join(",")
+}
