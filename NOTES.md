@@ -1,7 +1,6 @@
 # Notes
 
 ## Open questions
-- **Should a last line with no newline go to inspection?** CSV allows one, so it's graded here. If `caught_at` is the last column, a line that was cut short is always noticed. With another column last it may not be: 12.5 °C cut to `1` is sold as fresh.
 - **Is a repeated header a fish?** Here it is, as is a line of bare commas, so two logs that were joined show one extra fish, with no weight, for inspection. It could be skipped instead.
 - **May a species' code be `?` or `Total`?** Both are allowed here. The first shares its row of the totals with fish whose species couldn't be read, and the second's row looks like the grand total.
 
@@ -12,6 +11,7 @@
 4. The SIMD grades match the plain version's exactly.
 5. No fish is sold as larger or fresher than it is, or with a weight that doesn't suit its length.
 6. No box is empty, and none is over its weight unless it holds a single fish.
+7. Wherever a log is cut off after its header, by file or by pipe, no fish is sold with a boat, species, state, grade or weight that its full line wouldn't give it.
 
 ## Other rules
 - Size bands go by whole weight, so a fish gets the same size whether or not it was gutted. A band can ask for a length too.

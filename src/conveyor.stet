@@ -8,6 +8,7 @@ import ./grading { Reading, State }
 import ./names { Names }
 import ./rules { Rules, SpeciesId }
 import ./units { AgeSeconds, Grams, Millidegrees, Millimeters, Thousandths, WholeGrams }
+import ./windows
 
 // What the report shows for a name that couldn't be read, so no boat can be called this.
 pub const unknown_name = "?"
@@ -58,8 +59,8 @@ pub data Misread {
 pub type Reader {
   pub readonly auction: Rules,
   pub readonly sale_time: Moment,
-  positions: List<Size>,  // Where each Column is among a line's cells.
-  cell_count: Size,
+  pub readonly headings: List<Text>,
+  positions: List<Size>,   // Where each Column is among a line's cells.
   cell_starts: List<Int>,  // Scratch space for the fast path.
   species_ids: Map<List<u8>, SpeciesId>,
   pub readonly boats: Names = Names.new(),
@@ -82,13 +83,30 @@ pub fn Reader.new(header: [u8], auction: Rules, sale_time: Moment) -> Reader {
   var species_ids = Map<List<u8>, SpeciesId>()
   for id: SpeciesId, species in auction.species { species_ids[species.code.bytes] = id }
   cell_starts = List.filled(headings.size + 1, 0)
-  Reader { auction, sale_time, positions, cell_count: headings.size, cell_starts, species_ids }
+  Reader { auction, sale_time, headings, positions, cell_starts, species_ids }
 }
 
 // Whether the log has just the seven columns, in the order that Column lists them.
 pub fn Reader.has_usual_columns(self) -> Bool {
-  @cell_count == @positions.size and @positions.is_sorted()
+  @headings.size == @positions.size and @positions.is_sorted()
 }
+
+// The line has its LF or CR LF, unless it's the log's last.
+pub fn Reader.read_line(edit self, line: Int, whole_line: [u8]) -> Entry {
+  claim @extends(old self)
+  claim if result is :measured(fish) { @knows(fish) }
+
+  if not whole_line.ends_with("\n") and @can_hide_a_cut() { return damaged(line) }
+  @read(line, windows.without_ending(whole_line))
+}
+
+// Whether a cut in the last cell can change what a line says, and leave it readable. No catch time
+// is readable once it's cut, and a cut in an earlier cell leaves too few of them.
+fn Reader.can_hide_a_cut(self) -> Bool {
+  Column.from_name(@headings[@headings.size - 1]) is some(last) and last != :caught_at
+}
+
+pub fn damaged(line: Int) -> Entry { :misread(Misread { line, faults: [:damaged_line] }) }
 
 pub fn Reader.read(edit self, line: Int, text: [u8]) -> Entry {
   claim @extends(old self)
@@ -168,15 +186,14 @@ fn Reader.read_any(edit self, line: Int, text: [u8]) -> Entry {
 
   // The ids stand for the names in the line's own cells.
   claim if result is :measured(fish) {
-    split_cells(text, @cell_count) is some(cells)
+    split_cells(text, @headings.size) is some(cells)
       and @has_names(fish, cells[@position(:boat)].bytes, cells[@position(:species)].bytes)
   }
 
-  damaged = Entry.misread(Misread { line, faults: [:damaged_line] })
-  cells = split_cells(text, @cell_count) else return damaged
+  cells = split_cells(text, @headings.size) else return damaged(line)
 
   // With a cell too many or too few, any of them may be in the wrong column.
-  if cells.size != @cell_count { return damaged }
+  if cells.size != @headings.size { return damaged(line) }
 
   boat_name = parse_name(cells[@position(:boat)])
   species_code = parse_name(cells[@position(:species)])

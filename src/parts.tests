@@ -7,6 +7,12 @@ import ./samples { Auction, demo_auction, header }
 
 const sound_line = "Ada,COD,whole,600,2000,1,2027-01-07T04:00:00Z"
 
+fn with_endings(body: [u8]) -> List<List<u8>> {
+  var lines = body.split('\n').map(line => concat([line, "\n"]))
+  _ = lines[lines.size - 1].pop()
+  lines
+}
+
 // `body` is the log after its header.
 fn expect_plain_outputs(
   body: [u8],
@@ -31,7 +37,7 @@ fn expect_plain_outputs(
   }
 
   expect nights.outputs(joined.finish(auction.sale_time, piece_rows))
-    == nights.plain_outputs(body.lines().map(line => copy line), headings, auction)
+    == nights.plain_outputs(with_endings(body), headings, auction)
 }
 
 test "a log gives the plain outputs, wherever it's cut" (seed: u32, count: u8, part_bytes: u16) {
@@ -119,6 +125,24 @@ test "the columns may be in another order" (seed: u32, count: u8) {
 
   body = lines.flat_map(line => concat([line, "\n"]))
   expect_plain_outputs(body, 1 << 20, headings)
+}
+
+test "under any header, a log that ends anywhere gives the plain outputs" (seed: u32, count: u8) {
+  var rng = random.new(seed)
+  headings = logs.any_headings(edit rng)
+  body = List
+    .filled_by(count % 8, _ => logs.line_under(headings, logs.any_cells(edit rng, 20)))
+    .flat_map(line => concat([line, ["\n", "\r\n"][rng.below(2)]]))
+  expect_plain_outputs(body[..max(body.size - rng.below(4), 0)], 100, headings.join(","))
+}
+
+test "a last line needs its line feed under just six last columns, however long it is" {
+  last =
+    each("boat", "species", "state", "length_mm", "weight_g", "temp_c", "caught_at", "belt", "")
+  headings = logs.usual_headings().filter(name => name != last) + ["{last}"]
+  line = " ".repeat(each(0, windows.capacity))
+    + logs.line_under(headings, sound_line.split(',').map(cell => "{cell}"))
+  expect_plain_outputs("{line}\n{line}{each("", "\r", "\n", "\n ")}", 1 << 20, headings.join(","))
 }
 
 test "swapped numbers aren't read as if they were in the usual order" {

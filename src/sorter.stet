@@ -259,7 +259,7 @@ fn Sorter.grade(edit self, species: Size) {
   @piles.grade(edit @waiting[species], @reader.auction.species[species])
 }
 
-// The line may have its LF or CR LF.
+// The line has its LF or CR LF, unless it's the log's last.
 pub fn Sorter.add_line(edit self, line: [u8]) {
   claim @lines == old @lines + [line]
 
@@ -273,8 +273,13 @@ fn Sorter.read_line(edit self, whole_line: [u8]) -> Meaning? {
   claim if result is some(meaning) { @is_last_meaning(meaning) }
 
   // The fish is handed on just as the reader gave it.
-  claim before Sorter.add_measured(_, given, _) { last Reader.read returned Entry.measured(given) }
-  claim before Sorter.hold_misread(_, given, _) { last Reader.read returned Entry.misread(given) }
+  claim before Sorter.add_measured(_, given, _) {
+    last Reader.read_line returned Entry.measured(given)
+  }
+
+  claim before Sorter.hold_misread(_, given, _) {
+    last Reader.read_line returned Entry.misread(given)
+  }
 
   text = windows.without_ending(whole_line)
   if (text.strip_prefix("\u{feff}") else text).trim().is_empty() {
@@ -283,7 +288,7 @@ fn Sorter.read_line(edit self, whole_line: [u8]) -> Meaning? {
     return none
   }
 
-  match @reader.read(@line_count, text) {
+  match @reader.read_line(@line_count, whole_line) {
     :measured(fish) => @add_measured(fish, proof_only(whole_line))
     :misread(fish) => {
       @hold_misread(fish, proof_only(whole_line))

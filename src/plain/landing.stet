@@ -15,10 +15,17 @@ pub fn Intake.new(header: [u8], auction: Rules, sale_time: Moment) -> Intake {
   Intake { reader: Reader(header, auction, sale_time), grader: Grader(auction) }
 }
 
-pub fn Intake.add_line(edit self, text: [u8]) {
+// The line has its LF or CR LF, unless it's the log's last.
+pub fn Intake.add_line(edit self, line: [u8]) {
   @line += 1
+  text = line.lines().first() else line
   unmarked = text.strip_prefix("\u{feff}") else text
-  if not unmarked.trim().is_empty() { @grader.add(@reader.read(@line, text)) }
+  if unmarked.trim().is_empty() { return }
+
+  needs_line_feed = @reader.headings.last()
+    is some("boat" | "species" | "state" | "length_mm" | "weight_g" | "temp_c")
+  may_be_cut = needs_line_feed and line.last() != '\n'
+  @grader.add(if may_be_cut { conveyor.damaged(@line) } else { @reader.read(@line, text) })
 }
 
 pub fn Intake.finish(take self) -> Landing {
