@@ -144,6 +144,89 @@ test "a log that ends inside a boat's name doesn't credit another boat" with sce
   })
 }
 
+test "two logs that were joined have just their own fish" with scenarios {
+  with_tool(() => {
+    expect run_command(usual_options, input: demo_log + demo_log)
+      == run_command(usual_options, input: demo_log + demo_log.replace(header, ""))
+    expect run_command(usual_options, input: demo_log + demo_log).stdout
+      .contains("\nTotal      28 ")
+  })
+}
+
+test "a repeated header is skipped however it's written, and keeps its line number" with scenarios {
+  input = """
+    {header}
+    Havbris,COD,whole,720,3600,0.5,2027-01-06T22:10:00Z
+    \u{feff}{header}\r
+    Havbris,COD,whole,700,3400,12.5,2027-01-06T22:10:00Z\r
+    "boat", species ,state,length_mm,weight_g,temp_c,caught_at
+    Havbris,COD,whole,700,3400,1,2027-01-06T22:10:00Z
+    """
+  report = """
+    SALE CATALOG for 2027-01-07T05:00:00Z
+    Lot  Boat     Species           State  Size  Freshness  Boxes  Fish  Landed kg
+      1  Havbris  COD Atlantic cod  whole  3     E              1     2      7.000
+
+    INSPECTION LIST
+    Line  Boat     Species  Landed kg  Reason
+       4  Havbris  COD          3.400  too old or warm (6.9 h, 12.5 °C)
+
+    LANDING TOTALS BY BOAT
+    Boat     Species  Fish  In lots kg  Inspection kg  Landed kg  Whole kg
+    Havbris  COD         3       7.000          3.400     10.400    10.400
+
+    LANDING TOTALS BY SPECIES
+    Species  Fish  In lots kg  Inspection kg  Landed kg  Whole kg
+    COD         3       7.000          3.400     10.400    10.400
+    Total       3       7.000          3.400     10.400    10.400
+
+    """
+  with_tool(() => {
+    expect run_command(usual_options, input: input)
+      == CommandResult { exit_code: 0, stdout: report }
+  })
+}
+
+test "bare commas, and a header in another order, are fish for inspection" with scenarios {
+  log = """
+    boat,species,state,length_mm,weight_g,temp_c,caught_at,belt
+    ,,,,,,,
+    species,boat,state,length_mm,weight_g,temp_c,caught_at,belt
+    Havbris,COD,whole,700,3400,1,2027-01-06T22:10:00Z,2
+    """
+  reasons = "species not in the rules; not marked whole or gutted; unusable length; "
+    + "unusable weight; unusable temperature; unusable catch time"
+  report = """
+    SALE CATALOG for 2027-01-07T05:00:00Z
+    Lot  Boat     Species           State  Size  Freshness  Boxes  Fish  Landed kg
+      1  Havbris  COD Atlantic cod  whole  3     E              1     1      3.400
+
+    INSPECTION LIST
+    Line  Boat     Species  Landed kg  Reason
+       2  ?        ?                ?  unusable boat name; {reasons}
+       3  species  boat             ?  {reasons}
+
+    LANDING TOTALS BY BOAT
+    Boat     Species  Fish  In lots kg  Inspection kg  Landed kg  Whole kg
+    ?        ?           1       0.000          0.000      0.000     0.000
+    Havbris  COD         1       3.400          0.000      3.400     3.400
+    species  boat        1       0.000          0.000      0.000     0.000
+
+    LANDING TOTALS BY SPECIES
+    Species  Fish  In lots kg  Inspection kg  Landed kg  Whole kg
+    ?           1       0.000          0.000      0.000     0.000
+    COD         1       3.400          0.000      3.400     3.400
+    boat        1       0.000          0.000      0.000     0.000
+    Total       3       3.400          0.000      3.400     3.400
+    The weights leave out 2 fish with no usable weight.
+
+    """
+  with_tool(() => {
+    write_file("log.csv", log)
+    expect run_command("{usual_options} log.csv") == ungraded(report, "2 lines")
+  })
+}
+
 test "nothing is printed if the input can't be used" with scenarios {
   with_tool(() => {
     expect run_command("{usual_options} x") == refusal("x: no such file or folder")
