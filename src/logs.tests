@@ -147,6 +147,24 @@ pub fn any_headings(edit rng: Rng) -> List<Text> {
   headings
 }
 
+// Writes the cells as any program might: with or without quotes, spaces and a byte-order mark.
+pub fn respell(edit rng: Rng, cells: [Text]) -> Text {
+  spaces: List<Text> = ["", "", " ", "\t", "\u{a0}"]
+  mark = pick(edit rng, ["", "\u{feff}"])
+  mark
+    + cells
+      .map(cell => {
+        padded = pick(edit rng, spaces) + cell + pick(edit rng, spaces)
+        needs_quotes = cell.contains(",") or cell.contains(`"`)
+        if needs_quotes or rng.below(3) == 0 {
+          `"` + padded.replace(`"`, `""`) + `"`
+        } else {
+          padded
+        }
+      })
+      .join(",")
+}
+
 // Makes a line for these headings, from cells in the order of `samples.header`.
 pub fn line_under(headings: [Text], cells: [Text], ignored: Str = "12") -> Text {
   usual = usual_headings()

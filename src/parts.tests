@@ -52,10 +52,10 @@ test "any auction gives the plain outputs" (seed: u32, count: u8, part_bytes: u1
   expect_plain_outputs(body, 200 + Int(part_bytes), header, auction, 1 + rows % 8)
 }
 
-fn outputs_of(body: [u8]) -> (Text, Text) {
+fn outputs_of(body: [u8], headings: Str = header) -> (Text, Text) {
   auction = demo_auction()
   var joined = Ledger(auction.rules)
-  for batch in grade_text(Reader(header, auction.rules, auction.sale_time), body) {
+  for batch in grade_text(Reader(headings, auction.rules, auction.sale_time), body) {
     joined.add(batch)
   }
 
@@ -70,6 +70,44 @@ test "byte-order marks and CR LF change nothing, on any kind of line" (seed: u32
   marked = lines.flat_map(line => concat(["\u{feff}", line, "\r\n"]))
   expect outputs_of(marked) == outputs_of(lines.flat_map(line => concat([line, "\n"])))
   expect_plain_outputs(marked, 1 << 20)
+}
+
+test "a repeated header is as good as a blank line, wherever it is" (seed: u32, count: u8) {
+  var rng = random.new(seed), joined = "", blanked = ""
+  headings = if each(true, false) { logs.usual_headings() } else { logs.any_headings(edit rng) }
+  for _ in 0..count % 40 {
+    is_header = rng.below(4) == 0
+    fish = logs.line_under(headings, logs.any_cells(edit rng, 20))
+    ending = ["\n", "\r\n"][rng.below(2)]
+    joined.add((if is_header { logs.respell(edit rng, headings) } else { fish }) + ending)
+    blanked.add((if is_header { "" } else { "{fish}" }) + ending)
+  }
+
+  joined.add(logs.respell(edit rng, headings) + each("", "\r", "\n"))
+  first_line = logs.respell(edit rng, headings)
+  expect outputs_of(joined, first_line) == outputs_of(blanked, first_line)
+  expect_plain_outputs(joined, 500, first_line)
+}
+
+test "a line that only nearly repeats the header is a fish" {
+  headings = logs.usual_headings() + ["belt"]
+  var lines: List<List<Text>> = [
+    headings + [""],
+    headings + ["belt"],
+    List.filled(headings.size, ""),
+  ]
+  for at, name in headings {
+    var without = copy headings, swapped = copy headings
+    _ = without.remove(at)
+    swapped.swap(at, (at + 1) % headings.size)
+    lines += [without, swapped]
+    for other in ["", name.upper_ascii(), "{name}s", "x{name}", "{name[..name.size - 1]}"] {
+      lines.push(headings.map(each => if each == name { other } else { each }))
+    }
+  }
+
+  body = lines.map(cells => cells.join(",") + "\n").join("")
+  expect outputs_of(body, headings.join(",")).1.count("\ninspection,") == lines.size
 }
 
 test "a part may be cut at any byte of a line" {
