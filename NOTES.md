@@ -1,11 +1,10 @@
 # Notes
 
 ## Open questions
-- **Is a repeated header a fish?** Here it is, as is a line of bare commas, so two logs that were joined show one extra fish, with no weight, for inspection. It could be skipped instead.
 - **May a species' code be `?` or `Total`?** Both are allowed here. The first shares its row of the totals with fish whose species couldn't be read, and the second's row looks like the grand total.
 
 ## Rules that must always hold
-1. Every fish ends up in exactly one lot or on the inspection list, even if its line is damaged.
+1. Every fish ends up in exactly one lot or on the inspection list, even if its line is damaged. A repeated header is no fish.
 2. The weights add up to the gram: boxes to their lot, and lots and inspection list to what was landed.
 3. No lot mixes boats, species or grades, or gutted fish with whole ones.
 4. The SIMD grades match the plain version's exactly.
@@ -25,7 +24,8 @@
 - A boat's name is unusable if it's blank or invisible, is `?`, has a control character or isn't UTF-8.
 - A length over 30 m, a weight over 100 tonnes or a catch over 136 years old is unusable, so that grading fits 32-bit lanes. So is a catch after the sale opens.
 - A catch time's offset needs its minutes, as in `+05:30` or `+0530`, since `+05` may have been cut short. Times are read to the microsecond.
-- The header is the first line. Later blank lines are skipped, and every other line is one fish, even if it repeats another. A quoted cell can't span lines.
+- The header is the first line. Later blank lines and repeated headers are skipped, and every other line is one fish, even if it repeats another fish. A quoted cell can't span lines.
+- A repeated header is skipped even if the log ends between its CR and LF. One that's cut shorter, or has a space outside a cell's quotes, is a fish for inspection.
 - No cell is trusted in a line that has broken quotes or the wrong number of cells, not even its weight.
 - Fish on the inspection list count in the landing totals. One with no usable weight adds none, and one that can't be converted adds its landed weight as its whole weight. A footnote counts each.
 - Whole weights are rounded for each fish, with half a gram going up. Ages are rounded up to a second.

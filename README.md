@@ -26,6 +26,8 @@ It's UTF-8 CSV, with a header and then one fish on each line, like [demo/catch.c
 | `temp_c` | Degrees Celsius, to at most three decimal places |
 | `caught_at` | An RFC 3339 time, such as `2027-01-06T23:10:00+01:00` |
 
+Logs with the same header can be joined. A later line whose cells equal the header's, in the same order, once quotes, surrounding spaces and a byte-order mark are dropped, is skipped like a blank line, even if it's last and has no line feed. It still takes up a line number. A header in another order is a fish for inspection, as is a line of bare commas.
+
 Take care with these:
 - **The last line may need its line feed,** since a log that was cut off looks like one that only lacks it. If the last column is `boat`, `species`, `state`, `length_mm`, `weight_g` or `temp_c`, a last fish with no line feed is a `damaged line`, even if it's complete. It goes to inspection with no cell trusted, and the exit code is 1. If the last column is `caught_at` or an ignored one, no line feed is needed.
 - **Names that only look alike are different boats,** with their own lots and totals. An accent that's typed as one character or as two makes two boats, and so does a stray invisible character.
@@ -89,7 +91,7 @@ Grading:
 - By those grades, no fish is passed for sale as larger or fresher than it is, or with a weight that doesn't suit its length. A sound fish is passed, at the best grade that it qualifies for.
 
 Reading:
-- If the log doesn't change while it's read, neighboring parts meet at the start of a line, and a part's batches have each of its lines once, wherever its windows and batches end. Each line that the batches have, unless it's blank, gives one fish, and the lines are numbered in the order that the batches are joined.
+- If the log doesn't change while it's read, neighboring parts meet at the start of a line, and a part's batches have each of its lines once, wherever its windows and batches end. Each line that the batches have gives one fish, unless it's blank or has just the header's cells, and the lines are numbered in the order that the batches are joined.
 - Two boats never share an id or an account. A line only takes a remembered boat, species and state from an earlier line that began with the very same bytes.
 - When the SIMD reader takes a line, its length, weight, temperature and age are what the general reader's parsers give for the line's last four cells, at any sale time.
 
@@ -98,7 +100,8 @@ src/plain/ has its own proofs that it places each fish once, keeps the rules abo
 ## What's only tested or checked at run time
 The proofs stop at these, which are only tested:
 - **What a line says.** That's reading the rules and the header, the general reader's splitting of a line into cells and its parsers, and that the SIMD reader is only used for the usual columns. It's also that a line's head, and its last four cells, are split the same way whatever is in the rest of the line. Nothing proves that a sound line is accepted, and not sent to inspection as unreadable.
-- **Sharing out the work,** in src/input.stet and src/output.stet. That's cutting a pipe into parts, grading every part under the same rules, joining all their batches in order, and writing all the pieces in order.
+- **That a repeated header is always skipped.** The proofs allow it to be, and allow that of no other line that isn't blank.
+- **Sharing out the work,** in src/input.stet and src/output.stet. That's cutting a pipe into parts, grading every part under the same rules and header, joining all their batches in order, and writing all the pieces in order.
 - **Where the outputs go,** that neither an input nor the report is replaced by the packing list, and the exit codes.
 - **The report's text,** and the reasons that it gives for inspection.
 - **Which boat's and species' row of the totals** a fish is counted in, the Whole kg column before it's grouped, and the footnotes.

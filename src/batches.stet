@@ -1,6 +1,7 @@
 // A batch is a stretch of the log, graded, with its like fish side by side. It depends on no other
 // batch, so it numbers its own lines, boats and species codes.
 import ./boxing { Weighed }
+import ./conveyor { Header }
 import ./flaws { Flaws }
 import ./grading { State }
 import ./landed { Graded, Label, Landed }
@@ -14,13 +15,14 @@ pub type Batch {
   pub readonly boats: List<Text>,
   pub readonly codes: List<Text>,  // The rules' species come first.
   pub readonly sorted: Sorted,
+  pub readonly header: ProofOnly<Header>,
   pub readonly lines: ProofOnly<List<List<u8>>>,
   pub readonly read: ProofOnly<List<Landed>>,
 }
   claim @sorted.is_sound() and @lines.size == @line_count
 
-  // Each line that isn't blank gave one fish, with its own line number.
-  claim landed.are_read_from(@read, @lines, 0)
+  // Each line that isn't blank or a repeated header gave one fish, with its own line number.
+  claim landed.are_read_from(@read, @lines, 0, [@header])
 
   // The batch has just the fish that were read, each in its own place.
   claim @sorted.has_just(@read, @labels())
@@ -30,14 +32,17 @@ pub fn Batch.new(
   take boats: List<Text>,
   take codes: List<Text>,
   take sorted: Sorted,
+  header: ProofOnly<Header>,
   lines: ProofOnly<List<List<u8>>>,
   read: ProofOnly<List<Landed>>,
 ) -> Batch {
-  proved require sorted.is_sound(), lines.size == line_count, landed.are_read_from(read, lines, 0)
+  proved require sorted.is_sound(),
+    lines.size == line_count,
+    landed.are_read_from(read, lines, 0, [header])
   proved require sorted.has_just(read, labels_of(sorted.groups, boats, codes))
-  claim result.lines == lines and result.read == read
+  claim result.header == header and result.lines == lines and result.read == read
 
-  Batch { line_count, boats, codes, sorted, lines, read }
+  Batch { line_count, boats, codes, sorted, header, lines, read }
 }
 
 pub fn Batch.into_sorted(take self) -> Sorted {

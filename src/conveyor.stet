@@ -18,6 +18,18 @@ pub type BoatId = distinct Int
 
 pub type Column = boat | species | state | length_mm | weight_g | temp_c | caught_at
 
+pub data Header { cells: List<Text> }
+
+// A log may end between its last line's CR and LF.
+pub fn Header.is_repeated_by(self, whole_line: [u8]) -> Bool {
+  // The claims on a night apply this to lines that the code never gave it.
+  claim never panics
+  claim terminates
+
+  unended = whole_line.strip_suffix("\n") else whole_line
+  split_cells(unended.strip_suffix("\r") else unended, @cells.size) == @cells
+}
+
 pub type HeaderError = absent | not_csv | missing(Column) | repeated(Column)
 
 pub HeaderError is Shown {
@@ -59,7 +71,7 @@ pub data Misread {
 pub type Reader {
   pub readonly auction: Rules,
   pub readonly sale_time: Moment,
-  pub readonly headings: List<Text>,
+  pub readonly header: Header,
   positions: List<Size>,   // Where each Column is among a line's cells.
   cell_starts: List<Int>,  // Scratch space for the fast path.
   species_ids: Map<List<u8>, SpeciesId>,
@@ -71,6 +83,7 @@ pub type Reader {
 
 pub fn Reader.new(header: [u8], auction: Rules, sale_time: Moment) -> Reader {
   claim if succeeds { result.auction == auction and result.sale_time == sale_time }
+  claim if succeeds { split_cells(header) == result.header.cells }
 
   headings = split_cells(header) else fail HeaderError.not_csv
   positions = Column.all.map(column => {
@@ -83,27 +96,39 @@ pub fn Reader.new(header: [u8], auction: Rules, sale_time: Moment) -> Reader {
   var species_ids = Map<List<u8>, SpeciesId>()
   for id: SpeciesId, species in auction.species { species_ids[species.code.bytes] = id }
   cell_starts = List.filled(headings.size + 1, 0)
-  Reader { auction, sale_time, headings, positions, cell_starts, species_ids }
+  Reader {
+    auction,
+    sale_time,
+    header: Header { cells: headings },
+    positions,
+    cell_starts,
+    species_ids,
+  }
 }
 
 // Whether the log has just the seven columns, in the order that Column lists them.
 pub fn Reader.has_usual_columns(self) -> Bool {
-  @headings.size == @positions.size and @positions.is_sorted()
+  @header.cells.size == @positions.size and @positions.is_sorted()
 }
 
-// The line has its LF or CR LF, unless it's the log's last.
-pub fn Reader.read_line(edit self, line: Int, whole_line: [u8]) -> Entry {
+// Returns none for a repeated header. The line has its LF or CR LF, unless it's the log's last.
+pub fn Reader.read_line(edit self, line: Int, whole_line: [u8]) -> Entry? {
   claim @extends(old self)
-  claim if result is :measured(fish) { @knows(fish) }
+  claim if result is some(:measured(fish)) { @knows(fish) }
+  claim if result is none { @header.is_repeated_by(whole_line) }
 
-  if not whole_line.ends_with("\n") and @can_hide_a_cut() { return damaged(line) }
-  @read(line, windows.without_ending(whole_line))
+  may_be_cut = not whole_line.ends_with("\n") and @can_hide_a_cut()
+  entry = if may_be_cut { damaged(line) } else { @read(line, windows.without_ending(whole_line)) }
+
+  // A header can't be measured, and has each column's name, so few lines are split a second time.
+  may_be_header = entry is :misread(_) and whole_line.contains(Column.caught_at.name)
+  if may_be_header and @header.is_repeated_by(whole_line) { none } else { entry }
 }
 
 // Whether a cut in the last cell can change what a line says, and leave it readable. No catch time
 // is readable once it's cut, and a cut in an earlier cell leaves too few of them.
 fn Reader.can_hide_a_cut(self) -> Bool {
-  Column.from_name(@headings[@headings.size - 1]) is some(last) and last != :caught_at
+  Column.from_name(@header.cells[@header.cells.size - 1]) is some(last) and last != :caught_at
 }
 
 pub fn damaged(line: Int) -> Entry { :misread(Misread { line, faults: [:damaged_line] }) }
@@ -186,14 +211,14 @@ fn Reader.read_any(edit self, line: Int, text: [u8]) -> Entry {
 
   // The ids stand for the names in the line's own cells.
   claim if result is :measured(fish) {
-    split_cells(text, @headings.size) is some(cells)
+    split_cells(text, @header.cells.size) is some(cells)
       and @has_names(fish, cells[@position(:boat)].bytes, cells[@position(:species)].bytes)
   }
 
-  cells = split_cells(text, @headings.size) else return damaged(line)
+  cells = split_cells(text, @header.cells.size) else return damaged(line)
 
   // With a cell too many or too few, any of them may be in the wrong column.
-  if cells.size != @headings.size { return damaged(line) }
+  if cells.size != @header.cells.size { return damaged(line) }
 
   boat_name = parse_name(cells[@position(:boat)])
   species_code = parse_name(cells[@position(:species)])
@@ -241,6 +266,7 @@ pub fn Reader.boat_id(edit self, name: Str) -> BoatId {
 pub spec fn Reader.extends(self, earlier: Reader) -> Bool {
   @auction == earlier.auction
     and @sale_time == earlier.sale_time
+    and @header == earlier.header
     and earlier.boats.all().is_prefix_of(@boats.all())
 }
 
@@ -266,7 +292,7 @@ fn Reader.whole_weight(self, grams: Grams?, state: State?, species: SpeciesId?) 
 }
 
 // Each line is split by itself, so that a stray quote can't swallow the fish after it.
-fn split_cells(text: [u8], most_cells: Int? = none) -> List<Text>? {
+pub fn split_cells(text: [u8], most_cells: Int? = none) -> List<Text>? {
   decoded = text.utf8_lossy()
   var parser = csv.reader(decoded, ',')
   rows = parser.read_all(most_cells) catch _ { return none }

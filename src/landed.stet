@@ -1,5 +1,6 @@
 // The words in which the claims say what was read, and where it ends up. None of this is compiled.
 import ./boxing { Weighed }
+import ./conveyor { Header }
 import ./grading { Reading, State }
 import ./rules { Species }
 
@@ -39,20 +40,38 @@ pub spec fn is_blank(line: [u8]) -> Bool {
   every at, byte in line { at < mark_size or byte is ' ' | '\t' | '\n' | '\r' | 12 }
 }
 
-// The positions of the lines that aren't blank.
-pub spec fn fish_lines(lines: [List<u8>]) -> [Int] {
-  claim every at, line in result {
-    0 <= line < lines.size and every earlier in 0..at { result[earlier] < line }
-  }
-
-  last = lines.last() else return []
-  fish_lines(lines[..lines.size - 1]) + if is_blank(last) { [] } else { [lines.size - 1] }
+// Whether the line's cells are those of one of these headers.
+pub spec fn repeats(line: [u8], headers: [Header]) -> Bool {
+  line.size <= Size.max_items() and any header in headers { header.is_repeated_by(line) }
 }
 
-// Whether there's one fish for each line that isn't blank, with that line's number, and each that's
-// to be sold weighs something.
-pub spec fn are_read_from(read: [Landed], lines: [List<u8>], first_line: Int) -> Bool {
-  read.map(one => one.fish.line - first_line) == fish_lines(lines)
+// Whether a line may give this many fish. A blank one gives none, and so may a repeated header.
+pub spec fn may_give(lines: [List<u8>], at: Int, fish: Int, headers: [Header]) -> Bool {
+  text = lines.get(at) else return fish == 0
+  fish == Int(not is_blank(text)) or (fish == 0 and repeats(text, headers))
+}
+
+pub spec fn count_from(fish: [Landed], line: Int) -> Int {
+  fish.count(one => one.fish.line == line)
+}
+
+// Whether each line gave its fish, in order and with that line's number, and each that's to be sold
+// weighs something.
+pub spec fn are_read_from(
+  read: [Landed],
+  lines: [List<u8>],
+  first_line: Int,
+  headers: [Header],
+) -> Bool {
+  opaque
+
+  (every line: Int {
+    may_give(lines, line - first_line, count_from(read, line), headers)
+  })
+    and (every at, one in read {
+      first_line <= one.fish.line < first_line + lines.size
+        and every earlier in 0..at { read[earlier].fish.line < one.fish.line }
+    })
     and every one in read { one.grade is none or one.fish.grams > 0 }
 }
 
@@ -62,24 +81,38 @@ pub proof fn reading_carries_on(
   first_line: Int,
   more: [Landed],
   more_lines: [List<u8>],
+  headers: [Header],
 ) {
-  require are_read_from(read, lines, first_line),
-    are_read_from(more, more_lines, first_line + lines.size)
-  claim are_read_from(read + more, lines + more_lines, first_line)
+  require are_read_from(read, lines, first_line, headers),
+    are_read_from(more, more_lines, first_line + lines.size, headers)
+  claim are_read_from(read + more, lines + more_lines, first_line, headers)
 }
 
-pub proof fn fish_lines_have(lines: [List<u8>], line: Int) {
-  claim fish_lines(lines).count_of(line)
-    == Int(lines.get(line) is some(text) and not is_blank(text))
-
-  if lines.size > 0 { fish_lines_have(lines[..lines.size - 1], line) }
+pub proof fn more_headers(
+  read: [Landed],
+  lines: [List<u8>],
+  first_line: Int,
+  headers: [Header],
+  more: [Header],
+) {
+  require are_read_from(read, lines, first_line, headers),
+    every header in headers { more.has(header) }
+  claim are_read_from(read, lines, first_line, more)
 }
 
-pub proof fn each_line_has_a_fish(lines: [List<u8>]) {
-  require every line in lines { not is_blank(line) }
-  claim fish_lines(lines) == range_list(0, lines.size)
+pub proof fn each_line_has_a_fish(
+  read: [Landed],
+  lines: [List<u8>],
+  first_line: Int,
+  headers: [Header],
+) {
+  require read.size == lines.size, every line in lines { not is_blank(line) }
+  require every at, one in read { one.fish.line == first_line + at and one.fish.grams > 0 }
+  claim are_read_from(read, lines, first_line, headers)
 
-  if lines.size > 0 { each_line_has_a_fish(lines[..lines.size - 1]) }
+  if lines.size > 0 {
+    each_line_has_a_fish(read[..read.size - 1], lines[..lines.size - 1], first_line, headers)
+  }
 }
 
 // The fish with a label are those of the groups that have it.

@@ -4,6 +4,7 @@ part proofs/night
 import ./accounts { Accounts, Owner, are_owners, label_of }
 import ./batches { Batch, Group, Sorted }
 import ./boxing { Boxed, Weighed }
+import ./conveyor { Header }
 import ./grading { State }
 import ./landed { Label, Landed }
 import ./lots { Family, Kept, Lot, Visit }
@@ -26,12 +27,14 @@ pub type Night {
   pub readonly families: List<Family>,
   pub readonly lots: List<Lot>,  // in the catalog's order
 
-  // The log's lines after its header, and where each of their fish should end up.
+  // The header that each batch was read under, the log's later lines, and where each of their fish
+  // should end up.
+  pub readonly headers: ProofOnly<List<Header>>,
   pub readonly lines: ProofOnly<List<List<u8>>>,
   pub readonly read: ProofOnly<List<Landed>>,
 }
-  // Each line that isn't blank gave one fish, with its own line number.
-  claim landed.are_read_from(@read, @lines, first_fish_line)
+  // Each line that isn't blank or a repeated header gave one fish, with its own line number.
+  claim landed.are_read_from(@read, @lines, first_fish_line, @headers)
 
   // Each of those is placed exactly once, with its own weight: in a lot of its own boat, species,
   // state and grade, or on the inspection list.
@@ -61,11 +64,12 @@ pub type Ledger {
   batches: List<Kept> = [],
   arrivals: List<Arrival> = [],
   next_line: Int = first_fish_line,
+  headers: ProofOnly<List<Header>> = proof_only([]),
   pub readonly lines: ProofOnly<List<List<u8>>> = proof_only([]),
   read: ProofOnly<List<Landed>> = proof_only([]),
 }
   claim @next_line == first_fish_line + @lines.size
-    and landed.are_read_from(@read, @lines, first_fish_line)
+    and landed.are_read_from(@read, @lines, first_fish_line, @headers)
   claim every one: Landed {
     arrived(@arrivals, one, @accounts.owners(), @batches) + held_in(@batches).count_of(one)
       == @read.count_of(one)
@@ -78,7 +82,7 @@ pub type Ledger {
   claim sum_of(@accounts.all(), :held_grams) == weight(held_in(@batches))
 
 pub fn Ledger.new(auction: Rules) -> Ledger {
-  claim result.lines.is_empty()
+  claim result.lines.is_empty() and result.headers.is_empty()
 
   Ledger { auction, accounts: Accounts(auction) }
 }
@@ -86,7 +90,7 @@ pub fn Ledger.new(auction: Rules) -> Ledger {
 // Batches have to come in the log's order. Only one core can add at a time, so this does nothing
 // for each fish or run.
 pub fn Ledger.add(edit self, take batch: Batch) {
-  claim @lines == old @lines + old batch.lines
+  claim @lines == old @lines + old batch.lines and @headers == old @headers + [old batch.header]
 
   spec (before, added) = (self, batch)
   (first_line, position) = (@next_line, u32(@batches.size))
@@ -111,13 +115,18 @@ pub fn Ledger.add(edit self, take batch: Batch) {
   proof batch_arrives(added, position, owners, @batches)
   proof arrivals_stay(before.arrivals, before.accounts.owners(), before.batches, owners, @batches)
   prove held_in(@batches) == held_in(before.batches) + kept.held_fish()
+  prove weight(kept.held_fish()) == added.sorted.held.sum(fish => fish.grams)
   prove every one: Landed {
     arrived(@arrivals, one, owners, @batches)
       == arrived(before.arrivals, one, owners, @batches) + arrived(new, one, owners, @batches)
   }
 
-  proof landed.reading_carries_on(@read, @lines, first_fish_line, more, added.lines)
-  (@lines, @read) = (proof_only(@lines + added.lines), proof_only(@read + more))
+  spec headers = @headers + [added.header]
+  proof batch_lines_move(added, first_line, headers)
+  proof landed.more_headers(@read, @lines, first_fish_line, @headers, headers)
+  proof landed.reading_carries_on(@read, @lines, first_fish_line, more, added.lines, headers)
+  (@headers, @lines, @read) =
+    (proof_only(headers), proof_only(@lines + added.lines), proof_only(@read + more))
 }
 
 fn add_arrivals(edit arrivals: List<Arrival>, groups: [Group], accounts: [u32], batch: u32) {
@@ -136,7 +145,7 @@ fn Arrival.new(group: Group, account: u32, batch: u32) -> Arrival {
 
 // Lots are numbered by boat, and then as the rules order their species and grades.
 pub fn Ledger.finish(take self, sale_time: Moment, piece_rows: Size = 11_000) -> Night {
-  claim result.lines == old @lines
+  claim result.lines == old @lines and result.headers == old @headers
 
   spec ledger = self
   spec owners = @accounts.owners()
@@ -176,6 +185,7 @@ pub fn Ledger.finish(take self, sale_time: Moment, piece_rows: Size = 11_000) ->
     visits,
     families,
     lots: all_lots,
+    headers: proof_only(ledger.headers),
     lines: proof_only(ledger.lines),
     read: proof_only(ledger.read),
   }
@@ -236,15 +246,13 @@ pub proof fn weights_add_up(night: Night) {
   permutation_sum(sold + held, night.read, one => one.fish.grams)
 }
 
-// A line that isn't blank is in exactly one lot or on the inspection list, and no other line is.
+// A line that isn't blank or a repeated header is in exactly one lot or on the inspection list.
 pub proof fn each_line_is_placed_once(night: Night, line: Int) {
   spec placed = night.in_lots() + held_in(night.batches)
-  claim placed.count(one => one.fish.line == line)
-    == Int(night.lines.get(line - first_fish_line) is some(text) and not landed.is_blank(text))
+  spec places = landed.count_from(placed, line)
+  claim landed.may_give(night.lines, line - first_fish_line, places, night.headers)
 
-  landed.fish_lines_have(night.lines, line - first_fish_line)
-  prove night.read.count(one => one.fish.line == line)
-    == night.read.map(one => one.fish.line - first_fish_line).count_of(line - first_fish_line)
+  prove places == landed.count_from(night.read, line)
 }
 
 // The catalog's count of boxes and its weight are the packing list's. No box there is empty, and

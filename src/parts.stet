@@ -131,6 +131,10 @@ pub fn grade<E>(
     }
   }
 
+  claim if succeeds {
+    every batch in result { batch.header == reader.header }
+  }
+
   var done = List<Batch>(), sorter = Sorter(reader, min((end - start) / 48, max_lines)), at = start
   var window = Window.new()
   while at < end {

@@ -3,7 +3,7 @@ part proofs/sorter
 
 import ./batches { Batch, Held, HeldTotal, max_lines }
 import ./boxing { Weighed }
-import ./conveyor { BoatId, Entry, Misread, Reader, unknown_name }
+import ./conveyor { BoatId, Entry, Header, Misread, Reader, unknown_name }
 import ./flaws { Flaws }
 import ./grading { Reading, State }
 import ./heads { Heads, Meaning, Remembered }
@@ -15,7 +15,7 @@ import ./tails { Calendar, Tails, lines_at_once }
 import ./windows { Window }
 
 pub type Sorter {
-  reader: Reader,
+  pub readonly reader: Reader,
   pub readonly line_count: Size = 0,
   codes: Names,
   group_ids: Map<(u16, u32, State), u16> = Map(),
@@ -30,7 +30,7 @@ pub type Sorter {
   due: ProofOnly<List<Graded>> = proof_only([]),
   labels: ProofOnly<List<Label>> = proof_only([]),
 }
-  claim @lines.size == @line_count and landed.are_read_from(@read, @lines, 0)
+  claim @lines.size == @line_count and landed.are_read_from(@read, @lines, 0, [@reader.header])
   claim are_labeled(@due, @labels, @read)
 
   // Each fish is in its pile, is held, or is waiting to be graded.
@@ -54,7 +54,7 @@ pub type Sorter {
     and every species in @reader.auction.species { @piles.has_room_for(species) }
 
 pub fn Sorter.new(reader: Reader, expected_fish: Int = 0) -> Sorter {
-  claim result.lines.is_empty()
+  claim result.lines.is_empty() and result.reader.header == reader.header
 
   Sorter {
     reader,
@@ -68,6 +68,7 @@ pub fn Sorter.new(reader: Reader, expected_fish: Int = 0) -> Sorter {
 pub fn Sorter.add_window(edit self, window: Window) {
   require @line_count + window.line_count <= max_lines
   claim @lines == old @lines + window.lines(0, window.line_count)
+  claim @reader.header == old @reader.header
 
   if not @reader.has_usual_columns() {
     for number in 0..window.line_count {
@@ -111,6 +112,7 @@ fn Sorter.add_lines(
   }
 
   claim @lines == old @lines + window.lines(first, first + meanings.size)
+  claim @reader.header == old @reader.header
 
   first_line = @line_count
   var k: Size = 0
@@ -182,8 +184,8 @@ inline fn Sorter.add_known(
       and one.fish.grams > 0
   }
 
-  proof landed.each_line_has_a_fish(lines)
-  proof landed.reading_carries_on(@read, @lines, 0, read, lines)
+  proof landed.each_line_has_a_fish(read, lines, @lines.size, [@reader.header])
+  proof landed.reading_carries_on(@read, @lines, 0, read, lines, [@reader.header])
   @line_count = first_line + end
   (@lines, @due, @read) =
     (proof_only(@lines + lines), proof_only(@due + due), proof_only(@read + read))
@@ -261,7 +263,7 @@ fn Sorter.grade(edit self, species: Size) {
 
 // The line has its LF or CR LF, unless it's the log's last.
 pub fn Sorter.add_line(edit self, line: [u8]) {
-  claim @lines == old @lines + [line]
+  claim @lines == old @lines + [line] and @reader.header == old @reader.header
 
   _ = @read_line(line)
 }
@@ -282,19 +284,17 @@ fn Sorter.read_line(edit self, whole_line: [u8]) -> Meaning? {
   }
 
   text = windows.without_ending(whole_line)
-  if (text.strip_prefix("\u{feff}") else text).trim().is_empty() {
-    @line_count += 1
-    @lines = proof_only(@lines + [whole_line])
-    return none
-  }
-
-  match @reader.read_line(@line_count, whole_line) {
-    :measured(fish) => @add_measured(fish, proof_only(whole_line))
-    :misread(fish) => {
-      @hold_misread(fish, proof_only(whole_line))
-      none
+  is_blank = (text.strip_prefix("\u{feff}") else text).trim().is_empty()
+  match if is_blank { none } else { @reader.read_line(@line_count, whole_line) } {
+    some(:measured(fish)) => return @add_measured(fish, proof_only(whole_line))
+    some(:misread(fish)) => @hold_misread(fish, proof_only(whole_line))
+    none => {
+      @line_count += 1
+      @lines = proof_only(@lines + [whole_line])
     }
   }
+
+  none
 }
 
 inline fn Sorter.add_measured(
@@ -316,7 +316,7 @@ inline fn Sorter.add_measured(
   group = @group_id(fish.boat, species, state, proof_only(label))
   spec due =
     Measured { line, group, reading: fish.reading }.graded(@reader.auction.species[species])
-  proof one_more_line(@read, @lines, due.landed_as(label), text)
+  proof one_more_line(@read, @lines, due.landed_as(label), text, [@reader.header])
 
   spec before = @waiting
   is_full = @waiting[species].add(line, group, fish.reading)
@@ -364,7 +364,7 @@ fn Sorter.hold_misread(edit self, fish: Misread, text: ProofOnly<List<u8>>) {
   group = @group_id(@reader.boat_id(boat_name), @codes.number(code), :whole, proof_only(label))
   (line, grams) = (u16(@line_count), fish.grams else 0)
   spec due = Graded { group, grade: none, fish: Weighed { line, grams } }
-  proof one_more_line(@read, @lines, due.landed_as(label), text)
+  proof one_more_line(@read, @lines, due.landed_as(label), text, [@reader.header])
 
   @piles.hold(
     Held { line, group, flaws: Flaws.of_faults(fish.faults), grams },
@@ -387,11 +387,12 @@ fn Sorter.hold_misread(edit self, fish: Misread, text: ProofOnly<List<u8>>) {
 }
 
 pub fn Sorter.finish(take self) -> Batch {
-  claim result.lines == old @lines
+  claim result.lines == old @lines and result.header == old @reader.header
 
   var last = take self
   for species in 0..last.waiting.size {
     invariant last.lines == old @lines and last.waiting.size == old @waiting.size
+    invariant last.reader.header == old @reader.header
     invariant every at in 0..species { last.waiting[at].fish.is_empty() }
 
     last.grade(species)
@@ -409,5 +410,13 @@ pub fn Sorter.finish(take self) -> Batch {
   prove batches.labels_of(sorted.groups, boats, codes) == done.labels
   prove done.read == done.due.map(each => each.landed(done.labels))
   proof batches.labels_keep_the_fish(sorted, done.due, done.labels)
-  Batch(line_count, boats, codes, sorted, proof_only(done.lines), proof_only(done.read))
+  Batch(
+    line_count,
+    boats,
+    codes,
+    sorted,
+    proof_only(done.reader.header),
+    proof_only(done.lines),
+    proof_only(done.read),
+  )
 }

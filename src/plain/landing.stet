@@ -22,7 +22,10 @@ pub fn Intake.add_line(edit self, line: [u8]) {
   unmarked = text.strip_prefix("\u{feff}") else text
   if unmarked.trim().is_empty() { return }
 
-  needs_line_feed = @reader.headings.last()
+  ending_size = Int(line.ends_with("\r"))  // The log may end between a CR and its LF.
+  if conveyor.split_cells(text[..text.size - ending_size]) == @reader.header.cells { return }
+
+  needs_line_feed = @reader.header.cells.last()
     is some("boat" | "species" | "state" | "length_mm" | "weight_g" | "temp_c")
   may_be_cut = needs_line_feed and line.last() != '\n'
   @grader.add(if may_be_cut { conveyor.damaged(@line) } else { @reader.read(@line, text) })

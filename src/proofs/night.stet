@@ -301,3 +301,16 @@ proof fn flat_map_count<T: Exact, U: Exact>(all: [T], items: fn(T) -> [U], item:
 
   if all.size > 0 { flat_map_count(all[..all.size - 1], items, item) }
 }
+
+// A batch's fish are still its lines' once they have their numbers in the whole log.
+proof fn batch_lines_move(batch: Batch, first_line: Int, headers: [Header]) {
+  require headers.has(batch.header)
+
+  spec read = batch.read.map(one => moved(one, first_line))
+  claim landed.are_read_from(read, batch.lines, first_line, headers)
+
+  landed.more_headers(batch.read, batch.lines, 0, [batch.header], headers)
+  prove every line: Int {
+    landed.count_from(read, line) == landed.count_from(batch.read, line - first_line)
+  }
+}

@@ -45,6 +45,7 @@ spec fn Sorter.extends(self, earlier: Sorter) -> Bool {
     and earlier.labels.is_prefix_of(@labels)
     and earlier.heads.all() == @heads.all()
     and @reader.sale_time == earlier.reader.sale_time
+    and @reader.header == earlier.reader.header
 }
 
 // Where a fish from the general reader has to end up. It's none if the ids aren't this reader's.
@@ -150,10 +151,16 @@ proof fn found_line_is_sound(
   claim sorter.can_take(window, first, tails, k, meaning)
 }
 
-proof fn one_more_line(read: [Landed], lines: [List<u8>], fish: Landed, text: [u8]) {
-  require landed.are_read_from(read, lines, 0), not landed.is_blank(text)
+proof fn one_more_line(
+  read: [Landed],
+  lines: [List<u8>],
+  fish: Landed,
+  text: [u8],
+  headers: [Header],
+) {
+  require landed.are_read_from(read, lines, 0, headers), not landed.is_blank(text)
   require fish.fish.line == lines.size, fish.grade is none or fish.fish.grams > 0
-  claim landed.are_read_from(read + [fish], lines + [text], 0)
+  claim landed.are_read_from(read + [fish], lines + [text], 0, headers)
 }
 
 proof fn lines_differ(sorter: Sorter) {
