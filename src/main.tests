@@ -243,6 +243,32 @@ test "nothing is printed if the input can't be used" with scenarios {
   })
 }
 
+test "rules are refused if a code already means something else in the totals" with scenarios {
+  code = each("Total", "?")
+  input = "{header}\nHavbris,COD,whole,700,3400,1,2027-01-06T22:10:00Z\n"
+  with_tool(() => {
+    write_file("rules.json", samples.rules_json.replace("PLE", code))
+    expect run_command(usual_options, input: input) == refusal(
+      `rules.json: "species[1].code": ` + "can't be \"{code}\", which the totals already use"
+    )
+  })
+}
+
+test "a log may still have those codes" with scenarios {
+  rest = "whole,700,3400,1,2027-01-06T22:10:00Z\n"
+  ending = """
+    Species  Fish  In lots kg  Inspection kg  Landed kg  Whole kg
+    ?           1       0.000          3.400      3.400     3.400
+    Total       1       0.000          3.400      3.400     3.400
+    Total       2       0.000          6.800      6.800     6.800
+
+    """
+  with_tool(() => {
+    outcome = run_command(usual_options, input: "{header}\nAda,Total,{rest}Ada,?,{rest}")
+    expect outcome.exit_code == 1 and outcome.stdout.ends_with(ending)
+  })
+}
+
 test "a report that's cut off isn't a success" with scenarios {
   with_tool(() => {
     process = start_command("{usual_options} catch.csv")
