@@ -1,3 +1,4 @@
+import ./nights
 import ./samples
 
 // Returns why the demo's rules are refused after this edit.
@@ -30,6 +31,22 @@ test "a name that's blank or used twice is refused" {
 
 test "a code with a character that was lost in conversion is refused" {
   expect refusal("PLE", "S\u{fffd}L") == `"species[1].code": has an unreadable character, U+FFFD`
+}
+
+test "a code is refused just if the totals have such a row of their own" {
+  // This line has no code, so every row's label is the report's own.
+  (report, _) = nights.outputs(nights.night_in_batches([copy "junk".bytes], 1, 100))
+  section = report.cut_text("BY SPECIES\n").1 else panic("the report has those totals")
+  labels = section.lines()[1..].filter(row => not row.ends_with(".")).map(row => "{row.cut(' ').0}")
+  expect not labels.is_empty()
+
+  for label in labels {
+    expect refusal("PLE", label).contains("\"{label}\"")
+    expect refusal("Plaice", label) == "accepted" and refusal(`"E"`, "\"{label}\"") == "accepted"
+    for code in [label.lower_ascii(), label.upper_ascii(), "{label}s", "x{label}", label + label] {
+      if code != label { expect refusal("PLE", code) == "accepted" }
+    }
+  }
 }
 
 test "a number is never rounded or forced into range" {
