@@ -1,8 +1,5 @@
 # Notes
 
-## Open questions
-- **May a species' code be `?` or `Total`?** Both are allowed here. The first shares its row of the totals with fish whose species couldn't be read, and the second's row looks like the grand total.
-
 ## Rules that must always hold
 1. Every fish ends up in exactly one lot or on the inspection list, even if its line is damaged. A repeated header is no fish.
 2. The weights add up to the gram: boxes to their lot, and lots and inspection list to what was landed.
@@ -31,4 +28,5 @@
 - Whole weights are rounded for each fish, with half a gram going up. Ages are rounded up to a second.
 - The inspection list gives every unusable cell of a line, or if there's none, every check that the fish failed.
 - The rules are refused if they have an unknown field, a repeated code or grade, a code with the replacement character U+FFFD, or a grade that an earlier one hides. A factor is from 1 to 20, hours are whole, and other decimals have at most three places.
+- A log may have the code `Total` or `?`, though the rules may not. Its fish goes to inspection, and is counted in a row with that label.
 - The packing list is saved whole or not at all, before the report is printed, and never over an input, though a log that comes through a pipe can't be recognized. If it names the file that the report is going to, it's printed there first.

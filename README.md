@@ -35,7 +35,7 @@ Take care with these:
 - **The packing list can replace a log that came through a pipe.** `cat log.csv | fishlots … --packing-list log.csv` loses the log. Name the log, or use `< log.csv`, and that's refused.
 
 ## The auction's rules
-They're JSON, like [demo/rules.json](demo/rules.json), whose numbers are made up. Each species has a `code`, a `name` and these:
+They're JSON, like [demo/rules.json](demo/rules.json), whose numbers are made up. Each species has a `code`, which can't be `Total` or `?`, a `name` and these:
 
 | Field | Meaning |
 |-|-|

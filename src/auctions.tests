@@ -6,7 +6,7 @@ import ./samples { Auction }
 import ./units { Thousandths }
 
 // Some are what the logs give as odd codes, and MAC may be left out.
-const codes: List<Text> = ["COD", "PLE", "MAC", "LIN", "cod", "鱈", "?"]
+const codes: List<Text> = ["COD", "PLE", "MAC", "LIN", "cod", "鱈", "total"]
 
 // The ends of months and years, a leap day, times between two seconds, and the calendar's edges.
 const sale_times: List<Text> = [

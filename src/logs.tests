@@ -24,7 +24,18 @@ const odd_boats: List<Text> = [
   "A\tb",
 ]
 
-const odd_codes: List<Text> = ["", "?", "cod", "LIN", " COD", `"MAC"`, "鱈", "y".repeat(81)]
+const odd_codes: List<Text> = [
+  "",
+  "?",
+  "Total",
+  "cod",
+  "LIN",
+  " COD",
+  `"MAC"`,
+  "鱈",
+  "y".repeat(81),
+]
+
 const odd_states: List<Text> = ["", "Whole", "gutted ", `"whole"`]
 
 const odd_numbers: List<Text> = [
