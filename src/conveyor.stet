@@ -81,9 +81,19 @@ pub type Reader {
     @auction.species.get(Int(id)) is some(species) and species.code.bytes == code
   }
 
+  // A column is the one whose heading is exactly its name.
+  claim every column: Column {
+    @positions.get(Int(column)) is some(at) and @header.cells.get(at) == column.name
+  }
+
 pub fn Reader.new(header: [u8], auction: Rules, sale_time: Moment) -> Reader {
   claim if succeeds { result.auction == auction and result.sale_time == sale_time }
   claim if succeeds { split_cells(header) == result.header.cells }
+
+  // A header is refused just if it doesn't have each name exactly once.
+  claim succeeds
+    == (split_cells(header) is some(cells)
+      and every column: Column { cells.count(cell => cell == column.name) == 1 })
 
   headings = split_cells(header) else fail HeaderError.not_csv
   positions = Column.all.map(column => {
@@ -92,6 +102,13 @@ pub fn Reader.new(header: [u8], auction: Rules, sale_time: Moment) -> Reader {
       headings.find_where(heading => heading == column.name) else fail HeaderError.missing(column)
     )
   })
+
+  prove every column: Column { headings.count(cell => cell == column.name) == 1 } by {
+    prove Column.all[Int(column)] == column
+    prove headings[positions[Int(column)]] == column.name
+    prove headings.count(cell => cell == column.name) >= 1
+    prove headings.count(cell => cell == column.name) <= 1
+  }
 
   var species_ids = Map<List<u8>, SpeciesId>()
   for id: SpeciesId, species in auction.species { species_ids[species.code.bytes] = id }

@@ -41,6 +41,16 @@ test "a header must name each column once" {
   expect entry_of(sound_line, `"` + header) fails :not_csv
 }
 
+test "a heading that's nearly a column's name is never taken for it" {
+  for column in Column.all {
+    for other in logs.near_misses(column.name) {
+      expect entry_of("9,{sound_line}", "{other},{header}") == entry_of(sound_line)
+      expect entry_of("{sound_line},9", "{header},{other}") == entry_of(sound_line)
+      expect entry_of(sound_line, header.replace(column.name, other)) fails :missing(_)
+    }
+  }
+}
+
 test "each cell that can't be used is named" {
   expect faults_after("Havbris", "") == [:boat]
   expect faults_after("Havbris", "?") == [:boat]

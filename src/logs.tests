@@ -158,6 +158,33 @@ pub fn any_headings(edit rng: Rng) -> List<Text> {
   headings
 }
 
+// Words that a lax comparison could take for this one.
+pub fn near_misses(word: Str) -> List<Text> {
+  var words: List<Text> = [
+    "{word}_gross",
+    "{word} head off",
+    "{word}s",
+    "{word}2",
+    "{word}.",
+    "{word}\u{200b}",
+    "net_{word}",
+    "not {word}",
+    "un{word}",
+    "{word}{word}",
+    "{word[..1]} {word[1..]}",
+    word.upper_ascii(),
+    word[..1].upper_ascii() + word[1..],
+    word.replace("_", " "),
+    word.replace("_", ""),
+  ]
+
+  for at in 0..word.size {
+    words += ["{word[..at]}", "{word[at..]}", "{word[..at]}x{word[at + 1..]}"]
+  }
+
+  words.filter(other => other != word)
+}
+
 // Writes the cells as any program might: with or without quotes, spaces and a byte-order mark.
 pub fn respell(edit rng: Rng, cells: [Text]) -> Text {
   spaces: List<Text> = ["", "", " ", "\t", "\u{a0}"]

@@ -227,6 +227,36 @@ test "bare commas, and a header in another order, are fish for inspection" with 
   })
 }
 
+test "a gross weight isn't taken for the weight" with scenarios {
+  input = """
+    boat,species,state,length_mm,weight_g_gross,weight_g,temp_c,caught_at
+    Havbris,COD,whole,700,4600,3400,1,2027-01-06T22:10:00Z
+
+    """
+  report = """
+    SALE CATALOG for 2027-01-07T05:00:00Z
+    Lot  Boat     Species           State  Size  Freshness  Boxes  Fish  Landed kg
+      1  Havbris  COD Atlantic cod  whole  3     E              1     1      3.400
+
+    INSPECTION LIST
+    (none)
+
+    LANDING TOTALS BY BOAT
+    Boat     Species  Fish  In lots kg  Inspection kg  Landed kg  Whole kg
+    Havbris  COD         1       3.400          0.000      3.400     3.400
+
+    LANDING TOTALS BY SPECIES
+    Species  Fish  In lots kg  Inspection kg  Landed kg  Whole kg
+    COD         1       3.400          0.000      3.400     3.400
+    Total       1       3.400          0.000      3.400     3.400
+
+    """
+  with_tool(() => {
+    expect run_command(usual_options, input: input)
+      == CommandResult { exit_code: 0, stdout: report }
+  })
+}
+
 test "nothing is printed if the input can't be used" with scenarios {
   with_tool(() => {
     expect run_command("{usual_options} x") == refusal("x: no such file or folder")

@@ -101,7 +101,7 @@ test "a line that only nearly repeats the header is a fish" {
     _ = without.remove(at)
     swapped.swap(at, (at + 1) % headings.size)
     lines += [without, swapped]
-    for other in ["", name.upper_ascii(), "{name}s", "x{name}", "{name[..name.size - 1]}"] {
+    for other in logs.near_misses(name) {
       lines.push(headings.map(each => if each == name { other } else { each }))
     }
   }
