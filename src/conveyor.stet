@@ -165,7 +165,7 @@ fn Reader.read_usual(edit self, line: Int, text: [u8]) -> Measured? {
   claim if result is some(fish) { @knows(fish) }
   claim if result is some(fish) {
     cells = Cells { text, starts: @cell_starts, positions: @positions }
-    @has_names(fish, cells.get(:boat), cells.get(:species))
+    @has_names(fish, cells.get(:boat), cells.get(:species), cells.get(:state))
   }
 
   // The CSV parser drops a byte-order mark, so here it mustn't be taken for part of a name.
@@ -226,10 +226,15 @@ fn Reader.read_any(edit self, line: Int, text: [u8]) -> Entry {
   claim @extends(old self)
   claim if result is :measured(fish) { @knows(fish) }
 
-  // The ids stand for the names in the line's own cells.
+  // The ids and the state stand for just what's in the line's own cells.
   claim if result is :measured(fish) {
     split_cells(text, @header.cells.size) is some(cells)
-      and @has_names(fish, cells[@position(:boat)].bytes, cells[@position(:species)].bytes)
+      and @has_names(
+        fish,
+        cells[@position(:boat)].bytes,
+        cells[@position(:species)].bytes,
+        cells[@position(:state)].bytes,
+      )
   }
 
   cells = split_cells(text, @header.cells.size) else return damaged(line)
@@ -287,9 +292,10 @@ pub spec fn Reader.extends(self, earlier: Reader) -> Bool {
     and earlier.boats.all().is_prefix_of(@boats.all())
 }
 
-spec fn Reader.has_names(self, fish: Measured, boat: [u8], code: [u8]) -> Bool {
+spec fn Reader.has_names(self, fish: Measured, boat: [u8], code: [u8], state: [u8]) -> Bool {
   @boats.all().get(Int(fish.boat)) == boat
     and names.codes_of(@auction).get(Int(fish.species)) == code
+    and fish.reading.state.name.bytes == state
 }
 
 // Whether the fish's ids are this reader's, and it weighs something.
@@ -343,6 +349,9 @@ fn parse_name(cell: Str) -> Str? {
 }
 
 fn parse_state(cell: [u8]) -> State? {
+  // A misread fish's whole weight goes by this too.
+  claim every state: State { (result == state) == (cell == state.name.bytes) }
+
   if cell == "whole".bytes { :whole } else if cell == "gutted".bytes { :gutted } else { none }
 }
 

@@ -76,6 +76,22 @@ test "each cell that can't be used is named" {
   expect faults_after("04:00:00", "05:00:00.5") == [:caught_after_sale]
 }
 
+test "a cell that's nearly a state or a species' code is never taken for it" {
+  // The first line makes the boat known to the fast path.
+  var reader = primed_reader(header, sound_line)
+  for (cell, word, fault) in [
+    ("gutted", "gutted", Fault.state),
+    ("gutted", "whole", :state),
+    ("COD", "COD", :species),
+  ] {
+    for other in logs.near_misses(word) {
+      expect reader.read(3, sound_line.replace(cell, other)) is :misread(fish)
+        and fish.faults == [fault]
+        and fish.whole_grams is none
+    }
+  }
+}
+
 test "no cell is trusted if the line can't be lined up with the header" {
   damaged =
     each(sound_line.replace("-0.5", "-0,5"), sound_line.replace("600,", ""), `"` + sound_line)

@@ -36,7 +36,7 @@ const odd_codes: List<Text> = [
   "y".repeat(81),
 ]
 
-const odd_states: List<Text> = ["", "Whole", "gutted ", `"whole"`]
+const odd_states: List<Text> = ["", "Whole", "gutted ", `"whole"`, "gutted head off"]
 
 const odd_numbers: List<Text> = [
   "",

@@ -257,6 +257,36 @@ test "a gross weight isn't taken for the weight" with scenarios {
   })
 }
 
+test "a cod that's gutted with its head off is inspected" with scenarios {
+  input = """
+    boat,species,state,length_mm,weight_g,temp_c,caught_at
+    Havbris,COD,gutted head off,700,2400,1,2027-01-06T22:10:00Z
+
+    """
+  report = """
+    SALE CATALOG for 2027-01-07T05:00:00Z
+    (none)
+
+    INSPECTION LIST
+    Line  Boat     Species  Landed kg  Reason
+       2  Havbris  COD          2.400  not marked whole or gutted
+
+    LANDING TOTALS BY BOAT
+    Boat     Species  Fish  In lots kg  Inspection kg  Landed kg  Whole kg
+    Havbris  COD         1       0.000          2.400      2.400     2.400
+
+    LANDING TOTALS BY SPECIES
+    Species  Fish  In lots kg  Inspection kg  Landed kg  Whole kg
+    COD         1       0.000          2.400      2.400     2.400
+    Total       1       0.000          2.400      2.400     2.400
+    Whole kg has the landed weight of 1 fish that couldn't be converted.
+
+    """
+  with_tool(() => {
+    expect run_command(usual_options, input: input) == ungraded(report, "1 line")
+  })
+}
+
 test "nothing is printed if the input can't be used" with scenarios {
   with_tool(() => {
     expect run_command("{usual_options} x") == refusal("x: no such file or folder")
