@@ -92,6 +92,8 @@ Grading:
 
 Reading:
 - If the log doesn't change while it's read, neighboring parts meet at the start of a line, and a part's batches have each of its lines once, wherever its windows and batches end. Each line that the batches have gives one fish, unless it's blank or has just the header's cells, and the lines are numbered in the order that the batches are joined.
+- Each column is the one whose heading is exactly its name, and a header that's valid CSV is refused only if it lacks a name or repeats one. The general reader takes a state only from a cell that's exactly `whole` or `gutted`.
+- The general reader never calls a line unreadable if it has a cell for each heading, and each is usable by the rules here and in NOTES.md. The exception is a last line with no line feed under one of the six last columns above, which it never gives as anything but a damaged line or a repeated header.
 - Two boats never share an id or an account. A line only takes a remembered boat, species and state from an earlier line that began with the very same bytes.
 - When the SIMD reader takes a line, its length, weight, temperature and age are what the general reader's parsers give for the line's last four cells, at any sale time.
 
@@ -99,7 +101,8 @@ src/plain/ has its own proofs that it places each fish once, keeps the rules abo
 
 ## What's only tested or checked at run time
 The proofs stop at these, which are only tested:
-- **What a line says.** That's reading the rules and the header, the general reader's splitting of a line into cells and its parsers, and that the SIMD reader is only used for the usual columns. It's also that a line's head, and its last four cells, are split the same way whatever is in the rest of the line. Nothing proves that a sound line is accepted, and not sent to inspection as unreadable.
+- **What a line says.** That's reading the rules, splitting the header or a line into cells, which characters a name may have, the values that the general reader's parsers give, and that the SIMD reader is only used for the usual columns. It's also that a line's head, and its last four cells, are split the same way whatever is in the rest of the line.
+- **That a cut shows** when the last column is `caught_at` or an ignored one. Tests cut a log at every byte of a line, under each last column, by file and by pipe.
 - **That a repeated header is always skipped.** The proofs allow it to be, and allow that of no other line that isn't blank.
 - **Sharing out the work,** in src/input.stet and src/output.stet. That's cutting a pipe into parts, grading every part under the same rules and header, joining all their batches in order, and writing all the pieces in order.
 - **Where the outputs go,** that neither an input nor the report is replaced by the packing list, and the exit codes.

@@ -81,6 +81,8 @@ pub type Reader {
     @auction.species.get(Int(id)) is some(species) and species.code.bytes == code
   }
 
+  claim every species in @auction.species { @species_ids.has(species.code.bytes) }
+
   // A column is the one whose heading is exactly its name.
   claim every column: Column {
     @positions.get(Int(column)) is some(at) and @header.cells.get(at) == column.name
@@ -134,6 +136,13 @@ pub fn Reader.read_line(edit self, line: Int, whole_line: [u8]) -> Entry? {
   claim if result is some(:measured(fish)) { @knows(fish) }
   claim if result is none { @header.is_repeated_by(whole_line) }
 
+  // A sound line is never called unreadable, unless it may have been cut short.
+  claim if whole_line.ends_with("\n") or not @needs_line_feed() {
+    if @is_sound(windows.without_ending(whole_line)) { result is some(:measured(_)) }
+  } else {
+    result is none or result == damaged(line)
+  }
+
   may_be_cut = not whole_line.ends_with("\n") and @can_hide_a_cut()
   entry = if may_be_cut { damaged(line) } else { @read(line, windows.without_ending(whole_line)) }
 
@@ -153,6 +162,7 @@ pub fn damaged(line: Int) -> Entry { :misread(Misread { line, faults: [:damaged_
 pub fn Reader.read(edit self, line: Int, text: [u8]) -> Entry {
   claim @extends(old self)
   claim if result is :measured(fish) { @knows(fish) }
+  claim if @is_sound(text) { result is :measured(_) }
 
   if @read_usual(line, text) is some(fish) { return :measured(fish) }
   @read_any(line, text)
@@ -225,6 +235,7 @@ simd fn find_cell_starts(text: [u8], edit starts: [Int]) -> Bool {
 fn Reader.read_any(edit self, line: Int, text: [u8]) -> Entry {
   claim @extends(old self)
   claim if result is :measured(fish) { @knows(fish) }
+  claim (result is :measured(_)) == @is_sound(text)
 
   // The ids and the state stand for just what's in the line's own cells.
   claim if result is :measured(fish) {
@@ -289,6 +300,7 @@ pub spec fn Reader.extends(self, earlier: Reader) -> Bool {
   @auction == earlier.auction
     and @sale_time == earlier.sale_time
     and @header == earlier.header
+    and @positions == earlier.positions
     and earlier.boats.all().is_prefix_of(@boats.all())
 }
 
@@ -303,6 +315,31 @@ pub spec fn Reader.knows(self, fish: Measured) -> Bool {
   0 <= Int(fish.boat) < @boats.all().size
     and 0 <= Int(fish.species) < @auction.species.size
     and fish.reading.grams > 0
+}
+
+// Whether the line has a cell for each heading, and they hold what README.md and NOTES.md ask for.
+// This calls none of the reader's own parsers, so that it notices if one starts to refuse more.
+fn Reader.is_sound(self, text: [u8]) -> Bool {
+  cells = split_cells(text, @header.cells.size) else return false
+  if cells.size != @header.cells.size { return false }
+
+  (boat, caught) = (cells[@position(:boat)], cells[@position(:caught_at)].bytes)
+  rules.is_name(boat)
+    and boat != "?"
+    and not boat.contains("\u{fffd}")
+    and @auction.species.any(species => species.code == cells[@position(:species)])
+    and cells[@position(:state)] is "whole" | "gutted"
+    and cells[@position(:length_mm)].bytes.parse_digits(10) is some(1..=30_000)
+    and cells[@position(:weight_g)].bytes.parse_digits(10) is some(1..=100_000_000)
+    and Thousandths.read(cells[@position(:temp_c)]) is some(degrees)
+    and i32.of(degrees.units) is not none
+    and caught.get(caught.size - 3) is not some('+' | '-')
+    and time.parse(caught) is some(moment)
+    and 0 <= @sale_time.micros() - moment.micros() <= Int(u32.max_value()) * 1_000_000
+}
+
+spec fn Reader.needs_line_feed(self) -> Bool {
+  @header.cells.last() is some("boat" | "species" | "state" | "length_mm" | "weight_g" | "temp_c")
 }
 
 // A misread fish was still landed, so it counts toward the whole weight wherever that's known.

@@ -163,6 +163,69 @@ test "a name needs a character that can be seen" {
   expect faults_after("Havbris", "Hav\u{200c}bris\u{a0}II") == []
 }
 
+fn quoted(cell: Str) -> Text { `"` + cell.replace(`"`, `""`) + `"` }
+
+// The name is tried as a boat's and as a species' code, with and without quotes. Each line is read
+// twice, since the second time may take the fast path.
+fn expect_usable(name: Str) {
+  var auction = demo_rules()
+  auction.species[0].code = name
+  var reader = Reader(header, auction, sale_time())
+  bare = if name.contains(",") or name.contains(`"`) { quoted(name) } else { "{name}" }
+  for cell in [bare, bare, quoted(name)] {
+    expect reader.read_line(2, sound_line.replace("Havbris,COD", "{cell},{cell}") + "\n")
+        is some(:measured(fish))
+      and fish.reading == sound
+  }
+
+  expect reader.boats.list() == [name]
+}
+
+test "a name may have any ASCII character that can be seen, in any place" {
+  for byte in u8('!')..='~' {
+    c = Char(byte)
+    for name in ["{c}Ada", "A{c}da", "Ada{c}", "Why {c} Not", "{c}{c}", "{c}"] {
+      if name != "?" { expect_usable(name) }
+    }
+  }
+}
+
+test "a name may be in any script, and of any length" {
+  usable = chars_where(c => not c.is_unsafe_to_print() and c != '\u{fffd}') + ['🐟', '𩸽']
+  for chars in usable.chunks(512) { expect_usable("A{chars.map(c => "{c}").join("")}a") }
+  for name in ["Ø", "鱈", "🐟", "Ade\u{301}le", "boat", "caught_at", "whole", "x".repeat(100_000)] {
+    expect_usable(name)
+  }
+}
+
+test "any measurements within the limits are read, under any header" (
+  seed: u32,
+  length: Millimeters,
+  grams: Grams,
+  temperature: Millidegrees,
+  age: AgeSeconds,
+  is_gutted: Bool,
+  ignored: Text,
+) {
+  var rng = random.new(seed)
+  headings = logs.any_headings(edit rng)
+  (zone, offset) = [("Z", 0m), ("+14:00", 14h), ("-0330", -210m)][rng.below(3)]
+  state: State = if is_gutted { :gutted } else { :whole }
+  reading = Reading { state, grams: max(grams, 1), length: max(length, 1), temperature, age }
+  cells: List<Text> = [
+    "Ada",
+    "COD",
+    state.name,
+    "{reading.length}",
+    "{reading.grams}",
+    "{Thousandths.units(temperature)}",
+    "{time.Timestamp.of(sale_time() - 1s * age + offset)}".replace("Z", zone),
+  ]
+
+  text = logs.line_under(headings, cells, quoted(ignored.replace("\n", " ")))
+  expect reading_of(text, headings.join(",")) == reading
+}
+
 test "under any rules, a fish is only graded as the species whose code it has" (code: List<u8>) {
   auction = rules.parse(samples.rules_json.replace("COD", code.utf8_lossy())) catch _ { return }
   var reader = Reader(header, auction, sale_time())

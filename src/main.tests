@@ -287,6 +287,36 @@ test "a cod that's gutted with its head off is inspected" with scenarios {
   })
 }
 
+test "a boat's name may have a question mark" with scenarios {
+  input = """
+    boat,species,state,length_mm,weight_g,temp_c,caught_at
+    Why Not?,COD,whole,700,3400,1,2027-01-06T22:10:00Z
+
+    """
+  report = """
+    SALE CATALOG for 2027-01-07T05:00:00Z
+    Lot  Boat      Species           State  Size  Freshness  Boxes  Fish  Landed kg
+      1  Why Not?  COD Atlantic cod  whole  3     E              1     1      3.400
+
+    INSPECTION LIST
+    (none)
+
+    LANDING TOTALS BY BOAT
+    Boat      Species  Fish  In lots kg  Inspection kg  Landed kg  Whole kg
+    Why Not?  COD         1       3.400          0.000      3.400     3.400
+
+    LANDING TOTALS BY SPECIES
+    Species  Fish  In lots kg  Inspection kg  Landed kg  Whole kg
+    COD         1       3.400          0.000      3.400     3.400
+    Total       1       3.400          0.000      3.400     3.400
+
+    """
+  with_tool(() => {
+    expect run_command(usual_options, input: input)
+      == CommandResult { exit_code: 0, stdout: report }
+  })
+}
+
 test "nothing is printed if the input can't be used" with scenarios {
   with_tool(() => {
     expect run_command("{usual_options} x") == refusal("x: no such file or folder")
