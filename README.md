@@ -110,6 +110,6 @@ The proofs stop at these, which are only tested:
 - **Which boat's and species' row of the totals** a fish is counted in, the Whole kg column before it's grouped, and the footnotes.
 - **The order** of the lots, of the fish in each, and of the inspection list, and that like fish make only one lot.
 
-Tests compare the command's report and packing list with the plain version's, byte for byte, on random and damaged logs that are cut into parts at random, under the demo's rules and under made-up rules and sale times. They compare the plain version with a slow model, and both fast readers with the general one. A simulation fails the disk as the packing list is saved. The scripts in test/ run the built program: they audit 400,000 fish, fill a batch with as many boats as it can hold, send both outputs to one file, and check the real vector instructions against the general reader and against grades worked out in awk.
+Tests compare the command's report and packing list with the plain version's, byte for byte, on random and damaged logs that are cut into parts at random, under the demo's rules and under made-up rules and sale times. They compare the plain version with a slow model, and both fast readers with the general one. A simulation fails the disk as the packing list is saved. The scripts in test/ run the built program: they audit 400,000 fish, fill a batch with as many boats as it can hold, join long logs and cut them off, send both outputs to one file, and check the real vector instructions against the general reader and against grades worked out in awk.
 
 Sums are checked for overflow, and indexes and ids for range, at run time.

@@ -1,0 +1,33 @@
+#!/bin/sh
+# Joins logs that are long enough for several cores, and cuts the last one off, by file and by pipe.
+set -e
+
+demo=$(dirname "$0")/../demo
+
+# Prints the report, and then the exit code.
+run() {
+  code=0
+  "$PROGRAM" --rules "$demo/rules.json" --at 2027-01-07T06:00:00+01:00 "$@" 2> /dev/null || code=$?
+  echo "exit $code"
+}
+
+expect_same() {
+  run "$1" | cmp "$2" -
+  cat "$1" | run | cmp "$2" -
+}
+
+awk -v count=100000 -f "$demo/night.awk" | grep -v ERR > usual.csv
+awk -F, -v OFS=, '{ print $1, $2, $3, $4, $5, $7, $6 }' usual.csv > temp_last.csv
+
+for log in usual.csv temp_last.csv; do
+  { cat $log; sed '1s/.*//' $log; sed '1s/.*//' $log; } | run > blanked.txt
+  grep -q '^exit 0$' blanked.txt
+  cat $log $log $log > joined.csv
+  expect_same joined.csv blanked.txt
+done
+
+# The fish was at 12.5 °C.
+{ cat joined.csv; echo junk; } | run > damaged.txt
+grep -q '^exit 1$' damaged.txt
+{ cat joined.csv; printf Havbris,COD,whole,700,3400,2027-01-06T22:10:00Z,1; } > cut.csv
+expect_same cut.csv damaged.txt
