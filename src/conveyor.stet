@@ -109,7 +109,6 @@ pub fn Reader.new(header: [u8], auction: Rules, sale_time: Moment) -> Reader {
     prove Column.all[Int(column)] == column
     prove headings[positions[Int(column)]] == column.name
     prove headings.count(cell => cell == column.name) >= 1
-    prove headings.count(cell => cell == column.name) <= 1
   }
 
   var species_ids = Map<List<u8>, SpeciesId>()

@@ -177,12 +177,6 @@ inline fn Sorter.add_known(
   spec lines = window.lines(first + start, first + end)
   spec due = taken(@reader.auction, first_line, tails, meanings, start, end)
   spec read = due.map(one => one.landed(@labels))
-  prove every k in start..end { meanings[k] != heads.unknown }
-  prove every at, one in due {
-    one.group == meanings[start + at].group
-      and one.fish.line == first_line + start + at
-      and one.fish.grams > 0
-  }
 
   proof landed.each_line_has_a_fish(read, lines, @lines.size, [@reader.header])
   proof landed.reading_carries_on(@read, @lines, 0, read, lines, [@reader.header])

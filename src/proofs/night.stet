@@ -309,7 +309,6 @@ proof fn batch_lines_move(batch: Batch, first_line: Int, headers: [Header]) {
   spec read = batch.read.map(one => moved(one, first_line))
   claim landed.are_read_from(read, batch.lines, first_line, headers)
 
-  landed.more_headers(batch.read, batch.lines, 0, [batch.header], headers)
   prove every line: Int {
     landed.count_from(read, line) == landed.count_from(batch.read, line - first_line)
   }
