@@ -28,12 +28,14 @@
 =Reader_new#ca7e3400 c5f44fc6 4 abc3800001801b74860001861b748c00028bbb3486bb348b1b74860001010001861b748a00028a000186bb348900010110dd8600018600010110dd86bb348600010100018010dd80585b801b7489dead89b68480000001000001
 =Reader_position#b8a1dcc8 cbb3154d 262144 cacd80
 =Reader_read#3e91f89b 28170a05 262144 abc3800000802a327b
-=Reader_read_any#5dc4d320 dddd82ad 65536 abc380a3b880000079bf7c7f00017f0001753bf87f585b7f00017210dd7f10dd7fabc37f2a327f10dd7900010110dd7900017510dd7900010110dd7900016310dd7900017510dd7900017510dd791b747800010110dd79000172000179abc37900017900010110dd79000179000101000079000079
-=Reader_read_usual#d8c497c4 42f9f7c7 262144 cb10800001800002803e8080bb6d7fbb6d806e8a80bb6d80abc380bb6d80abc3809c7f80000001e0ff8000018000016e10dd805bff8000008000007000006e00000100006c00007000000100005e00007000000100007b
+=Reader_read_any#5dc4d320 f6db9809 65536 abc380a3b8802a3279bf7c7f00017f0001753bf87f585b7f00017210dd7f10dd7fabc37f2a327f10dd7800010110dd7800017510dd7800010110dd7800016310dd7800017510dd7800017510dd781b747800010110dd78000172000178abc37800017800010110dd780001780001010000782a3279
+=Reader_read_line#fd57ca32 dc6e050f 262144 cb1080f08080000280585b01000280585b0143af8010dd805c25770002803e8001000001000080
+=Reader_read_usual#d8c497c4 42f9f7c7 262144 cb10800001800002803e8080bb6d80bb6d806e8a80bb6d80abc380bb6d80abc3809c7f80000001e0ff8000018000016e10dd805bff8000008000007000006e00000100006c00007000000100005e00007000000100007b
 =Reader_whole_weight#b62c76c6 c0853af2 4096 10dd8010dd7f00037f00007d10dd7d30207b00007b00000100000100007d
 =age_at#380022c8 2296daab 262144 1b748000000170f680cb1080cb1080baff801b7401a0d001dbd301cb1080cb108000018000010110dd80c93b80000101000080
 =complete#b6b39f56 ad2ee0d4 32768 10dd8010dd8010dd8010dd8010dd80000080000072000076000064000076000001
-=find_cell_starts#08fbdb4e ecbe78b5 262144 1b748000006e988c801b74821f2d821b748c74ac8c38b97ce0408ca3b88200007a0001821b748b10dd8b38b985e0408b331782a3b88510dd850000016a8b8554c882bb34815cbb7f000074f9e57f
+=damaged#ef4efb4f 00000000 8192 000080
+=find_cell_starts#08fbdb4e ecbe78b5 262144 1b748000006e988c801b74821f2d821b748c74ac8c38b97ce0408ca3b88300007a0001831b748c10dd8c38b986e0408c331783a3b88610dd850000016a8b8554c882bb34815cbb80000074f9e580
 =parse_length#5482ec28 0665499f 262144 abc380cb1080cb108000018000010110dd80c93b8000010110dd803e8080000180000101000180000101000080000060
 =parse_measurement#70be2e73 4ce36efe 524288 abc3801b7480000080000001000070
 =parse_name#4df68f98 a3d7968a 65536 3e80808e52803e8080000080000001
@@ -55,13 +57,13 @@
 =whole_weight#8778b405 4f381886 1024 000380000001747e80000001
 @./src/heads
 =Heads_add#3d3cce33 f4b95a37 65536 10dd801b747d80e17d00007f7e927d
-=Heads_find_all#341e8eb0 e9ec0f76 32768 c641801b748d952b8d0001016a248e1b7497a3b89738b995e04097c3ef8d909d8d00018d000184bb348d000080
+=Heads_find_all#341e8eb0 e9ec0f76 32768 c641801b748e952b8e0001016a248e1b7497a3b89738b995e04097c3ef8d909d8d00018d000184bb348d000080
 =Meaning_is_known#23f55247 f0e05795 524288 22f780
 @./src/input
 =fetch#70f683a5 812c4223 4096 abc3801b748030fd01000080000001
 @./src/lots
 =Lot_add#899d2623 2912faef 131072 0001801b7486a3b886c93b86abc378000178a45386c93b820001865f4a86000001c96b80
-=box_family#ee123369 13989ada 4096 0001801b7486e126851b74857a9a85e126851b7485ec7a85b66b851b748b7f298a00018a585b861b748af0800123268a000101ec8c8abb3485000080
+=box_family#ee123369 13989ada 4096 0001801b7486e126851b74857a9a85e126851b7485ec7a85b66b851b748b7f298a00018a585b861b748bf0800123268b000101ec8c8bbb3485000080
 =gather_some#5414d22b 859f0553 64 585b801b748dc8bd8d000080
 =prefetch_fish#89e1606e 884fbccf 32768 10dd80be528071b1801b7485f02f85bb3485000080
 @./src/names
@@ -71,7 +73,7 @@
 =Names_of_species#7effe052 30ee5a9c 128 585b801b7489c64189000080
 @./src/night
 =Arrival_new#30db0a0c 00000000 32768 000080
-=Ledger_finish#baabc132 417a2154 4 9718801b749bbb349ba11280
+=Ledger_finish#baabc132 b4b7f295 4 9718801b749bbb349b396880
 =Night_misread_count#7a516838 4d246000 4 0001801b7494eddc94000080
 =add_arrivals#0c7ee723 7c5ae9ba 128 0001801b74901b7490585b90bb3490000080
 =add_lots#b317427d 02a34121 4 0001801b749c92fa9c000080
@@ -82,8 +84,8 @@
 @./src/packing
 =Portion_new#473e45d9 85cee247 32768 6e5780585b80f08001cb10801b7480000101000180871c80
 =add_runs#7e172028 92eeef9d 32768 0001801b7485e4cf84000080
-=inspection_rows#741c6348 4dd09335 128 0001801b7493be6d939e0e9200018cbb3493000080
-=lot_rows#1b96c233 af3bc8e1 512 0001801b748eeddc8e585b801b748e087c8e1b74934de093a83b921b7495f02f95bb3493000192bb3493f7068e2a3280
+=inspection_rows#741c6348 4dd09335 128 0001801b7493be6d939e0e9300018dbb3493000080
+=lot_rows#1b96c233 af3bc8e1 512 0001801b748eeddc8e585b801b748e087c8e1b74934de093a83b921b7495f02f95bb3493000192bb3492f7068e2a3280
 =pieces#8d5f59cc 290e0493 4 0001801b749cbb349c1b749e290f9c00018ebb349cbb349c10dd800001010001800001801b748a10dd8a00018abb348a000080
 =text#07854302 2bcc64d1 512 0004800000712a327fce7f7b000001
 @./src/parts
@@ -111,19 +113,19 @@
 =Report_can_align#8f22d469 2126beda 131072 dbb580302080000001
 =Report_inspection_row#61a28a2f 8c8e78eb 131072 d35080585b79585b80000080
 =Report_inspection_row#f374026b 8c8e78eb 2048 d35080585b6e585b80000080
-=Report_lot_row#73ae43a3 76382c73 32768 e64080d63f803e80803e8080585b80b28380d41280d412806f9480000001000001000001000001
+=Report_lot_row#73ae43a3 76382c73 32768 e64080d63f803e80803e8080585b80b28380d41281d412806f9480000001000001000001000001
 =Report_lot_row#862cb66e 76382c73 32768 e64080d63f803e80803e8080585b80b28380d41280d412806f9480000001000001000001000001
 =Report_measure#8cc6c660 1d06ad6d 4 412e801b749cc6419c43af801b7494121694cb1093ec2893000001bb3494000080
 =Report_new#8f3eafc5 aaf64bb7 4 585b801b748ac6418a0001801b748ac6418a0001801b7489585b891b748ec6418d0001891b748dc6418cbb34890001801b7483c641822a3280
-=print_rows#842eefbc 4339f037 16 e698801b7495327a95000080
+=print_rows#842eefbc 4339f037 16 e698801b7496327a96000080
 =print_rows#9cc3fdd6 19d9b5c7 4 e698801b749428e094000080
 =print_rows#f1318234 6dfcda5d 128 e698801b749464be9497e594000001000080
 =total_cells#ac973b3a 1f181e3b 2048 9dac80d41280d41280a3e8803bdb806f9480000001000001000001000001000001
 =total_cells#ad0f79d5 1f181e3b 2048 9dac80d41280d41280a3e8803bdb806f9480000001000001000001000001000001
 @./src/rows
-=Rows_add#5171508d e8822bf1 131072 0001801b7482433f80c56e7bc93b7aabc378000178585b7b0000010f6180000080
-=Rows_add_any#f2121cdc cdc1a2a8 32768 a45380c93b7e00017ed90580000180585b01b83480
-=Rows_add_usual#9d2117cf 1fd795e0 262144 1b7480cb108054c880cb10801b7480f4b380725d7fba8a801b7486ea0e861b7486dd3d86c93b8200018693d786000080000001
+=Rows_add#5171508d e8822bf1 262144 0001801b7482433f80c56e7bc93b7aabc377000177585b7b0000010f6180000080
+=Rows_add_any#f2121cdc cdc1a2a8 32768 a45380c93b7d00017fd90580000180585b01b83480
+=Rows_add_usual#9d2117cf 1fd795e0 262144 1b7480cb108054c880cb10801b7480f4b380725d7fba8a801b7488ea0e881b7488dd3d88c93b8200018793d788000080000001
 =Rows_begin_lot#633f5fe2 4f99c18e 32768 2a3280
 =Rows_finish#38bdb923 27c679f4 512 cb1080000180585b01000080
 =add_cell#112a4bca 4f99c18e 262144 2a3280
@@ -139,12 +141,12 @@
 =Sorter_add_line#e3f7d54b 5cf6f477 262144 254780
 =Sorter_add_lines#f27595cf c3e8783f 32768 0001801b74865c06869e0e8410dd863e8086f980840001016a24841b7490a3b89038b98fe04090c3ef84909d7f00017f0001833e80840a0f83585b83bb3483000186000080
 =Sorter_add_window#0d3188cd 684f7405 4096 3e8080d15a80cb1080cb1080baff801b7401a0d001dbd3010001801b74864156860000800001771b748b21e48b000077
-=Sorter_finish#1f6fe25d 5b032b16 128 0001801b7489c64189e09280
+=Sorter_finish#1f6fe25d 6e17ed03 128 0001801b7489c641896b7480
 =Sorter_grade#5136a8ed d9ca7d25 131072 1aea80
 =Sorter_group_id#bae37141 46b5be18 262144 deaf8000008004ab79
 =Sorter_hold_misread#f9814bd0 f4007636 16384 10dd8000017d00017f10dd8000017d00017f2b788000017b011480c93b7bc93b7f686580253e7b6aff80
 =Sorter_new#b1d8187a 62584481 128 585b801b7489c64189be0680
-=Sorter_read_line#fe5b0372 a30cf046 262144 825180000101000180abc380b6840184d98047a6801de0809e0e7600008000000130fd77000001
+=Sorter_read_line#fe5b0372 1731bd19 262144 825180000101000180abc380000101585b8010dd8010dd8047a6801de0809e0e7600008000000110dd7710dd7743af7710dd019c2701000077000001
 =add_until_event#960600ef 44ed97b6 262144 0001801b7488909d881b748888dd88614d88f9e57ebb348800000100007e00007a
 @./src/tables
 =Cell_new#b2566a50 e6828afb 1024 ff4480000080825174cb1074f08074000274c06d741b7401cb10012e1601253e01000274f0807400010110dd74000174000101000074000001
@@ -178,36 +180,36 @@
 =Window_line#c5317858 2fedb382 262144 c1ce80
 =Window_load#5a85c6ea e8b16b41 4096 12e38000018000010110dd80585b8000010110dd8000018000010110dd80355880000001
 =find_newlines#d7f89d5f 831d58b7 4096 d15a80cb1080cb1080baff801b7401a0d001dbd3010001801b7494e961941b74a010dda038b994e040a0046a941b74940d1b673f7e94000080
-=without_ending#12b0e5f2 aa88459d 262144 abc380abc380000101000180000080000001
+=without_ending#12b0e5f2 aa88459d 524288 abc380abc380000101000180000080000001
 @csv/csv
 =Reader_next_row#165b0e62 8957103f 131072 0001800002803e808010dd8000007e54c87e1030017da67ef0e06800027ea83b0100017e14667e000068cb107e1b747e00017700017e10dd7e10dd771b7401cb1001000101000101000001cb107e00017e585b011b747e3e8077cb10771b747700017700010110dd7710dd7700017710dd0110dd010001010001010001010000771b747ea3b80100000100007e
 =Reader_read_all#e437dd28 033fb5ee 65536 00018010dd8276cb8200016610dd82000101abc38200018200017910dd8200028210dd806792800000014ee380000080000079
 =Reader_skip_line_end#14767324 a92efcbb 131072 cb108000017e0002803e80011b7401cb10012e1601253e0100020100010100018010dd80000101cb108000017e0002803e80011b7401cb10012e1601253e0100020100010100018010dd80000101f9e501000080
-=parse_cells#9844f9ec 6f3ba899 65536 303e80253e8000028010dd7a00017a00017a00018093a2840001831b748b46ba8b10dd8b10dd8a253e8a00028b38b986e0408bb1768370f68010dd80000101f080801b748846ba8810dd8810dd88253e8800028838b97ae040887407800001711b747a46ba7910dd7910dd79253e7900027938b96ee0407955a571000180000184a3b8873df4861b74851b748500028510dd803f7e01a3b88093a27f1b747f10dd7fbb340100017f00028410dd841b748400018410dd750001751b747500010100017500018493a285cb10851b7485253e8500028593a2851b7485253e8500028510dd7f00017fbb347f00018500018600007993a28400028000006900028010dd011b740100010110dd800001801b7480000180000180f9e580bb3483
+=parse_cells#9844f9ec 6f3ba899 65536 303e80253e8000028010dd7a00017a00017a00018093a2840001831b748b46ba8b10dd8b10dd8b253e8b00028b38b986e0408bb1768370f68010dd80000101f080801b748846ba8810dd8810dd88253e8800028838b97ae040887407800001711b747a46ba7910dd7910dd79253e7900027938b96ee0407955a571000180000184a3b8873df4861b74851b748500028510dd803f7e01a3b88093a27f1b747f10dd7fbb340100017f00028410dd841b748400018410dd750001751b747500010100017500018593a285cb10851b7485253e8500028593a2851b7485253e8500028510dd7f00017fbb347f00018500018600007993a28400028000006900028010dd011b740100010110dd800001801b7480000180000180f9e580bb3483
 =reader#073fa368 4a87cb82 65536 cb10800001800002803e80011b7401cb10012e1601253e0100020100010100018010dd80000101000180000080
 @std/cores
 =Deal_Dealer_next#2a836268 4f99c18e 1024 2a3280
-=Deal_deal#3c35154d 3de78db5 1024 abc38004ba7d10dd7fcb107f0002741b747200007100007474467e3a2f0100017e00027e61127e00027e00027e10dd01000001caa97e
-=Deal_deal#77249b94 3de78db5 256 abc38004ba7d10dd7ecb107e0002791b747700007700007874467e3a2f0100017e00027e61127e00027e00027e10dd01000001caa97e
+=Deal_deal#3c35154d 3de78db5 1024 abc38004ba7d10dd7fcb107f0002751b747200007100007474467f3a2f0100017f00027f61127f00027f00027f10dd01000071caa97f
+=Deal_deal#77249b94 3de78db5 128 abc38004ba7d10dd7fcb107f0002791b747600007300007874467e3a2f0100017e00027e61127e00027e00027e10dd01000001caa97e
 =Deal_deal#bef0f53f 3de78db5 256 abc38004ba7d10dd7fcb107f0002781b747600007500007774467e3a2f0100017e00027e61127e00027e00027e10dd01000001caa97e
 =Deal_next#192ccea5 4f99c18e 1024 2a3280
-=Deal_next#c039086d 11cf7470 1024 95c680585b7ee4257d585b0100017c00028013757f00028000027f00017b585b7f00028010dd7f10dd7e585b7c10dd80000170000080000001
+=Deal_next#c039086d 11cf7470 1024 95c680585b7ee4257c585b0100017c00028013757f00028000027f00017b585b7f00028010dd7f10dd7e585b7c10dd80000172000080000001
 =Deal_next#de57e1f0 000849f8 256 95c680585b7ee4257d585b0100017d00017c00028013757f00028000027f00017b585b7f00028010dd7f10dd7e585b7c10dd80000175000080000001
-=Deal_next#edc6e52f 11cf7470 256 95c680585b7de4257d585b0100017c00028013757f00028000027f00017b585b7f00028010dd7f10dd7e585b7c10dd80000176000080000001
+=Deal_next#edc6e52f 11cf7470 256 95c680585b7ee4257d585b0100017c00028013757f00028000027f00017b585b7f00028010dd7f10dd7e585b7c10dd80000173000080000001
 =Deal_store#dcd75dd6 b356655b 512 0002800001019e6880cb1080d02980000101000101000080
-=Deal_take_turn#214455f0 75892b6a 256 10dd80cb10800000010001801b748110dd811b7481da0c8183b87e00018010dd8000007e00007d
+=Deal_take_turn#214455f0 75892b6a 128 10dd80cb10800000010001801b748110dd811b7481da0c8183b87e00018010dd8000007f00007d
 =Deal_take_turn#a63a9fe0 75892b6a 256 10dd80cb10800000780001801b748110dd811b7481da0c8183b87e00018010dd8000007e00007d
-=Deal_take_turn#af6e228b 75892b6a 1024 10dd80cb108000007a0001801b748110dd811b7481da0c8183b87e00018010dd8000007e00007d
-=Deal_wake_waiters#415a3ae4 9884fc83 512 000280585b72000080
-=add_results#211a7642 c05ef44c 128 dbd3801b748122737c0001801b7481f0808100010110dd81abc38100018100010110dd8100018100010110dd812a320110dd8100027d585b74585b7d000101000080
-=add_results#2cde0a2a 4e86d6f1 64 dbd3801b748022737b0001801b7481f0808100010110dd81abc38100018100010110dd812a320110dd8100027b585b79585b7b000101000080
-=add_results#b49b5cd8 c05ef44c 256 dbd3801b748122737d0001801b7481f0808100010110dd81abc38100018100010110dd8100018100010110dd812a320110dd8100027e585b79585b7e000101000080
+=Deal_take_turn#af6e228b 75892b6a 1024 10dd80cb107f00007c00017f1b748110dd811b7481da0c8183b87f00017f10dd7f00007d00007d
+=Deal_wake_waiters#415a3ae4 9884fc83 512 000280585b73000080
+=add_results#211a7642 c05ef44c 128 dbd3801b748122737c0001801b7481f0808100010110dd81abc38100018100010110dd8100018100010110dd812a320110dd8100027d585b78585b7d000101000080
+=add_results#2cde0a2a 4e86d6f1 64 dbd3801b748122737c0001801b7481f0808100010110dd81abc38100018100010110dd812a320110dd8100027d585b7a585b7d000101000080
+=add_results#b49b5cd8 c05ef44c 256 dbd3801b748122737f0001801b7482f0808200010110dd82abc38200018200010110dd8200018200010110dd822a320110dd82000280585b7b585b80000101000080
 =compute_item#0c80a669 f8a54dd6 512 00038000000110dd8067450110dd80cb10801b7480abc380000180000101000101000080000001000001
 =compute_item#8dd5a53f 87fd2485 128 00038000000110dd8067450110dd80cb10801b7480cb10808051808e3f8000018000010110dd80000180000101000001000001000101000080000001000001
 =compute_item#ca169896 f8a54dd6 128 00038000000110dd8067450110dd80cb10801b7480abc380000180000101000101000080000001000001
-=fold_share#236be8f9 487a95b4 16 00018010dd88585b88000188000289585b8984d989585b84585b7f000184000388585b86abc38600010110dd8610dd8600018610dd0110dd01585b01000186000186000188000001000080
-=fold_share#aa3e0acc 487a95b4 16 00018010dd8c585b8c00018c00028d585b8d84d98d585b88585b7d00018900038c585b8aabc38b00010110dd8b10dd8b00018b10dd0110dd01585b0100018b00018b00018c000001000080
-=fold_share#c7c795b4 52e74161 8 00018010dd89585b8900018900028a585b8a84d98a585b85585b7e000389585b87abc38700010110dd8710dd8700018710dd0110dd01585b01000187000187000189000001000080
+=fold_share#236be8f9 487a95b4 16 00018010dd88585b88000188000288585b8884d989585b84585b7b000184000388585b85abc38600010110dd8610dd8600018610dd0110dd01585b01000186000186000188000001000080
+=fold_share#aa3e0acc 487a95b4 16 00018010dd8c585b8c00018c00028d585b8d84d98d585b88585b7f00018800038c585b89abc38b00010110dd8b10dd8b00018b10dd0110dd01585b0100018b00018b00018c000001000080
+=fold_share#c7c795b4 52e74161 16 00018010dd89585b89000189000289585b8984d989585b85585b7e000389585b86abc38700010110dd8710dd8700018710dd0110dd01585b01000187000187000189000001000080
 =memory_left#7b39e124 7d56c68a 2048 3e808000010100018010dd803e808000010100018010dd80000180c77580000001
 =reset_canceled_waits#7f97f956 c1d04584 1024 3e8080585b01000080
 =yield_to_others#07d5387b 4cd93e65 256 3e808010dd01585b01585b80000080
@@ -234,7 +236,7 @@
 =every_record_get_from_for_Coded#bb494487 1110e0da 256 1b74801b74012a3201f08001abc38010dd80585b01cb10801b74803e80800001801b74831b7483abc3831b7483abc3010001010001010001016b7883cb10011b7401000101000101000483cb10801b7401000101000180abc380000101cb10801b74800002800001800001013e80800001010002803e8001000101cb10801b7401000101000180585b80000180000280000101cb107f1b740100010100017fabc37f000101cb107f1b747f00027f00017f0001013e807f00010100027f3e8001000101cb107f1b740100010100017f585b7f00017f00027f000101cb107c1b740100010100017cabc37c000101cb107c1b74010002010001010001013e800100010100027c3e807c000101cb107c1b740100010100017c585b7c00017c00027c000101cb1080e06601f57801000101000101abc301000101000182bb348200010100028010dd8010dd0100010100010110dd8010dd8000018010dd80cb10011b7401585b0100010110dd8000018010dd0100010110dd8000017f10dd7c00017c10dd0100010100017c10dd8000017c10dd7f00017f10dd0100010100017f00018000010100010100010110dd80000180000101585b01000101000080
 =every_record_get_from_for_Coded#c3a15712 94071076 256 1b74801b74012a3201f08001abc38010dd80585b01cb10801b74803e80800001801b74841b7484abc3841b7484abc3010001010001010001016b7884cb10011b7401000101000101000484cb10801b7401000101000180abc380000101cb10801b74800002800001800001013e80800001010002803e8001000101cb10801b7401000101000180585b80000180000280000101cb10801b7401000101000180abc380000101cb10801b74800002800001800001013e80800001010002803e8001000101cb10801b7401000101000180585b80000180000280000101cb10801b7401000101000180abc380000101cb10801b74010002010001010001013e80010001010002803e8080000101cb10801b7401000101000180585b80000180000280000101cb1080e06601f57801000101000101abc301000101000183bb348300010100028010dd8010dd0100010100010110dd8010dd0100010110dd8010dd0100010100018010dd80cb10011b7401585b0100010110dd8000018010dd0100010110dd8000018010dd0100010110dd8000018010dd0100010100018000010100010100010110dd80000180000101585b01000101000080
 =fill_slot#33527116 acbb4eb3 128 10dd802a32011b74801b7401585b010001013e808000018000010110dd80abc38000018043af0100018000010110dd8000018000010110dd80cd4980111e0100018000010110dd80000080000001
-=fill_slot#4066a368 df51d4be 64 10dd802a32011b74801b7401585b01f080011b748000010110dd800001800001010001801b74801b7401585b01000101abc38000018043af0110dd80cd4980111e0100018000010110dd80cd4980111e0100018000010110dd80000080000001
+=fill_slot#4066a368 df51d4be 64 10dd802a32011b74801b7401585b01f080011b748000010110dd800001010001800001801b74801b7401585b01000101abc38000018043af0110dd80cd4980111e0100018000010110dd80cd4980111e0100018000010110dd80000080000001
 =fill_slot#4ad7a619 b29fcaf0 256 10dd802a32011b74801b7401585b01000101abc380000180825101cb1001cb1001000101585b0110dd80c93b8000010110dd80cd4980111e0100018000010110dd80000080000001
 =fill_slot#7d11264d 943c233d 64 10dd802a32011b74801b7401585b01f080011b748000010110dd800001800001010001801b74801b7401585b01000101abc380000180825101cb1001cb1001000101585b0110dd80c93b8000010110dd80cd4980111e0100018000010110dd80cd4980111e0100018000010110dd80000080000001
 =fill_slot#81c50ab6 acbb4eb3 64 10dd802a32011b74801b7401585b010001013e808000018000010110dd80abc38000018043af0100018000010110dd8000018000010110dd80cd4980111e0100018000010110dd80000080000001
@@ -273,8 +275,8 @@
 @std/prelude
 =Bytes_common_prefix#09770d49 c06d8ea0 128 10308070f68110dd7c585b013fe07c881b75bb347bcb10804d827b1b748410dd83bb348300017f000080
 =Bytes_find#318fd9d7 304e1fde 256 1b74801b747c10dd74000173ee00717fbb7c00017c1b748410dd8438b97ae04084cad97c00017ca8bc7671fc73ae927600017cbb34821b748a10dd8a38b97fe0408a5f7b8231057ff57881000179bc7f80702773000101000173000080
-=Bytes_find_by_lanes#c5cb509b 203b18ad 65536 10dd80000001c78a8000000110dd80909d80abc30110dd01cb10011b740110dd013116016a690100010110dd016a6901000101000201000001000001bfb480bb3401cb1080585b65ef2a805da07e1b748492fc8438b901e04084f0807e1b748492fc8438b964e0408462bd7e1b748492fc8438b901e04084f0807e1b748492fc8438b964e04084b7157ecb107e0001771b747b92fc7b38b901e0407bf080771b747b92fc7b38b901e0407b62bd7700017e000180a83b80a3b881fa758034507e10dd7e3116016a690100017e10dd666a696600010100027ecb1066cb100100010100020110dd660001669a627e00018010dd8000016610dd80000180abc301000101000101000080
-=Bytes_find_bytes#ffef8617 4f99c18e 65536 2a3280
+=Bytes_find_by_lanes#c5cb509b 203b18ad 131072 10dd80000001c78a8000006d10dd80909d80abc30110dd01cb10011b740110dd013116016a690100010110dd016a6901000101000201000001000001bfb480bb3401cb1080585b7aef2a805da07d1b748492fc8338b901e04083f0807d1b748492fc8338b963e0408362bd7d1b748492fc8338b901e04083f0807d1b748492fc8338b963e04083b7157dcb107e0001761b747b92fc7a38b901e0407af080761b747b92fc7a38b901e0407a62bd7600017e000180a83b80a3b881fa758034507e10dd7e3116016a690100017e10dd6d6a696600016d00027ecb1066cb100100010100020110dd660001669a627e00018010dd8000016610dd80000180abc301000101000101000080
+=Bytes_find_bytes#ffef8617 4f99c18e 131072 2a3280
 =Bytes_find_in#3f42f744 dd8dc734 16 1b74801b748010dd01000101ee00017fbb800001801b7488b75d88000188000101cfde8838b901e04088cad980000180a8bc0171fc01ae9201000180bb34011b7401b75d01000101000101cfde0138b901e040015f7b01310501f57801000101bc7f01702701000101000101000080
 =Bytes_int_by_words#b349f68d 1361bb06 131072 303e80cb100186c80100010161ab0110dd011b7401503f0100010161ab0110dd0100010100010110dd0181c201000101000101503f0100010161ab0110dd0100010100010110dd010b600100010100010110dd01000101000001cb1080cb1080000280e6818000010161ab8010dd80000180000001cb100133ef011b74011b740100010159400110dd01c93b01000180cb1080909d80c93b8000010110dd8000018000010110dd80e76b80000080000001000001000001
 =Bytes_is_utf#36479d57 28170a05 262144 abc3800000802a3277
@@ -283,7 +285,7 @@
 =Bytes_parse_digits#83df6be4 a61ca838 524288 10dd8010dd801b7480000170abc38000018000010110dd800000802a3270
 =Bytes_quick_int#93b3fae6 a5684235 524288 10dd801b7480000001cb108033ef7f1b747f1b747f00010159407f10dd7f3f527f2a327c
 =Bytes_strip_prefix#9cb96686 0cddb60a 262144 cb1080000180000280000001000080
-=Bytes_strip_suffix#ee20b2ae 553a35ed 524288 cb1080f0808000028042c97e00007e
+=Bytes_strip_suffix#ee20b2ae 553a35ed 1048576 cb1080f0808000028042c97e00007e
 =Bytes_trim#62fb3c28 62aef67a 262144 30fd80
 =Bytes_trim_end_chars#5fadb8aa 59dc4429 262144 0001801b748054c88057ce8000015f000280f08066000080
 =Bytes_trim_start_chars#690d4b31 a8cbcff2 262144 0001801b74801b748057ce80000101000280bb3401000080
@@ -298,30 +300,30 @@
 =List_put_le#f232c5f2 44e0d143 524288 769380
 =LogLine_formed#bec5dee6 22255968 4 000180abc38b00028b10dd01422501cb108bcb10019e0e01cb108bcb108bcb108bcb100110dd8b10dd8b10dd8bcb108bcb1001cb108bcb1001cb108bcdcb0100018b00018b00018b00028ba3b801758801585b8b00018b00018b00018b000080
 =Map_clear#8cfbcaaa 5c146f1a 4096 1b74801b747e64527e00017e00028000007e00007e
-=Map_find#0cf15701 d5a099e4 262144 1b74800001701b74743e807400016bbb347300016f00007078a58010dd80585b8043af01000180abc301585b0143af0178a501abc30100010100010100000124e780599b80c93b80000101a3b87900016c00017900048000008000007982516c00016900016b00006c000001
+=Map_find#0cf15701 d5a099e4 262144 1b74800001701b74743e807400016bbb347300016f00007078a58010dd80585b8043af01000180abc301585b0143af0178a501abc30100010100010100000124e780599b80c93b80000101a3b87900016a00017900048000008000007982516a00016800016700006a000001
 =Map_find#130de199 eb2b450b 262144 1b748000017d1b748110dd8000017bbb348000017a00007d78a57f10dd7f585b7f43af0100017fabc301585b0143af0178a501abc30100010100010100000124e77fcad97ec93b7e000101a3b87c00010100017c00047f00007e00007c825101000101000101000001000001
-=Map_find#3a977e2b d5a099e4 32768 1b748000016c1b74703e8070000101bb347000016c00006c78a58010dd80585b8043af01000180abc301585b0143af0178a501abc30100010100010100000124e780599b80c93b80000101a3b87900017100017900048000008000007982517100017000016b000071000001
+=Map_find#3a977e2b d5a099e4 32768 1b748000016c1b74703e8070000101bb347000016c00006c78a58010dd80585b8043af01000180abc301585b0143af0178a501abc30100010100010100000124e780599b80c93b80000101a3b87900017200017900048000008000007982517200017100016c000072000001
 =Map_find#528b3275 8c3a0502 262144 1b74800001011b7401000201000101bb340100010100000178a58010dd80585b8043af01000180abc301585b0143af0178a501abc30100010100010100000124e780d26080c93b80000101a3b872000101000172000480000080000072825101000101000101000001000001
-=Map_find#878cc5a1 8c3a0502 262144 1b74800001801b7483000283000180bb348100017100008078a57910dd79585b7943af01000179abc301585b0143af0178a501abc30100010100010100000124e779d26078c93b78000101a3b87100016200017100047900007800007182516200016100015e000062000001
+=Map_find#878cc5a1 8c3a0502 262144 1b74800001801b7483000282000180bb348100017100008078a57910dd79585b7943af01000179abc301585b0143af0178a501abc30100010100010100000124e779d26078c93b78000101a3b87100016600017100047900007800007182516600016600015e000066000001
 =Map_find#b3daca63 eb2b450b 16384 1b74800001701b747410dd74000170bb347300010100007078a58010dd80585b8043af01000180abc301585b0143af0178a501abc30100010100010100000124e780cad980c93b80000101a3b86d00016d00010100048000008000000182516d00016d00010100006d000001
 =Map_find_room_by_probing#546ffee7 83fbf4f0 256 0f7880585b8078a580585b8043af014a6d8078a57e46ba7e00007eabc37eabc301585b0143af01585b0100047e00000100007e2a3201000001
 =Map_find_room_by_probing#798e6507 83fbf4f0 512 0f7880585b8078a580585b8043af014a6d8078a58046ba80000080abc379abc301585b0143af01585b010004790000010000792a3201000001
 =Map_find_room_by_probing#8b344856 83fbf4f0 512 0f7880585b8078a580585b8043af014a6d8078a57c46ba7c00007cabc37fabc301585b0143af01585b0100047f00000100007f2a3201000001
-=Map_find_room_by_probing#f61597ee 83fbf4f0 1024 0f7880585b7f78a580585b8043af014a6d8078a57a46ba7a00007aabc380abc301585b0143af01585b010004800000010000802a3201000001
+=Map_find_room_by_probing#f61597ee 83fbf4f0 512 0f7880585b8078a580585b8043af014a6d8078a57b46ba7b00007babc37fabc301585b0143af01585b0100047f00000100007f2a3201000001
 =Map_position_or_insert#00723533 3e30ce52 65536 abc380000080733c77
 =Map_position_or_insert#c58581e5 3e30ce52 32768 abc380000080733c79
 =Map_position_or_insert#dfded030 3e30ce52 32768 abc380000001733c80
-=Map_probe#530a5d86 ecea4d65 1024 43af801b7480aad68078a5800001011030801b7480000080000001599b7a3f527a3f7e01000001
+=Map_probe#530a5d86 ecea4d65 512 43af801b7480aad68078a5800001011030801b7480000080000001599b7a3f527a3f7e01000001
 =Map_probe#84f08b46 ecea4d65 256 43af801b7480aad68078a57c00010110307c1b747c00007c000001599b7f3f527f3f7e01000001
-=Map_probe#d3cfdd4e ff391fb3 128 43af801b7480aad68078a5800001011030801b7480000080000001d260783f52783f7e01000001
+=Map_probe#d3cfdd4e ff391fb3 128 43af801b7480aad68078a57f00010110307f1b747f00007f000001d2607c3f527c3f7e01000001
 =Map_probe#f5a3b188 0bb2b497 256 43af801b7480aad68078a5800001011030801b7480000080000001cad9793f52793f7e01000001
 =Map_put#0b1e23c6 ab9f33e2 512 cb10802a32011b74800001801b7482000281000101bb348100018010dd800001011b748000018078a57910dd79585b7943af0124e779d26001c93b01000101a3b87900010100017910dd7900010110dd791b7479000201c45379645201000279000179a38f010001010001010005800001018cf57900bd01000180000080000001000001
 =Map_put#6230a17f ab9f33e2 4096 cb10802a32011b748000017e1b7482000281000101bb348100017e10dd7e0001011b747e00017d78a57e10dd7e585b7e43af0124e77ed26001c93b01000101a3b87e00016b00017e10dd7e00010110dd7e1b747e000201c4537e64520100027e00017ea38f780001010001780005800001018cf57e00bd78000180000080000001000001
-=Map_put#e22eeae5 abdf936e 2048 cb10802a32011b74800001731b74773e8077000101bb347700017310dd730001011b747300017278a58010dd80585b8043af0124e780599b01c93b01000101a3b88000017200018010dd8000010110dd801b7480000201c45380645201000280000180a38f740001010001740005800001018cf58000bd74000180000080000001000001
+=Map_put#e22eeae5 abdf936e 2048 cb10802a32011b74800001731b74773e8077000101bb347700017310dd730001011b747300017278a58010dd80585b8043af0124e780599b01c93b01000101a3b88000017300018010dd8000010110dd801b7480000201c45380645201000280000180a38f740001010001740005800001018cf58000bd74000180000080000001000001
 =Map_put#e58ab68b cbac47ef 32768 cb10802a32011b748000017d1b748110dd80000101bb348000017d10dd7d0001011b747d00017d78a57f10dd7f585b7f43af0124e77fcad901c93b01000101a3b87f00010100017f10dd7f00010110dd7f1b747f000201c4537f64520100027f00017fa38f730001010001730005800001018cf57f00bd73000180000080000001000001
 =Map_reserve#e734a675 84cc1651 256 cb108000007e993a7ecb10730e6f73000201c453736452010002731b74731b74732a327322880100007e
 =Map_set#74d5ff61 cbac47ef 8192 cb10802a32011b74800001791b747d10dd7d000101bb347d00017910dd790001011b747900017978a58010dd80585b8043af0124e780cad901c93b01000101a3b88000017100018010dd8000010110dd801b7480000201c45380645201000280000180a38f770001010001770005800001018cf58000bd77000180000080000001000001
-=Map_set#be068a46 abdf936e 32768 cb10802a32011b74800001761b747b3e807a000101bb347a00017610dd760001011b747600017678a58010dd80585b8043af0124e780599b01c93b01000101a3b88000017200018010dd8000010110dd801b7480000201c45380645201000280000180a38f750001010001750005800001018cf58000bd75000180000080000001000001
+=Map_set#be068a46 abdf936e 32768 cb10802a32011b74800001761b747b3e807a000101bb347a00017610dd760001011b747600017678a58010dd80585b8043af0124e780599b01c93b01000101a3b88000016d00018010dd8000010110dd801b7480000201c45380645201000280000180a38f750001010001750005800001018cf58000bd75000180000080000001000001
 =Map_set#f4a9d3b8 ab9f33e2 64 cb10802a32011b748000017d1b7482000281000101bb348100017d10dd7d0001011b747d00017d78a57f10dd7f585b7f43af0124e77fd26001c93b01000101a3b87f00010100017f10dd7f00010110dd7f1b747f000201c4537f64520100027f00017fa38f790001010001790005800001018cf57f00bd79000180000080000001000001
 =Map_values#5a56c255 320fb825 4096 0001801b7487bb3486000080
 =Map_values#8ad751cf 320fb825 4 0001801b7494bb3494000080
@@ -350,13 +352,13 @@
 =Slice_try_insertion_sort#7feae14c d2950860 128 44e7801b7495909d9500018e1b749066c990f0808e54c88e000001c5ef8ebb3495000080
 =Str_contains#d12311e2 2f671a1d 65536 1a7080
 =Str_longer_character#75ea3fe3 e852cc22 8192 cb10801b74801fbf80cb10011b740182da011b74013f5201000101cb1001ca5101000101000101af2001cb1001cb100100010100010110dd01000101000001
-=Str_next_char#c6de41f8 e8b362df 1048576 10dd8000007a1b74803f528075c2731b7401cb10012e1601253e010002730000732a3201
+=Str_next_char#c6de41f8 e8b362df 1048576 10dd800000791b74803f528075c2731b7401cb10012e1601253e010002730000732a3201
 =Text_add_any_int#d4608b4b bc03e0ef 32768 49ce801375011b7480380e800b6f011b7401278901406101b39c011b7401bd3f0157bf0136e1011b7401278901e88f01c67301b39c01
 =Text_add_int#b94fedba f617a545 32768 cb10801b7480271f7d585b7f000080
 =Text_push_char#36f18d59 bf7107e5 512 af20803f52809e7b79ff73791b7401ff7301609c01000101000079
 =WordParts_list#fbe7c2b9 1abea02a 32 0001800001821b748210dd8010dd8010dd8010dd80253e80000280bb340110dd8200018054c880bb347f1b748410dd8310dd8310dd8310dd83253e83000283000101bb348300017fbb347d86447f5a647dbb347d9def0110dd0110dd0110dd01253e01000201000101bb340100017dabc37dbb340100017d00018010dd82000180000080
-=add_cell#e222fd5b f94887c0 65536 00bd8046ba801886808251672a3267000001
-=ascii_prefix_size#0c0b6378 aeaa3175 262144 cb108030fd5f1b74801b748010dd7f000101ee007f7fbb780001801b7488cb108738b96ce04087cad980000180a8bc6871fc65ae9268000180bb347e1b7486cb108638b979e040865f7b7e310577f5787e00017abc7f7d70270100010100010110dd80000177000180000080
+=add_cell#e222fd5b f94887c0 65536 00bd8046ba801886808251652a3265000001
+=ascii_prefix_size#0c0b6378 aeaa3175 262144 cb108030fd5e1b74801b748010dd7f000101ee007f7fbb780001801b7488cb108738b96ce04087cad97f00017fa8bc6871fc65ae926800017fbb347e1b7486cb108638b979e040865f7b7e310576f5787e00017abc7f7d70270100010100010110dd80000177000180000080
 =build_table#3d1d142d 59939b62 256 43af801b748010dd8010dd8000010110dd801b747e585b7e1b748510dd84585b8443af01bb3484585b801b748712e3873f7e8710dd80f43580bb34012a3201
 =build_table#5ea1c41d 59939b62 512 43af801b748010dd8010dd8000010110dd801b747f585b7b1b748110dd81585b8143af01bb3481585b801b748d12e38d3f7e8d10dd80f43580bb34012a3201
 =build_table#c4d3a8ea 59939b62 16 43af801b748010dd8010dd8000010110dd801b7480585b7b1b748110dd81585b8143af01bb3481585b801b748f12e38f3f7e8f10dd80f43580bb34012a3201
@@ -383,18 +385,18 @@
 =empty_proof_only#e91153d5 00000000 8388608 000080
 =empty_table#c4ae253a cb5e209e 2048 70278000017e000080
 =fill_cell#cae1a22a 3f90226a 2048 3e808000000115bd80
-=first_candidates#16b904da 85d58736 8 312a803450809c27011b740192fc0138b901e04001a3b801000101bb3401000180a3b880000001ae92801b748a92fc8a38b981e0408af080801b748a92fc8a38b982e0408a520480
+=first_candidates#16b904da 85d58736 8192 312a803450809c27751b748192fc8138b901e04081a3b875000101bb3475000180a3b880000001ae92801b748a92fc8a38b96be0408af080801b748a92fc8a38b96ce0408a520480
 =first_index_in_long#efe429f4 64989482 4 f080801b748dbb348d1b7497b1179700028d000101bb348dbb34801b748ab1178a00028000010100018010dd80000080bb34011b740110dd0138b901e040015f7b01d5e601f57801000001319901
 =first_index_in_long#f26f7ff3 7cfafb2c 4 f080801b748dbb348d1b749774619700028d000101bb348dbb34801b748a74618a00028000010100018010dd80000080bb34011b7401af200138b901e040015f7b01d5e601f57801000001319901
 =four_digits_to_ascii#121f4ab4 35a24ced 16384 71f8801b7485719c84000080
 =mark_groups#3e1f3289 80daac0d 64 0001801b7486282a85346d81000285000185000080
 =needs_larger_table#a3ba8fd3 87bdb215 2048 197980000201c45380645201000080
-=next_lead#27c4a160 08711906 2048 e17b8000010110308010dd800002803bab0120c180000180e76b0199c701fc4701bb3401345001bb34013c8001000101000101cb1d010001801b7484a3b884e8658300028399c701fc4783bb348234507ebb347e3c807300017e0001837a02831b74804e748000028013757b000080
+=next_lead#27c4a160 08711906 1024 e17b8000010110308010dd800002803bab0120c180000180e76b0199c701fc4701bb3401345001bb34013c8001000101000101cb1d010001801b7483a3b883e8658200028299c701fc4782bb348134507dbb347d3c807600017d0001827a02821b74804e748000028013757c000080
 =plan_table#f67f095b 57e6c10a 2048 98d48000000100000178a58000018058f580253e80000080000001
 =quick_hash_native#2ff74346 575533f1 32768 a0c58055c50165e501000101331480779b80779b011c3a8055c50165e501000101331480779b80779b01aeb080cb1080c99c807c990165e5011cd301000080
 =quick_hash_native#55cea02f 9d6f2da0 262144 a0c58055c50165e501000101331480779b80779b011c3a8055c50165e501000101331480779b80779b01689e8055c50165e501000101331480779b01779b800fce808a940155c50165e501000101331401779b01779b01bbe401df6680cb1080c99c017c998065e5801cd380000080
 =quick_hash_native#56effffc dfc4f138 32768 a0c58055c50165e501000101331480779b80779b01aeb080cb1080c99c807c990165e5011cd301000080
-=quick_hash_native#5ea7c945 e6c000c4 131072 9a598055c50165e501000101331480779b80779b01aeb080cb1080c99c807c990165e5011cd301000080
+=quick_hash_native#5ea7c945 e6c000c4 262144 9a598055c50165e501000101331480779b80779b01aeb080cb1080c99c807c990165e5011cd301000080
 =quick_hash_native#e74528df 941ad7cc 262144 b3148065e501320d80ee00751b7476a47c7265e572bb34726d3f7565e575000175cb1080d2e86e65e56e00016e1b7480d5ee8065e58000018055c50165e501000101000180000180df6680cb1001c99c017c998065e5011cd380000080
 =quick_hash_native#f5abfffe 941ad7cc 64 b3148065e501320d80ee00011b7401a47c0165e501bb34016d3f0165e501000101cb1080d2e80165e5010001011b7480d5ee8065e58000018055c50165e501000101000180000180df6680cb1001c99c017c998065e5011cd380000080
 =rest_is_utf#0082ef52 8ac8f84f 16384 cb1080cb1080bc8180bc8180f2b78000018054c88054c8802e168000028000028044e7801b7483ae92821b748ce8c18c000282bb34821b748c77a88c8e5282bb348010dd82680801000182000101000180000101000080cb1074cb1071bc816ebc816ef2b76e00016e54c87154c8712e167100027100027144e7711b7474ae92721b747ae8c17a000272bb34721b747a77a87a8e5272bb346f10dd726808010001720001010001710001010000710001721b747a1b747acb1073cb107346ba7310dd7310dd7300017310dd7310dd73000173183773909d731b747300017346ba0193a201cb10011b740100010146ba0193a201cb10010001010001010001010001010001010001731b747a000101bb347a000172000072
