@@ -317,7 +317,7 @@ pub spec fn Reader.knows(self, fish: Measured) -> Bool {
 }
 
 // Whether the line has a cell for each heading, and they hold what README.md and NOTES.md ask for.
-// This calls none of the reader's own parsers, so that it notices if one starts to refuse more.
+// Only claims use this. It calls none of the cells' parsers below, so a slip in one shows.
 fn Reader.is_sound(self, text: [u8]) -> Bool {
   cells = split_cells(text, @header.cells.size) else return false
   if cells.size != @header.cells.size { return false }

@@ -43,10 +43,8 @@ pub type Name = Text where is_name(it), "must be printable text with no spaces a
 // The totals have rows for the fish with no readable code, and for all the fish.
 pub type Code = Name
   where not it.contains("\u{fffd}"), "has an unreadable character, U+FFFD",
-    it != "?",
-    `can't be "?", which the totals already use`,
-    it != "Total",
-    `can't be "Total", which the totals already use`
+    it != "?", "can't be \"?\", which the totals already use",
+    it != "Total", "can't be \"Total\", which the totals already use"
 
 pub type Factor = Thousandths where 1 <= it <= 20
 pub type BoxGrams = Grams where it >= 1
