@@ -1,5 +1,8 @@
 # Notes
 
+## Open questions
+- **Should every last fish need its line feed?** None does if the last column is `caught_at` or an ignored one, which leaves one hole in rule 7: a cut can drop the very thing that made a line damaged. Under `…,temp_c,belt`, the line `…,2,5,3` has a decimal comma, so it has a cell too many and is inspected. Cut to `…,2,5`, it can't be told from a sound line, and is sold at 2 °C.
+
 ## Rules that must always hold
 1. Every fish ends up in exactly one lot or on the inspection list, even if its line is damaged. A repeated header is no fish.
 2. The weights add up to the gram: boxes to their lot, and lots and inspection list to what was landed.
@@ -7,7 +10,7 @@
 4. The SIMD grades match the plain version's exactly.
 5. No fish is sold as larger or fresher than it is, or with a weight that doesn't suit its length.
 6. No box is empty, and none is over its weight unless it holds a single fish.
-7. Wherever a log is cut off after its header, by file or by pipe, no fish is sold with a boat, species, state, grade or weight that its full line wouldn't give it.
+7. Wherever a log is cut off after its header, by file or by pipe, no fish is sold with a boat, species, state, grade or weight that its full line wouldn't give it. The open question has the one exception.
 
 ## Other rules
 - Size bands go by whole weight, so a fish gets the same size whether or not it was gutted. A band can ask for a length too.

@@ -93,7 +93,7 @@ Grading:
 Reading:
 - If the log doesn't change while it's read, neighboring parts meet at the start of a line, and a part's batches have each of its lines once, wherever its windows and batches end. Each line that the batches have gives one fish, unless it's blank or has just the header's cells, and the lines are numbered in the order that the batches are joined.
 - Each column is the one whose heading is exactly its name, and a header that's valid CSV is refused only if it lacks a name or repeats one. The general reader takes a state only from a cell that's exactly `whole` or `gutted`.
-- The general reader never calls a line unreadable if it has a cell for each heading, and each is usable by the rules here and in NOTES.md. The exception is a last line with no line feed under one of the six last columns above, which it never gives as anything but a damaged line or a repeated header.
+- The general reader never calls a line unreadable if it has a cell for each heading, and each is usable by the rules here and in NOTES.md. The exception is a last line with no line feed under one of the six last columns above, which is never sold: if it's a fish, it's a damaged line.
 - Two boats never share an id or an account. A line only takes a remembered boat, species and state from an earlier line that began with the very same bytes.
 - When the SIMD reader takes a line, its length, weight, temperature and age are what the general reader's parsers give for the line's last four cells, at any sale time.
 
