@@ -1,21 +1,23 @@
 # Notes
 
 ## Open questions
-- **Should every last fish need its line feed?** None does if the last column is `caught_at` or an ignored one, which leaves one hole in rule 7: a cut can drop the very thing that made a line damaged. Under `…,temp_c,belt`, the line `…,2,5,3` has a decimal comma, so it has a cell too many and is inspected. Cut to `…,2,5`, it can't be told from a sound line, and is sold at 2 °C.
+None.
 
 ## Rules that must always hold
-1. Every fish ends up in exactly one lot or on the inspection list, even if its line is damaged. A repeated header is no fish.
-2. The weights add up to the gram: boxes to their lot, and lots and inspection list to what was landed.
+1. Every fish ends up in exactly one lot, ordinary or late, or on the inspection list, even if its line is damaged. A repeated header is no fish.
+2. The weights add up to the gram: boxes to their lot, and lots and inspection list to what was landed, as the decisions correct it.
 3. No lot mixes boats, species or grades, or gutted fish with whole ones.
 4. The SIMD grades match the plain version's exactly.
-5. No fish is sold as larger or fresher than it is, or with a weight that doesn't suit its length.
+5. No fish is sold as larger or fresher than it is, or with a weight that doesn't suit its length. A fish that the inspector passes is as fresh as the grade in that decision.
 6. No box is empty, and none is over its weight unless it holds a single fish.
-7. Wherever a log is cut off after its header, by file or by pipe, no fish is sold with a boat, species, state, grade or weight that its full line wouldn't give it. The open question has the one exception.
+7. Wherever a log is cut off after its header, by file or by pipe, no fish is sold with a boat, species, state, grade or weight that neither its full line nor its decision gives it. The one exception is a cut that drops the very thing that made a line damaged, which README.md warns of.
+8. Decisions never change the number, fish or boxes of a lot that exists without them.
+9. No decision sells a fish that's condemned, below every size band, or of a weight that doesn't suit its length.
 
 ## Other rules
 - Size bands go by whole weight, so a fish gets the same size whether or not it was gutted. A band can ask for a length too.
 - A fish's boat and state are columns of the conveyor's log.
-- A lot is all of one boat's like fish, in as many boxes as they need.
+- A lot is all of one boat's like fish, in as many boxes as they need. Those that the inspector clears make a second, late lot.
 - Boxes are filled in the log's order, and one is closed as soon as the next fish doesn't fit. A fish that's heavier than a box gets its own.
 - Lots are numbered by boat name in byte order, then by the rules' order of species, whole before gutted, size and freshness.
 - Boats and species are matched exactly, case included, once the spaces around them are dropped. That includes no-break spaces and the rest of Unicode's.
@@ -27,9 +29,13 @@
 - The header is the first line. Later blank lines and repeated headers are skipped, and every other line is one fish, even if it repeats another fish. A quoted cell can't span lines.
 - A repeated header is skipped even if the log ends between its CR and LF. One that's cut shorter, or has a space outside a cell's quotes, is a fish for inspection.
 - No cell is trusted in a line that has broken quotes or the wrong number of cells, not even its weight.
-- Fish on the inspection list count in the landing totals. One with no usable weight adds none, and one that can't be converted adds its landed weight as its whole weight. A footnote counts each.
+- Fish on the inspection list count in the landing totals. One with no usable weight adds none, and one that can't be converted adds its landed weight as its whole weight. A footnote counts each, even if the fish is condemned.
 - Whole weights are rounded for each fish, with half a gram going up. Ages are rounded up to a second.
-- The inspection list gives every unusable cell of a line, or if there's none, every check that the fish failed.
+- The inspection list gives every unusable cell of a line, or if there's none, every check that the fish failed. A fish that's passed is never listed for its temperature or catch time, and a damaged line that's corrected or passed is listed for each cell that it still lacks.
 - The rules are refused if they have an unknown field, a repeated code or grade, a code with the replacement character U+FFFD, or a grade that an earlier one hides. A factor is from 1 to 20, hours are whole, and other decimals have at most three places.
 - A log may have the code `Total` or `?`, though the rules may not. Its fish goes to inspection, and is counted in a row with that label.
-- The packing list is saved whole or not at all, before the report is printed, and never over an input, though a log that comes through a pipe can't be recognized. If it names the file that the report is going to, it's printed there first.
+- The packing list is saved whole or not at all, before the report is printed, and never over the rules, the log or the decisions, though an input that comes through a pipe can't be recognized. If it names the file that the report is going to, it's printed there first.
+- The decisions' header is their first line that isn't blank. A repeated header there is refused like any other faulty row, and so is a row of bare commas.
+- A temperature or a catch time that a `pass` gives has to be usable, though it's then ignored.
+- In a note, as in a name, line and paragraph separators and marks that change the direction of text count as control characters.
+- If the decisions have several faults, the message gives just one.

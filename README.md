@@ -30,6 +30,7 @@ Logs with the same header can be joined. A later line whose cells equal the head
 
 Take care with these:
 - **The last line may need its line feed,** since a log that was cut off looks like one that only lacks it. If the last column is `boat`, `species`, `state`, `length_mm`, `weight_g` or `temp_c`, a last fish with no line feed is a `damaged line`, even if it's complete. It goes to inspection with no cell trusted, and the exit code is 1. If the last column is `caught_at` or an ignored one, no line feed is needed.
+- **One cut goes unnoticed** if the last column is `caught_at` or an ignored one: a cut that drops the very thing that made the line damaged. Under `…,temp_c,belt`, the line `…,2,5,3` has a decimal comma, so it has a cell too many and is inspected. Cut to `…,2,5`, it can't be told from a sound line, and is sold at 2 °C.
 - **Names that only look alike are different boats,** with their own lots and totals. An accent that's typed as one character or as two makes two boats, and so does a stray invisible character.
 - **An offset needs its minutes.** `+01:00` and `+0100` work, but a conveyor that writes `+01` has all its fish sent to inspection.
 - **The packing list can replace a log that came through a pipe.** `cat log.csv | fishlots … --packing-list log.csv` loses the log. Name the log, or use `< log.csv`, and that's refused.
