@@ -201,8 +201,7 @@ pub spec fn Sold.weighed(self, group: Group, grade: Int) -> [Weighed] {
   @grade_fish(group.first_run, group.run_count, grade).map(fish => @weigh(fish))
 }
 
-// A fish on the inspection list. `grams` is 0 if it's unknown, and so are the other measurements of
-// a misread fish.
+// A fish on the inspection list. A measurement is 0 if its flaws say that it's unusable.
 pub data Held {
   line: u16,
   group: u16,

@@ -6,7 +6,7 @@ import time
 import unicode
 import ./grading { Reading, State }
 import ./names { Names }
-import ./rules { Rules, SpeciesId }
+import ./rules { Rules, Species, SpeciesId }
 import ./units { AgeSeconds, Grams, Millidegrees, Millimeters, Thousandths, WholeGrams }
 import ./windows
 
@@ -62,10 +62,20 @@ pub data Measured { line: Int, boat: BoatId, species: SpeciesId, reading: Readin
 pub data Misread {
   line: Int,
   faults: List<Fault>,
-  boat: Text? = none,
-  species_code: Text? = none,
-  grams: Grams? = none,
+  facts: Facts = Facts {},
   whole_grams: WholeGrams? = none,
+}
+
+// What a fish's seven cells say. Each is none if it can't be used.
+pub data Facts {
+  boat: Text? = none,
+  species_code: Text? = none,  // It needn't be in the rules.
+  state: State? = none,
+  length: Millimeters? = none,
+  grams: Grams? = none,
+  temperature: Millidegrees? = none,
+  age: AgeSeconds? = none,
+  is_caught_after_sale: Bool = false,  // Whether that's why it has no age.
 }
 
 pub type Reader {
@@ -268,21 +278,39 @@ fn Reader.read_any(edit self, line: Int, text: [u8]) -> Entry {
     return :measured(Measured { line, boat: @boat_id(name), species: id, reading })
   }
 
-  var faults = List<Fault>()
-  if boat_name is none { faults.push(:boat) }
-  if species is none { faults.push(:species) }
-  if state is none { faults.push(:state) }
-  if length is none { faults.push(:length) }
-  if grams is none { faults.push(:weight) }
-  if temperature is none { faults.push(:temperature) }
-  if caught is some(moment) and moment > @sale_time {
-    faults.push(:caught_after_sale)
-  } else if age is none {
-    faults.push(:catch_time)
+  facts = Facts {
+    boat: boat_name,
+    species_code,
+    state,
+    length,
+    grams,
+    temperature,
+    age,
+    is_caught_after_sale: caught is some(moment) and moment > @sale_time,
   }
 
-  whole_grams = @whole_weight(grams, state, species)
-  :misread(Misread { line, faults, boat: boat_name, species_code, grams, whole_grams })
+  :misread(Misread { line, faults: @faults(facts), whole_grams: @whole_weight(facts), facts })
+}
+
+pub fn Reader.faults(self, fish: Facts) -> List<Fault> {
+  var faults = List<Fault>()
+  if fish.boat is none { faults.push(:boat) }
+  if @species_of(fish) is none { faults.push(:species) }
+  if fish.state is none { faults.push(:state) }
+  if fish.length is none { faults.push(:length) }
+  if fish.grams is none { faults.push(:weight) }
+  if fish.temperature is none { faults.push(:temperature) }
+  if fish.age is none {
+    faults.push(if fish.is_caught_after_sale { :caught_after_sale } else { :catch_time })
+  }
+
+  faults
+}
+
+pub fn Reader.species_of(self, fish: Facts) -> read Species? {
+  from self
+
+  @auction.species[try @species_ids.get((try fish.species_code).bytes)]
 }
 
 fn Reader.position(self, column: Column) -> Size { @positions[Int(column)] }
@@ -342,11 +370,11 @@ spec fn Reader.needs_line_feed(self) -> Bool {
 }
 
 // A misread fish was still landed, so it counts toward the whole weight wherever that's known.
-fn Reader.whole_weight(self, grams: Grams?, state: State?, species: SpeciesId?) -> WholeGrams? {
-  landed = try grams
-  match try state {
+pub fn Reader.whole_weight(self, fish: Facts) -> WholeGrams? {
+  landed = try fish.grams
+  match try fish.state {
     :whole => WholeGrams(landed)
-    :gutted => grading.whole_weight(landed, :gutted, @auction.species[try species].gutted_to_whole)
+    :gutted => grading.whole_weight(landed, :gutted, (try @species_of(fish)).gutted_to_whole)
   }
 }
 

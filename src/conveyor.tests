@@ -105,13 +105,18 @@ test "a line in the usual order is never graded if it's cut short" (seed: u32) {
   for size in 0..text.size { expect reader.read(3, text.bytes[..size]) is :misread(_) }
 }
 
-test "a misread fish keeps its weights" {
+test "a misread fish keeps its other cells, and its whole weight" {
   expect entry_of(sound_line.replace("-0.5", "ERR")) == :misread(Misread {
     line: 2,
     faults: [:temperature],
-    boat: "Havbris",
-    species_code: "COD",
-    grams: 2000,
+    facts: Facts {
+      boat: "Havbris",
+      species_code: "COD",
+      state: :gutted,
+      length: 600,
+      grams: 2000,
+      age: 3600,
+    },
     whole_grams: 2340,
   })
 }

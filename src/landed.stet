@@ -1,6 +1,6 @@
 // The words in which the claims say what was read, and where it ends up. None of this is compiled.
 import ./boxing { Weighed }
-import ./conveyor { Header }
+import ./conveyor { Facts, Header, unknown_name }
 import ./grading { Reading, State }
 import ./rules { Species }
 
@@ -31,6 +31,16 @@ pub spec fn Measured.graded(self, species: Species) -> Graded {
     group: @group,
     grade: if grade is some(sold) { sold.number(species) } else { none },
     fish: Weighed { line: @line, grams: @reading.grams },
+  }
+}
+
+// A fish of which only this much is known.
+pub spec fn Landed.of(fish: Facts, line: Int, grade: Int?) -> Landed {
+  (boat, code) = (fish.boat else unknown_name, fish.species_code else unknown_name)
+  Landed {
+    label: Label { boat: boat.bytes, code: code.bytes, state: fish.state else :whole },
+    grade,
+    fish: Weighed { line, grams: fish.grams else 0 },
   }
 }
 

@@ -8,12 +8,13 @@ import ./grading { State }
 import ./landed { Label, Landed }
 import ./rules { BoxGrams }
 
-// What's kept of a batch. `accounts` has one for each of its groups.
+// What's kept of a batch. `accounts` and `states` have one for each of its groups.
 pub data Kept {
   first_line: Int,
   sold: Sold,
   held: List<Held>,
   accounts: List<u32>,
+  states: List<State>,
   labels: ProofOnly<List<Label>>,
 }
 

@@ -2,15 +2,16 @@
 part proofs/night
 
 import ./accounts { Accounts, Owner, are_owners, label_of }
-import ./batches { Batch, Group, Sorted }
+import ./batches { Batch, Group, Held, Sorted }
 import ./boxing { Boxed, Weighed }
-import ./conveyor { Header }
+import ./conveyor { Facts, Header, unknown_name }
 import ./grading { State }
 import ./landed { Label, Landed }
 import ./lots { Family, Kept, Lot, Visit }
 import ./rules { Rules }
 import ./totals { Account, Figure, ranks, sum_of }
 import ./names
+import ./units { Millimeters }
 
 // The header is line 1.
 pub const first_fish_line = 2
@@ -53,6 +54,29 @@ pub type Night {
     and sum_of(@accounts, :held_grams) == weight(held_in(@batches))
 
 pub fn Night.misread_count(self) -> Int { @accounts.sum(account => account.total.held.misread) }
+
+// What the log said of a fish in this batch's part of the inspection list.
+pub fn Night.facts_of(self, batch: Kept, fish: Held) -> Facts {
+  flaws = fish.flaws
+  if flaws.has_fault(:damaged_line) { return Facts {} }
+
+  account = @accounts[batch.accounts[fish.group]]
+  is_caught_after_sale = flaws.has_fault(:caught_after_sale)
+  Facts {
+    boat: known_name(@boats[account.boat]),
+    species_code: known_name(@codes[account.code]),
+    state: if flaws.has_fault(:state) { none } else { batch.states[fish.group] },
+    length: if flaws.has_fault(:length) { none } else { Millimeters(fish.length) },
+    grams: if fish.grams == 0 { none } else { fish.grams },
+    temperature: if flaws.has_fault(:temperature) { none } else { fish.temperature },
+    age: if flaws.has_fault(:catch_time) or is_caught_after_sale { none } else { fish.age },
+    is_caught_after_sale,
+  }
+}
+
+fn known_name(name: Str) -> Str? {
+  if name == unknown_name { none } else { name }
+}
 
 // A visit, and the family that it's for.
 data Arrival { account: u32, state: State, visit: Visit }
@@ -103,6 +127,7 @@ pub fn Ledger.add(edit self, take batch: Batch) {
     sold,
     held,
     accounts: group_accounts,
+    states: groups.map(group => group.state),
     labels: proof_only(added.labels()),
   })
 

@@ -3,7 +3,7 @@ part proofs/sorter
 
 import ./batches { Batch, Held, HeldTotal, max_lines }
 import ./boxing { Weighed }
-import ./conveyor { BoatId, Entry, Header, Misread, Reader, unknown_name }
+import ./conveyor { BoatId, Entry, Facts, Header, Misread, Reader, unknown_name }
 import ./flaws { Flaws }
 import ./grading { Reading, State }
 import ./heads { Heads, Meaning, Remembered }
@@ -346,29 +346,47 @@ fn Sorter.group_id(
   group
 }
 
-// A fish with no weight adds none, and one that can't be converted adds its landed weight as its
-// whole weight.
 fn Sorter.hold_misread(edit self, fish: Misread, text: ProofOnly<List<u8>>) {
   proved require not landed.is_blank(text)
   claim @lines == old @lines + [text] and @extends(old self)
-  claim @read.last() == place_of_misread(fish, old @line_count)
+  claim @read.last() == Landed.of(fish.facts, old @line_count, none)
+
+  @hold(fish.facts, Flaws.of_faults(fish.faults), text)
+}
+
+// Puts the next line's fish on the inspection list. One with no weight adds none, and one that
+// can't be converted adds its landed weight as its whole weight.
+fn Sorter.hold(edit self, fish: Facts, flaws: Flaws, text: ProofOnly<List<u8>>) {
+  proved require not landed.is_blank(text)
+  claim @lines == old @lines + [text] and @extends(old self)
+  claim @read == old @read + [Landed.of(fish, old @line_count, none)]
 
   (boat_name, code) = (fish.boat else unknown_name, fish.species_code else unknown_name)
-  spec label = Label { boat: boat_name.bytes, code: code.bytes, state: :whole }
-  group = @group_id(@reader.boat_id(boat_name), @codes.number(code), :whole, proof_only(label))
+  state = fish.state else :whole
+  spec label = Label { boat: boat_name.bytes, code: code.bytes, state }
+  group = @group_id(@reader.boat_id(boat_name), @codes.number(code), state, proof_only(label))
   (line, grams) = (u16(@line_count), fish.grams else 0)
   spec due = Graded { group, grade: none, fish: Weighed { line, grams } }
   proof one_more_line(@read, @lines, due.landed_as(label), text, [@reader.header])
 
+  whole_grams = @reader.whole_weight(fish)
   @piles.hold(
-    Held { line, group, flaws: Flaws.of_faults(fish.faults), grams },
+    Held {
+      line,
+      group,
+      flaws,
+      grams,
+      length: u16(fish.length else 0),
+      temperature: fish.temperature else 0,
+      age: fish.age else 0,
+    },
     HeldTotal {
       fish: 1,
       grams,
-      whole_grams: fish.whole_grams else grams,
-      misread: 1,
+      whole_grams: whole_grams else grams,
+      misread: Int(flaws.is_misread()),
       unweighed: Int(fish.grams is none),
-      unconverted: Int(fish.grams is not none and fish.whole_grams is none),
+      unconverted: Int(fish.grams is not none and whole_grams is none),
     },
   )
 

@@ -103,9 +103,9 @@ fn Landing.inspection(self, cause: Held) -> Inspection {
   match cause {
     :misread(fish) => Inspection {
       line: fish.line,
-      boat: fish.boat,
-      species_code: fish.species_code,
-      grams: fish.grams,
+      boat: fish.facts.boat,
+      species_code: fish.facts.species_code,
+      grams: fish.facts.grams,
       whole_grams: fish.whole_grams,
       cause,
     }

@@ -115,7 +115,7 @@ pub fn Grader.add(edit self, entry: Entry) {
   claim @grams()
     == (old self).grams() + match entry {
       :measured(fish) => Int(fish.reading.grams)
-      :misread(fish) => Int(fish.grams else 0)
+      :misread(fish) => Int(fish.facts.grams else 0)
     }
 
   claim @auction == old @auction
@@ -199,7 +199,7 @@ spec fn grams_of(batch: [Measured]) -> Int { batch.sum(fish => fish.reading.gram
 
 spec fn Held.known_grams(self) -> Int {
   match self {
-    :misread(fish) => fish.grams else 0
+    :misread(fish) => fish.facts.grams else 0
     :refused(fish, _) => fish.reading.grams
   }
 }

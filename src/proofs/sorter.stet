@@ -56,15 +56,6 @@ spec fn place_of_measured(fish: conveyor.Measured, line: Int, reader: Reader) ->
   Measured { line, group: 0, reading: fish.reading }.graded(species).landed_as(label)
 }
 
-spec fn place_of_misread(fish: Misread, line: Int) -> Landed {
-  (boat, code) = (fish.boat else unknown_name, fish.species_code else unknown_name)
-  Landed {
-    label: Label { boat: boat.bytes, code: code.bytes, state: :whole },
-    grade: none,
-    fish: Weighed { line, grams: fish.grams else 0 },
-  }
-}
-
 // Whether this is the meaning of the latest line.
 spec fn Sorter.is_last_meaning(self, meaning: Meaning) -> Bool {
   is_meaning(meaning, @labels, @reader.auction)

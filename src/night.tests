@@ -1,0 +1,31 @@
+import ./conveyor { Reader }
+import ./logs
+import ./nights
+import ./samples { demo_rules, header, sale_time }
+
+fn read_facts(edit reader: Reader, text: [u8]) -> Facts {
+  match reader.read(2, text) {
+    :misread(fish) => fish.facts
+    :measured(fish) => Facts {
+      boat: reader.boats.list()[Int(fish.boat)],
+      species_code: reader.auction.species[fish.species].code,
+      state: fish.reading.state,
+      length: fish.reading.length,
+      grams: fish.reading.grams,
+      temperature: fish.reading.temperature,
+      age: fish.reading.age,
+    }
+  }
+}
+
+test "the inspection list keeps all that each fish's line said" (seed: u32, count: u8, size: u8) {
+  lines = logs.any_lines(seed, count)
+  joined = nights.night_in_batches(lines, 10 + Int(size), 1)
+  var reader = Reader(header, demo_rules(), sale_time())
+  for batch in joined.batches {
+    for fish in batch.held {
+      text = lines[batch.first_line + fish.line - first_fish_line]
+      expect joined.facts_of(batch, fish) == read_facts(edit reader, text)
+    }
+  }
+}
