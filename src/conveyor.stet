@@ -134,6 +134,14 @@ pub fn Reader.new(header: [u8], auction: Rules, sale_time: Moment) -> Reader {
   }
 }
 
+// For fish that don't come straight from a log, so that the header doesn't matter.
+pub fn Reader.usual(auction: Rules, sale_time: Moment) -> Reader {
+  claim result.auction == auction and result.sale_time == sale_time
+
+  header = Column.all.map(column => column.name).join(",")
+  Reader(header, auction, sale_time) catch _ { panic("that header has each column once") }
+}
+
 // Whether the log has just the seven columns, in the order that Column lists them.
 pub fn Reader.has_usual_columns(self) -> Bool {
   @header.cells.size == @positions.size and @positions.is_sorted()
@@ -292,6 +300,22 @@ fn Reader.read_any(edit self, line: Int, text: [u8]) -> Entry {
   :misread(Misread { line, faults: @faults(facts), whole_grams: @whole_weight(facts), facts })
 }
 
+// Reads one cell into its own fact. Returns false if a log couldn't use it.
+pub fn Reader.read_cell(self, column: Column, cell: Str, edit fish: Facts) -> Bool {
+  match column {
+    :boat => fish.boat = parse_name(cell) else return false
+    :species => fish.species_code = if @species_ids.has(cell) { cell } else { return false }
+    :state => fish.state = parse_state(cell) else return false
+    :length_mm => fish.length = parse_length(cell) else return false
+    :weight_g => fish.grams = parse_weight(cell) else return false
+    :temp_c => fish.temperature = parse_temperature(cell) else return false
+    :caught_at =>
+      fish.age = age_at(@sale_time, parse_time(cell) else return false) else return false
+  }
+
+  true
+}
+
 pub fn Reader.faults(self, fish: Facts) -> List<Fault> {
   var faults = List<Fault>()
   if fish.boat is none { faults.push(:boat) }
@@ -376,6 +400,11 @@ pub fn Reader.whole_weight(self, fish: Facts) -> WholeGrams? {
     :whole => WholeGrams(landed)
     :gutted => grading.whole_weight(landed, :gutted, (try @species_of(fish)).gutted_to_whole)
   }
+}
+
+// The text has no line ending.
+pub inline fn is_blank(text: [u8]) -> Bool {
+  (text.strip_prefix("\u{feff}") else text).trim().is_empty()
 }
 
 // Each line is split by itself, so that a stray quote can't swallow the fish after it.

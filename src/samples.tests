@@ -1,5 +1,6 @@
 // Inputs that the tests of several modules share.
 import time
+import ./conveyor { Reader }
 import ./rules { Rules, Species }
 
 pub const rules_json: Str = embed "../demo/rules.json"
@@ -17,3 +18,5 @@ pub data Auction { rules: Rules, sale_time: Moment }
 pub fn demo_auction() -> Auction {
   Auction { rules: demo_rules() catch _ { panic("the demo is sound") }, sale_time: sale_time() }
 }
+
+pub fn demo_reader() -> Reader { Reader.usual(demo_auction().rules, sale_time()) }

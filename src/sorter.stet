@@ -277,8 +277,7 @@ fn Sorter.read_line(edit self, whole_line: [u8]) -> Meaning? {
     last Reader.read_line returned Entry.misread(given)
   }
 
-  text = windows.without_ending(whole_line)
-  is_blank = (text.strip_prefix("\u{feff}") else text).trim().is_empty()
+  is_blank = conveyor.is_blank(windows.without_ending(whole_line))
   match if is_blank { none } else { @reader.read_line(@line_count, whole_line) } {
     some(:measured(fish)) => return @add_measured(fish, proof_only(whole_line))
     some(:misread(fish)) => @hold_misread(fish, proof_only(whole_line))
