@@ -416,7 +416,7 @@ pub fn split_cells(text: [u8], most_cells: Int? = none) -> List<Text>? {
   row.map(cell => "{unicode.trim(cell)}")
 }
 
-fn complete(
+pub fn complete(
   state: State?,
   grams: Grams?,
   length: Millimeters?,

@@ -5,10 +5,14 @@ import ./grading { Verdict }
 // The checks that a measured fish can fail, in the order that the report gives them.
 pub type Check = too_light | too_heavy | too_small | too_cold | too_old_or_warm
 
-// A fish has faults if its line couldn't be read, and otherwise checks that it failed.
+// A fish has faults if its line couldn't be read, and otherwise checks that it failed. One that's
+// condemned has neither.
 pub type Flaws { bits: u16 }
 
 const first_check_bit = Fault.all.size
+const condemned_bit = first_check_bit + Check.all.size
+
+pub fn Flaws.condemned() -> Flaws { Flaws { bits: u16(1) << condemned_bit } }
 
 pub fn Flaws.of_faults(faults: [Fault]) -> Flaws {
   var bits: u16 = 0
@@ -29,5 +33,6 @@ pub fn Flaws.of_verdict(verdict: Verdict) -> Flaws {
 fn bit(check: Check, is_failed: Bool) -> u16 { u16(is_failed) << (first_check_bit + Int(check)) }
 
 pub fn Flaws.is_misread(self) -> Bool { @bits % (1 << first_check_bit) != 0 }
+pub fn Flaws.is_condemned(self) -> Bool { self == Flaws.condemned() }
 pub fn Flaws.has_fault(self, fault: Fault) -> Bool { (@bits >> Int(fault)) & 1 != 0 }
 pub fn Flaws.has_failed(self, check: Check) -> Bool { @bits & bit(check, true) != 0 }

@@ -62,7 +62,9 @@ pub fn grade(fish: Reading, species: Species) -> Verdict {
   }
 
   // Nor is one sold with a weight that doesn't suit its length.
-  claim if result.sale_grade() is not none { suits_length(result.whole_grams, fish, species) }
+  claim if result.sale_grade() is not none {
+    suits_length(result.whole_grams, fish.length, species)
+  }
 
   // A sound fish is sold, and at no worse a grade than any that it qualifies for.
   claim every size, band in species.sizes {
@@ -71,7 +73,7 @@ pub fn grade(fish: Reading, species: Species) -> Verdict {
           and fish.length >= band.min_length_mm
           and fish.age <= limit.max_hours * 3600
           and species.min_temp_c.units <= fish.temperature <= limit.max_temp_c.units
-          and suits_length(result.whole_grams, fish, species) {
+          and suits_length(result.whole_grams, fish.length, species) {
         result.sale_grade() is some(sold) and sold.size <= size and sold.freshness <= freshness
       }
     }
@@ -89,6 +91,18 @@ pub fn grade(fish: Reading, species: Species) -> Verdict {
     is_too_heavy: scaled_weight > scaled_weight_at(species.condition.max, fish.length),
     is_too_cold: fish.temperature < species.min_temp_c.units,
   }
+}
+
+// For a fish whose freshness the inspector judged. Its temperature and its age aren't asked for.
+pub fn grade_by_hand(
+  state: State,
+  grams: Grams,
+  length: Millimeters,
+  freshness: Rank,
+  species: Species,
+) -> Verdict {
+  verdict = grade(Reading { state, grams, length, temperature: 0, age: 0 }, species)
+  Verdict { ..verdict, freshness, is_too_cold: false }
 }
 
 pub fn whole_weight(grams: Grams, state: State, factor: Factor) -> WholeGrams {
@@ -120,8 +134,8 @@ pub fn scaled_weight_at(condition: Condition, length: Millimeters) -> Int {
 }
 
 // min <= 100 × grams / centimeters³ <= max, multiplied out so that nothing is rounded.
-spec fn suits_length(whole_grams: Int, fish: Reading, species: Species) -> Bool {
-  cubic_mm = Int(fish.length) * fish.length * fish.length
+pub spec fn suits_length(whole_grams: Int, length: Int, species: Species) -> Bool {
+  cubic_mm = length * length * length
   range = species.condition
   range.min.units * cubic_mm <= 100 * whole_grams * 1000 * 1000 <= range.max.units * cubic_mm
 }

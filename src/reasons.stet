@@ -6,6 +6,8 @@ import ./units { AgeSeconds, Millidegrees, seconds_per_hour }
 
 // Gives every reason, so that an inspector who clears one doesn't pass a fish that has another.
 pub fn add(edit out: List<u8>, fish: Held) {
+  if fish.flaws.is_condemned() { return out.extend("condemned") }
+
   start = out.size
   if fish.flaws.is_misread() {
     for fault in Fault.all {
