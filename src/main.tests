@@ -4,9 +4,8 @@ import server/scenarios {
 }
 import ./logs
 import ./nights
-import ./samples { header }
+import ./samples { demo_log, header }
 
-const demo_log: Str = embed "../demo/catch.csv"
 const demo_report: Str = embed "../demo/report.txt"
 const usual_options = "--rules rules.json --at 2027-01-07T05:00:00Z"
 

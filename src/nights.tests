@@ -37,7 +37,10 @@ pub fn plain_outputs(
   headings: Str = header,
   auction: Auction = demo_auction(),
 ) -> (Text, Text) {
-  plain = plain_night(lines, headings, auction)
+  printed(plain_night(lines, headings, auction))
+}
+
+pub fn printed(plain: Landing) -> (Text, Text) {
   var list = List<u8>()
   plain_packing.write(plain, piece => list.extend(piece))
   (plain_report.text(plain), list.utf8_lossy())

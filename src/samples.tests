@@ -4,6 +4,28 @@ import ./conveyor { Reader }
 import ./rules { Rules, Species }
 
 pub const rules_json: Str = embed "../demo/rules.json"
+pub const demo_log: Str = embed "../demo/catch.csv"
+pub const demo_decisions: Str = embed "../demo/decisions.csv"
+pub const decided_report: Str = embed "../demo/decided.txt"
+
+pub const decided_list = """
+  lot,box,line,weight_g
+  1,1,8,9120
+  1,1,9,10875
+  1,2,10,7040
+  2,1,11,2050
+  3,1,14,520
+  4,1,15,505
+  5,1,4,575
+  6,1,2,352
+  6,1,3,401
+  7,1,12,2055
+  7,1,13,3015
+  8,1,6,380
+  inspection,,5,52
+  inspection,,7,910
+
+  """
 
 pub fn demo_rules() -> Rules { rules.parse(rules_json) }
 pub fn cod() -> Species { demo_rules().species[0] }

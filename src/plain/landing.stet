@@ -6,7 +6,19 @@ import ./lots { Kind, Lot }
 import /src/rules { Rules }
 import ./sale { Grader, Held, Sale }
 
-pub data Landing { auction: Rules, sale_time: Moment, boat_names: List<Text>, sale: Sale }
+pub data Landing {
+  auction: Rules,
+  sale_time: Moment,
+  boat_names: List<Text>,
+  sale: Sale,
+  late: Sale = Sale.new(),           // the fish that have a decision, as it leaves them
+  decisions: Map<Int, Row>? = none,  // by the fish's line
+}
+
+// A decision's cells by their headings, without the empty ones.
+pub type Row = Map<Text, Text>
+
+pub fn Landing.action(self, line: Int) -> Text? { (try (try @decisions).get(line)).get("action") }
 
 // Takes the log a line at a time.
 pub type Intake { reader: Reader, grader: Grader, line: Int = 1 }
@@ -54,9 +66,12 @@ pub data Listing {
   lot: read Lot,
 }
 
+pub fn Landing.catalog(self) -> List<Listing> { @listings(@sale, 1) }
+pub fn Landing.late_lots(self) -> List<Listing> { @listings(@late, @sale.lots.by_kind.size + 1) }
+
 // Lots are numbered by boat, then as the rules order their species and grades.
-pub fn Landing.catalog(self) -> List<Listing> {
-  kinds = @sale.lots.by_kind.keys().sorted_by(kind => {
+fn Landing.listings(self, sale: Sale, first_number: Int) -> List<Listing> {
+  kinds = sale.lots.by_kind.keys().sorted_by(kind => {
     (
       @boat_name(kind.boat),
       Int(kind.species),
@@ -66,10 +81,10 @@ pub fn Landing.catalog(self) -> List<Listing> {
     )
   })
 
-  List.filled_by(kinds.size, at => @listing(at + 1, kinds[at]))
+  List.filled_by(kinds.size, at => @listing(sale, first_number + at, kinds[at]))
 }
 
-fn Landing.listing(self, number: Int, kind: Kind) -> Listing {
+fn Landing.listing(self, sale: Sale, number: Int, kind: Kind) -> Listing {
   species = @auction.species[kind.species]
   Listing {
     number,
@@ -78,7 +93,7 @@ fn Landing.listing(self, number: Int, kind: Kind) -> Listing {
     state: kind.state,
     size: species.sizes[kind.grade.size].grade,
     freshness: species.freshness[kind.grade.freshness].grade,
-    lot: @sale.lots.by_kind.get(kind) else panic("the kind is one of the map's keys"),
+    lot: sale.lots.by_kind.get(kind) else panic("the kind is one of the map's keys"),
   }
 }
 
@@ -94,7 +109,12 @@ pub data Inspection {
 
 // The list is in the log's order.
 pub fn Landing.inspection_list(self) -> List<Inspection> {
-  var list = List.filled_by(@sale.held.size, at => @inspection(@sale.held[at]))
+  undecided = @inspected(@sale).filter(fish => @action(fish.line) is none)
+  (undecided + @inspected(@late)).sorted_by(fish => fish.line)
+}
+
+pub fn Landing.inspected(self, sale: Sale) -> List<Inspection> {
+  var list = List.filled_by(sale.held.size, at => @inspection(sale.held[at]))
   list.sort_by_int(fish => fish.line)
   list
 }

@@ -5,7 +5,7 @@ pub fn write<E>(night: Landing, add: fn([u8]) fails E) {
   add("lot,box,line,weight_g\n")
 
   var rows = ""
-  for listing in night.catalog() {
+  for listing in night.catalog() + night.late_lots() {
     for position, box in listing.lot.boxes {
       rows.clear()
       for fish in box.fish {

@@ -3,7 +3,7 @@ import time
 import unicode { Align }
 import /src/conveyor { unknown_name }
 import /src/grading { Reading, Verdict }
-import ./landing { Inspection, Landing, Listing }
+import ./landing { Inspection, Landing, Listing, Row }
 import ./sale { Held }
 import ./totals { Share, Total }
 import /src/units { AgeSeconds, Thousandths }
@@ -11,15 +11,22 @@ import /src/units { AgeSeconds, Thousandths }
 const max_aligned_bytes = 80
 
 pub fn text(night: Landing) -> Text {
-  catalog = night.catalog()
+  (catalog, late_lots) = (night.catalog(), night.late_lots())
   inspection_list = night.inspection_list()
-  shares = totals.shares(catalog, inspection_list)
-  [
+  shares = totals.shares(catalog + late_lots, inspection_list)
+  var sections: List<Text> = [
     "SALE CATALOG for {time.Timestamp.of(night.sale_time)}\n{catalog_table(catalog)}",
-    "INSPECTION LIST\n{inspection_table(inspection_list)}",
+    "INSPECTION LIST\n{inspection_table(inspection_list, night)}",
     "LANDING TOTALS BY BOAT\n{boat_table(shares)}",
     "LANDING TOTALS BY SPECIES\n{species_table(shares)}{caveats(inspection_list)}",
-  ].join("\n")
+  ]
+
+  if night.decisions is some(decisions) {
+    sections.insert(1, "LATE LOTS\n{catalog_table(late_lots)}")
+    sections.push("DECISIONS\n{decisions_table(decisions, night)}")
+  }
+
+  sections.join("\n")
 }
 
 fn catalog_table(catalog: [Listing]) -> Text {
@@ -47,15 +54,47 @@ fn catalog_table(catalog: [Listing]) -> Text {
   ]))
 }
 
-fn inspection_table(list: [Inspection]) -> Text {
+fn inspection_table(list: [Inspection], night: Landing) -> Text {
   columns = [right("Line"), left("Boat"), left("Species"), right("Landed kg"), left("Reason")]
   layout(columns, list.map(fish => [
     "{fish.line}",
     name(fish.boat),
     name(fish.species_code),
-    if fish.grams is some(grams) { kilograms(grams) } else { "?" },
-    reasons(fish.cause),
+    weight(fish.grams),
+    if night.action(fish.line) == "condemn" { "condemned" } else { reasons(fish.cause) },
   ]))
+}
+
+fn decisions_table(decisions: Map<Int, Row>, night: Landing) -> Text {
+  // Each decided fish's weight and outcome.
+  var ends = Map<Int, (Text, Text)>()
+  for listing in night.late_lots() {
+    for fish in listing.lot.boxes.flat_map(box => box.fish) {
+      ends[fish.line] = (kilograms(fish.grams), "lot {listing.number}")
+    }
+  }
+
+  for fish in night.inspected(night.late) {
+    outcome = if night.action(fish.line) == "condemn" { "condemned" } else { "inspection" }
+    ends[fish.line] = (weight(fish.grams), outcome)
+  }
+
+  var rows = List<List<Text>>()
+  for fish in night.inspected(night.sale) {
+    row = decisions.get(fish.line) else continue
+    (landed, outcome) = ends.get(fish.line) else panic("a decided fish is placed")
+    rows.push([
+      "{fish.line}",
+      row.get("action") else "",
+      weight(fish.grams),
+      landed,
+      outcome,
+      row.get("note") else "",
+    ])
+  }
+
+  columns = [right("Line"), left("Action"), right("Logged kg"), right("Landed kg"), left("Outcome")]
+  layout(columns + [left("Note")], rows)
 }
 
 // Gives every reason, so that an inspector who clears one doesn't pass a fish that has another.
@@ -131,6 +170,10 @@ fn caveats(list: [Inspection]) -> Text {
 }
 
 fn name(known: Str?) -> Text { known else unknown_name }
+
+fn weight(known: u32?) -> Text {
+  if known is some(grams) { kilograms(grams) } else { "?" }
+}
 
 fn kilograms(grams: Int) -> Text { Thousandths.units(grams).text() }
 

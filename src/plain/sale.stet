@@ -18,7 +18,9 @@ pub fn Held.line(self) -> Int {
 
 pub type Sale { pub readonly lots: Lots, pub readonly held: List<Held> }
 
-fn Sale.hold(edit self, take fish: Held) {
+pub fn Sale.new() -> Sale { Sale { lots: Lots.new(), held: [] } }
+
+pub fn Sale.hold(edit self, take fish: Held) {
   claim every place: Place, line: Int {
     @copies(place, line)
       == (old self).copies(place, line) + Int(place is :inspection and line == (old fish).line())
@@ -29,7 +31,7 @@ fn Sale.hold(edit self, take fish: Held) {
   @held.push(fish)
 }
 
-fn Sale.place(edit self, fish: Measured, verdict: Verdict, box_grams: BoxGrams) {
+pub fn Sale.place(edit self, fish: Measured, verdict: Verdict, box_grams: BoxGrams) {
   claim every place: Place, line: Int {
     @copies(place, line)
       == (old self).copies(place, line)
@@ -97,11 +99,7 @@ pub fn Grader.new(auction: Rules) -> Grader {
   claim every place: Place, line: Int { result.copies(place, line) == 0 }
   claim result.grams() == 0 and result.auction == auction
 
-  Grader {
-    auction,
-    waiting: List.filled(auction.species.size, List<Measured>()),
-    sale: Sale { lots: Lots.new(), held: [] },
-  }
+  Grader { auction, waiting: List.filled(auction.species.size, List<Measured>()), sale: Sale.new() }
 }
 
 pub fn Grader.add(edit self, entry: Entry) {
