@@ -26,6 +26,12 @@ pub fn Accounts.new(auction: Rules) -> Accounts {
   Accounts { codes: Names.of_species(auction) }
 }
 
+// Numbers the names that are new, and opens no account.
+pub fn Accounts.add_names(edit self, boats: [Text], codes: [Text]) {
+  _ = @boats.number_all(boats)
+  _ = @codes.number_all(codes)
+}
+
 // Returns the account of each of the batch's groups.
 pub fn Accounts.add(edit self, batch: Batch, first_line: Int) -> List<u32> {
   // A group's account is the one for its own boat and code, and no account changes hands.

@@ -36,13 +36,15 @@ pub spec fn Measured.graded(self, species: Species) -> Graded {
 
 // A fish of which only this much is known.
 pub spec fn Landed.of(fish: Facts, line: Int, grade: Int?) -> Landed {
-  (boat, code) = (fish.boat else unknown_name, fish.species_code else unknown_name)
-  Landed {
-    label: Label { boat: boat.bytes, code: code.bytes, state: fish.state else :whole },
-    grade,
-    fish: Weighed { line, grams: fish.grams else 0 },
-  }
+  Landed { label: Label.of(fish), grade, fish: Weighed { line, grams: fish.grams else 0 } }
 }
+
+pub spec fn Label.of(fish: Facts) -> Label {
+  (boat, code) = (fish.boat else unknown_name, fish.species_code else unknown_name)
+  Label { boat: boat.bytes, code: code.bytes, state: fish.state else :whole }
+}
+
+pub spec fn blank_lines(count: Int) -> [List<u8>] { range_list(0, count).map(_ => []) }
 
 // A blank line may start with a byte-order mark.
 pub spec fn is_blank(line: [u8]) -> Bool {

@@ -27,6 +27,7 @@ pub type Night {
   pub readonly visits: List<Visit>,
   pub readonly families: List<Family>,
   pub readonly lots: List<Lot>,  // in the catalog's order
+  pub readonly first_lot: Size,  // the number of the first of them
 
   // The header that each batch was read under, the log's later lines, and where each of their fish
   // should end up.
@@ -88,6 +89,7 @@ pub type Ledger {
   batches: List<Kept> = [],
   arrivals: List<Arrival> = [],
   next_line: Int = first_fish_line,
+  first_lot: Size = 1,
   headers: ProofOnly<List<Header>> = proof_only([]),
   pub readonly lines: ProofOnly<List<List<u8>>> = proof_only([]),
   read: ProofOnly<List<Landed>> = proof_only([]),
@@ -109,6 +111,21 @@ pub fn Ledger.new(auction: Rules) -> Ledger {
   claim result.lines.is_empty() and result.headers.is_empty()
 
   Ledger { auction, accounts: Accounts(auction) }
+}
+
+// For lots that are numbered on from this night's. Its boats and codes keep their numbers.
+pub fn Ledger.after(night: Night) -> Ledger {
+  var named = Accounts(night.auction)
+  named.add_names(night.boats, night.codes)
+  Ledger { auction: night.auction, accounts: named, first_lot: night.first_lot + night.lots.size }
+}
+
+// The lines that are skipped count as blank.
+pub fn Ledger.skip_to(edit self, line: Int) {
+  require line >= @next_line
+
+  @lines = proof_only(@lines + landed.blank_lines(line - @next_line))
+  @next_line = line
 }
 
 // Batches have to come in the log's order. Only one core can add at a time, so this does nothing
@@ -210,6 +227,7 @@ pub fn Ledger.finish(take self, sale_time: Moment, piece_rows: Size = 11_000) ->
     visits,
     families,
     lots: all_lots,
+    first_lot: @first_lot,
     headers: proof_only(ledger.headers),
     lines: proof_only(ledger.lines),
     read: proof_only(ledger.read),

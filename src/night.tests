@@ -2,6 +2,7 @@ import ./conveyor { Reader }
 import ./logs
 import ./nights
 import ./samples { demo_rules, header, sale_time }
+import ./sorter { Sorter }
 
 fn read_facts(edit reader: Reader, text: [u8]) -> Facts {
   match reader.read(2, text) {
@@ -28,4 +29,18 @@ test "the inspection list keeps all that each fish's line said" (seed: u32, coun
       expect joined.facts_of(batch, fish) == read_facts(edit reader, text)
     }
   }
+}
+
+test "a later night carries on the lots' numbers, and keeps those of the boats and codes" (
+  seed: u32,
+) {
+  first = nights.night_in_batches(logs.any_lines(seed, 30), 10, 1)
+  var ledger = Ledger.after(first), sorter = Sorter(samples.demo_reader())
+  sorter.add_line("Newcomer,NEW,whole,600,2000,1,2027-01-07T04:00:00Z")
+  ledger.skip_to(20)
+  ledger.add(sorter.finish())
+  later = ledger.finish(sale_time())
+
+  expect later.first_lot == first.lots.size + 1 and later.batches[0].first_line == 20
+  expect later.boats == first.boats + ["Newcomer"] and later.codes == first.codes + ["NEW"]
 }

@@ -10,7 +10,7 @@ import ./flaws { Flaws }
 import ./grading { Grade, Reading, State, Verdict }
 import ./landed { Graded, Measured }
 import ./rules { Rules, Species }
-import ./units { Grams }
+import ./units { Grams, WholeGrams }
 
 // Fish of one species that are waiting to fill a block. A tag is a fish's group × 65,536 + its
 // line.
@@ -126,6 +126,33 @@ pub fn Piles.hold(edit self, fish: Held, total: HeldTotal) {
   edit group = @groups[fish.group]
   group.held.add(HeldTotal { ..total, most_grams: fish.grams })
   group.last_held_line = max(group.last_held_line, fish.line)
+}
+
+// Adds a fish that already has its grade.
+pub fn Piles.sell(
+  edit self,
+  line: u16,
+  group: u16,
+  grade: Grade,
+  grams: Grams,
+  whole_grams: WholeGrams,
+  species: Species,
+) {
+  require grade.size < species.sizes.size, grade.freshness < species.freshness.size
+  proved require @has_room_for(species), @has_heavy_weights()
+
+  spec fish = Graded { group, grade: grade.number(species), fish: Weighed { line, grams } }
+  claim @is_like(old self) and @has_heavy_weights()
+  claim every other: Graded {
+    @copies(other) == (old self).copies(other) + Int(other == fish)
+  }
+
+  pile = @any_pile(group, grade, species)
+  @graded.push(pack(line, grams))
+  @graded_piles.push(pile)
+  @tallies[pile] += one_fish + whole_grams
+  @fish = proof_only(@fish + [fish])
+  if grams > 0xffff { @heavy_by_line[line] = grams }
 }
 
 // Grades the waiting fish, and leaves none waiting.

@@ -5,8 +5,9 @@ import ./batches { Batch, Held, HeldTotal, max_lines }
 import ./boxing { Weighed }
 import ./conveyor { BoatId, Entry, Facts, Header, Misread, Reader, unknown_name }
 import ./flaws { Flaws }
-import ./grading { Reading, State }
+import ./grading { Grade, Reading, State }
 import ./heads { Heads, Meaning, Remembered }
+import ./judging { Outcome }
 import ./landed { Graded, Label, Landed, Measured }
 import ./names { Names }
 import ./piles { Piles, Waiting }
@@ -345,6 +346,14 @@ fn Sorter.group_id(
   group
 }
 
+fn Sorter.group_of(edit self, fish: Facts) -> u16 {
+  claim @labels.get(result) == Label.of(fish) and @extends(old self) and @lines == old @lines
+
+  boat = @reader.boat_id(fish.boat else unknown_name)
+  code = @codes.number(fish.species_code else unknown_name)
+  @group_id(boat, code, fish.state else :whole, proof_only(Label.of(fish)))
+}
+
 fn Sorter.hold_misread(edit self, fish: Misread, text: ProofOnly<List<u8>>) {
   proved require not landed.is_blank(text)
   claim @lines == old @lines + [text] and @extends(old self)
@@ -360,10 +369,8 @@ fn Sorter.hold(edit self, fish: Facts, flaws: Flaws, text: ProofOnly<List<u8>>) 
   claim @lines == old @lines + [text] and @extends(old self)
   claim @read == old @read + [Landed.of(fish, old @line_count, none)]
 
-  (boat_name, code) = (fish.boat else unknown_name, fish.species_code else unknown_name)
-  state = fish.state else :whole
-  spec label = Label { boat: boat_name.bytes, code: code.bytes, state }
-  group = @group_id(@reader.boat_id(boat_name), @codes.number(code), state, proof_only(label))
+  spec label = Label.of(fish)
+  group = @group_of(fish)
   (line, grams) = (u16(@line_count), fish.grams else 0)
   spec due = Graded { group, grade: none, fish: Weighed { line, grams } }
   proof one_more_line(@read, @lines, due.landed_as(label), text, [@reader.header])
@@ -389,6 +396,38 @@ fn Sorter.hold(edit self, fish: Facts, flaws: Flaws, text: ProofOnly<List<u8>>) 
     },
   )
 
+  @line_count += 1
+  (@lines, @due, @read) = (
+    proof_only(@lines + [text]),
+    proof_only(@due + [due]),
+    proof_only(@read + [due.landed_as(label)]),
+  )
+}
+
+// Adds a fish from an earlier inspection list. The lines that are skipped count as blank, and for
+// the claims, a "?" stands for the fish's own.
+pub fn Sorter.add_judged(edit self, line: u16, fish: Facts, outcome: Outcome) {
+  require line >= @line_count
+
+  @lines = proof_only(@lines + landed.blank_lines(line - @line_count))
+  @line_count = line
+  match outcome {
+    :sold(grade) => @sell(fish, grade, proof_only(['?']))
+    :held(flaws) => @hold(fish, flaws, proof_only(['?']))
+  }
+}
+
+fn Sorter.sell(edit self, fish: Facts, grade: Grade, text: ProofOnly<List<u8>>) {
+  spec label = Label.of(fish)
+  (line, group) = (u16(@line_count), @group_of(fish))
+  (some(species), some(grams), some(whole_grams)) = (
+    @reader.species_of(fish),
+    fish.grams,
+    @reader.whole_weight(fish),
+  ) else panic("a fish that's sold has a species and a weight")
+  spec due = Graded { group, grade: grade.number(species), fish: Weighed { line, grams } }
+
+  @piles.sell(line, group, grade, grams, whole_grams, species)
   @line_count += 1
   (@lines, @due, @read) = (
     proof_only(@lines + [text]),

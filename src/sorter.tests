@@ -66,3 +66,22 @@ test "each fish goes where the plain version puts it, if there are too many lots
 
   expect_plain_places(lines, auction)
 }
+
+test "a fish that's added with its grade is sorted as if its line had been read" {
+  reader = samples.demo_reader()
+  var by_line = Sorter(reader), by_grade = Sorter(reader)
+  for line in 0..15 {
+    // The weights are on both sides of 16 bits.
+    (boat, grams) = (["Ada", "Bo"][line % 2], u32(65_527 + line))
+    if line % 3 != 2 {
+      by_line.add_line("\n")
+      continue
+    }
+
+    by_line.add_line("{boat},COD,gutted,1900,{grams},3,2027-01-07T04:00:00Z\n")
+    fish = Facts { boat, species_code: "COD", state: :gutted, grams }
+    by_grade.add_judged(u16(line), fish, :sold(Grade { size: 0, freshness: 1 }))
+  }
+
+  expect by_grade.finish().sorted == by_line.finish().sorted
+}
