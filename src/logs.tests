@@ -87,7 +87,7 @@ const odd_times: List<Text> = [
   "1800-01-01T00:00:00Z",
 ]
 
-fn pick(edit rng: Rng, choices: [Text]) -> Text { choices[rng.below(choices.size)] }
+pub fn pick(edit rng: Rng, choices: [Text]) -> Text { choices[rng.below(choices.size)] }
 
 fn catch_time(edit rng: Rng, sale_time: Moment) -> Text {
   age = if rng.below(2) == 0 { 12h * rng.below(8) } else { 1s * rng.below(250_000) }

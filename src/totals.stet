@@ -44,6 +44,24 @@ pub spec fn sum_of(accounts: [Account], figure: Figure) -> Int {
   accounts.sum(account => account.total.get(figure))
 }
 
+// Adds what the ordinary accounts have in lots, and leaves out their inspection list, which the
+// late ones already have. Both number their boats and codes alike.
+pub fn with_lots_of(late: [Account], ordinary: [Account]) -> List<Account> {
+  var all = copy late, positions = Map<(u32, u32), Int>()
+  for at, account in late { positions[(account.boat, account.code)] = at }
+
+  for account in ordinary {
+    sold = Total { ..account.total, held: HeldTotal {} }
+    if positions.get((account.boat, account.code)) is some(at) {
+      all[at].total.add(sold)
+    } else if sold != Total {} {
+      all.push(Account { boat: account.boat, code: account.code, total: sold })
+    }
+  }
+
+  all
+}
+
 // Returns the accounts' positions, by boat and then by code.
 pub fn by_boat(accounts: [Account], boats: [Text], codes: [Text]) -> List<u32> {
   // Each account is listed once, so no fish and no gram is gained or lost.
