@@ -10,6 +10,7 @@ import ./output
 import ./packing
 import ./report { Report }
 import ./rules { Rules }
+import ./sale { Sale }
 
 // Grades a night's catch, and prints the sale catalog, the inspection list and the landing totals.
 data Options {
@@ -45,16 +46,16 @@ fn is_an_input(path: Path, options: Options) -> Bool {
   io.is_same_file(path, options.rules.path()) or io.is_same_file(path, log)
 }
 
-fn save_packing_list(night: Night, path: Path, options: Options) {
+fn save_packing_list(sale: Sale, path: Path, options: Options) {
   if is_an_input(path, options) {
     fail Failure.bad_input("--packing-list is one of the inputs")
   }
 
   // A save would replace the file that the report is about to be written to.
   if io.is_same_file(path, "/dev/stdout") {
-    output.print(packing.pieces(night), piece => packing.text(night, piece))
+    output.print(packing.pieces(sale), piece => packing.text(sale, piece))
   } else {
-    output.save(path, packing.pieces(night), piece => packing.text(night, piece))
+    output.save(path, packing.pieces(sale), piece => packing.text(sale, piece))
   }
 }
 
@@ -63,20 +64,20 @@ fn print_report(night: Night, report: Report) {
 }
 
 fn run(options: Options) {
-  night = read_log(options.log, read_rules(options.rules), options.at.moment())
+  sale = Sale { ordinary: read_log(options.log, read_rules(options.rules), options.at.moment()) }
 
   // This comes first, so that no catalog is printed beside an earlier run's packing list.
   if options.packing_list is some(file) {
-    save_packing_list(night, file.path(), options) catch io.Error(e) {
+    save_packing_list(sale, file.path(), options) catch io.Error(e) {
       fail Failure.write_failed("can't save the packing list: {e.unquoted()}")
     }
   }
 
-  print_report(night, Report(night)) catch e {
+  print_report(sale.ordinary, Report(sale.ordinary)) catch e {
     fail Failure.write_failed("the report is incomplete: {e.unquoted()}")
   }
 
-  misread = night.misread_count()
+  misread = sale.misread_count()
   if misread > 0 {
     fail Failure.unreadable_lines(
       "couldn't grade {misread.with_noun("line", "lines")}: see the inspection list"

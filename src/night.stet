@@ -54,8 +54,6 @@ pub type Night {
   claim sum_of(@accounts, :held_fish) == held_in(@batches).size
     and sum_of(@accounts, :held_grams) == weight(held_in(@batches))
 
-pub fn Night.misread_count(self) -> Int { @accounts.sum(account => account.total.held.misread) }
-
 // What the log said of a fish in this batch's part of the inspection list.
 pub fn Night.facts_of(self, batch: Kept, fish: Held) -> Facts {
   flaws = fish.flaws

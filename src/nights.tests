@@ -1,12 +1,15 @@
 // Reads the same lines by the plain version and by the fast one.
 import ./conveyor { Reader }
+import ./decisions
+import ./late { Late }
 import ./night { Ledger, Night }
 import ./plain/landing { Intake, Landing }
 import ./packing
 import ./plain/packing as plain_packing
 import ./plain/report as plain_report
 import ./report { Report }
-import ./samples { Auction, demo_auction, demo_rules, header, sale_time }
+import ./sale { Sale }
+import ./samples { Auction, demo_auction, header }
 import ./sorter { Sorter }
 
 pub fn plain_night(
@@ -19,8 +22,13 @@ pub fn plain_night(
   intake.finish()
 }
 
-pub fn night_in_batches(lines: [List<u8>], batch_lines: Int, piece_rows: Size) -> Night {
-  reader = Reader(header, demo_rules(), sale_time())
+pub fn night_in_batches(
+  lines: [List<u8>],
+  batch_lines: Int,
+  piece_rows: Size,
+  auction: Auction = demo_auction(),
+) -> Night {
+  reader = Reader(header, auction.rules, auction.sale_time)
   var joined = Ledger(reader.auction)
   for part in lines.chunks(batch_lines) {
     var batch = Sorter(reader)
@@ -28,7 +36,12 @@ pub fn night_in_batches(lines: [List<u8>], batch_lines: Int, piece_rows: Size) -
     joined.add(batch.finish())
   }
 
-  joined.finish(sale_time(), piece_rows)
+  joined.finish(auction.sale_time, piece_rows)
+}
+
+pub fn decided(ordinary: Night, file: Str) -> Sale {
+  reader = Reader.usual(ordinary.auction, ordinary.sale_time)
+  Sale { ordinary, late: Late(ordinary, decisions.parse(file, reader), reader) }
 }
 
 // The report and the packing list.
@@ -47,9 +60,9 @@ pub fn printed(plain: Landing) -> (Text, Text) {
 }
 
 pub fn outputs(joined: Night) -> (Text, Text) {
-  report = Report(joined)
+  (report, sale) = (Report(joined), Sale { ordinary: joined })
   (
     report.pieces(joined).flat_map(piece => report.text(joined, piece)).utf8_lossy(),
-    packing.pieces(joined).flat_map(piece => packing.text(joined, piece)).utf8_lossy(),
+    packing.pieces(sale).flat_map(piece => packing.text(sale, piece)).utf8_lossy(),
   )
 }

@@ -7,52 +7,64 @@ import ./boxing { Boxing, Weighed }
 import ./lots { Kept, Mark }
 import ./night { Night }
 import ./rows { Rows, add_cell, adding_carries_on, cell_text, rows_text }
+import ./sale { Sale }
 
 // A lot's fish in a range of the visits, and how its boxes stood before them.
 data Portion { lot: Size, first_visit: u32, end_visit: u32, fish_count: Int, boxing: Boxing }
 
-pub type Piece = heading | lots(List<Portion>) | inspection(Size)
+pub type Piece = heading | lots(List<Portion>) | late_lots(List<Portion>) | inspection(Size)
 
 const heading = "lot,box,line,weight_g\n"
 
 // Returns the list's pieces, in order.
-pub fn pieces(night: Night) -> List<Piece> {
+pub fn pieces(sale: Sale) -> List<Piece> {
   // However it's divided, it's the whole list.
-  claim pieces_text(night, result) == whole_list(night)
+  claim pieces_text(sale, result) == whole_list(sale)
 
-  var all: List<Piece> = [:heading], waiting = List<Portion>(), rows = 0
-  for lot in 0..night.lots.size {
-    invariant pieces_text(night, all) + portions_text(night, waiting)
-      == heading.bytes + lots_text(night, lot)
-
-    for done in 0..night.lots[lot].marks.size + 1 {
-      invariant pieces_text(night, all) + portions_text(night, waiting)
-        == heading.bytes + lots_text(night, lot) + lot_text(night, lot, boundary(night, lot, done))
-
-      portion = Portion(night, lot, done)
-      spec before = pieces_text(night, all) + portions_text(night, waiting)
-      waiting.push(portion)
-      prove pieces_text(night, all) + portions_text(night, waiting) == before + portion.text(night)
-      rows += portion.fish_count
-      if rows >= night.piece_rows {
-        all.push(:lots(waiting.take()))
-        rows = 0
-      }
-
-      prove pieces_text(night, all) + portions_text(night, waiting) == before + portion.text(night)
-    }
+  var all: List<Piece> = [:heading]
+  all += shares(sale.ordinary).map(portions => Piece.lots(portions))
+  if sale.late is some(late) {
+    all += shares(late.night).map(portions => Piece.late_lots(portions))
   }
 
-  if not waiting.is_empty() { all.push(:lots(waiting)) }
-  for at, batch in night.batches {
-    invariant pieces_text(night, all)
-      == heading.bytes
-        + lots_text(night, night.lots.size)
-        + night.batches[..at].flat_map(one => held_text(one))
+  spec before = pieces_text(sale, all)
+  for at, batch in sale.last().batches {
+    invariant pieces_text(sale, all)
+      == before + sale.last().batches[..at].flat_map(one => held_text(one))
 
     if not batch.held.is_empty() { all.push(:inspection(at)) }
   }
 
+  all
+}
+
+// Divides a night's lots into a list of portions for each piece.
+fn shares(night: Night) -> List<List<Portion>> {
+  claim shares_text(night, result) == lots_text(night, night.lots.size)
+
+  var all = List<List<Portion>>(), waiting = List<Portion>(), rows = 0
+  for lot in 0..night.lots.size {
+    invariant shares_text(night, all) + portions_text(night, waiting) == lots_text(night, lot)
+
+    for done in 0..night.lots[lot].marks.size + 1 {
+      invariant shares_text(night, all) + portions_text(night, waiting)
+        == lots_text(night, lot) + lot_text(night, lot, boundary(night, lot, done))
+
+      portion = Portion(night, lot, done)
+      spec before = shares_text(night, all) + portions_text(night, waiting)
+      waiting.push(portion)
+      prove shares_text(night, all) + portions_text(night, waiting) == before + portion.text(night)
+      rows += portion.fish_count
+      if rows >= night.piece_rows {
+        all.push(waiting.take())
+        rows = 0
+      }
+
+      prove shares_text(night, all) + portions_text(night, waiting) == before + portion.text(night)
+    }
+  }
+
+  if not waiting.is_empty() { all.push(waiting) }
   all
 }
 
@@ -84,13 +96,14 @@ fn Portion.new(night: Night, lot: Size, done: Size) -> Portion {
   portion
 }
 
-pub fn text(night: Night, piece: Piece) -> List<u8> {
-  claim result == piece_text(night, piece)
+pub fn text(sale: Sale, piece: Piece) -> List<u8> {
+  claim result == piece_text(sale, piece)
 
   match piece {
     :heading => copy heading.bytes
-    :lots(portions) => lot_rows(night, portions)
-    :inspection(batch) => inspection_rows(night.batches[batch])
+    :lots(portions) => lot_rows(sale.ordinary, portions)
+    :late_lots(portions) => lot_rows(sale.last(), portions)
+    :inspection(batch) => inspection_rows(sale.last().batches[batch])
   }
 }
 
@@ -120,7 +133,11 @@ fn lot_rows(night: Night, portions: [Portion]) -> List<u8> {
       runs.push(Stretch { batch: visit.batch, fish })
     }
 
-    rows.begin_lot(portion.lot + 1, portion.boxing, night.families[lot.family].box_grams)
+    rows.begin_lot(
+      night.first_lot + portion.lot,
+      portion.boxing,
+      night.families[lot.family].box_grams,
+    )
     add_runs(edit rows, night, runs)
   }
 
@@ -160,15 +177,18 @@ fn inspection_rows(batch: Kept) -> List<u8> {
 
 // The rest of this file says what the list has to be.
 
-// The heading, each lot's fish with their boxes, and then the inspection list.
-pub spec fn whole_list(night: Night) -> [u8] {
+// The heading, each lot's fish with their boxes, and then the inspection list. The ordinary lots
+// come first, and owe nothing to the decisions.
+pub spec fn whole_list(sale: Sale) -> [u8] {
   heading.bytes
-    + lots_text(night, night.lots.size)
-    + night.batches.flat_map(batch => held_text(batch))
+    + lots_text(sale.ordinary, sale.ordinary.lots.size)
+    + (if sale.late is some(late) { lots_text(late.night, late.night.lots.size) } else { [] })
+    + sale.last().batches.flat_map(batch => held_text(batch))
 }
 
 spec fn lots_text(night: Night, count: Int) -> [u8] {
-  range_list(0, count).flat_map(lot => rows_text(signed_decimal(lot + 1), night.boxed(lot)))
+  range_list(0, count)
+    .flat_map(lot => rows_text(signed_decimal(night.first_lot + lot), night.boxed(lot)))
 }
 
 spec fn held_text(batch: Kept) -> [u8] { batch.held_fish().flat_map(one => held_row(one.fish)) }

@@ -1,3 +1,5 @@
+import ./auctions
+import ./inspectors
 import ./logs
 import ./nights
 import ./plain/packing as plain_packing
@@ -6,7 +8,7 @@ fn expect_plain_list(lines: [List<u8>], batch_lines: Int, piece_rows: Size) {
   var expected = List<u8>()
   plain_packing.write(nights.plain_night(lines), piece => expected.extend(piece))
 
-  joined = nights.night_in_batches(lines, batch_lines, piece_rows)
+  joined = Sale { ordinary: nights.night_in_batches(lines, batch_lines, piece_rows) }
   found = pieces(joined).flat_map(piece => text(joined, piece))
   expect found.utf8_lossy() == expected.utf8_lossy()
 }
@@ -23,4 +25,22 @@ test "a box stays open from one batch and piece to the next" {
   })
 
   expect_plain_list(lines, each(7, 1000), each(1, 10, 1000))
+}
+
+fn list_of(sale: Sale) -> Text {
+  pieces(sale).flat_map(piece => text(sale, piece)).utf8_lossy()
+}
+
+test "after any decisions, the list is the plain one, and the ordinary lots are as they were" (
+  seed: u32,
+  count: u8,
+  batch: u8,
+  rows: u8,
+) {
+  auction = auctions.any_auction(seed)
+  morning = inspectors.any_morning(seed, count, auction)
+  ordinary = nights.night_in_batches(morning.lines, 10 + Int(batch), 1 + rows % 8, auction)
+  list = list_of(nights.decided(ordinary, morning.decisions))
+  expect list == nights.printed(morning.plain).1
+  expect list.starts_with(list_of(Sale { ordinary }).cut_text("inspection").0)
 }

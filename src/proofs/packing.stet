@@ -1,16 +1,25 @@
 // What each piece of the packing list has to be, and why they make up the whole.
 part of packing
 
-pub spec fn piece_text(night: Night, piece: Piece) -> [u8] {
+pub spec fn piece_text(sale: Sale, piece: Piece) -> [u8] {
   match piece {
     :heading => heading.bytes
-    :lots(portions) => portions_text(night, portions)
-    :inspection(at) => if night.batches.get(at) is some(batch) { held_text(batch) } else { [] }
+    :lots(portions) => portions_text(sale.ordinary, portions)
+    :late_lots(portions) => portions_text(sale.last(), portions)
+    :inspection(at) => if sale.last().batches.get(at) is some(batch) {
+      held_text(batch)
+    } else {
+      []
+    }
   }
 }
 
-spec fn pieces_text(night: Night, all: [Piece]) -> [u8] {
-  all.flat_map(piece => piece_text(night, piece))
+spec fn pieces_text(sale: Sale, all: [Piece]) -> [u8] {
+  all.flat_map(piece => piece_text(sale, piece))
+}
+
+spec fn shares_text(night: Night, all: [List<Portion>]) -> [u8] {
+  all.flat_map(portions => portions_text(night, portions))
 }
 
 spec fn portions_text(night: Night, portions: [Portion]) -> [u8] {
@@ -21,7 +30,7 @@ spec fn Portion.text(self, night: Night) -> [u8] {
   lot = night.lots.get(@lot) else return []
   family = night.families.get(lot.family) else return []
   fish = lots.fish_of(lot.grade, @first_visit, @end_visit, night.visits, night.batches)
-  rows_text(signed_decimal(@lot + 1), @boxing.stand().boxed(fish, family.box_grams))
+  rows_text(signed_decimal(night.first_lot + @lot), @boxing.stand().boxed(fish, family.box_grams))
 }
 
 // The rows of a lot's fish in the visits before `end`.
@@ -29,7 +38,7 @@ spec fn lot_text(night: Night, at: Int, end: Int) -> [u8] {
   lot = night.lots.get(at) else return []
   family = night.families.get(lot.family) else return []
   fish = lots.fish_of(lot.grade, family.first_visit, end, night.visits, night.batches)
-  rows_text(signed_decimal(at + 1), boxing.no_boxes().boxed(fish, family.box_grams))
+  rows_text(signed_decimal(night.first_lot + at), boxing.no_boxes().boxed(fish, family.box_grams))
 }
 
 // The visit at which a lot's first `done` portions end.
