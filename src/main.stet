@@ -59,8 +59,8 @@ fn save_packing_list(sale: Sale, path: Path, options: Options) {
   }
 }
 
-fn print_report(night: Night, report: Report) {
-  output.print(report.pieces(night), piece => report.text(night, piece))
+fn print_report(sale: Sale, report: Report) {
+  output.print(report.pieces(sale), piece => report.text(sale, piece))
 }
 
 fn run(options: Options) {
@@ -73,7 +73,7 @@ fn run(options: Options) {
     }
   }
 
-  print_report(sale.ordinary, Report(sale.ordinary)) catch e {
+  print_report(sale, Report(sale)) catch e {
     fail Failure.write_failed("the report is incomplete: {e.unquoted()}")
   }
 

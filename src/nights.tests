@@ -60,9 +60,10 @@ pub fn printed(plain: Landing) -> (Text, Text) {
 }
 
 pub fn outputs(joined: Night) -> (Text, Text) {
-  (report, sale) = (Report(joined), Sale { ordinary: joined })
+  sale = Sale { ordinary: joined }
+  report = Report(sale)
   (
-    report.pieces(joined).flat_map(piece => report.text(joined, piece)).utf8_lossy(),
+    report.pieces(sale).flat_map(piece => report.text(sale, piece)).utf8_lossy(),
     packing.pieces(sale).flat_map(piece => packing.text(sale, piece)).utf8_lossy(),
   )
 }

@@ -3,9 +3,11 @@
 import time
 import ./batches { HeldTotal }
 import ./grading { Grade, State }
+import ./late { Ruling }
 import ./lots { Kept }
 import ./night { Night }
 import ./reasons
+import ./sale { Sale }
 import ./tables { Cell, Pen, Printer, Ruler, can_align }
 import ./totals { Account, Total }
 
@@ -18,19 +20,24 @@ pub type Report {
   species: List<SpeciesCells>,
   states: List<Cell>,
   catalog_ruler: Ruler = Ruler.new(),
+  late_ruler: Ruler = Ruler.new(),
   inspection_ruler: Ruler = Ruler.new(),
   boat_ruler: Ruler = Ruler.new(),
+  ruling_ruler: Ruler = Ruler.new(),
 }
 
 pub type Piece =
   | ready(List<u8>)
-  | lots(Size, Size)      // a range of the catalog
+  | lots(Size, Size)  // a range of the catalog
+  | late_lots(Size, Size)
   | inspection(Size)      // a batch
   | accounts(Size, Size)  // a range of the totals by boat
+  | rulings(Size, Size)
 
-pub fn Report.new(night: Night) -> Report {
+pub fn Report.new(sale: Sale) -> Report {
+  night = sale.last()
   var report = Report {
-    accounts: totals.by_boat(night.accounts, night.boats, night.codes),
+    accounts: totals.by_boat(sale.accounts(), night.boats, night.codes),
     boats: night.boats.map(name => Cell(name)),
     codes: night.codes.map(code => Cell(code)),
     species: night.auction.species.map(species => SpeciesCells {
@@ -41,18 +48,22 @@ pub fn Report.new(night: Night) -> Report {
     states: State.all.map(state => Cell(state.name)),
   }
 
-  report.measure(night)
+  report.measure(sale)
   report
 }
 
-fn Report.measure(edit self, night: Night) {
-  var catalog = Ruler.new(), inspection = Ruler.new(), boats = Ruler.new()
-  catalog_headings(edit catalog)
-  for at in 0..night.lots.size { @lot_row(edit catalog, night, at) }
+fn Report.measure(edit self, sale: Sale) {
+  @catalog_ruler = @measure_lots(sale.ordinary)
+  if sale.late is some(late) {
+    @late_ruler = @measure_lots(late.night)
+    ruling_headings(edit @ruling_ruler)
+    for ruling in late.rulings { ruling_row(edit @ruling_ruler, ruling) }
+  }
 
+  var inspection = Ruler.new(), boats = Ruler.new()
   inspection_headings(edit inspection)
   total_headings(edit boats, ["Boat", "Species"])
-  for account in night.accounts {
+  for account in sale.accounts() {
     @account_row(edit boats, account)
 
     // None of an account's fish is wider than its last line and its greatest weight.
@@ -62,33 +73,59 @@ fn Report.measure(edit self, night: Night) {
     }
   }
 
-  (@catalog_ruler, @inspection_ruler, @boat_ruler) = (catalog, inspection, boats)
+  (@inspection_ruler, @boat_ruler) = (inspection, boats)
+}
+
+fn Report.measure_lots(self, night: Night) -> Ruler {
+  var ruler = Ruler.new()
+  catalog_headings(edit ruler)
+  for at in 0..night.lots.size { @lot_row(edit ruler, night, at) }
+  ruler
 }
 
 // Returns the report's pieces, in order.
-pub fn Report.pieces(self, night: Night) -> List<Piece> {
+pub fn Report.pieces(self, sale: Sale) -> List<Piece> {
   // A row here is about four times as long as one of the packing list.
-  rows = max(night.piece_rows / 4, 1)
-  var lots = List<Piece>(), held = List<Piece>(), accounts = List<Piece>()
-  for at in 0..night.lots.size by rows { lots.push(:lots(at, min(at + rows, night.lots.size))) }
-  for at in 0..@accounts.size by rows {
-    accounts.push(:accounts(at, min(at + rows, @accounts.size)))
+  rows = max(sale.ordinary.piece_rows / 4, 1)
+
+  title = "SALE CATALOG for {time.Timestamp.of(sale.ordinary.sale_time)}"
+  lots = ranges(sale.ordinary.lots.size, rows, (start, end) => :lots(start, end))
+  var all = section(title, @catalog_ruler, lots, (edit pen) => catalog_headings(edit pen))
+  if sale.late is some(late) {
+    late_lots = ranges(late.night.lots.size, rows, (start, end) => :late_lots(start, end))
+    all += section("\nLATE LOTS", @late_ruler, late_lots, (edit pen) => catalog_headings(edit pen))
   }
 
-  for at, batch in night.batches {
+  var held = List<Piece>()
+  for at, batch in sale.last().batches {
     if not batch.held.is_empty() { held.push(:inspection(at)) }
   }
 
-  title = "SALE CATALOG for {time.Timestamp.of(night.sale_time)}"
-  section(title, @catalog_ruler, lots, (edit pen) => catalog_headings(edit pen))
-    + section("\nINSPECTION LIST", @inspection_ruler, held, (edit pen) => {
-      inspection_headings(edit pen)
-      pen.out.extend("  Reason")
+  all += section("\nINSPECTION LIST", @inspection_ruler, held, (edit pen) => {
+    inspection_headings(edit pen)
+    pen.out.extend("  Reason")
+  })
+
+  accounts = ranges(@accounts.size, rows, (start, end) => :accounts(start, end))
+  all += section("\nLANDING TOTALS BY BOAT", @boat_ruler, accounts, (edit pen) => {
+    total_headings(edit pen, ["Boat", "Species"])
+  })
+
+  all.push(:ready(@species_section(sale)))
+  if sale.late is some(late) {
+    rulings = ranges(late.rulings.size, rows, (start, end) => :rulings(start, end))
+    all += section("\nDECISIONS", @ruling_ruler, rulings, (edit pen) => {
+      ruling_headings(edit pen)
+      pen.out.extend("  Note")
     })
-    + section("\nLANDING TOTALS BY BOAT", @boat_ruler, accounts, (edit pen) => {
-      total_headings(edit pen, ["Boat", "Species"])
-    })
-    + [Piece.ready(@species_section(night))]
+  }
+
+  all
+}
+
+// Divides a table of `count` rows into pieces.
+fn ranges(count: Size, rows: Size, piece: fn(Size, Size) -> Piece) -> List<Piece> {
+  List.filled_by(count.ceil_div(rows), n => piece(n * rows, min((n + 1) * rows, count)))
 }
 
 fn section(title: Str, ruler: Ruler, rows: [Piece], headings: fn(edit Printer)) -> List<Piece> {
@@ -99,16 +136,16 @@ fn section(title: Str, ruler: Ruler, rows: [Piece], headings: fn(edit Printer)) 
   [Piece.ready(take pen.out)] + rows
 }
 
-pub fn Report.text(self, night: Night, piece: Piece) -> List<u8> {
+pub fn Report.text(self, sale: Sale, piece: Piece) -> List<u8> {
   match piece {
     :ready(bytes) => bytes
-    :lots(start, end) => print_rows(@catalog_ruler, end - start, (edit pen, at) => {
-      @lot_row(edit pen, night, start + at)
-    })
-    :inspection(batch) => @inspection_rows(night, night.batches[batch])
+    :lots(start, end) => @lot_rows(@catalog_ruler, sale.ordinary, start, end)
+    :late_lots(start, end) => @lot_rows(@late_ruler, sale.last(), start, end)
+    :inspection(batch) => @inspection_rows(sale.last(), sale.last().batches[batch])
     :accounts(start, end) => print_rows(@boat_ruler, end - start, (edit pen, at) => {
-      @account_row(edit pen, night.accounts[@accounts[start + at]])
+      @account_row(edit pen, sale.accounts()[@accounts[start + at]])
     })
+    :rulings(start, end) => @ruling_rows(sale.rulings()[start..end])
   }
 }
 
@@ -151,7 +188,7 @@ fn Report.lot_row<P: Pen>(self, edit pen: P, night: Night, at: Int) {
   pen.begin_row(
     can_align(boat) and can_align(species.title) and can_align(size) and can_align(freshness)
   )
-  pen.number(at + 1)
+  pen.number(night.first_lot + at)
   pen.left(boat)
   pen.left(species.title)
   pen.left(@states[Int(family.state)])
@@ -160,6 +197,10 @@ fn Report.lot_row<P: Pen>(self, edit pen: P, night: Night, at: Int) {
   pen.number(lot.boxing.boxes)
   pen.number(lot.fish_count)
   pen.kilograms(lot.grams)
+}
+
+fn Report.lot_rows(self, ruler: Ruler, night: Night, start: Size, end: Size) -> List<u8> {
+  print_rows(ruler, end - start, (edit pen, at) => @lot_row(edit pen, night, start + at))
 }
 
 // The reason comes last, so it's neither measured nor padded.
@@ -174,6 +215,11 @@ fn Report.inspection_row<P: Pen>(self, edit pen: P, account: Account, line: Size
   pen.number(line)
   pen.left(@boats[account.boat])
   pen.left(@codes[account.code])
+  weight_cell(edit pen, grams)
+}
+
+// `grams` is 0 if the weight is unknown.
+fn weight_cell<P: Pen>(edit pen: P, grams: Size) {
   if grams == 0 { pen.right("?") } else { pen.kilograms(grams) }
 }
 
@@ -211,10 +257,10 @@ fn total_cells<P: Pen>(edit pen: P, total: Total) {
   pen.kilograms(total.sold_whole_grams + total.held.whole_grams)
 }
 
-fn Report.species_section(self, night: Night) -> List<u8> {
-  all = totals.overall(night.accounts)
+fn Report.species_section(self, sale: Sale) -> List<u8> {
+  all = totals.overall(sale.accounts())
   var rows =
-    totals.by_species(night.accounts, night.codes).map(row => (@codes[row.code], row.total))
+    totals.by_species(sale.accounts(), sale.last().codes).map(row => (@codes[row.code], row.total))
   rows.push((Cell("Total"), all))
 
   var ruler = Ruler.new()
@@ -254,4 +300,33 @@ fn caveats(held: HeldTotal) -> Text {
   }
 
   notes
+}
+
+// The note comes last, so it's neither measured nor padded.
+fn ruling_headings<P: Pen>(edit pen: P) {
+  pen.begin_row(true)
+  pen.right("Line")
+  headings(edit pen, ["Action"], ["Logged kg", "Landed kg"])
+  pen.left(Cell("Outcome"))
+}
+
+fn ruling_row<P: Pen>(edit pen: P, ruling: Ruling) {
+  pen.begin_row(true)
+  pen.number(ruling.line)
+  pen.left(Cell(ruling.action.word()))
+  weight_cell(edit pen, ruling.logged_grams else 0)
+  weight_cell(edit pen, ruling.landed_grams else 0)
+  pen.left(match ruling.lot {
+    some(number) => Cell("lot {number}")
+    none if ruling.action is :condemn => Cell("condemned")
+    none => Cell("inspection")
+  })
+}
+
+fn Report.ruling_rows(self, rulings: [Ruling]) -> List<u8> {
+  print_rows(@ruling_ruler, rulings.size, (edit pen, at) => {
+    ruling_row(edit pen, rulings[at])
+    pen.out.extend("  {rulings[at].note}")
+    pen.out.truncate(pen.out.trim_end().size)  // The note may be empty.
+  })
 }

@@ -1,5 +1,5 @@
 // All that the report and the packing list are made from.
-import ./late { Late }
+import ./late { Late, Ruling }
 import ./night { Night }
 import ./totals { Account }
 
@@ -13,6 +13,10 @@ pub fn Sale.last(self) -> read Night {
 
 pub fn Sale.accounts(self) -> [Account] {
   if @late is some(decided) { decided.accounts } else { @ordinary.accounts }
+}
+
+pub fn Sale.rulings(self) -> [Ruling] {
+  if @late is some(decided) { decided.rulings } else { [] }
 }
 
 pub fn Sale.misread_count(self) -> Int { @accounts().sum(account => account.total.held.misread) }
