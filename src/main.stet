@@ -3,8 +3,10 @@ import cli
 import io
 import system
 import time
-import ./conveyor { HeaderError }
+import ./conveyor { HeaderError, Reader }
+import ./decisions
 import ./input
+import ./late { Late }
 import ./night { Night }
 import ./output
 import ./packing
@@ -14,14 +16,19 @@ import ./sale { Sale }
 
 // Grades a night's catch, and prints the sale catalog, the inspection list and the landing totals.
 data Options {
-  rules: cli.File,          // the auction's tables, in JSON
-  at: time.Timestamp,       // when the sale opens, such as 2027-01-07T06:00:00+01:00
+  rules: cli.File,  // the auction's tables, in JSON
+  at: time.Timestamp,  // when the sale opens, such as 2027-01-07T06:00:00+01:00
+  decisions: cli.File?,  // what the inspector decided, in CSV: cleared fish are sold in late lots
   packing_list: cli.File?,  // also save each fish's lot and box, in CSV
-  log: cli.File?,           // the conveyor's log, in CSV, or else standard input
+  log: cli.File?,  // the conveyor's log, in CSV, or else standard input
 }
 
 Options is cli.Cli {
-  rules as "--rules FILE", at as "--at TIME", packing_list as "--packing-list FILE", log as "LOG"
+  rules as "--rules FILE",
+  at as "--at TIME",
+  decisions as "--decisions FILE",
+  packing_list as "--packing-list FILE",
+  log as "LOG"
 }
 
 // The ways that a run can fail. Each one holds the message for the user.
@@ -41,9 +48,25 @@ fn read_log(file: cli.File?, auction: Rules, sale_time: Moment) -> Night {
   }
 }
 
+fn apply_decisions(file: cli.File, ordinary: Night) -> Late {
+  text = io.reader(file.path()).read_all() catch e { fail Failure.bad_input("{e.unquoted()}") }
+  reader = Reader.usual(ordinary.auction, ordinary.sale_time)
+  Late(ordinary, decisions.parse(text, reader), reader) catch e {
+    fail Failure.bad_input("{file.text()}: {e}")
+  }
+}
+
+fn read_sale(options: Options) -> Sale {
+  ordinary = read_log(options.log, read_rules(options.rules), options.at.moment())
+  file = options.decisions else return Sale { ordinary }
+  Sale { late: apply_decisions(file, ordinary), ordinary }
+}
+
 fn is_an_input(path: Path, options: Options) -> Bool {
   log: Path = options.log?.path() else "/dev/stdin"
-  io.is_same_file(path, options.rules.path()) or io.is_same_file(path, log)
+  io.is_same_file(path, options.rules.path())
+    or io.is_same_file(path, log)
+    or (options.decisions is some(file) and io.is_same_file(path, file.path()))
 }
 
 fn save_packing_list(sale: Sale, path: Path, options: Options) {
@@ -64,7 +87,7 @@ fn print_report(sale: Sale, report: Report) {
 }
 
 fn run(options: Options) {
-  sale = Sale { ordinary: read_log(options.log, read_rules(options.rules), options.at.moment()) }
+  sale = read_sale(options)
 
   // This comes first, so that no catalog is printed beside an earlier run's packing list.
   if options.packing_list is some(file) {

@@ -444,3 +444,69 @@ test "a log that several cores grade gives the plain outputs" with scenarios {
     expect read_file("boxes.csv") == list
   })
 }
+
+const deciding = "{usual_options} --decisions decisions.csv"
+
+test "the demo's decisions, with the log from a file or from standard input" with scenarios {
+  (log, input) = each((" catch.csv", ""), ("", demo_log))
+  with_tool(() => {
+    write_file("decisions.csv", samples.demo_decisions)
+    expect run_command("{deciding} --packing-list boxes.csv{log}", input: input)
+      == CommandResult { exit_code: 0, stdout: samples.decided_report }
+    expect read_file("boxes.csv") == samples.decided_list
+  })
+}
+
+test "a file with no decisions only adds two empty sections" with scenarios {
+  report =
+    demo_report.replace("INSPECTION", "LATE LOTS\n(none)\n\nINSPECTION") + "\nDECISIONS\n(none)\n"
+  with_tool(() => {
+    write_file("decisions.csv", "line,action\n")
+    expect run_command("{deciding} catch.csv") == ungraded(report, "2 lines")
+  })
+}
+
+test "faulty decisions give no report, and leave the packing list as it was" with scenarios {
+  command = "{deciding} --packing-list boxes.csv catch.csv"
+  cases = [
+    ("", "the file is empty, and needs at least a header"),
+    ("line,action,temp\n", `line 1: the header has an unknown column, "temp"`),
+    (
+      "line,action\n5,condemn\n8,condemn\n",
+      "line 3: the log's line 8 isn't on the inspection list",
+    ),
+    (
+      "line,action,species,freshness\n6,pass,PLE,B\n",
+      "line 2: the freshness isn't a grade of the fish's species",
+    ),
+    (
+      "line,action,temp_c\n13,correct,1",
+      "line 2: it doesn't end in a line feed, so it may have been cut off",
+    ),
+    ("line,action,species\n7,condemn,JOD\n", "line 2: its species couldn't be used in the log"),
+    (
+      "line,action,caught_at\n6,correct,2027-01-07T05:00:01Z\n",
+      "line 2: its caught_at couldn't be used in the log",
+    ),
+  ]
+
+  with_tool(() => {
+    write_file("boxes.csv", "the labeled lots")
+    expect run_command(command) == refusal("decisions.csv: no such file or folder")
+    for (file, message) in cases {
+      write_file("decisions.csv", file)
+      expect run_command(command) == refusal("decisions.csv: {message}")
+    }
+
+    expect read_file("boxes.csv") == "the labeled lots"
+  })
+}
+
+test "the packing list never replaces the decisions" with scenarios {
+  with_tool(() => {
+    write_file("decisions.csv", samples.demo_decisions)
+    expect run_command("{deciding} --packing-list ./decisions.csv catch.csv")
+      == refusal("--packing-list is one of the inputs")
+    expect read_file("decisions.csv") == samples.demo_decisions
+  })
+}
