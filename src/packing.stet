@@ -7,12 +7,12 @@ import ./boxing { Boxing, Weighed }
 import ./lots { Kept, Mark }
 import ./night { Night }
 import ./rows { Rows, add_cell, adding_carries_on, cell_text, rows_text }
-import ./sale { Sale }
+import ./sale { Round, Sale }
 
 // A lot's fish in a range of the visits, and how its boxes stood before them.
 data Portion { lot: Size, first_visit: u32, end_visit: u32, fish_count: Int, boxing: Boxing }
 
-pub type Piece = heading | lots(List<Portion>) | late_lots(List<Portion>) | inspection(Size)
+pub type Piece = heading | lots(Round, List<Portion>) | inspection(Size)
 
 const heading = "lot,box,line,weight_g\n"
 
@@ -22,10 +22,8 @@ pub fn pieces(sale: Sale) -> List<Piece> {
   claim pieces_text(sale, result) == whole_list(sale)
 
   var all: List<Piece> = [:heading]
-  all += shares(sale.ordinary).map(portions => Piece.lots(portions))
-  if sale.late is some(late) {
-    all += shares(late.night).map(portions => Piece.late_lots(portions))
-  }
+  add_lots(edit all, sale, :ordinary)
+  if sale.late is not none { add_lots(edit all, sale, :late) }
 
   spec before = pieces_text(sale, all)
   for at, batch in sale.last().batches {
@@ -38,34 +36,36 @@ pub fn pieces(sale: Sale) -> List<Piece> {
   all
 }
 
-// Divides a night's lots into a list of portions for each piece.
-fn shares(night: Night) -> List<List<Portion>> {
-  claim shares_text(night, result) == lots_text(night, night.lots.size)
+fn add_lots(edit all: List<Piece>, sale: Sale, round: Round) {
+  claim pieces_text(sale, all)
+    == pieces_text(sale, old all) + lots_text(sale.night(round), sale.night(round).lots.size)
 
-  var all = List<List<Portion>>(), waiting = List<Portion>(), rows = 0
+  night = sale.night(round)
+  spec start = pieces_text(sale, all)
+  var waiting = List<Portion>(), rows = 0
   for lot in 0..night.lots.size {
-    invariant shares_text(night, all) + portions_text(night, waiting) == lots_text(night, lot)
+    invariant pieces_text(sale, all) + portions_text(night, waiting)
+      == start + lots_text(night, lot)
 
     for done in 0..night.lots[lot].marks.size + 1 {
-      invariant shares_text(night, all) + portions_text(night, waiting)
-        == lots_text(night, lot) + lot_text(night, lot, boundary(night, lot, done))
+      invariant pieces_text(sale, all) + portions_text(night, waiting)
+        == start + lots_text(night, lot) + lot_text(night, lot, boundary(night, lot, done))
 
       portion = Portion(night, lot, done)
-      spec before = shares_text(night, all) + portions_text(night, waiting)
+      spec before = pieces_text(sale, all) + portions_text(night, waiting)
       waiting.push(portion)
-      prove shares_text(night, all) + portions_text(night, waiting) == before + portion.text(night)
+      prove pieces_text(sale, all) + portions_text(night, waiting) == before + portion.text(night)
       rows += portion.fish_count
       if rows >= night.piece_rows {
-        all.push(waiting.take())
+        all.push(:lots(round, waiting.take()))
         rows = 0
       }
 
-      prove shares_text(night, all) + portions_text(night, waiting) == before + portion.text(night)
+      prove pieces_text(sale, all) + portions_text(night, waiting) == before + portion.text(night)
     }
   }
 
-  if not waiting.is_empty() { all.push(waiting) }
-  all
+  if not waiting.is_empty() { all.push(:lots(round, waiting)) }
 }
 
 // A lot's marks cut it into portions. This is the one that comes after `done` of them.
@@ -101,8 +101,7 @@ pub fn text(sale: Sale, piece: Piece) -> List<u8> {
 
   match piece {
     :heading => copy heading.bytes
-    :lots(portions) => lot_rows(sale.ordinary, portions)
-    :late_lots(portions) => lot_rows(sale.last(), portions)
+    :lots(round, portions) => lot_rows(sale.night(round), portions)
     :inspection(batch) => inspection_rows(sale.last().batches[batch])
   }
 }

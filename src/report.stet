@@ -7,7 +7,7 @@ import ./late { Ruling }
 import ./lots { Kept }
 import ./night { Night }
 import ./reasons
-import ./sale { Sale }
+import ./sale { Round, Sale }
 import ./tables { Cell, Pen, Printer, Ruler, can_align }
 import ./totals { Account, Total }
 
@@ -28,10 +28,9 @@ pub type Report {
 
 pub type Piece =
   | ready(List<u8>)
-  | lots(Size, Size)  // a range of the catalog
-  | late_lots(Size, Size)
-  | inspection(Size)      // a batch
-  | accounts(Size, Size)  // a range of the totals by boat
+  | lots(Round, Size, Size)  // a range of the catalog, or of the late lots
+  | inspection(Size)         // a batch
+  | accounts(Size, Size)     // a range of the totals by boat
   | rulings(Size, Size)
 
 pub fn Report.new(sale: Sale) -> Report {
@@ -89,10 +88,10 @@ pub fn Report.pieces(self, sale: Sale) -> List<Piece> {
   rows = max(sale.ordinary.piece_rows / 4, 1)
 
   title = "SALE CATALOG for {time.Timestamp.of(sale.ordinary.sale_time)}"
-  lots = ranges(sale.ordinary.lots.size, rows, (start, end) => :lots(start, end))
+  lots = ranges(sale.ordinary.lots.size, rows, (start, end) => :lots(:ordinary, start, end))
   var all = section(title, @catalog_ruler, lots, (edit pen) => catalog_headings(edit pen))
   if sale.late is some(late) {
-    late_lots = ranges(late.night.lots.size, rows, (start, end) => :late_lots(start, end))
+    late_lots = ranges(late.night.lots.size, rows, (start, end) => :lots(:late, start, end))
     all += section("\nLATE LOTS", @late_ruler, late_lots, (edit pen) => catalog_headings(edit pen))
   }
 
@@ -139,8 +138,14 @@ fn section(title: Str, ruler: Ruler, rows: [Piece], headings: fn(edit Printer)) 
 pub fn Report.text(self, sale: Sale, piece: Piece) -> List<u8> {
   match piece {
     :ready(bytes) => bytes
-    :lots(start, end) => @lot_rows(@catalog_ruler, sale.ordinary, start, end)
-    :late_lots(start, end) => @lot_rows(@late_ruler, sale.last(), start, end)
+    :lots(round, start, end) => {
+      ruler = if round is :late { @late_ruler } else { @catalog_ruler }
+      print_rows(
+        ruler,
+        end - start,
+        (edit pen, at) => @lot_row(edit pen, sale.night(round), start + at),
+      )
+    }
     :inspection(batch) => @inspection_rows(sale.last(), sale.last().batches[batch])
     :accounts(start, end) => print_rows(@boat_ruler, end - start, (edit pen, at) => {
       @account_row(edit pen, sale.accounts()[@accounts[start + at]])
@@ -197,10 +202,6 @@ fn Report.lot_row<P: Pen>(self, edit pen: P, night: Night, at: Int) {
   pen.number(lot.boxing.boxes)
   pen.number(lot.fish_count)
   pen.kilograms(lot.grams)
-}
-
-fn Report.lot_rows(self, ruler: Ruler, night: Night, start: Size, end: Size) -> List<u8> {
-  print_rows(ruler, end - start, (edit pen, at) => @lot_row(edit pen, night, start + at))
 }
 
 // The reason comes last, so it's neither measured nor padded.

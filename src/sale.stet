@@ -11,6 +11,12 @@ pub fn Sale.last(self) -> read Night {
   if @late is some(decided) { decided.night } else { @ordinary }
 }
 
+pub type Round = ordinary | late
+
+pub fn Sale.night(self, round: Round) -> read Night {
+  if round is :late { @last() } else { @ordinary }
+}
+
 pub fn Sale.accounts(self) -> [Account] {
   if @late is some(decided) { decided.accounts } else { @ordinary.accounts }
 }

@@ -418,6 +418,9 @@ pub fn Sorter.add_judged(edit self, line: u16, fish: Facts, outcome: Outcome) {
 }
 
 fn Sorter.sell(edit self, fish: Facts, grade: Grade, text: ProofOnly<List<u8>>) {
+  require fish.grams != 0
+  proved require not landed.is_blank(text)
+
   spec label = Label.of(fish)
   (line, group) = (u16(@line_count), @group_of(fish))
   (some(species), some(grams), some(whole_grams)) = (
@@ -426,6 +429,7 @@ fn Sorter.sell(edit self, fish: Facts, grade: Grade, text: ProofOnly<List<u8>>) 
     @reader.whole_weight(fish),
   ) else panic("a fish that's sold has a species and a weight")
   spec due = Graded { group, grade: grade.number(species), fish: Weighed { line, grams } }
+  proof one_more_line(@read, @lines, due.landed_as(label), text, [@reader.header])
 
   @piles.sell(line, group, grade, grams, whole_grams, species)
   @line_count += 1

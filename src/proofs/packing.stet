@@ -4,8 +4,7 @@ part of packing
 pub spec fn piece_text(sale: Sale, piece: Piece) -> [u8] {
   match piece {
     :heading => heading.bytes
-    :lots(portions) => portions_text(sale.ordinary, portions)
-    :late_lots(portions) => portions_text(sale.last(), portions)
+    :lots(round, portions) => portions_text(sale.night(round), portions)
     :inspection(at) => if sale.last().batches.get(at) is some(batch) {
       held_text(batch)
     } else {
@@ -16,10 +15,6 @@ pub spec fn piece_text(sale: Sale, piece: Piece) -> [u8] {
 
 spec fn pieces_text(sale: Sale, all: [Piece]) -> [u8] {
   all.flat_map(piece => piece_text(sale, piece))
-}
-
-spec fn shares_text(night: Night, all: [List<Portion>]) -> [u8] {
-  all.flat_map(portions => portions_text(night, portions))
 }
 
 spec fn portions_text(night: Night, portions: [Portion]) -> [u8] {
