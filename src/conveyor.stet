@@ -78,6 +78,10 @@ pub data Facts {
   is_caught_after_sale: Bool = false,  // Whether that's why it has no age.
 }
 
+pub spec fn Facts.species_in(self, auction: Rules) -> Species? {
+  auction.species.first_where(species => @species_code == species.code)
+}
+
 pub type Reader {
   pub readonly auction: Rules,
   pub readonly sale_time: Moment,
@@ -333,6 +337,7 @@ pub fn Reader.faults(self, fish: Facts) -> List<Fault> {
 
 pub fn Reader.species_of(self, fish: Facts) -> read Species? {
   from self
+  claim result == fish.species_in(@auction)
 
   @auction.species[try @species_ids.get((try fish.species_code).bytes)]
 }

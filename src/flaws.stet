@@ -36,3 +36,6 @@ pub fn Flaws.is_misread(self) -> Bool { @bits % (1 << first_check_bit) != 0 }
 pub fn Flaws.is_condemned(self) -> Bool { self == Flaws.condemned() }
 pub fn Flaws.has_fault(self, fault: Fault) -> Bool { (@bits >> Int(fault)) & 1 != 0 }
 pub fn Flaws.has_failed(self, check: Check) -> Bool { @bits & bit(check, true) != 0 }
+
+// Whether a cell can't be used, because it has this fault or its whole line is damaged.
+pub fn Flaws.spoils(self, fault: Fault) -> Bool { @has_fault(fault) or @has_fault(:damaged_line) }

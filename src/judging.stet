@@ -3,7 +3,8 @@ import ./conveyor { Facts, Reader }
 import ./decisions { Action }
 import ./flaws { Flaws }
 import ./grading { Grade, Rank, Verdict }
-import ./rules { FreshnessLimit, SizeBand, Species }
+import ./landed { Landed }
+import ./rules { FreshnessLimit, Rules, SizeBand, Species }
 
 pub type Outcome = sold(Grade) | held(Flaws)
 
@@ -24,13 +25,11 @@ pub fn corrected(logged: Facts, given: Facts) -> Facts {
 pub fn judge(fish: Facts, action: Action, reader: Reader) -> Outcome? {
   // No decision sells a fish that's condemned, below every size band or of a weight that doesn't
   // suit its length, or as larger or fresher than it is.
-  claim if result is some(:sold(grade)) {
-    reader.species_of(fish) is some(species) and qualifies(fish, action, species, grade)
-  }
+  claim if result is some(:sold(grade)) { qualifies(fish, action, grade, reader.auction) }
 
   // A fish that qualifies is sold, and at no worse a grade.
   claim every grade: Grade {
-    if reader.species_of(fish) is some(species) and qualifies(fish, action, species, grade) {
+    if qualifies(fish, action, grade, reader.auction) {
       result is some(:sold(sold)) and sold.size <= grade.size and sold.freshness <= grade.freshness
     }
   }
@@ -73,9 +72,32 @@ fn outcome_of(verdict: Verdict) -> Outcome {
 
 // The rest of this file defines the words that the claims use.
 
-// Whether a fish of this species may be sold at this grade, after this action.
-pub spec fn qualifies(fish: Facts, action: Action, species: Species, grade: Grade) -> Bool {
+// The fish in the place that this gives it.
+pub spec fn Outcome.landed(self, fish: Facts, line: Int, auction: Rules) -> Landed {
+  if self is :sold(grade) and fish.species_in(auction) is some(species) {
+    Landed.of(fish, line, grade.number(species))
+  } else {
+    Landed.of(fish, line, none)
+  }
+}
+
+// Whether this is the fish, at a grade that it qualifies for, or held if there's no such grade.
+pub spec fn is_due(placed: Landed, fish: Facts, line: Int, action: Action, auction: Rules) -> Bool {
+  if placed.grade is none {
+    placed == Landed.of(fish, line, none)
+      and every grade: Grade { not qualifies(fish, action, grade, auction) }
+  } else {
+    any grade: Grade {
+      qualifies(fish, action, grade, auction)
+        and placed == Outcome.sold(grade).landed(fish, line, auction)
+    }
+  }
+}
+
+// Whether the fish may be sold at this grade, after this action.
+pub spec fn qualifies(fish: Facts, action: Action, grade: Grade, auction: Rules) -> Bool {
   fish.boat is not none
+    and fish.species_in(auction) is some(species)
     and species.sizes.get(grade.size) is some(band)
     and species.freshness.get(grade.freshness) is some(limit)
     and measures_up(fish, band, species)

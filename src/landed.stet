@@ -39,6 +39,11 @@ pub spec fn Landed.of(fish: Facts, line: Int, grade: Int?) -> Landed {
   Landed { label: Label.of(fish), grade, fish: Weighed { line, grams: fish.grams else 0 } }
 }
 
+// Whether both have the same line, weight, boat and code, as the inspection list shows them.
+pub spec fn Landed.is_like(self, other: Landed) -> Bool {
+  @fish == other.fish and @label.boat == other.label.boat and @label.code == other.label.code
+}
+
 pub spec fn Label.of(fish: Facts) -> Label {
   (boat, code) = (fish.boat else unknown_name, fish.species_code else unknown_name)
   Label { boat: boat.bytes, code: code.bytes, state: fish.state else :whole }

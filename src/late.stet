@@ -1,13 +1,14 @@
 // Carries out the decisions. The whole inspection list is sorted again, as a second night, so the
 // late lots are made by the same code as the ordinary ones, which are only read.
 import ./batches { Batch }
-import ./conveyor { Reader }
+import ./conveyor { Facts, Reader }
 import ./decisions { Action, Decisions, Refusal }
 import ./judging
-import ./lots { Kept }
-import ./night { Ledger, Night }
+import ./landed { Landed }
+import ./night { Ledger, Night, held_in, moved }
+import ./rules { Rules }
 import ./sorter { Sorter }
-import ./totals { Account }
+import ./totals { Account, Figure, sum_of }
 import ./units { Grams }
 
 // A decision, and what came of it.
@@ -26,13 +27,18 @@ pub type Late {
   pub readonly rulings: List<Ruling>,    // in the log's order
 }
 
-pub fn Late.new(ordinary: Night, decided: Decisions, reader: Reader) -> Late {
+pub fn Late.new(ordinary: Night, decided: Decisions) -> Late {
+  claim if succeeds { result.follows(ordinary, decided) }
+
+  reader = Reader.usual(ordinary.auction, ordinary.sale_time)
   var ledger = Ledger.after(ordinary), rulings = Map<Int, Ruling>()
-  for batch in ordinary.batches {
+  for at, batch in ordinary.batches {
+    invariant are_settled(held_in(ordinary.batches[..at]), ledger.read, decided, ordinary.auction)
+
     if batch.held.is_empty() { continue }
 
     ledger.skip_to(batch.first_line)
-    ledger.add(sort_again(ordinary, batch, decided, reader, edit rulings))
+    ledger.add(sort_again(ordinary, at, decided, reader, edit rulings))
   }
 
   for line, decision in decided {
@@ -51,19 +57,44 @@ pub fn Late.new(ordinary: Night, decided: Decisions, reader: Reader) -> Late {
 // Makes a new batch of this one's part of the inspection list.
 fn sort_again(
   ordinary: Night,
-  batch: Kept,
+  position: Size,
   decided: Decisions,
   reader: Reader,
   edit rulings: Map<Int, Ruling>,
 ) -> Batch {
+  require position < ordinary.batches.size
+
+  spec listed = ordinary.batches[position].held_fish()
+  spec first_line = ordinary.batches[position].first_line
+  claim if succeeds {
+    are_settled(listed, result.read.map(one => moved(one, first_line)), decided, reader.auction)
+  }
+
+  batch = ordinary.batches[position]
   var sorter = Sorter(reader)
-  for held in batch.held {
-    (line, logged) = (batch.first_line + held.line, ordinary.facts_of(batch, held))
+  for at, held in batch.held {
+    invariant sorter.reader.auction == reader.auction
+    invariant are_settled(
+      listed[..at],
+      sorter.read.map(one => moved(one, first_line)),
+      decided,
+      reader.auction,
+    )
+
+    (line, logged) = (batch.first_line + held.line, ordinary.facts_of(position, held))
+    prove Landed.of(logged, line, none).is_like(listed[at])
     if decided.get(line) is some(decision) {
       fish = judging.corrected(logged, decision.given)
       outcome = judging.judge(fish, decision.action, reader)
         else fail Refusal.row(decision.row, :unknown_freshness)
       sorter.add_judged(held.line, fish, outcome)
+      prove judging.is_due(
+        outcome.landed(fish, line, reader.auction),
+        fish,
+        line,
+        decision.action,
+        reader.auction,
+      )
       rulings[line] = Ruling {
         line,
         action: decision.action,
@@ -74,6 +105,9 @@ fn sort_again(
     } else {
       sorter.add_judged(held.line, logged, :held(held.flaws))
     }
+
+    prove ends_as(logged, line, moved(sorter.read[at], first_line), decided, reader.auction)
+    prove is_settled(listed[at], moved(sorter.read[at], first_line), decided, reader.auction)
   }
 
   sorter.finish()
@@ -91,4 +125,51 @@ fn note_lots(second: Night, edit rulings: Map<Int, Ruling>) {
       }
     }
   }
+}
+
+// The rest of this file defines the words that the claims use.
+
+// Whether this has each fish of the night's inspection list as it was decided, lots that are
+// numbered on from the night's, and totals of both rounds.
+pub spec fn Late.follows(self, ordinary: Night, decided: Decisions) -> Bool {
+  are_settled(held_in(ordinary.batches), @night.read, decided, ordinary.auction)
+    and @night.first_lot == ordinary.first_lot + ordinary.lots.size
+    and every figure: Figure {
+      sum_of(@accounts, figure)
+        == sum_of(@night.accounts, figure) + totals.in_lots(ordinary.accounts, figure)
+    }
+}
+
+spec fn are_settled(
+  listed: [Landed],
+  placed: [Landed],
+  decided: Decisions,
+  auction: Rules,
+) -> Bool {
+  listed.size == placed.size and every at, one in listed {
+    placed[at].fish.line == one.fish.line and is_settled(one, placed[at], decided, auction)
+  }
+}
+
+// That `logged` also has the line's state, length, temperature and age is only tested.
+spec fn is_settled(listed: Landed, placed: Landed, decided: Decisions, auction: Rules) -> Bool {
+  opaque
+
+  line = listed.fish.line
+  any logged: Facts {
+    Landed.of(logged, line, none).is_like(listed)
+      and ends_as(logged, line, placed, decided, auction)
+  }
+}
+
+// A fish with no decision stays on the list as it was.
+spec fn ends_as(
+  logged: Facts,
+  line: Int,
+  placed: Landed,
+  decided: Decisions,
+  auction: Rules,
+) -> Bool {
+  decision = decided.get(line) else return placed == Landed.of(logged, line, none)
+  judging.is_due(placed, judging.corrected(logged, decision.given), line, decision.action, auction)
 }

@@ -3,11 +3,7 @@ import ./nights
 import ./samples { demo_auction, demo_log, demo_reader, header }
 
 fn late_after(lines: [List<u8>], file: Str, batch_lines: Int = 4) -> Late {
-  Late(
-    nights.night_in_batches(lines, batch_lines, 1),
-    decisions.parse(file, demo_reader()),
-    demo_reader(),
-  )
+  Late(nights.night_in_batches(lines, batch_lines, 1), decisions.parse(file, demo_reader()))
 }
 
 fn demo_lines() -> List<List<u8>> {

@@ -51,7 +51,7 @@ fn read_log(file: cli.File?, auction: Rules, sale_time: Moment) -> Night {
 fn apply_decisions(file: cli.File, ordinary: Night) -> Late {
   text = io.reader(file.path()).read_all() catch e { fail Failure.bad_input("{e.unquoted()}") }
   reader = Reader.usual(ordinary.auction, ordinary.sale_time)
-  Late(ordinary, decisions.parse(text, reader), reader) catch e {
+  Late(ordinary, decisions.parse(text, reader)) catch e {
     fail Failure.bad_input("{file.text()}: {e}")
   }
 }

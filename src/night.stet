@@ -54,21 +54,23 @@ pub type Night {
   claim sum_of(@accounts, :held_fish) == held_in(@batches).size
     and sum_of(@accounts, :held_grams) == weight(held_in(@batches))
 
-// What the log said of a fish in this batch's part of the inspection list.
-pub fn Night.facts_of(self, batch: Kept, fish: Held) -> Facts {
-  flaws = fish.flaws
-  if flaws.has_fault(:damaged_line) { return Facts {} }
+// What the log said of a fish in one batch's part of the inspection list.
+pub fn Night.facts_of(self, position: Size, fish: Held) -> Facts {
+  // It has the boat, code and weight that it's listed with.
+  claim Landed.of(result, fish.line, none).is_like(fish.graded().landed(@batches[position].labels))
 
+  batch = @batches[position]
+  flaws = fish.flaws
   account = @accounts[batch.accounts[fish.group]]
   is_caught_after_sale = flaws.has_fault(:caught_after_sale)
   Facts {
     boat: known_name(@boats[account.boat]),
     species_code: known_name(@codes[account.code]),
-    state: if flaws.has_fault(:state) { none } else { batch.states[fish.group] },
-    length: if flaws.has_fault(:length) { none } else { Millimeters(fish.length) },
+    state: if flaws.spoils(:state) { none } else { batch.states[fish.group] },
+    length: if flaws.spoils(:length) { none } else { Millimeters(fish.length) },
     grams: if fish.grams == 0 { none } else { fish.grams },
-    temperature: if flaws.has_fault(:temperature) { none } else { fish.temperature },
-    age: if flaws.has_fault(:catch_time) or is_caught_after_sale { none } else { fish.age },
+    temperature: if flaws.spoils(:temperature) { none } else { fish.temperature },
+    age: if flaws.spoils(:catch_time) or is_caught_after_sale { none } else { fish.age },
     is_caught_after_sale,
   }
 }
@@ -87,10 +89,10 @@ pub type Ledger {
   batches: List<Kept> = [],
   arrivals: List<Arrival> = [],
   next_line: Int = first_fish_line,
-  first_lot: Size = 1,
+  pub readonly first_lot: Size = 1,
   headers: ProofOnly<List<Header>> = proof_only([]),
   pub readonly lines: ProofOnly<List<List<u8>>> = proof_only([]),
-  read: ProofOnly<List<Landed>> = proof_only([]),
+  pub readonly read: ProofOnly<List<Landed>> = proof_only([]),
 }
   claim @next_line == first_fish_line + @lines.size
     and landed.are_read_from(@read, @lines, first_fish_line, @headers)
@@ -113,6 +115,8 @@ pub fn Ledger.new(auction: Rules) -> Ledger {
 
 // For lots that are numbered on from this night's. Its boats and codes keep their numbers.
 pub fn Ledger.after(night: Night) -> Ledger {
+  claim result.read.is_empty() and result.first_lot == night.first_lot + night.lots.size
+
   var named = Accounts(night.auction)
   named.add_names(night.boats, night.codes)
   Ledger { auction: night.auction, accounts: named, first_lot: night.first_lot + night.lots.size }
@@ -121,6 +125,7 @@ pub fn Ledger.after(night: Night) -> Ledger {
 // The lines that are skipped count as blank.
 pub fn Ledger.skip_to(edit self, line: Int) {
   require line >= @next_line
+  claim first_fish_line + @lines.size == line
 
   @lines = proof_only(@lines + landed.blank_lines(line - @next_line))
   @next_line = line
@@ -130,6 +135,8 @@ pub fn Ledger.skip_to(edit self, line: Int) {
 // for each fish or run.
 pub fn Ledger.add(edit self, take batch: Batch) {
   claim @lines == old @lines + old batch.lines and @headers == old @headers + [old batch.header]
+  claim @read
+    == old @read + (old batch).read.map(one => moved(one, first_fish_line + (old @lines).size))
 
   spec (before, added) = (self, batch)
   (first_line, position) = (@next_line, u32(@batches.size))
@@ -186,6 +193,7 @@ fn Arrival.new(group: Group, account: u32, batch: u32) -> Arrival {
 // Lots are numbered by boat, and then as the rules order their species and grades.
 pub fn Ledger.finish(take self, sale_time: Moment, piece_rows: Size = 11_000) -> Night {
   claim result.lines == old @lines and result.headers == old @headers
+  claim result.read == old @read and result.first_lot == old @first_lot
 
   spec ledger = self
   spec owners = @accounts.owners()

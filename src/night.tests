@@ -23,10 +23,10 @@ test "the inspection list keeps all that each fish's line said" (seed: u32, coun
   lines = logs.any_lines(seed, count)
   joined = nights.night_in_batches(lines, 10 + Int(size), 1)
   var reader = Reader(header, demo_rules(), sale_time())
-  for batch in joined.batches {
+  for at, batch in joined.batches {
     for fish in batch.held {
       text = lines[batch.first_line + fish.line - first_fish_line]
-      expect joined.facts_of(batch, fish) == read_facts(edit reader, text)
+      expect joined.facts_of(at, fish) == read_facts(edit reader, text)
     }
   }
 }

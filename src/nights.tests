@@ -41,7 +41,7 @@ pub fn night_in_batches(
 
 pub fn decided(ordinary: Night, file: Str) -> Sale {
   reader = Reader.usual(ordinary.auction, ordinary.sale_time)
-  Sale { ordinary, late: Late(ordinary, decisions.parse(file, reader), reader) }
+  Sale { ordinary, late: Late(ordinary, decisions.parse(file, reader)) }
 }
 
 // The report and the packing list.

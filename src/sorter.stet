@@ -27,7 +27,7 @@ pub type Sorter {
 
   // The lines so far, and where each of their fish should end up, by names and by group.
   pub readonly lines: ProofOnly<List<List<u8>>> = proof_only([]),
-  read: ProofOnly<List<Landed>> = proof_only([]),
+  pub readonly read: ProofOnly<List<Landed>> = proof_only([]),
   due: ProofOnly<List<Graded>> = proof_only([]),
   labels: ProofOnly<List<Label>> = proof_only([]),
 }
@@ -56,6 +56,7 @@ pub type Sorter {
 
 pub fn Sorter.new(reader: Reader, expected_fish: Int = 0) -> Sorter {
   claim result.lines.is_empty() and result.reader.header == reader.header
+  claim result.read.is_empty() and result.reader.auction == reader.auction
 
   Sorter {
     reader,
@@ -408,6 +409,8 @@ fn Sorter.hold(edit self, fish: Facts, flaws: Flaws, text: ProofOnly<List<u8>>) 
 // the claims, a "?" stands for the fish's own.
 pub fn Sorter.add_judged(edit self, line: u16, fish: Facts, outcome: Outcome) {
   require line >= @line_count
+  claim @read == old @read + [outcome.landed(fish, line, @reader.auction)]
+  claim @reader.auction == old @reader.auction
 
   @lines = proof_only(@lines + landed.blank_lines(line - @line_count))
   @line_count = line
@@ -420,6 +423,8 @@ pub fn Sorter.add_judged(edit self, line: u16, fish: Facts, outcome: Outcome) {
 fn Sorter.sell(edit self, fish: Facts, grade: Grade, text: ProofOnly<List<u8>>) {
   require fish.grams != 0
   proved require not landed.is_blank(text)
+  claim @extends(old self)
+  claim @read == old @read + [Outcome.sold(grade).landed(fish, old @line_count, @reader.auction)]
 
   spec label = Label.of(fish)
   (line, group) = (u16(@line_count), @group_of(fish))
@@ -442,11 +447,12 @@ fn Sorter.sell(edit self, fish: Facts, grade: Grade, text: ProofOnly<List<u8>>) 
 
 pub fn Sorter.finish(take self) -> Batch {
   claim result.lines == old @lines and result.header == old @reader.header
+  claim result.read == old @read
 
   var last = take self
   for species in 0..last.waiting.size {
     invariant last.lines == old @lines and last.waiting.size == old @waiting.size
-    invariant last.reader.header == old @reader.header
+    invariant last.reader.header == old @reader.header and last.read == old @read
     invariant every at in 0..species { last.waiting[at].fish.is_empty() }
 
     last.grade(species)

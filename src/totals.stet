@@ -44,13 +44,25 @@ pub spec fn sum_of(accounts: [Account], figure: Figure) -> Int {
   accounts.sum(account => account.total.get(figure))
 }
 
+pub spec fn in_lots(accounts: [Account], figure: Figure) -> Int {
+  if figure is :sold_fish | :sold_grams | :sold_whole_grams { sum_of(accounts, figure) } else { 0 }
+}
+
 // Adds what the ordinary accounts have in lots, and leaves out their inspection list, which the
 // late ones already have. Both number their boats and codes alike.
 pub fn with_lots_of(late: [Account], ordinary: [Account]) -> List<Account> {
+  claim every figure: Figure {
+    sum_of(result, figure) == sum_of(late, figure) + in_lots(ordinary, figure)
+  }
+
   var all = copy late, positions = Map<(u32, u32), Int>()
   for at, account in late { positions[(account.boat, account.code)] = at }
 
-  for account in ordinary {
+  for done, account in ordinary {
+    invariant every figure: Figure {
+      sum_of(all, figure) == sum_of(late, figure) + in_lots(ordinary[..done], figure)
+    }
+
     sold = Total { ..account.total, held: HeldTotal {} }
     if positions.get((account.boat, account.code)) is some(at) {
       all[at].total.add(sold)

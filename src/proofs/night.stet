@@ -1,7 +1,9 @@
 // Why joining the batches, and gathering their runs into lots, neither loses nor moves a fish.
 part of night
 
-spec fn moved(one: Landed, lines: Int) -> Landed { Landed { ..one, fish: one.fish.moved(lines) } }
+pub spec fn moved(one: Landed, lines: Int) -> Landed {
+  Landed { ..one, fish: one.fish.moved(lines) }
+}
 
 // How many times the fish is in its place among these runs.
 spec fn copies(arrival: Arrival, one: Landed, owners: [Owner], batches: [Kept]) -> Int {
