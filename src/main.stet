@@ -6,7 +6,6 @@ import time
 import ./conveyor { HeaderError, Reader }
 import ./decisions
 import ./input
-import ./late { Late }
 import ./night { Night }
 import ./output
 import ./packing
@@ -48,18 +47,17 @@ fn read_log(file: cli.File?, auction: Rules, sale_time: Moment) -> Night {
   }
 }
 
-fn apply_decisions(file: cli.File, ordinary: Night) -> Late {
+fn apply_decisions(file: cli.File, take ordinary: Night) -> Sale {
   text = io.reader(file.path()).read_all() catch e { fail Failure.bad_input("{e.unquoted()}") }
   reader = Reader.usual(ordinary.auction, ordinary.sale_time)
-  Late(ordinary, decisions.parse(text, reader)) catch e {
+  Sale.under(decisions.parse(text, reader), ordinary) catch e {
     fail Failure.bad_input("{file.text()}: {e}")
   }
 }
 
 fn read_sale(options: Options) -> Sale {
   ordinary = read_log(options.log, read_rules(options.rules), options.at.moment())
-  file = options.decisions else return Sale { ordinary }
-  Sale { late: apply_decisions(file, ordinary), ordinary }
+  if options.decisions is some(file) { apply_decisions(file, ordinary) } else { Sale(ordinary) }
 }
 
 fn is_an_input(path: Path, options: Options) -> Bool {

@@ -1,7 +1,6 @@
 // Reads the same lines by the plain version and by the fast one.
 import ./conveyor { Reader }
 import ./decisions
-import ./late { Late }
 import ./night { Ledger, Night }
 import ./plain/landing { Intake, Landing }
 import ./packing
@@ -41,7 +40,7 @@ pub fn night_in_batches(
 
 pub fn decided(ordinary: Night, file: Str) -> Sale {
   reader = Reader.usual(ordinary.auction, ordinary.sale_time)
-  Sale { ordinary, late: Late(ordinary, decisions.parse(file, reader)) }
+  Sale.under(decisions.parse(file, reader), ordinary)
 }
 
 // The report and the packing list.
@@ -60,7 +59,7 @@ pub fn printed(plain: Landing) -> (Text, Text) {
 }
 
 pub fn outputs(joined: Night) -> (Text, Text) {
-  sale = Sale { ordinary: joined }
+  sale = Sale(joined)
   report = Report(sale)
   (
     report.pieces(sale).flat_map(piece => report.text(sale, piece)).utf8_lossy(),

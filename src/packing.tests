@@ -8,7 +8,7 @@ fn expect_plain_list(lines: [List<u8>], batch_lines: Int, piece_rows: Size) {
   var expected = List<u8>()
   plain_packing.write(nights.plain_night(lines), piece => expected.extend(piece))
 
-  joined = Sale { ordinary: nights.night_in_batches(lines, batch_lines, piece_rows) }
+  joined = Sale(nights.night_in_batches(lines, batch_lines, piece_rows))
   found = pieces(joined).flat_map(piece => text(joined, piece))
   expect found.utf8_lossy() == expected.utf8_lossy()
 }
@@ -42,5 +42,5 @@ test "after any decisions, the list is the plain one, and the ordinary lots are 
   ordinary = nights.night_in_batches(morning.lines, 10 + Int(batch), 1 + rows % 8, auction)
   list = list_of(nights.decided(ordinary, morning.decisions))
   expect list == nights.printed(morning.plain).1
-  expect list.starts_with(list_of(Sale { ordinary }).cut_text("inspection").0)
+  expect list.starts_with(list_of(Sale(ordinary)).cut_text("inspection").0)
 }

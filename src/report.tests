@@ -11,7 +11,7 @@ test "the report is the plain one, however it's divided" (
   rows: u8,
 ) {
   lines = logs.any_lines(seed, count)
-  joined = Sale { ordinary: nights.night_in_batches(lines, 10 + Int(batch), rows) }
+  joined = Sale(nights.night_in_batches(lines, 10 + Int(batch), rows))
   report = Report(joined)
   found = report.pieces(joined).flat_map(piece => report.text(joined, piece))
   expect found.utf8_lossy() == plain_report.text(nights.plain_night(lines))
