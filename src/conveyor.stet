@@ -121,7 +121,6 @@ pub fn Reader.new(header: [u8], auction: Rules, sale_time: Moment) -> Reader {
 
   prove every column: Column { headings.count(cell => cell == column.name) == 1 } by {
     prove Column.all[Int(column)] == column
-    prove headings[positions[Int(column)]] == column.name
     prove headings.count(cell => cell == column.name) >= 1
   }
 

@@ -75,8 +75,6 @@ pub spec fn count_from(fish: [Landed], line: Int) -> Int {
 pub proof fn order_is_ignored(fish: [Landed], shuffled: [Landed], line: Int) {
   require is_permutation(fish, shuffled)
   claim count_from(fish, line) == count_from(shuffled, line)
-
-  permutation_sum(fish, shuffled, one => Int(one.fish.line == line))
 }
 
 // Whether each line gave its fish, in order and with that line's number, and each that's to be sold

@@ -73,7 +73,6 @@ fn sort_again(
   batch = ordinary.batches[position]
   var sorter = Sorter(reader)
   for at, held in batch.held {
-    invariant sorter.reader.auction == reader.auction
     invariant are_settled(
       listed[..at],
       sorter.read.map(one => moved(one, first_line)),

@@ -64,7 +64,6 @@ pub proof fn each_line_is_placed_once(sale: Sale, line: Int) {
   night.each_line_is_placed_once(sale.ordinary, line)
   listed = held_in(sale.ordinary.batches)
   if sale.late is some(second) {
-    prove second.night.read.map(one => one.fish.line) == listed.map(one => one.fish.line)
     prove landed.count_from(second.night.read, line) == landed.count_from(listed, line)
     landed.order_is_ignored(
       second.night.in_lots() + held_in(second.night.batches),
@@ -72,8 +71,6 @@ pub proof fn each_line_is_placed_once(sale: Sale, line: Int) {
       line,
     )
   }
-
-  prove places == landed.count_from(sale.ordinary.in_lots() + listed, line)
 }
 
 // The totals count each fish once, and weigh what the lots and the inspection list do, to the gram.
