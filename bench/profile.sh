@@ -16,3 +16,11 @@ for log in night rounds wide odd; do
   tmp/main --rules bench/rules.json --at 2027-01-07T06:00:00+01:00 \
     --packing-list tmp/boxes.csv "tmp/$log.csv" > tmp/report.txt || [ $? = 1 ]
 done
+
+# This decides the last log's inspection list.
+awk -F, '
+  BEGIN { print "line,action,temp_c" }
+  $1 == "inspection" { print $3 (NR % 2 ? ",correct,1" : ",condemn,") }
+' tmp/boxes.csv > tmp/decisions.csv
+tmp/main --rules bench/rules.json --at 2027-01-07T06:00:00+01:00 --decisions tmp/decisions.csv \
+  --packing-list tmp/boxes.csv tmp/odd.csv > tmp/report.txt || [ $? = 1 ]
