@@ -108,7 +108,7 @@ pub type Ledger {
   claim sum_of(@accounts.all(), :held_grams) == weight(held_in(@batches))
 
 pub fn Ledger.new(auction: Rules) -> Ledger {
-  claim result.lines.is_empty() and result.headers.is_empty()
+  claim result.lines.is_empty() and result.headers.is_empty() and result.first_lot == 1
 
   Ledger { auction, accounts: Accounts(auction) }
 }
@@ -135,6 +135,7 @@ pub fn Ledger.skip_to(edit self, line: Int) {
 // for each fish or run.
 pub fn Ledger.add(edit self, take batch: Batch) {
   claim @lines == old @lines + old batch.lines and @headers == old @headers + [old batch.header]
+  claim @first_lot == old @first_lot
   claim @read
     == old @read + (old batch).read.map(one => moved(one, first_fish_line + (old @lines).size))
 
