@@ -39,8 +39,8 @@
 =Reader_read_cell#ec2823ff 9ecc87fb 4096 000880abc301000101000001abc301000101000001abc301000101000001abc301000101000001abc301000101000001abc380000180000001abc301abc301000101000080000001000001000001
 =Reader_read_line#fd57ca32 dc6e050f 524288 cb1080f08080000280585b01000280585b0143af8010dd805c25780002803e8001000001000080
 =Reader_read_usual#d8c497c4 42f9f7c7 524288 cb10800001800002803e8080bb6d7fbb6d7f6e8a7fbb6d7fabc37fbb6d7fabc37f9c7f7f000001e0ff7f00017f00016d10dd7f5bff7f00007f00006f00006d00000100006c00006f00000100005d00006f00000100007c
-=Reader_species_of#388d7435 ded4e07a 16384 10dd80abc37f32117e00007b00007d
-=Reader_whole_weight#b62c76c6 b76bd29d 32768 10dd8010dd7c00037c000079abc37a2a327800007600000100000100007f
+=Reader_species_of#388d7435 ded4e07a 8192 10dd80abc37f32117e00007b00007d
+=Reader_whole_weight#b62c76c6 b76bd29d 16384 10dd8010dd7d00037d00007babc37b2a327a00007700000100000100007f
 =age_at#380022c8 2296daab 524288 1b748000000170f680cb1080cb1080baff801b7401a0d001dbd301cb1080cb108000018000010110dd80c93b80000101000080
 =complete#b6b39f56 ad2ee0d4 65536 10dd8010dd8010dd8010dd8010dd80000080000071000074000062000074000001
 =damaged#ef4efb4f 00000000 16384 000080
@@ -50,7 +50,7 @@
 =parse_name#4df68f98 a3d7968a 131072 3e80808e52803e8080000080000001
 =parse_state#4121c538 a94678c8 524288 00028000007e00027e00007e000001
 =parse_temperature#64e853eb 60a12044 524288 abc380cb1080cb108000018000010110dd80c93b80000101000080000071
-=parse_time#c1d49ea5 4c3939bb 524288 70f6801b748010dd8010dd800000682a3280
+=parse_time#c1d49ea5 4c3939bb 262144 70f6801b748010dd8010dd800000682a3280
 =parse_weight#0d84444c 0665499f 524288 abc380cb1080cb108000018000010110dd80c93b8000010110dd803e8080000180000101000180000101000080000071
 =split_cells#3a20c434 07eb6a5b 131072 fd098010dd800001801b74861b74851b74851b748554c8851b7485000185585b78bb3485000080000001000079
 @./src/decisions
@@ -62,7 +62,7 @@
 @./src/flaws
 =Flaws_condemned#98dddb75 53844af2 131072 a11b80
 =Flaws_has_failed#df3218cc ac93095f 524288 8d7d80
-=Flaws_has_fault#c3579d76 fc4465dd 131072 b0ba80
+=Flaws_has_fault#c3579d76 fc4465dd 262144 b0ba80
 =Flaws_is_condemned#75f43ea2 62aef67a 131072 30fd80
 =Flaws_is_misread#0ff3fba2 99380614 131072 b8b980
 =Flaws_of_faults#a7745828 d2762e6f 32768 0001801b74832eea82000080
@@ -76,7 +76,7 @@
 =is_in_band#4f01086a 81c38980 2048 cb1080b7827d00007f
 =is_within_limit#3794fed1 480bce53 2048 d71080b5b67e00007e
 =scaled_weight_at#e4d7a62f c663af0c 2048 15a280
-=whole_weight#8778b405 4f381886 4096 00038000007a747e80000001
+=whole_weight#8778b405 4f381886 2048 00038000007b747e7f000001
 @./src/heads
 =Heads_add#3d3cce33 f4b95a37 131072 10dd801b747b80e17b00007f7e927b
 =Heads_find_all#341e8eb0 e9ec0f76 32768 c641801b748e952b8e0001016a248e1b7499a3b89938b997e04099c3ef8e909d8e00018e000185bb348e000080
@@ -97,7 +97,7 @@
 =Lot_add#899d2623 2912faef 262144 0001801b7488a3b888c93b88abc377000177a45388c93b820001885f4a88000001c96b80
 =box_family#ee123369 13989ada 4096 0001801b7486e126851b74857a9a85e126851b7485ec7a85b66b851b748b7f298b00018a585b861b748bf0800123268b000101ec8c8bbb3485000080
 =gather_some#5414d22b 859f0553 64 585b801b748dc8bd8d000080
-=prefetch_fish#89e1606e 884fbccf 32768 10dd80be528071b1801b7485f02f85bb3485000080
+=prefetch_fish#89e1606e 884fbccf 32768 10dd80be528071b1801b7485f02f85bb3484000080
 @./src/names
 =Names_list#a78aee9f b4a98213 256 0001801b7488c64188000080
 =Names_number#2321f310 1b2db70f 131072 e81c80
@@ -119,7 +119,7 @@
 =Portion_new#473e45d9 85cee247 32768 6e5780585b80f08001cb10801b7480000101000180871c80
 =add_lots#0a57ab3c 502277eb 4 585b801b749bbb349b1b749d290f9b00018dbb349bbb349b10dd80000101000180000080
 =add_runs#7e172028 92eeef9d 32768 0001801b7485e4cf84000080
-=inspection_rows#741c6348 4dd09335 128 0001801b7495be6d959e0e9400018fbb3495000080
+=inspection_rows#741c6348 4dd09335 128 0001801b7494be6d949e0e9400018ebb3494000080
 =lot_rows#1b96c233 af3bc8e1 512 0001801b748eeddc8e585b801b748e087c8e1b74934de093a83b921b7495f02f95bb3494000192bb3493f7068e2a3280
 =text#07854302 a50eed23 512 00048000007230fd7f579e7c000001
 @./src/parts
@@ -148,7 +148,7 @@
 =Report_can_align#8f22d469 2126beda 131072 dbb580302080000001
 =Report_inspection_row#61a28a2f fb26930a 131072 b6d280
 =Report_inspection_row#f374026b fb26930a 2048 b6d280
-=Report_lot_row#73ae43a3 ae193116 32768 e64080d63f803e80803e8080585b7f7e3480fa3d80d41280d412806f9480000001000001000001000001000001
+=Report_lot_row#73ae43a3 ae193116 32768 e64080d63f803e80803e8080585b807e3480fa3d80d41280d412806f9480000001000001000001000001000001
 =Report_lot_row#862cb66e ae193116 32768 e64080d63f803e80803e8080585b807e3480fa3d80d41280d412806f9480000001000001000001000001000001
 =Report_measure#8cc6c660 472a4878 4 abc38043af7b1b7497c641979718801b7493121693cb1093ec2893000001bb3493000080
 =Report_measure_lots#98a67a89 c9ccd4ce 4 43af801b749bc6419b000080
@@ -156,7 +156,7 @@
 =print_rows#083a2429 10aa4897 4 e698801b7496f97396000196585b01c64196000080
 =print_rows#842eefbc b02506b9 16 e698801b7496eb5f96000080
 =print_rows#9cc3fdd6 b7e7d77b 4 e698801b74937f5c93000080
-=print_rows#f1318234 6dfcda5d 128 e698801b749564be9597e595000001000080
+=print_rows#f1318234 6dfcda5d 128 e698801b749464be9597e595000001000080
 =ruling_row#de718abd 60c8aa88 8192 d15a80948f80c93b7babc380c93b7babc38043af7610dd8010dd80585b7e10dd7e585b7e0001802a3280000001000001
 =ruling_row#f786c7ec 60c8aa88 8192 d15a80948f80c93b7babc380c93b7babc38043af7610dd8010dd80585b7e10dd7e585b7e0001802a3280000001000001
 =total_cells#ac973b3a 1f181e3b 2048 9dac80d41280d41280a3e8803bdb806f9480000001000001000001000001000001
@@ -164,9 +164,9 @@
 =weight_cell#3a5ec670 d5f38544 16384 10dd80585b7f585b7c000080
 =weight_cell#96d0d953 d5f38544 131072 10dd80585b7b585b7f000080
 @./src/rows
-=Rows_add#5171508d e8822bf1 262144 0001801b7482433f81c56e7bc93b7babc377000177585b7b0000010f6181000080
+=Rows_add#5171508d e8822bf1 262144 0001801b7482433f80c56e7bc93b7babc377000177585b7b0000010f6180000080
 =Rows_add_any#f2121cdc cdc1a2a8 32768 a45380c93b7d00017fd90580000180585b01b83480
-=Rows_add_usual#9d2117cf 1fd795e0 262144 1b7480cb108054c880cb10801b7480f4b380725d7fba8a801b7487ea0e871b7487dd3d88c93b8200018793d788000080000001
+=Rows_add_usual#9d2117cf 1fd795e0 262144 1b7480cb108054c880cb10801b7480f4b380725d7fba8a801b7487ea0e881b7488dd3d88c93b8200018793d788000080000001
 =Rows_begin_lot#633f5fe2 4f99c18e 32768 2a3280
 =Rows_finish#38bdb923 27c679f4 512 cb1080000180585b01000080
 =add_cell#112a4bca 4f99c18e 262144 2a3280
@@ -184,28 +184,28 @@
 =Sale_misread_count#00a965d2 afeded41 4 585b801b7493eddc93000080
 =Sale_night#05b20f6c 52a0584b 32768 10dd802a3271000080
 @./src/sorter
-=Sorter_add_judged#19ecd64e 3b5ad37c 8192 08a680abc3764e7476585b7643af80000080000001
+=Sorter_add_judged#19ecd64e 4ad6fd09 8192 08a680abc3764e7476585b76ba8a80000080000001
 =Sorter_add_line#e3f7d54b 5cf6f477 262144 254780
-=Sorter_add_lines#f27595cf c3e8783f 32768 0001801b74875c06879e0e8410dd873e8086f980850001016a24851b7491a3b89138b991e04091c3ef85909d7f00017f0001853e80850a0f84585b84bb3485000187000080
+=Sorter_add_lines#f27595cf c3e8783f 32768 0001801b74875c06879e0e8410dd873e8086f980850001016a24851b7491a3b89138b991e04091c3ef85909d7f00017f0001853e80850a0f85585b84bb3485000187000080
 =Sorter_add_window#0d3188cd 684f7405 4096 3e8080d15a80cb1080cb1080baff801b7401a0d001dbd3010001801b74864156860000800001771b748b21e48b000077
 =Sorter_finish#1f6fe25d 6e17ed03 128 0001801b7489c641896b7480
 =Sorter_grade#5136a8ed d9ca7d25 131072 1aea80
 =Sorter_group_id#bae37141 46b5be18 524288 deaf8000008004ab79
 =Sorter_group_of#6c35fb63 98b69ccd 32768 10dd8000017b00017fabc38000017b00017fabc38000017b00017f30fd80
-=Sorter_hold#eb5ffbfa fc24cfaf 32768 e4458000017aabc38000017bcad98000017c10dd8000017bcad980c93b7ac93b80449980253e7a6aff80
+=Sorter_hold#eb5ffbfa cc8233f0 32768 e4458000017a10dd8000017bcad98000017c10dd8000017bcad980c93b7ac93b80449980253e7a6aff80
 =Sorter_hold_misread#f9814bd0 62aef67a 16384 30fd80
 =Sorter_new#b1d8187a 62584481 128 585b801b7489c64189be0680
 =Sorter_read_line#fe5b0372 1731bd19 524288 825180000101000180abc380000101585b8010dd8010dd8047a6801de0809e0e7600008000000110dd7810dd7843af7810dd019c2701000078000001
 =Sorter_sell#626ee788 f22f9db1 256 f16b8010dd8010dd80c47280000001
 =add_until_event#960600ef 44ed97b6 262144 0001801b7487909d871b748788dd87614d87f9e57dbb348700000100007e000079
 @./src/tables
-=Cell_new#b2566a50 e6828afb 32768 ff448000007f825169cb1069f08069000269c06d691b7401cb10012e1601253e01000269f0806900010110dd69000169000101000069000001
-=Printer_begin_row_for_Pen#7d485f38 4f99c18e 262144 2a3280
+=Cell_new#b2566a50 e6828afb 32768 ff4480000080825169cb1069f08069000269c06d691b7401cb10012e1601253e01000269f0806900010110dd69000169000101000069000001
+=Printer_begin_row_for_Pen#7d485f38 4f99c18e 131072 2a3280
 =Printer_end_row#d3a5ae1a 00000000 262144 000080
 =Printer_kilograms_for_Pen#21ba9ceb 491558f1 262144 748780000180000280a07d80000101b12a80
 =Printer_left_for_Pen#03858c31 a52f6fc0 524288 fe5880000180000280a07d80000101f2e780
-=Printer_number_for_Pen#ec8769c5 174eeffc 262144 04788000017c000280a07d80000101033980
-=Printer_right_for_Pen#5c4967e6 a52f6fc0 16384 fe5880000182000282a07d82000101f2e782
+=Printer_number_for_Pen#ec8769c5 174eeffc 262144 04788000017d000280a07d80000101033980
+=Printer_right_for_Pen#5c4967e6 a52f6fc0 32768 fe5880000180000280a07d80000101f2e780
 =Ruler_begin_row_for_Pen#ec26eb8b 00000000 262144 000080
 =Ruler_fit#8c062bbf 64290556 524288 000280d37380b2a980
 =Ruler_kilograms_for_Pen#cdf78e5f 0ee00251 65536 219f80
@@ -241,28 +241,28 @@
 =reader#073fa368 4a87cb82 131072 cb10800001800002803e80011b7401cb10012e1601253e0100020100010100018010dd80000101000180000080
 @std/cores
 =Deal_Dealer_next#2a836268 4f99c18e 1024 2a3280
-=Deal_deal#3c35154d 3de78db5 512 abc38004ba7b10dd7fcb107f0002751b747100006c00007574467f3a2f0100017f00027f61127f00027f00027f10dd01000079caa97f
-=Deal_deal#77249b94 3de78db5 256 abc38004ba7d10dd7fcb107f0002791b747700007600007874467e3a2f0100017e00027e61127e00027e00027e10dd01000001caa97e
-=Deal_deal#bef0f53f 3de78db5 256 abc38004ba7b10dd7fcb107f0002791b747600007300007874467f3a2f0100017f00027f61127f00027f00027f10dd01000075caa97f
+=Deal_deal#3c35154d 3de78db5 1024 abc38004ba7b10dd7fcb107f0002751b747300007100007574467f3a2f0100017f00027f61127f00027f00027f10dd01000079caa97f
+=Deal_deal#77249b94 3de78db5 256 abc38004ba7d10dd7ecb107e0002791b747600007400007874467e3a2f0100017e00027e61127e00027e00027e10dd01000001caa97e
+=Deal_deal#bef0f53f 3de78db5 256 abc38004ba7b10dd7fcb107f0002791b747600007500007874467f3a2f0100017f00027f61127f00027f00027f10dd01000077caa97f
 =Deal_next#192ccea5 4f99c18e 1024 2a3280
-=Deal_next#c039086d 11cf7470 1024 95c680585b7ee4257b585b0100017c00028013757f00028000027f00017b585b7f00028010dd7f10dd7e585b7b10dd80000178000080000001
-=Deal_next#de57e1f0 000849f8 256 95c680585b7ee4257b585b0100017b00017c00028013757f00028000027f00017b585b7f00028010dd7f10dd7e585b7c10dd80000175000080000001
-=Deal_next#edc6e52f 11cf7470 256 95c680585b7de4257d585b0100017c00028013757f00028000027f00017b585b7f00028010dd7f10dd7e585b7c10dd80000175000080000001
+=Deal_next#c039086d 11cf7470 1024 95c680585b7ee4257b585b0100017c00028013757f00028000027f00017b585b7f00028010dd7f10dd7e585b7b10dd80000179000080000001
+=Deal_next#de57e1f0 000849f8 256 95c680585b7ee4257a585b0100017a00017d00028013757f00028000027f00017b585b7f00028010dd7f10dd7e585b7c10dd80000177000080000001
+=Deal_next#edc6e52f 11cf7470 256 95c680585b7de4257d585b0100017c00028013757f00028000027f00017b585b7f00028010dd7f10dd7e585b7c10dd80000174000080000001
 =Deal_store#0050a645 b356655b 128 0002800001019e6880cb1080d02980000101000101000080
 =Deal_store#dcd75dd6 b356655b 512 0002800001019e6880cb1080d02980000101000101000080
-=Deal_take_turn#214455f0 75892b6a 256 10dd80cb10800000010001801b748110dd811b7481da0c8183b87e00018010dd8000007f00007d
-=Deal_take_turn#a63a9fe0 75892b6a 256 10dd80cb10800000740001801b748210dd821b7482da0c8283b87f00018010dd8000007f00007b
-=Deal_take_turn#af6e228b 75892b6a 512 10dd80cb10800000780001801b748110dd811b7481da0c8183b87f00018010dd8000007f00007b
+=Deal_take_turn#214455f0 75892b6a 256 10dd80cb10800000010001801b748110dd811b7481da0c8183b87e00018010dd8000007e00007d
+=Deal_take_turn#a63a9fe0 75892b6a 256 10dd80cb10800000750001801b748110dd811b7481da0c8183b87f00018010dd8000007f00007b
+=Deal_take_turn#af6e228b 75892b6a 1024 10dd80cb10800000790001801b748110dd811b7481da0c8183b87f00018010dd8000007f00007b
 =add_results#211a7642 c05ef44c 32 dbd3801b74832273810001801b7484f0808400010110dd84abc38400018400010110dd8400018400010110dd842a320110dd84000283585b80585b83000101000080
-=add_results#2cde0a2a 4e86d6f1 64 dbd3801b748122737c0001801b7481f0808100010110dd81abc38100018100010110dd812a320110dd8100027d585b79585b7d000101000080
+=add_results#2cde0a2a 4e86d6f1 64 dbd3801b748122737b0001801b7481f0808100010110dd81abc38100018100010110dd812a320110dd8100027c585b7a585b7c000101000080
 =add_results#b49b5cd8 c05ef44c 128 dbd3801b74832273810001801b7484f0808400010110dd84abc38400018400010110dd8400018400010110dd842a320110dd84000283585b7e585b83000101000080
 =compute_item#0c80a669 f8a54dd6 512 00038000000110dd8067450110dd80cb10801b7480abc380000180000101000101000080000001000001
 =compute_item#8dd5a53f 87fd2485 128 00038000000110dd8067450110dd80cb10801b7480cb10808051808e3f8000018000010110dd80000180000101000001000001000101000080000001000001
 =compute_item#ca169896 f8a54dd6 128 00038000000110dd8067450110dd80cb10801b7480abc380000180000101000101000080000001000001
-=fold_share#236be8f9 487a95b4 16 00018010dd88585b87000188000288585b8884d988585b83585b7e000184000388585b85abc38600010110dd8610dd8600018610dd0110dd01585b01000186000186000187000001000080
-=fold_share#aa3e0acc 487a95b4 16 00018010dd8b585b8b00018b00028c585b8c84d98c585b87585b8400018800038b585b86abc38a00010110dd8a10dd8a00018a10dd0110dd01585b0100018a00018a00018b000001000080
-=fold_share#c7c795b4 52e74161 16 00018010dd88585b87000188000288585b8884d988585b84585b7e000388585b83abc38700010110dd8710dd8700018710dd0110dd01585b01000187000187000187000001000080
-=memory_left#7b39e124 7d56c68a 1024 3e808000010100018010dd803e808000010100018010dd80000180c77580000001
+=fold_share#236be8f9 487a95b4 16 00018010dd88585b88000188000288585b8884d988585b84585b7c000184000388585b85abc38600010110dd8610dd8600018610dd0110dd01585b01000186000186000188000001000080
+=fold_share#aa3e0acc 487a95b4 16 00018010dd8b585b8b00018b00028c585b8c84d98c585b87585b8500018800038b585b87abc38a00010110dd8a10dd8a00018a10dd0110dd01585b0100018a00018a00018b000001000080
+=fold_share#c7c795b4 52e74161 16 00018010dd88585b88000188000289585b8984d989585b84585b80000388585b83abc38700010110dd8710dd8700018710dd0110dd01585b01000187000187000188000001000080
+=memory_left#7b39e124 7d56c68a 2048 3e808000010100018010dd803e808000010100018010dd80000180c77580000001
 =reset_canceled_waits#7f97f956 c1d04584 2048 3e8080585b01000080
 =yield_to_others#07d5387b 4cd93e65 512 3e808010dd01585b01585b80000080
 @std/cpu/simd
@@ -299,7 +299,7 @@
 =fill_slot#ea3de85c b29fcaf0 256 10dd802a32011b74801b7401585b01000101abc380000180825101cb1001cb1001000101585b0110dd80c93b8000010110dd80cd4980111e0100018000010110dd80000080000001
 =fill_slot#f41a88db a5ad63db 64 10dd802a32011b74801b7401585b01f080011b748000010110dd800001010001800001803e808000018000010110dd8000018043af0110dd8000018000010110dd801b7480585b010001801b7484abc384000284cb1083585b01abc383bb3483000101000180000101585b0100010110dd80cd4980111e0100018000010110dd80000080000001
 @std/hint
-=cold_path#9b73da66 00000000 8192 000080
+=cold_path#9b73da66 00000000 16384 000080
 =no_inline#bdc64ade 00000000 65536 000080
 @std/io
 =File_read_at#368c963d 85be25af 4096 abc38000008004ab01
@@ -313,7 +313,7 @@
 =In_plain_units#a43b9f3e d01e387a 512 1b7480cb1080585b01cb1080000180000280bb347a000180abc380ee4380000001d2608013757acb1080000180000280bb347e00017e0002801b7481cb1081cb107f66c97f9f7f7f95b87f00010110dd7f00027f13757adee27fbb347f00010110dd7f4ee37f000001000001a3b801000201000001bb347f10dd7e0000011b748000018000010110dd8010dd800000011b74839f7f8295b88200010110dd82bb3482000001000080000001
 =In_text#d4e0e81c e1b9bd0e 1024 1b7480cb1080585b01cb1080a3b880000001385280cb10800001801b748893a28810dd8810dd88d0e383e04088a3b880a24a80bb3472585b011b748010dd80f9e5808ef601000101caa201000001000001
 =In_units#acb7dd37 464043d8 512 1b7480cb1080585b011b748000018000010110dd802a32012a3280
-=instant_in#4682f39f 0273a08c 262144 1b7480a3b880a3b88010dd8010dd0110dd01a3b880a3b880cb108054c880cb1080cb108093a280cb1080baa88000010110dd80cb108054c880cb1080cb108093a280cb1080baa88000010110dd80cb108054c880cb1080cb108093a280cb1080baa88000010110dd80cb108054c880cb1080cb108093a280cb1080baa88000010110dd80cb108054c880cb1080cb108093a280cb1080baa88000010110dd80cb1080cb1080cb108010dd80e8fb011b6801a7800100010127890110dd8010dd8010dd8010dd80000101000180cdcb80000180000280abc380abc3800635801b74801b748000000110dd8010dd0110dd0110dd0110dd0110dd0110dd0110dd0110dd0110dd010000011b74803f7e8071fc0117ef80000001000001000001000001000001000001000001000001000001
+=instant_in#4682f39f 0273a08c 524288 1b7480a3b880a3b88010dd8010dd0110dd01a3b880a3b880cb108054c880cb1080cb108093a280cb1080baa88000010110dd80cb108054c880cb1080cb108093a280cb1080baa88000010110dd80cb108054c880cb1080cb108093a280cb1080baa88000010110dd80cb108054c880cb1080cb108093a280cb1080baa88000010110dd80cb108054c880cb1080cb108093a280cb1080baa88000010110dd80cb1080cb1080cb108010dd80e8fb011b6801a7800100010127890110dd8010dd8010dd8010dd80000101000180cdcb80000180000280abc380abc3800635801b74801b748000000110dd8010dd0110dd0110dd0110dd0110dd0110dd0110dd0110dd0110dd010000011b74803f7e8071fc0117ef80000001000001000001000001000001000001000001000001000001
 =parse_fraction#15b9bd52 e5b0873c 262144 a3b88000007f1b747fcb107fcb107f1b747db3bf7dbb347d10dd7d000001dd717d
 =parse_utc_offset#5cefa84b 25f18692 524288 10dd8010dd7d10dd0100007d1b747f10dd7f10dd01cb107f54c87fcb107fcb107f93a27fcb107fbaa87f00010110dd7f10dd7f10dd7fcb100154c801cb1001cb100193a201cb1001baa80100010110dd0100010100000110dd7f10dd7fcb107f54c87fcb107fcb107f93a27fcb107fbaa87f00010110dd7f00017f00017f1b747f1b747f00000110dd7fa1390139307f000001000001000001000001
 =past_spaces#0c5e3279 29749447 2048 00018070f68010dd8034507f00017f00017b1b7485ba6685d0e381e040858a3c7b48787510dd7510dd7410dd7310dd73bb3473f080731b7480f9e580bb3401
@@ -354,15 +354,15 @@
 =List_put_le#f232c5f2 44e0d143 1048576 769380
 =LogLine_formed#bec5dee6 22255968 4 000180abc38b00028b10dd01422501cb108bcb10019e0e01cb108bcb108bcb108bcb100110dd8b10dd8b10dd8bcb108bcb1001cb108bcb1001cb108bcdcb0100018b00018b00018b00028ba3b801758801585b8b00018b00018b00018b000080
 =Map_clear#8cfbcaaa 5c146f1a 4096 1b74801b747e64527e00017e00028000007e00007e
-=Map_find#0cf15701 d5a099e4 524288 1b74800001701b74743e807400016ebb347300016f00007078a58010dd80585b8043af01000180abc301585b0143af0178a501abc30100010100010100000124e780599b80c93b80000101a3b87900016c00017900048000008000007982516c00016700016c00006c000001
-=Map_find#130de199 eb2b450b 262144 1b748000017d1b748110dd8000017bbb348000017a00007d78a57f10dd7f585b7f43af0100017fabc301585b0143af0178a501abc30100010100010100000124e77fcad97ec93b7e000101a3b87c00010100017c00047f00007e00007c825101000101000101000001000001
-=Map_find#3a977e2b d5a099e4 32768 1b748000016d1b74713e8071000101bb347100016d00006d78a58010dd80585b8043af01000180abc301585b0143af0178a501abc30100010100010100000124e780599b80c93b80000101a3b87900016f00017900048000008000007982516f00016f00016900006f000001
+=Map_find#0cf15701 d5a099e4 524288 1b74800001701b74743e807400016ebb347300016f00007078a58010dd80585b8043af01000180abc301585b0143af0178a501abc30100010100010100000124e780599b80c93b80000101a3b87900017100017900048000008000007982517100017100016c000071000001
+=Map_find#130de199 eb2b450b 262144 1b748000017c1b748010dd8000017bbb347f00017a00007d78a57f10dd7f585b7f43af0100017fabc301585b0143af0178a501abc30100010100010100000124e77fcad97ec93b7e000101a3b87c00010100017c00047f00007e00007c825101000101000101000001000001
+=Map_find#3a977e2b d5a099e4 32768 1b748000016d1b74713e8071000101bb347100016d00006d78a58010dd80585b8043af01000180abc301585b0143af0178a501abc30100010100010100000124e780599b80c93b80000101a3b87900017100017900048000008000007982517100017100016c000071000001
 =Map_find#4ce770cd eb2b450b 16384 1b74800001691b746d10dd6d000101bb346d00016900006978a58010dd80585b8043af01000180abc301585b0143af0178a501abc30100010100010100000124e780cad97ec93b7e000101a3b87e00017100017e00048000007e00007e82517100016d000170000071000001
 =Map_find#528b3275 8c3a0502 524288 1b74800001011b7401000201000101bb340100010100000178a58010dd80585b8043af01000180abc301585b0143af0178a501abc30100010100010100000124e780d26080c93b80000101a3b873000101000173000480000080000073825101000101000101000001000001
 =Map_find#6efe60ea d5a099e4 128 1b74800001011b74013e8001000101bb340100010100000178a58010dd80585b8043af01000180abc301585b0143af0178a501abc30100010100010100000124e780599b80c93b80000101a3b879000101000179000480000080000079825101000101000101000001000001
-=Map_find#878cc5a1 8c3a0502 524288 1b74800001801b7482000282000180bb348100017100008078a57910dd79585b7943af01000179abc301585b0143af0178a501abc30100010100010100000124e779d26079c93b79000101a3b871000101000171000479000079000071825101000101000101000001000001
+=Map_find#878cc5a1 8c3a0502 524288 1b74800001801b7482000282000180bb348100017100008078a57910dd79585b7943af01000179abc301585b0143af0178a501abc30100010100010100000124e779d26079c93b79000101a3b87100016700017100047900007900007182516700016700015e000067000001
 =Map_find#a089ac4d eb2b450b 8192 1b74800001011b740110dd01000101bb340100010100000178a58010dd80585b8043af01000180abc301585b0143af0178a501abc30100010100010100000124e780cad980c93b80000101a3b86f00016f00010100048000008000000182516f00016f00010100006f000001
-=Map_find#b3daca63 eb2b450b 16384 1b74800001721b747510dd75000172bb347400010100007278a58010dd80585b8043af01000180abc301585b0143af0178a501abc30100010100010100000124e780cad980c93b80000101a3b86e00016e00010100048000008000000182516e00016e00010100006e000001
+=Map_find#b3daca63 eb2b450b 16384 1b74800001721b747510dd75000172bb347400010100007278a58010dd80585b8043af01000180abc301585b0143af0178a501abc30100010100010100000124e780cad980c93b80000101a3b86d00016d00010100048000008000000182516d00016d00010100006d000001
 =Map_find_room_by_probing#546ffee7 83fbf4f0 256 0f7880585b8078a580585b8043af014a6d8078a57e46ba7e00007eabc37eabc301585b0143af01585b0100047e00000100007e2a3201000001
 =Map_find_room_by_probing#798e6507 83fbf4f0 512 0f7880585b8078a580585b8043af014a6d8078a58046ba80000080abc378abc301585b0143af01585b010004780000010000782a3201000001
 =Map_find_room_by_probing#8b344856 83fbf4f0 512 0f7880585b8078a580585b8043af014a6d8078a57c46ba7c00007cabc37fabc301585b0143af01585b0100047f00000100007f2a3201000001
@@ -370,14 +370,15 @@
 =Map_position_or_insert#00723533 3e30ce52 131072 abc380000080733c76
 =Map_position_or_insert#c58581e5 3e30ce52 32768 abc380000080733c79
 =Map_position_or_insert#dfded030 3e30ce52 32768 abc380000001733c80
-=Map_probe#530a5d86 ecea4d65 1024 43af801b7480aad68078a5800001011030801b7480000080000001599b783f52783f7e01000001
+=Map_probe#530a5d86 ecea4d65 4096 43af801b7480aad68078a57d00010110307d1b747d00007d000001599b7f3f527f3f7e01000001
 =Map_probe#72a6459b 0bb2b497 128 43af801b7480aad68078a57f00010110307f1b747f00007f000001cad97c3f527c3f7e01000001
-=Map_probe#d3cfdd4e ff391fb3 128 43af801b7480aad68078a5800001011030801b7480000080000001d260013f52013f7e01000001
-=Map_probe#f5a3b188 0bb2b497 512 43af801b7480aad68078a5800001011030801b7480000080000001cad97a3f527a3f7e01000001
-=Map_probe#feebc1de 0bb2b497 256 43af801b7480aad68078a57f00010110307f1b747f00007f000001cad97b3f527b3f7e01000001
+=Map_probe#84f08b46 ecea4d65 256 43af801b7480aad68078a57d00010110307d1b747d00007d000001599b7f3f527f3f7e01000001
+=Map_probe#d3cfdd4e ff391fb3 256 43af801b7480aad68078a57f00010110307f1b747f00007f000001d2607d3f527d3f7e01000001
+=Map_probe#f5a3b188 0bb2b497 256 43af801b7480aad68078a5800001011030801b7480000080000001cad9793f52793f7e01000001
+=Map_probe#feebc1de 0bb2b497 256 43af801b7480aad68078a5800001011030801b7480000080000001cad97a3f527a3f7e01000001
 =Map_put#0b1e23c6 ab9f33e2 512 cb10802a32011b74800001801b7482000281000101bb348100018010dd800001011b748000018078a57910dd79585b7943af0124e779d26001c93b01000101a3b87900010100017910dd7900010110dd791b7479000201c45379645201000279000179a38f010001010001010005800001018cf57900bd01000180000080000001000001
-=Map_put#6230a17f ab9f33e2 4096 cb10802a32011b748000017e1b7482000281000101bb348100017e10dd7e0001011b747e00017d78a57e10dd7e585b7e43af0124e77ed26001c93b01000101a3b87e00010100017e10dd7e00010110dd7e1b747e000201c4537e64520100027e00017ea38f780001010001780005800001018cf57e00bd78000180000080000001000001
-=Map_put#e22eeae5 abdf936e 2048 cb10802a32011b74800001741b74783e8078000101bb347800017410dd740001011b747400017378a58010dd80585b8043af0124e780599b01c93b01000101a3b88000017000018010dd8000010110dd801b7480000201c45380645201000280000180a38f740001010001740005800001018cf58000bd74000180000080000001000001
+=Map_put#6230a17f ab9f33e2 4096 cb10802a32011b748000017e1b7482000281000101bb348100017e10dd7e0001011b747e00017d78a57e10dd7e585b7e43af0124e77ed26001c93b01000101a3b87e00016a00017e10dd7e00010110dd7e1b747e000201c4537e64520100027e00017ea38f780001010001780005800001018cf57e00bd78000180000080000001000001
+=Map_put#e22eeae5 abdf936e 2048 cb10802a32011b74800001741b74783e8078000101bb347800017410dd740001011b747400017378a58010dd80585b8043af0124e780599b01c93b01000101a3b88000017300018010dd8000010110dd801b7480000201c45380645201000280000180a38f750001010001750005800001018cf58000bd75000180000080000001000001
 =Map_put#e58ab68b cbac47ef 32768 cb10802a32011b748000017d1b748110dd80000101bb348000017d10dd7d0001011b747d00017d78a57f10dd7f585b7f43af0124e77fcad901c93b01000101a3b87f00010100017f10dd7f00010110dd7f1b747f000201c4537f64520100027f00017fa38f730001010001730005800001018cf57f00bd73000180000080000001000001
 =Map_reserve#e734a675 84cc1651 512 cb108000007e993a7ecb10730e6f73000201c453736452010002731b74731b74732a327322880100007e
 =Map_set#0ded658b cbac47ef 8192 cb10802a32011b748000016b1b746f10dd6f000101bb346f00016b10dd6b0001011b746b00016a78a58010dd80585b8043af0124e780cad901c93b01000101a3b88000017200018010dd8000010110dd801b748000027dc4537e64527d000280000180a38f720001010001720005800001018cf58000bd72000180000080000001000001
@@ -420,7 +421,7 @@
 =Text_add_int#b94fedba f617a545 32768 cb10801b7480271f7e585b7e000080
 =Text_push_char#36f18d59 bf7107e5 512 af20803f52809e7b79ff73791b7401ff7301609c01000101000079
 =WordParts_list#fbe7c2b9 1abea02a 64 0001800001821b748210dd8010dd8010dd8010dd80253e80000280bb340110dd8200018054c880bb347e1b748310dd8210dd8210dd8210dd82253e82000282000101bb348200017ebb347e8644805a647ebb347e9def0110dd0110dd0110dd01253e01000201000101bb340100017eabc37ebb340100017e00018010dd82000180000080
-=add_cell#e222fd5b f94887c0 131072 00bd8046ba8018868082516b2a326b000001
+=add_cell#e222fd5b f94887c0 131072 00bd8046ba8018868082516c2a326c000001
 =ascii_prefix_size#0c0b6378 aeaa3175 524288 cb108030fd5e1b74801b747f10dd7f000101ee007f7fbb7900017f1b7487cb108738b96ce04087cad97f00017fa8bc6871fc64ae926800017fbb347f1b7487cb108738b97ae040875f7b7f310578f5787f00017bbc7f7e70270100010100010110dd80000178000180000080
 =build_table#09c3111a 59939b62 8 43af801b748010dd8010dd8000010110dd801b7480585b791b747f10dd7f585b7f43af01bb347f585b801b749512e3953f7e9510dd80f43580bb34012a3201
 =build_table#3d1d142d 59939b62 256 43af801b748010dd8010dd8000010110dd801b747e585b7e1b748510dd84585b8443af01bb3484585b801b748712e3873f7e8710dd80f43580bb34012a3201
@@ -429,7 +430,7 @@
 =build_table#c4d3a8ea 59939b62 32 43af801b748010dd8010dd8000010110dd801b747f585b7b1b748110dd81585b8143af01bb3481585b801b748e12e38e3f7e8e10dd80f43580bb34012a3201
 =build_table#c9fbf21e 59939b62 256 43af801b748010dd8010dd8000010110dd801b747f585b7c1b748210dd82585b8243af01bb3482585b801b748b12e38a3f7e8a10dd80f43580bb34012a3201
 =build_table#d2ab284f 59939b62 512 43af801b748010dd8010dd8000010110dd801b7478585b801b748610dd86585b8643af01bb3486585b801b748712e3863f7e8610dd80f43580bb34012a3201
-=cell_of_entry#2c7c7fca 3885f9b4 64 3e80803bab0120c1800002800001011030800001801b74856a558500008000028499c701fc4784bb3483345080bb34803c80010001800001847a0284000001
+=cell_of_entry#2c7c7fca 3885f9b4 64 3e80803bab0120c1800002800001011030800001801b74856a558500008000028499c701fc4784bb3484345080bb34803c80010001800001847a0284000001
 =cells_for#2e12c130 18dfdc31 2048 585b801b74821b748200026bc4538264526b000282bc9381000080
 =choose_index#ecc84296 f7564351 2048 277280
 =digits_to_ascii#dd655fda 268d4c75 32768 e8a1801b7486719c86000080
@@ -457,7 +458,7 @@
 =four_digits_to_ascii#121f4ab4 35a24ced 16384 71f8801b7485719c84000080
 =mark_groups#3e1f3289 80daac0d 64 0001801b7486282a86346d81000286000186000080
 =needs_larger_table#a3ba8fd3 87bdb215 2048 197980000275c45380645275000080
-=next_lead#27c4a160 08711906 2048 e17b8000010110308010dd800002803bab0120c180000180e76b0199c701fc4701bb3401345001bb34013c8001000101000101cb1d010001801b7484a3b884e8658300028399c701fc4783bb348334507ebb347e3c807100017e0001837a02831b74804e748000028013757a000080
+=next_lead#27c4a160 08711906 4096 e17b8000010110308010dd800002803bab0120c180000180e76b0199c701fc4701bb3401345001bb34013c8001000101000101cb1d010001801b7485a3b885e8658400028499c701fc4784bb348334507fbb347f3c807100017f0001847a02841b74804e748000028013757e000080
 =plan_table#f67f095b 57e6c10a 2048 98d48000000100000178a58000018058f580253e80000080000001
 =quick_hash_native#2ff74346 575533f1 32768 a0c58055c50165e501000101331480779b80779b011c3a8055c50165e501000101331480779b80779b01aeb080cb1080c99c807c990165e5011cd301000080
 =quick_hash_native#55cea02f 9d6f2da0 524288 a0c58055c50165e501000101331480779b80779b011c3a8055c50165e501000101331480779b80779b01689e8055c50165e501000101331480779b01779b800fce808a940155c50165e501000101331401779b01779b01bbe401df6680cb1080c99c017c998065e5801cd380000080
@@ -485,7 +486,7 @@
 =date_at#6f695d53 eef6c7fc 128 86a680bb3401f0808010dd80e8fb011b6801a7800100010127890110dd8010dd8010dd8010dd80000101000180a21980
 =parse#2fc93e5b d7ecf51a 262144 abc380cf7a80cb108000018000010100008000006e
 =parse_digits#dbf0e1cc c2644e8b 262144 bb34801b7485cb10841b7484cb1084cb1084055084000001000001000080
-=zoned#6370d4bf 34836cb9 524288 1b748000006eabc380abc3803e808000018000010110dd80000080000001000001000001
+=zoned#6370d4bf 34836cb9 262144 1b748000006eabc380abc3803e808000018000010110dd80000080000001000001000001
 @unicode/unicode
 =char_width#25fabeb6 611e89d9 256 49ce80cb107f1b747f00017f00017f72c37b70f67b00017b00010110dd7b00017b249a7b70f67b00017b00010110dd7b00017b94a57b1b747b00017b00017b3fd080
 =columns_by_chars#da678311 8a09a95e 16 000180abc387cb108710dd0110dd01cb1001cdcb0100010100010100018700028700000105c287000080

@@ -13,6 +13,7 @@ import ./names { Names }
 import ./piles { Piles, Waiting }
 import ./rules { Rules }
 import ./tails { Calendar, Tails, lines_at_once }
+import ./units { WholeGrams }
 import ./windows { Window }
 
 pub type Sorter {
@@ -360,12 +361,18 @@ fn Sorter.hold_misread(edit self, fish: Misread, text: ProofOnly<List<u8>>) {
   claim @lines == old @lines + [text] and @extends(old self)
   claim @read.last() == Landed.of(fish.facts, old @line_count, none)
 
-  @hold(fish.facts, Flaws.of_faults(fish.faults), text)
+  @hold(fish.facts, fish.whole_grams, Flaws.of_faults(fish.faults), text)
 }
 
 // Puts the next line's fish on the inspection list. One with no weight adds none, and one that
 // can't be converted adds its landed weight as its whole weight.
-fn Sorter.hold(edit self, fish: Facts, flaws: Flaws, text: ProofOnly<List<u8>>) {
+fn Sorter.hold(
+  edit self,
+  fish: Facts,
+  whole_grams: WholeGrams?,
+  flaws: Flaws,
+  text: ProofOnly<List<u8>>,
+) {
   proved require not landed.is_blank(text)
   claim @lines == old @lines + [text] and @extends(old self)
   claim @read == old @read + [Landed.of(fish, old @line_count, none)]
@@ -376,7 +383,6 @@ fn Sorter.hold(edit self, fish: Facts, flaws: Flaws, text: ProofOnly<List<u8>>) 
   spec due = Graded { group, grade: none, fish: Weighed { line, grams } }
   proof one_more_line(@read, @lines, due.landed_as(label), text, [@reader.header])
 
-  whole_grams = @reader.whole_weight(fish)
   @piles.hold(
     Held {
       line,
@@ -416,7 +422,7 @@ pub fn Sorter.add_judged(edit self, line: u16, fish: Facts, outcome: Outcome) {
   @line_count = line
   match outcome {
     :sold(grade) => @sell(fish, grade, proof_only(['?']))
-    :held(flaws) => @hold(fish, flaws, proof_only(['?']))
+    :held(flaws) => @hold(fish, @reader.whole_weight(fish), flaws, proof_only(['?']))
   }
 }
 
