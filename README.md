@@ -5,13 +5,13 @@ Grades a night's catch by size and freshness, boxes each boat's like fish into l
     stet build -o tmp/fishlots
     tmp/fishlots --rules demo/rules.json --at 2027-01-07T06:00:00+01:00 demo/catch.csv
 
-That prints [demo/report.txt](demo/report.txt), and exits with 1 because two of the demo's lines can't be graded. `--at` is when the sale opens, and ages are measured up to then. With no log named, it reads standard input. `--packing-list FILE` also saves a CSV with each fish's lot and box. A fish is known by its line number in the log.
+That prints [demo/report.txt](demo/report.txt), and exits with 1 because two of the demo's lines can't be graded. `--at` is when the sale opens, and ages are measured up to then. With no log named, it reads standard input. `--packing-list FILE` also saves a CSV with each fish's lot and box, and `--decisions FILE` sells the fish that the inspector clears. A fish is known by its line number in the log.
 
 | Exit code | Meaning |
 |-|-|
 | 0 | Every fish was graded, though some may need inspection |
-| 1 | The report is complete, but some lines couldn't be graded, and are on the inspection list |
-| 2 | The options, the rules or the log can't be used, and there's no report |
+| 1 | The report is complete, but some lines on the inspection list couldn't be graded, and aren't condemned |
+| 2 | The options, the rules, the log or the decisions can't be used. There's no report, and the packing list is untouched |
 | 3 | The report or the packing list couldn't be written |
 
 ## The conveyor's log
@@ -49,6 +49,27 @@ They're JSON, like [demo/rules.json](demo/rules.json), whose numbers are made up
 
 A fish goes to inspection if it gets no size or no freshness grade, is outside `condition` or is too cold. The rest form one lot for each boat, species, state, size and freshness.
 
+## The inspector's decisions
+Run the same log again with `--decisions`. The lots that are already labeled keep their numbers, fish and boxes, and the cleared fish form late lots, by the usual rules and numbered on from the last ordinary lot. Adding `--decisions demo/decisions.csv` to the command above prints [demo/decided.txt](demo/decided.txt).
+
+The file is UTF-8 CSV with a header, like [demo/decisions.csv](demo/decisions.csv), and has to end in a line feed. It's split and trimmed like the log, blank lines are skipped, and an empty cell gives nothing. Columns may be in any order, and only the first two here are needed.
+
+| Column | Holds |
+|-|-|
+| `line` | The line number of a fish that's on the inspection list without decisions, at most once |
+| `action` | `correct`, `pass` or `condemn` |
+| `freshness` | For a `pass`, and no other action, a grade of the fish's species as corrected |
+| `note` | Text for the report, with no control character |
+| Any of the log's seven | A cell that replaces the log's, whatever the action. It has to be one that the log could use. A damaged line counts as seven empty cells |
+
+- `correct` needs at least one of the seven, and grades the fish afresh by every usual check.
+- `pass` gives it the grade in `freshness`. Its temperature and catch time are ignored, even if the log's are unusable, and every other check applies.
+- `condemn` keeps it on the inspection list, with just the reason `condemned`.
+
+A fish that still fails stays listed, with its new values and reasons. The totals count each fish once, as corrected. The report gains `LATE LOTS` after the catalog and `DECISIONS` at the end, and the packing list has the late lots after the ordinary ones.
+
+A file that breaks any of this, or has a repeated or unknown column, broken quotes or a wrong number of cells, is refused with exit code 2. The message names it, and a faulty line.
+
 ## Speed
 These are for a busy harbor's night on four cores, with the report and the packing list both written to files:
 
@@ -62,6 +83,8 @@ Nearly half of the longer run is spent saving the packing list's 437 MB. This ma
     stet build bench/harbor.stet -o tmp/harbor && tmp/harbor 20000000 > tmp/harbor.csv
     tmp/fishlots --rules bench/rules.json --at 2027-01-07T06:00:00+01:00 --packing-list tmp/boxes.csv tmp/harbor.csv > tmp/report.txt
 
+On the night of 400,000 fish that demo/night.awk makes, a run that decides all 9,783 inspected fish takes 0.05 s. Decisions are carried out on one core, and take about 3 s and 400 MB for each million.
+
 A log is read fastest from a file, with just the seven columns in the order above, plain numbers, and catch times in whole seconds from the sale's month or the one before. Any other line gets the same answer from a general reader, and a log of those takes two to five times as long. Builds use the profile in src/main.counts, and bench/profile.sh says how to take it again.
 
 | Step | In src/ |
@@ -70,26 +93,33 @@ A log is read fastest from a file, with just the seven columns in the order abov
 | SIMD reads the measurements of 16 lines at once, and a line's boat, species and state are looked up by their bytes | sorter, tails, heads, names |
 | SIMD grades 32 fish of a species at once, and each stretch of the log is sorted by lot, in four bytes a fish | blocks, piles, batches |
 | The batches are joined, and their lots are boxed | night, accounts, lots, boxing |
+| With decisions, the inspection list is corrected, judged, and sorted again as a second night | decisions, judging, late, sale |
 | Every core makes pieces of the packing list and the report, which are written in order | packing, rows, report, totals, tables, reasons, output |
 
-src/grading.stet is the plain version of grading, one fish at a time, and src/plain/ is that of the lots and the report. The command doesn't run src/plain/, which is there for the tests to compare it with. The two share the general reader and the SIMD grades, so that comparison can't find a fault in those. src/landed.stet has the words that the claims share, and src/proofs/ has their lemmas.
+src/grading.stet is the plain version of grading, one fish at a time, and src/plain/ is that of the lots, the decisions and the report. The command doesn't run src/plain/, which is there for the tests to compare it with. The two share the general reader and the SIMD grades, so that comparison can't find a fault in those. src/landed.stet has the words that the claims share, and src/proofs/ has their lemmas.
 
 ## What's proved
-All of this is about the code that the command runs, in a run that doesn't crash. The main claims are on `Night`, in src/night.stet.
+All of this is about the code that the command runs, in a run that doesn't crash. The main claims are on `Night`, in src/night.stet, and on `Sale`, in src/sale.stet.
 
-Placing and weighing:
+Placing and weighing, before any decisions:
 - Each fish that's read is placed exactly once, with its own line number and weight: in a lot for its own boat, species, state and grade, or on the inspection list. The grade is the one that the plain version of grading gives it.
 - The lots and the inspection list weigh what was read, to the gram. The landing totals together have that weight and that many fish.
 - Grouping the totals by boat or by species gains or loses no fish and no gram.
 
-Boxes:
+Boxes, in ordinary and late lots:
 - A lot's weight and its counts of fish and boxes are those of its rows in the packing list. No box is empty, and only a box with one fish is over the limit for the lot's own species.
 - A fish is added to the open box if it fits in the room that's left there, and otherwise starts a new one.
-- The packing list's pieces, in order, are its heading, a row for each fish of each lot and a row for each fish on the inspection list, byte for byte. The tables that spell its numbers are checked as the program is built.
+- The packing list's pieces, in order, are its heading, a row for each fish of each lot, with the late lots last, and a row for each fish on the inspection list, byte for byte. The tables that spell its numbers are checked as the program is built.
 
 Grading:
 - For a block of fish, the SIMD grades, flags and whole weights equal the plain version's, for every fish and table.
 - By those grades, no fish is passed for sale as larger or fresher than it is, or with a weight that doesn't suit its length. A sound fish is passed, at the best grade that it qualifies for.
+
+Decisions:
+- They never change the number, fish or boxes of an ordinary lot, and the late lots are numbered on from those.
+- Each fish is still in exactly one lot or on the inspection list. The totals together count each once, and weigh what the lots and the list do, to the gram.
+- An inspected fish with no decision stays listed, with its boat, species and weight. One with a decision is placed under its corrected boat, species, state and weight.
+- By its corrected values, that fish is sold just if it qualifies for a grade, and only at such a grade. So it's never sold if it's condemned, below every size band or of a weight that doesn't suit its length, and a passed fish has the freshness that it was given. Working out the corrected values is only tested.
 
 Reading:
 - If the log doesn't change while it's read, neighboring parts meet at the start of a line, and a part's batches have each of its lines once, wherever its windows and batches end. Each line that the batches have gives one fish, unless it's blank or has just the header's cells, and the lines are numbered in the order that the batches are joined.
@@ -103,14 +133,15 @@ src/plain/ has its own proofs that it places each fish once, keeps the rules abo
 ## What's only tested or checked at run time
 The proofs stop at these, which are only tested:
 - **What a line says.** That's reading the rules, splitting the header or a line into cells, which characters a name may have, the values that the general reader's parsers give, and that the SIMD reader is only used for the usual columns. It's also that a line's head, and its last four cells, are split the same way whatever is in the rest of the line.
+- **What a decided fish's values are.** That's reading and refusing the decisions, that the inspection list remembers a fish's state, length, temperature and age, and that each given cell replaces just its own.
 - **That a cut shows** when the last column is `caught_at` or an ignored one. Tests cut a log at every byte of a line, under each last column, by file and by pipe.
 - **That a repeated header is always skipped.** The proofs allow it to be, and allow that of no other line that isn't blank.
 - **Sharing out the work,** in src/input.stet and src/output.stet. That's cutting a pipe into parts, grading every part under the same rules and header, joining all their batches in order, and writing all the pieces in order.
 - **Where the outputs go,** that neither an input nor the report is replaced by the packing list, and the exit codes.
-- **The report's text,** and the reasons that it gives for inspection.
+- **The report's text,** the reasons that it gives for inspection, and the outcome that it gives for each decision.
 - **Which boat's and species' row of the totals** a fish is counted in, the Whole kg column before it's grouped, and the footnotes.
-- **The order** of the lots, of the fish in each, and of the inspection list, and that like fish make only one lot.
+- **The order** of the lots, of the fish in each, and of the inspection list, and that like fish make only one ordinary lot and one late one.
 
-Tests compare the command's report and packing list with the plain version's, byte for byte, on random and damaged logs that are cut into parts at random, under the demo's rules and under made-up rules and sale times. They compare the plain version with a slow model, and both fast readers with the general one. A simulation fails the disk as the packing list is saved. The scripts in test/ run the built program: they audit 400,000 fish, fill a batch with as many boats as it can hold, join long logs and cut them off, send both outputs to one file, and check the real vector instructions against the general reader and against grades worked out in awk.
+Tests compare the command's report and packing list with the plain version's, byte for byte, on random and damaged logs that are cut into parts at random, under the demo's rules and under made-up rules and sale times. They do so with random decisions too, which the plain version carries out by rewriting each fish's line. They compare the plain version with a slow model, and both fast readers with the general one. A simulation fails the disk as the packing list is saved. The scripts in test/ run the built program: they audit 400,000 fish, decide all of those that are inspected and compare that with editing the log, fill a batch with as many boats as it can hold, join long logs and cut them off, send both outputs to one file, and check the real vector instructions against the general reader and against grades worked out in awk.
 
 Sums are checked for overflow, and indexes and ids for range, at run time.

@@ -54,7 +54,7 @@ pub fn Late.new(ordinary: Night, decided: Decisions) -> Late {
   }
 }
 
-// Makes a new batch of this one's part of the inspection list.
+// Makes a new batch of one batch's part of the inspection list.
 fn sort_again(
   ordinary: Night,
   position: Size,

@@ -15,11 +15,11 @@ import ./sale { Sale }
 
 // Grades a night's catch, and prints the sale catalog, the inspection list and the landing totals.
 data Options {
-  rules: cli.File,  // the auction's tables, in JSON
-  at: time.Timestamp,  // when the sale opens, such as 2027-01-07T06:00:00+01:00
-  decisions: cli.File?,  // what the inspector decided, in CSV: cleared fish are sold in late lots
+  rules: cli.File,          // the auction's tables, in JSON
+  at: time.Timestamp,       // when the sale opens, such as 2027-01-07T06:00:00+01:00
+  decisions: cli.File?,     // the inspector's decisions, in CSV, for selling late lots
   packing_list: cli.File?,  // also save each fish's lot and box, in CSV
-  log: cli.File?,  // the conveyor's log, in CSV, or else standard input
+  log: cli.File?,           // the conveyor's log, in CSV, or else standard input
 }
 
 Options is cli.Cli {
