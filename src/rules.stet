@@ -4,8 +4,11 @@ import json { Json }
 import unicode
 import ./units { Grams, Millimeters, Thousandths, WholeGrams }
 
-pub data Rules { species: List<Species> }
+pub data Rules { species: List<Species>, sale_order: SaleOrder = :name }
   where are_distinct(species.map(each => each.code)), "two species have the same code"
+
+// Boats are sold by name, or by the line of their first fish.
+pub type SaleOrder = name | landing
 
 pub type SpeciesId = index of Rules.species
 

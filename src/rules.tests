@@ -60,3 +60,15 @@ test "a number is never rounded or forced into range" {
 test "a misspelled minimum is refused" {
   expect refusal("min_length_mm", "min_len").ends_with("Did you mean min_length_mm?")
 }
+
+test "the sale order is by name unless the rules say otherwise" {
+  expect parse(samples.rules_json).sale_order == :name
+  expect parse(samples.rules_with_order(`"name"`)).sale_order == :name
+  expect parse(samples.rules_with_order(`"landing"`)).sale_order == :landing
+}
+
+test "any other sale order is refused, by the field's name" {
+  value = each(`"Landing"`, `"landing "`, `""`, "null", "1", "true", `["name"]`, `{"landing":{}}`)
+  expect refusal(`"species"`, `"sale_order": ` + value + `, "species"`)
+    .starts_with(`"sale_order": `)
+}

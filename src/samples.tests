@@ -30,6 +30,11 @@ pub const decided_list = """
 pub fn demo_rules() -> Rules { rules.parse(rules_json) }
 pub fn cod() -> Species { demo_rules().species[0] }
 
+// The demo's rules, with this JSON as their sale order.
+pub fn rules_with_order(value: Str) -> Text {
+  rules_json.replace(`"species"`, `"sale_order": ` + value + `, "species"`)
+}
+
 pub const header = "boat,species,state,length_mm,weight_g,temp_c,caught_at"
 pub const sale_time_text = "2027-01-07T05:00:00Z"
 
