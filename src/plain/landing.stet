@@ -66,14 +66,47 @@ pub data Listing {
   lot: read Lot,
 }
 
-pub fn Landing.catalog(self) -> List<Listing> { @listings(@sale, 1) }
-pub fn Landing.late_lots(self) -> List<Listing> { @listings(@late, @sale.lots.by_kind.size + 1) }
+// Its boats take the turns that they have without decisions, which never renumber its lots.
+pub fn Landing.catalog(self) -> List<Listing> {
+  @listings(@sale, 1, @sold_lines(@sale) + held_lines(@inspected(@sale)))
+}
+
+pub fn Landing.late_lots(self) -> List<Listing> {
+  counted = @sold_lines(@sale) + @sold_lines(@late) + held_lines(@inspection_list())
+  @listings(@late, @sale.lots.by_kind.size + 1, counted)
+}
+
+// A fish's line, and the boat that the totals count it for.
+data Counted { line: Int, boat: Text? }
+
+fn Landing.sold_lines(self, sale: Sale) -> List<Counted> {
+  var counted = List<Counted>()
+  for kind, lot in sale.lots.by_kind {
+    for box in lot.boxes {
+      counted += box.fish.map(fish => Counted { line: fish.line, boat: @boat_name(kind.boat) })
+    }
+  }
+
+  counted
+}
+
+fn held_lines(list: [Inspection]) -> List<Counted> {
+  list.map(fish => Counted { line: fish.line, boat: fish.boat })
+}
+
+fn Landing.boats_in_turn(self, counted: [Counted]) -> List<Text> {
+  boats = Set.of(counted.sorted_by(fish => fish.line).filter_map(fish => fish.boat)).keys()
+  if @auction.sale_order is :landing { boats } else { boats.sorted() }
+}
 
 // Lots are numbered by boat, then as the rules order their species and grades.
-fn Landing.listings(self, sale: Sale, first_number: Int) -> List<Listing> {
+fn Landing.listings(self, sale: Sale, first_number: Int, counted: [Counted]) -> List<Listing> {
+  from self, sale
+
+  boats = @boats_in_turn(counted)
   kinds = sale.lots.by_kind.keys().sorted_by(kind => {
     (
-      @boat_name(kind.boat),
+      boats.find(@boat_name(kind.boat)) else panic("a lot's fish are counted"),
       Int(kind.species),
       Int(kind.state),
       kind.grade.size,

@@ -4,7 +4,7 @@ import random
 import time
 import ./landing { Intake }
 import ./packing
-import /src/rules { Species }
+import /src/rules { Rules, SaleOrder, Species }
 import /src/samples
 
 // These are in alphabetical order.
@@ -63,9 +63,9 @@ fn random_fish(edit rng: random.Rng, line: Int, species: Species) -> ModelFish {
 }
 
 // Every lot that there could be, in the catalog's order, with the weight that its boxes hold.
-fn possible_lots(all_species: [Species]) -> List<(Text, Int)> {
+fn possible_lots(boats_in_turn: [Text], all_species: [Species]) -> List<(Text, Int)> {
   var lots = List<(Text, Int)>()
-  for boat in boats {
+  for boat in boats_in_turn {
     for species in all_species {
       for state in ["whole", "gutted"] {
         for size in species.sizes {
@@ -84,9 +84,13 @@ fn model_kilograms(grams: Int) -> Text { "{grams / 1000}.{(grams % 1000).zero_pa
 fn weigh(fish: [ModelFish]) -> Text { model_kilograms(fish.sum(one => one.grams)) }
 
 // Returns the catalog's rows and the packing list.
-fn model_lots(fish: [ModelFish], all_species: [Species]) -> (List<Text>, Text) {
+fn model_lots(fish: [ModelFish], auction: Rules) -> (List<Text>, Text) {
+  var as_landed = List<Text>()
+  for one in fish { _ = as_landed.push_unique(one.boat) }
+  boats_in_turn = if auction.sale_order is :landing { as_landed } else { boats }
+
   var catalog = List<Text>(), packing_list = "lot,box,line,weight_g\n"
-  for (lot, box_grams) in possible_lots(all_species) {
+  for (lot, box_grams) in possible_lots(boats_in_turn, auction.species) {
     members = fish.filter(one => one.lot == lot)
     if members.is_empty() { continue }
 
@@ -124,7 +128,7 @@ fn rows_of(section: Str) -> List<Text> {
 }
 
 test "a random night matches the model" (seed: u32, extra_fish: u8) {
-  auction = samples.demo_rules()
+  auction = Rules { ..samples.demo_rules(), sale_order: each(SaleOrder.all) }
   var rng = random.new(seed)
   fish = List.filled_by(Int(extra_fish) + 1, n => {
     species = auction.species[rng.below(auction.species.size)]
@@ -138,7 +142,7 @@ test "a random night matches the model" (seed: u32, extra_fish: u8) {
   var packing_list = ""
   packing.write(night, piece => packing_list.add(piece.utf8_lossy()))
 
-  expect (sections[0], packing_list) == model_lots(fish, auction.species)
+  expect (sections[0], packing_list) == model_lots(fish, auction)
 
   held = fish.filter(one => one.lot is none)
   expect sections[1].size == held.size
