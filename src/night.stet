@@ -11,6 +11,7 @@ import ./lots { Family, Kept, Lot, Visit }
 import ./rules { Rules }
 import ./totals { Account, Figure, ranks, sum_of }
 import ./names
+import ./turns { Turns }
 import ./units { Millimeters }
 
 // The header is line 1.
@@ -199,8 +200,14 @@ pub fn Ledger.finish(take self, sale_time: Moment, piece_rows: Size = 11_000) ->
   spec ledger = self
   spec owners = @accounts.owners()
   (boats, codes) = (@accounts.boats.list(), @accounts.codes.list())
-  var totals = @accounts.list(), arrivals = take @arrivals
-  sort_arrivals(edit arrivals, totals, boats, codes.size)
+  var totals = @accounts.list()
+  boat_ranks = match @auction.sale_order {
+    :name => ranks(boats)
+    :landing => @turns(totals).ranks(boats.size)
+  }
+
+  var arrivals = take @arrivals
+  sort_arrivals(edit arrivals, totals, boat_ranks, codes.size)
   families = find_families(arrivals, totals, @auction)
   visits = arrivals.map(arrival => arrival.visit)
   prove are_arrivals(arrivals, owners, ledger.batches)
@@ -241,11 +248,25 @@ pub fn Ledger.finish(take self, sale_time: Moment, piece_rows: Size = 11_000) ->
   }
 }
 
+fn Ledger.turns(self, totals: [Account]) -> Turns {
+  var found = Turns.new()
+  for arrival in @arrivals {
+    found.add_sold(totals[arrival.account].boat, arrival.visit, @batches)
+  }
+
+  for batch in @batches { found.add_held(batch, totals) }
+  found
+}
+
 // The sort is stable, so each family's visits stay in the log's order.
-fn sort_arrivals(edit arrivals: [Arrival], accounts: [Account], boats: [Text], code_count: Size) {
+fn sort_arrivals(
+  edit arrivals: [Arrival],
+  accounts: [Account],
+  boat_ranks: [u32],
+  code_count: Size,
+) {
   claim is_permutation(arrivals, old arrivals)
 
-  boat_ranks = ranks(boats)
   order = accounts.map(account => Int(boat_ranks[account.boat]) * code_count + account.code)
   arrivals.sort_by_int(arrival => order[arrival.account] * 2 + Int(arrival.state))
 }

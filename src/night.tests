@@ -1,3 +1,4 @@
+import ./auctions
 import ./conveyor { Reader }
 import ./logs
 import ./nights
@@ -43,4 +44,11 @@ test "a later night carries on the lots' numbers, and keeps those of the boats a
 
   expect later.first_lot == first.lots.size + 1 and later.batches[0].first_line == 20
   expect later.boats == first.boats + ["Newcomer"] and later.codes == first.codes + ["NEW"]
+}
+
+test "in landing order, the outputs are the plain ones" (seed: u32, count: u8, size: u8) {
+  auction = auctions.any_auction(seed).sold_by(:landing)
+  lines = logs.any_lines(seed, count, auction.sale_time)
+  expect nights.outputs(nights.night_in_batches(lines, 3 + Int(size), 8, auction))
+    == nights.plain_outputs(lines, header, auction)
 }

@@ -1,7 +1,7 @@
 // Inputs that the tests of several modules share.
 import time
 import ./conveyor { Reader }
-import ./rules { Rules, Species }
+import ./rules { Rules, SaleOrder, Species }
 
 pub const rules_json: Str = embed "../demo/rules.json"
 pub const demo_log: Str = embed "../demo/catch.csv"
@@ -41,6 +41,10 @@ pub const sale_time_text = "2027-01-07T05:00:00Z"
 pub fn sale_time() -> Moment { time.parse(sale_time_text) else panic("that's a time") }
 
 pub data Auction { rules: Rules, sale_time: Moment }
+
+pub fn Auction.sold_by(self, sale_order: SaleOrder) -> Auction {
+  Auction { ..self, rules: Rules { ..@rules, sale_order } }
+}
 
 pub fn demo_auction() -> Auction {
   Auction { rules: demo_rules() catch _ { panic("the demo is sound") }, sale_time: sale_time() }

@@ -133,9 +133,12 @@ pub fn overall(accounts: [Account]) -> Total {
 }
 
 // Returns each name's place in byte order.
-pub fn ranks(names: [Text]) -> List<u32> {
-  var places = List.filled(names.size, u32(0))
-  in_order = List.filled_by(names.size, at => at).sorted_by(at => names[at][..])
+pub fn ranks(names: [Text]) -> List<u32> { ranks_by(names.size, at => names[at][..]) }
+
+// Returns the place of each of `count` items, in the order of their keys.
+pub fn ranks_by<K: Ordered>(count: Size, key: fn(Int) -> K) -> List<u32> {
+  var places = List.filled(count, u32(0))
+  in_order = List.filled_by(count, at => at).sorted_by(at => key(at))
   for place, at in in_order { places[at] = u32(place) }
   places
 }
