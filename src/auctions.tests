@@ -62,5 +62,5 @@ pub fn any_auction(seed: u32) -> Auction {
   Auction {
     rules: Rules { species: chosen.map(code => any_species(edit rng, code)) },
     sale_time: any_sale_time(edit rng),
-  }
+  }.sold_by(if rng.below(2) == 0 { :name } else { :landing })
 }

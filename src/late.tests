@@ -44,3 +44,41 @@ test "each cleared fish is in the plain version's lot" (seed: u32, count: u8, si
 
   expect found == expected
 }
+
+fn boats_of(round: Night) -> Text {
+  round.lots
+    .map(lot => round.boats[round.accounts[round.families[lot.family].account].boat])
+    .join(" ")
+}
+
+// Returns the boats of the ordinary lots and of the late ones, once line 2 has this decision.
+fn turns_after(first_boat: Str, decision: Str) -> (Text, Text) {
+  fish = [
+    (first_boat, 9),
+    ("Wren", 1),
+    ("Tern", 1),
+    ("Ada", 1),
+    ("Ada", 9),
+    ("Tern", 9),
+    ("Wren", 9),
+  ]
+  lines = fish.map(((boat, degrees)) => {
+    copy "{boat},COD,whole,600,2000,{degrees},2027-01-07T04:00:00Z".bytes
+  })
+
+  sale = nights.decided(
+    nights.night_in_batches(lines, 3, 1, demo_auction().sold_by(:landing)),
+    "line,action,boat,freshness\n2,{decision}\n6,pass,,B\n7,pass,,B\n8,pass,,B\n",
+  )
+  (boats_of(sale.ordinary), boats_of(sale.last()))
+}
+
+test "a corrected boat moves the late lots' turns, and never the ordinary ones'" {
+  expect turns_after("", "pass,Ada,B") == ("Wren Tern Ada", "Ada Wren Tern")
+  expect turns_after("Ada", each("pass,Tern,B", "correct,Tern,", "condemn,Tern,"))
+    == ("Ada Wren Tern", "Tern Wren Ada")
+}
+
+test "a condemned fish still gives its boat a turn" {
+  expect turns_after("Ada", "condemn,,") == ("Ada Wren Tern", "Ada Wren Tern")
+}

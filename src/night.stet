@@ -91,6 +91,7 @@ pub type Ledger {
   arrivals: List<Arrival> = [],
   next_line: Int = first_fish_line,
   pub readonly first_lot: Size = 1,
+  earlier_turns: Turns = Turns.new(),  // from the fish in the lots before that one
   headers: ProofOnly<List<Header>> = proof_only([]),
   pub readonly lines: ProofOnly<List<List<u8>>> = proof_only([]),
   pub readonly read: ProofOnly<List<Landed>> = proof_only([]),
@@ -120,7 +121,28 @@ pub fn Ledger.after(night: Night) -> Ledger {
 
   var named = Accounts(night.auction)
   named.add_names(night.boats, night.codes)
-  Ledger { auction: night.auction, accounts: named, first_lot: night.first_lot + night.lots.size }
+  Ledger {
+    auction: night.auction,
+    accounts: named,
+    first_lot: night.first_lot + night.lots.size,
+    earlier_turns: if night.auction.sale_order is :landing {
+      night.turns_of_lots()
+    } else {
+      Turns.new()
+    },
+  }
+}
+
+// This leaves out the inspection list, since a decision may give a fish there to another boat.
+fn Night.turns_of_lots(self) -> Turns {
+  var found = Turns.new()
+  for family in @families {
+    for visit in @visits[family.first_visit..family.end_visit] {
+      found.add_sold(@accounts[family.account].boat, visit, @batches)
+    }
+  }
+
+  found
 }
 
 // The lines that are skipped count as blank.
@@ -249,7 +271,7 @@ pub fn Ledger.finish(take self, sale_time: Moment, piece_rows: Size = 11_000) ->
 }
 
 fn Ledger.turns(self, totals: [Account]) -> Turns {
-  var found = Turns.new()
+  var found = @earlier_turns
   for arrival in @arrivals {
     found.add_sold(totals[arrival.account].boat, arrival.visit, @batches)
   }
