@@ -58,8 +58,9 @@ pub fn printed(plain: Landing) -> (Text, Text) {
   (plain_report.text(plain), list.utf8_lossy())
 }
 
-pub fn outputs(joined: Night) -> (Text, Text) {
-  sale = Sale(joined)
+pub fn outputs(joined: Night) -> (Text, Text) { sale_outputs(Sale(joined)) }
+
+pub fn sale_outputs(sale: Sale) -> (Text, Text) {
   report = Report(sale)
   (
     report.pieces(sale).flat_map(piece => report.text(sale, piece)).utf8_lossy(),

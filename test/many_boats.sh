@@ -17,3 +17,11 @@ awk -F, '
   END { if (NR != 70001) { print "a fish is missing"; exit 1 } }
 ' boxes.csv
 grep -q '^Total  *70000  *140000.000  *0.000  *140000.000  *140000.000$' report.txt
+
+sed 's/"species"/"sale_order": "landing", &/' "$(dirname "$0")/../demo/rules.json" > landing.json
+"$PROGRAM" --rules landing.json --at 2027-01-07T06:00:00+01:00 \
+  --packing-list boxes.csv night.csv > report.txt
+awk 'BEGIN {
+  print "lot,box,line,weight_g"
+  for (n = 1; n <= 70000; n++) printf "%d,1,%d,2000\n", n, n + 1
+}' | cmp - boxes.csv
