@@ -49,6 +49,18 @@ They're JSON, like [demo/rules.json](demo/rules.json), whose numbers are made up
 
 A fish goes to inspection if it gets no size or no freshness grade, is outside `condition` or is too cold. The rest form one lot for each boat, species, state, size and freshness.
 
+## The order of the sale
+Lots are numbered from 1, boat by boat. Beside `species`, the rules may have a `sale_order`. Any value but these has them refused:
+
+| `sale_order` | Boats take their turns |
+|-|-|
+| `"name"`, or left out | By name |
+| `"landing"` | By the line of the first fish that the landing totals count for each, in a lot or on the inspection list. A fish under the boat `?` gives none a turn |
+
+A boat has one turn, even if it unloads again later. Late lots come after the ordinary ones, and go by the boats' turns too. Only the lots' numbers and places differ between the two orders, and the landing totals are always by name.
+
+A decision that corrects a fish's boat can move a turn among the late lots, but never in the catalog, whose lots are already labeled.
+
 ## The inspector's decisions
 Run the same log again with `--decisions`. The lots that are already labeled keep their numbers, fish and boxes, and the cleared fish form late lots, by the usual rules and numbered on from the last ordinary lot. Adding `--decisions demo/decisions.csv` to the command above prints [demo/decided.txt](demo/decided.txt).
 
@@ -83,7 +95,7 @@ Nearly half of the longer run is spent saving the packing list's 437 MB. This ma
     stet build bench/harbor.stet -o tmp/harbor && tmp/harbor 20000000 > tmp/harbor.csv
     tmp/fishlots --rules bench/rules.json --at 2027-01-07T06:00:00+01:00 --packing-list tmp/boxes.csv tmp/harbor.csv > tmp/report.txt
 
-On the night of 400,000 fish that demo/night.awk makes, a run that decides all 9,783 inspected fish takes 0.05 s. Decisions are carried out on one core, and take about 3 s and 400 MB for each million.
+On the night of 400,000 fish that demo/night.awk makes, a run that decides all 9,783 inspected fish takes 0.05 s. Decisions are carried out on one core, and take about 3 s and 400 MB for each million. A night takes about as long in either sale order.
 
 A log is read fastest from a file, with just the seven columns in the order above, plain numbers, and catch times in whole seconds from the sale's month or the one before. Any other line gets the same answer from a general reader, and a log of those takes two to five times as long. Builds use the profile in src/main.counts, and bench/profile.sh says how to take it again.
 
@@ -92,14 +104,14 @@ A log is read fastest from a file, with just the seven columns in the order abov
 | Each core reads its own parts of the log, 64 KB at a time | input, parts, windows |
 | SIMD reads the measurements of 16 lines at once, and a line's boat, species and state are looked up by their bytes | sorter, tails, heads, names |
 | SIMD grades 32 fish of a species at once, and each stretch of the log is sorted by lot, in four bytes a fish | blocks, piles, batches |
-| The batches are joined, and their lots are boxed | night, accounts, lots, boxing |
+| The batches are joined, and their lots are ordered and boxed | night, accounts, turns, lots, boxing |
 | With decisions, the inspection list is corrected, judged, and sorted again as a second night | decisions, judging, late, sale |
 | Every core makes pieces of the packing list and the report, which are written in order | packing, rows, report, totals, tables, reasons, output |
 
 src/grading.stet is the plain version of grading, one fish at a time, and src/plain/ is that of the lots, the decisions and the report. The command doesn't run src/plain/, which is there for the tests to compare it with. The two share the general reader and the SIMD grades, so that comparison can't find a fault in those. src/landed.stet has the words that the claims share, and src/proofs/ has their lemmas.
 
 ## What's proved
-All of this is about the code that the command runs, in a run that doesn't crash. The main claims are on `Night`, in src/night.stet, and on `Sale`, in src/sale.stet.
+All of this is about the code that the command runs, in either sale order, in a run that doesn't crash. The main claims are on `Night`, in src/night.stet, and on `Sale`, in src/sale.stet.
 
 Placing and weighing, before any decisions:
 - Each fish that's read is placed exactly once, with its own line number and weight: in a lot for its own boat, species, state and grade, or on the inspection list. The grade is the one that the plain version of grading gives it.
@@ -121,6 +133,9 @@ Decisions:
 - An inspected fish with no decision stays listed, with its boat, species and weight. One with a decision is placed under its corrected boat, species, state and weight.
 - By its corrected values, that fish is sold just if it qualifies for a grade, and only at such a grade. So it's never sold if it's condemned, below every size band or of a weight that doesn't suit its length, and a passed fish has the freshness that it was given. Working out the corrected values is only tested.
 
+Landing order:
+- No two boats share a turn, and a boat whose first fish was found on an earlier line has an earlier turn. Finding each boat's first fish, and putting the lots in the order of the turns, are only tested.
+
 Reading:
 - If the log doesn't change while it's read, neighboring parts meet at the start of a line, and a part's batches have each of its lines once, wherever its windows and batches end. Each line that the batches have gives one fish, unless it's blank or has just the header's cells, and the lines are numbered in the order that the batches are joined.
 - Each column is the one whose heading is exactly its name, and a header that's valid CSV is refused only if it lacks a name or repeats one. The general reader takes a state only from a cell that's exactly `whole` or `gutted`.
@@ -141,7 +156,8 @@ The proofs stop at these, which are only tested:
 - **The report's text,** the reasons that it gives for inspection, and the outcome that it gives for each decision.
 - **Which boat's and species' row of the totals** a fish is counted in, the Whole kg column before it's grouped, and the footnotes.
 - **The order** of the lots, of the fish in each, and of the inspection list, and that like fish make only one ordinary lot and one late one.
+- **That a lot is the same in either sale order,** and has the same number in the report as in the packing list.
 
-Tests compare the command's report and packing list with the plain version's, byte for byte, on random and damaged logs that are cut into parts at random, under the demo's rules and under made-up rules and sale times. They do so with random decisions too, which the plain version carries out by rewriting each fish's line. They compare the plain version with a slow model, and both fast readers with the general one. A simulation fails the disk as the packing list is saved. The scripts in test/ run the built program: they audit 400,000 fish, decide all of those that are inspected and compare that with editing the log, fill a batch with as many boats as it can hold, join long logs and cut them off, send both outputs to one file, and check the real vector instructions against the general reader and against grades worked out in awk.
+Tests compare the command's report and packing list with the plain version's, byte for byte, on random and damaged logs that are cut into parts at random, under the demo's rules and under made-up rules, sale orders and sale times. They do so with random decisions too, which the plain version carries out by rewriting each fish's line. They compare the plain version with a slow model, and both fast readers with the general one. A simulation fails the disk as the packing list is saved. The scripts in test/ run the built program: they audit 400,000 fish, decide all of those that are inspected and compare that with editing the log, compare landing order with renaming the boats, fill a batch with as many boats as it can hold, join long logs and cut them off, send both outputs to one file, and check the real vector instructions against the general reader and against grades worked out in awk.
 
 Sums are checked for overflow, and indexes and ids for range, at run time.
