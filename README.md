@@ -111,7 +111,7 @@ A log is read fastest from a file, with just the seven columns in the order abov
 src/grading.stet is the plain version of grading, one fish at a time, and src/plain/ is that of the lots, the decisions and the report. The command doesn't run src/plain/, which is there for the tests to compare it with. The two share the general reader and the SIMD grades, so that comparison can't find a fault in those. src/landed.stet has the words that the claims share, and src/proofs/ has their lemmas.
 
 ## What's proved
-All of this is about the code that the command runs, in either sale order, in a run that doesn't crash. The main claims are on `Night`, in src/night.stet, and on `Sale`, in src/sale.stet.
+All of this is about the code that the command runs, in either sale order, in a run that doesn't crash. The proofs cover the lots, the totals and the packing list, but the printed report is only tested. A fish's boat, weight and other values here are the ones that were read from its line, and reading is only partly proved. The main claims are on `Night`, in src/night.stet, and on `Sale`, in src/sale.stet.
 
 Placing and weighing, before any decisions:
 - Each fish that's read is placed exactly once, with its own line number and weight: in a lot for its own boat, species, state and grade, or on the inspection list. The grade is the one that the plain version of grading gives it.
@@ -125,33 +125,35 @@ Boxes, in ordinary and late lots:
 
 Grading:
 - For a block of fish, the SIMD grades, flags and whole weights equal the plain version's, for every fish and table.
-- By those grades, no fish is passed for sale as larger or fresher than it is, or with a weight that doesn't suit its length. A sound fish is passed, at the best grade that it qualifies for.
+- By those grades, no fish is sold as larger or fresher than it is, or with a weight that doesn't suit its length. A fish that qualifies for a grade is sold, at the best such grade.
 
-Decisions:
+Decisions, once their file is accepted:
 - They never change the number, fish or boxes of an ordinary lot, and the late lots are numbered on from those.
 - Each fish is still in exactly one lot or on the inspection list. The totals together count each once, and weigh what the lots and the list do, to the gram.
 - An inspected fish with no decision stays listed, with its boat, species and weight. One with a decision is placed under its corrected boat, species, state and weight.
-- By its corrected values, that fish is sold just if it qualifies for a grade, and only at such a grade. So it's never sold if it's condemned, below every size band or of a weight that doesn't suit its length, and a passed fish has the freshness that it was given. Working out the corrected values is only tested.
+- A fish with a decision is sold only at a grade that its corrected values qualify for, and is always sold if there is one. It's never sold if it's condemned, below every size band or of a weight that doesn't suit its length. A passed fish has the freshness that the inspector gave. Working out the corrected values is only tested.
 
 Landing order:
 - No two boats share a turn, and a boat whose first fish was found on an earlier line has an earlier turn. Finding each boat's first fish, and putting the lots in the order of the turns, are only tested.
 
 Reading:
-- If the log doesn't change while it's read, neighboring parts meet at the start of a line, and a part's batches have each of its lines once, wherever its windows and batches end. Each line that the batches have gives one fish, unless it's blank or has just the header's cells, and the lines are numbered in the order that the batches are joined.
+- The log is read in parts. If it doesn't change meanwhile, no line is lost or read twice within a part, or where two parts of a file meet. That the parts cover the whole log, and are all joined in order, is only tested.
+- Each line that's read gives one fish, with its own line number, unless it's blank or repeats the header.
 - Each column is the one whose heading is exactly its name, and a header that's valid CSV is refused only if it lacks a name or repeats one. The general reader takes a state only from a cell that's exactly `whole` or `gutted`.
-- The general reader never calls a line unreadable if it has a cell for each heading, and each is usable by the rules here and in NOTES.md. The exception is a last line with no line feed under one of the six last columns above, which is never sold: if it's a fish, it's a damaged line.
-- Two boats never share an id or an account. A line only takes a remembered boat, species and state from an earlier line that began with the very same bytes.
+- A last fish with no line feed is a damaged line, and isn't sold, if the last column is one of the six that need a line feed.
+- The general reader calls no other line unreadable if it splits into a usable cell for each heading. The splitting is only tested, and so is which names, temperatures and times are usable. REVIEWS.md has a sound line that's refused.
+- Boats with different names are never merged. To save time, a line may reuse an earlier line's boat, species and state, but only if both begin with the very same bytes.
 - When the SIMD reader takes a line, its length, weight, temperature and age are what the general reader's parsers give for the line's last four cells, at any sale time.
 
 src/plain/ has its own proofs that it places each fish once, keeps the rules about boxes and adds up its totals.
 
 ## What's only tested or checked at run time
 The proofs stop at these, which are only tested:
-- **What a line says.** That's reading the rules, splitting the header or a line into cells, which characters a name may have, the values that the general reader's parsers give, and that the SIMD reader is only used for the usual columns. It's also that a line's head, and its last four cells, are split the same way whatever is in the rest of the line.
+- **What a line says.** That's reading the rules, splitting the header or a line into cells, which characters a name may have, the values that the general reader's parsers give, and that it takes each measurement from its own column. It's also the boat, species and weight that an unreadable line is listed with, that the SIMD reader is only used for the usual columns, and that a line's first three cells and its last four are split the same way whatever is in the rest of it.
 - **What a decided fish's values are.** That's reading and refusing the decisions, that the inspection list remembers a fish's state, length, temperature and age, and that each given cell replaces just its own.
 - **That a cut shows** when the last column is `caught_at` or an ignored one. Tests cut a log at every byte of a line, under each last column, by file and by pipe.
 - **That a repeated header is always skipped.** The proofs allow it to be, and allow that of no other line that isn't blank.
-- **Sharing out the work,** in src/input.stet and src/output.stet. That's cutting a pipe into parts, grading every part under the same rules and header, joining all their batches in order, and writing all the pieces in order.
+- **Sharing out the work,** in src/input.stet and src/output.stet. That's cutting a file or a pipe into parts that cover all of it, grading every part under the same rules and header, joining all their batches in order, and writing all the pieces in order.
 - **Where the outputs go,** that neither an input nor the report is replaced by the packing list, and the exit codes.
 - **The report's text,** the reasons that it gives for inspection, and the outcome that it gives for each decision.
 - **Which boat's and species' row of the totals** a fish is counted in, the Whole kg column before it's grouped, and the footnotes.
