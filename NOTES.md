@@ -1,7 +1,7 @@
 # Notes
 
 ## Open questions
-- Under `"sale_order": "landing"`, should a decision that changes a fish's boat move a boat's turn? A turn goes by the first fish that the landing totals count for the boat, and they count each fish as corrected. But that could renumber lots that are already labeled, against rule 8. So the ordinary lots go by the totals without decisions, and only the late lots by the corrected ones. After such a decision, the two lists may have the same boats in different orders.
+None.
 
 ## Rules that must always hold
 1. Every fish ends up in exactly one lot, ordinary or late, or on the inspection list, even if its line is damaged. A repeated header is no fish.
@@ -22,7 +22,7 @@
 - A lot is all of one boat's like fish, in as many boxes as they need. Those that the inspector clears make a second, late lot.
 - Boxes are filled in the log's order, and one is closed as soon as the next fish doesn't fit. A fish that's heavier than a box gets its own.
 - Lots are numbered by boat, then by the rules' order of species, whole before gutted, size and freshness. Boats go by name in byte order, or under `"sale_order": "landing"` by the line of their first fish, in a lot or on the inspection list.
-- For the late lots' turns, a fish whose boat is corrected counts only for its new boat, even if it's condemned or stays on the inspection list.
+- The catalog goes by the turns without decisions, and the late lots by the corrected turns. For those, a fish whose boat is corrected counts only for its new boat, even if it's condemned or stays on the inspection list.
 - A `sale_order` of `null` is refused, and isn't taken as left out.
 - Boats and species are matched exactly, case included, once the spaces around them are dropped. That includes no-break spaces and the rest of Unicode's.
 - Names that only look alike are different boats, as when an accent is typed as one character or as two, or a name has a stray invisible character.
