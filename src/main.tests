@@ -502,6 +502,32 @@ test "faulty decisions give no report, and leave the packing list as it was" wit
   })
 }
 
+test "a second file of decisions doesn't sell a fish that the first condemns" with scenarios {
+  with_tool(() => {
+    write_file("first.csv", "line,action\n6,condemn\n")
+    write_file("second.csv", "line,action,freshness\n6,pass,B\n")
+    outcome = run_command("{usual_options} --decisions first.csv --decisions second.csv catch.csv")
+    expect outcome is CommandResult { exit_code: 2, stdout: "", .. }
+    expect outcome.stderr.contains("--decisions was given twice")
+  })
+}
+
+test "no option may be repeated, even with the same value" with scenarios {
+  (option, value) = each(
+    ("--rules", "rules.json"),
+    ("--at", samples.sale_time_text),
+    ("--decisions", "decisions.csv"),
+    ("--packing-list", "boxes.csv"),
+  )
+  again = "{option}{each(" ", "=")}{value}"
+  with_tool(() => {
+    write_file("decisions.csv", samples.demo_decisions)
+    outcome = run_command("{deciding} --packing-list boxes.csv catch.csv {again}")
+    expect outcome is CommandResult { exit_code: 2, stdout: "", .. }
+    expect outcome.stderr.contains("{option} was given twice") and read_file("boxes.csv") is none
+  })
+}
+
 test "the packing list never replaces the decisions" with scenarios {
   with_tool(() => {
     write_file("decisions.csv", samples.demo_decisions)
