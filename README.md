@@ -5,7 +5,7 @@ Grades a night's catch by size and freshness, boxes each boat's like fish into l
     stet build -o tmp/fishlots
     tmp/fishlots --rules demo/rules.json --at 2027-01-07T06:00:00+01:00 demo/catch.csv
 
-That prints [demo/report.txt](demo/report.txt), and exits with 1 because two of the demo's lines can't be graded. `--at` is when the sale opens, and ages are measured up to then. With no log named, it reads standard input. `--packing-list FILE` also saves a CSV with each fish's lot and box, and `--decisions FILE` sells the fish that the inspector clears. A fish is known by its line number in the log.
+That prints [demo/report.txt](demo/report.txt), and exits with 1 because two of the demo's lines can't be graded. `--at` is when the sale opens, and ages are measured up to then. With no log named, it reads standard input. `--packing-list FILE` also saves a CSV with each fish's lot and box, and `--decisions FILE` sells the fish that the inspector clears. No option may be given twice, even with the same value. A fish is known by its line number in the log.
 
 | Exit code | Meaning |
 |-|-|

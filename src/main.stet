@@ -111,7 +111,7 @@ fn report_error(exit_code: u8, message: Str) -> u8 {
 }
 
 fn main() -> u8 {
-  options = cli.read<Options>("fishlots") catch e { return cli.report(e) }
+  options = cli.read<Options>("fishlots", reject_repeats: true) catch e { return cli.report(e) }
   run(options) catch failure {
     return match failure {
       :unreadable_lines(message) => report_error(1, message)
