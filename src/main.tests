@@ -143,6 +143,35 @@ test "a log that ends inside a boat's name doesn't credit another boat" with sce
   })
 }
 
+const one_cod = "Havbris,COD,whole,720,3600,1,2027-01-06T22:10:00Z"
+
+const one_cod_report = """
+  SALE CATALOG for 2027-01-07T05:00:00Z
+  Lot  Boat     Species           State  Size  Freshness  Boxes  Fish  Landed kg
+    1  Havbris  COD Atlantic cod  whole  3     E              1     1      3.600
+
+  INSPECTION LIST
+  (none)
+
+  LANDING TOTALS BY BOAT
+  Boat     Species  Fish  In lots kg  Inspection kg  Landed kg  Whole kg
+  Havbris  COD         1       3.600          0.000      3.600     3.600
+
+  LANDING TOTALS BY SPECIES
+  Species  Fish  In lots kg  Inspection kg  Landed kg  Whole kg
+  COD         1       3.600          0.000      3.600     3.600
+  Total       1       3.600          0.000      3.600     3.600
+
+  """
+
+test "a CR LF log that lacks only its last line feed sells its last fish" with scenarios {
+  with_tool(() => {
+    write_file("log.csv", "{header}\r\n{one_cod}\r")
+    expect run_command("{usual_options} log.csv")
+      == CommandResult { exit_code: 0, stdout: one_cod_report }
+  })
+}
+
 test "two logs that were joined have just their own fish" with scenarios {
   with_tool(() => {
     expect run_command(usual_options, input: demo_log + demo_log)
