@@ -58,6 +58,24 @@ test "under any header, no fish is sold another way because its line was cut off
   expect_safe_cuts(headings, logs.line_under(headings, logs.any_cells(edit rng, 30)) + "\n")
 }
 
+test "under any header, a CR at the very end changes nothing, wherever the log ends" (seed: u32) {
+  var rng = random.new(seed)
+  headings = logs.any_headings(edit rng)
+  var log = logs.respell(edit rng, headings).into_bytes()
+  for _ in 0..4 {
+    expect outputs_of(concat([log, "\r"])) == outputs_of(log)
+
+    line = logs.damage(edit rng, 3, logs.line_under(headings, logs.any_cells(edit rng, 30)))
+    log = concat([log, "\r\n", line.strip_suffix("\r") else line])
+  }
+}
+
+test "only one CR is part of a line's ending" {
+  ending = each("\r\r", "\r\r\n")
+  expect outputs_of("{header}\r\n{sound_line}{ending}") == outputs_of("{header}\njunk\n")
+  expect outputs_of(header + ending) fails HeaderError.not_csv
+}
+
 test "a file that becomes shorter while it's read gives no night" {
   log = "{header}\n{sound_line}\n"
   io.save("log.csv", log)
