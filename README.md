@@ -29,7 +29,7 @@ It's UTF-8 CSV, with a header and then one fish on each line, like [demo/catch.c
 Logs with the same header can be joined. A later line whose cells equal the header's, in the same order, once quotes, surrounding spaces and a byte-order mark are dropped, is skipped like a blank line, even if it's last and has no line feed. It still takes up a line number. A header in another order is a fish for inspection, as is a line of bare commas.
 
 Take care with these:
-- **The last line may need its line feed,** since a log that was cut off looks like one that only lacks it. If the last column is `boat`, `species`, `state`, `length_mm`, `weight_g` or `temp_c`, a last fish with no line feed is a `damaged line`, even if it's complete. It goes to inspection with no cell trusted, and the exit code is 1. If the last column is `caught_at` or an ignored one, no line feed is needed.
+- **The last line may need its line feed,** since a log that was cut off looks like one that only lacks it. If the last column is `boat`, `species`, `state`, `length_mm`, `weight_g` or `temp_c`, a last fish with no line feed is a `damaged line`, even if it's complete. It goes to inspection with no cell trusted, and the exit code is 1. If the last column is `caught_at` or an ignored one, no line feed is needed. One CR at the very end of a log is ignored, even straight after the header, but doesn't count as a line feed.
 - **One cut goes unnoticed** if the last column is `caught_at` or an ignored one: a cut that drops the very thing that made the line damaged. Under `…,temp_c,belt`, the line `…,2,5,3` has a decimal comma, so it has a cell too many and is inspected. Cut to `…,2,5`, it can't be told from a sound line, and is sold at 2 °C.
 - **Names that only look alike are different boats,** with their own lots and totals. An accent that's typed as one character or as two makes two boats, and so does a stray invisible character.
 - **An offset needs its minutes.** `+01:00` and `+0100` work, but a conveyor that writes `+01` has all its fish sent to inspection.
@@ -141,7 +141,7 @@ Reading:
 - Each line that's read gives one fish, with its own line number, unless it's blank or repeats the header.
 - Each column is the one whose heading is exactly its name, and a header that's valid CSV is refused only if it lacks a name or repeats one. The general reader takes a state only from a cell that's exactly `whole` or `gutted`.
 - A last fish with no line feed is a damaged line, and isn't sold, if the last column is one of the six that need a line feed.
-- The general reader calls no other line unreadable if it splits into a usable cell for each heading. The splitting is only tested, and so is which names, temperatures and times are usable. REVIEWS.md has a sound line that's refused.
+- The general reader calls no other line unreadable if it splits into a usable cell for each heading. The splitting is only tested, and so is which names, temperatures and times are usable.
 - Boats with different names are never merged. To save time, a line may reuse an earlier line's boat, species and state, but only if both begin with the very same bytes.
 - When the SIMD reader takes a line, its length, weight, temperature and age are what the general reader's parsers give for the line's last four cells, at any sale time.
 

@@ -20,14 +20,12 @@ pub type Column = boat | species | state | length_mm | weight_g | temp_c | caugh
 
 pub data Header { cells: List<Text> }
 
-// A log may end between its last line's CR and LF.
 pub fn Header.is_repeated_by(self, whole_line: [u8]) -> Bool {
   // The claims on a night apply this to lines that the code never gave it.
   claim never panics
   claim terminates
 
-  unended = whole_line.strip_suffix("\n") else whole_line
-  split_cells(unended.strip_suffix("\r") else unended, @cells.size) == @cells
+  split_cells(windows.without_ending(whole_line), @cells.size) == @cells
 }
 
 pub type HeaderError = absent | not_csv | missing(Column) | repeated(Column)

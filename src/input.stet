@@ -6,6 +6,7 @@ import ./conveyor { HeaderError, Reader }
 import ./night { Ledger, Night }
 import ./parts { Fetches }
 import ./rules { Rules }
+import ./windows
 
 // A part has about as many lines as a batch can hold, unless that would leave cores idle.
 const most_part_bytes = 4_000_000
@@ -32,7 +33,8 @@ pub fn read_night(path: Path?, auction: Rules, sale_time: Moment) -> Night {
 }
 
 fn read_header(edit log: io.Reader, auction: Rules, sale_time: Moment) -> Reader {
-  Reader(log.read_line() else fail HeaderError.absent, auction, sale_time)
+  line = log.read_until('\n') else fail HeaderError.absent
+  Reader(windows.without_ending(line.strip_prefix("\u{feff}") else line), auction, sale_time)
 }
 
 fn add_batches(edit ledger: Ledger, take batches: List<Batch>) {

@@ -2,6 +2,7 @@ import ./auctions
 import ./conveyor { Reader }
 import ./logs
 import ./nights
+import ./plain/landing
 import ./samples { demo_rules, header, sale_time }
 import ./sorter { Sorter }
 
@@ -26,7 +27,7 @@ test "the inspection list keeps all that each fish's line said" (seed: u32, coun
   var reader = Reader(header, demo_rules(), sale_time())
   for at, batch in joined.batches {
     for fish in batch.held {
-      text = lines[batch.first_line + fish.line - first_fish_line]
+      text = landing.text_of(lines[batch.first_line + fish.line - first_fish_line])
       expect joined.facts_of(at, fish) == read_facts(edit reader, text)
     }
   }

@@ -46,9 +46,9 @@ pub fn Window.line(self, number: Size) -> [u8] {
   @bytes[Int(@ends[number]) + 1..Int(@ends[number + 1]) + 1]
 }
 
-// Drops a line's LF or CR LF.
+// Drops a line's LF or CR LF, or just its CR if the log ends between the two.
 pub fn without_ending(line: [u8]) -> [u8] {
-  text = line.strip_suffix("\n") else return line
+  text = line.strip_suffix("\n") else line
   text.strip_suffix("\r") else text
 }
 

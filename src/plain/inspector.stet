@@ -19,7 +19,8 @@ pub fn decide(take night: Landing, header: [u8], lines: [List<u8>], file: [u8]) 
   for held in night.inspection_list() {
     decision = decisions.get(held.line) else continue
     is_damaged = held.cause is :misread(misread) and misread.faults == [:damaged_line]
-    var cells: Row = if is_damaged { Map() } else { row_under(header, lines[held.line - 2]) }
+    logged = landing.text_of(lines[held.line - 2])
+    var cells: Row = if is_damaged { Map() } else { row_under(header, logged) }
     for heading, cell in decision { cells[heading] = cell }
 
     // Any that can be read will do.

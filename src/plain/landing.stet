@@ -30,17 +30,21 @@ pub fn Intake.new(header: [u8], auction: Rules, sale_time: Moment) -> Intake {
 // The line has its LF or CR LF, unless it's the log's last.
 pub fn Intake.add_line(edit self, line: [u8]) {
   @line += 1
-  text = line.lines().first() else line
+  text = text_of(line)
   unmarked = text.strip_prefix("\u{feff}") else text
   if unmarked.trim().is_empty() { return }
 
-  ending_size = Int(line.ends_with("\r"))  // The log may end between a CR and its LF.
-  if conveyor.split_cells(text[..text.size - ending_size]) == @reader.header.cells { return }
+  if conveyor.split_cells(text) == @reader.header.cells { return }
 
   needs_line_feed = @reader.header.cells.last()
     is some("boat" | "species" | "state" | "length_mm" | "weight_g" | "temp_c")
   may_be_cut = needs_line_feed and line.last() != '\n'
   @grader.add(if may_be_cut { conveyor.damaged(@line) } else { @reader.read(@line, text) })
+}
+
+// The line without its ending. The log may end between a CR and its LF.
+pub fn text_of(line: [u8]) -> [u8] {
+  line.strip_suffix("\r\n") else line.strip_suffix("\n") else line.strip_suffix("\r") else line
 }
 
 pub fn Intake.finish(take self) -> Landing {
