@@ -215,6 +215,27 @@ test "a repeated header is skipped however it's written, and keeps its line numb
   })
 }
 
+fn different_header(log: Str, line: Int) -> CommandResult {
+  refusal("{log}: line {line} is a header that differs from the first")
+}
+
+test "a log isn't sold if it has another joined on, with swapped columns" with scenarios {
+  log = """
+    {header}
+    {one_cod}
+    boat,species,state,weight_g,length_mm,temp_c,caught_at
+    Silver Darling,MAC,whole,401,355,0.6,2027-01-06T22:10:00Z
+
+    """
+  command = "{usual_options} --packing-list boxes.csv"
+  with_tool(() => {
+    write_file("log.csv", log)
+    expect run_command("{command} log.csv") == different_header("log.csv", 3)
+    expect run_command(command, input: log) == different_header("standard input", 3)
+    expect read_file("boxes.csv") is none
+  })
+}
+
 test "bare commas, and a header in another order, are fish for inspection" with scenarios {
   log = """
     boat,species,state,length_mm,weight_g,temp_c,caught_at,belt
