@@ -158,6 +158,21 @@ pub fn any_headings(edit rng: Rng) -> List<Text> {
   headings
 }
 
+// Returns the cells of a line that has the seven names, and doesn't repeat these headings.
+pub fn other_headings(edit rng: Rng, headings: [Text]) -> List<Text> {
+  var cells = copy headings
+  while cells == headings {
+    match rng.below(4) {
+      0 => cells.swap(rng.below(cells.size), rng.below(cells.size))
+      1 => cells.insert(rng.below(cells.size + 1), pick(edit rng, ["", "boat", `a, "b"`]))
+      2 => cells.retain(name => usual_headings().has(name))
+      else => cells = any_headings(edit rng)
+    }
+  }
+
+  cells
+}
+
 // Words that a lax comparison could take for this one.
 pub fn near_misses(word: Str) -> List<Text> {
   var words: List<Text> = [

@@ -1,4 +1,5 @@
 // These tests run the real main on a simulated machine.
+import random
 import server/scenarios {
   CommandResult, check_all_or_nothing, read_file, run_command, start_command, write_file,
 }
@@ -233,6 +234,39 @@ test "a log isn't sold if it has another joined on, with swapped columns" with s
     expect run_command("{command} log.csv") == different_header("log.csv", 3)
     expect run_command(command, input: log) == different_header("standard input", 3)
     expect read_file("boxes.csv") is none
+  })
+}
+
+test "under any header, the first one that differs is refused, wherever it is" (seed: u32)
+    with scenarios {
+  var rng = random.new(seed)
+  headings = if rng.below(2) == 0 { logs.usual_headings() } else { logs.any_headings(edit rng) }
+  var lines: List<Text> = [logs.respell(edit rng, headings)], different_lines = List<Int>()
+  while different_lines.size < 2 {
+    kind = rng.below(8)
+    lines.push(match kind {
+      0 => logs.respell(edit rng, logs.other_headings(edit rng, headings))
+      1 => logs.respell(edit rng, headings)
+      2 => ""
+      else => logs.line_under(headings, logs.any_cells(edit rng, 20))
+    })
+
+    if kind == 0 { different_lines.push(lines.size) }
+  }
+
+  log = lines.map(line => line + ["\n", "\r\n"][rng.below(2)]).join("")
+  with_tool(() => {
+    write_file("log.csv", log)
+    expect run_command("{usual_options} log.csv") == different_header("log.csv", different_lines[0])
+    expect run_command(usual_options, input: log)
+      == different_header("standard input", different_lines[0])
+  })
+}
+
+test "a line with the seven names is refused even if it's a sound fish too" with scenarios {
+  input = "{header},a,b,c,d,e,f,g\n{one_cod},,,,,,,\n{one_cod},{header}\n"
+  with_tool(() => {
+    expect run_command(usual_options, input: input) == different_header("standard input", 3)
   })
 }
 

@@ -31,3 +31,23 @@ done
 grep -q '^exit 1$' damaged.txt
 { cat joined.csv; printf Havbris,COD,whole,700,3400,2027-01-06T22:10:00Z,1; } > cut.csv
 expect_same cut.csv damaged.txt
+
+expect_refusal() {
+  message="fishlots: $1: line $2 is a header that differs from the first"
+  shift 2
+  code=0
+  "$PROGRAM" --rules "$demo/rules.json" --at 2027-01-07T06:00:00+01:00 "$@" > out.txt 2>&1 || code=$?
+  [ "$code $(cat out.txt)" = "2 $message" ] || { echo "expected: $message"; exit 1; }
+}
+
+# From this line on, every 30,000th is a different header. The blank lines fill several batches in
+# one part.
+{ cat usual.csv; awk 'BEGIN { while (n++ < 200000) print "" }'; } > long.csv
+for line in 2 5000 65537 90000 170000 290000; do
+  awk -v first=$line '
+    NR >= first && (NR - first) % 30000 == 0 { $0 = "boat,species,state,weight_g,length_mm,temp_c,caught_at" }
+    { print }
+  ' long.csv > mixed.csv
+  expect_refusal mixed.csv $line mixed.csv
+  cat mixed.csv | expect_refusal "standard input" $line
+done
