@@ -15,6 +15,7 @@ None.
 9. No decision sells a fish that's condemned, below every size band, or of a weight that doesn't suit its length.
 10. The sale order changes only a lot's number and place. Its fish, boxes and weight are the same in either order.
 11. Lot numbers run from 1 with no gap or repeat, and each names the same lot in the report and in the packing list.
+12. A log with a different header is refused wherever that falls, by file or by pipe, unless it's a last line with no line feed.
 
 ## Other rules
 - Size bands go by whole weight, so a fish gets the same size whether or not it was gutted. A band can ask for a length too.
@@ -32,6 +33,7 @@ None.
 - A catch time's offset needs its minutes, as in `+05:30` or `+0530`, since `+05` may have been cut short. Times are read to the microsecond.
 - The header is the first line. Later blank lines and repeated headers are skipped, and every other line is one fish, even if it repeats another fish. A quoted cell can't span lines.
 - A repeated header that's cut short, or has a space outside a cell's quotes, is a fish for inspection.
+- A line that isn't valid CSV has no cells, so it's never a different header. A line with the seven names is one even if its other cells make a sound fish.
 - No cell is trusted in a line that has broken quotes or the wrong number of cells, not even its weight.
 - Fish on the inspection list count in the landing totals. One with no usable weight adds none, and one that can't be converted adds its landed weight as its whole weight. A footnote counts each, even if the fish is condemned.
 - Whole weights are rounded for each fish, with half a gram going up. Ages are rounded up to a second.

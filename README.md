@@ -26,9 +26,12 @@ It's UTF-8 CSV, with a header and then one fish on each line, like [demo/catch.c
 | `temp_c` | Degrees Celsius, to at most three decimal places |
 | `caught_at` | An RFC 3339 time, such as `2027-01-06T23:10:00+01:00` |
 
-Logs with the same header can be joined. A later line whose cells equal the header's, in the same order, once quotes, surrounding spaces and a byte-order mark are dropped, is skipped like a blank line, even if it's last and has no line feed. It still takes up a line number. A header in another order is a fish for inspection, as is a line of bare commas.
+Logs with the same header can be joined. A later line whose cells equal the header's, in the same order, once quotes, surrounding spaces and a byte-order mark are dropped, is skipped like a blank line, even if it's last and has no line feed. It still takes up a line number. A line of bare commas is a fish for inspection.
+
+Any other line that has all seven names among its cells is a different header. The log is then refused, and the message gives the first such line. A last line with no line feed is exempt, since it may be a header that was cut off, and is taken for a fish.
 
 Take care with these:
+- **A log must end in a line feed before anything is added to it.** Otherwise two lines run together, and a header there goes unseen, so the fish after it may be sold by the wrong columns.
 - **The last line may need its line feed,** since a log that was cut off looks like one that only lacks it. If the last column is `boat`, `species`, `state`, `length_mm`, `weight_g` or `temp_c`, a last fish with no line feed is a `damaged line`, even if it's complete. It goes to inspection with no cell trusted, and the exit code is 1. If the last column is `caught_at` or an ignored one, no line feed is needed. One CR at the very end of a log is ignored, even straight after the header, but doesn't count as a line feed.
 - **One cut goes unnoticed** if the last column is `caught_at` or an ignored one: a cut that drops the very thing that made the line damaged. Under `…,temp_c,belt`, the line `…,2,5,3` has a decimal comma, so it has a cell too many and is inspected. Cut to `…,2,5`, it can't be told from a sound line, and is sold at 2 °C.
 - **Names that only look alike are different boats,** with their own lots and totals. An accent that's typed as one character or as two makes two boats, and so does a stray invisible character.

@@ -12,6 +12,7 @@ pub const max_lines = 65_535
 
 pub type Batch {
   pub readonly line_count: Size,
+  pub readonly different_header: Size?,  // The first such line, for which the log is refused.
   pub readonly boats: List<Text>,
   pub readonly codes: List<Text>,  // The rules' species come first.
   pub readonly sorted: Sorted,
@@ -29,6 +30,7 @@ pub type Batch {
 
 pub fn Batch.new(
   line_count: Size,
+  different_header: Size?,
   take boats: List<Text>,
   take codes: List<Text>,
   take sorted: Sorted,
@@ -42,7 +44,7 @@ pub fn Batch.new(
   proved require sorted.has_just(read, labels_of(sorted.groups, boats, codes))
   claim result.header == header and result.lines == lines and result.read == read
 
-  Batch { line_count, boats, codes, sorted, header, lines, read }
+  Batch { line_count, different_header, boats, codes, sorted, header, lines, read }
 }
 
 pub fn Batch.into_sorted(take self) -> Sorted {

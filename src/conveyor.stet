@@ -28,7 +28,17 @@ pub fn Header.is_repeated_by(self, whole_line: [u8]) -> Bool {
   split_cells(windows.without_ending(whole_line), @cells.size) == @cells
 }
 
-pub type HeaderError = absent | not_csv | missing(Column) | repeated(Column)
+// Whether the line is a different header. One with no line feed may be this one, cut short.
+pub fn Header.is_contradicted_by(self, whole_line: [u8]) -> Bool {
+  whole_line.ends_with("\n")
+    and whole_line.contains(Column.caught_at.name)  // So few lines have to be split.
+    and split_cells(windows.without_ending(whole_line)) is some(cells)
+    and cells != @cells
+    and Column.all.all(column => cells.any(cell => cell == column.name))
+}
+
+// `different` has the line number of a later header.
+pub type HeaderError = absent | not_csv | missing(Column) | repeated(Column) | different(Int)
 
 pub HeaderError is Shown {
   fn text(self) -> Text {
@@ -37,6 +47,7 @@ pub HeaderError is Shown {
       :not_csv => "the header isn't valid CSV"
       :missing(column) => "the header has no column named {column.name}"
       :repeated(column) => "the header has more than one column named {column.name}"
+      :different(line) => "line {line} is a header that differs from the first"
     }
   }
 }

@@ -38,7 +38,10 @@ fn read_header(edit log: io.Reader, auction: Rules, sale_time: Moment) -> Reader
 }
 
 fn add_batches(edit ledger: Ledger, take batches: List<Batch>) {
-  for batch in take batches { ledger.add(batch) }
+  for batch in take batches {
+    if batch.different_header is some(line) { fail HeaderError.different(ledger.next_line + line) }
+    ledger.add(batch)
+  }
 }
 
 // Each core reads its own parts, since copying them from the system takes as long as grading them.

@@ -270,43 +270,50 @@ test "a line with the seven names is refused even if it's a sound fish too" with
   })
 }
 
-test "bare commas, and a header in another order, are fish for inspection" with scenarios {
+test "a header in another order is refused, even after bare commas" with scenarios {
   log = """
     boat,species,state,length_mm,weight_g,temp_c,caught_at,belt
     ,,,,,,,
     species,boat,state,length_mm,weight_g,temp_c,caught_at,belt
     Havbris,COD,whole,700,3400,1,2027-01-06T22:10:00Z,2
     """
+  with_tool(() => {
+    write_file("log.csv", log)
+    expect run_command("{usual_options} log.csv") == different_header("log.csv", 3)
+  })
+}
+
+test "bare commas, and a header that may have been cut, are fish for inspection" with scenarios {
+  input = "{header},belt\n,,,,,,,\n{one_cod},2\n{header},be{each("", "\r")}"
   reasons = "species not in the rules; not marked whole or gutted; unusable length; "
     + "unusable weight; unusable temperature; unusable catch time"
   report = """
     SALE CATALOG for 2027-01-07T05:00:00Z
     Lot  Boat     Species           State  Size  Freshness  Boxes  Fish  Landed kg
-      1  Havbris  COD Atlantic cod  whole  3     E              1     1      3.400
+      1  Havbris  COD Atlantic cod  whole  3     E              1     1      3.600
 
     INSPECTION LIST
-    Line  Boat     Species  Landed kg  Reason
-       2  ?        ?                ?  unusable boat name; {reasons}
-       3  species  boat             ?  {reasons}
+    Line  Boat  Species  Landed kg  Reason
+       2  ?     ?                ?  unusable boat name; {reasons}
+       4  boat  species          ?  {reasons}
 
     LANDING TOTALS BY BOAT
     Boat     Species  Fish  In lots kg  Inspection kg  Landed kg  Whole kg
     ?        ?           1       0.000          0.000      0.000     0.000
-    Havbris  COD         1       3.400          0.000      3.400     3.400
-    species  boat        1       0.000          0.000      0.000     0.000
+    Havbris  COD         1       3.600          0.000      3.600     3.600
+    boat     species     1       0.000          0.000      0.000     0.000
 
     LANDING TOTALS BY SPECIES
     Species  Fish  In lots kg  Inspection kg  Landed kg  Whole kg
     ?           1       0.000          0.000      0.000     0.000
-    COD         1       3.400          0.000      3.400     3.400
-    boat        1       0.000          0.000      0.000     0.000
-    Total       3       3.400          0.000      3.400     3.400
+    COD         1       3.600          0.000      3.600     3.600
+    species     1       0.000          0.000      0.000     0.000
+    Total       3       3.600          0.000      3.600     3.600
     The weights leave out 2 fish with no usable weight.
 
     """
   with_tool(() => {
-    write_file("log.csv", log)
-    expect run_command("{usual_options} log.csv") == ungraded(report, "2 lines")
+    expect run_command(usual_options, input: input) == ungraded(report, "2 lines")
   })
 }
 

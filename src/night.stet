@@ -89,7 +89,7 @@ pub type Ledger {
   accounts: Accounts,
   batches: List<Kept> = [],
   arrivals: List<Arrival> = [],
-  next_line: Int = first_fish_line,
+  pub readonly next_line: Int = first_fish_line,
   pub readonly first_lot: Size = 1,
   earlier_turns: Turns = Turns.new(),  // from the fish in the lots before that one
   headers: ProofOnly<List<Header>> = proof_only([]),

@@ -33,7 +33,10 @@ fn expect_plain_outputs(
       (at, edit into) => { into.copy_from(log[at..at + into.size]) },
     )
 
-    for batch in grade_text(reader, log[first..last]) { joined.add(batch) }
+    for batch in grade_text(reader, log[first..last]) {
+      expect batch.different_header is none
+      joined.add(batch)
+    }
   }
 
   expect nights.outputs(joined.finish(auction.sale_time, piece_rows))
@@ -89,7 +92,7 @@ test "a repeated header is as good as a blank line, wherever it is" (seed: u32, 
   expect_plain_outputs(joined, 500, first_line)
 }
 
-test "a line that only nearly repeats the header is a fish" {
+test "a line that only nearly repeats the header is a fish, unless it has all seven names" {
   headings = logs.usual_headings() + ["belt"]
   var lines: List<List<Text>> = [
     headings + [""],
@@ -106,8 +109,20 @@ test "a line that only nearly repeats the header is a fish" {
     }
   }
 
-  body = lines.map(cells => cells.join(",") + "\n").join("")
-  expect outputs_of(body, headings.join(",")).1.count("\ninspection,") == lines.size
+  var fish = List<Text>()
+  for cells in lines {
+    line = cells.join(",") + "\n"
+    if logs.usual_headings().all(name => cells.has(name)) {
+      reader = Reader(headings.join(","), demo_auction().rules, demo_auction().sale_time)
+      expect grade_text(reader, line).map(batch => batch.different_header) == [0]
+      expect nights.plain_night([line.bytes], headings.join(",")) fails :different(2)
+    } else {
+      fish.push(line)
+    }
+  }
+
+  expect outputs_of(fish.join(""), headings.join(",")).1.count("\ninspection,") == fish.size
+  expect_plain_outputs(fish.join(""), 1 << 20, headings.join(","))
 }
 
 test "a part may be cut at any byte of a line" {

@@ -19,6 +19,7 @@ import ./windows { Window }
 pub type Sorter {
   pub readonly reader: Reader,
   pub readonly line_count: Size = 0,
+  different_header: Size? = none,  // the line of the first one
   codes: Names,
   group_ids: Map<(u16, u32, State), u16> = Map(),
   waiting: List<Waiting>,  // by species
@@ -280,6 +281,10 @@ fn Sorter.read_line(edit self, whole_line: [u8]) -> Meaning? {
     last Reader.read_line returned Entry.misread(given)
   }
 
+  if @different_header is none and @reader.header.is_contradicted_by(whole_line) {
+    @different_header = @line_count
+  }
+
   is_blank = conveyor.is_blank(windows.without_ending(whole_line))
   match if is_blank { none } else { @reader.read_line(@line_count, whole_line) } {
     some(:measured(fish)) => return @add_measured(fish, proof_only(whole_line))
@@ -471,13 +476,14 @@ pub fn Sorter.finish(take self) -> Batch {
 
   proof lines_differ(done)
   (line_count, boats, codes) = (last.line_count, last.reader.boats.list(), last.codes.list())
-  Sorter { piles, .. } = take last
+  Sorter { piles, different_header, .. } = take last
   sorted = piles.finish()
   prove batches.labels_of(sorted.groups, boats, codes) == done.labels
   prove done.read == done.due.map(each => each.landed(done.labels))
   proof batches.labels_keep_the_fish(sorted, done.due, done.labels)
   Batch(
     line_count,
+    different_header,
     boats,
     codes,
     sorted,

@@ -1,6 +1,6 @@
 // Turns the conveyor's log into the night's result, with names for its ids, in the order to print.
 // This folder is the plain version. Tests compare the command with it, so change a rule here first.
-import /src/conveyor { BoatId, Reader }
+import /src/conveyor { BoatId, HeaderError, Reader }
 import /src/grading { State }
 import ./lots { Kind, Lot }
 import /src/rules { Rules }
@@ -34,7 +34,13 @@ pub fn Intake.add_line(edit self, line: [u8]) {
   unmarked = text.strip_prefix("\u{feff}") else text
   if unmarked.trim().is_empty() { return }
 
-  if conveyor.split_cells(text) == @reader.header.cells { return }
+  cells = conveyor.split_cells(text) else []
+  if cells == @reader.header.cells { return }
+
+  names = ["boat", "species", "state", "length_mm", "weight_g", "temp_c", "caught_at"]
+  if line.last() == '\n' and names.all(name => cells.has(name)) {
+    fail HeaderError.different(@line)
+  }
 
   needs_line_feed = @reader.header.cells.last()
     is some("boat" | "species" | "state" | "length_mm" | "weight_g" | "temp_c")
