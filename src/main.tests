@@ -514,6 +514,20 @@ test "the packing list never replaces an input" with scenarios {
   })
 }
 
+fn not_a_packing_list(name: Str) -> CommandResult {
+  refusal("won't replace {name}: it isn't a packing list")
+}
+
+test "the packing list doesn't replace a piped log, or another night's" with scenarios {
+  log = "{header}\n{one_cod}\n"
+  with_tool(() => {
+    write_file("log.csv", log)
+    outcome = run_command("{usual_options} --packing-list log.csv", input: each(log, demo_log))
+    expect read_file("log.csv") == log
+    expect outcome == not_a_packing_list("log.csv")
+  })
+}
+
 test "whatever fails, the packing list is the old one or the new one" with scenarios {
   with_tool(() => {
     write_file("one.csv", "{header}\nAda,COD,whole,600,2000,1,2027-01-07T04:00:00Z\n")
