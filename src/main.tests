@@ -1,7 +1,9 @@
 // These tests run the real main on a simulated machine.
+import file_details
 import random
 import server/scenarios {
-  CommandResult, check_all_or_nothing, read_file, run_command, start_command, write_file,
+  CommandResult, check_all_or_nothing, main_host, read_file, read_file_bytes, run_command,
+  start_command, write_file,
 }
 import ./logs
 import ./nights
@@ -525,6 +527,40 @@ test "the packing list doesn't replace a piped log, or another night's" with sce
     outcome = run_command("{usual_options} --packing-list log.csv", input: each(log, demo_log))
     expect read_file("log.csv") == log
     expect outcome == not_a_packing_list("log.csv")
+  })
+}
+
+test "a file is replaced just if it's empty or begins as a packing list does" (
+  kept: u8,
+  rest: List<u8>,
+) with scenarios {
+  heading = "lot,box,line,weight_g\n"
+  contents = concat([heading.first_bytes(kept % 32), rest])
+  with_tool(() => {
+    write_file("boxes.csv", contents)
+    outcome = run_command("{usual_options} --packing-list boxes.csv", input: "{header}\n{one_cod}")
+    if contents.is_empty() or contents.starts_with(heading) {
+      expect outcome == CommandResult { exit_code: 0, stdout: one_cod_report }
+      expect read_file("boxes.csv") == "{heading}1,1,2,3600\n"
+    } else {
+      expect outcome == not_a_packing_list("boxes.csv") and read_file_bytes("boxes.csv") == contents
+    }
+  })
+}
+
+test "a file that can't be read isn't replaced" with scenarios {
+  contents = each("", samples.decided_list)
+  with_tool(() => {
+    write_file("boxes.csv", contents)
+    main_host().edit_disk((edit disk) => {
+      with Fs, Disk, FileInfo, FileControl = edit disk {
+        file_details.chmod("boxes.csv", 0x80) catch _ { panic("the file is there") }
+      }
+    })
+
+    expect run_command("{usual_options} --packing-list boxes.csv catch.csv")
+      == refusal("won't replace boxes.csv: access is denied")
+    expect read_file("boxes.csv") == contents
   })
 }
 
