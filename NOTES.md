@@ -16,6 +16,7 @@ None.
 10. The sale order changes only a lot's number and place. Its fish, boxes and weight are the same in either order.
 11. Lot numbers run from 1 with no gap or repeat, and each names the same lot in the report and in the packing list.
 12. A log with a different header is refused wherever that falls, by file or by pipe, unless it's a last line with no line feed.
+13. The packing list never replaces a file that holds something else.
 
 ## Other rules
 - Size bands go by whole weight, so a fish gets the same size whether or not it was gutted. A band can ask for a length too.
@@ -40,7 +41,8 @@ None.
 - The inspection list gives every unusable cell of a line, or if there's none, every check that the fish failed. A fish that's passed is never listed for its temperature or catch time, and a damaged line that's corrected or passed is listed for each cell that it still lacks.
 - The rules are refused if they have an unknown field, a repeated code or grade, a code with the replacement character U+FFFD, or a grade that an earlier one hides. A factor is from 1 to 20, hours are whole, and other decimals have at most three places.
 - A log may have the code `Total` or `?`, though the rules may not. Its fish goes to inspection, and is counted in a row with that label.
-- The packing list is saved whole or not at all, before the report is printed, and never over the rules, the log or the decisions, though an input that comes through a pipe can't be recognized. If it names the file that the report is going to, it's printed there first.
+- The packing list is saved whole or not at all, before the report is printed, and never over the rules, the log or the decisions. If it names the file that the report is going to, it's printed there first.
+- What the packing list's file holds is checked just before the save. `/dev/stderr` and `/dev/fd/2` count as devices even if they lead to a file, which is only added to. A name that can't be looked up is a failure to write, with exit code 3.
 - The decisions' header is their first line that isn't blank. A repeated header there is refused like any other faulty row, and so is a row of bare commas.
 - A temperature or a catch time that a `pass` gives has to be usable, though it's then ignored.
 - In a note, as in a name, line and paragraph separators and marks that change the direction of text count as control characters.

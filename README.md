@@ -7,11 +7,13 @@ Grades a night's catch by size and freshness, boxes each boat's like fish into l
 
 That prints [demo/report.txt](demo/report.txt), and exits with 1 because two of the demo's lines can't be graded. `--at` is when the sale opens, and ages are measured up to then. With no log named, it reads standard input. `--packing-list FILE` also saves a CSV with each fish's lot and box, and `--decisions FILE` sells the fish that the inspector clears. No option may be given twice, even with the same value. A fish is known by its line number in the log.
 
+The packing list replaces an existing file, named directly or through a link, only if that's empty or begins with exactly `lot,box,line,weight_g` and a line feed. Any other file is refused, and so is an input or one that can't be read. The list can also go to a device, a pipe or the report's own file.
+
 | Exit code | Meaning |
 |-|-|
 | 0 | Every fish was graded, though some may need inspection |
 | 1 | The report is complete, but some lines on the inspection list couldn't be graded, and aren't condemned |
-| 2 | The options, the rules, the log or the decisions can't be used. There's no report, and the packing list is untouched |
+| 2 | The options, the rules, the log or the decisions can't be used, or the packing list's file mustn't be replaced. There's no report, and no file is changed |
 | 3 | The report or the packing list couldn't be written |
 
 ## The conveyor's log
@@ -36,7 +38,6 @@ Take care with these:
 - **One cut goes unnoticed** if the last column is `caught_at` or an ignored one: a cut that drops the very thing that made the line damaged. Under `…,temp_c,belt`, the line `…,2,5,3` has a decimal comma, so it has a cell too many and is inspected. Cut to `…,2,5`, it can't be told from a sound line, and is sold at 2 °C.
 - **Names that only look alike are different boats,** with their own lots and totals. An accent that's typed as one character or as two makes two boats, and so does a stray invisible character.
 - **An offset needs its minutes.** `+01:00` and `+0100` work, but a conveyor that writes `+01` has all its fish sent to inspection.
-- **The packing list can replace a log that came through a pipe.** `cat log.csv | fishlots … --packing-list log.csv` loses the log. Name the log, or use `< log.csv`, and that's refused.
 
 ## The auction's rules
 They're JSON, like [demo/rules.json](demo/rules.json), whose numbers are made up. Each species has a `code`, which can't be `Total` or `?`, a `name` and these:

@@ -67,6 +67,23 @@ fn is_an_input(path: Path, options: Options) -> Bool {
     or (options.decisions is some(file) and io.is_same_file(path, file.path()))
 }
 
+// Whether saving here would replace a file that's neither empty nor a packing list.
+fn holds_something_else(path: Path) -> Bool {
+  // Standard error is only added to, even if it's a file.
+  if path.display() is "/dev/stderr" | "/dev/fd/2" { return false }
+  if io.stat(path)?.kind != :file { return false }
+
+  file = io.open(path)
+  start = file.reader(max_bytes: packing.heading.size).read_all()
+  not start.is_empty() and start != packing.heading.bytes
+}
+
+fn check_replaceable(path: Path) {
+  refusal = "won't replace {path.display()}"
+  is_taken = holds_something_else(path) catch e { fail Failure.bad_input("{refusal}: {e.reason}") }
+  if is_taken { fail Failure.bad_input("{refusal}: it isn't a packing list") }
+}
+
 fn save_packing_list(sale: Sale, path: Path, options: Options) {
   if is_an_input(path, options) {
     fail Failure.bad_input("--packing-list is one of the inputs")
@@ -76,6 +93,7 @@ fn save_packing_list(sale: Sale, path: Path, options: Options) {
   if io.is_same_file(path, "/dev/stdout") {
     output.print(packing.pieces(sale), piece => packing.text(sale, piece))
   } else {
+    check_replaceable(path)
     output.save(path, packing.pieces(sale), piece => packing.text(sale, piece))
   }
 }

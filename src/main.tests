@@ -530,6 +530,16 @@ test "the packing list doesn't replace a piped log, or another night's" with sce
   })
 }
 
+test "an earlier packing list is replaced" with scenarios {
+  with_tool(() => {
+    write_file("log.csv", "{header}\n{one_cod}\n")
+    write_file("boxes.csv", "lot,box,line,weight_g\n1,1,8,9120\n")
+    expect run_command("{usual_options} --packing-list boxes.csv log.csv")
+      == CommandResult { exit_code: 0, stdout: one_cod_report }
+    expect read_file("boxes.csv") == "lot,box,line,weight_g\n1,1,2,3600\n"
+  })
+}
+
 test "a file is replaced just if it's empty or begins as a packing list does" (
   kept: u8,
   rest: List<u8>,
@@ -567,7 +577,7 @@ test "a file that can't be read isn't replaced" with scenarios {
 test "whatever fails, the packing list is the old one or the new one" with scenarios {
   with_tool(() => {
     write_file("one.csv", "{header}\nAda,COD,whole,600,2000,1,2027-01-07T04:00:00Z\n")
-    write_file("boxes.csv", "yesterday's list")
+    write_file("boxes.csv", "lot,box,line,weight_g\n1,1,8,9120\n")
     check_all_or_nothing("{usual_options} --packing-list boxes.csv one.csv")
   })
 }

@@ -14,7 +14,7 @@ data Portion { lot: Size, first_visit: u32, end_visit: u32, fish_count: Int, box
 
 pub type Piece = heading | lots(Round, List<Portion>) | inspection(Size)
 
-const heading = "lot,box,line,weight_g\n"
+pub const heading = "lot,box,line,weight_g\n"
 
 // Returns the list's pieces, in order.
 pub fn pieces(sale: Sale) -> List<Piece> {
