@@ -69,6 +69,55 @@ test "the inspection list gives every reason, and counts blank lines" with scena
   })
 }
 
+test "an unusable cell hides no age or temperature check that the fish fails" with scenarios {
+  input = """
+    boat,species,state,length_mm,weight_g,temp_c,caught_at
+    Havbris,COD,whole,720,3600,ERR,2026-12-20T22:10:00Z
+    Havbris,COD,whole,720,3600,ERR,2027-01-01T05:00:00Z
+    Havbris,COD,whole,720,3600,ERR,2027-01-01T04:59:59Z
+    Havbris,COD,whole,720,3600,6,
+    Havbris,COD,whole,720,3600,6.001,2027-01-08T00:00:00Z
+    ,COD,whole,720,3600,-18,2026-12-20T22:10:00Z
+    Havbris,COD,whole,720,,-1.5,2027-01-06T22:10:00Z
+    Havbris,COD,whole,720,100,ERR,ERR
+    Havbris,JOD,whole,380,910,25,2026-12-20T22:10:00Z
+
+    """
+  report = """
+    SALE CATALOG for 2027-01-07T05:00:00Z
+    (none)
+
+    INSPECTION LIST
+    Line  Boat     Species  Landed kg  Reason
+       2  Havbris  COD          3.600  unusable temperature; too old or warm (414.9 h, ? °C)
+       3  Havbris  COD          3.600  unusable temperature
+       4  Havbris  COD          3.600  unusable temperature; too old or warm (144.1 h, ? °C)
+       5  Havbris  COD          3.600  unusable catch time
+       6  Havbris  COD          3.600  caught after the sale opens; too old or warm (? h, 6.001 °C)
+       7  ?        COD          3.600  unusable boat name; too cold (-18 °C); too old or warm (414.9 h, -18 °C)
+       8  Havbris  COD              ?  unusable weight
+       9  Havbris  COD          0.100  unusable temperature; unusable catch time
+      10  Havbris  JOD          0.910  species not in the rules
+
+    LANDING TOTALS BY BOAT
+    Boat     Species  Fish  In lots kg  Inspection kg  Landed kg  Whole kg
+    ?        COD         1       0.000          3.600      3.600     3.600
+    Havbris  COD         7       0.000         18.100     18.100    18.100
+    Havbris  JOD         1       0.000          0.910      0.910     0.910
+
+    LANDING TOTALS BY SPECIES
+    Species  Fish  In lots kg  Inspection kg  Landed kg  Whole kg
+    COD         8       0.000         21.700     21.700    21.700
+    JOD         1       0.000          0.910      0.910     0.910
+    Total       9       0.000         22.610     22.610    22.610
+    The weights leave out 1 fish with no usable weight.
+
+    """
+  with_tool(() => {
+    expect run_command(usual_options, input: input) == ungraded(report, "9 lines")
+  })
+}
+
 test "a log that ends inside a time's offset doesn't make its last fish fresher" with scenarios {
   // The fish is 24 h 20 min old, so it's past grade E. At +05 it would be half an hour younger.
   input = "{header}\nAda,COD,whole,600,2000,1,2027-01-06T10:10:00+05:30".trim_suffix(":30")
@@ -803,6 +852,69 @@ test "a fish that still fails stays listed, with its new values and reasons" wit
     write_file("catch.csv", log)
     write_file("decisions.csv", file)
     expect run_command("{deciding} catch.csv") == CommandResult { exit_code: 0, stdout: report }
+  })
+}
+
+test "of the decided fish with unusable cells, only the corrected show failed checks"
+    with scenarios {
+  input = """
+    boat,species,state,length_mm,weight_g,temp_c,caught_at
+    Havbris,COD,whole,,3600,ERR,2026-12-20T22:10:00Z
+    Havbris,COD,whole,,3600,ERR,2026-12-20T22:10:00Z
+    Havbris,COD,whole,,3600,ERR,2026-12-20T22:10:00Z
+    Havbris,COD,whole,,3600,ERR,2026-12-20T22:10:00Z
+    Havbris,COD,whole,,3600,ERR,2026-12-20T22:10:00Z
+    Havbris,COD
+
+    """
+  file = """
+    line,action,species,temp_c,caught_at,freshness
+    2,correct,,1,,
+    3,correct,,,2027-01-06T22:10:00Z,
+    4,pass,,,,B
+    5,condemn,,,,
+    7,correct,COD,9,,
+
+    """
+  report = """
+    SALE CATALOG for 2027-01-07T05:00:00Z
+    (none)
+
+    LATE LOTS
+    (none)
+
+    INSPECTION LIST
+    Line  Boat     Species  Landed kg  Reason
+       2  Havbris  COD          3.600  unusable length; too old or warm (414.9 h, 1 °C)
+       3  Havbris  COD          3.600  unusable length; unusable temperature
+       4  Havbris  COD          3.600  unusable length
+       5  Havbris  COD          3.600  condemned
+       6  Havbris  COD          3.600  unusable length; unusable temperature; too old or warm (414.9 h, ? °C)
+       7  ?        COD              ?  unusable boat name; not marked whole or gutted; unusable length; unusable weight; unusable catch time; too old or warm (? h, 9 °C)
+
+    LANDING TOTALS BY BOAT
+    Boat     Species  Fish  In lots kg  Inspection kg  Landed kg  Whole kg
+    ?        COD         1       0.000          0.000      0.000     0.000
+    Havbris  COD         5       0.000         18.000     18.000    18.000
+
+    LANDING TOTALS BY SPECIES
+    Species  Fish  In lots kg  Inspection kg  Landed kg  Whole kg
+    COD         6       0.000         18.000     18.000    18.000
+    Total       6       0.000         18.000     18.000    18.000
+    The weights leave out 1 fish with no usable weight.
+
+    DECISIONS
+    Line  Action   Logged kg  Landed kg  Outcome     Note
+       2  correct      3.600      3.600  inspection
+       3  correct      3.600      3.600  inspection
+       4  pass         3.600      3.600  inspection
+       5  condemn      3.600      3.600  condemned
+       7  correct          ?          ?  inspection
+
+    """
+  with_tool(() => {
+    write_file("decisions.csv", file)
+    expect run_command(deciding, input: input) == ungraded(report, "5 lines")
   })
 }
 
