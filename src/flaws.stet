@@ -1,6 +1,7 @@
 // Why a fish is on the inspection list, as a set of bits, so that the list takes little memory.
-import ./conveyor { Fault }
+import ./conveyor { Facts, Fault }
 import ./grading { Verdict }
+import ./rules { Species }
 
 // The checks that a measured fish can fail, in the order that the report gives them.
 pub type Check = too_light | too_heavy | too_small | too_cold | too_old_or_warm
@@ -39,3 +40,14 @@ pub fn Flaws.has_failed(self, check: Check) -> Bool { @bits & bit(check, true) !
 
 // Whether a cell can't be used, because it has this fault or its whole line is damaged.
 pub fn Flaws.spoils(self, fault: Fault) -> Bool { @has_fault(fault) or @has_fault(:damaged_line) }
+
+// Whether the age and temperature checks here are just those that the fish is known to fail.
+pub spec fn Flaws.shows_known_failures(self, fish: Facts, species: Species) -> Bool {
+  is_too_cold = fish.temperature is some(degrees) and degrees < species.min_temp_c.units
+  has_no_grade = every limit in species.freshness {
+    (fish.age is some(age) and age > limit.max_hours * 3600)
+      or (fish.temperature is some(warmth) and warmth > limit.max_temp_c.units)
+  }
+
+  @has_failed(:too_cold) == is_too_cold and @has_failed(:too_old_or_warm) == has_no_grade
+}

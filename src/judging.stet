@@ -34,6 +34,13 @@ pub fn judge(fish: Facts, action: Action, reader: Reader) -> Outcome? {
     }
   }
 
+  // A corrected fish that stays listed shows each age or temperature check that it's known to fail.
+  claim if action is :correct
+      and result is some(:held(flaws))
+      and fish.species_in(reader.auction) is some(species) {
+    flaws.shows_known_failures(fish, species)
+  }
+
   match action {
     :correct => graded_afresh(fish, reader)
     :pass(name) => {

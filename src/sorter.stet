@@ -366,6 +366,13 @@ fn Sorter.hold_misread(edit self, fish: Misread, text: ProofOnly<List<u8>>) {
   claim @lines == old @lines + [text] and @extends(old self)
   claim @read.last() == Landed.of(fish.facts, old @line_count, none)
 
+  // An unusable cell hides no age or temperature check that the fish is known to fail.
+  claim before Sorter.hold(_, facts, _, flaws, _) {
+    if facts.species_in(old @reader.auction) is some(species) {
+      flaws.shows_known_failures(facts, species)
+    }
+  }
+
   @hold(fish.facts, fish.whole_grams, Flaws.of_faults(fish.faults), text)
 }
 

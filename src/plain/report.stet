@@ -1,10 +1,10 @@
 // The printed report.
 import time
 import unicode { Align }
-import /src/conveyor { unknown_name }
+import /src/conveyor { Facts, unknown_name }
 import /src/grading { Reading, Verdict }
 import ./landing { Inspection, Landing, Listing, Row }
-import ./sale { Held }
+import /src/rules { Rules }
 import ./totals { Share, Total }
 import /src/units { AgeSeconds, Thousandths }
 
@@ -61,7 +61,7 @@ fn inspection_table(list: [Inspection], night: Landing) -> Text {
     name(fish.boat),
     name(fish.species_code),
     weight(fish.grams),
-    if night.action(fish.line) == "condemn" { "condemned" } else { reasons(fish.cause) },
+    if night.action(fish.line) == "condemn" { "condemned" } else { reasons(fish, night) },
   ]))
 }
 
@@ -98,15 +98,19 @@ fn decisions_table(decisions: Map<Int, Row>, night: Landing) -> Text {
 }
 
 // Gives every reason, so that an inspector who clears one doesn't pass a fish that has another.
-fn reasons(cause: Held) -> Text {
-  match cause {
-    :misread(fish) => fish.faults.map(fault => fault.message).join("; ")
+fn reasons(listed: Inspection, night: Landing) -> Text {
+  match listed.cause {
+    :misread(fish) => {
+      var found = fish.faults.map(fault => "{fault.message}")
+      if night.action(fish.line) != "pass" { found += known_flaws(fish.facts, night.auction) }
+      found.join("; ")
+    }
     :refused(fish, verdict) => flaws(fish.reading, verdict).join("; ")
   }
 }
 
 fn flaws(fish: Reading, verdict: Verdict) -> List<Text> {
-  degrees = Thousandths.units(fish.temperature).text().without_trailing_zeros()
+  degrees = celsius(fish.temperature)
   var found = List<Text>()
   if verdict.is_too_light { found.push("too light for {fish.length} mm") }
   if verdict.is_too_heavy { found.push("too heavy for {fish.length} mm") }
@@ -117,6 +121,30 @@ fn flaws(fish: Reading, verdict: Verdict) -> List<Text> {
   }
 
   found
+}
+
+// For a fish with an unusable cell.
+fn known_flaws(fish: Facts, auction: Rules) -> List<Text> {
+  species = auction.species.first_where(one => fish.species_code == one.code) else return []
+  var found = List<Text>(), age = "?", degrees = "?"
+  var limits = species.freshness.list()
+  if fish.age is some(seconds) {
+    age = hours(seconds)
+    limits.retain(limit => seconds <= Int(limit.max_hours) * 3600)
+  }
+
+  if fish.temperature is some(temperature) {
+    degrees = celsius(temperature)
+    limits.retain(limit => temperature <= limit.max_temp_c.units)
+    if temperature < species.min_temp_c.units { found.push("too cold ({degrees} °C)") }
+  }
+
+  if limits.is_empty() { found.push("too old or warm ({age} h, {degrees} °C)") }
+  found
+}
+
+fn celsius(temperature: Int) -> Text {
+  Thousandths.units(temperature).text().without_trailing_zeros()
 }
 
 // Rounds up, so that a fish that's past a limit never seems to be just at it.

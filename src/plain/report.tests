@@ -18,7 +18,8 @@ data ModelFish {
   code: Text,
   grams: Int,
   whole_grams: Int,
-  lot: Text?,  // as the catalog describes it
+  lot: Text?,     // as the catalog describes it
+  reason: Text?,  // if its probe is broken
 }
 
 fn describe_lot(boat: Str, species: Species, state: Str, size: Str, freshness: Str) -> Text {
@@ -59,7 +60,10 @@ fn random_fish(edit rng: random.Rng, line: Int, species: Species) -> ModelFish {
   probe = if is_probe_broken { "ERR" } else { "{F64(half_degrees) / 2.0}" }
   caught = time.Timestamp.of(samples.sale_time() - 1h * age_hours)
   text = "{boat},{species.code},{state},{centimeters * 10},{grams},{probe},{caught}"
-  ModelFish { line, text, boat, code: species.code, grams, whole_grams, lot }
+  is_too_old = species.freshness.all(limit => age_hours > limit.max_hours)
+  warning = if is_too_old { "; too old or warm ({age_hours}.0 h, ? °C)" } else { "" }
+  reason: Text? = if is_probe_broken { "unusable temperature{warning}" } else { none }
+  ModelFish { line, text, boat, code: species.code, grams, whole_grams, lot, reason }
 }
 
 // Every lot that there could be, in the catalog's order, with the weight that its boxes hold.
@@ -148,6 +152,7 @@ test "a random night matches the model" (seed: u32, extra_fish: u8) {
   expect sections[1].size == held.size
   for at, one in held {
     expect sections[1][at].starts_with("{one.line} {one.boat} {one.code} {weigh([one])} ")
+    if one.reason is some(reason) { expect sections[1][at].ends_with("{weigh([one])} {reason}") }
   }
 
   expect sections[2]
