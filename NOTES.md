@@ -17,6 +17,7 @@ None.
 11. Lot numbers run from 1 with no gap or repeat, and each names the same lot in the report and in the packing list.
 12. A log with a different header is refused wherever that falls, by file or by pipe, unless it's a last line with no line feed.
 13. The packing list never replaces a file that holds something else.
+14. A fish that's listed for an unusable cell shows each age or temperature check that it's known to fail, unless it's passed.
 
 ## Other rules
 - Size bands go by whole weight, so a fish gets the same size whether or not it was gutted. A band can ask for a length too.
@@ -38,7 +39,7 @@ None.
 - No cell is trusted in a line that has broken quotes or the wrong number of cells, not even its weight.
 - Fish on the inspection list count in the landing totals. One with no usable weight adds none, and one that can't be converted adds its landed weight as its whole weight. A footnote counts each, even if the fish is condemned.
 - Whole weights are rounded for each fish, with half a gram going up. Ages are rounded up to a second.
-- The inspection list gives every unusable cell of a line, or if there's none, every check that the fish failed. A fish that's passed is never listed for its temperature or catch time, and a damaged line that's corrected or passed is listed for each cell that it still lacks.
+- A fish with no unusable cell is listed for every check that it failed. A fish that's passed is never listed for its temperature or catch time, and a damaged line that's corrected or passed is listed for each cell that it still lacks.
 - The rules are refused if they have an unknown field, a repeated code or grade, a code with the replacement character U+FFFD, or a grade that an earlier one hides. A factor is from 1 to 20, hours are whole, and other decimals have at most three places.
 - A log may have the code `Total` or `?`, though the rules may not. Its fish goes to inspection, and is counted in a row with that label.
 - The packing list is saved whole or not at all, before the report is printed, and never over the rules, the log or the decisions. If it names the file that the report is going to, it's printed there first.

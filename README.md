@@ -53,6 +53,8 @@ They're JSON, like [demo/rules.json](demo/rules.json), whose numbers are made up
 
 A fish goes to inspection if it gets no size or no freshness grade, is outside `condition` or is too cold. The rest form one lot for each boat, species, state, size and freshness.
 
+A fish with unusable cells is listed for each of them, and then as `too cold` if its temperature is usable and below the minimum, and as `too old or warm` if no freshness grade allows what's usable of its age and temperature. An unusable one shows as `?`, as does the age of a catch after the sale opens. Its size and condition aren't given, since a `pass` still checks them. **The age and temperature of a species that isn't in the rules can't be checked,** so the list says nothing of those.
+
 ## The order of the sale
 Lots are numbered from 1, boat by boat. Beside `species`, the rules may have a `sale_order`. Any value but these has them refused:
 

@@ -214,6 +214,14 @@ pub data Held {
   age: AgeSeconds = 0,
 }
 
+pub fn Held.known_temperature(self) -> Millidegrees? {
+  if @flaws.spoils(:temperature) { none } else { @temperature }
+}
+
+pub fn Held.known_age(self) -> AgeSeconds? {
+  if @flaws.spoils(:catch_time) or @flaws.has_fault(:caught_after_sale) { none } else { @age }
+}
+
 pub spec fn Held.graded(self) -> Graded {
   Graded { group: @group, grade: none, fish: Weighed { line: @line, grams: @grams } }
 }

@@ -1,13 +1,13 @@
 // Why a fish is on the inspection list, as a set of bits, so that the list takes little memory.
-import ./conveyor { Facts, Fault }
+import ./conveyor { Facts, Fault, Reader }
 import ./grading { Verdict }
-import ./rules { Species }
+import ./rules { FreshnessLimit, Species }
+import ./units { seconds_per_hour }
 
-// The checks that a measured fish can fail, in the order that the report gives them.
+// The checks that a fish can fail, in the order that the report gives them.
 pub type Check = too_light | too_heavy | too_small | too_cold | too_old_or_warm
 
-// A fish has faults if its line couldn't be read, and otherwise checks that it failed. One that's
-// condemned has neither.
+// The faults of a fish's line, and the checks that it failed. One that's condemned has neither.
 pub type Flaws { bits: u16 }
 
 const first_check_bit = Fault.all.size
@@ -16,9 +16,34 @@ const condemned_bit = first_check_bit + Check.all.size
 pub fn Flaws.condemned() -> Flaws { Flaws { bits: u16(1) << condemned_bit } }
 
 pub fn Flaws.of_faults(faults: [Fault]) -> Flaws {
+  claim not result.has_failed(:too_cold) and not result.has_failed(:too_old_or_warm)
+
   var bits: u16 = 0
-  for fault in faults { bits |= u16(1) << Int(fault) }
+  for fault in faults {
+    invariant bits < 1 << first_check_bit
+
+    bits |= u16(1) << Int(fault)
+  }
+
   Flaws { bits }
+}
+
+// Adds the checks that a fish with these faults fails on what's usable of its age and temperature.
+pub fn Flaws.of_misread(faults: [Fault], fish: Facts, reader: Reader) -> Flaws {
+  claim if fish.species_in(reader.auction) is some(known) {
+    result.shows_known_failures(fish, known)
+  }
+
+  unusable = Flaws.of_faults(faults)
+  species = reader.species_of(fish) else return unusable
+  is_too_cold = fish.temperature is some(degrees) and degrees < species.min_temp_c.units
+  has_grade = species.freshness.any(limit => may_be_within(fish, limit))
+  Flaws { bits: unusable.bits | bit(:too_cold, is_too_cold) | bit(:too_old_or_warm, not has_grade) }
+}
+
+fn may_be_within(fish: Facts, limit: FreshnessLimit) -> Bool {
+  if fish.age is some(age) and age > limit.max_hours * seconds_per_hour { return false }
+  if fish.temperature is some(degrees) { degrees <= limit.max_temp_c.units } else { true }
 }
 
 pub fn Flaws.of_verdict(verdict: Verdict) -> Flaws {

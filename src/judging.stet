@@ -59,7 +59,7 @@ fn graded_afresh(fish: Facts, reader: Reader) -> Outcome {
     return outcome_of(grading.grade(reading, species))
   }
 
-  :held(Flaws.of_faults(reader.faults(fish)))
+  :held(Flaws.of_misread(reader.faults(fish), fish, reader))
 }
 
 fn passed(fish: Facts, freshness: Rank, species: Species, reader: Reader) -> Outcome {

@@ -63,16 +63,15 @@ pub fn Night.facts_of(self, position: Size, fish: Held) -> Facts {
   batch = @batches[position]
   flaws = fish.flaws
   account = @accounts[batch.accounts[fish.group]]
-  is_caught_after_sale = flaws.has_fault(:caught_after_sale)
   Facts {
     boat: known_name(@boats[account.boat]),
     species_code: known_name(@codes[account.code]),
     state: if flaws.spoils(:state) { none } else { batch.states[fish.group] },
     length: if flaws.spoils(:length) { none } else { Millimeters(fish.length) },
     grams: if fish.grams == 0 { none } else { fish.grams },
-    temperature: if flaws.spoils(:temperature) { none } else { fish.temperature },
-    age: if flaws.spoils(:catch_time) or is_caught_after_sale { none } else { fish.age },
-    is_caught_after_sale,
+    temperature: fish.known_temperature(),
+    age: fish.known_age(),
+    is_caught_after_sale: flaws.has_fault(:caught_after_sale),
   }
 }
 

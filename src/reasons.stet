@@ -35,8 +35,12 @@ fn add_check(edit out: List<u8>, check: Check, fish: Held) {
     }
     :too_old_or_warm => {
       out.extend("too old or warm (")
-      add_hours(edit out, fish.age)
-      add_degrees(edit out, fish.temperature)
+      if fish.known_age() is some(age) { add_hours(edit out, age) } else { out.extend("? h, ") }
+      if fish.known_temperature() is some(degrees) {
+        add_degrees(edit out, degrees)
+      } else {
+        out.extend("? °C)")
+      }
     }
   }
 }

@@ -373,7 +373,7 @@ fn Sorter.hold_misread(edit self, fish: Misread, text: ProofOnly<List<u8>>) {
     }
   }
 
-  @hold(fish.facts, fish.whole_grams, Flaws.of_faults(fish.faults), text)
+  @hold(fish.facts, fish.whole_grams, Flaws.of_misread(fish.faults, fish.facts, @reader), text)
 }
 
 // Puts the next line's fish on the inspection list. One with no weight adds none, and one that
