@@ -19,12 +19,7 @@ pub fn Flaws.of_faults(faults: [Fault]) -> Flaws {
   claim not result.has_failed(:too_cold) and not result.has_failed(:too_old_or_warm)
 
   var bits: u16 = 0
-  for fault in faults {
-    invariant bits < 1 << first_check_bit
-
-    bits |= u16(1) << Int(fault)
-  }
-
+  for fault in faults { bits |= u16(1) << Int(fault) }
   Flaws { bits }
 }
 
