@@ -31,7 +31,8 @@ pub fn Header.is_repeated_by(self, whole_line: [u8]) -> Bool {
 // Whether the line is a different header. One with no line feed may be this one, cut short.
 pub fn Header.is_contradicted_by(self, whole_line: [u8]) -> Bool {
   whole_line.ends_with("\n")
-    and whole_line.contains(Column.caught_at.name)  // So few lines have to be split.
+    and whole_line.has('_')  // These two are quick, and leave few lines to split.
+    and whole_line.contains(Column.caught_at.name)
     and split_cells(windows.without_ending(whole_line)) is some(cells)
     and cells != @cells
     and Column.all.all(column => cells.any(cell => cell == column.name))
