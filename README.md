@@ -132,6 +132,7 @@ Boxes, in ordinary and late lots:
 Grading:
 - For a block of fish, the SIMD grades, flags and whole weights equal the plain version's, for every fish and table.
 - By those grades, no fish is sold as larger or fresher than it is, or with a weight that doesn't suit its length. A fish that qualifies for a grade is sold, at the best such grade.
+- When a fish of a known species is put on the inspection list for an unusable cell, or stays there after a `correct`, it's marked too cold, and too old or warm, just if what's usable of its age and temperature fails that check. That those marks reach the report is only tested.
 
 Decisions, once their file is accepted:
 - They never change the number, fish or boxes of an ordinary lot, and the late lots are numbered on from those.
@@ -159,13 +160,14 @@ The proofs stop at these, which are only tested:
 - **What a decided fish's values are.** That's reading and refusing the decisions, that the inspection list remembers a fish's state, length, temperature and age, and that each given cell replaces just its own.
 - **That a cut shows** when the last column is `caught_at` or an ignored one. Tests cut a log at every byte of a line, under each last column, by file and by pipe.
 - **That a repeated header is always skipped.** The proofs allow it to be, and allow that of no other line that isn't blank.
+- **That a different header is refused,** with its line number, and that a CR at the very end is ignored. Tests draw both at random, by file and by pipe.
 - **Sharing out the work,** in src/input.stet and src/output.stet. That's cutting a file or a pipe into parts that cover all of it, grading every part under the same rules and header, joining all their batches in order, and writing all the pieces in order.
-- **Where the outputs go,** that neither an input nor the report is replaced by the packing list, and the exit codes.
+- **Where the outputs go,** that the packing list replaces no input, report or other kind of file, that no option is repeated, and the exit codes.
 - **The report's text,** the reasons that it gives for inspection, and the outcome that it gives for each decision.
 - **Which boat's and species' row of the totals** a fish is counted in, the Whole kg column before it's grouped, and the footnotes.
 - **The order** of the lots, of the fish in each, and of the inspection list, and that like fish make only one ordinary lot and one late one.
 - **That a lot is the same in either sale order,** and has the same number in the report as in the packing list.
 
-Tests compare the command's report and packing list with the plain version's, byte for byte, on random and damaged logs that are cut into parts at random, under the demo's rules and under made-up rules, sale orders and sale times. They do so with random decisions too, which the plain version carries out by rewriting each fish's line. They compare the plain version with a slow model, and both fast readers with the general one. A simulation fails the disk as the packing list is saved. The scripts in test/ run the built program: they audit 400,000 fish, decide all of those that are inspected and compare that with editing the log, compare landing order with renaming the boats, fill a batch with as many boats as it can hold, join long logs and cut them off, send both outputs to one file, and check the real vector instructions against the general reader and against grades worked out in awk.
+Tests compare the command's report and packing list with the plain version's, byte for byte, on random and damaged logs that are cut into parts at random, under the demo's rules and under made-up rules, sale orders and sale times. They do so with random decisions too, which the plain version carries out by rewriting each fish's line. They compare the plain version with a slow model, and both fast readers with the general one. A simulation fails the disk as the packing list is saved. The scripts in test/ run the built program: they audit 400,000 fish, decide all of those that are inspected and compare that with editing the log, compare landing order with renaming the boats, fill a batch with as many boats as it can hold, join long logs, cut them off and put different headers in them, send both outputs to one file, aim the packing list at other files, links and streams, and check the real vector instructions against the general reader and against grades worked out in awk.
 
 Sums are checked for overflow, and indexes and ids for range, at run time.

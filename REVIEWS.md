@@ -1,4 +1,5 @@
 # Reviews
+Since these were written, bug 1 and gaps 1, 2, 9 and 10 have been mended, gap 6 was settled as built, and README.md warns of gap 12.
 
 ## 2027-01-08, of 9cd473b
 One small bug. The examples use demo/rules.json and `--at 2027-01-07T06:00:00+01:00`.
