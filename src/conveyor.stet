@@ -32,7 +32,7 @@ pub fn Header.is_repeated_by(self, whole_line: [u8]) -> Bool {
 pub fn Header.is_contradicted_by(self, whole_line: [u8]) -> Bool {
   whole_line.ends_with("\n")
     and whole_line.has('_')  // These two are quick, and leave few lines to split.
-    and whole_line.contains(Column.caught_at.name)
+    and Column.all.all(column => whole_line.contains(column.name))
     and split_cells(windows.without_ending(whole_line)) is some(cells)
     and cells != @cells
     and Column.all.all(column => cells.any(cell => cell == column.name))

@@ -14,8 +14,8 @@
 =Accounts_add_group#c84dafa6 d5bebc47 32768 7027805ee87f864a80
 @./src/batches
 =HeldTotal_add#7a779050 9d0f7ca7 262144 e55080
-=Held_known_age#7d52d9c1 a50eb61f 65536 3e80803e808000007a000080
-=Held_known_temperature#0792eacc 65965512 65536 3e808000007a000080
+=Held_known_age#7d52d9c1 a50eb61f 65536 3e80803e808000007b000080
+=Held_known_temperature#0792eacc 65965512 65536 3e808000007b000080
 =Run_end#7288c4bc b7ad5df0 1048576 adc880
 =Run_grade#8241bfbf 59780604 1048576 44ad80
 =Run_new#5f3e09e5 f5c137e4 262144 1ad280
@@ -31,7 +31,7 @@
 @./src/boxing
 =Boxing_new#c733a107 00000000 32768 000080
 @./src/conveyor
-=Header_is_contradicted_by#fe27fa1e 62de3515 524288 cb1080f08080000280abc380abc3018251013e80010000010001011b74010001011b7401000201000101bb3401000101000201bb3401000101000101000001000001000001000080000001
+=Header_is_contradicted_by#fe27fa1e c395df92 524288 cb1080f08080000280abc3800001011b7401abc301bb34010001010001010002018251013e80010000010001011b74010001011b7401000201000101bb3401000101000201bb3401000101000101000001000001000001000080000001
 =Reader_boat_id#de9526dd 34aa330f 131072 066680
 =Reader_faults#ef52a8b0 19fa42c6 8192 10dd8000017eabc38000017f10dd8000017e10dd8000017e10dd8000017f10dd8000017b10dd8000027e00010100017e00017e000080
 =Reader_has_usual_columns#34df3249 64821dbf 4096 10dd800001801b7485e76b85cdcb857d9701000285bb3485000101000180000080000077
@@ -51,10 +51,10 @@
 =parse_length#5482ec28 0665499f 262144 abc380cb1080cb108000018000010110dd80c93b8000010110dd803e808000018000010100018000010100008000005f
 =parse_measurement#70be2e73 4ce36efe 524288 abc3801b748000008000000100006f
 =parse_name#4df68f98 a3d7968a 131072 3e80808e52803e8080000080000001
-=parse_state#4121c538 a94678c8 262144 00028000007e00027e00007e000001
+=parse_state#4121c538 a94678c8 524288 00028000007e00027e00007e000001
 =parse_temperature#64e853eb 60a12044 524288 abc380cb1080cb108000018000010110dd80c93b80000101000080000071
 =parse_time#c1d49ea5 4c3939bb 262144 70f6801b748010dd8010dd800000682a3280
-=parse_weight#0d84444c 0665499f 262144 abc380cb1080cb108000018000010110dd80c93b8000010110dd803e8080000180000101000180000101000080000071
+=parse_weight#0d84444c 0665499f 524288 abc380cb1080cb108000018000010110dd80c93b8000010110dd803e8080000180000101000180000101000080000071
 =split_cells#3a20c434 07eb6a5b 131072 fd098010dd800001801b74861b74851b74851b748554c8851b7485000185585b78bb3485000080000001000079
 @./src/decisions
 =Action_word#2f701497 0f1892ae 16384 00048000007e00000100007e000001
@@ -84,7 +84,7 @@
 =whole_weight#8778b405 4f381886 2048 00038000007b747e7f000001
 @./src/heads
 =Heads_add#3d3cce33 f4b95a37 131072 10dd801b747b80e17b00007f7e927b
-=Heads_find_all#341e8eb0 e9ec0f76 32768 c641801b748e952b8e0001016a248e1b7499a3b89938b997e04099c3ef8e909d8e00018e000185bb348e000080
+=Heads_find_all#341e8eb0 e9ec0f76 32768 c641801b748e952b8e0001016a248e1b7497a3b89738b996e04097c3ef8d909d8d00018d000185bb348e000080
 =Meaning_is_known#23f55247 f0e05795 524288 22f780
 @./src/input
 =add_batches#f0fb4c67 20d6b07a 128 dbd3801b74802273770001801b7482f57880b2a901c64180000080
@@ -99,8 +99,8 @@
 =note_lots#cab4b658 2583a991 1 0001801b749189a4911b7496ec7a951b7496e1a1923f7e92000001bb3495bb3491000080
 =sort_again#993d373b 25916734 16 585b801b7494cbc394825194eeb994000001775601bb34942a3280
 @./src/lots
-=Lot_add#899d2623 2912faef 262144 0001801b7488a3b888c93b88abc377000177a45388c93b820001885f4a88000001c96b80
-=box_family#ee123369 13989ada 4096 0001801b7486e126851b74857a9a85e126851b7485ec7a85b66b851b748b7f298b00018a585b861b748bf0800123268b000101ec8c8bbb3485000080
+=Lot_add#899d2623 2912faef 262144 0001801b7486a3b886c93b86abc377000177a45386c93b820001865f4a86000001c96b80
+=box_family#ee123369 13989ada 4096 0001801b7486e126851b74857a9a85e126851b7485ec7a85b66b851b748b7f298a00018a585b861b748bf0800123268b000101ec8c8bbb3485000080
 =gather_some#5414d22b 859f0553 64 585b801b748dc8bd8d000080
 =prefetch_fish#89e1606e 884fbccf 32768 10dd80be528071b1801b7485f02f85bb3484000080
 @./src/names
@@ -124,7 +124,7 @@
 =Portion_new#473e45d9 85cee247 32768 6e5780585b80f08001cb10801b7480000101000180871c80
 =add_lots#0a57ab3c 502277eb 4 585b801b749bbb349b1b749d290f9b00018dbb349bbb349b10dd80000101000180000080
 =add_runs#7e172028 92eeef9d 32768 0001801b7485e4cf84000080
-=inspection_rows#741c6348 4dd09335 128 0001801b7495be6d959e0e9400018fbb3494000080
+=inspection_rows#741c6348 4dd09335 128 0001801b7495be6d959e0e9400018ebb3495000080
 =lot_rows#1b96c233 af3bc8e1 512 0001801b748eeddc8e585b801b748e087c8e1b74934de093a83b921b7495f02f95bb3494000192bb3493f7068e2a3280
 =text#07854302 a50eed23 512 00048000007230fd7f579e7c000001
 @./src/parts
@@ -143,7 +143,7 @@
 =link_runs#ee39d7b4 20033835 128 0001801b7496be0296fc729024e396000080
 =scatter#659e8f8a d5483670 128 0001801b749e10dd9ebb4b9ebb349e000080
 @./src/reasons
-=add#3261084f 9472330b 131072 3e80800000763e80801b74803e80801b747b00017a00017cbb34800001801b74853e80841b7480000166585b7fbb3484000080
+=add#3261084f 9472330b 131072 3e80800000763e80801b74803e80801b747c00017a00017cbb34800001801b74853e80841b747f000166585b7fbb3484000080
 =add_check#ed62bd49 49b5debc 131072 0006809e0e019e0e7d9e0e7d585b01abc37d585b7d000163abc37d585b7d00010100017d000080000001
 =add_degrees#c44e9680 082fe528 32768 1b7480000101af2080f0800100018059e480000180000180a3b8827b3680000080
 =add_hours#d70d2e10 dd9af1a7 32768 16f380cb1080cb1080baff801b7401a0d001dbd301493580
@@ -167,11 +167,11 @@
 =total_cells#ac973b3a 1f181e3b 2048 9dac80d41280d41280a3e8803bdb806f9480000001000001000001000001000001
 =total_cells#ad0f79d5 1f181e3b 2048 9dac80d41280d41280a3e8803bdb806f9480000001000001000001000001000001
 =weight_cell#3a5ec670 d5f38544 16384 10dd80585b7f585b7c000080
-=weight_cell#96d0d953 d5f38544 131072 10dd80585b7b585b7f000080
+=weight_cell#96d0d953 d5f38544 131072 10dd80585b7b585b80000080
 @./src/rows
 =Rows_add#5171508d e8822bf1 262144 0001801b7482433f80c56e7bc93b7babc377000177585b7b0000010f6180000080
 =Rows_add_any#f2121cdc cdc1a2a8 32768 a45380c93b7d00017fd90580000180585b01b83480
-=Rows_add_usual#9d2117cf 1fd795e0 262144 1b7480cb108054c880cb10801b7480f4b380725d7fba8a801b7488ea0e881b7488dd3d88c93b8200018793d788000080000001
+=Rows_add_usual#9d2117cf 1fd795e0 262144 1b7480cb108054c880cb10801b7480f4b380725d7fba8a801b7488ea0e881b7488dd3d88c93b8200018893d788000080000001
 =Rows_begin_lot#633f5fe2 4f99c18e 32768 2a3280
 =Rows_finish#38bdb923 27c679f4 512 cb1080000180585b01000080
 =add_cell#112a4bca 4f99c18e 262144 2a3280
@@ -204,10 +204,10 @@
 =Sorter_sell#626ee788 f22f9db1 256 f16b8010dd8010dd80c47280000001
 =add_until_event#960600ef 44ed97b6 262144 0001801b7487909d871b748788dd87614d87f9e57dbb348700000100007e000079
 @./src/tables
-=Cell_new#b2566a50 e6828afb 32768 ff4480000080825168cb1068f08068000268c06d681b7401cb10012e1601253e01000268f0806800010110dd68000168000101000068000001
+=Cell_new#b2566a50 e6828afb 32768 ff4480000080825169cb1069f08069000269c06d691b7401cb10012e1601253e01000269f0806900010110dd69000169000101000069000001
 =Printer_begin_row_for_Pen#7d485f38 4f99c18e 262144 2a3280
 =Printer_end_row#d3a5ae1a 00000000 262144 000080
-=Printer_kilograms_for_Pen#21ba9ceb 491558f1 131072 748780000180000280a07d80000101b12a80
+=Printer_kilograms_for_Pen#21ba9ceb 491558f1 262144 748780000180000280a07d80000101b12a80
 =Printer_left_for_Pen#03858c31 a52f6fc0 524288 fe5880000180000280a07d80000101f2e780
 =Printer_number_for_Pen#ec8769c5 174eeffc 262144 04788000017d000280a07d80000101033980
 =Printer_right_for_Pen#5c4967e6 a52f6fc0 32768 fe5880000180000280a07d80000101f2e780
@@ -236,7 +236,7 @@
 @./src/windows
 =Window_line#c5317858 2fedb382 524288 c1ce80
 =Window_load#5a85c6ea e8b16b41 4096 12e38000018000010110dd80585b8000010110dd8000018000010110dd80355880000001
-=find_newlines#d7f89d5f 831d58b7 4096 d15a80cb1080cb1080baff801b7401a0d001dbd3010001801b7494e961941b749f10dd9f38b994e0409f046a941b74940d1b673f7e94000080
+=find_newlines#d7f89d5f 831d58b7 4096 d15a80cb1080cb1080baff801b7401a0d001dbd3010001801b7494e961941b74a010dda038b994e040a0046a941b74940d1b673f7e94000080
 =without_ending#12b0e5f2 f73cf594 1048576 abc38000018000015dabc380000101000180000080
 @csv/csv
 =Reader_next_row#165b0e62 8957103f 262144 0001800002803e808010dd8000007e54c87e1030017da67ef0e06600027ea83b0100017e14667e000066cb107e1b747e00017700017e10dd7e10dd771b7401cb1001000101000101000001cb107e00017e585b011b747e3e8077cb10771b747700017700010110dd7710dd7700017710dd0110dd010001010001010001010000771b747ea3b80100000100007e
@@ -246,28 +246,29 @@
 =reader#073fa368 4a87cb82 131072 cb10800001800002803e80011b7401cb10012e1601253e0100020100010100018010dd80000101000180000080
 @std/cores
 =Deal_Dealer_next#2a836268 4f99c18e 1024 2a3280
-=Deal_deal#3c35154d 3de78db5 512 abc38004ba7b10dd7fcb107f0002751b747200007000007574467f3a2f0100017f00027f61127f00027f00027f10dd01000079caa97f
-=Deal_deal#b5913703 3de78db5 256 abc38004ba7d10dd7fcb107f0002791b747700007500007974467e3a2f0100017e00027e61127e00027e00027e10dd01000001caa97e
-=Deal_deal#bef0f53f 3de78db5 256 abc38004ba7c10dd7fcb107f0002791b747600007300007874467f3a2f0100017f00027f61127f00027f00027f10dd01000073caa97f
+=Deal_deal#3c35154d 3de78db5 1024 abc38004ba7c10dd7fcb107f0002751b747200007000007474467f3a2f0100017f00027f61127f00027f00027f10dd01000079caa97f
+=Deal_deal#b5913703 3de78db5 256 abc38004ba7d10dd7fcb107f0002791b747600007400007874467e3a2f0100017e00027e61127e00027e00027e10dd01000001caa97e
+=Deal_deal#bef0f53f 3de78db5 256 abc38004ba7c10dd7fcb107f0002781b747500007200007874467f3a2f0100017f00027f61127f00027f00027f10dd01000001caa97f
 =Deal_next#192ccea5 4f99c18e 1024 2a3280
-=Deal_next#c039086d 11cf7470 1024 95c680585b7ee4257a585b0100017c00028013757f00028000027f00017b585b7f00028010dd7f10dd7e585b7b10dd80000178000080000001
-=Deal_next#d1b38ad3 11cf7470 256 95c680585b7ee4257c585b0100017c00028013757f00028000027f00017b585b7f00028010dd7f10dd7e585b7c10dd80000174000080000001
-=Deal_next#de57e1f0 000849f8 256 95c680585b7ee4257b585b0100017b00017c00028013757f00028000027f00017b585b7f00028010dd7f10dd7e585b7c10dd80000174000080000001
+=Deal_next#c039086d 11cf7470 1024 95c680585b7ee4257b585b0100017c00028013757f00028000027f00017b585b7f00028010dd7f10dd7e585b7b10dd80000179000080000001
+=Deal_next#d1b38ad3 11cf7470 256 95c680585b7ee4257d585b0100017c00028013757f00028000027f00017b585b7f00028010dd7f10dd7e585b7c10dd80000173000080000001
+=Deal_next#de57e1f0 000849f8 256 95c680585b7ee4257c585b0100017c00017c00028013757f00028000027f00017b585b7f00028010dd7f10dd7e585b7c10dd80000172000080000001
 =Deal_store#0050a645 b356655b 128 0002800001019e6880cb1080d02980000101000101000080
 =Deal_store#dcd75dd6 b356655b 512 0002800001019e6880cb1080d02980000101000101000080
 =Deal_take_turn#2459ffb2 75892b6a 256 10dd80cb10800000010001801b748110dd811b7481da0c8183b87e00018010dd8000007f00007d
-=Deal_take_turn#a63a9fe0 75892b6a 256 10dd80cb10800000790001801b748110dd811b7481da0c8183b87f00018010dd8000007f00007c
-=Deal_take_turn#af6e228b 75892b6a 512 10dd80cb108000007a0001801b748110dd811b7481da0c8183b87f00018010dd8000007f00007b
-=add_results#211a7642 c05ef44c 64 dbd3801b74822273800001801b7483f0808300010110dd83abc38300018300010110dd8300018300010110dd832a320110dd83000282585b7d585b82000101000080
-=add_results#84d6c944 60707c4d 64 dbd3801b748122737e0001801b7481f0808100010110dd81abc381000181585b0110dd8100018100010110dd812a320110dd8100027f585b7b585b7f000101000080
-=add_results#b49b5cd8 c05ef44c 128 dbd3801b74832273820001801b7484f0808400010110dd84abc38400018400010110dd8400018400010110dd842a320110dd84000284585b7f585b84000101000080
+=Deal_take_turn#a63a9fe0 75892b6a 256 10dd80cb108000007a0001801b748110dd811b7481da0c8183b87f00018010dd8000007e00007c
+=Deal_take_turn#af6e228b 75892b6a 1024 10dd80cb107f00007c00017f1b748110dd811b7481da0c8183b87f00017f10dd7f00007e00007c
+=Deal_wake_waiters#415a3ae4 9884fc83 256 000280585b79000080
+=add_results#211a7642 c05ef44c 64 dbd3801b748222737f0001801b7482f0808200010110dd82abc38200018200010110dd8200018200010110dd822a320110dd82000281585b7e585b81000101000080
+=add_results#84d6c944 60707c4d 64 dbd3801b748122737c0001801b7481f0808100010110dd81abc381000181585b0110dd8100018100010110dd812a320110dd8100027d585b7a585b7d000101000080
+=add_results#b49b5cd8 c05ef44c 128 dbd3801b74822273800001801b7483f0808300010110dd83abc38300018300010110dd8300018300010110dd832a320110dd83000282585b7c585b82000101000080
 =compute_item#0c80a669 f8a54dd6 512 00038000000110dd8067450110dd80cb10801b7480abc380000180000101000101000080000001000001
 =compute_item#78e223bb 87fd2485 128 00038000000110dd8067450110dd80cb10801b7480cb10808051808e3f8000018000010110dd80000180000101000001000001000101000080000001000001
 =compute_item#ca169896 f8a54dd6 128 00038000000110dd8067450110dd80cb10801b7480abc380000180000101000101000080000001000001
-=fold_share#7d608b95 487a95b4 16 00018010dd87585b87000187000288585b8884d988585b83585b7c000184000387585b84abc38600010110dd8610dd8600018610dd0110dd01585b01000186000186000187000001000080
-=fold_share#aa3e0acc 487a95b4 16 00018010dd8b585b8b00018b00028c585b8c84d98c585b87585b8400018800038b585b86abc38a00010110dd8a10dd8a00018a10dd0110dd01585b0100018a00018a00018b000001000080
-=fold_share#c7c795b4 52e74161 16 00018010dd88585b88000188000289585b8984d989585b84585b7d000388585b84abc38700010110dd8710dd8700018710dd0110dd01585b01000187000187000188000001000080
-=memory_left#7b39e124 7d56c68a 1024 3e808000010100018010dd803e808000010100018010dd80000180c77580000001
+=fold_share#7d608b95 487a95b4 16 00018010dd88585b87000188000288585b8884d988585b84585b7b000184000388585b85abc38600010110dd8610dd8600018610dd0110dd01585b01000186000186000187000001000080
+=fold_share#aa3e0acc 487a95b4 16 00018010dd8b585b8b00018b00028c585b8c84d98c585b87585b8500018800038b585b87abc38a00010110dd8a10dd8a00018a10dd0110dd01585b0100018a00018a00018b000001000080
+=fold_share#c7c795b4 52e74161 16 00018010dd88585b88000188000289585b8984d989585b84585b7b000388585b84abc38700010110dd8710dd8700018710dd0110dd01585b01000187000187000188000001000080
+=memory_left#7b39e124 7d56c68a 2048 3e808000010100018010dd803e808000010100018010dd80000180c77580000001
 =reset_canceled_waits#7f97f956 c1d04584 2048 3e8080585b01000080
 =yield_to_others#07d5387b 4cd93e65 512 3e808010dd01585b01585b80000080
 @std/cpu/simd
@@ -341,7 +342,7 @@
 =Bytes_load_le64_padded#6c0e6c8e c975b6bb 262144 cb1080000001cb1080c26e801b7479ff0079000068
 =Bytes_parse_any_digits#a853157b 0b24ce05 2048 10dd800000800001011b74017c1301c93b011b740127890182180100010100010110dd011b7401bc930175a10100000132d801bb3401000001000001
 =Bytes_parse_digits#83df6be4 a61ca838 1048576 10dd8010dd801b748000016fabc38000018000010110dd800000802a326f
-=Bytes_quick_int#93b3fae6 a5684235 524288 10dd801b7480000001cb108033ef7f1b747f1b747f00010159407f10dd7f3f527f2a327c
+=Bytes_quick_int#93b3fae6 a5684235 1048576 10dd801b7480000001cb108033ef7f1b747f1b747f00010159407f10dd7f3f527f2a327c
 =Bytes_strip_prefix#9cb96686 0cddb60a 524288 cb1080000180000280000001000080
 =Bytes_strip_suffix#ee20b2ae 553a35ed 2097152 cb1080f0808000028042c97e00007e
 =Bytes_trim#62fb3c28 62aef67a 524288 30fd80
@@ -359,45 +360,45 @@
 =List_put_le#f232c5f2 44e0d143 1048576 769380
 =LogLine_formed#bec5dee6 22255968 4 000180abc38b00028b10dd01422501cb108bcb10019e0e01cb108bcb108bcb108bcb100110dd8b10dd8b10dd8bcb108bcb1001cb108bcb1001cb108bcdcb0100018b00018b00018b00028ba3b801758801585b8b00018b00018b00018b000080
 =Map_clear#8cfbcaaa 5c146f1a 4096 1b74801b747e64527e00017e00028000007e00007e
-=Map_find#0cf15701 d5a099e4 524288 1b74800001701b74743e807400016ebb347300016f00007078a58010dd80585b8043af01000180abc301585b0143af0178a501abc30100010100010100000124e780599b80c93b80000101a3b87900016b00017900048000008000007982516b00016800016900006b000001
-=Map_find#130de199 eb2b450b 262144 1b748000017d1b748010dd8000017bbb348000017a00007d78a57f10dd7f585b7f43af0100017fabc301585b0143af0178a501abc30100010100010100000124e77fcad97ec93b7e000101a3b87c00010100017c00047f00007e00007c825101000101000101000001000001
-=Map_find#3a977e2b d5a099e4 32768 1b748000016d1b74713e8071000101bb347100016d00006d78a58010dd80585b8043af01000180abc301585b0143af0178a501abc30100010100010100000124e780599b80c93b80000101a3b87900016e00017900048000008000007982516e00016d00016a00006e000001
-=Map_find#4ce770cd eb2b450b 16384 1b74800001691b746d10dd6d000101bb346d00016900006978a58010dd80585b8043af01000180abc301585b0143af0178a501abc30100010100010100000124e780cad97ec93b7e000164a3b87e00017100017e00048000007e00007e82517100016d000170000071000001
+=Map_find#0cf15701 d5a099e4 524288 1b74800001701b74743e807400016ebb347300016f00007078a58010dd80585b8043af01000180abc301585b0143af0178a501abc30100010100010100000124e780599b80c93b80000101a3b87900016a00017900048000008000007982516a00016800016800006a000001
+=Map_find#130de199 eb2b450b 262144 1b748000017d1b748110dd8000017bbb348000017a00007d78a57f10dd7f585b7f43af0100017fabc301585b0143af0178a501abc30100010100010100000124e77fcad97ec93b7e000101a3b87c00010100017c00047f00007e00007c825101000101000101000001000001
+=Map_find#3a977e2b d5a099e4 32768 1b748000016d1b74713e8071000101bb347100016d00006d78a58010dd80585b8043af01000180abc301585b0143af0178a501abc30100010100010100000124e780599b80c93b80000101a3b87900017100017900048000008000007982517100017100016b000071000001
+=Map_find#4ce770cd eb2b450b 16384 1b74800001691b746d10dd6d000101bb346d00016900006978a58010dd80585b8043af01000180abc301585b0143af0178a501abc30100010100010100000124e780cad97ec93b7e000101a3b87e00017000017e00048000007e00007e82517000016c000170000070000001
 =Map_find#528b3275 8c3a0502 524288 1b74800001011b7401000201000101bb340100010100000178a58010dd80585b8043af01000180abc301585b0143af0178a501abc30100010100010100000124e780d26080c93b80000101a3b873000101000173000480000080000073825101000101000101000001000001
-=Map_find#6efe60ea d5a099e4 128 1b74800001011b74013e8001000101bb340100010100000178a58010dd80585b8043af01000180abc301585b0143af0178a501abc30100010100010100000124e780599b80c93b80000101a3b879000174000178000480000080000078825174000172000172000074000001
-=Map_find#878cc5a1 8c3a0502 524288 1b74800001801b7482000282000180bb348100017100008078a57910dd79585b7943af01000179abc301585b0143af0178a501abc30100010100010100000124e779d26079c93b79000101a3b87100016100017100047900007900007182516100016000015d000061000001
-=Map_find#a089ac4d eb2b450b 8192 1b74800001011b740110dd01000101bb340100010100000178a58010dd80585b8043af01000180abc301585b0143af0178a501abc30100010100010100000124e780cad980c93b80000164a3b86f00016f00010100048000008000000182516f00016f00010100006f000001
+=Map_find#6efe60ea d5a099e4 128 1b74800001011b74013e8001000101bb340100010100000178a58010dd80585b8043af01000180abc301585b0143af0178a501abc30100010100010100000124e780599b80c93b80000101a3b879000101000179000480000080000079825101000101000101000001000001
+=Map_find#878cc5a1 8c3a0502 524288 1b74800001801b7482000282000180bb348100017100008078a57910dd79585b7943af01000179abc301585b0143af0178a501abc30100010100010100000124e779d26079c93b79000101a3b87100016a00017100047900007900007182516a00016900016600006a000001
+=Map_find#a089ac4d eb2b450b 8192 1b74800001011b740110dd01000101bb340100010100000178a58010dd80585b8043af01000180abc301585b0143af0178a501abc30100010100010100000124e780cad980c93b80000101a3b86e00016e00010100048000008000000182516e00016e00010100006e000001
 =Map_find#b3daca63 eb2b450b 16384 1b74800001721b747510dd75000172bb347400010100007278a58010dd80585b8043af01000180abc301585b0143af0178a501abc30100010100010100000124e780cad980c93b80000101a3b86e00016e00010100048000008000000182516e00016e00010100006e000001
-=Map_find_room_by_probing#546ffee7 83fbf4f0 256 0f7880585b8078a580585b8043af014a6d8078a57e46ba7e00007eabc37eabc301585b0143af01585b0100047e00000100007e2a3201000001
+=Map_find_room_by_probing#546ffee7 83fbf4f0 256 0f7880585b7f78a580585b8043af014a6d8078a57e46ba7e00007eabc37eabc301585b0143af01585b0100047e00000100007e2a3201000001
 =Map_find_room_by_probing#798e6507 83fbf4f0 512 0f7880585b8078a580585b8043af014a6d8078a58046ba80000080abc378abc301585b0143af01585b010004780000010000782a3201000001
-=Map_find_room_by_probing#8b344856 83fbf4f0 512 0f7880585b7f78a580585b8043af014a6d8078a57c46ba7c00007cabc37fabc301585b0143af01585b0100047f00000100007f2a3201000001
-=Map_find_room_by_probing#f61597ee 83fbf4f0 1024 0f7880585b7f78a580585b8043af014a6d8078a57b46ba7b00007babc380abc301585b0143af01585b010004800000010000802a3201000001
+=Map_find_room_by_probing#8b344856 83fbf4f0 512 0f7880585b8078a580585b8043af014a6d8078a57c46ba7c00007cabc37fabc301585b0143af01585b0100047f00000100007f2a3201000001
+=Map_find_room_by_probing#f61597ee 83fbf4f0 512 0f7880585b8078a580585b8043af014a6d8078a57b46ba7b00007babc37fabc301585b0143af01585b0100047f00000100007f2a3201000001
 =Map_position_or_insert#00723533 3e30ce52 131072 abc380000080733c76
 =Map_position_or_insert#c58581e5 3e30ce52 32768 abc380000080733c79
 =Map_position_or_insert#dfded030 3e30ce52 32768 abc380000001733c80
-=Map_probe#530a5d86 ecea4d65 1024 43af801b7480aad68078a5800001011030801b7480000080000001599b793f52793f7e01000001
-=Map_probe#72a6459b 0bb2b497 128 43af801b7480aad68078a57f00010110307f1b747f00007f000001cad97c3f527c3f7e71000001
-=Map_probe#d3cfdd4e ff391fb3 128 43af801b7480aad68078a5800001011030801b7480000080000001d260783f52783f7e01000001
+=Map_probe#530a5d86 ecea4d65 1024 43af801b7480aad68078a5800001011030801b7480000080000001599b7a3f527a3f7e01000001
+=Map_probe#84f08b46 ecea4d65 256 43af801b7480aad68078a57d00010110307d1b747d00007d000001599b7f3f527f3f7e01000001
+=Map_probe#d3cfdd4e ff391fb3 512 43af801b7480aad68078a57f00010110307f1b747f00007f000001d2607d3f527d3f7e01000001
 =Map_probe#f5a3b188 0bb2b497 512 43af801b7480aad68078a5800001011030801b7480000080000001cad9793f52793f7e01000001
-=Map_probe#feebc1de 0bb2b497 256 43af801b7480aad68078a5800001011030801b7480000080000001cad97a3f527a3f7e72000001
+=Map_probe#feebc1de 0bb2b497 128 43af801b7480aad68078a5800001011030801b7480000080000001cad97a3f527a3f7e01000001
 =Map_put#0b1e23c6 ab9f33e2 512 cb10802a32011b74800001801b7482000281000101bb348100018010dd800001011b748000018078a57910dd79585b7943af0124e779d26001c93b01000101a3b87900010100017910dd7900010110dd791b7479000201c45379645201000279000179a38f010001010001010005800001018cf57900bd01000180000080000001000001
-=Map_put#6230a17f ab9f33e2 4096 cb10802a32011b748000017e1b7482000281000101bb348100017e10dd7e0001011b747e00017d78a57e10dd7e585b7e43af0124e77ed26001c93b01000101a3b87e00016a00017e10dd7e00010110dd7e1b747e000201c4537e64520100027e00017ea38f780001010001780005800001018cf57e00bd78000180000080000001000001
-=Map_put#e22eeae5 abdf936e 2048 cb10802a32011b74800001741b74783e8078000101bb347800017410dd740001011b747400017378a58010dd80585b8043af0124e780599b01c93b01000101a3b88000017100018010dd8000010110dd801b7480000201c45380645201000280000180a38f740001010001740005800001018cf58000bd74000180000080000001000001
+=Map_put#6230a17f ab9f33e2 4096 cb10802a32011b748000017e1b7482000281000101bb348100017e10dd7e0001011b747e00017d78a57e10dd7e585b7e43af0124e77ed26001c93b01000101a3b87e00017300017e10dd7e00010110dd7e1b747e000201c4537e64520100027e00017ea38f790001010001790005800001018cf57e00bd79000180000080000001000001
+=Map_put#e22eeae5 abdf936e 2048 cb10802a32011b74800001741b74783e8078000101bb347800017410dd740001011b747400017378a58010dd80585b8043af0124e780599b01c93b01000101a3b88000017200018010dd8000010110dd801b7480000201c45380645201000280000180a38f740001010001740005800001018cf58000bd74000180000080000001000001
 =Map_put#e58ab68b cbac47ef 32768 cb10802a32011b748000017d1b748110dd80000101bb348000017d10dd7d0001011b747d00017d78a57f10dd7f585b7f43af0124e77fcad901c93b01000101a3b87f00010100017f10dd7f00010110dd7f1b747f000201c4537f64520100027f00017fa38f730001010001730005800001018cf57f00bd73000180000080000001000001
 =Map_reserve#e734a675 84cc1651 512 cb108000007e993a7ecb10730e6f73000201c453736452010002731b74731b74732a327322880100007e
-=Map_set#0ded658b cbac47ef 8192 cb10802a32011b748000016b1b746f10dd6f000101bb346f00016b10dd6b0001011b746b00016a78a58010dd80585b8043af0124e780cad964c93b01000164a3b88000017200018010dd8000010110dd801b748000027dc4537e64527d000280000180a38f720001010001720005800001018cf58000bd72000180000080000001000001
-=Map_set#7482f90e cbac47ef 8192 cb10802a32011b748000016b1b746f10dd6f000101bb346f00016b10dd6b0001011b746b00016a78a58010dd80585b8043af0124e780cad964c93b01000164a3b88000017200018010dd8000010110dd801b748000027dc4537e64527d000280000180a38f720001010001720005800001018cf58000bd72000180000080000001000001
-=Map_set#74d5ff61 cbac47ef 8192 cb10802a32011b74800001791b747e10dd7d000101bb347d00017910dd790001011b747900017978a58010dd80585b8043af0124e780cad901c93b01000101a3b88000017200018010dd8000010110dd801b7480000201c45380645201000280000180a38f770001010001770005800001018cf58000bd77000180000080000001000001
-=Map_set#adf3c616 abdf936e 64 cb10802a32011b74800001791b747d3e807d000101bb347d00017910dd790001011b747900017878a58010dd80585b8043af0124e780599b01c93b01000101a3b88000017200018010dd8000010110dd801b7480000201c45380645201000280000180a38f770001010001770005800001018cf58000bd77000180000080000001000001
-=Map_set#be068a46 abdf936e 32768 cb10802a32011b74800001761b747b3e807a000101bb347a00017610dd760001011b747600017678a58010dd80585b8043af0124e780599b01c93b01000101a3b88000017100018010dd8000010110dd801b7480000201c45380645201000280000180a38f750001010001750005800001018cf58000bd75000180000080000001000001
-=Map_set#f4a9d3b8 ab9f33e2 128 cb10802a32011b748000017d1b7482000281000101bb348100017d10dd7d0001011b747d00017d78a57f10dd7f585b7f43af0124e77fd26001c93b01000101a3b87f00010100017f10dd7f00010110dd7f1b747f000201c4537f64520100027f00017fa38f790001010001790005800001018cf57f00bd79000180000080000001000001
+=Map_set#0ded658b cbac47ef 8192 cb10802a32011b748000016b1b746f10dd6f000101bb346f00016b10dd6b0001011b746b00016a78a58010dd80585b8043af0124e780cad901c93b01000101a3b88000017200018010dd8000010110dd801b748000027dc4537e64527d000280000180a38f720001010001720005800001018cf58000bd72000180000080000001000001
+=Map_set#7482f90e cbac47ef 8192 cb10802a32011b748000016b1b746f10dd6f000101bb346f00016b10dd6b0001011b746b00016a78a58010dd80585b8043af0124e780cad901c93b01000101a3b88000017200018010dd8000010110dd801b748000027dc4537e64527d000280000180a38f720001010001720005800001018cf58000bd72000180000080000001000001
+=Map_set#74d5ff61 cbac47ef 8192 cb10802a32011b74800001791b747e10dd7d000101bb347d00017910dd790001011b747900017978a58010dd80585b8043af0124e780cad901c93b01000101a3b88000017100018010dd8000010110dd801b7480000201c45380645201000280000180a38f770001010001770005800001018cf58000bd77000180000080000001000001
+=Map_set#adf3c616 abdf936e 64 cb10802a32011b74800001791b747d3e807d000101bb347d00017910dd790001011b747900017878a58010dd80585b8043af0124e780599b01c93b01000101a3b88000010100018010dd8000010110dd801b7480000201c45380645201000280000180a38f760001010001760005800001018cf58000bd76000180000080000001000001
+=Map_set#be068a46 abdf936e 32768 cb10802a32011b74800001761b747b3e807a000101bb347a00017610dd760001011b747600017678a58010dd80585b8043af0124e780599b01c93b01000101a3b88000016f00018010dd8000010110dd801b7480000201c45380645201000280000180a38f750001010001750005800001018cf58000bd75000180000080000001000001
+=Map_set#f4a9d3b8 ab9f33e2 128 cb10802a32011b748000017d1b7482000281000101bb348100017d10dd7d0001011b747d00017d78a57f10dd7f585b7f43af0124e77fd26001c93b01000101a3b87f00017100017f10dd7f00010110dd7f1b747f000201c4537f64520100027f00017ea38f790001010001790005800001018cf57e00bd79000180000080000001000001
 =Map_values#5a56c255 320fb825 4096 0001801b7487bb3486000080
 =Map_values#8ad751cf 320fb825 4 0001801b7493bb3493000080
 =Map_values#ce318d69 320fb825 1 0001801b749cbb349c000080
 =Set_of#0db4a01b da261cfa 128 43af801b74853e808410dd84c8c480bb3484000080
 =Size_where#7fc29975 ab021bcf 512 cb1080cdcb80000080
 =Slice_all#3eaca082 1bd03b37 256 0001801b74821b74807d9701000280bb3480000001000080
-=Slice_all#46f1bab9 3ada4e1f 32768 0001801b7486cb1086cdcb86000286bb3486000068000080
+=Slice_all#46f1bab9 3ada4e1f 32768 0001801b7486cb1086cdcb86000286bb3486000069000080
 =Slice_all#885adc63 1bd03b37 256 0001801b74831b74817d9701000281bb3481000001000080
 =Slice_all#ce7b913b 6e84096d 128 0001801b7483cb10827d9782000101000282bb348200007c00007f
 =Slice_indexes_by_string#6afde002 f5c1bf63 8 0001801b748a10dd8abb348a0001801b748abb348a1b748dcb108d33f88b00018a54c88bcb1085b9c4851b7488f5788700018067cd870001850001851b748c5ec98ba03f851b7485cb108533f801000185bb348a0001801b748abb348a000080
@@ -422,10 +423,10 @@
 =Str_longer_character#75ea3fe3 e852cc22 16384 cb10801b74801fbf80cb10011b740182da011b74013f5201000101cb1001ca5101000101000101af2001cb1001cb100100010100010110dd01000101000001
 =Str_next_char#c6de41f8 e8b362df 1048576 10dd8000007a1b74803f528075c2741b7401cb10012e1601253e010002740000742a3201
 =Text_add_any_int#d4608b4b bc03e0ef 32768 49ce801375011b7480380e800b6f011b7401278901406101b39c011b7401bd3f0157bf0136e1011b7401278901e88f01c67301b39c01
-=Text_add_int#b94fedba f617a545 65536 cb10801b7480271f7e585b7e000080
+=Text_add_int#b94fedba f617a545 32768 cb10801b7480271f7e585b7e000080
 =Text_push_char#36f18d59 bf7107e5 512 af20803f52809e7b79ff73791b7401ff7301609c01000101000079
 =WordParts_list#fbe7c2b9 1abea02a 64 0001800001821b748210dd8010dd8010dd8010dd80253e80000280bb340110dd8200018054c880bb347e1b748310dd8210dd8210dd8210dd82253e82000282000101bb348200017ebb347e8644805a647ebb347e9def0110dd0110dd0110dd01253e01000201000101bb340100017eabc37ebb340100017e00018010dd82000180000080
-=add_cell#e222fd5b f94887c0 131072 00bd8046ba8018868082516a2a326a000001
+=add_cell#e222fd5b f94887c0 131072 00bd8046ba801886808251672a3267000001
 =ascii_prefix_size#0c0b6378 aeaa3175 524288 cb108030fd5e1b74801b747f10dd7f000101ee007f7fbb7a00017f1b7487cb108738b96ce04087cad97f00017fa8bc6871fc64ae926800017fbb347f1b7487cb108738b97ae040875f7b7f310578f5787f00017bbc7f7e70270100010100010110dd80000178000180000080
 =build_table#09c3111a 59939b62 8 43af801b748010dd8010dd8000010110dd801b7480585b791b747f10dd7f585b7f43af01bb347f585b801b749512e3953f7e9510dd80f43580bb34012a3201
 =build_table#3d1d142d 59939b62 256 43af801b748010dd8010dd8000010110dd801b747e585b7e1b748510dd84585b8443af01bb3484585b801b748712e3873f7e8710dd80f43580bb34012a3201
@@ -434,7 +435,6 @@
 =build_table#c4d3a8ea 59939b62 32 43af801b748010dd8010dd8000010110dd801b747f585b7b1b748110dd81585b8143af01bb3481585b801b748e12e38e3f7e8e10dd80f43580bb34012a3201
 =build_table#c9fbf21e 59939b62 256 43af801b748010dd8010dd8000010110dd801b747f585b7c1b748210dd82585b8243af01bb3482585b801b748b12e38a3f7e8a10dd80f43580bb34012a3201
 =build_table#d2ab284f 59939b62 512 43af801b748010dd8010dd8000010110dd801b7478585b801b748610dd86585b8643af01bb3486585b801b748712e3863f7e8610dd80f43580bb34012a3201
-=cell_of_entry#2c7c7fca 3885f9b4 64 3e80803bab0120c1800002800001011030800001801b74856a558500008000028499c701fc4784bb3483345080bb34803c80010001800001847a0284000001
 =cells_for#2e12c130 18dfdc31 2048 585b801b74821b748200026bc4538264526b000282bc9381000080
 =choose_index#ecc84296 f7564351 2048 277280
 =digits_to_ascii#dd655fda 268d4c75 32768 e8a1801b7486719c86000080
@@ -461,8 +461,8 @@
 =first_index_in_long#f26f7ff3 7cfafb2c 4 f080801b748dbb348d1b749774619700028d000101bb348dbb34801b748a74618a00028000010100018010dd80000080bb34011b7401af200138b901e040015f7b01d5e601f57801000001319901
 =four_digits_to_ascii#121f4ab4 35a24ced 16384 71f8801b7485719c84000080
 =mark_groups#3e1f3289 80daac0d 64 0001801b7486282a86346d81000286000186000080
-=needs_larger_table#a3ba8fd3 87bdb215 2048 197980000275c45380645275000080
-=next_lead#27c4a160 08711906 2048 e17b8000010110308010dd800002803bab0120c180000180e76b6c99c701fc476cbb346c345001bb34013c800100010100016ccb1d6c0001801b7484a3b884e8658300028399c701fc4783bb348234507ebb347e3c806c00017e0001837a02831b74804e748000028013757a000080
+=needs_larger_table#a3ba8fd3 87bdb215 2048 197980000274c45380645274000080
+=next_lead#27c4a160 08711906 2048 e17b8000010110308010dd800002803bab0120c180000180e76b0199c701fc4701bb3401345001bb34013c8001000101000101cb1d010001801b7484a3b884e8658300028399c701fc4783bb348234507ebb347e3c807900017e0001837a02831b74804e748000028013757c000080
 =plan_table#f67f095b 57e6c10a 2048 98d48000000100000178a58000018058f580253e80000080000001
 =quick_hash_native#2ff74346 575533f1 32768 a0c58055c50165e501000101331480779b80779b011c3a8055c50165e501000101331480779b80779b01aeb080cb1080c99c807c990165e5011cd301000080
 =quick_hash_native#55cea02f 9d6f2da0 524288 a0c58055c50165e501000101331480779b80779b011c3a8055c50165e501000101331480779b80779b01689e8055c50165e501000101331480779b01779b800fce808a940155c50165e501000101331401779b01779b01bbe401df6680cb1080c99c017c998065e5801cd380000080
