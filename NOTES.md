@@ -33,8 +33,8 @@ None.
 - A boat's name is unusable if it's blank or invisible, is `?`, has a control character or isn't UTF-8.
 - A length over 30 m, a weight over 100 tonnes or a catch over 136 years old is unusable, so that grading fits 32-bit lanes. So is a catch after the sale opens.
 - A catch time's offset needs its minutes, as in `+05:30` or `+0530`, since `+05` may have been cut short. Times are read to the microsecond.
-- The header is the first line. Later blank lines and repeated headers are skipped, and every other line is one fish, even if it repeats another fish. A quoted cell can't span lines.
-- A repeated header that's cut short, or has a space outside a cell's quotes, is a fish for inspection.
+- The header is the first line. Later blank lines and repeated headers are skipped, and every other line but a different header is one fish, even if it repeats another fish. A quoted cell can't span lines.
+- A repeated header that the log's end cuts short, or that has a space outside a cell's quotes, is a fish for inspection.
 - A line that isn't valid CSV has no cells, so it's never a different header. A line with the seven names is one even if its other cells make a sound fish.
 - No cell is trusted in a line that has broken quotes or the wrong number of cells, not even its weight.
 - Fish on the inspection list count in the landing totals. One with no usable weight adds none, and one that can't be converted adds its landed weight as its whole weight. A footnote counts each, even if the fish is condemned.
