@@ -1,14 +1,13 @@
 #!/bin/sh
 # Decides every inspected fish of 400,000, and compares the result with editing the log instead.
 set -e
+. "$(dirname "$0")/common.sh"
 
-demo=$(dirname "$0")/../demo
-awk -v count=400000 -f "$demo/night.awk" > night.csv
+night 400000 > night.csv
 
-run() { "$PROGRAM" --rules "$demo/rules.json" --at 2027-01-07T06:00:00+01:00 "$@"; }
 section() { awk -v RS= -v title="^$1" '$0 ~ title' "$2"; }
 
-run --packing-list before.csv night.csv > before.txt || [ $? = 1 ]
+expect_exit 1 --packing-list before.csv night.csv > before.txt
 
 # edited.csv is the log as it's decided, and late.csv is the same with the ordinary fish blanked.
 awk -F, -v OFS=, '
@@ -22,16 +21,16 @@ awk -F, -v OFS=, '
 ' before.csv night.csv > decisions.csv
 
 # It has a second of processor time, which a busy machine doesn't use up.
-(ulimit -t 1; run --decisions decisions.csv --packing-list after.csv night.csv > after.txt)
+(ulimit -t 1; fishlots --decisions decisions.csv --packing-list after.csv night.csv > after.txt)
 
-run --packing-list late_boxes.csv late.csv > /dev/null
+fishlots --packing-list late_boxes.csv late.csv > /dev/null
 grep -q '^1,1,' late_boxes.csv
 awk -F, -v OFS=, '
   FILENAME == "before.csv" { if ($1 != "inspection") { print; lots = $1 }; next }
   FNR > 1 { if ($1 != "inspection") $1 += lots; print }
 ' before.csv late_boxes.csv | cmp - after.csv
 
-run edited.csv > edited.txt
+fishlots edited.csv > edited.txt
 { section SALE before.txt; section LANDING edited.txt; } > expected.txt
 section '(SALE|LANDING)' after.txt | cmp - expected.txt
 
@@ -41,5 +40,5 @@ awk -F, 'FILENAME == "after.csv" { lot[$3] = $1; next } FNR > 1 { print $1, lot[
   after.csv decisions.csv | cmp - outcomes.txt
 
 # Either input can come through a pipe.
-cat night.csv | run --decisions decisions.csv | cmp - after.txt
-cat decisions.csv | run --decisions /dev/stdin night.csv | cmp - after.txt
+cat night.csv | fishlots --decisions decisions.csv | cmp - after.txt
+cat decisions.csv | fishlots --decisions /dev/stdin night.csv | cmp - after.txt

@@ -1,19 +1,9 @@
 #!/bin/sh
 # Runs 400,000 fish through the built program, and audits what it writes against the log.
 set -e
+. "$(dirname "$0")/common.sh"
 
-demo=$(dirname "$0")/../demo
-awk -v count=400000 -f "$demo/night.awk" > night.csv
-
-expect_exit() {
-  expected=$1
-  shift
-  code=0
-  "$PROGRAM" --rules "$demo/rules.json" --at 2027-01-07T06:00:00+01:00 "$@" || code=$?
-  [ "$code" = "$expected" ] || { echo "expected exit code $expected, but got $code" >&2; exit 1; }
-}
-
-# The code is 1 because some of the temperatures are unreadable.
+night 400000 > night.csv
 expect_exit 1 --packing-list boxes.csv night.csv > report.txt
 
 awk -F, '

@@ -2,11 +2,10 @@
 # Other tests run vector code a lane at a time. This works out each fish's grade from the demo's
 # rules, copied out here, and compares it with where the built program's vectors put the fish.
 set -e
+. "$(dirname "$0")/common.sh"
 
-demo=$(dirname "$0")/../demo
-awk -v count=100000 -f "$demo/night.awk" | grep -v ERR > night.csv
-"$PROGRAM" --rules "$demo/rules.json" --at 2027-01-07T06:00:00+01:00 --packing-list boxes.csv \
-  night.csv > report.txt
+readable_night 100000 > night.csv
+fishlots --packing-list boxes.csv night.csv > report.txt
 
 awk -F, '
   function size(code, g, mm) {

@@ -2,32 +2,29 @@
 # Sells 400,000 fish in landing order, and compares that with selling them by name, once each boat
 # is named after the line of its first fish.
 set -e
+. "$(dirname "$0")/common.sh"
 
-demo=$(dirname "$0")/../demo
 cp "$demo/rules.json" name.json
-sed 's/"species"/"sale_order": "landing", &/' name.json > landing.json
+rules_in_landing_order > landing.json
 
 # The boats land out of their names' order, and the first eleven come back at the end.
-awk -v count=400000 -f "$demo/night.awk" |
+night 400000 |
   awk -F, -v OFS=, 'NR > 1 { $1 = "Boat " substr($1, 6) * 12 % 29 } { print }' > landing.csv
 awk -F, -v OFS=, '
   NR > 1 { if (!($1 in first)) first[$1] = NR; $1 = sprintf("Line %06d", first[$1]) }
   { print }
 ' landing.csv > name.csv
 
+# sell ORDER CODE ARGUMENT...
 # Each run has a second of processor time, which a busy machine doesn't use up.
 sell() (
   order=$1
-  expected=$2
-  shift 2
+  shift
+  rules=$order.json
   ulimit -t 1
-  code=0
-  "$PROGRAM" --rules "$order.json" --at 2027-01-07T06:00:00+01:00 \
-    --packing-list "${order}_boxes.csv" "$@" > /dev/null || code=$?
-  [ "$code" = "$expected" ]
+  expect_exit "$@" --packing-list "${order}_boxes.csv" > /dev/null
 )
 
-# The code is 1 because some of the temperatures are unreadable.
 sell name 1 name.csv
 sell landing 1 landing.csv
 cmp name_boxes.csv landing_boxes.csv

@@ -1,6 +1,7 @@
 #!/bin/sh
 # A batch numbers its lines, boats and groups in 16 bits. This fills one with as many as it can have.
 set -e
+. "$(dirname "$0")/common.sh"
 
 # The blank lines make the log long enough for its first part to hold all the fish.
 awk 'BEGIN {
@@ -9,8 +10,7 @@ awk 'BEGIN {
   for (n = 0; n < 60000; n++) printf "%1000s\n", ""
 }' > night.csv
 
-"$PROGRAM" --rules "$(dirname "$0")/../demo/rules.json" --at 2027-01-07T06:00:00+01:00 \
-  --packing-list boxes.csv night.csv > report.txt
+fishlots --packing-list boxes.csv night.csv > report.txt
 
 awk -F, '
   NR > 1 && ($1 != NR - 1 || $2 != 1 || seen[$3]++) { print "boats share a lot: " $0; exit 1 }
@@ -18,9 +18,9 @@ awk -F, '
 ' boxes.csv
 grep -q '^Total  *70000  *140000.000  *0.000  *140000.000  *140000.000$' report.txt
 
-sed 's/"species"/"sale_order": "landing", &/' "$(dirname "$0")/../demo/rules.json" > landing.json
-"$PROGRAM" --rules landing.json --at 2027-01-07T06:00:00+01:00 \
-  --packing-list boxes.csv night.csv > report.txt
+rules_in_landing_order > landing.json
+rules=landing.json
+fishlots --packing-list boxes.csv night.csv > report.txt
 awk 'BEGIN {
   print "lot,box,line,weight_g"
   for (n = 1; n <= 70000; n++) printf "%d,1,%d,2000\n", n, n + 1
