@@ -1,4 +1,4 @@
-import ./samples
+import ./helpers/samples
 
 fn expect_plain_verdicts(fish: [Reading], species: Species) {
   for group in fish.chunks(lanes) {

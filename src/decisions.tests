@@ -1,6 +1,6 @@
 import random
-import ./logs
-import ./samples { demo_reader }
+import ./helpers/logs
+import ./helpers/samples { demo_reader }
 
 fn decisions_in(file: [u8]) -> Decisions { parse(file, demo_reader()) }
 

@@ -1,4 +1,4 @@
-import ./samples { cod }
+import ./helpers/samples { cod }
 
 const sound = Reading { state: :whole, grams: 2000, length: 600, temperature: 1000, age: 3600 }
 

@@ -1,8 +1,8 @@
 import random
 import system { FakeDisk }
-import ./logs
-import ./nights
-import ./samples { demo_rules, header, sale_time }
+import ./helpers/logs
+import ./helpers/runs
+import ./helpers/samples { demo_rules, header, sale_time }
 
 with Fs, Disk, FileInfo, FileControl = FakeDisk.new()
 
@@ -12,15 +12,15 @@ test "a file's last line needs no newline, however many parts it has" {
   padding = " ".repeat(each(0, 2 * least_part_bytes))
   lines = [sound_line, padding, sound_line]
   io.save("log.csv", "{header}\n{lines.join("\n")}")
-  expect nights.outputs(read_night("log.csv", demo_rules(), sale_time()))
-    == nights.plain_outputs(lines.map(line => copy line.bytes))
+  expect runs.outputs(read_night("log.csv", demo_rules(), sale_time()))
+    == runs.plain_outputs(lines.map(line => copy line.bytes))
 }
 
 // The report and the packing list, which are the same from a file and from a pipe.
 fn outputs_of(log: [u8]) -> (Text, Text) {
   io.save("log.csv", log)
-  outputs = nights.outputs(read_night("log.csv", demo_rules(), sale_time()))
-  expect nights.outputs(read_stream(io.reader("log.csv"), demo_rules(), sale_time())) == outputs
+  outputs = runs.outputs(read_night("log.csv", demo_rules(), sale_time()))
+  expect runs.outputs(read_stream(io.reader("log.csv"), demo_rules(), sale_time())) == outputs
   outputs
 }
 

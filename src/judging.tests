@@ -1,6 +1,6 @@
 import ./batches { Held }
+import ./helpers/samples { demo_reader, demo_rules, sale_time }
 import ./reasons
-import ./samples { demo_reader, demo_rules, sale_time }
 
 const sound: Facts = Facts {
   boat: "Ada",

@@ -1,9 +1,9 @@
-import ./inspectors
-import ./nights
-import ./samples { demo_auction, demo_log, demo_reader, header }
+import ./helpers/inspectors
+import ./helpers/runs
+import ./helpers/samples { demo_auction, demo_log, demo_reader, header }
 
 fn late_after(lines: [List<u8>], file: Str, batch_lines: Int = 4) -> Late {
-  Late(nights.night_in_batches(lines, batch_lines, 1), decisions.parse(file, demo_reader()))
+  Late(runs.night_in_batches(lines, batch_lines, 1), decisions.parse(file, demo_reader()))
 }
 
 fn demo_lines() -> List<List<u8>> {
@@ -66,8 +66,8 @@ fn turns_after(first_boat: Str, decision: Str) -> (Text, Text) {
     copy "{boat},COD,whole,600,2000,{degrees},2027-01-07T04:00:00Z".bytes
   })
 
-  sale = nights.decided(
-    nights.night_in_batches(lines, 3, 1, demo_auction().sold_by(:landing)),
+  sale = runs.decided(
+    runs.night_in_batches(lines, 3, 1, demo_auction().sold_by(:landing)),
     "line,action,boat,freshness\n2,{decision}\n6,pass,,B\n7,pass,,B\n8,pass,,B\n",
   )
   (boats_of(sale.ordinary), boats_of(sale.last()))

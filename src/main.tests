@@ -5,9 +5,9 @@ import server/scenarios {
   CommandResult, check_all_or_nothing, main_host, read_file, read_file_bytes, run_command,
   start_command, write_file,
 }
-import ./logs
-import ./nights
-import ./samples { demo_log, header }
+import ./helpers/logs
+import ./helpers/runs
+import ./helpers/samples { demo_log, header }
 
 const demo_report: Str = embed "../demo/report.txt"
 const usual_options = "--rules rules.json --at 2027-01-07T05:00:00Z"
@@ -637,7 +637,7 @@ test "a log that several cores grade gives the plain outputs" with scenarios {
   // The padding makes the log long enough for several parts, with few lines to grade.
   padding = "\n{" ".repeat(2000)}\n"
   log = concat([header, "\n", logs.any_lines(1, 600).flat_map(line => concat([line, padding]))])
-  (report, list) = nights.plain_outputs(log.lines()[1..].map(line => copy line))
+  (report, list) = runs.plain_outputs(log.lines()[1..].map(line => copy line))
   with_tool(() => {
     write_file("long.csv", log)
     expect run_command("{usual_options} --packing-list boxes.csv long.csv").stdout == report

@@ -1,9 +1,9 @@
-import ./auctions
 import ./conveyor { Reader }
-import ./logs
-import ./nights
+import ./helpers/auctions
+import ./helpers/logs
+import ./helpers/runs
+import ./helpers/samples { demo_rules, header, sale_time }
 import ./plain/landing
-import ./samples { demo_rules, header, sale_time }
 import ./sorter { Sorter }
 
 fn read_facts(edit reader: Reader, text: [u8]) -> Facts {
@@ -23,7 +23,7 @@ fn read_facts(edit reader: Reader, text: [u8]) -> Facts {
 
 test "the inspection list keeps all that each fish's line said" (seed: u32, count: u8, size: u8) {
   lines = logs.any_lines(seed, count)
-  joined = nights.night_in_batches(lines, 10 + Int(size), 1)
+  joined = runs.night_in_batches(lines, 10 + Int(size), 1)
   var reader = Reader(header, demo_rules(), sale_time())
   for at, batch in joined.batches {
     for fish in batch.held {
@@ -36,7 +36,7 @@ test "the inspection list keeps all that each fish's line said" (seed: u32, coun
 test "a later night carries on the lots' numbers, and keeps those of the boats and codes" (
   seed: u32,
 ) {
-  first = nights.night_in_batches(logs.any_lines(seed, 30), 10, 1)
+  first = runs.night_in_batches(logs.any_lines(seed, 30), 10, 1)
   var ledger = Ledger.after(first), sorter = Sorter(samples.demo_reader())
   sorter.add_line("Newcomer,NEW,whole,600,2000,1,2027-01-07T04:00:00Z")
   ledger.skip_to(20)
@@ -50,6 +50,6 @@ test "a later night carries on the lots' numbers, and keeps those of the boats a
 test "in landing order, the outputs are the plain ones" (seed: u32, count: u8, size: u8) {
   auction = auctions.any_auction(seed).sold_by(:landing)
   lines = logs.any_lines(seed, count, auction.sale_time)
-  expect nights.outputs(nights.night_in_batches(lines, 3 + Int(size), 8, auction))
-    == nights.plain_outputs(lines, header, auction)
+  expect runs.outputs(runs.night_in_batches(lines, 3 + Int(size), 8, auction))
+    == runs.plain_outputs(lines, header, auction)
 }

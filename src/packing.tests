@@ -1,14 +1,14 @@
-import ./auctions
-import ./inspectors
-import ./logs
-import ./nights
+import ./helpers/auctions
+import ./helpers/inspectors
+import ./helpers/logs
+import ./helpers/runs
 import ./plain/packing as plain_packing
 
 fn expect_plain_list(lines: [List<u8>], batch_lines: Int, piece_rows: Size) {
   var expected = List<u8>()
-  plain_packing.write(nights.plain_night(lines), piece => expected.extend(piece))
+  plain_packing.write(runs.plain_night(lines), piece => expected.extend(piece))
 
-  joined = Sale(nights.night_in_batches(lines, batch_lines, piece_rows))
+  joined = Sale(runs.night_in_batches(lines, batch_lines, piece_rows))
   found = pieces(joined).flat_map(piece => text(joined, piece))
   expect found.utf8_lossy() == expected.utf8_lossy()
 }
@@ -39,8 +39,8 @@ test "after any decisions, the list is the plain one, and the ordinary lots are 
 ) {
   auction = auctions.any_auction(seed)
   morning = inspectors.any_morning(seed, count, auction)
-  ordinary = nights.night_in_batches(morning.lines, 10 + Int(batch), 1 + rows % 8, auction)
-  list = list_of(nights.decided(ordinary, morning.decisions))
-  expect list == nights.printed(morning.plain).1
+  ordinary = runs.night_in_batches(morning.lines, 10 + Int(batch), 1 + rows % 8, auction)
+  list = list_of(runs.decided(ordinary, morning.decisions))
+  expect list == runs.printed(morning.plain).1
   expect list.starts_with(list_of(Sale(ordinary)).cut_text("inspection").0)
 }

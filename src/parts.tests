@@ -1,9 +1,9 @@
 import random
-import ./auctions
-import ./logs
+import ./helpers/auctions
+import ./helpers/logs
+import ./helpers/runs
+import ./helpers/samples { Auction, demo_auction, header }
 import ./night { Ledger }
-import ./nights
-import ./samples { Auction, demo_auction, header }
 
 const sound_line = "Ada,COD,whole,600,2000,1,2027-01-07T04:00:00Z"
 
@@ -39,8 +39,8 @@ fn expect_plain_outputs(
     }
   }
 
-  expect nights.outputs(joined.finish(auction.sale_time, piece_rows))
-    == nights.plain_outputs(with_endings(body), headings, auction)
+  expect runs.outputs(joined.finish(auction.sale_time, piece_rows))
+    == runs.plain_outputs(with_endings(body), headings, auction)
 }
 
 test "a log gives the plain outputs, wherever it's cut" (seed: u32, count: u8, part_bytes: u16) {
@@ -62,7 +62,7 @@ fn outputs_of(body: [u8], headings: Str = header) -> (Text, Text) {
     joined.add(batch)
   }
 
-  nights.outputs(joined.finish(auction.sale_time))
+  runs.outputs(joined.finish(auction.sale_time))
 }
 
 test "byte-order marks and CR LF change nothing, on any kind of line" (seed: u32, count: u8) {
@@ -115,7 +115,7 @@ test "a line that only nearly repeats the header is a fish, unless it has all se
     if logs.usual_headings().all(name => cells.has(name)) {
       reader = Reader(headings.join(","), demo_auction().rules, demo_auction().sale_time)
       expect grade_text(reader, line).map(batch => batch.different_header) == [0]
-      expect nights.plain_night([line.bytes], headings.join(",")) fails :different(2)
+      expect runs.plain_night([line.bytes], headings.join(",")) fails :different(2)
     } else {
       fish.push(line)
     }

@@ -1,7 +1,7 @@
-import ./auctions
-import ./inspectors
-import ./logs
-import ./nights
+import ./helpers/auctions
+import ./helpers/inspectors
+import ./helpers/logs
+import ./helpers/runs
 import ./plain/report as plain_report
 
 test "the report is the plain one, however it's divided" (
@@ -11,10 +11,10 @@ test "the report is the plain one, however it's divided" (
   rows: u8,
 ) {
   lines = logs.any_lines(seed, count)
-  joined = Sale(nights.night_in_batches(lines, 10 + Int(batch), rows))
+  joined = Sale(runs.night_in_batches(lines, 10 + Int(batch), rows))
   report = Report(joined)
   found = report.pieces(joined).flat_map(piece => report.text(joined, piece))
-  expect found.utf8_lossy() == plain_report.text(nights.plain_night(lines))
+  expect found.utf8_lossy() == plain_report.text(runs.plain_night(lines))
 }
 
 test "after any decisions, the report and the count of ungraded lines are the plain ones" (
@@ -25,8 +25,8 @@ test "after any decisions, the report and the count of ungraded lines are the pl
 ) {
   auction = auctions.any_auction(seed)
   morning = inspectors.any_morning(seed, count, auction)
-  ordinary = nights.night_in_batches(morning.lines, 10 + Int(batch), rows, auction)
-  sale = nights.decided(ordinary, morning.decisions)
+  ordinary = runs.night_in_batches(morning.lines, 10 + Int(batch), rows, auction)
+  sale = runs.decided(ordinary, morning.decisions)
   report = Report(sale)
   found = report.pieces(sale).flat_map(piece => report.text(sale, piece))
   expect found.utf8_lossy() == plain_report.text(morning.plain)
@@ -35,5 +35,5 @@ test "after any decisions, the report and the count of ungraded lines are the pl
   })
 
   // The catalog is as it was.
-  expect found.starts_with(nights.outputs(ordinary).0.cut_text("INSPECTION LIST").0)
+  expect found.starts_with(runs.outputs(ordinary).0.cut_text("INSPECTION LIST").0)
 }

@@ -1,6 +1,6 @@
-import ./auctions
-import ./inspectors
-import ./nights
+import ./helpers/auctions
+import ./helpers/inspectors
+import ./helpers/runs
 import ./rules { SaleOrder }
 
 // A lot's row in the report and its rows in the packing list, all without its number.
@@ -8,7 +8,7 @@ type Printed = (Text, List<Text>)
 
 // Returns the ordinary lots and the late ones, and checks that both outputs number them from 1.
 fn printed_lots(sale: Sale) -> List<List<Printed>> {
-  (report, list) = nights.sale_outputs(sale)
+  (report, list) = runs.sale_outputs(sale)
   rows = list.lines()[1..].filter(row => not row.starts_with("inspection,"))
   var rounds = List<List<Printed>>(), number = 0, next_row = 0
   for section in report.split_text("\n\n").list()[..2] {
@@ -37,8 +37,8 @@ test "the sale order changes only a lot's number and place" (seed: u32, count: u
   auction = auctions.any_auction(seed)
   morning = inspectors.any_morning(seed, count, auction)
   lots = SaleOrder.all.map(order => {
-    ordinary = nights.night_in_batches(morning.lines, 10 + Int(size), 8, auction.sold_by(order))
-    printed_lots(nights.decided(ordinary, morning.decisions))
+    ordinary = runs.night_in_batches(morning.lines, 10 + Int(size), 8, auction.sold_by(order))
+    printed_lots(runs.decided(ordinary, morning.decisions))
   })
 
   expect lots[0] == lots[1]

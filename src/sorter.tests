@@ -1,8 +1,8 @@
 import ./grading { Grade }
-import ./logs
+import ./helpers/logs
+import ./helpers/samples { demo_rules, header, sale_time }
 import ./plain/landing { Intake }
 import ./rules { FreshnessLimit, Rules, SizeBand }
-import ./samples { demo_rules, header, sale_time }
 
 // A lot's boat, species, state and grade, and the line and weight of each of its fish.
 type Contents = Map<(Text, Int, State, Grade), List<(Int, u32)>>

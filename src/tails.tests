@@ -1,8 +1,8 @@
 import random
 import ./conveyor { Reader }
 import ./grading { Reading }
-import ./logs
-import ./samples { demo_rules, header }
+import ./helpers/logs
+import ./helpers/samples { demo_rules, header }
 
 const head = "Ada,COD,whole,"
 

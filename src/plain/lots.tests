@@ -1,4 +1,4 @@
-import /src/samples
+import /src/helpers/samples
 
 fn species_at(position: Int) -> SpeciesId { SpeciesId.at(samples.demo_rules().species, position) }
 

@@ -2,10 +2,10 @@
 // code but the reader of the rules.
 import random
 import time
+import /src/helpers/samples
 import ./landing { Intake }
 import ./packing
 import /src/rules { Rules, SaleOrder, Species }
-import /src/samples
 
 // These are in alphabetical order.
 const boats: List<Text> = ["Ada", "Bo", "Sjøblomst"]

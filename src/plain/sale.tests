@@ -1,6 +1,6 @@
-import /src/grading { Reading }
 import /src/conveyor { BoatId }
-import /src/samples { demo_rules }
+import /src/grading { Reading }
+import /src/helpers/samples { demo_rules }
 
 fn fish_at(line: Int, species: Int, grams: u32 = 2000) -> Entry {
   :measured(Measured {

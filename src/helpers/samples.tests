@@ -1,12 +1,12 @@
 // Inputs that the tests of several modules share.
 import time
-import ./conveyor { Reader }
-import ./rules { Rules, SaleOrder, Species }
+import /src/conveyor { Reader }
+import /src/rules { Rules, SaleOrder, Species }
 
-pub const rules_json: Str = embed "../demo/rules.json"
-pub const demo_log: Str = embed "../demo/catch.csv"
-pub const demo_decisions: Str = embed "../demo/decisions.csv"
-pub const decided_report: Str = embed "../demo/decided.txt"
+pub const rules_json: Str = embed "../../demo/rules.json"
+pub const demo_log: Str = embed "../../demo/catch.csv"
+pub const demo_decisions: Str = embed "../../demo/decisions.csv"
+pub const decided_report: Str = embed "../../demo/decided.txt"
 
 pub const decided_list = """
   lot,box,line,weight_g

@@ -1,15 +1,15 @@
 // Reads the same lines by the plain version and by the fast one.
-import ./conveyor { Reader }
-import ./decisions
-import ./night { Ledger, Night }
-import ./plain/landing { Intake, Landing }
-import ./packing
-import ./plain/packing as plain_packing
-import ./plain/report as plain_report
-import ./report { Report }
-import ./sale { Sale }
+import /src/conveyor { Reader }
+import /src/decisions
+import /src/night { Ledger, Night }
+import /src/packing
+import /src/plain/landing { Intake, Landing }
+import /src/plain/packing as plain_packing
+import /src/plain/report as plain_report
+import /src/report { Report }
+import /src/sale { Sale }
 import ./samples { Auction, demo_auction, header }
-import ./sorter { Sorter }
+import /src/sorter { Sorter }
 
 pub fn plain_night(
   lines: [List<u8>],

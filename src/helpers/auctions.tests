@@ -1,9 +1,9 @@
 // Makes up other auctions than the demo's, with their own rules and sale times.
 import random { Rng }
 import time
-import ./rules { ConditionRange, FreshnessLimit, Rules, SizeBand, Species }
+import /src/rules { ConditionRange, FreshnessLimit, Rules, SizeBand, Species }
 import ./samples { Auction }
-import ./units { Thousandths }
+import /src/units { Thousandths }
 
 // Some are what the logs give as odd codes, and MAC may be left out.
 const codes: List<Text> = ["COD", "PLE", "MAC", "LIN", "cod", "鱈", "total"]

@@ -2,9 +2,9 @@
 import random { Rng }
 import time
 import ./logs { pick }
-import ./nights
-import ./plain/inspector
-import ./plain/landing { Inspection, Landing, Row }
+import /src/plain/inspector
+import /src/plain/landing { Inspection, Landing, Row }
+import ./runs
 import ./samples { Auction, header }
 
 // In the order of `samples.header`. The weight may not suit the length.
@@ -64,7 +64,7 @@ pub data Morning { lines: List<List<u8>>, decisions: Text, plain: Landing }
 pub fn any_morning(seed: u32, count: Int, auction: Auction) -> Morning {
   var rng = random.new(seed)
   lines = logs.any_lines(seed, count, auction.sale_time)
-  night = nights.plain_night(lines, header, auction)
+  night = runs.plain_night(lines, header, auction)
   decisions = any_decisions(edit rng, night)
   Morning { plain: inspector.decide(night, header, lines, decisions), lines, decisions }
 }
