@@ -1,6 +1,6 @@
 import random
 import unicode
-import ./helpers/logs
+import ./helpers/logs { quoted }
 import ./helpers/samples { demo_rules, header, sale_time }
 
 const sound_line = "Havbris,COD,gutted,600,2000,-0.5,2027-01-07T04:00:00Z"
@@ -167,8 +167,6 @@ test "a name needs a character that can be seen" {
   // Some scripts need an invisible character inside a word.
   expect faults_after("Havbris", "Hav\u{200c}bris\u{a0}II") == []
 }
-
-fn quoted(cell: Str) -> Text { `"` + cell.replace(`"`, `""`) + `"` }
 
 // The name is tried as a boat's and as a species' code, with and without quotes. Each line is read
 // twice, since the second time may take the fast path.

@@ -1,12 +1,10 @@
 import random
 import system { FakeDisk }
 import ./helpers/logs
-import ./helpers/runs
-import ./helpers/samples { demo_rules, header, sale_time }
+import ./helpers/runs { Outputs }
+import ./helpers/samples { demo_rules, header, sale_time, sound_line }
 
 with Fs, Disk, FileInfo, FileControl = FakeDisk.new()
-
-const sound_line = "Ada,COD,whole,600,2000,1,2027-01-07T04:00:00Z"
 
 test "a file's last line needs no newline, however many parts it has" {
   padding = " ".repeat(each(0, 2 * least_part_bytes))
@@ -17,7 +15,7 @@ test "a file's last line needs no newline, however many parts it has" {
 }
 
 // The report and the packing list, which are the same from a file and from a pipe.
-fn outputs_of(log: [u8]) -> (Text, Text) {
+fn outputs_of(log: [u8]) -> Outputs {
   io.save("log.csv", log)
   outputs = runs.outputs(read_night("log.csv", demo_rules(), sale_time()))
   expect runs.outputs(read_stream(io.reader("log.csv"), demo_rules(), sale_time())) == outputs
@@ -25,8 +23,8 @@ fn outputs_of(log: [u8]) -> (Text, Text) {
 }
 
 // The catalog, and the packing list's rows for its lots.
-fn sales(outputs: (Text, Text)) -> (Text, Text) {
-  ("{outputs.0.cut_text("\n\n").0}", "{outputs.1.cut_text("inspection").0}")
+fn sales(outputs: Outputs) -> (Text, Text) {
+  ("{outputs.report.cut_text("\n\n").0}", "{outputs.packing_list.cut_text("inspection").0}")
 }
 
 // The whole line comes first too, which makes its boat known to the fast readers.
@@ -38,7 +36,7 @@ fn expect_safe_cuts(headings: [Text], line: [u8]) {
     expect sales(outputs) == unsold or sales(outputs) == sold
 
     // The packing list has its heading, and each fish once.
-    expect outputs.1.lines().size == 2 + Int(not line[..size].trim().is_empty())
+    expect outputs.packing_list.lines().size == 2 + Int(not line[..size].trim().is_empty())
   }
 }
 
@@ -79,7 +77,7 @@ test "only one CR is part of a line's ending" {
 test "a file that becomes shorter while it's read gives no night" {
   log = "{header}\n{sound_line}\n"
   io.save("log.csv", log)
-  reader = Reader(header, demo_rules(), sale_time())
+  reader = samples.demo_reader()
   expect read_file(io.open("log.csv"), header.size + 1, log.size + 1, reader) fails io.Error {
     reason: :busy,
     ..,

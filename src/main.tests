@@ -637,11 +637,12 @@ test "a log that several cores grade gives the plain outputs" with scenarios {
   // The padding makes the log long enough for several parts, with few lines to grade.
   padding = "\n{" ".repeat(2000)}\n"
   log = concat([header, "\n", logs.any_lines(1, 600).flat_map(line => concat([line, padding]))])
-  (report, list) = runs.plain_outputs(log.lines()[1..].map(line => copy line))
+  expected = runs.plain_outputs(log.lines()[1..].map(line => copy line))
   with_tool(() => {
     write_file("long.csv", log)
-    expect run_command("{usual_options} --packing-list boxes.csv long.csv").stdout == report
-    expect read_file("boxes.csv") == list
+    expect run_command("{usual_options} --packing-list boxes.csv long.csv").stdout
+      == expected.report
+    expect read_file("boxes.csv") == expected.packing_list
   })
 }
 

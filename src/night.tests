@@ -2,7 +2,7 @@ import ./conveyor { Reader }
 import ./helpers/auctions
 import ./helpers/logs
 import ./helpers/runs
-import ./helpers/samples { demo_rules, header, sale_time }
+import ./helpers/samples { demo_reader, header, sale_time }
 import ./plain/landing
 import ./sorter { Sorter }
 
@@ -24,7 +24,7 @@ fn read_facts(edit reader: Reader, text: [u8]) -> Facts {
 test "the inspection list keeps all that each fish's line said" (seed: u32, count: u8, size: u8) {
   lines = logs.any_lines(seed, count)
   joined = runs.night_in_batches(lines, 10 + Int(size), 1)
-  var reader = Reader(header, demo_rules(), sale_time())
+  var reader = demo_reader()
   for at, batch in joined.batches {
     for fish in batch.held {
       text = landing.text_of(lines[batch.first_line + fish.line - first_fish_line])
@@ -37,7 +37,7 @@ test "a later night carries on the lots' numbers, and keeps those of the boats a
   seed: u32,
 ) {
   first = runs.night_in_batches(logs.any_lines(seed, 30), 10, 1)
-  var ledger = Ledger.after(first), sorter = Sorter(samples.demo_reader())
+  var ledger = Ledger.after(first), sorter = Sorter(demo_reader())
   sorter.add_line("Newcomer,NEW,whole,600,2000,1,2027-01-07T04:00:00Z")
   ledger.skip_to(20)
   ledger.add(sorter.finish())

@@ -2,15 +2,10 @@ import ./helpers/auctions
 import ./helpers/inspectors
 import ./helpers/logs
 import ./helpers/runs
-import ./plain/packing as plain_packing
 
 fn expect_plain_list(lines: [List<u8>], batch_lines: Int, piece_rows: Size) {
-  var expected = List<u8>()
-  plain_packing.write(runs.plain_night(lines), piece => expected.extend(piece))
-
-  joined = Sale(runs.night_in_batches(lines, batch_lines, piece_rows))
-  found = pieces(joined).flat_map(piece => text(joined, piece))
-  expect found.utf8_lossy() == expected.utf8_lossy()
+  expect runs.outputs(runs.night_in_batches(lines, batch_lines, piece_rows)).packing_list
+    == runs.plain_outputs(lines).packing_list
 }
 
 test "the list is the plain one, however it's divided" (seed: u32, count: u8, batch: u8, rows: u8) {
@@ -27,10 +22,6 @@ test "a box stays open from one batch and piece to the next" {
   expect_plain_list(lines, each(7, 1000), each(1, 10, 1000))
 }
 
-fn list_of(sale: Sale) -> Text {
-  pieces(sale).flat_map(piece => text(sale, piece)).utf8_lossy()
-}
-
 test "after any decisions, the list is the plain one, and the ordinary lots are as they were" (
   seed: u32,
   count: u8,
@@ -40,7 +31,7 @@ test "after any decisions, the list is the plain one, and the ordinary lots are 
   auction = auctions.any_auction(seed)
   morning = inspectors.any_morning(seed, count, auction)
   ordinary = runs.night_in_batches(morning.lines, 10 + Int(batch), 1 + rows % 8, auction)
-  list = list_of(runs.decided(ordinary, morning.decisions))
-  expect list == runs.printed(morning.plain).1
-  expect list.starts_with(list_of(Sale(ordinary)).cut_text("inspection").0)
+  list = runs.sale_outputs(runs.decided(ordinary, morning.decisions)).packing_list
+  expect list == runs.printed(morning.plain).packing_list
+  expect list.starts_with(runs.outputs(ordinary).packing_list.cut_text("inspection").0)
 }

@@ -1,11 +1,9 @@
 import random
 import ./helpers/auctions
 import ./helpers/logs
-import ./helpers/runs
-import ./helpers/samples { Auction, demo_auction, header }
+import ./helpers/runs { Outputs }
+import ./helpers/samples { Auction, demo_auction, header, sound_line }
 import ./night { Ledger }
-
-const sound_line = "Ada,COD,whole,600,2000,1,2027-01-07T04:00:00Z"
 
 fn with_endings(body: [u8]) -> List<List<u8>> {
   var lines = body.split('\n').map(line => concat([line, "\n"]))
@@ -55,7 +53,7 @@ test "any auction gives the plain outputs" (seed: u32, count: u8, part_bytes: u1
   expect_plain_outputs(body, 200 + Int(part_bytes), header, auction, 1 + rows % 8)
 }
 
-fn outputs_of(body: [u8], headings: Str = header) -> (Text, Text) {
+fn outputs_of(body: [u8], headings: Str = header) -> Outputs {
   auction = demo_auction()
   var joined = Ledger(auction.rules)
   for batch in grade_text(Reader(headings, auction.rules, auction.sale_time), body) {
@@ -121,7 +119,8 @@ test "a line that only nearly repeats the header is a fish, unless it has all se
     }
   }
 
-  expect outputs_of(fish.join(""), headings.join(",")).1.count("\ninspection,") == fish.size
+  expect outputs_of(fish.join(""), headings.join(",")).packing_list.count("\ninspection,")
+    == fish.size
   expect_plain_outputs(fish.join(""), 1 << 20, headings.join(","))
 }
 

@@ -2,7 +2,6 @@ import ./helpers/auctions
 import ./helpers/inspectors
 import ./helpers/logs
 import ./helpers/runs
-import ./plain/report as plain_report
 
 test "the report is the plain one, however it's divided" (
   seed: u32,
@@ -11,10 +10,8 @@ test "the report is the plain one, however it's divided" (
   rows: u8,
 ) {
   lines = logs.any_lines(seed, count)
-  joined = Sale(runs.night_in_batches(lines, 10 + Int(batch), rows))
-  report = Report(joined)
-  found = report.pieces(joined).flat_map(piece => report.text(joined, piece))
-  expect found.utf8_lossy() == plain_report.text(runs.plain_night(lines))
+  expect runs.outputs(runs.night_in_batches(lines, 10 + Int(batch), rows)).report
+    == runs.plain_outputs(lines).report
 }
 
 test "after any decisions, the report and the count of ungraded lines are the plain ones" (
@@ -27,13 +24,12 @@ test "after any decisions, the report and the count of ungraded lines are the pl
   morning = inspectors.any_morning(seed, count, auction)
   ordinary = runs.night_in_batches(morning.lines, 10 + Int(batch), rows, auction)
   sale = runs.decided(ordinary, morning.decisions)
-  report = Report(sale)
-  found = report.pieces(sale).flat_map(piece => report.text(sale, piece))
-  expect found.utf8_lossy() == plain_report.text(morning.plain)
+  found = runs.sale_outputs(sale).report
+  expect found == runs.printed(morning.plain).report
   expect sale.misread_count() == morning.plain.inspection_list().count(fish => {
     fish.cause is :misread(_) and morning.plain.action(fish.line) != "condemn"
   })
 
   // The catalog is as it was.
-  expect found.starts_with(runs.outputs(ordinary).0.cut_text("INSPECTION LIST").0)
+  expect found.starts_with(runs.outputs(ordinary).report.cut_text("INSPECTION LIST").0)
 }

@@ -35,7 +35,7 @@ test "a code with a character that was lost in conversion is refused" {
 
 test "a code is refused just if the totals have such a row of their own" {
   // This line has no code, so every row's label is the report's own.
-  (report, _) = runs.outputs(runs.night_in_batches([copy "junk".bytes], 1, 100))
+  report = runs.outputs(runs.night_in_batches([copy "junk".bytes], 1, 100)).report
   section = report.cut_text("BY SPECIES\n").1 else panic("the report has those totals")
   labels = section.lines()[1..].filter(row => not row.ends_with(".")).map(row => "{row.cut(' ').0}")
   expect not labels.is_empty()

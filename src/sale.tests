@@ -8,10 +8,10 @@ type Printed = (Text, List<Text>)
 
 // Returns the ordinary lots and the late ones, and checks that both outputs number them from 1.
 fn printed_lots(sale: Sale) -> List<List<Printed>> {
-  (report, list) = runs.sale_outputs(sale)
-  rows = list.lines()[1..].filter(row => not row.starts_with("inspection,"))
+  outputs = runs.sale_outputs(sale)
+  rows = outputs.packing_list.lines()[1..].filter(row => not row.starts_with("inspection,"))
   var rounds = List<List<Printed>>(), number = 0, next_row = 0
-  for section in report.split_text("\n\n").list()[..2] {
+  for section in outputs.report.split_text("\n\n").list()[..2] {
     var lots = List<Printed>()
     for listing in section.lines()[2..] {
       number += 1

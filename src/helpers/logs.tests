@@ -200,6 +200,8 @@ pub fn near_misses(word: Str) -> List<Text> {
   words.filter(other => other != word)
 }
 
+pub fn quoted(cell: Str) -> Text { `"` + cell.replace(`"`, `""`) + `"` }
+
 // Writes the cells as any program might: with or without quotes, spaces and a byte-order mark.
 pub fn respell(edit rng: Rng, cells: [Text]) -> Text {
   spaces: List<Text> = ["", "", " ", "\t", "\u{a0}"]
@@ -209,11 +211,7 @@ pub fn respell(edit rng: Rng, cells: [Text]) -> Text {
       .map(cell => {
         padded = pick(edit rng, spaces) + cell + pick(edit rng, spaces)
         needs_quotes = cell.contains(",") or cell.contains(`"`)
-        if needs_quotes or rng.below(3) == 0 {
-          `"` + padded.replace(`"`, `""`) + `"`
-        } else {
-          padded
-        }
+        if needs_quotes or rng.below(3) == 0 { quoted(padded) } else { padded }
       })
       .join(",")
 }

@@ -43,27 +43,28 @@ pub fn decided(ordinary: Night, file: Str) -> Sale {
   Sale.under(decisions.parse(file, reader), ordinary)
 }
 
-// The report and the packing list.
+pub data Outputs { report: Text, packing_list: Text }
+
 pub fn plain_outputs(
   lines: [List<u8>],
   headings: Str = header,
   auction: Auction = demo_auction(),
-) -> (Text, Text) {
+) -> Outputs {
   printed(plain_night(lines, headings, auction))
 }
 
-pub fn printed(plain: Landing) -> (Text, Text) {
+pub fn printed(plain: Landing) -> Outputs {
   var list = List<u8>()
   plain_packing.write(plain, piece => list.extend(piece))
-  (plain_report.text(plain), list.utf8_lossy())
+  Outputs { report: plain_report.text(plain), packing_list: list.utf8_lossy() }
 }
 
-pub fn outputs(joined: Night) -> (Text, Text) { sale_outputs(Sale(joined)) }
+pub fn outputs(joined: Night) -> Outputs { sale_outputs(Sale(joined)) }
 
-pub fn sale_outputs(sale: Sale) -> (Text, Text) {
+pub fn sale_outputs(sale: Sale) -> Outputs {
   report = Report(sale)
-  (
-    report.pieces(sale).flat_map(piece => report.text(sale, piece)).utf8_lossy(),
-    packing.pieces(sale).flat_map(piece => packing.text(sale, piece)).utf8_lossy(),
-  )
+  Outputs {
+    report: report.pieces(sale).flat_map(piece => report.text(sale, piece)).utf8_lossy(),
+    packing_list: packing.pieces(sale).flat_map(piece => packing.text(sale, piece)).utf8_lossy(),
+  }
 }

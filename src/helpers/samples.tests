@@ -36,6 +36,7 @@ pub fn rules_with_order(value: Str) -> Text {
 }
 
 pub const header = "boat,species,state,length_mm,weight_g,temp_c,caught_at"
+pub const sound_line = "Ada,COD,whole,600,2000,1,2027-01-07T04:00:00Z"
 pub const sale_time_text = "2027-01-07T05:00:00Z"
 
 pub fn sale_time() -> Moment { time.parse(sale_time_text) else panic("that's a time") }
