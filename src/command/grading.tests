@@ -1,0 +1,124 @@
+// Which fish are sold, and what the inspection list says of the others.
+import server/scenarios { CommandResult, run_command }
+import /src/helpers/command { ungraded, usual_options, with_tool }
+import /src/helpers/samples { header }
+
+test "the inspection list gives every reason, and counts blank lines" with scenarios {
+  input = "{header}\n\nAda,COD,whole,340,100,-99.9,2027-01-01T04:59:59Z\nAda,COD,wh"
+  with_tool(() => {
+    lines = run_command(usual_options, input: input).stdout.lines().map(line => "{line}")
+    expect lines[5]
+      == "   3  Ada   COD          0.100  too light for 340 mm; "
+        + "below every size band (340 mm); too cold (-99.9 °C); too old or warm (144.1 h, -99.9 °C)"
+    expect lines[6] == "   4  ?     ?                ?  damaged line"
+  })
+}
+
+test "an unusable cell hides no age or temperature check that the fish fails" with scenarios {
+  input = """
+    boat,species,state,length_mm,weight_g,temp_c,caught_at
+    Havbris,COD,whole,720,3600,ERR,2026-12-20T22:10:00Z
+    Havbris,COD,whole,720,3600,ERR,2027-01-01T05:00:00Z
+    Havbris,COD,whole,720,3600,ERR,2027-01-01T04:59:59Z
+    Havbris,COD,whole,720,3600,6,
+    Havbris,COD,whole,720,3600,6.001,2027-01-08T00:00:00Z
+    ,COD,whole,720,3600,-18,2026-12-20T22:10:00Z
+    Havbris,COD,whole,720,,-1.5,2027-01-06T22:10:00Z
+    Havbris,COD,whole,720,100,ERR,ERR
+    Havbris,JOD,whole,380,910,25,2026-12-20T22:10:00Z
+
+    """
+  report = """
+    SALE CATALOG for 2027-01-07T05:00:00Z
+    (none)
+
+    INSPECTION LIST
+    Line  Boat     Species  Landed kg  Reason
+       2  Havbris  COD          3.600  unusable temperature; too old or warm (414.9 h, ? °C)
+       3  Havbris  COD          3.600  unusable temperature
+       4  Havbris  COD          3.600  unusable temperature; too old or warm (144.1 h, ? °C)
+       5  Havbris  COD          3.600  unusable catch time
+       6  Havbris  COD          3.600  caught after the sale opens; too old or warm (? h, 6.001 °C)
+       7  ?        COD          3.600  unusable boat name; too cold (-18 °C); too old or warm (414.9 h, -18 °C)
+       8  Havbris  COD              ?  unusable weight
+       9  Havbris  COD          0.100  unusable temperature; unusable catch time
+      10  Havbris  JOD          0.910  species not in the rules
+
+    LANDING TOTALS BY BOAT
+    Boat     Species  Fish  In lots kg  Inspection kg  Landed kg  Whole kg
+    ?        COD         1       0.000          3.600      3.600     3.600
+    Havbris  COD         7       0.000         18.100     18.100    18.100
+    Havbris  JOD         1       0.000          0.910      0.910     0.910
+
+    LANDING TOTALS BY SPECIES
+    Species  Fish  In lots kg  Inspection kg  Landed kg  Whole kg
+    COD         8       0.000         21.700     21.700    21.700
+    JOD         1       0.000          0.910      0.910     0.910
+    Total       9       0.000         22.610     22.610    22.610
+    The weights leave out 1 fish with no usable weight.
+
+    """
+  with_tool(() => {
+    expect run_command(usual_options, input: input) == ungraded(report, "9 lines")
+  })
+}
+
+test "a cod that's gutted with its head off is inspected" with scenarios {
+  input = """
+    boat,species,state,length_mm,weight_g,temp_c,caught_at
+    Havbris,COD,gutted head off,700,2400,1,2027-01-06T22:10:00Z
+
+    """
+  report = """
+    SALE CATALOG for 2027-01-07T05:00:00Z
+    (none)
+
+    INSPECTION LIST
+    Line  Boat     Species  Landed kg  Reason
+       2  Havbris  COD          2.400  not marked whole or gutted
+
+    LANDING TOTALS BY BOAT
+    Boat     Species  Fish  In lots kg  Inspection kg  Landed kg  Whole kg
+    Havbris  COD         1       0.000          2.400      2.400     2.400
+
+    LANDING TOTALS BY SPECIES
+    Species  Fish  In lots kg  Inspection kg  Landed kg  Whole kg
+    COD         1       0.000          2.400      2.400     2.400
+    Total       1       0.000          2.400      2.400     2.400
+    Whole kg has the landed weight of 1 fish that couldn't be converted.
+
+    """
+  with_tool(() => {
+    expect run_command(usual_options, input: input) == ungraded(report, "1 line")
+  })
+}
+
+test "a boat's name may have a question mark" with scenarios {
+  input = """
+    boat,species,state,length_mm,weight_g,temp_c,caught_at
+    Why Not?,COD,whole,700,3400,1,2027-01-06T22:10:00Z
+
+    """
+  report = """
+    SALE CATALOG for 2027-01-07T05:00:00Z
+    Lot  Boat      Species           State  Size  Freshness  Boxes  Fish  Landed kg
+      1  Why Not?  COD Atlantic cod  whole  3     E              1     1      3.400
+
+    INSPECTION LIST
+    (none)
+
+    LANDING TOTALS BY BOAT
+    Boat      Species  Fish  In lots kg  Inspection kg  Landed kg  Whole kg
+    Why Not?  COD         1       3.400          0.000      3.400     3.400
+
+    LANDING TOTALS BY SPECIES
+    Species  Fish  In lots kg  Inspection kg  Landed kg  Whole kg
+    COD         1       3.400          0.000      3.400     3.400
+    Total       1       3.400          0.000      3.400     3.400
+
+    """
+  with_tool(() => {
+    expect run_command(usual_options, input: input)
+      == CommandResult { exit_code: 0, stdout: report }
+  })
+}

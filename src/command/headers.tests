@@ -1,0 +1,186 @@
+// The log's header, and the later lines that aren't fish.
+import random
+import server/scenarios { CommandResult, read_file, run_command, write_file }
+import /src/helpers/command { demo_result, one_cod, refusal, ungraded, usual_options, with_tool }
+import /src/helpers/logs
+import /src/helpers/samples { demo_log, header }
+
+fn different_header(log: Str, line: Int) -> CommandResult {
+  refusal("{log}: line {line} is a header that differs from the first")
+}
+
+test "a gross weight isn't taken for the weight" with scenarios {
+  input = """
+    boat,species,state,length_mm,weight_g_gross,weight_g,temp_c,caught_at
+    Havbris,COD,whole,700,4600,3400,1,2027-01-06T22:10:00Z
+
+    """
+  report = """
+    SALE CATALOG for 2027-01-07T05:00:00Z
+    Lot  Boat     Species           State  Size  Freshness  Boxes  Fish  Landed kg
+      1  Havbris  COD Atlantic cod  whole  3     E              1     1      3.400
+
+    INSPECTION LIST
+    (none)
+
+    LANDING TOTALS BY BOAT
+    Boat     Species  Fish  In lots kg  Inspection kg  Landed kg  Whole kg
+    Havbris  COD         1       3.400          0.000      3.400     3.400
+
+    LANDING TOTALS BY SPECIES
+    Species  Fish  In lots kg  Inspection kg  Landed kg  Whole kg
+    COD         1       3.400          0.000      3.400     3.400
+    Total       1       3.400          0.000      3.400     3.400
+
+    """
+  with_tool(() => {
+    expect run_command(usual_options, input: input)
+      == CommandResult { exit_code: 0, stdout: report }
+  })
+}
+
+test "a line with only a byte-order mark isn't a fish" with scenarios {
+  with_tool(() => {
+    expect run_command(usual_options, input: demo_log + "\u{feff}\r\n") == demo_result()
+  })
+}
+
+test "two logs that were joined have just their own fish" with scenarios {
+  with_tool(() => {
+    expect run_command(usual_options, input: demo_log + demo_log)
+      == run_command(usual_options, input: demo_log + demo_log.replace(header, ""))
+    expect run_command(usual_options, input: demo_log + demo_log).stdout
+      .contains("\nTotal      28 ")
+  })
+}
+
+test "a repeated header is skipped however it's written, and keeps its line number" with scenarios {
+  input = """
+    {header}
+    Havbris,COD,whole,720,3600,0.5,2027-01-06T22:10:00Z
+    \u{feff}{header}\r
+    Havbris,COD,whole,700,3400,12.5,2027-01-06T22:10:00Z\r
+    "boat", species ,state,length_mm,weight_g,temp_c,caught_at
+    Havbris,COD,whole,700,3400,1,2027-01-06T22:10:00Z
+    """
+  report = """
+    SALE CATALOG for 2027-01-07T05:00:00Z
+    Lot  Boat     Species           State  Size  Freshness  Boxes  Fish  Landed kg
+      1  Havbris  COD Atlantic cod  whole  3     E              1     2      7.000
+
+    INSPECTION LIST
+    Line  Boat     Species  Landed kg  Reason
+       4  Havbris  COD          3.400  too old or warm (6.9 h, 12.5 °C)
+
+    LANDING TOTALS BY BOAT
+    Boat     Species  Fish  In lots kg  Inspection kg  Landed kg  Whole kg
+    Havbris  COD         3       7.000          3.400     10.400    10.400
+
+    LANDING TOTALS BY SPECIES
+    Species  Fish  In lots kg  Inspection kg  Landed kg  Whole kg
+    COD         3       7.000          3.400     10.400    10.400
+    Total       3       7.000          3.400     10.400    10.400
+
+    """
+  with_tool(() => {
+    expect run_command(usual_options, input: input)
+      == CommandResult { exit_code: 0, stdout: report }
+  })
+}
+
+test "a log isn't sold if it has another joined on, with swapped columns" with scenarios {
+  log = """
+    {header}
+    {one_cod}
+    boat,species,state,weight_g,length_mm,temp_c,caught_at
+    Silver Darling,MAC,whole,401,355,0.6,2027-01-06T22:10:00Z
+
+    """
+  command = "{usual_options} --packing-list boxes.csv"
+  with_tool(() => {
+    write_file("log.csv", log)
+    expect run_command("{command} log.csv") == different_header("log.csv", 3)
+    expect run_command(command, input: log) == different_header("standard input", 3)
+    expect read_file("boxes.csv") is none
+  })
+}
+
+test "under any header, the first one that differs is refused, wherever it is" (seed: u32)
+    with scenarios {
+  var rng = random.new(seed)
+  headings = if rng.below(2) == 0 { logs.usual_headings() } else { logs.any_headings(edit rng) }
+  var lines: List<Text> = [logs.respell(edit rng, headings)], different_lines = List<Int>()
+  while different_lines.size < 2 {
+    kind = rng.below(8)
+    lines.push(match kind {
+      0 => logs.respell(edit rng, logs.other_headings(edit rng, headings))
+      1 => logs.respell(edit rng, headings)
+      2 => ""
+      else => logs.line_under(headings, logs.any_cells(edit rng, 20))
+    })
+
+    if kind == 0 { different_lines.push(lines.size) }
+  }
+
+  log = lines.map(line => line + ["\n", "\r\n"][rng.below(2)]).join("")
+  with_tool(() => {
+    write_file("log.csv", log)
+    expect run_command("{usual_options} log.csv") == different_header("log.csv", different_lines[0])
+    expect run_command(usual_options, input: log)
+      == different_header("standard input", different_lines[0])
+  })
+}
+
+test "a line with the seven names is refused even if it's a sound fish too" with scenarios {
+  input = "{header},a,b,c,d,e,f,g\n{one_cod},,,,,,,\n{one_cod},{header}\n"
+  with_tool(() => {
+    expect run_command(usual_options, input: input) == different_header("standard input", 3)
+  })
+}
+
+test "a header in another order is refused, even after bare commas" with scenarios {
+  log = """
+    boat,species,state,length_mm,weight_g,temp_c,caught_at,belt
+    ,,,,,,,
+    species,boat,state,length_mm,weight_g,temp_c,caught_at,belt
+    Havbris,COD,whole,700,3400,1,2027-01-06T22:10:00Z,2
+    """
+  with_tool(() => {
+    write_file("log.csv", log)
+    expect run_command("{usual_options} log.csv") == different_header("log.csv", 3)
+  })
+}
+
+test "bare commas, and a header that may have been cut, are fish for inspection" with scenarios {
+  input = "{header},belt\n,,,,,,,\n{one_cod},2\n{header},be{each("", "\r")}"
+  reasons = "species not in the rules; not marked whole or gutted; unusable length; "
+    + "unusable weight; unusable temperature; unusable catch time"
+  report = """
+    SALE CATALOG for 2027-01-07T05:00:00Z
+    Lot  Boat     Species           State  Size  Freshness  Boxes  Fish  Landed kg
+      1  Havbris  COD Atlantic cod  whole  3     E              1     1      3.600
+
+    INSPECTION LIST
+    Line  Boat  Species  Landed kg  Reason
+       2  ?     ?                ?  unusable boat name; {reasons}
+       4  boat  species          ?  {reasons}
+
+    LANDING TOTALS BY BOAT
+    Boat     Species  Fish  In lots kg  Inspection kg  Landed kg  Whole kg
+    ?        ?           1       0.000          0.000      0.000     0.000
+    Havbris  COD         1       3.600          0.000      3.600     3.600
+    boat     species     1       0.000          0.000      0.000     0.000
+
+    LANDING TOTALS BY SPECIES
+    Species  Fish  In lots kg  Inspection kg  Landed kg  Whole kg
+    ?           1       0.000          0.000      0.000     0.000
+    COD         1       3.600          0.000      3.600     3.600
+    species     1       0.000          0.000      0.000     0.000
+    Total       3       3.600          0.000      3.600     3.600
+    The weights leave out 2 fish with no usable weight.
+
+    """
+  with_tool(() => {
+    expect run_command(usual_options, input: input) == ungraded(report, "2 lines")
+  })
+}
