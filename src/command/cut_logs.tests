@@ -1,6 +1,8 @@
 // Logs that end partway through a line.
-import server/scenarios { CommandResult, run_command, write_file }
-import /src/helpers/command { one_cod, one_cod_report, ungraded, usual_options, with_tool }
+import server/scenarios { run_command, write_file }
+import /src/helpers/command {
+  expected, graded, inspection_list, one_cod, ungraded, usual_options, with_tool,
+}
 import /src/helpers/samples { header }
 
 test "a log that ends inside a time's offset doesn't make its last fish fresher" with scenarios {
@@ -19,30 +21,10 @@ test "a log that ends inside a temperature doesn't sell a warm fish as fresh" wi
     Havbris,COD,whole,720,3600,2027-01-06T22:10:00Z,0.5
     Havbris,COD,whole,700,3400,2027-01-06T22:10:00Z,1
     """
-  report = """
-    SALE CATALOG for 2027-01-07T05:00:00Z
-    Lot  Boat     Species           State  Size  Freshness  Boxes  Fish  Landed kg
-      1  Havbris  COD Atlantic cod  whole  3     E              1     1      3.600
-
-    INSPECTION LIST
-    Line  Boat  Species  Landed kg  Reason
-       3  ?     ?                ?  damaged line
-
-    LANDING TOTALS BY BOAT
-    Boat     Species  Fish  In lots kg  Inspection kg  Landed kg  Whole kg
-    ?        ?           1       0.000          0.000      0.000     0.000
-    Havbris  COD         1       3.600          0.000      3.600     3.600
-
-    LANDING TOTALS BY SPECIES
-    Species  Fish  In lots kg  Inspection kg  Landed kg  Whole kg
-    ?           1       0.000          0.000      0.000     0.000
-    COD         1       3.600          0.000      3.600     3.600
-    Total       2       3.600          0.000      3.600     3.600
-    The weights leave out 1 fish with no usable weight.
-
-    """
   with_tool(() => {
-    expect run_command(usual_options, input: input) == ungraded(report, "1 line")
+    outcome = run_command(usual_options, input: input)
+    expect inspection_list(outcome) == ["3 | ? | ? | ? | damaged line"]
+    expect outcome == ungraded(expected("cut_temperature.txt"), "1 line")
   })
 }
 
@@ -52,38 +34,17 @@ test "a log that ends inside a boat's name doesn't credit another boat" with sce
     COD,whole,720,3600,0.5,2027-01-06T22:10:00Z,Havbris II
     COD,whole,700,3400,1,2027-01-06T22:10:00Z,Havbris
     """
-  report = """
-    SALE CATALOG for 2027-01-07T05:00:00Z
-    Lot  Boat        Species           State  Size  Freshness  Boxes  Fish  Landed kg
-      1  Havbris II  COD Atlantic cod  whole  3     E              1     1      3.600
-
-    INSPECTION LIST
-    Line  Boat  Species  Landed kg  Reason
-       3  ?     ?                ?  damaged line
-
-    LANDING TOTALS BY BOAT
-    Boat        Species  Fish  In lots kg  Inspection kg  Landed kg  Whole kg
-    ?           ?           1       0.000          0.000      0.000     0.000
-    Havbris II  COD         1       3.600          0.000      3.600     3.600
-
-    LANDING TOTALS BY SPECIES
-    Species  Fish  In lots kg  Inspection kg  Landed kg  Whole kg
-    ?           1       0.000          0.000      0.000     0.000
-    COD         1       3.600          0.000      3.600     3.600
-    Total       2       3.600          0.000      3.600     3.600
-    The weights leave out 1 fish with no usable weight.
-
-    """
   with_tool(() => {
     write_file("log.csv", log.replace("\n", "\r\n"))
-    expect run_command("{usual_options} log.csv") == ungraded(report, "1 line")
+    outcome = run_command("{usual_options} log.csv")
+    expect inspection_list(outcome) == ["3 | ? | ? | ? | damaged line"]
+    expect outcome == ungraded(expected("cut_boat.txt"), "1 line")
   })
 }
 
 test "a CR LF log that lacks only its last line feed sells its last fish" with scenarios {
   with_tool(() => {
     write_file("log.csv", "{header}\r\n{one_cod}\r")
-    expect run_command("{usual_options} log.csv")
-      == CommandResult { exit_code: 0, stdout: one_cod_report }
+    expect run_command("{usual_options} log.csv") == graded(expected("one_cod.txt"))
   })
 }

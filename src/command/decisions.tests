@@ -1,6 +1,8 @@
 // The inspector's decisions, and the late lots.
 import server/scenarios { CommandResult, read_file, run_command, write_file }
-import /src/helpers/command { deciding, demo_report, refusal, ungraded, usual_options, with_tool }
+import /src/helpers/command {
+  deciding, demo_report, graded, refusal, ungraded, usual_options, with_tool,
+}
 import /src/helpers/samples { demo_log, header }
 
 test "the demo's decisions, with the log from a file or from standard input" with scenarios {
@@ -8,7 +10,7 @@ test "the demo's decisions, with the log from a file or from standard input" wit
   with_tool(() => {
     write_file("decisions.csv", samples.demo_decisions)
     expect run_command("{deciding} --packing-list boxes.csv{log}", input: input)
-      == CommandResult { exit_code: 0, stdout: samples.decided_report }
+      == graded(samples.decided_report)
     expect read_file("boxes.csv") == samples.decided_list
   })
 }
@@ -70,7 +72,7 @@ test "a second file of decisions doesn't sell a fish that the first condemns" wi
 
 test "cleared fish never join an ordinary lot, and a row left with no fish goes" with scenarios {
   log = """
-    boat,species,state,length_mm,weight_g,temp_c,caught_at
+    {header}
     Havbris,COD,whole,1000,9000,0.5,2027-01-06T22:10:00Z
     Havbris,COD,whole,1100,13000,ERR,2027-01-06T22:10:00Z
     Havbris,COD,whole,1100,12000,-9,2027-01-06T22:10:00Z
@@ -125,13 +127,13 @@ test "cleared fish never join an ordinary lot, and a row left with no fish goes"
   with_tool(() => {
     write_file("catch.csv", log)
     write_file("decisions.csv", file)
-    expect run_command("{deciding} catch.csv") == CommandResult { exit_code: 0, stdout: report }
+    expect run_command("{deciding} catch.csv") == graded(report)
   })
 }
 
 test "a fish that still fails stays listed, with its new values and reasons" with scenarios {
   log = """
-    boat,species,state,length_mm,weight_g,temp_c,caught_at
+    {header}
     Havbris,COD,whole,700,6800,ERR,2027-01-06T22:10:00Z
     Havbris,MAC,whole,180,52,7.5,2027-01-06T22:10:00Z
     Havbris,COD,whole,700,3400,ERR,2027-01-06T22:10:00Z
@@ -182,14 +184,14 @@ test "a fish that still fails stays listed, with its new values and reasons" wit
   with_tool(() => {
     write_file("catch.csv", log)
     write_file("decisions.csv", file)
-    expect run_command("{deciding} catch.csv") == CommandResult { exit_code: 0, stdout: report }
+    expect run_command("{deciding} catch.csv") == graded(report)
   })
 }
 
 test "of the decided fish with unusable cells, only the corrected show failed checks"
     with scenarios {
   input = """
-    boat,species,state,length_mm,weight_g,temp_c,caught_at
+    {header}
     Havbris,COD,whole,,3600,ERR,2026-12-20T22:10:00Z
     Havbris,COD,whole,,3600,ERR,2026-12-20T22:10:00Z
     Havbris,COD,whole,,3600,ERR,2026-12-20T22:10:00Z
@@ -251,17 +253,17 @@ test "of the decided fish with unusable cells, only the corrected show failed ch
 
 test "a damaged line is decided as seven empty cells" with scenarios {
   log = """
-    boat,species,state,length_mm,weight_g,temp_c,caught_at
+    {header}
     Havbris,COD,whole,700,3400,0,5,2027-01-06T22:10:00Z
 
-    boat,species,state,length_mm,weight_g,temp_c,caught_at
+    {header}
     Havbris,PLE,who
     "Havbris,COD
     ,,
 
     """
   file = """
-    line,action,boat,species,state,length_mm,weight_g,temp_c,caught_at,freshness
+    line,action,{header},freshness
     2,correct,Havbris,COD,whole,700,3400,0.5,2027-01-06T22:10:00Z,
     5,pass,Havbris,PLE,whole,365,520,,,A
     6,correct,Havbris,COD,,,2000,,,

@@ -1,6 +1,8 @@
 // Which fish are sold, and what the inspection list says of the others.
-import server/scenarios { CommandResult, run_command }
-import /src/helpers/command { ungraded, usual_options, with_tool }
+import server/scenarios { run_command }
+import /src/helpers/command {
+  catalog, expected, graded, inspection_list, ungraded, usual_options, with_tool,
+}
 import /src/helpers/samples { header }
 
 test "the inspection list gives every reason, and counts blank lines" with scenarios {
@@ -16,7 +18,7 @@ test "the inspection list gives every reason, and counts blank lines" with scena
 
 test "an unusable cell hides no age or temperature check that the fish fails" with scenarios {
   input = """
-    boat,species,state,length_mm,weight_g,temp_c,caught_at
+    {header}
     Havbris,COD,whole,720,3600,ERR,2026-12-20T22:10:00Z
     Havbris,COD,whole,720,3600,ERR,2027-01-01T05:00:00Z
     Havbris,COD,whole,720,3600,ERR,2027-01-01T04:59:59Z
@@ -28,97 +30,45 @@ test "an unusable cell hides no age or temperature check that the fish fails" wi
     Havbris,JOD,whole,380,910,25,2026-12-20T22:10:00Z
 
     """
-  report = """
-    SALE CATALOG for 2027-01-07T05:00:00Z
-    (none)
-
-    INSPECTION LIST
-    Line  Boat     Species  Landed kg  Reason
-       2  Havbris  COD          3.600  unusable temperature; too old or warm (414.9 h, ? °C)
-       3  Havbris  COD          3.600  unusable temperature
-       4  Havbris  COD          3.600  unusable temperature; too old or warm (144.1 h, ? °C)
-       5  Havbris  COD          3.600  unusable catch time
-       6  Havbris  COD          3.600  caught after the sale opens; too old or warm (? h, 6.001 °C)
-       7  ?        COD          3.600  unusable boat name; too cold (-18 °C); too old or warm (414.9 h, -18 °C)
-       8  Havbris  COD              ?  unusable weight
-       9  Havbris  COD          0.100  unusable temperature; unusable catch time
-      10  Havbris  JOD          0.910  species not in the rules
-
-    LANDING TOTALS BY BOAT
-    Boat     Species  Fish  In lots kg  Inspection kg  Landed kg  Whole kg
-    ?        COD         1       0.000          3.600      3.600     3.600
-    Havbris  COD         7       0.000         18.100     18.100    18.100
-    Havbris  JOD         1       0.000          0.910      0.910     0.910
-
-    LANDING TOTALS BY SPECIES
-    Species  Fish  In lots kg  Inspection kg  Landed kg  Whole kg
-    COD         8       0.000         21.700     21.700    21.700
-    JOD         1       0.000          0.910      0.910     0.910
-    Total       9       0.000         22.610     22.610    22.610
-    The weights leave out 1 fish with no usable weight.
-
-    """
   with_tool(() => {
-    expect run_command(usual_options, input: input) == ungraded(report, "9 lines")
+    outcome = run_command(usual_options, input: input)
+    expect inspection_list(outcome) == [
+      "2 | Havbris | COD | 3.600 | unusable temperature; too old or warm (414.9 h, ? °C)",
+      "3 | Havbris | COD | 3.600 | unusable temperature",
+      "4 | Havbris | COD | 3.600 | unusable temperature; too old or warm (144.1 h, ? °C)",
+      "5 | Havbris | COD | 3.600 | unusable catch time",
+      "6 | Havbris | COD | 3.600 | caught after the sale opens; too old or warm (? h, 6.001 °C)",
+      "7 | ? | COD | 3.600 | unusable boat name; too cold (-18 °C); too old or warm (414.9 h, -18 °C)",
+      "8 | Havbris | COD | ? | unusable weight",
+      "9 | Havbris | COD | 0.100 | unusable temperature; unusable catch time",
+      "10 | Havbris | JOD | 0.910 | species not in the rules",
+    ]
+    expect outcome == ungraded(expected("known_failures.txt"), "9 lines")
   })
 }
 
 test "a cod that's gutted with its head off is inspected" with scenarios {
   input = """
-    boat,species,state,length_mm,weight_g,temp_c,caught_at
+    {header}
     Havbris,COD,gutted head off,700,2400,1,2027-01-06T22:10:00Z
 
     """
-  report = """
-    SALE CATALOG for 2027-01-07T05:00:00Z
-    (none)
-
-    INSPECTION LIST
-    Line  Boat     Species  Landed kg  Reason
-       2  Havbris  COD          2.400  not marked whole or gutted
-
-    LANDING TOTALS BY BOAT
-    Boat     Species  Fish  In lots kg  Inspection kg  Landed kg  Whole kg
-    Havbris  COD         1       0.000          2.400      2.400     2.400
-
-    LANDING TOTALS BY SPECIES
-    Species  Fish  In lots kg  Inspection kg  Landed kg  Whole kg
-    COD         1       0.000          2.400      2.400     2.400
-    Total       1       0.000          2.400      2.400     2.400
-    Whole kg has the landed weight of 1 fish that couldn't be converted.
-
-    """
   with_tool(() => {
-    expect run_command(usual_options, input: input) == ungraded(report, "1 line")
+    outcome = run_command(usual_options, input: input)
+    expect inspection_list(outcome) == ["2 | Havbris | COD | 2.400 | not marked whole or gutted"]
+    expect outcome == ungraded(expected("head_off.txt"), "1 line")
   })
 }
 
 test "a boat's name may have a question mark" with scenarios {
   input = """
-    boat,species,state,length_mm,weight_g,temp_c,caught_at
+    {header}
     Why Not?,COD,whole,700,3400,1,2027-01-06T22:10:00Z
 
     """
-  report = """
-    SALE CATALOG for 2027-01-07T05:00:00Z
-    Lot  Boat      Species           State  Size  Freshness  Boxes  Fish  Landed kg
-      1  Why Not?  COD Atlantic cod  whole  3     E              1     1      3.400
-
-    INSPECTION LIST
-    (none)
-
-    LANDING TOTALS BY BOAT
-    Boat      Species  Fish  In lots kg  Inspection kg  Landed kg  Whole kg
-    Why Not?  COD         1       3.400          0.000      3.400     3.400
-
-    LANDING TOTALS BY SPECIES
-    Species  Fish  In lots kg  Inspection kg  Landed kg  Whole kg
-    COD         1       3.400          0.000      3.400     3.400
-    Total       1       3.400          0.000      3.400     3.400
-
-    """
   with_tool(() => {
-    expect run_command(usual_options, input: input)
-      == CommandResult { exit_code: 0, stdout: report }
+    outcome = run_command(usual_options, input: input)
+    expect catalog(outcome) == ["1 | Why Not? | COD Atlantic cod | whole | 3 | E | 1 | 1 | 3.400"]
+    expect outcome == graded(expected("question_mark.txt"))
   })
 }

@@ -1,7 +1,9 @@
 // The log's header, and the later lines that aren't fish.
 import random
 import server/scenarios { CommandResult, read_file, run_command, write_file }
-import /src/helpers/command { demo_result, one_cod, refusal, ungraded, usual_options, with_tool }
+import /src/helpers/command {
+  demo_result, graded, one_cod, refusal, ungraded, usual_options, with_tool,
+}
 import /src/helpers/logs
 import /src/helpers/samples { demo_log, header }
 
@@ -34,8 +36,7 @@ test "a gross weight isn't taken for the weight" with scenarios {
 
     """
   with_tool(() => {
-    expect run_command(usual_options, input: input)
-      == CommandResult { exit_code: 0, stdout: report }
+    expect run_command(usual_options, input: input) == graded(report)
   })
 }
 
@@ -83,8 +84,7 @@ test "a repeated header is skipped however it's written, and keeps its line numb
 
     """
   with_tool(() => {
-    expect run_command(usual_options, input: input)
-      == CommandResult { exit_code: 0, stdout: report }
+    expect run_command(usual_options, input: input) == graded(report)
   })
 }
 
@@ -140,7 +140,7 @@ test "a line with the seven names is refused even if it's a sound fish too" with
 
 test "a header in another order is refused, even after bare commas" with scenarios {
   log = """
-    boat,species,state,length_mm,weight_g,temp_c,caught_at,belt
+    {header},belt
     ,,,,,,,
     species,boat,state,length_mm,weight_g,temp_c,caught_at,belt
     Havbris,COD,whole,700,3400,1,2027-01-06T22:10:00Z,2

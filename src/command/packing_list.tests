@@ -5,9 +5,9 @@ import server/scenarios {
   write_file,
 }
 import /src/helpers/command {
-  deciding, demo_result, one_cod, one_cod_report, refusal, usual_options, with_tool,
+  deciding, demo_result, expected, graded, one_cod, refusal, usual_options, with_tool,
 }
-import /src/helpers/samples { demo_log, header }
+import /src/helpers/samples { demo_log, header, sound_line }
 
 fn not_a_packing_list(name: Str) -> CommandResult {
   refusal("won't replace {name}: it isn't a packing list")
@@ -73,7 +73,7 @@ test "an earlier packing list is replaced" with scenarios {
     write_file("log.csv", "{header}\n{one_cod}\n")
     write_file("boxes.csv", "lot,box,line,weight_g\n1,1,8,9120\n")
     expect run_command("{usual_options} --packing-list boxes.csv log.csv")
-      == CommandResult { exit_code: 0, stdout: one_cod_report }
+      == graded(expected("one_cod.txt"))
     expect read_file("boxes.csv") == "lot,box,line,weight_g\n1,1,2,3600\n"
   })
 }
@@ -88,7 +88,7 @@ test "a file is replaced just if it's empty or begins as a packing list does" (
     write_file("boxes.csv", contents)
     outcome = run_command("{usual_options} --packing-list boxes.csv", input: "{header}\n{one_cod}")
     if contents.is_empty() or contents.starts_with(heading) {
-      expect outcome == CommandResult { exit_code: 0, stdout: one_cod_report }
+      expect outcome == graded(expected("one_cod.txt"))
       expect read_file("boxes.csv") == "{heading}1,1,2,3600\n"
     } else {
       expect outcome == not_a_packing_list("boxes.csv") and read_file_bytes("boxes.csv") == contents
@@ -114,7 +114,7 @@ test "a file that can't be read isn't replaced" with scenarios {
 
 test "whatever fails, the packing list is the old one or the new one" with scenarios {
   with_tool(() => {
-    write_file("one.csv", "{header}\nAda,COD,whole,600,2000,1,2027-01-07T04:00:00Z\n")
+    write_file("one.csv", "{header}\n{sound_line}\n")
     write_file("boxes.csv", "lot,box,line,weight_g\n1,1,8,9120\n")
     check_all_or_nothing("{usual_options} --packing-list boxes.csv one.csv")
   })

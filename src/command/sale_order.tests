@@ -1,7 +1,7 @@
 // The order in which the boats' lots are sold.
-import server/scenarios { CommandResult, run_command, write_file }
-import /src/helpers/command { deciding, refusal, ungraded, usual_options, with_tool }
-import /src/helpers/samples { demo_log }
+import server/scenarios { run_command, write_file }
+import /src/helpers/command { deciding, graded, refusal, ungraded, usual_options, with_tool }
+import /src/helpers/samples { demo_log, header }
 
 fn with_sale_order(order: Str, log: Str, scene: fn()) {
   with_tool(() => {
@@ -13,7 +13,7 @@ fn with_sale_order(order: Str, log: Str, scene: fn()) {
 
 test "boats are sold as they landed, and each one's lots keep their order" with scenarios {
   log = """
-    boat,species,state,length_mm,weight_g,temp_c,caught_at
+    {header}
     Ægir,MAC,whole,340,352,0.4,2027-01-06T22:10:00Z
     Ægir,COD,gutted,1010,9120,0.5,2027-01-06T22:10:00Z
     Ægir,COD,whole,1010,9120,0.5,2027-01-06T22:10:00Z
@@ -50,14 +50,13 @@ test "boats are sold as they landed, and each one's lots keep their order" with 
 
     """
   with_sale_order("landing", log, () => {
-    expect run_command("{usual_options} catch.csv")
-      == CommandResult { exit_code: 0, stdout: report }
+    expect run_command("{usual_options} catch.csv") == graded(report)
   })
 }
 
 test "boats are sold by name if the rules say so" with scenarios {
   log = """
-    boat,species,state,length_mm,weight_g,temp_c,caught_at
+    {header}
     Ægir,MAC,whole,340,352,0.4,2027-01-06T22:10:00Z
     Ægir,COD,gutted,1010,9120,0.5,2027-01-06T22:10:00Z
     Ægir,COD,whole,1010,9120,0.5,2027-01-06T22:10:00Z
@@ -94,18 +93,17 @@ test "boats are sold by name if the rules say so" with scenarios {
 
     """
   with_sale_order("name", log, () => {
-    expect run_command("{usual_options} catch.csv")
-      == CommandResult { exit_code: 0, stdout: report }
+    expect run_command("{usual_options} catch.csv") == graded(report)
   })
 }
 
 test "a boat that comes back has only one turn" with scenarios {
   log = """
-    boat,species,state,length_mm,weight_g,temp_c,caught_at
+    {header}
     Tern,COD,gutted,1010,9120,0.5,2027-01-06T22:10:00Z
     Tern,COD,gutted,1010,9120,0.5,2027-01-06T22:10:00Z
     Havbris,MAC,whole,340,352,0.4,2027-01-06T22:10:00Z
-    boat,species,state,length_mm,weight_g,temp_c,caught_at
+    {header}
 
     Osprey,MAC,whole,340,352,0.4,2027-01-06T22:10:00Z
     "Tern",COD,gutted,1010,9120,0.5,2027-01-06T22:10:00Z
@@ -148,14 +146,13 @@ test "a boat that comes back has only one turn" with scenarios {
 
     """
   with_sale_order("landing", log, () => {
-    expect run_command("{usual_options} --packing-list /dev/stdout catch.csv")
-      == CommandResult { exit_code: 0, stdout: outputs }
+    expect run_command("{usual_options} --packing-list /dev/stdout catch.csv") == graded(outputs)
   })
 }
 
 test "a fish on the inspection list gives its boat a turn" with scenarios {
   log = """
-    boat,species,state,length_mm,weight_g,temp_c,caught_at
+    {header}
     Tern,MAC,whole,180,52,0.5,2027-01-06T22:10:00Z
     Osprey,JOD,whole,380,910,0.8,2027-01-06T22:10:00Z
     Puffin,MAC,whole,180,52,0.5,2027-01-06T22:10:00Z
@@ -201,7 +198,7 @@ test "a fish on the inspection list gives its boat a turn" with scenarios {
 
 test "a fish with no usable boat gives none a turn" with scenarios {
   log = """
-    boat,species,state,length_mm,weight_g,temp_c,caught_at
+    {header}
     Havbris,COD,gutted,1010
     ,COD,gutted,1010,9120,0.5,2027-01-06T22:10:00Z
     Tern,COD,gutted,1010,9120,0.5,2027-01-06T22:10:00Z
@@ -248,7 +245,7 @@ test "an unknown sale order has the rules refused" with scenarios {
 
 test "late lots go by the boats' turns, and not by where the cleared fish are" with scenarios {
   log = """
-    boat,species,state,length_mm,weight_g,temp_c,caught_at
+    {header}
     Tern,COD,gutted,1010,9120,0.5,2027-01-06T22:10:00Z
     Havbris,COD,gutted,1010,9120,0.5,2027-01-06T22:10:00Z
     Osprey,COD,gutted,1010,9120,0.5,2027-01-06T22:10:00Z
@@ -311,14 +308,13 @@ test "late lots go by the boats' turns, and not by where the cleared fish are" w
     """
   with_sale_order("landing", log, () => {
     write_file("decisions.csv", file)
-    expect run_command("{deciding} --packing-list /dev/stdout catch.csv")
-      == CommandResult { exit_code: 0, stdout: outputs }
+    expect run_command("{deciding} --packing-list /dev/stdout catch.csv") == graded(outputs)
   })
 }
 
 test "a boat that only a decision names takes its turn from that fish" with scenarios {
   log = """
-    boat,species,state,length_mm,weight_g,temp_c,caught_at
+    {header}
     Tern,COD,gutted,1010,9120,0.5,2027-01-06T22:10:00Z
     ,MAC,whole,340,352,0.4,2027-01-06T22:10:00Z
     Havbris,COD,gutted,1010,9120,0.5,2027-01-06T22:10:00Z
@@ -371,6 +367,6 @@ test "a boat that only a decision names takes its turn from that fish" with scen
     """
   with_sale_order("landing", log, () => {
     write_file("decisions.csv", file)
-    expect run_command("{deciding} catch.csv") == CommandResult { exit_code: 0, stdout: report }
+    expect run_command("{deciding} catch.csv") == graded(report)
   })
 }
