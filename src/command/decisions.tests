@@ -1,7 +1,8 @@
 // The inspector's decisions, and the late lots.
 import server/scenarios { CommandResult, read_file, run_command, write_file }
 import /src/helpers/command {
-  deciding, demo_report, graded, refusal, ungraded, usual_options, with_tool,
+  catalog, deciding, demo_report, expected, graded, inspection_list, late_lots, refusal,
+  totals_by_boat, ungraded, usual_options, with_tool,
 }
 import /src/helpers/samples { demo_log, header }
 
@@ -91,43 +92,21 @@ test "cleared fish never join an ordinary lot, and a row left with no fish goes"
     pass,4,E,,,\r
 
     """
-  report = """
-    SALE CATALOG for 2027-01-07T05:00:00Z
-    Lot  Boat     Species           State  Size  Freshness  Boxes  Fish  Landed kg
-      1  Havbris  COD Atlantic cod  whole  1     E              1     1      9.000
-
-    LATE LOTS
-    Lot  Boat     Species           State   Size  Freshness  Boxes  Fish  Landed kg
-      2  Aurora   COD Atlantic cod  whole   3     E              1     1      3.400
-      3  Havbris  COD Atlantic cod  whole   1     E              2     3     39.000
-      4  Havbris  COD Atlantic cod  gutted  3     E              1     1      1.966
-
-    INSPECTION LIST
-    (none)
-
-    LANDING TOTALS BY BOAT
-    Boat     Species  Fish  In lots kg  Inspection kg  Landed kg  Whole kg
-    Aurora   COD         1       3.400          0.000      3.400     3.400
-    Havbris  COD         5      49.966          0.000     49.966    50.300
-
-    LANDING TOTALS BY SPECIES
-    Species  Fish  In lots kg  Inspection kg  Landed kg  Whole kg
-    COD         6      53.366          0.000     53.366    53.700
-    Total       6      53.366          0.000     53.366    53.700
-
-    DECISIONS
-    Line  Action   Logged kg  Landed kg  Outcome  Note
-       3  correct     13.000     13.000  lot 3
-       4  pass        12.000     12.000  lot 3
-       5  pass        14.000     14.000  lot 3
-       6  correct      3.400      3.400  lot 2
-       7  correct      1.966      1.966  lot 4
-
-    """
   with_tool(() => {
     write_file("catch.csv", log)
     write_file("decisions.csv", file)
-    expect run_command("{deciding} catch.csv") == graded(report)
+    outcome = run_command("{deciding} catch.csv")
+    expect catalog(outcome) == ["1 | Havbris | COD Atlantic cod | whole | 1 | E | 1 | 1 | 9.000"]
+    expect late_lots(outcome) == [
+      "2 | Aurora | COD Atlantic cod | whole | 3 | E | 1 | 1 | 3.400",
+      "3 | Havbris | COD Atlantic cod | whole | 1 | E | 2 | 3 | 39.000",
+      "4 | Havbris | COD Atlantic cod | gutted | 3 | E | 1 | 1 | 1.966",
+    ]
+    expect totals_by_boat(outcome) == [
+      "Aurora | COD | 1 | 3.400 | 0.000 | 3.400 | 3.400",
+      "Havbris | COD | 5 | 49.966 | 0.000 | 49.966 | 50.300",
+    ]
+    expect outcome == graded(expected("cleared_fish.txt"))
   })
 }
 
@@ -148,43 +127,17 @@ test "a fish that still fails stays listed, with its new values and reasons" wit
     5,condemn,,,3000
 
     """
-  report = """
-    SALE CATALOG for 2027-01-07T05:00:00Z
-    (none)
-
-    LATE LOTS
-    (none)
-
-    INSPECTION LIST
-    Line  Boat     Species  Landed kg  Reason
-       2  Havbris  COD          6.800  too heavy for 700 mm
-       3  Havbris  MAC          0.052  below every size band (180 mm)
-       4  Havbris  COD          3.400  too old or warm (6.9 h, 6.001 °C)
-       5  Havbris  COD          3.000  condemned
-
-    LANDING TOTALS BY BOAT
-    Boat     Species  Fish  In lots kg  Inspection kg  Landed kg  Whole kg
-    Havbris  COD         3       0.000         13.200     13.200    13.710
-    Havbris  MAC         1       0.000          0.052      0.052     0.052
-
-    LANDING TOTALS BY SPECIES
-    Species  Fish  In lots kg  Inspection kg  Landed kg  Whole kg
-    COD         3       0.000         13.200     13.200    13.710
-    MAC         1       0.000          0.052      0.052     0.052
-    Total       4       0.000         13.252     13.252    13.762
-
-    DECISIONS
-    Line  Action   Logged kg  Landed kg  Outcome     Note
-       2  pass         6.800      6.800  inspection
-       3  pass         0.052      0.052  inspection
-       4  correct      3.400      3.400  inspection
-       5  condemn          ?      3.000  condemned
-
-    """
   with_tool(() => {
     write_file("catch.csv", log)
     write_file("decisions.csv", file)
-    expect run_command("{deciding} catch.csv") == graded(report)
+    outcome = run_command("{deciding} catch.csv")
+    expect inspection_list(outcome) == [
+      "2 | Havbris | COD | 6.800 | too heavy for 700 mm",
+      "3 | Havbris | MAC | 0.052 | below every size band (180 mm)",
+      "4 | Havbris | COD | 3.400 | too old or warm (6.9 h, 6.001 °C)",
+      "5 | Havbris | COD | 3.000 | condemned",
+    ]
+    expect outcome == graded(expected("still_failing.txt"))
   })
 }
 
@@ -209,45 +162,18 @@ test "of the decided fish with unusable cells, only the corrected show failed ch
     7,correct,COD,9,,
 
     """
-  report = """
-    SALE CATALOG for 2027-01-07T05:00:00Z
-    (none)
-
-    LATE LOTS
-    (none)
-
-    INSPECTION LIST
-    Line  Boat     Species  Landed kg  Reason
-       2  Havbris  COD          3.600  unusable length; too old or warm (414.9 h, 1 °C)
-       3  Havbris  COD          3.600  unusable length; unusable temperature
-       4  Havbris  COD          3.600  unusable length
-       5  Havbris  COD          3.600  condemned
-       6  Havbris  COD          3.600  unusable length; unusable temperature; too old or warm (414.9 h, ? °C)
-       7  ?        COD              ?  unusable boat name; not marked whole or gutted; unusable length; unusable weight; unusable catch time; too old or warm (? h, 9 °C)
-
-    LANDING TOTALS BY BOAT
-    Boat     Species  Fish  In lots kg  Inspection kg  Landed kg  Whole kg
-    ?        COD         1       0.000          0.000      0.000     0.000
-    Havbris  COD         5       0.000         18.000     18.000    18.000
-
-    LANDING TOTALS BY SPECIES
-    Species  Fish  In lots kg  Inspection kg  Landed kg  Whole kg
-    COD         6       0.000         18.000     18.000    18.000
-    Total       6       0.000         18.000     18.000    18.000
-    The weights leave out 1 fish with no usable weight.
-
-    DECISIONS
-    Line  Action   Logged kg  Landed kg  Outcome     Note
-       2  correct      3.600      3.600  inspection
-       3  correct      3.600      3.600  inspection
-       4  pass         3.600      3.600  inspection
-       5  condemn      3.600      3.600  condemned
-       7  correct          ?          ?  inspection
-
-    """
   with_tool(() => {
     write_file("decisions.csv", file)
-    expect run_command(deciding, input: input) == ungraded(report, "5 lines")
+    outcome = run_command(deciding, input: input)
+    expect inspection_list(outcome) == [
+      "2 | Havbris | COD | 3.600 | unusable length; too old or warm (414.9 h, 1 °C)",
+      "3 | Havbris | COD | 3.600 | unusable length; unusable temperature",
+      "4 | Havbris | COD | 3.600 | unusable length",
+      "5 | Havbris | COD | 3.600 | condemned",
+      "6 | Havbris | COD | 3.600 | unusable length; unusable temperature; too old or warm (414.9 h, ? °C)",
+      "7 | ? | COD | ? | unusable boat name; not marked whole or gutted; unusable length; unusable weight; unusable catch time; too old or warm (? h, 9 °C)",
+    ]
+    expect outcome == ungraded(expected("decided_unusable_cells.txt"), "5 lines")
   })
 }
 
@@ -270,47 +196,19 @@ test "a damaged line is decided as seven empty cells" with scenarios {
     7,condemn,,,,,,,,
 
     """
-  report = """
-    SALE CATALOG for 2027-01-07T05:00:00Z
-    (none)
-
-    LATE LOTS
-    Lot  Boat     Species           State  Size  Freshness  Boxes  Fish  Landed kg
-      1  Havbris  COD Atlantic cod  whole  3     E              1     1      3.400
-      2  Havbris  PLE Plaice        whole  2     A              1     1      0.520
-
-    INSPECTION LIST
-    Line  Boat     Species  Landed kg  Reason
-       6  Havbris  COD          2.000  not marked whole or gutted; unusable length; unusable temperature; unusable catch time
-       7  ?        ?                ?  condemned
-
-    LANDING TOTALS BY BOAT
-    Boat     Species  Fish  In lots kg  Inspection kg  Landed kg  Whole kg
-    ?        ?           1       0.000          0.000      0.000     0.000
-    Havbris  COD         2       3.400          2.000      5.400     5.400
-    Havbris  PLE         1       0.520          0.000      0.520     0.520
-
-    LANDING TOTALS BY SPECIES
-    Species  Fish  In lots kg  Inspection kg  Landed kg  Whole kg
-    ?           1       0.000          0.000      0.000     0.000
-    COD         2       3.400          2.000      5.400     5.400
-    PLE         1       0.520          0.000      0.520     0.520
-    Total       4       3.920          2.000      5.920     5.920
-    The weights leave out 1 fish with no usable weight.
-    Whole kg has the landed weight of 1 fish that couldn't be converted.
-
-    DECISIONS
-    Line  Action   Logged kg  Landed kg  Outcome     Note
-       2  correct          ?      3.400  lot 1
-       5  pass             ?      0.520  lot 2
-       6  correct          ?      2.000  inspection
-       7  condemn          ?          ?  condemned
-
-    """
   with_tool(() => {
     write_file("catch.csv", log)
     write_file("decisions.csv", file)
-    expect run_command("{deciding} catch.csv") == ungraded(report, "1 line")
+    outcome = run_command("{deciding} catch.csv")
+    expect late_lots(outcome) == [
+      "1 | Havbris | COD Atlantic cod | whole | 3 | E | 1 | 1 | 3.400",
+      "2 | Havbris | PLE Plaice | whole | 2 | A | 1 | 1 | 0.520",
+    ]
+    expect inspection_list(outcome) == [
+      "6 | Havbris | COD | 2.000 | not marked whole or gutted; unusable length; unusable temperature; unusable catch time",
+      "7 | ? | ? | ? | condemned",
+    ]
+    expect outcome == ungraded(expected("decided_damaged_lines.txt"), "1 line")
   })
 }
 

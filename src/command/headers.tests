@@ -2,7 +2,8 @@
 import random
 import server/scenarios { CommandResult, read_file, run_command, write_file }
 import /src/helpers/command {
-  demo_result, graded, one_cod, refusal, ungraded, usual_options, with_tool,
+  catalog, demo_result, expected, graded, inspection_list, one_cod, refusal, ungraded,
+  usual_options, with_tool,
 }
 import /src/helpers/logs
 import /src/helpers/samples { demo_log, header }
@@ -17,26 +18,10 @@ test "a gross weight isn't taken for the weight" with scenarios {
     Havbris,COD,whole,700,4600,3400,1,2027-01-06T22:10:00Z
 
     """
-  report = """
-    SALE CATALOG for 2027-01-07T05:00:00Z
-    Lot  Boat     Species           State  Size  Freshness  Boxes  Fish  Landed kg
-      1  Havbris  COD Atlantic cod  whole  3     E              1     1      3.400
-
-    INSPECTION LIST
-    (none)
-
-    LANDING TOTALS BY BOAT
-    Boat     Species  Fish  In lots kg  Inspection kg  Landed kg  Whole kg
-    Havbris  COD         1       3.400          0.000      3.400     3.400
-
-    LANDING TOTALS BY SPECIES
-    Species  Fish  In lots kg  Inspection kg  Landed kg  Whole kg
-    COD         1       3.400          0.000      3.400     3.400
-    Total       1       3.400          0.000      3.400     3.400
-
-    """
   with_tool(() => {
-    expect run_command(usual_options, input: input) == graded(report)
+    outcome = run_command(usual_options, input: input)
+    expect catalog(outcome) == ["1 | Havbris | COD Atlantic cod | whole | 3 | E | 1 | 1 | 3.400"]
+    expect outcome == graded(expected("gross_weight.txt"))
   })
 }
 
@@ -64,27 +49,11 @@ test "a repeated header is skipped however it's written, and keeps its line numb
     "boat", species ,state,length_mm,weight_g,temp_c,caught_at
     Havbris,COD,whole,700,3400,1,2027-01-06T22:10:00Z
     """
-  report = """
-    SALE CATALOG for 2027-01-07T05:00:00Z
-    Lot  Boat     Species           State  Size  Freshness  Boxes  Fish  Landed kg
-      1  Havbris  COD Atlantic cod  whole  3     E              1     2      7.000
-
-    INSPECTION LIST
-    Line  Boat     Species  Landed kg  Reason
-       4  Havbris  COD          3.400  too old or warm (6.9 h, 12.5 °C)
-
-    LANDING TOTALS BY BOAT
-    Boat     Species  Fish  In lots kg  Inspection kg  Landed kg  Whole kg
-    Havbris  COD         3       7.000          3.400     10.400    10.400
-
-    LANDING TOTALS BY SPECIES
-    Species  Fish  In lots kg  Inspection kg  Landed kg  Whole kg
-    COD         3       7.000          3.400     10.400    10.400
-    Total       3       7.000          3.400     10.400    10.400
-
-    """
   with_tool(() => {
-    expect run_command(usual_options, input: input) == graded(report)
+    outcome = run_command(usual_options, input: input)
+    expect inspection_list(outcome)
+      == ["4 | Havbris | COD | 3.400 | too old or warm (6.9 h, 12.5 °C)"]
+    expect outcome == graded(expected("repeated_header.txt"))
   })
 }
 
@@ -155,32 +124,10 @@ test "bare commas, and a header that may have been cut, are fish for inspection"
   input = "{header},belt\n,,,,,,,\n{one_cod},2\n{header},be{each("", "\r")}"
   reasons = "species not in the rules; not marked whole or gutted; unusable length; "
     + "unusable weight; unusable temperature; unusable catch time"
-  report = """
-    SALE CATALOG for 2027-01-07T05:00:00Z
-    Lot  Boat     Species           State  Size  Freshness  Boxes  Fish  Landed kg
-      1  Havbris  COD Atlantic cod  whole  3     E              1     1      3.600
-
-    INSPECTION LIST
-    Line  Boat  Species  Landed kg  Reason
-       2  ?     ?                ?  unusable boat name; {reasons}
-       4  boat  species          ?  {reasons}
-
-    LANDING TOTALS BY BOAT
-    Boat     Species  Fish  In lots kg  Inspection kg  Landed kg  Whole kg
-    ?        ?           1       0.000          0.000      0.000     0.000
-    Havbris  COD         1       3.600          0.000      3.600     3.600
-    boat     species     1       0.000          0.000      0.000     0.000
-
-    LANDING TOTALS BY SPECIES
-    Species  Fish  In lots kg  Inspection kg  Landed kg  Whole kg
-    ?           1       0.000          0.000      0.000     0.000
-    COD         1       3.600          0.000      3.600     3.600
-    species     1       0.000          0.000      0.000     0.000
-    Total       3       3.600          0.000      3.600     3.600
-    The weights leave out 2 fish with no usable weight.
-
-    """
   with_tool(() => {
-    expect run_command(usual_options, input: input) == ungraded(report, "2 lines")
+    outcome = run_command(usual_options, input: input)
+    expect inspection_list(outcome)
+      == ["2 | ? | ? | ? | unusable boat name; {reasons}", "4 | boat | species | ? | {reasons}"]
+    expect outcome == ungraded(expected("cut_header.txt"), "2 lines")
   })
 }
