@@ -1,7 +1,9 @@
 // These run the real main: the demo, the options and the exit codes. src/command/ has a file for
 // each other subject.
 import server/scenarios { CommandResult, read_file, run_command, start_command, write_file }
-import ./helpers/command { deciding, demo_result, refusal, usual_options, with_tool }
+import ./helpers/command {
+  deciding, demo_result, expected, graded, one_cod, refusal, usual_options, with_tool,
+}
 import ./helpers/logs
 import ./helpers/runs
 import ./helpers/samples { demo_log, header }
@@ -27,6 +29,14 @@ test "a night with no fish" with scenarios {
   })
 }
 
+test "a log with only a header gives both outputs, with no rows" with scenarios {
+  with_tool(() => {
+    write_file("log.csv", "{header}\n")
+    expect run_command("{usual_options} --packing-list /dev/stdout log.csv")
+      == graded(expected("no_fish.txt"))
+  })
+}
+
 test "nothing is printed if the input can't be used" with scenarios {
   with_tool(() => {
     expect run_command("{usual_options} x") == refusal("x: no such file or folder")
@@ -40,6 +50,17 @@ test "nothing is printed if the input can't be used" with scenarios {
       is CommandResult { exit_code: 2, stdout: "", .. }
     expect run_command("--rules rules.json --at 05:00 catch.csv")
       is CommandResult { exit_code: 2, stdout: "", .. }
+  })
+}
+
+test "rules are refused if a size band hides a later one" with scenarios {
+  (largest, next) = (`"1", "min_whole_g": 8000`, `"2", "min_whole_g": 4500`)
+  swapped = samples.rules_json.replace(largest, "@").replace(next, largest).replace("@", next)
+  with_tool(() => {
+    write_file("rules.json", swapped)
+    expect run_command(usual_options, input: "{header}\n{one_cod}\n") == refusal(
+      `rules.json: "species[0].sizes": a band is hidden by an earlier one: put the largest first`
+    )
   })
 }
 

@@ -72,3 +72,64 @@ test "a boat's name may have a question mark" with scenarios {
     expect outcome == graded(expected("question_mark.txt"))
   })
 }
+
+test "a fish that's exactly at a limit of size or condition is within it" with scenarios {
+  input = """
+    {header}
+    Havbris,COD,whole,600,1295,1,2027-01-06T22:10:00Z
+    Havbris,COD,whole,600,1296,1,2027-01-06T22:10:00Z
+    Havbris,COD,whole,600,2299,1,2027-01-06T22:10:00Z
+    Havbris,COD,whole,600,2300,1,2027-01-06T22:10:00Z
+    Havbris,COD,whole,600,3240,1,2027-01-06T22:10:00Z
+    Havbris,COD,whole,600,3241,1,2027-01-06T22:10:00Z
+    Havbris,COD,gutted,600,1965,1,2027-01-06T22:10:00Z
+    Havbris,COD,gutted,600,2050,1,2027-01-06T22:10:00Z
+    Havbris,PLE,whole,409,700,1,2027-01-06T22:10:00Z
+    Havbris,PLE,whole,410,700,1,2027-01-06T22:10:00Z
+
+    """
+  with_tool(() => {
+    outcome = run_command(usual_options, input: input)
+    expect catalog(outcome) == [
+      "1 | Havbris | COD Atlantic cod | whole | 3 | E | 1 | 2 | 5.540",
+      "2 | Havbris | COD Atlantic cod | whole | 4 | E | 1 | 2 | 3.595",
+      "3 | Havbris | COD Atlantic cod | gutted | 3 | E | 1 | 1 | 2.050",
+      "4 | Havbris | COD Atlantic cod | gutted | 4 | E | 1 | 1 | 1.965",
+      "5 | Havbris | PLE Plaice | whole | 1 | E | 1 | 1 | 0.700",
+      "6 | Havbris | PLE Plaice | whole | 2 | E | 1 | 1 | 0.700",
+    ]
+    expect inspection_list(outcome) == [
+      "2 | Havbris | COD | 1.295 | too light for 600 mm",
+      "7 | Havbris | COD | 3.241 | too heavy for 600 mm",
+    ]
+    expect outcome == graded(expected("size_limits.txt"))
+  })
+}
+
+test "a fish that's exactly at a limit of age or temperature is within it" with scenarios {
+  input = """
+    {header}
+    Havbris,COD,whole,600,2000,2,2027-01-06T05:00:00Z
+    Havbris,COD,whole,600,2000,2,2027-01-06T04:59:59.999Z
+    Havbris,COD,whole,600,2000,2.001,2027-01-06T05:00:00Z
+    Havbris,COD,whole,600,2000,-1.5,2027-01-06T10:30:00+0530
+    Havbris,COD,whole,600,2000,-1.501,2027-01-06T22:10:00Z
+    Havbris,COD,whole,600,2000,1,2027-01-07T05:00:00Z
+    Havbris,COD,whole,600,2000,6,2027-01-01T05:00:00Z
+    Havbris,COD,whole,600,2000,1,2027-01-06T23:10:00+01
+
+    """
+  with_tool(() => {
+    outcome = run_command("{usual_options} --packing-list /dev/stdout", input: input)
+    expect catalog(outcome) == [
+      "1 | Havbris | COD Atlantic cod | whole | 4 | E | 1 | 3 | 6.000",
+      "2 | Havbris | COD Atlantic cod | whole | 4 | A | 1 | 2 | 4.000",
+      "3 | Havbris | COD Atlantic cod | whole | 4 | B | 1 | 1 | 2.000",
+    ]
+    expect inspection_list(outcome) == [
+      "6 | Havbris | COD | 2.000 | too cold (-1.501 °C)",
+      "9 | Havbris | COD | 2.000 | unusable catch time",
+    ]
+    expect outcome == ungraded(expected("freshness_limits.txt"), "1 line")
+  })
+}

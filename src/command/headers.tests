@@ -25,6 +25,14 @@ test "a gross weight isn't taken for the weight" with scenarios {
   })
 }
 
+test "a log in kilograms is refused" with scenarios {
+  input = "{header.replace("weight_g", "weight_kg")}\n{one_cod.replace("3600", "3.6")}\n"
+  with_tool(() => {
+    expect run_command(usual_options, input: input)
+      == refusal("standard input: the header has no column named weight_g")
+  })
+}
+
 test "a line with only a byte-order mark isn't a fish" with scenarios {
   with_tool(() => {
     expect run_command(usual_options, input: demo_log + "\u{feff}\r\n") == demo_result()
@@ -129,5 +137,24 @@ test "bare commas, and a header that may have been cut, are fish for inspection"
     expect inspection_list(outcome)
       == ["2 | ? | ? | ? | unusable boat name; {reasons}", "4 | boat | species | ? | {reasons}"]
     expect outcome == ungraded(expected("cut_header.txt"), "2 lines")
+  })
+}
+
+test "a repeated fish is sold again, and a name in another case is another boat" with scenarios {
+  input = """
+    {header}
+    {one_cod}
+    {header}
+    {one_cod}
+    havbris,COD,whole,720,3600,1,2027-01-06T22:10:00Z
+
+    """
+  with_tool(() => {
+    outcome = run_command(usual_options, input: input)
+    expect catalog(outcome) == [
+      "1 | Havbris | COD Atlantic cod | whole | 3 | E | 1 | 2 | 7.200",
+      "2 | havbris | COD Atlantic cod | whole | 3 | E | 1 | 1 | 3.600",
+    ]
+    expect outcome == graded(expected("repeated_fish.txt"))
   })
 }

@@ -5,7 +5,7 @@ import server/scenarios {
   write_file,
 }
 import /src/helpers/command {
-  deciding, demo_result, expected, graded, one_cod, refusal, usual_options, with_tool,
+  deciding, demo_result, expected, graded, one_cod, refusal, ungraded, usual_options, with_tool,
 }
 import /src/helpers/samples { demo_log, header, sound_line }
 
@@ -117,5 +117,27 @@ test "whatever fails, the packing list is the old one or the new one" with scena
     write_file("one.csv", "{header}\n{sound_line}\n")
     write_file("boxes.csv", "lot,box,line,weight_g\n1,1,8,9120\n")
     check_all_or_nothing("{usual_options} --packing-list boxes.csv one.csv")
+  })
+}
+
+test "a box is filled to the gram, and closed when the next fish doesn't fit" with scenarios {
+  // A box of cod holds 25 kg.
+  input = """
+    {header}
+    Havbris,COD,whole,1000,9000,1,2027-01-06T22:10:00Z
+    Havbris,COD,whole,950,8000,1,2027-01-06T22:10:00Z
+    Havbris,COD,whole,950,8000,1,2027-01-06T22:10:00Z
+    Havbris,COD,whole,950,8000,1,2027-01-06T22:10:00Z
+    Havbris,COD,whole,1900,70000,1,2027-01-06T22:10:00Z
+    Havbris,COD,whole,950,8000,1,2027-01-06T22:10:00Z
+    Havbris,COD,whole,1200,17001,1,2027-01-06T22:10:00Z
+    Havbris,COD,whole,950,,1,2027-01-06T22:10:00Z
+
+    """
+  with_tool(() => {
+    outcome = run_command("{usual_options} --packing-list /dev/stdout", input: input)
+    boxes = outcome.stdout.lines()[1..8].filter_map(row => row.split(',').get(1)?.to_int())
+    expect boxes == [1, 1, 1, 2, 3, 4, 5]
+    expect outcome == ungraded(expected("full_boxes.txt"), "1 line")
   })
 }

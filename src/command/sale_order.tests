@@ -187,3 +187,33 @@ test "a boat that only a decision names takes its turn from that fish" with scen
     expect outcome == graded(expected("late_new_boat.txt"))
   })
 }
+
+test "a corrected boat can be first in the late lots and last in the catalog" with scenarios {
+  log = """
+    {header}
+    ,MAC,whole,340,352,0.4,2027-01-06T22:10:00Z
+    Osprey,COD,gutted,1010,9120,0.5,2027-01-06T22:10:00Z
+    Tern,COD,gutted,1010,9120,0.5,2027-01-06T22:10:00Z
+    Osprey,MAC,whole,340,352,7.5,2027-01-06T22:10:00Z
+
+    """
+  file = """
+    line,action,boat,freshness
+    2,correct,Tern,
+    5,pass,,B
+
+    """
+  with_sale_order("landing", log, () => {
+    write_file("decisions.csv", file)
+    outcome = run_command("{deciding} catch.csv")
+    expect catalog(outcome) == [
+      "1 | Osprey | COD Atlantic cod | gutted | 1 | E | 1 | 1 | 9.120",
+      "2 | Tern | COD Atlantic cod | gutted | 1 | E | 1 | 1 | 9.120",
+    ]
+    expect late_lots(outcome) == [
+      "3 | Tern | MAC Mackerel | whole | 2 | E | 1 | 1 | 0.352",
+      "4 | Osprey | MAC Mackerel | whole | 2 | B | 1 | 1 | 0.352",
+    ]
+    expect outcome == graded(expected("corrected_turn.txt"))
+  })
+}
