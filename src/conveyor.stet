@@ -148,7 +148,7 @@ pub fn Reader.new(header: [u8], auction: Rules, sale_time: Moment) -> Reader {
 }
 
 // For fish that don't come straight from a log, so that the header doesn't matter.
-pub fn Reader.usual(auction: Rules, sale_time: Moment) -> Reader {
+pub fn Reader.with_usual_columns(auction: Rules, sale_time: Moment) -> Reader {
   claim result.auction == auction and result.sale_time == sale_time
 
   header = Column.all.map(column => column.name).join(",")
@@ -194,13 +194,13 @@ pub fn Reader.read(edit self, line: Int, text: [u8]) -> Entry {
   claim if result is :measured(fish) { @knows(fish) }
   claim if @is_sound(text) { result is :measured(_) }
 
-  if @read_usual(line, text) is some(fish) { return :measured(fish) }
+  if @read_unquoted(line, text) is some(fish) { return :measured(fish) }
   @read_any(line, text)
 }
 
 // The fast path, which allocates nothing. It takes a sound line with no quotes or padding, from a
 // boat that's been seen before, and leaves any other to `read_any`.
-fn Reader.read_usual(edit self, line: Int, text: [u8]) -> Measured? {
+fn Reader.read_unquoted(edit self, line: Int, text: [u8]) -> Measured? {
   claim @extends(old self)
   claim if result is some(fish) { @knows(fish) }
   claim if result is some(fish) {

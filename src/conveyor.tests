@@ -245,11 +245,11 @@ fn primed_reader(headings: Str, text: Str) -> Reader {
   reader
 }
 
-test "the fast path takes a usual line of any length" {
+test "the fast path takes an unquoted line of any length" {
   for size in 1..=70 {
     text = sound_line.replace("Havbris", "x".repeat(size))
     var reader = primed_reader(header, text)
-    expect reader.read_usual(3, text)?.reading == sound
+    expect reader.read_unquoted(3, text)?.reading == sound
   }
 }
 

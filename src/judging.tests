@@ -56,7 +56,7 @@ test "a pass ignores the temperature and the catch time, and nothing else" (
 test "a pass may give a grade that no temperature would earn" {
   var auction = demo_rules()
   auction.species[0].min_temp_c = 50
-  expect judge(sound, :pass("E"), Reader.usual(auction, sale_time()))
+  expect judge(sound, :pass("E"), Reader.with_usual_columns(auction, sale_time()))
     == :sold(Grade { size: 3, freshness: 0 })
 }
 

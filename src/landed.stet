@@ -21,11 +21,11 @@ pub spec fn Graded.landed_as(self, label: Label) -> Landed {
   Landed { label, grade: @grade, fish: @fish }
 }
 
-// A fish whose line was sound.
-pub spec data Measured { line: Int, group: Int, reading: Reading }
+// A fish whose line was sound, and that's waiting to be graded.
+pub spec data Ungraded { line: Int, group: Int, reading: Reading }
 
 // Where the plain version of grading sends it.
-pub spec fn Measured.graded(self, species: Species) -> Graded {
+pub spec fn Ungraded.graded(self, species: Species) -> Graded {
   grade = grading.grade(@reading, species).sale_grade()
   Graded {
     group: @group,

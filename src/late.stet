@@ -30,7 +30,7 @@ pub type Late {
 pub fn Late.new(ordinary: Night, decided: Decisions) -> Late {
   claim if succeeds { result.follows(ordinary, decided) }
 
-  reader = Reader.usual(ordinary.auction, ordinary.sale_time)
+  reader = Reader.with_usual_columns(ordinary.auction, ordinary.sale_time)
   var ledger = Ledger.after(ordinary), rulings = Map<Int, Ruling>()
   for at, batch in ordinary.batches {
     invariant are_settled(held_in(ordinary.batches[..at]), ledger.read, decided, ordinary.auction)

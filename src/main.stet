@@ -49,7 +49,7 @@ fn read_log(file: cli.File?, auction: Rules, sale_time: Moment) -> Night {
 
 fn apply_decisions(file: cli.File, take ordinary: Night) -> Sale {
   text = io.reader(file.path()).read_all() catch e { fail Failure.bad_input("{e.unquoted()}") }
-  reader = Reader.usual(ordinary.auction, ordinary.sale_time)
+  reader = Reader.with_usual_columns(ordinary.auction, ordinary.sale_time)
   Sale.under(decisions.parse(text, reader), ordinary) catch e {
     fail Failure.bad_input("{file.text()}: {e}")
   }

@@ -8,7 +8,7 @@ import ./blocks { Block, Lane, Verdicts, lanes }
 import ./boxing { Weighed }
 import ./flaws { Flaws }
 import ./grading { Grade, Reading, State, Verdict }
-import ./landed { Graded, Measured }
+import ./landed { Graded, Ungraded }
 import ./rules { Rules, Species }
 import ./units { Grams, WholeGrams }
 
@@ -19,12 +19,12 @@ pub type Waiting {
   tags: [u32; lanes] = [0; lanes],
   count: u32 = 0,
   pub readonly species: ProofOnly<Species>,
-  pub readonly fish: ProofOnly<List<Measured>> = proof_only([]),
+  pub readonly fish: ProofOnly<List<Ungraded>> = proof_only([]),
 }
   claim @fish.size == @count and @count <= lanes
   claim every lane, fish in @fish {
     lane < lanes
-      and fish == Measured {
+      and fish == Ungraded {
         line: @tags[lane] & 0xffff,
         group: @tags[lane] >> 16,
         reading: @block.reading(lane),
@@ -39,14 +39,14 @@ pub fn Waiting.new(species: Species) -> Waiting {
 
 // Returns true if the block is now full.
 pub inline fn Waiting.add(edit self, line: u16, group: u16, reading: Reading) -> Bool {
-  claim @fish == old @fish + [Measured { line, group, reading }] and @species == old @species
-  claim @graded() == (old self).graded() + [Measured { line, group, reading }.graded(@species)]
+  claim @fish == old @fish + [Ungraded { line, group, reading }] and @species == old @species
+  claim @graded() == (old self).graded() + [Ungraded { line, group, reading }.graded(@species)]
 
   lane = Lane(@count)
   @block.set(lane, reading)
   @tags[lane] = (u32(group) << 16) | line
   @count = u32(lane + 1)
-  @fish = proof_only(@fish + [Measured { line, group, reading }])
+  @fish = proof_only(@fish + [Ungraded { line, group, reading }])
   lane == lanes - 1
 }
 

@@ -8,7 +8,7 @@ import ./flaws { Flaws }
 import ./grading { Grade, Reading, State }
 import ./heads { Heads, Meaning, Remembered }
 import ./judging { Outcome }
-import ./landed { Graded, Label, Landed, Measured }
+import ./landed { Graded, Label, Landed, Ungraded }
 import ./names { Names }
 import ./piles { Piles, Waiting }
 import ./rules { Rules }
@@ -316,7 +316,7 @@ inline fn Sorter.add_measured(
 
   group = @group_id(fish.boat, species, state, proof_only(label))
   spec due =
-    Measured { line, group, reading: fish.reading }.graded(@reader.auction.species[species])
+    Ungraded { line, group, reading: fish.reading }.graded(@reader.auction.species[species])
   proof one_more_line(@read, @lines, due.landed_as(label), text, [@reader.header])
 
   spec before = @waiting

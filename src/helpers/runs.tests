@@ -39,7 +39,7 @@ pub fn night_in_batches(
 }
 
 pub fn decided(ordinary: Night, file: Str) -> Sale {
-  reader = Reader.usual(ordinary.auction, ordinary.sale_time)
+  reader = Reader.with_usual_columns(ordinary.auction, ordinary.sale_time)
   Sale.under(decisions.parse(file, reader), ordinary)
 }
 

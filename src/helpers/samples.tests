@@ -51,4 +51,4 @@ pub fn demo_auction() -> Auction {
   Auction { rules: demo_rules() catch _ { panic("the demo is sound") }, sale_time: sale_time() }
 }
 
-pub fn demo_reader() -> Reader { Reader.usual(demo_auction().rules, sale_time()) }
+pub fn demo_reader() -> Reader { Reader.with_usual_columns(demo_auction().rules, sale_time()) }

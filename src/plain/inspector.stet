@@ -14,7 +14,7 @@ pub fn decide(take night: Landing, header: [u8], lines: [List<u8>], file: [u8]) 
     decisions[row.get("line")?.to_int() else panic("a decision has a line")] = row
   }
 
-  var reader = Reader.usual(night.auction, night.sale_time), late = Sale.new()
+  var reader = Reader.with_usual_columns(night.auction, night.sale_time), late = Sale.new()
   for name in night.boat_names { _ = reader.boat_id(name) }
   for held in night.inspection_list() {
     decision = decisions.get(held.line) else continue

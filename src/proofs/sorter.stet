@@ -53,7 +53,7 @@ spec fn place_of_measured(fish: conveyor.Measured, line: Int, reader: Reader) ->
   boat = try reader.boats.all().get(Int(fish.boat))
   species = try reader.auction.species.get(Int(fish.species))
   label = Label { boat, code: species.code.bytes, state: fish.reading.state }
-  Measured { line, group: 0, reading: fish.reading }.graded(species).landed_as(label)
+  Ungraded { line, group: 0, reading: fish.reading }.graded(species).landed_as(label)
 }
 
 // Whether this is the meaning of the latest line.
@@ -112,7 +112,7 @@ spec fn taken_at(
 ) -> Graded {
   if 0 <= k < min(meanings.size, lines_at_once)
       and auction.species.get(meanings[k].species) is some(species) {
-    Measured {
+    Ungraded {
       line: first_line + k,
       group: meanings[k].group,
       reading: Reading {
