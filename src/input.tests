@@ -11,7 +11,7 @@ test "a file's last line needs no newline, however many parts it has" {
   lines = [sound_line, padding, sound_line]
   io.save("log.csv", "{header}\n{lines.join("\n")}")
   expect runs.outputs(read_night("log.csv", demo_rules(), sale_time()))
-    == runs.plain_outputs(lines.map(line => copy line.bytes))
+    == runs.reference_outputs(lines.map(line => copy line.bytes))
 }
 
 // The report and the packing list, which are the same from a file and from a pipe.

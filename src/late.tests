@@ -31,10 +31,10 @@ test "a pass goes by the grades of the species, as it's corrected" {
   )
 }
 
-test "each cleared fish is in the plain version's lot" (seed: u32, count: u8, size: u8) {
+test "each cleared fish is in the reference's lot" (seed: u32, count: u8, size: u8) {
   morning = inspectors.any_morning(seed, count, demo_auction())
   var expected = Map<Int, Int>(), found = Map<Int, Int>()
-  for listing in morning.plain.late_lots() {
+  for listing in morning.reference.late_lots() {
     for fish in listing.lot.boxes.flat_map(box => box.fish) { expected[fish.line] = listing.number }
   }
 

@@ -88,17 +88,17 @@ test "a report that's cut off isn't a success" with scenarios {
   })
 }
 
-test "a log that several cores grade gives the plain outputs" with scenarios {
+test "a log that several cores grade gives the reference's outputs" with scenarios {
   set_time_limit(120s)
 
   // The padding makes the log long enough for several parts, with few lines to grade.
   padding = "\n{" ".repeat(2000)}\n"
   log = concat([header, "\n", logs.any_lines(1, 600).flat_map(line => concat([line, padding]))])
-  expected = runs.plain_outputs(log.lines()[1..].map(line => copy line))
+  reference = runs.reference_outputs(log.lines()[1..].map(line => copy line))
   with_tool(() => {
     write_file("long.csv", log)
     expect run_command("{usual_options} --packing-list boxes.csv long.csv").stdout
-      == expected.report
-    expect read_file("boxes.csv") == expected.packing_list
+      == reference.report
+    expect read_file("boxes.csv") == reference.packing_list
   })
 }

@@ -3,7 +3,7 @@ import ./helpers/auctions
 import ./helpers/logs
 import ./helpers/runs
 import ./helpers/samples { demo_reader, header, sale_time }
-import ./plain/landing
+import ./reference/landing
 import ./sorter { Sorter }
 
 fn read_facts(edit reader: Reader, text: [u8]) -> Facts {
@@ -47,9 +47,9 @@ test "a later night carries on the lots' numbers, and keeps those of the boats a
   expect later.boats == first.boats + ["Newcomer"] and later.codes == first.codes + ["NEW"]
 }
 
-test "in landing order, the outputs are the plain ones" (seed: u32, count: u8, size: u8) {
+test "in landing order, the outputs are the reference's" (seed: u32, count: u8, size: u8) {
   auction = auctions.any_auction(seed).sold_by(:landing)
   lines = logs.any_lines(seed, count, auction.sale_time)
   expect runs.outputs(runs.night_in_batches(lines, 3 + Int(size), 8, auction))
-    == runs.plain_outputs(lines, header, auction)
+    == runs.reference_outputs(lines, header, auction)
 }

@@ -3,13 +3,18 @@ import ./helpers/inspectors
 import ./helpers/logs
 import ./helpers/runs
 
-fn expect_plain_list(lines: [List<u8>], batch_lines: Int, piece_rows: Size) {
+fn expect_reference_list(lines: [List<u8>], batch_lines: Int, piece_rows: Size) {
   expect runs.outputs(runs.night_in_batches(lines, batch_lines, piece_rows)).packing_list
-    == runs.plain_outputs(lines).packing_list
+    == runs.reference_outputs(lines).packing_list
 }
 
-test "the list is the plain one, however it's divided" (seed: u32, count: u8, batch: u8, rows: u8) {
-  expect_plain_list(logs.any_lines(seed, count), 10 + Int(batch), 1 + rows % 8)
+test "the list is the reference's, however it's divided" (
+  seed: u32,
+  count: u8,
+  batch: u8,
+  rows: u8,
+) {
+  expect_reference_list(logs.any_lines(seed, count), 10 + Int(batch), 1 + rows % 8)
 }
 
 test "a box stays open from one batch and piece to the next" {
@@ -19,10 +24,10 @@ test "a box stays open from one batch and piece to the next" {
     copy "Ada,COD,whole,{length},{grams},1,2027-01-07T04:00:00Z".bytes
   })
 
-  expect_plain_list(lines, each(7, 1000), each(1, 10, 1000))
+  expect_reference_list(lines, each(7, 1000), each(1, 10, 1000))
 }
 
-test "after any decisions, the list is the plain one, and the ordinary lots are as they were" (
+test "after any decisions, the list is the reference's, and the ordinary lots are as they were" (
   seed: u32,
   count: u8,
   batch: u8,
@@ -32,6 +37,6 @@ test "after any decisions, the list is the plain one, and the ordinary lots are 
   morning = inspectors.any_morning(seed, count, auction)
   ordinary = runs.night_in_batches(morning.lines, 10 + Int(batch), 1 + rows % 8, auction)
   list = runs.sale_outputs(runs.decided(ordinary, morning.decisions)).packing_list
-  expect list == runs.printed(morning.plain).packing_list
+  expect list == runs.printed(morning.reference).packing_list
   expect list.starts_with(runs.outputs(ordinary).packing_list.cut_text("inspection").0)
 }

@@ -12,7 +12,7 @@ fn with_endings(body: [u8]) -> List<List<u8>> {
 }
 
 // `body` is the log after its header.
-fn expect_plain_outputs(
+fn expect_reference_outputs(
   body: [u8],
   part_bytes: Int,
   headings: Str = header,
@@ -38,19 +38,23 @@ fn expect_plain_outputs(
   }
 
   expect runs.outputs(joined.finish(auction.sale_time, piece_rows))
-    == runs.plain_outputs(with_endings(body), headings, auction)
+    == runs.reference_outputs(with_endings(body), headings, auction)
 }
 
-test "a log gives the plain outputs, wherever it's cut" (seed: u32, count: u8, part_bytes: u16) {
+test "a log gives the reference's outputs, wherever it's cut" (
+  seed: u32,
+  count: u8,
+  part_bytes: u16,
+) {
   ending = ["\n", "\r\n"][seed % 2]
   body = logs.any_lines(seed, count).flat_map(line => concat([line, ending]))
-  expect_plain_outputs(body[..max(body.size - seed / 2 % 3, 0)], 200 + Int(part_bytes))
+  expect_reference_outputs(body[..max(body.size - seed / 2 % 3, 0)], 200 + Int(part_bytes))
 }
 
-test "any auction gives the plain outputs" (seed: u32, count: u8, part_bytes: u16, rows: u8) {
+test "any auction gives the reference's outputs" (seed: u32, count: u8, part_bytes: u16, rows: u8) {
   auction = auctions.any_auction(seed)
   body = logs.any_lines(seed, count, auction.sale_time).flat_map(line => concat([line, "\n"]))
-  expect_plain_outputs(body, 200 + Int(part_bytes), header, auction, 1 + rows % 8)
+  expect_reference_outputs(body, 200 + Int(part_bytes), header, auction, 1 + rows % 8)
 }
 
 fn outputs_of(body: [u8], headings: Str = header) -> Outputs {
@@ -70,7 +74,7 @@ test "byte-order marks and CR LF change nothing, on any kind of line" (seed: u32
 
   marked = lines.flat_map(line => concat(["\u{feff}", line, "\r\n"]))
   expect outputs_of(marked) == outputs_of(lines.flat_map(line => concat([line, "\n"])))
-  expect_plain_outputs(marked, 1 << 20)
+  expect_reference_outputs(marked, 1 << 20)
 }
 
 test "a repeated header is as good as a blank line, wherever it is" (seed: u32, count: u8) {
@@ -87,7 +91,7 @@ test "a repeated header is as good as a blank line, wherever it is" (seed: u32, 
   joined.add(logs.respell(edit rng, headings) + each("", "\r", "\n"))
   first_line = logs.respell(edit rng, headings)
   expect outputs_of(joined, first_line) == outputs_of(blanked, first_line)
-  expect_plain_outputs(joined, 500, first_line)
+  expect_reference_outputs(joined, 500, first_line)
 }
 
 test "a line that only nearly repeats the header is a fish, unless it has all seven names" {
@@ -113,7 +117,7 @@ test "a line that only nearly repeats the header is a fish, unless it has all se
     if logs.usual_headings().all(name => cells.has(name)) {
       reader = Reader(headings.join(","), demo_auction().rules, demo_auction().sale_time)
       expect grade_text(reader, line).map(batch => batch.different_header) == [0]
-      expect runs.plain_night([line.bytes], headings.join(",")) fails :different(2)
+      expect runs.reference_night([line.bytes], headings.join(",")) fails :different(2)
     } else {
       fish.push(line)
     }
@@ -121,11 +125,11 @@ test "a line that only nearly repeats the header is a fish, unless it has all se
 
   expect outputs_of(fish.join(""), headings.join(",")).packing_list.count("\ninspection,")
     == fish.size
-  expect_plain_outputs(fish.join(""), 1 << 20, headings.join(","))
+  expect_reference_outputs(fish.join(""), 1 << 20, headings.join(","))
 }
 
 test "a part may be cut at any byte of a line" {
-  expect_plain_outputs(
+  expect_reference_outputs(
     "{sound_line}\r\n\n{sound_line}\n{sound_line}",
     each(1, 2, 45, 46, 47, 48, 49),
   )
@@ -134,7 +138,7 @@ test "a part may be cut at any byte of a line" {
 test "a line may be longer than a window, and than a part" {
   padding = " ".repeat(windows.capacity - sound_line.size + each(-2, -1, 0, 5000))
   long_line = sound_line + padding
-  expect_plain_outputs(
+  expect_reference_outputs(
     "{sound_line}\n{long_line}\r\n{long_line}\n{long_line}",
     each(30_000, 1 << 20),
   )
@@ -142,11 +146,11 @@ test "a line may be longer than a window, and than a part" {
 
 test "a part may have more lines than a batch" {
   blanks = "\n".repeat(max_lines - each(1, 2))
-  expect_plain_outputs("{sound_line}\n{blanks}{sound_line}\nx\n{sound_line}\n", 1 << 20)
+  expect_reference_outputs("{sound_line}\n{blanks}{sound_line}\nx\n{sound_line}\n", 1 << 20)
 }
 
 test "a line with no newline may come just after a full batch" {
-  expect_plain_outputs("\n".repeat(max_lines - each(0, 1)) + sound_line, 1 << 20)
+  expect_reference_outputs("\n".repeat(max_lines - each(0, 1)) + sound_line, 1 << 20)
 }
 
 test "the heaviest fish add up, far past 32 bits" {
@@ -158,12 +162,12 @@ test "the heaviest fish add up, far past 32 bits" {
     "Ada,COD,whole,20000,100000000,1,2027-01-07T04:00:00Z\n",
   ]
 
-  expect_plain_outputs(lines.join("").repeat(50), 1 << 20, header, auction)
+  expect_reference_outputs(lines.join("").repeat(50), 1 << 20, header, auction)
 }
 
 test "a weight is kept on both sides of 16 bits" {
   lines = List.filled_by(5, n => "Ada,COD,whole,1900,{65_534 + n},1,2027-01-07T04:00:00Z\n")
-  expect_plain_outputs(lines.join("").repeat(8), 1 << 20)
+  expect_reference_outputs(lines.join("").repeat(8), 1 << 20)
 }
 
 test "the columns may be in another order" (seed: u32, count: u8) {
@@ -176,16 +180,19 @@ test "the columns may be in another order" (seed: u32, count: u8) {
   })
 
   body = lines.flat_map(line => concat([line, "\n"]))
-  expect_plain_outputs(body, 1 << 20, headings)
+  expect_reference_outputs(body, 1 << 20, headings)
 }
 
-test "under any header, a log that ends anywhere gives the plain outputs" (seed: u32, count: u8) {
+test "under any header, a log that ends anywhere gives the reference's outputs" (
+  seed: u32,
+  count: u8,
+) {
   var rng = random.new(seed)
   headings = logs.any_headings(edit rng)
   body = List
     .filled_by(count % 8, _ => logs.line_under(headings, logs.any_cells(edit rng, 20)))
     .flat_map(line => concat([line, ["\n", "\r\n"][rng.below(2)]]))
-  expect_plain_outputs(body[..max(body.size - rng.below(4), 0)], 100, headings.join(","))
+  expect_reference_outputs(body[..max(body.size - rng.below(4), 0)], 100, headings.join(","))
 }
 
 test "a last line needs its line feed under just six last columns, however long it is" {
@@ -194,18 +201,22 @@ test "a last line needs its line feed under just six last columns, however long 
   headings = logs.usual_headings().filter(name => name != last) + ["{last}"]
   line = " ".repeat(each(0, windows.capacity))
     + logs.line_under(headings, sound_line.split(',').map(cell => "{cell}"))
-  expect_plain_outputs("{line}\n{line}{each("", "\r", "\n", "\n ")}", 1 << 20, headings.join(","))
+  expect_reference_outputs(
+    "{line}\n{line}{each("", "\r", "\n", "\n ")}",
+    1 << 20,
+    headings.join(","),
+  )
 }
 
 test "swapped numbers aren't read as if they were in the usual order" {
   headings = "boat,species,state,weight_g,length_mm,temp_c,caught_at"
   line = "Ada,COD,whole,2000,600,1,2027-01-07T04:00:00Z\n"
-  expect_plain_outputs(line.repeat(3), 1 << 20, headings)
+  expect_reference_outputs(line.repeat(3), 1 << 20, headings)
 }
 
 test "later columns aren't taken for the measurements, even if they look like them" {
   line = "{sound_line},700,3000,2,2027-01-07T03:00:00Z\n"
-  expect_plain_outputs(line.repeat(3), 1 << 20, "{header},a,b,c,d")
+  expect_reference_outputs(line.repeat(3), 1 << 20, "{header},a,b,c,d")
 }
 
 test "a line is never taken for another whose head is nearly the same" {
@@ -223,5 +234,5 @@ test "a line is never taken for another whose head is nearly the same" {
     "{"x".repeat(52)}12,COD,whole,600",
   ]
 
-  expect_plain_outputs(heads.map(head => head + tail).join("").repeat(30), 1 << 20)
+  expect_reference_outputs(heads.map(head => head + tail).join("").repeat(30), 1 << 20)
 }

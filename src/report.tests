@@ -3,7 +3,7 @@ import ./helpers/inspectors
 import ./helpers/logs
 import ./helpers/runs
 
-test "the report is the plain one, however it's divided" (
+test "the report is the reference's, however it's divided" (
   seed: u32,
   count: u8,
   batch: u8,
@@ -11,10 +11,10 @@ test "the report is the plain one, however it's divided" (
 ) {
   lines = logs.any_lines(seed, count)
   expect runs.outputs(runs.night_in_batches(lines, 10 + Int(batch), rows)).report
-    == runs.plain_outputs(lines).report
+    == runs.reference_outputs(lines).report
 }
 
-test "after any decisions, the report and the count of ungraded lines are the plain ones" (
+test "after any decisions, the report and the count of ungraded lines are the reference's" (
   seed: u32,
   count: u8,
   batch: u8,
@@ -25,9 +25,9 @@ test "after any decisions, the report and the count of ungraded lines are the pl
   ordinary = runs.night_in_batches(morning.lines, 10 + Int(batch), rows, auction)
   sale = runs.decided(ordinary, morning.decisions)
   found = runs.sale_outputs(sale).report
-  expect found == runs.printed(morning.plain).report
-  expect sale.misread_count() == morning.plain.inspection_list().count(fish => {
-    fish.cause is :misread(_) and morning.plain.action(fish.line) != "condemn"
+  expect found == runs.printed(morning.reference).report
+  expect sale.misread_count() == morning.reference.inspection_list().count(fish => {
+    fish.cause is :misread(_) and morning.reference.action(fish.line) != "condemn"
   })
 
   // The catalog is as it was.

@@ -1,13 +1,13 @@
 import ./grading { Grade }
 import ./helpers/logs
 import ./helpers/samples { demo_rules, header, sale_time }
-import ./plain/landing { Intake }
+import ./reference/landing { Intake }
 import ./rules { FreshnessLimit, Rules, SizeBand }
 
 // A lot's boat, species, state and grade, and the line and weight of each of its fish.
 type Contents = Map<(Text, Int, State, Grade), List<(Int, u32)>>
 
-fn expect_plain_places(lines: [List<u8>], auction: Rules) {
+fn expect_reference_places(lines: [List<u8>], auction: Rules) {
   var intake = Intake(header, auction, sale_time())
   var sorter = Sorter(Reader(header, auction, sale_time()))
   for line in lines {
@@ -15,10 +15,10 @@ fn expect_plain_places(lines: [List<u8>], auction: Rules) {
     sorter.add_line(line)
   }
 
-  plain = intake.finish()
+  reference = intake.finish()
   var expected: Contents = Map()
-  for kind, lot in plain.sale.lots.by_kind {
-    expected[(plain.boat_name(kind.boat), Int(kind.species), kind.state, kind.grade)] =
+  for kind, lot in reference.sale.lots.by_kind {
+    expected[(reference.boat_name(kind.boat), Int(kind.species), kind.state, kind.grade)] =
       lot.boxes.flat_map(box => box.fish.map(fish => (fish.line - 2, u32(fish.grams))))
   }
 
@@ -42,14 +42,14 @@ fn expect_plain_places(lines: [List<u8>], auction: Rules) {
 
   expect found == expected and start == batch.sorted.sold.fish.size
   expect batch.sorted.held.map(fish => (Int(fish.line), u32(fish.grams)))
-    == plain.inspection_list().map(fish => (fish.line - 2, fish.grams else 0))
+    == reference.inspection_list().map(fish => (fish.line - 2, fish.grams else 0))
 }
 
-test "each fish goes where the plain version puts it" (seed: u32, count: u8) {
-  expect_plain_places(logs.any_lines(seed, count), demo_rules())
+test "each fish goes where the reference puts it" (seed: u32, count: u8) {
+  expect_reference_places(logs.any_lines(seed, count), demo_rules())
 }
 
-test "each fish goes where the plain version puts it, if there are too many lots to index" {
+test "each fish goes where the reference puts it, if there are too many lots to index" {
   var auction = demo_rules()
   auction.species[0].sizes =
     List.filled_by(each(100, 600), n => { SizeBand { grade: "{n}", min_length_mm: u32(1000 - n) } })
@@ -64,7 +64,7 @@ test "each fish goes where the plain version puts it, if there are too many lots
     copy "Boat {n % (1 + n / 20)},COD,whole,{length},{grams},1,2027-01-07T0{n % 2 + 3}:00:00Z".bytes
   })
 
-  expect_plain_places(lines, auction)
+  expect_reference_places(lines, auction)
 }
 
 test "a fish that's added with its grade is sorted as if its line had been read" {

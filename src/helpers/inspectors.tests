@@ -2,8 +2,8 @@
 import random { Rng }
 import time
 import ./logs { pick }
-import /src/plain/inspector
-import /src/plain/landing { Inspection, Landing, Row }
+import /src/reference/inspector
+import /src/reference/landing { Inspection, Landing, Row }
 import ./runs
 import ./samples { Auction, header }
 
@@ -58,13 +58,13 @@ fn any_decisions(edit rng: Rng, night: Landing) -> Text {
   headings.join(",") + "\n" + rows.join("")
 }
 
-// A log's lines, decisions for them, and what the plain version makes of both.
-pub data Morning { lines: List<List<u8>>, decisions: Text, plain: Landing }
+// A log's lines, decisions for them, and what the reference makes of both.
+pub data Morning { lines: List<List<u8>>, decisions: Text, reference: Landing }
 
 pub fn any_morning(seed: u32, count: Int, auction: Auction) -> Morning {
   var rng = random.new(seed)
   lines = logs.any_lines(seed, count, auction.sale_time)
-  night = runs.plain_night(lines, header, auction)
+  night = runs.reference_night(lines, header, auction)
   decisions = any_decisions(edit rng, night)
-  Morning { plain: inspector.decide(night, header, lines, decisions), lines, decisions }
+  Morning { reference: inspector.decide(night, header, lines, decisions), lines, decisions }
 }

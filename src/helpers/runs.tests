@@ -1,17 +1,17 @@
-// Reads the same lines by the plain version and by the fast one.
+// Reads the same lines by the reference and by the command's own code.
 import /src/conveyor { Reader }
 import /src/decisions
 import /src/night { Ledger, Night }
 import /src/packing
-import /src/plain/landing { Intake, Landing }
-import /src/plain/packing as plain_packing
-import /src/plain/report as plain_report
+import /src/reference/landing { Intake, Landing }
+import /src/reference/packing as reference_packing
+import /src/reference/report as reference_report
 import /src/report { Report }
 import /src/sale { Sale }
 import ./samples { Auction, demo_auction, header }
 import /src/sorter { Sorter }
 
-pub fn plain_night(
+pub fn reference_night(
   lines: [List<u8>],
   headings: Str = header,
   auction: Auction = demo_auction(),
@@ -45,18 +45,18 @@ pub fn decided(ordinary: Night, file: Str) -> Sale {
 
 pub data Outputs { report: Text, packing_list: Text }
 
-pub fn plain_outputs(
+pub fn reference_outputs(
   lines: [List<u8>],
   headings: Str = header,
   auction: Auction = demo_auction(),
 ) -> Outputs {
-  printed(plain_night(lines, headings, auction))
+  printed(reference_night(lines, headings, auction))
 }
 
-pub fn printed(plain: Landing) -> Outputs {
+pub fn printed(reference: Landing) -> Outputs {
   var list = List<u8>()
-  plain_packing.write(plain, piece => list.extend(piece))
-  Outputs { report: plain_report.text(plain), packing_list: list.utf8_lossy() }
+  reference_packing.write(reference, piece => list.extend(piece))
+  Outputs { report: reference_report.text(reference), packing_list: list.utf8_lossy() }
 }
 
 pub fn outputs(joined: Night) -> Outputs { sale_outputs(Sale(joined)) }

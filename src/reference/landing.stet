@@ -1,5 +1,7 @@
 // Turns the conveyor's log into the night's result, with names for its ids, in the order to print.
-// This folder is the plain version. Tests compare the command with it, so change a rule here first.
+//
+// This folder is the reference: a simple, slow way to the same outputs. The command doesn't run it,
+// but the tests compare the two, so change a rule here first.
 import /src/conveyor { BoatId, HeaderError, Reader }
 import /src/grading { State }
 import ./lots { Kind, Lot }
