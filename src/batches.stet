@@ -1,9 +1,9 @@
 // A batch is a stretch of the log, graded, with its like fish side by side. It depends on no other
 // batch, so it numbers its own lines, boats and species codes.
 import ./boxing { Weighed }
-import ./conveyor { Header }
 import ./flaws { Flaws }
 import ./grading { State }
+import ./headers { Header }
 import ./landed { Graded, Label, Landed }
 import ./units { AgeSeconds, Grams, Millidegrees }
 

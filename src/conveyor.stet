@@ -1,69 +1,18 @@
 // Reads the conveyor's log: a CSV file with a header, and then one fish on each line. A damaged
 // line is still a fish, so it's returned with whatever could be read, and never stops the sale.
-import csv
 import masks
 import time
-import unicode
+import ./facts { Facts, Fault }
 import ./grading { Reading, State }
+import ./headers { Column, Header, HeaderError }
 import ./names { Names }
+import ./parsers { split_cells, unknown_name }
 import ./rules { Rules, Species, SpeciesId }
-import ./units { AgeSeconds, Grams, Millidegrees, Millimeters, Thousandths, WholeGrams }
+import ./units { Thousandths, WholeGrams }
 import ./windows
-
-// What the report shows for a name that couldn't be read, so no boat can be called this.
-pub const unknown_name = "?"
 
 // Boats are numbered in the order that they first appear in the log.
 pub type BoatId = distinct Int
-
-pub type Column = boat | species | state | length_mm | weight_g | temp_c | caught_at
-
-pub data Header { cells: List<Text> }
-
-pub fn Header.is_repeated_by(self, whole_line: [u8]) -> Bool {
-  // The claims on a night apply this to lines that the code never gave it.
-  claim never panics
-  claim terminates
-
-  split_cells(windows.without_ending(whole_line), @cells.size) == @cells
-}
-
-// Whether the line is a different header. One with no line feed may be this one, cut short.
-pub fn Header.is_contradicted_by(self, whole_line: [u8]) -> Bool {
-  whole_line.ends_with("\n")
-    and whole_line.has('_')  // These two are quick, and leave few lines to split.
-    and Column.all.all(column => whole_line.contains(column.name))
-    and split_cells(windows.without_ending(whole_line)) is some(cells)
-    and cells != @cells
-    and Column.all.all(column => cells.any(cell => cell == column.name))
-}
-
-// `different` has the line number of a later header.
-pub type HeaderError = absent | not_csv | missing(Column) | repeated(Column) | different(Int)
-
-pub HeaderError is Shown {
-  fn text(self) -> Text {
-    match self {
-      :absent => "the log is empty, and needs at least a header"
-      :not_csv => "the header isn't valid CSV"
-      :missing(column) => "the header has no column named {column.name}"
-      :repeated(column) => "the header has more than one column named {column.name}"
-      :different(line) => "line {line} is a header that differs from the first"
-    }
-  }
-}
-
-pub table Fault     | message: Str {
-  damaged_line      | "damaged line"
-  boat              | "unusable boat name"
-  species           | "species not in the rules"
-  state             | "not marked whole or gutted"
-  length            | "unusable length"
-  weight            | "unusable weight"
-  temperature       | "unusable temperature"
-  catch_time        | "unusable catch time"
-  caught_after_sale | "caught after the sale opens"
-}
 
 pub type Entry = measured(Measured) | misread(Misread)
 
@@ -74,22 +23,6 @@ pub data Misread {
   faults: List<Fault>,
   facts: Facts = Facts {},
   whole_grams: WholeGrams? = none,
-}
-
-// What a fish's seven cells say. Each is none if it can't be used.
-pub data Facts {
-  boat: Text? = none,
-  species_code: Text? = none,  // It needn't be in the rules.
-  state: State? = none,
-  length: Millimeters? = none,
-  grams: Grams? = none,
-  temperature: Millidegrees? = none,
-  age: AgeSeconds? = none,
-  is_caught_after_sale: Bool = false,  // Whether that's why it has no age.
-}
-
-pub spec fn Facts.species_in(self, auction: Rules) -> Species? {
-  auction.species.first_where(species => @species_code == species.code)
 }
 
 pub type Reader {
@@ -213,11 +146,11 @@ fn Reader.read_unquoted(edit self, line: Int, text: [u8]) -> Measured? {
 
   cells = Cells { text, starts: @cell_starts, positions: @positions }
   reading = Reading {
-    state: try parse_state(cells.get(:state)),
-    grams: try parse_weight(cells.get(:weight_g)),
-    length: try parse_length(cells.get(:length_mm)),
-    temperature: try parse_temperature(try cells.get(:temp_c).utf8()),
-    age: try age_at(@sale_time, try parse_time(cells.get(:caught_at))),
+    state: try parsers.parse_state(cells.get(:state)),
+    grams: try parsers.parse_weight(cells.get(:weight_g)),
+    length: try parsers.parse_length(cells.get(:length_mm)),
+    temperature: try parsers.parse_temperature(try cells.get(:temp_c).utf8()),
+    age: try parsers.age_at(@sale_time, try parsers.parse_time(cells.get(:caught_at))),
   }
 
   if cells.get(:boat) == unknown_name.bytes { return none }
@@ -283,19 +216,19 @@ fn Reader.read_any(edit self, line: Int, text: [u8]) -> Entry {
   // With a cell too many or too few, any of them may be in the wrong column.
   if cells.size != @header.cells.size { return damaged(line) }
 
-  boat_name = parse_name(cells[@position(:boat)])
-  species_code = parse_name(cells[@position(:species)])
+  boat_name = parsers.parse_name(cells[@position(:boat)])
+  species_code = parsers.parse_name(cells[@position(:species)])
   species = @species_ids.get(cells[@position(:species)])
-  state = parse_state(cells[@position(:state)])
-  length = parse_length(cells[@position(:length_mm)])
-  grams = parse_weight(cells[@position(:weight_g)])
-  temperature = parse_temperature(cells[@position(:temp_c)])
-  caught = parse_time(cells[@position(:caught_at)])
-  age = if caught is some(moment) { age_at(@sale_time, moment) } else { none }
+  state = parsers.parse_state(cells[@position(:state)])
+  length = parsers.parse_length(cells[@position(:length_mm)])
+  grams = parsers.parse_weight(cells[@position(:weight_g)])
+  temperature = parsers.parse_temperature(cells[@position(:temp_c)])
+  caught = parsers.parse_time(cells[@position(:caught_at)])
+  age = if caught is some(moment) { parsers.age_at(@sale_time, moment) } else { none }
 
   if boat_name is some(name)
       and species is some(id)
-      and complete(state, grams, length, temperature, age) is some(reading) {
+      and Reading.of(state, grams, length, temperature, age) is some(reading) {
     return :measured(Measured { line, boat: @boat_id(name), species: id, reading })
   }
 
@@ -316,14 +249,14 @@ fn Reader.read_any(edit self, line: Int, text: [u8]) -> Entry {
 // Reads one cell into its own fact. Returns false if a log couldn't use it.
 pub fn Reader.read_cell(self, column: Column, cell: Str, edit fish: Facts) -> Bool {
   match column {
-    :boat => fish.boat = parse_name(cell) else return false
+    :boat => fish.boat = parsers.parse_name(cell) else return false
     :species => fish.species_code = if @species_ids.has(cell) { cell } else { return false }
-    :state => fish.state = parse_state(cell) else return false
-    :length_mm => fish.length = parse_length(cell) else return false
-    :weight_g => fish.grams = parse_weight(cell) else return false
-    :temp_c => fish.temperature = parse_temperature(cell) else return false
-    :caught_at =>
-      fish.age = age_at(@sale_time, parse_time(cell) else return false) else return false
+    :state => fish.state = parsers.parse_state(cell) else return false
+    :length_mm => fish.length = parsers.parse_length(cell) else return false
+    :weight_g => fish.grams = parsers.parse_weight(cell) else return false
+    :temp_c => fish.temperature = parsers.parse_temperature(cell) else return false
+    :caught_at => fish.age =
+      parsers.age_at(@sale_time, parsers.parse_time(cell) else return false) else return false
   }
 
   true
@@ -414,80 +347,4 @@ pub fn Reader.whole_weight(self, fish: Facts) -> WholeGrams? {
     :whole => WholeGrams(landed)
     :gutted => grading.whole_weight(landed, :gutted, (try @species_of(fish)).gutted_to_whole)
   }
-}
-
-// The text has no line ending.
-pub inline fn is_blank(text: [u8]) -> Bool {
-  (text.strip_prefix("\u{feff}") else text).trim().is_empty()
-}
-
-// Each line is split by itself, so that a stray quote can't swallow the fish after it.
-pub fn split_cells(text: [u8], most_cells: Int? = none) -> List<Text>? {
-  decoded = text.utf8_lossy()
-  var parser = csv.reader(decoded, ',')
-  rows = parser.read_all(most_cells) catch _ { return none }
-  [row] = rows else return none
-  row.map(cell => "{unicode.trim(cell)}")
-}
-
-pub fn complete(
-  state: State?,
-  grams: Grams?,
-  length: Millimeters?,
-  temperature: Millidegrees?,
-  age: AgeSeconds?,
-) -> Reading? {
-  Reading {
-    state: try state,
-    grams: try grams,
-    length: try length,
-    temperature: try temperature,
-    age: try age,
-  }
-}
-
-// Bytes that aren't UTF-8 have all become U+FFFD by now, which could make two boats look like one.
-fn parse_name(cell: Str) -> Str? {
-  if rules.is_name(cell) and cell != unknown_name and not cell.contains("\u{fffd}") {
-    cell
-  } else {
-    none
-  }
-}
-
-fn parse_state(cell: [u8]) -> State? {
-  // A misread fish's whole weight goes by this too.
-  claim every state: State { (result == state) == (cell == state.name.bytes) }
-
-  if cell == "whole".bytes { :whole } else if cell == "gutted".bytes { :gutted } else { none }
-}
-
-pub fn parse_length(cell: [u8]) -> Millimeters? { Millimeters.of(try parse_measurement(cell)) }
-pub fn parse_weight(cell: [u8]) -> Grams? { Grams.of(try parse_measurement(cell)) }
-
-// A sensor that reports 0 didn't measure the fish.
-fn parse_measurement(cell: [u8]) -> Int? {
-  number = try cell.parse_digits(10)
-  if number > 0 { number } else { none }
-}
-
-pub fn parse_temperature(cell: Str) -> Millidegrees? { i32.of((try Thousandths.read(cell)).units) }
-
-// The library also takes an offset with no minutes, but +05 may be all that was written of +05:30.
-pub fn parse_time(cell: [u8]) -> Moment? {
-  // It reads the spellings that the SIMD reader takes, which end as in 00Z or +05:30.
-  claim if cell.get(cell.size - 3) is some('0'..='9' | ':') { result == time.parse(cell) }
-
-  if cell.get(cell.size - 3) is some('+' | '-') { none } else { time.parse(cell) }
-}
-
-// Rounds up, so that a fish that's a moment past a limit doesn't pass it.
-pub fn age_at(sale_time: Moment, caught: Moment) -> AgeSeconds? {
-  claim if result is some(age) {
-    elapsed = sale_time.micros() - caught.micros()
-    elapsed >= 0 and (age - 1) * 1_000_000 < elapsed <= age * 1_000_000
-  }
-
-  if caught > sale_time { return none }
-  u32.of((sale_time.micros() - caught.micros()).ceil_div(1_000_000))
 }

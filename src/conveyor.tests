@@ -2,6 +2,7 @@ import random
 import unicode
 import ./helpers/logs { quoted }
 import ./helpers/samples { demo_rules, header, sale_time }
+import ./units { AgeSeconds, Grams, Millidegrees, Millimeters }
 
 const sound_line = "Havbris,COD,gutted,600,2000,-0.5,2027-01-07T04:00:00Z"
 const sound = Reading { state: :gutted, grams: 2000, length: 600, temperature: -500, age: 3600 }

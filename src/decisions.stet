@@ -1,6 +1,9 @@
 // Reads the inspector's decisions: a CSV file with a header, and then one fish on each line. Unlike
 // the log, it's refused for any fault, since the person who wrote it can mend it.
-import ./conveyor { Column, Facts, Reader }
+import ./conveyor { Reader }
+import ./facts { Facts }
+import ./headers { Column }
+import ./parsers
 
 // `pass` has the name of the freshness grade that the inspector gave.
 pub type Action = correct | pass(Text) | condemn
@@ -77,12 +80,12 @@ pub fn parse(file: [u8], reader: Reader) -> Decisions {
     fail Refusal.row(lines.size, :no_line_feed)
   }
 
-  header_at = lines.find_where(text => not conveyor.is_blank(text)) else fail Refusal.empty
+  header_at = lines.find_where(text => not parsers.is_blank(text)) else fail Refusal.empty
   headings = parse_header(lines[header_at]) catch e { fail Refusal.row(header_at + 1, e) }
 
   var all: Decisions = Map()
   for at, text in lines {
-    if at <= header_at or conveyor.is_blank(text) { continue }
+    if at <= header_at or parsers.is_blank(text) { continue }
 
     row = at + 1
     (line, decision) = parse_row(row, text, headings, reader) catch e { fail Refusal.row(row, e) }
@@ -95,7 +98,7 @@ pub fn parse(file: [u8], reader: Reader) -> Decisions {
 
 fn split(text: [u8]) -> List<Text> {
   if text.utf8() is none { fail Problem.not_utf8 }
-  conveyor.split_cells(text) else fail Problem.not_csv
+  parsers.split_cells(text) else fail Problem.not_csv
 }
 
 fn parse_header(text: [u8]) -> List<Heading> {

@@ -1,5 +1,6 @@
 // Why a fish is on the inspection list, as a set of bits, so that the list takes little memory.
-import ./conveyor { Facts, Fault, Reader }
+import ./conveyor { Reader }
+import ./facts { Facts, Fault }
 import ./grading { Verdict }
 import ./rules { FreshnessLimit, Species }
 import ./units { seconds_per_hour }

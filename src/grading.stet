@@ -15,6 +15,23 @@ pub data Reading {
   age: AgeSeconds,
 }
 
+// Returns none if a measurement is missing.
+pub fn Reading.of(
+  state: State?,
+  grams: Grams?,
+  length: Millimeters?,
+  temperature: Millidegrees?,
+  age: AgeSeconds?,
+) -> Reading? {
+  Reading {
+    state: try state,
+    grams: try grams,
+    length: try length,
+    temperature: try temperature,
+    age: try age,
+  }
+}
+
 // A position in a species' `sizes` or `freshness`, so 0 is the best.
 pub type Rank = Size
 

@@ -2,7 +2,8 @@
 import cores
 import io
 import ./batches { Batch }
-import ./conveyor { HeaderError, Reader }
+import ./conveyor { Reader }
+import ./headers { HeaderError }
 import ./night { Ledger, Night }
 import ./parts { Fetches }
 import ./rules { Rules }

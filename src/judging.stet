@@ -1,8 +1,9 @@
 // What a decision does to one fish. Few fish have one, so they're graded by the plain version.
-import ./conveyor { Facts, Reader }
+import ./conveyor { Reader }
 import ./decisions { Action }
+import ./facts { Facts }
 import ./flaws { Flaws }
-import ./grading { Grade, Rank, Verdict }
+import ./grading { Grade, Rank, Reading, Verdict }
 import ./landed { Landed }
 import ./rules { FreshnessLimit, Rules, SizeBand, Species }
 
@@ -54,7 +55,7 @@ pub fn judge(fish: Facts, action: Action, reader: Reader) -> Outcome? {
 fn graded_afresh(fish: Facts, reader: Reader) -> Outcome {
   if fish.boat is not none
       and reader.species_of(fish) is some(species)
-      and conveyor.complete(fish.state, fish.grams, fish.length, fish.temperature, fish.age)
+      and Reading.of(fish.state, fish.grams, fish.length, fish.temperature, fish.age)
         is some(reading) {
     return outcome_of(grading.grade(reading, species))
   }

@@ -1,7 +1,9 @@
 // The words in which the claims say what was read, and where it ends up. None of this is compiled.
 import ./boxing { Weighed }
-import ./conveyor { Facts, Header, unknown_name }
+import ./facts { Facts }
 import ./grading { Reading, State }
+import ./headers { Header }
+import ./parsers { unknown_name }
 import ./rules { Species }
 
 // A fish's boat and species code, by name, and its state.

@@ -1,8 +1,9 @@
 // Carries out the decisions. The whole inspection list is sorted again, as a second night, so the
 // late lots are made by the same code as the ordinary ones, which are only read.
 import ./batches { Batch }
-import ./conveyor { Facts, Reader }
+import ./conveyor { Reader }
 import ./decisions { Action, Decisions, Refusal }
+import ./facts { Facts }
 import ./judging
 import ./landed { Landed }
 import ./night { Ledger, Night, held_in, moved }

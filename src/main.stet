@@ -3,8 +3,9 @@ import cli
 import io
 import system
 import time
-import ./conveyor { HeaderError, Reader }
+import ./conveyor { Reader }
 import ./decisions
+import ./headers { HeaderError }
 import ./input
 import ./night { Night }
 import ./output

@@ -4,13 +4,15 @@ part proofs/night
 import ./accounts { Accounts, Owner, are_owners, label_of }
 import ./batches { Batch, Group, Held, Sorted }
 import ./boxing { Boxed, Weighed }
-import ./conveyor { Facts, Header, unknown_name }
+import ./facts { Facts }
 import ./grading { State }
+import ./headers { Header }
 import ./landed { Label, Landed }
 import ./lots { Family, Kept, Lot, Visit }
+import ./names
+import ./parsers { unknown_name }
 import ./rules { Rules }
 import ./totals { Account, Figure, ranks, sum_of }
-import ./names
 import ./turns { Turns }
 import ./units { Millimeters }
 

@@ -1,6 +1,6 @@
 // Says why a fish is on the inspection list.
 import ./batches { Held }
-import ./conveyor { Fault }
+import ./facts { Fault }
 import ./flaws { Check }
 import ./units { AgeSeconds, Millidegrees, seconds_per_hour }
 

@@ -3,13 +3,16 @@ part proofs/sorter
 
 import ./batches { Batch, Held, HeldTotal, max_lines }
 import ./boxing { Weighed }
-import ./conveyor { BoatId, Entry, Facts, Header, Misread, Reader, unknown_name }
+import ./conveyor { BoatId, Entry, Misread, Reader }
+import ./facts { Facts }
 import ./flaws { Flaws }
 import ./grading { Grade, Reading, State }
+import ./headers { Header }
 import ./heads { Heads, Meaning, Remembered }
 import ./judging { Outcome }
 import ./landed { Graded, Label, Landed, Ungraded }
 import ./names { Names }
+import ./parsers { unknown_name }
 import ./piles { Piles, Waiting }
 import ./rules { Rules }
 import ./tails { Calendar, Tails, lines_at_once }
@@ -285,7 +288,7 @@ fn Sorter.read_line(edit self, whole_line: [u8]) -> Meaning? {
     @different_header = @line_count
   }
 
-  is_blank = conveyor.is_blank(windows.without_ending(whole_line))
+  is_blank = parsers.is_blank(windows.without_ending(whole_line))
   match if is_blank { none } else { @reader.read_line(@line_count, whole_line) } {
     some(:measured(fish)) => return @add_measured(fish, proof_only(whole_line))
     some(:misread(fish)) => @hold_misread(fish, proof_only(whole_line))

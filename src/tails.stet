@@ -9,7 +9,7 @@ part proofs/tails
 import time
 import cpu/simd
 import cpu/simd512
-import ./conveyor
+import ./parsers
 import ./units { AgeSeconds, Grams, Millidegrees, Millimeters, Thousandths }
 import ./windows { LineEnd, Window, padded_size }
 
@@ -100,15 +100,15 @@ pub spec fn Tails.agrees(self, k: Int, window: Window, number: Int, sale_time: M
     and text[weight_at] == ','
     and text[degrees_at] == ','
     and text[time_at] == ','
-    and conveyor.parse_length(text[start..weight_at]) == @length[k]
-    and conveyor.parse_weight(text[weight_at + 1..degrees_at]) == @grams[k]
+    and parsers.parse_length(text[start..weight_at]) == @length[k]
+    and parsers.parse_weight(text[weight_at + 1..degrees_at]) == @grams[k]
     and (every cell: Text {
       if cell.bytes == text[degrees_at + 1..time_at] {
-        conveyor.parse_temperature(cell) == @temperature[k]
+        parsers.parse_temperature(cell) == @temperature[k]
       }
     })
-    and conveyor.parse_time(text[time_at + 1..end]) is some(caught)
-    and conveyor.age_at(sale_time, caught) == @age[k]
+    and parsers.parse_time(text[time_at + 1..end]) is some(caught)
+    and parsers.age_at(sale_time, caught) == @age[k]
 }
 
 // Reads the tails of the lines from `first` on. Any past the window's last line mean nothing.
@@ -141,7 +141,7 @@ pub simd fn Tails.read(edit self, window: Window, first: Size, calendar: Calenda
     number_parses(text, @weight_comma[k] + 1, @temperature_comma[k], @grams[k])
     prove every cell: Text {
       if cell.bytes == text[@temperature_comma[k] + 1..@time_comma[k]] {
-        conveyor.parse_temperature(cell) == @temperature[k]
+        parsers.parse_temperature(cell) == @temperature[k]
       }
     } by {
       temperature_parses(text, @temperature_comma[k], @time_comma[k], @temperature[k], cell)

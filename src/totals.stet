@@ -37,7 +37,7 @@ fn Total.add(edit self, other: Total) {
   @held.add(other.held)
 }
 
-// What one boat landed under one species code. Either may be `conveyor.unknown_name`.
+// What one boat landed under one species code. Either may be `parsers.unknown_name`.
 pub data Account { boat: u32, code: u32, total: Total = Total {}, last_held_line: Int = 0 }
 
 pub spec fn sum_of(accounts: [Account], figure: Figure) -> Int {

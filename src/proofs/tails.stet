@@ -162,7 +162,7 @@ proof fn number_parses(text: [u8], start: Int, end: Int, number: Int) {
 
 proof fn temperature_parses(text: [u8], comma: Int, end: Int, degrees: Int, cell: Str) {
   require is_temperature(text, comma, end, degrees), cell.bytes == text[comma + 1..end]
-  claim conveyor.parse_temperature(cell) == degrees
+  claim parsers.parse_temperature(cell) == degrees
 
   sign = Int(text[comma + 1] == '-')
   size = if sign == 1 { -degrees } else { degrees }
@@ -213,8 +213,8 @@ proof fn time_parses(calendar: Calendar, text: [u8], comma: Int, end: Int, ahead
     is_zone(text, comma + 20, end, ahead),
     age <= u32.max_value()
   claim text[comma] == ','
-    and conveyor.parse_time(text[comma + 1..end]) is some(caught)
-    and conveyor.age_at(calendar.sale_time, caught) == age
+    and parsers.parse_time(text[comma + 1..end]) is some(caught)
+    and parsers.age_at(calendar.sale_time, caught) == age
 
   month = if calendar.this_month.has_time(text, comma, ahead, age) {
     calendar.this_month

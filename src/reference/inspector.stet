@@ -1,8 +1,10 @@
 // Carries out the decisions by rewriting each fish's line, and reading it again.
 import time
-import /src/conveyor { Column, Reader }
+import /src/conveyor { Reader }
 import /src/grading { Verdict }
+import /src/headers { Column }
 import ./landing { Landing, Row }
+import /src/parsers
 import ./sale { Sale }
 
 // `lines` come after the log's header. The file has to be one that the command accepts.
@@ -52,7 +54,7 @@ pub fn decide(take night: Landing, header: [u8], lines: [List<u8>], file: [u8]) 
 
 fn row_under(header: [u8], text: [u8]) -> Row {
   (some(headings), some(cells)) =
-    (conveyor.split_cells(header), conveyor.split_cells(text)) else panic("both are CSV")
+    (parsers.split_cells(header), parsers.split_cells(text)) else panic("both are CSV")
   var row: Row = Map()
   for at, cell in cells {
     if not cell.is_empty() { row[headings[at]] = cell }

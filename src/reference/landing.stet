@@ -2,9 +2,11 @@
 //
 // This folder is the reference: a simple, slow way to the same outputs. The command doesn't run it,
 // but the tests compare the two, so change a rule here first.
-import /src/conveyor { BoatId, HeaderError, Reader }
+import /src/conveyor { BoatId, Reader }
 import /src/grading { State }
+import /src/headers { HeaderError }
 import ./lots { Kind, Lot }
+import /src/parsers
 import /src/rules { Rules }
 import ./sale { Grader, Held, Sale }
 
@@ -36,7 +38,7 @@ pub fn Intake.add_line(edit self, line: [u8]) {
   unmarked = text.strip_prefix("\u{feff}") else text
   if unmarked.trim().is_empty() { return }
 
-  cells = conveyor.split_cells(text) else []
+  cells = parsers.split_cells(text) else []
   if cells == @reader.header.cells { return }
 
   names = ["boat", "species", "state", "length_mm", "weight_g", "temp_c", "caught_at"]

@@ -1,9 +1,10 @@
 // The printed report.
 import time
 import unicode { Align }
-import /src/conveyor { Facts, unknown_name }
+import /src/facts { Facts }
 import /src/grading { Reading, Verdict }
 import ./landing { Inspection, Landing, Listing, Row }
+import /src/parsers { unknown_name }
 import /src/rules { Rules }
 import ./totals { Share, Total }
 import /src/units { AgeSeconds, Thousandths }
