@@ -1,6 +1,7 @@
-// Reads the conveyor's log: a CSV file with a header, and then one fish on each line. A damaged
-// line is still a fish, so it's returned with whatever could be read, and never stops the sale.
-import masks
+// The general reader, which says what any line of the conveyor's log means. A damaged line is still
+// a fish, so it's returned with whatever could be read, and never stops the sale.
+part unquoted
+
 import time
 import ./facts { Facts, Fault }
 import ./grading { Reading, State }
@@ -131,70 +132,6 @@ pub fn Reader.read(edit self, line: Int, text: [u8]) -> Entry {
   @read_any(line, text)
 }
 
-// The fast path, which allocates nothing. It takes a sound line with no quotes or padding, from a
-// boat that's been seen before, and leaves any other to `read_any`.
-fn Reader.read_unquoted(edit self, line: Int, text: [u8]) -> Measured? {
-  claim @extends(old self)
-  claim if result is some(fish) { @knows(fish) }
-  claim if result is some(fish) {
-    cells = Cells { text, starts: @cell_starts, positions: @positions }
-    @has_names(fish, cells.get(:boat), cells.get(:species), cells.get(:state))
-  }
-
-  // The CSV parser drops a byte-order mark, so here it mustn't be taken for part of a name.
-  if text.starts_with("\u{feff}") or not find_cell_starts(text, edit @cell_starts) { return none }
-
-  cells = Cells { text, starts: @cell_starts, positions: @positions }
-  reading = Reading {
-    state: try parsers.parse_state(cells.get(:state)),
-    grams: try parsers.parse_weight(cells.get(:weight_g)),
-    length: try parsers.parse_length(cells.get(:length_mm)),
-    temperature: try parsers.parse_temperature(try cells.get(:temp_c).utf8()),
-    age: try parsers.age_at(@sale_time, try parsers.parse_time(cells.get(:caught_at))),
-  }
-
-  if cells.get(:boat) == unknown_name.bytes { return none }
-  boat = BoatId(try @boats.find(cells.get(:boat)))
-  Measured { line, boat, species: try @species_ids.get(cells.get(:species)), reading }
-}
-
-data Cells { text: [u8], starts: [Int], positions: [Size] }
-
-inline fn Cells.get(self, column: Column) -> [u8] {
-  position = @positions[Int(column)]
-  @text[@starts[position]..@starts[position + 1] - 1]
-}
-
-const window = 32
-
-// Finds where each cell starts, and where one more would if the line ended in a comma. Returns
-// false if the line has another number of cells, needs a real CSV parser or is too short for a
-// fish.
-simd fn find_cell_starts(text: [u8], edit starts: [Int]) -> Bool {
-  if text.size < window { return false }
-
-  starts[0] = 0
-  var found = 1
-  for done in 0..text.size by window {
-    // The last window overlaps the one before, so that it doesn't read past the line.
-    at = min(done, text.size - window)
-    bytes = text[at..at + window]
-    if masks.bitmask_x32(k => (bytes[k] == '"') | (bytes[k] == '\r')) != 0 { return false }
-
-    var commas = u64(masks.bitmask_x32(k => bytes[k] == ',')) >> (done - at)
-    while commas != 0 {
-      if found == starts.size { return false }
-      starts[found] = done + masks.first_set_bit(commas) + 1
-      found += 1
-      commas = masks.clear_first_set_bit(commas)
-    }
-  }
-
-  if found != starts.size - 1 { return false }
-  starts[found] = text.size + 1
-  true
-}
-
 fn Reader.read_any(edit self, line: Int, text: [u8]) -> Entry {
   claim @extends(old self)
   claim if result is :measured(fish) { @knows(fish) }
@@ -293,6 +230,17 @@ pub fn Reader.boat_id(edit self, name: Str) -> BoatId {
   BoatId(@boats.number(name))
 }
 
+// A misread fish was still landed, so it counts toward the whole weight wherever that's known.
+pub fn Reader.whole_weight(self, fish: Facts) -> WholeGrams? {
+  landed = try fish.grams
+  match try fish.state {
+    :whole => WholeGrams(landed)
+    :gutted => grading.whole_weight(landed, :gutted, (try @species_of(fish)).gutted_to_whole)
+  }
+}
+
+// The rest of this file defines the words that the claims use.
+
 // Whether this has the earlier reader's rules, and every boat has kept its id.
 pub spec fn Reader.extends(self, earlier: Reader) -> Bool {
   @auction == earlier.auction
@@ -338,13 +286,4 @@ fn Reader.is_sound(self, text: [u8]) -> Bool {
 
 spec fn Reader.needs_line_feed(self) -> Bool {
   @header.cells.last() is some("boat" | "species" | "state" | "length_mm" | "weight_g" | "temp_c")
-}
-
-// A misread fish was still landed, so it counts toward the whole weight wherever that's known.
-pub fn Reader.whole_weight(self, fish: Facts) -> WholeGrams? {
-  landed = try fish.grams
-  match try fish.state {
-    :whole => WholeGrams(landed)
-    :gutted => grading.whole_weight(landed, :gutted, (try @species_of(fish)).gutted_to_whole)
-  }
 }
