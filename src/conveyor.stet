@@ -6,14 +6,18 @@ import time
 import ./facts { Facts, Fault }
 import ./grading { Reading, State }
 import ./headers { Column, Header, HeaderError }
+import ./landed
 import ./names { Names }
 import ./parsers { split_cells, unknown_name }
 import ./rules { Rules, Species, SpeciesId }
 import ./units { Thousandths, WholeGrams }
-import ./windows
+import ./windows { without_ending }
 
 // Boats are numbered in the order that they first appear in the log.
 pub type BoatId = distinct Int
+
+// What a line after the first can be.
+pub type Line = blank | repeated_header | different_header | fish(Entry)
 
 pub type Entry = measured(Measured) | misread(Misread)
 
@@ -94,31 +98,43 @@ pub fn Reader.has_usual_columns(self) -> Bool {
   @header.cells.size == @positions.size and @positions.is_sorted()
 }
 
-// Returns none for a repeated header. The line has its LF or CR LF, unless it's the log's last.
-pub fn Reader.read_line(edit self, line: Int, whole_line: [u8]) -> Entry? {
+// Only this decides what kind a line is. The line has its LF or CR LF, unless it's the log's last.
+pub fn Reader.read_line(edit self, line: Int, whole_line: [u8]) -> Line {
   claim @extends(old self)
-  claim if result is some(:measured(fish)) { @knows(fish) }
-  claim if result is none { @header.is_repeated_by(whole_line) }
-
-  // A sound line is never called unreadable, unless it may have been cut short.
-  claim if whole_line.ends_with("\n") or not @needs_line_feed() {
-    if @is_sound(windows.without_ending(whole_line)) { result is some(:measured(_)) }
-  } else {
-    result is none or result == damaged(line)
+  claim if result is :fish(:measured(fish)) { @knows(fish) }
+  claim (result is :blank) == landed.is_blank(whole_line)
+  claim if result is :repeated_header {
+    @header.is_repeated_by(without_ending(whole_line)) and not @is_sound(without_ending(whole_line))
   }
 
-  may_be_cut = not whole_line.ends_with("\n") and @can_hide_a_cut()
-  entry = if may_be_cut { damaged(line) } else { @read(line, windows.without_ending(whole_line)) }
+  // A different header is a complete line that has all seven names among its cells.
+  claim if result is :different_header {
+    whole_line.ends_with("\n")
+      and split_cells(without_ending(whole_line)) is some(cells)
+      and every column in Column.all { cells.any(cell => cell == column.name) }
+  }
 
-  // A header can't be measured, and has each column's name, so few lines are split a second time.
-  may_be_header = entry is :misread(_) and whole_line.contains(Column.caught_at.name)
-  if may_be_header and @header.is_repeated_by(whole_line) { none } else { entry }
-}
+  // A sound line is never called unreadable, unless it may have been cut short.
+  claim if result is :fish(entry) {
+    if whole_line.ends_with("\n") or not @needs_line_feed() {
+      if @is_sound(without_ending(whole_line)) { entry is :measured(_) }
+    } else {
+      entry == damaged(line)
+    }
+  }
 
-// Whether a cut in the last cell can change what a line says, and leave it readable. No catch time
-// is readable once it's cut, and a cut in an earlier cell leaves too few of them.
-fn Reader.can_hide_a_cut(self) -> Bool {
-  Column.from_name(@header.cells[@header.cells.size - 1]) is some(last) and last != :caught_at
+  (text, has_line_feed) = (without_ending(whole_line), whole_line.ends_with("\n"))
+  if parsers.is_blank(text) { return :blank }
+
+  if headers.may_be_header(text) {
+    if @header.is_repeated_by(text) { return :repeated_header }
+
+    // With no line feed, it may be the same header cut short.
+    if has_line_feed and headers.is_header(text) { return :different_header }
+  }
+
+  may_be_cut = not has_line_feed and @header.can_hide_a_cut()
+  :fish(if may_be_cut { damaged(line) } else { @read(line, text) })
 }
 
 pub fn damaged(line: Int) -> Entry { :misread(Misread { line, faults: [:damaged_line] }) }

@@ -52,6 +52,20 @@ test "a heading that's nearly a column's name is never taken for it" {
   }
 }
 
+test "each kind of line is told apart, and a header needs its line feed to differ" {
+  var reader = samples.demo_reader()
+  ending = each("\n", "\r\n", "\r", "")
+  expect reader.read_line(2, "\u{feff} {ending}") == :blank
+  expect reader.read_line(2, header + ending) == :repeated_header
+  expect reader.read_line(2, sound_line + ending) == :fish(entry_of(sound_line))
+  expect reader.read_line(2, "{header},belt{ending}")
+    == if ending.ends_with("\n") { Line.different_header } else { :fish(damaged(2)) }
+
+  // A header that isn't valid CSV has no cells.
+  spaced = logs.usual_headings().map(name => quoted(name)).join(", ")
+  expect reader.read_line(2, spaced + ending) == :fish(damaged(2))
+}
+
 test "each cell that can't be used is named" {
   expect faults_after("Havbris", "") == [:boat]
   expect faults_after("Havbris", "?") == [:boat]
@@ -178,7 +192,7 @@ fn expect_usable(name: Str) {
   bare = if name.contains(",") or name.contains(`"`) { quoted(name) } else { "{name}" }
   for cell in [bare, bare, quoted(name)] {
     expect reader.read_line(2, sound_line.replace("Havbris,COD", "{cell},{cell}") + "\n")
-        is some(:measured(fish))
+        is :fish(:measured(fish))
       and fish.reading == sound
   }
 

@@ -1,27 +1,33 @@
 // The log's header, and the columns that it has to name.
 import ./parsers { split_cells }
-import ./windows
 
 pub type Column = boat | species | state | length_mm | weight_g | temp_c | caught_at
 
 pub data Header { cells: List<Text> }
 
-pub fn Header.is_repeated_by(self, whole_line: [u8]) -> Bool {
+// Whether a cut in the last cell can change what a line says, and leave it readable. No catch time
+// is readable once it's cut, and a cut in an earlier cell leaves too few of them.
+pub fn Header.can_hide_a_cut(self) -> Bool {
+  Column.from_name(@cells[@cells.size - 1]) is some(last) and last != :caught_at
+}
+
+// Here and below, the text is a line without its ending.
+pub fn Header.is_repeated_by(self, text: [u8]) -> Bool {
   // The claims on a night apply this to lines that the code never gave it.
   claim never panics
   claim terminates
 
-  split_cells(windows.without_ending(whole_line), @cells.size) == @cells
+  split_cells(text, @cells.size) == @cells
 }
 
-// Whether the line is a different header. One with no line feed may be this one, cut short.
-pub fn Header.is_contradicted_by(self, whole_line: [u8]) -> Bool {
-  whole_line.ends_with("\n")
-    and whole_line.has('_')  // These two are quick, and leave few lines to split.
-    and Column.all.all(column => whole_line.contains(column.name))
-    and split_cells(windows.without_ending(whole_line)) is some(cells)
-    and cells != @cells
+pub fn is_header(text: [u8]) -> Bool {
+  split_cells(text) is some(cells)
     and Column.all.all(column => cells.any(cell => cell == column.name))
+}
+
+// Rules out nearly every fish without splitting its line. Looking for the `_` is quickest.
+pub inline fn may_be_header(text: [u8]) -> Bool {
+  text.has('_') and Column.all.all(column => text.contains(column.name))
 }
 
 // `different` has the line number of a later header.

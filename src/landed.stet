@@ -5,6 +5,7 @@ import ./grading { Reading, State }
 import ./headers { Header }
 import ./parsers { unknown_name }
 import ./rules { Species }
+import ./windows
 
 // A fish's boat and species code, by name, and its state.
 pub spec data Label { boat: List<u8>, code: List<u8>, state: State }
@@ -61,7 +62,8 @@ pub spec fn is_blank(line: [u8]) -> Bool {
 
 // Whether the line's cells are those of one of these headers.
 pub spec fn repeats(line: [u8], headers: [Header]) -> Bool {
-  line.size <= Size.max_items() and any header in headers { header.is_repeated_by(line) }
+  line.size <= Size.max_items()
+    and any header in headers { header.is_repeated_by(windows.without_ending(line)) }
 }
 
 // Whether a line may give this many fish. A blank one gives none, and so may a repeated header.

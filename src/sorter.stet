@@ -3,7 +3,7 @@ part proofs/sorter
 
 import ./batches { Batch, Held, HeldTotal, max_lines }
 import ./boxing { Weighed }
-import ./conveyor { BoatId, Entry, Misread, Reader }
+import ./conveyor { BoatId, Line, Misread, Reader }
 import ./facts { Facts }
 import ./flaws { Flaws }
 import ./grading { Grade, Reading, State }
@@ -277,28 +277,34 @@ fn Sorter.read_line(edit self, whole_line: [u8]) -> Meaning? {
 
   // The fish is handed on just as the reader gave it.
   claim before Sorter.add_measured(_, given, _) {
-    last Reader.read_line returned Entry.measured(given)
+    last Reader.read_line returned Line.fish(:measured(given))
   }
 
   claim before Sorter.hold_misread(_, given, _) {
-    last Reader.read_line returned Entry.misread(given)
+    last Reader.read_line returned Line.fish(:misread(given))
   }
 
-  if @different_header is none and @reader.header.is_contradicted_by(whole_line) {
-    @different_header = @line_count
-  }
-
-  is_blank = parsers.is_blank(windows.without_ending(whole_line))
-  match if is_blank { none } else { @reader.read_line(@line_count, whole_line) } {
-    some(:measured(fish)) => return @add_measured(fish, proof_only(whole_line))
-    some(:misread(fish)) => @hold_misread(fish, proof_only(whole_line))
-    none => {
+  match @reader.read_line(@line_count, whole_line) {
+    :fish(:measured(fish)) => return @add_measured(fish, proof_only(whole_line))
+    :fish(:misread(fish)) => @hold_misread(fish, proof_only(whole_line))
+    :different_header => @note_different_header(proof_only(whole_line))
+    :blank | :repeated_header => {
       @line_count += 1
       @lines = proof_only(@lines + [whole_line])
     }
   }
 
   none
+}
+
+// The log is refused when the batches are joined, since only then is the line's number known.
+// Until then an empty fish stands for the line, so that no claim on a batch needs an exception.
+fn Sorter.note_different_header(edit self, text: ProofOnly<List<u8>>) {
+  proved require not landed.is_blank(text)
+  claim @lines == old @lines + [text] and @extends(old self)
+
+  if @different_header is none { @different_header = @line_count }
+  @hold(Facts {}, none, Flaws.of_faults([:damaged_line]), text)
 }
 
 inline fn Sorter.add_measured(
