@@ -1,11 +1,11 @@
 // A batch is a stretch of the log, graded, with its like fish side by side. It depends on no other
 // batch, so it numbers its own lines, boats and species codes.
 import ./boxing { Weighed }
-import ./flaws { Flaws }
 import ./grading { State }
 import ./headers { Header }
+import ./held { Held, HeldTotal }
 import ./landed { Graded, Label, Landed }
-import ./units { AgeSeconds, Grams, Millidegrees }
+import ./units { Grams }
 
 // So a line, and the position of anything that a line adds, fits in 16 bits.
 pub const max_lines = 65_535
@@ -80,27 +80,6 @@ pub data Group {
 }
 
 pub spec fn Group.key(self) -> (u16, u32, State) { (@boat, @code, @state) }
-
-// What some fish on the inspection list add up to.
-pub data HeldTotal {
-  fish: Int = 0,
-  grams: Int = 0,
-  whole_grams: Int = 0,
-  most_grams: Grams = 0,
-  misread: Int = 0,
-  unweighed: Int = 0,
-  unconverted: Int = 0,
-}
-
-pub fn HeldTotal.add(edit self, other: HeldTotal) {
-  @fish += other.fish
-  @grams += other.grams
-  @whole_grams += other.whole_grams
-  @most_grams = max(@most_grams, other.most_grams)
-  @misread += other.misread
-  @unweighed += other.unweighed
-  @unconverted += other.unconverted
-}
 
 // The fish of one lot, in the log's order. They follow the fish of the run before.
 pub type Run { bits: u64 }
@@ -201,29 +180,6 @@ pub spec fn Sold.grade_fish(self, first_run: Int, run_count: Int, grade: Int) ->
 
 pub spec fn Sold.weighed(self, group: Group, grade: Int) -> [Weighed] {
   @grade_fish(group.first_run, group.run_count, grade).map(fish => @weigh(fish))
-}
-
-// A fish on the inspection list. A measurement is 0 if its flaws say that it's unusable.
-pub data Held {
-  line: u16,
-  group: u16,
-  flaws: Flaws,
-  grams: Grams,
-  length: u16 = 0,
-  temperature: Millidegrees = 0,
-  age: AgeSeconds = 0,
-}
-
-pub fn Held.known_temperature(self) -> Millidegrees? {
-  if @flaws.spoils(:temperature) { none } else { @temperature }
-}
-
-pub fn Held.known_age(self) -> AgeSeconds? {
-  if @flaws.spoils(:catch_time) or @flaws.has_fault(:caught_after_sale) { none } else { @age }
-}
-
-pub spec fn Held.graded(self) -> Graded {
-  Graded { group: @group, grade: none, fish: Weighed { line: @line, grams: @grams } }
 }
 
 // A batch's fish, once they're sorted. `held` is in the log's order.

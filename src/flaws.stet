@@ -59,8 +59,12 @@ pub fn Flaws.is_condemned(self) -> Bool { self == Flaws.condemned() }
 pub fn Flaws.has_fault(self, fault: Fault) -> Bool { (@bits >> Int(fault)) & 1 != 0 }
 pub fn Flaws.has_failed(self, check: Check) -> Bool { @bits & bit(check, true) != 0 }
 
-// Whether a cell can't be used, because it has this fault or its whole line is damaged.
-pub fn Flaws.spoils(self, fault: Fault) -> Bool { @has_fault(fault) or @has_fault(:damaged_line) }
+// Whether the cell that this fault is about is unusable, for that reason or another.
+pub fn Flaws.spoils(self, fault: Fault) -> Bool {
+  @has_fault(fault)
+    or @has_fault(:damaged_line)
+    or (fault is :catch_time and @has_fault(:caught_after_sale))
+}
 
 // Whether the age and temperature checks here are just those that the fish is known to fail.
 pub spec fn Flaws.shows_known_failures(self, fish: Facts, species: Species) -> Bool {

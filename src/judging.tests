@@ -1,4 +1,4 @@
-import ./batches { Held }
+import ./held { Held }
 import ./helpers/samples { demo_reader, demo_rules, sale_time }
 import ./reasons
 
@@ -15,14 +15,7 @@ const sound: Facts = Facts {
 fn reasons_after(action: Action, fish: Facts) -> Text? {
   :held(flaws) = try judge(fish, action, demo_reader()) else return none
   var out = List<u8>()
-  reasons.add(edit out, Held {
-    line: 0,
-    group: 0,
-    flaws,
-    grams: 0,
-    length: u16(fish.length else 0),
-  })
-
+  reasons.add(edit out, Held(0, 0, flaws, fish))
   out.into_text()
 }
 

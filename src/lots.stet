@@ -2,9 +2,10 @@
 part proofs/lots
 
 import parallel
-import ./batches { Fish, Held, Sold }
+import ./batches { Fish, Sold }
 import ./boxing { Boxing, Weighed }
 import ./grading { State }
+import ./held { Held }
 import ./landed { Label, Landed }
 import ./rules { BoxGrams }
 

@@ -2,19 +2,18 @@
 part proofs/night
 
 import ./accounts { Accounts, Owner, are_owners, label_of }
-import ./batches { Batch, Group, Held, Sorted }
+import ./batches { Batch, Group, Sorted }
 import ./boxing { Boxed, Weighed }
 import ./facts { Facts }
 import ./grading { State }
 import ./headers { Header }
+import ./held { Held }
 import ./landed { Label, Landed }
 import ./lots { Family, Kept, Lot, Visit }
 import ./names
-import ./parsers { unknown_name }
 import ./rules { Rules }
 import ./totals { Account, Figure, ranks, sum_of }
 import ./turns { Turns }
-import ./units { Millimeters }
 
 // The header is line 1.
 pub const first_fish_line = 2
@@ -63,22 +62,8 @@ pub fn Night.facts_of(self, position: Size, fish: Held) -> Facts {
   claim Landed.of(result, fish.line, none).is_like(fish.graded().landed(@batches[position].labels))
 
   batch = @batches[position]
-  flaws = fish.flaws
   account = @accounts[batch.accounts[fish.group]]
-  Facts {
-    boat: known_name(@boats[account.boat]),
-    species_code: known_name(@codes[account.code]),
-    state: if flaws.spoils(:state) { none } else { batch.states[fish.group] },
-    length: if flaws.spoils(:length) { none } else { Millimeters(fish.length) },
-    grams: if fish.grams == 0 { none } else { fish.grams },
-    temperature: fish.known_temperature(),
-    age: fish.known_age(),
-    is_caught_after_sale: flaws.has_fault(:caught_after_sale),
-  }
-}
-
-fn known_name(name: Str) -> Str? {
-  if name == unknown_name { none } else { name }
+  fish.facts(@boats[account.boat], @codes[account.code], batch.states[fish.group])
 }
 
 // A visit, and the family that it's for.

@@ -3,11 +3,13 @@ part proofs/piles
 
 import masks
 import cpu/simd512
-import ./batches { Fish, Group, Held, HeldTotal, Run, Sold, Sorted }
+import ./batches { Fish, Group, Run, Sold, Sorted }
 import ./blocks { Block, Lane, Verdicts, lanes }
 import ./boxing { Weighed }
+import ./facts { Facts }
 import ./flaws { Flaws }
 import ./grading { Grade, Reading, State, Verdict }
+import ./held { Held, HeldTotal }
 import ./landed { Graded, Ungraded }
 import ./rules { Rules, Species }
 import ./units { Grams, WholeGrams }
@@ -124,7 +126,7 @@ pub fn Piles.hold(edit self, fish: Held, total: HeldTotal) {
 
   @held.push(fish)
   edit group = @groups[fish.group]
-  group.held.add(HeldTotal { ..total, most_grams: fish.grams })
+  group.held.add(total)
   group.last_held_line = max(group.last_held_line, fish.line)
 }
 
@@ -353,17 +355,17 @@ fn Piles.note_unusual(
     return
   }
 
+  measured = Facts {
+    length: fish.length,
+    grams: fish.grams,
+    temperature: fish.temperature,
+    age: fish.age,
+  }
+
+  flaws = Flaws.of_verdict(verdict)
   @hold(
-    Held {
-      line,
-      group: u16(tag >> 16),
-      flaws: Flaws.of_verdict(verdict),
-      grams: fish.grams,
-      length: u16(fish.length),
-      temperature: fish.temperature,
-      age: fish.age,
-    },
-    HeldTotal { fish: 1, grams: fish.grams, whole_grams: verdict.whole_grams },
+    Held(line, u16(tag >> 16), flaws, measured),
+    HeldTotal.of(fish.grams, verdict.whole_grams, flaws),
   )
 }
 

@@ -1,8 +1,8 @@
 // Says why a fish is on the inspection list.
-import ./batches { Held }
 import ./facts { Fault }
 import ./flaws { Check }
-import ./units { AgeSeconds, Millidegrees, seconds_per_hour }
+import ./held { Held }
+import ./units { AgeSeconds, Millidegrees, Millimeters, seconds_per_hour }
 
 // Gives every reason, so that an inspector who clears one doesn't pass a fish that has another.
 pub fn add(edit out: List<u8>, fish: Held) {
@@ -26,41 +26,53 @@ pub fn add(edit out: List<u8>, fish: Held) {
 
 fn add_check(edit out: List<u8>, check: Check, fish: Held) {
   match check {
-    :too_light => add_length(edit out, "too light for ", fish.length, " mm")
-    :too_heavy => add_length(edit out, "too heavy for ", fish.length, " mm")
-    :too_small => add_length(edit out, "below every size band (", fish.length, " mm)")
+    :too_light => {
+      out.extend("too light for ")
+      add_length(edit out, fish.known_length())
+      out.extend(" mm")
+    }
+    :too_heavy => {
+      out.extend("too heavy for ")
+      add_length(edit out, fish.known_length())
+      out.extend(" mm")
+    }
+    :too_small => {
+      out.extend("below every size band (")
+      add_length(edit out, fish.known_length())
+      out.extend(" mm)")
+    }
     :too_cold => {
       out.extend("too cold (")
-      add_degrees(edit out, fish.temperature)
+      add_degrees(edit out, fish.known_temperature())
+      out.extend(" °C)")
     }
     :too_old_or_warm => {
       out.extend("too old or warm (")
-      if fish.known_age() is some(age) { add_hours(edit out, age) } else { out.extend("? h, ") }
-      if fish.known_temperature() is some(degrees) {
-        add_degrees(edit out, degrees)
-      } else {
-        out.extend("? °C)")
-      }
+      add_hours(edit out, fish.known_age())
+      out.extend(" h, ")
+      add_degrees(edit out, fish.known_temperature())
+      out.extend(" °C)")
     }
   }
 }
 
-inline fn add_length(edit out: List<u8>, before: Str, length: u16, after: Str) {
-  out.extend(before)
+// These three add just a number, or a ? if it's unusable.
+inline fn add_length(edit out: List<u8>, known: Millimeters?) {
+  length = known else return out.push('?')
   out.extend_number(length, 10)
-  out.extend(after)
 }
 
 // Rounds up, so that a fish that's past a limit never seems to be just at it.
-fn add_hours(edit out: List<u8>, age: AgeSeconds) {
+fn add_hours(edit out: List<u8>, known: AgeSeconds?) {
+  age = known else return out.push('?')
   tenths = (Int(age) * 10).ceil_div(seconds_per_hour)
   out.extend_number(tenths / 10, 10)
   out.push('.')
   out.extend_number(tenths % 10, 10)
-  out.extend(" h, ")
 }
 
-fn add_degrees(edit out: List<u8>, temperature: Millidegrees) {
+fn add_degrees(edit out: List<u8>, known: Millidegrees?) {
+  temperature = known else return out.push('?')
   if temperature < 0 { out.push('-') }
   thousandths = Int(temperature).abs()
   out.extend_number(thousandths / 1000, 10)
@@ -71,6 +83,4 @@ fn add_degrees(edit out: List<u8>, temperature: Millidegrees) {
     out.push(u8('0' + rest / 100))
     rest = rest % 100 * 10
   }
-
-  out.extend(" °C)")
 }

@@ -1,8 +1,8 @@
 // The printed report. Once its tables are measured, it's made in pieces that don't depend on each
 // other.
 import time
-import ./batches { HeldTotal }
 import ./grading { Grade, State }
+import ./held { HeldTotal }
 import ./late { Ruling }
 import ./lots { Kept }
 import ./night { Night }

@@ -1,7 +1,7 @@
 // Turns lines of the log into a batch.
 part proofs/sorter
 
-import ./batches { Batch, Held, HeldTotal, max_lines }
+import ./batches { Batch, max_lines }
 import ./boxing { Weighed }
 import ./conveyor { BoatId, Line, Misread, Reader }
 import ./facts { Facts }
@@ -9,6 +9,7 @@ import ./flaws { Flaws }
 import ./grading { Grade, Reading, State }
 import ./headers { Header }
 import ./heads { Heads, Meaning, Remembered }
+import ./held { Held, HeldTotal }
 import ./judging { Outcome }
 import ./landed { Graded, Label, Landed, Ungraded }
 import ./names { Names }
@@ -385,8 +386,7 @@ fn Sorter.hold_misread(edit self, fish: Misread, text: ProofOnly<List<u8>>) {
   @hold(fish.facts, fish.whole_grams, Flaws.of_misread(fish.faults, fish.facts, @reader), text)
 }
 
-// Puts the next line's fish on the inspection list. One with no weight adds none, and one that
-// can't be converted adds its landed weight as its whole weight.
+// Puts the next line's fish on the inspection list.
 fn Sorter.hold(
   edit self,
   fish: Facts,
@@ -404,26 +404,7 @@ fn Sorter.hold(
   spec due = Graded { group, grade: none, fish: Weighed { line, grams } }
   proof one_more_line(@read, @lines, due.landed_as(label), text, [@reader.header])
 
-  @piles.hold(
-    Held {
-      line,
-      group,
-      flaws,
-      grams,
-      length: u16(fish.length else 0),
-      temperature: fish.temperature else 0,
-      age: fish.age else 0,
-    },
-    HeldTotal {
-      fish: 1,
-      grams,
-      whole_grams: whole_grams else grams,
-      misread: Int(flaws.is_misread()),
-      unweighed: Int(fish.grams is none),
-      unconverted: Int(fish.grams is not none and whole_grams is none),
-    },
-  )
-
+  @piles.hold(Held(line, group, flaws, fish), HeldTotal.of(fish.grams, whole_grams, flaws))
   @line_count += 1
   (@lines, @due, @read) = (
     proof_only(@lines + [text]),

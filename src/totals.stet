@@ -1,5 +1,5 @@
 // The landing totals, and how the night's accounts are grouped for them.
-import ./batches { HeldTotal }
+import ./held { HeldTotal }
 
 pub data Total {
   sold_fish: Int = 0,
