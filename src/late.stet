@@ -23,9 +23,12 @@ pub data Ruling {
 }
 
 pub type Late {
-  pub readonly night: Night,             // the late lots, and the inspection list that's left
-  pub readonly accounts: List<Account>,  // the totals of all the fish, under that night's names
-  pub readonly rulings: List<Ruling>,    // in the log's order
+  // The late lots, and the inspection list that's left. Its accounts count only those fish.
+  pub readonly night: Night,
+
+  // Those accounts with the ordinary lots added, so these count every fish.
+  pub readonly landing_totals: List<Account>,
+  pub readonly rulings: List<Ruling>,  // in the log's order
 }
 
 pub fn Late.new(ordinary: Night, decided: Decisions) -> Late {
@@ -49,7 +52,7 @@ pub fn Late.new(ordinary: Night, decided: Decisions) -> Late {
   second = ledger.finish(ordinary.sale_time, ordinary.piece_rows)
   note_lots(second, edit rulings)
   Late {
-    accounts: totals.with_lots_of(second.accounts, ordinary.accounts),
+    landing_totals: totals.with_lots_of(second.accounts, ordinary.accounts),
     night: second,
     rulings: rulings.values(),
   }
@@ -135,7 +138,7 @@ pub spec fn Late.follows(self, ordinary: Night, decided: Decisions) -> Bool {
   are_settled(held_in(ordinary.batches), @night.read, decided, ordinary.auction)
     and @night.first_lot == ordinary.first_lot + ordinary.lots.size
     and every figure: Figure {
-      sum_of(@accounts, figure)
+      sum_of(@landing_totals, figure)
         == sum_of(@night.accounts, figure) + totals.in_lots(ordinary.accounts, figure)
     }
 }

@@ -70,7 +70,7 @@ fn turns_after(first_boat: Str, decision: Str) -> (Text, Text) {
     runs.night_in_batches(lines, 3, 1, demo_auction().sold_by(:landing)),
     "line,action,boat,freshness\n2,{decision}\n6,pass,,B\n7,pass,,B\n8,pass,,B\n",
   )
-  (boats_of(sale.ordinary), boats_of(sale.last()))
+  (boats_of(sale.ordinary), boats_of(sale.night(:late) else panic("there are decisions")))
 }
 
 test "a corrected boat moves the late lots' turns, and never the ordinary ones'" {

@@ -23,12 +23,12 @@ pub fn pieces(sale: Sale) -> List<Piece> {
 
   var all: List<Piece> = [:heading]
   add_lots(edit all, sale, :ordinary)
-  if sale.late is not none { add_lots(edit all, sale, :late) }
+  add_lots(edit all, sale, :late)
 
   spec before = pieces_text(sale, all)
-  for at, batch in sale.last().batches {
+  for at, batch in sale.inspection_list() {
     invariant pieces_text(sale, all)
-      == before + sale.last().batches[..at].flat_map(one => held_text(one))
+      == before + sale.inspection_list()[..at].flat_map(one => held_text(one))
 
     if not batch.held.is_empty() { all.push(:inspection(at)) }
   }
@@ -38,9 +38,10 @@ pub fn pieces(sale: Sale) -> List<Piece> {
 
 fn add_lots(edit all: List<Piece>, sale: Sale, round: Round) {
   claim pieces_text(sale, all)
-    == pieces_text(sale, old all) + lots_text(sale.night(round), sale.night(round).lots.size)
+    == pieces_text(sale, old all)
+      + (if sale.night(round) is some(sold) { lots_text(sold, sold.lots.size) } else { [] })
 
-  night = sale.night(round)
+  night = sale.night(round) else return
   spec start = pieces_text(sale, all)
   var waiting = List<Portion>(), rows = 0
   for lot in 0..night.lots.size {
@@ -101,8 +102,9 @@ pub fn text(sale: Sale, piece: Piece) -> List<u8> {
 
   match piece {
     :heading => copy heading.bytes
-    :lots(round, portions) => lot_rows(sale.night(round), portions)
-    :inspection(batch) => inspection_rows(sale.last().batches[batch])
+    :lots(round, portions) =>
+      lot_rows(sale.night(round) else panic("a piece's round exists"), portions)
+    :inspection(batch) => inspection_rows(sale.inspection_list()[batch])
   }
 }
 
@@ -182,7 +184,7 @@ pub spec fn whole_list(sale: Sale) -> [u8] {
   heading.bytes
     + lots_text(sale.ordinary, sale.ordinary.lots.size)
     + (if sale.late is some(late) { lots_text(late.night, late.night.lots.size) } else { [] })
-    + sale.last().batches.flat_map(batch => held_text(batch))
+    + sale.inspection_list().flat_map(batch => held_text(batch))
 }
 
 spec fn lots_text(night: Night, count: Int) -> [u8] {

@@ -4,7 +4,6 @@ import time
 import ./grading { Grade, State }
 import ./held { HeldTotal }
 import ./late { Ruling }
-import ./lots { Kept }
 import ./night { Night }
 import ./reasons
 import ./sale { Round, Sale }
@@ -14,7 +13,7 @@ import ./totals { Account, Total }
 data SpeciesCells { title: Cell, sizes: List<Cell>, freshness: List<Cell> }
 
 pub type Report {
-  accounts: List<u32>,  // by boat and then by code
+  totals_order: List<u32>,  // by boat and then by code
   boats: List<Cell>,
   codes: List<Cell>,
   species: List<SpeciesCells>,
@@ -34,9 +33,9 @@ pub type Piece =
   | rulings(Size, Size)
 
 pub fn Report.new(sale: Sale) -> Report {
-  night = sale.last()
+  night = sale.night_with_inspection_list()
   var report = Report {
-    accounts: totals.by_boat(sale.accounts(), night.boats, night.codes),
+    totals_order: totals.by_boat(sale.landing_totals(), night.boats, night.codes),
     boats: night.boats.map(name => Cell(name)),
     codes: night.codes.map(code => Cell(code)),
     species: night.auction.species.map(species => SpeciesCells {
@@ -62,7 +61,7 @@ fn Report.measure(edit self, sale: Sale) {
   var inspection = Ruler.new(), boats = Ruler.new()
   inspection_headings(edit inspection)
   total_headings(edit boats, ["Boat", "Species"])
-  for account in sale.accounts() {
+  for account in sale.landing_totals() {
     @account_row(edit boats, account)
 
     // None of an account's fish is wider than its last line and its greatest weight.
@@ -96,7 +95,7 @@ pub fn Report.pieces(self, sale: Sale) -> List<Piece> {
   }
 
   var held = List<Piece>()
-  for at, batch in sale.last().batches {
+  for at, batch in sale.inspection_list() {
     if not batch.held.is_empty() { held.push(:inspection(at)) }
   }
 
@@ -105,7 +104,7 @@ pub fn Report.pieces(self, sale: Sale) -> List<Piece> {
     pen.out.extend("  Reason")
   })
 
-  accounts = ranges(@accounts.size, rows, (start, end) => :accounts(start, end))
+  accounts = ranges(@totals_order.size, rows, (start, end) => :accounts(start, end))
   all += section("\nLANDING TOTALS BY BOAT", @boat_ruler, accounts, (edit pen) => {
     total_headings(edit pen, ["Boat", "Species"])
   })
@@ -140,15 +139,12 @@ pub fn Report.text(self, sale: Sale, piece: Piece) -> List<u8> {
     :ready(bytes) => bytes
     :lots(round, start, end) => {
       ruler = if round is :late { @late_ruler } else { @catalog_ruler }
-      print_rows(
-        ruler,
-        end - start,
-        (edit pen, at) => @lot_row(edit pen, sale.night(round), start + at),
-      )
+      night = sale.night(round) else panic("a piece's round exists")
+      print_rows(ruler, end - start, (edit pen, at) => @lot_row(edit pen, night, start + at))
     }
-    :inspection(batch) => @inspection_rows(sale.last(), sale.last().batches[batch])
+    :inspection(batch) => @inspection_rows(sale.night_with_inspection_list(), batch)
     :accounts(start, end) => print_rows(@boat_ruler, end - start, (edit pen, at) => {
-      @account_row(edit pen, sale.accounts()[@accounts[start + at]])
+      @account_row(edit pen, sale.landing_totals()[@totals_order[start + at]])
     })
     :rulings(start, end) => @ruling_rows(sale.rulings()[start..end])
   }
@@ -224,7 +220,8 @@ fn weight_cell<P: Pen>(edit pen: P, grams: Size) {
   if grams == 0 { pen.right("?") } else { pen.kilograms(grams) }
 }
 
-fn Report.inspection_rows(self, night: Night, batch: Kept) -> List<u8> {
+fn Report.inspection_rows(self, night: Night, position: Size) -> List<u8> {
+  batch = night.batches[position]
   print_rows(@inspection_ruler, batch.held.size, (edit pen, at) => {
     fish = batch.held[at]
     account = night.accounts[batch.accounts[fish.group]]
@@ -259,9 +256,10 @@ fn total_cells<P: Pen>(edit pen: P, total: Total) {
 }
 
 fn Report.species_section(self, sale: Sale) -> List<u8> {
-  all = totals.overall(sale.accounts())
+  all = totals.overall(sale.landing_totals())
+  codes = sale.night_with_inspection_list().codes
   var rows =
-    totals.by_species(sale.accounts(), sale.last().codes).map(row => (@codes[row.code], row.total))
+    totals.by_species(sale.landing_totals(), codes).map(row => (@codes[row.code], row.total))
   rows.push((Cell("Total"), all))
 
   var ruler = Ruler.new()

@@ -4,8 +4,12 @@ part of packing
 pub spec fn piece_text(sale: Sale, piece: Piece) -> [u8] {
   match piece {
     :heading => heading.bytes
-    :lots(round, portions) => portions_text(sale.night(round), portions)
-    :inspection(at) => if sale.last().batches.get(at) is some(batch) {
+    :lots(round, portions) => if sale.night(round) is some(night) {
+      portions_text(night, portions)
+    } else {
+      []
+    }
+    :inspection(at) => if sale.inspection_list().get(at) is some(batch) {
       held_text(batch)
     } else {
       []
