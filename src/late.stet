@@ -79,7 +79,7 @@ fn sort_again(
   for at, held in batch.held {
     invariant are_settled(
       listed[..at],
-      sorter.read.map(one => moved(one, first_line)),
+      sorter.register.read.map(one => moved(one, first_line)),
       decided,
       reader.auction,
     )
@@ -109,8 +109,19 @@ fn sort_again(
       sorter.add_judged(held.line, logged, :held(held.flaws))
     }
 
-    prove ends_as(logged, line, moved(sorter.read[at], first_line), decided, reader.auction)
-    prove is_settled(listed[at], moved(sorter.read[at], first_line), decided, reader.auction)
+    prove ends_as(
+      logged,
+      line,
+      moved(sorter.register.read[at], first_line),
+      decided,
+      reader.auction,
+    )
+    prove is_settled(
+      listed[at],
+      moved(sorter.register.read[at], first_line),
+      decided,
+      reader.auction,
+    )
   }
 
   sorter.finish()

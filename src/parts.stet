@@ -140,21 +140,21 @@ pub fn grade<E>(
   while at < end {
     invariant every log: List<u8> {
       if fetches.agree_with(log) and start <= end <= log.size {
-        has_read(lines_in(done) + sorter.lines, log, start, at, end)
+        has_read(lines_in(done) + sorter.register.lines, log, start, at, end)
       }
     }
 
-    spec lines = lines_in(done) + sorter.lines
+    spec lines = lines_in(done) + sorter.register.lines
     spec earlier = fetches
 
     // A line that's cut off is fetched again, at the start of the next window.
     size =
       window.load(min(windows.capacity, end - at), (edit into) => fetches.get(at, edit into, fetch))
-    if sorter.line_count + max(window.line_count, 1) > max_lines {
+    if sorter.register.line_count + max(window.line_count, 1) > max_lines {
       done.push(replace(edit sorter, Sorter(reader, min((end - at) / 48, max_lines))).finish())
     }
 
-    prove lines_in(done) + sorter.lines == lines
+    prove lines_in(done) + sorter.register.lines == lines
     if size > 0 {
       sorter.add_window(window)
       proof windows.lines_are_the_bytes(window, window.line_count)

@@ -7,7 +7,6 @@ import ./conveyor { BoatId, Line, Misread, Reader }
 import ./facts { Facts }
 import ./flaws { Flaws }
 import ./grading { Grade, Reading, State }
-import ./headers { Header }
 import ./heads { Heads, Meaning, Remembered }
 import ./held { Held, HeldTotal }
 import ./judging { Outcome }
@@ -15,6 +14,7 @@ import ./landed { Graded, Label, Landed, Ungraded }
 import ./names { Names }
 import ./parsers { unknown_name }
 import ./piles { Piles, Waiting }
+import ./register { Register }
 import ./rules { Rules }
 import ./tails { Calendar, Tails, lines_at_once }
 import ./units { WholeGrams }
@@ -22,7 +22,7 @@ import ./windows { Window }
 
 pub type Sorter {
   pub readonly reader: Reader,
-  pub readonly line_count: Size = 0,
+  pub readonly register: Register,
   different_header: Size? = none,  // the line of the first one
   codes: Names,
   group_ids: Map<(u16, u32, State), u16> = Map(),
@@ -30,42 +30,38 @@ pub type Sorter {
   piles: Piles,
   calendar: Calendar,
   heads: Heads = Heads.new(),
-
-  // The lines so far, and where each of their fish should end up, by names and by group.
-  pub readonly lines: ProofOnly<List<List<u8>>> = proof_only([]),
-  pub readonly read: ProofOnly<List<Landed>> = proof_only([]),
-  due: ProofOnly<List<Graded>> = proof_only([]),
-  labels: ProofOnly<List<Label>> = proof_only([]),
 }
-  claim @lines.size == @line_count and landed.are_read_from(@read, @lines, 0, [@reader.header])
-  claim are_labeled(@due, @labels, @read)
+  claim @register.header == @reader.header
 
   // Each fish is in its pile, is held, or is waiting to be graded.
   claim every fish: Graded {
-    @piles.copies(fish) + waiting_copies(@waiting, fish) == @due.count_of(fish)
+    @piles.copies(fish) + waiting_copies(@waiting, fish) == @register.due.count_of(fish)
   }
 
   // A group's number stands for one boat, code and state, wherever it's kept.
-  claim are_labels(@labels, @piles.keys(), @reader.boats.all(), @codes.all())
+  claim are_labels(@register.labels, @piles.keys(), @reader.boats.all(), @codes.all())
   claim every key, group in @group_ids { @piles.keys().get(group) == key }
-  claim every known in @heads.all() { is_meaning(known.meaning, @labels, @reader.auction) }
+  claim every known in @heads.all() { is_meaning(known.meaning, @register.labels, @reader.auction) }
 
   // A head is remembered for the boat, species and state of a line that began with just its bytes.
-  claim every known in @heads.all() { was_read(known, @labels, @read, @lines) }
+  claim every known in @heads.all() {
+    was_read(known, @register.labels, @register.read, @register.lines)
+  }
 
   claim @calendar.sale_time == @reader.sale_time
   claim @waiting.size <= heads.unknown.species
-  claim are_queues(@waiting, @reader.auction, @labels.size)
+  claim are_queues(@waiting, @reader.auction, @register.labels.size)
   claim names.codes_of(@reader.auction).is_prefix_of(@codes.all())
   claim @piles.has_heavy_weights()
     and every species in @reader.auction.species { @piles.has_room_for(species) }
 
 pub fn Sorter.new(reader: Reader, expected_fish: Int = 0) -> Sorter {
-  claim result.lines.is_empty() and result.reader.header == reader.header
-  claim result.read.is_empty() and result.reader.auction == reader.auction
+  claim result.register.lines.is_empty() and result.reader.header == reader.header
+  claim result.register.read.is_empty() and result.reader.auction == reader.auction
 
   Sorter {
     reader,
+    register: Register(proof_only(reader.header)),
     codes: Names.of_species(reader.auction),
     waiting: reader.auction.species.map(species => Waiting(species)),
     piles: Piles(reader.auction, expected_fish),
@@ -74,13 +70,13 @@ pub fn Sorter.new(reader: Reader, expected_fish: Int = 0) -> Sorter {
 }
 
 pub fn Sorter.add_window(edit self, window: Window) {
-  require @line_count + window.line_count <= max_lines
-  claim @lines == old @lines + window.lines(0, window.line_count)
+  require @register.line_count + window.line_count <= max_lines
+  claim @register.lines == old @register.lines + window.lines(0, window.line_count)
   claim @reader.header == old @reader.header
 
   if not @reader.has_usual_columns() {
     for number in 0..window.line_count {
-      invariant @lines == old @lines + window.lines(0, number)
+      invariant @register.lines == old @register.lines + window.lines(0, number)
 
       @add_line(window.line(number))
     }
@@ -90,7 +86,8 @@ pub fn Sorter.add_window(edit self, window: Window) {
 
   var tails = Tails.new(), meanings = [heads.unknown; lines_at_once]
   for turn in 0..window.line_count.ceil_div(lines_at_once) {
-    invariant @lines == old @lines + window.lines(0, min(turn * lines_at_once, window.line_count))
+    invariant @register.lines
+      == old @register.lines + window.lines(0, min(turn * lines_at_once, window.line_count))
 
     first = turn * lines_at_once
     count = min(lines_at_once, window.line_count - first)
@@ -113,20 +110,20 @@ fn Sorter.add_lines(
   tails: Tails,
   edit meanings: [Meaning],
 ) {
-  require meanings.size <= lines_at_once, @line_count + meanings.size <= max_lines
+  require meanings.size <= lines_at_once, @register.line_count + meanings.size <= max_lines
   proved require every k, meaning in meanings { @can_take(window, first, tails, k, meaning) }
   proved require every k in 0..meanings.size {
     tails.head_size[k] == 0 or tails.agrees(k, window, first + k, @calendar.sale_time)
   }
 
-  claim @lines == old @lines + window.lines(first, first + meanings.size)
+  claim @register.lines == old @register.lines + window.lines(first, first + meanings.size)
   claim @reader.header == old @reader.header
 
-  first_line = @line_count
+  first_line = @register.line_count
   var k: Size = 0
   while k < meanings.size {
-    invariant k <= meanings.size and @line_count == first_line + k
-    invariant @lines == old @lines + window.lines(first, first + k)
+    invariant k <= meanings.size and @register.line_count == first_line + k
+    invariant @register.lines == old @register.lines + window.lines(first, first + k)
     invariant every j, meaning in meanings { @can_take(window, first, tails, j, meaning) }
 
     spec done = k
@@ -166,12 +163,12 @@ inline fn Sorter.add_known(
   meanings: [Meaning],
   start: Size,
 ) -> Size {
-  require meanings.size <= lines_at_once, start <= meanings.size, start <= @line_count
+  require meanings.size <= lines_at_once, start <= meanings.size, start <= @register.line_count
   proved require every k, meaning in meanings { @can_take(window, first, tails, k, meaning) }
   claim start <= result <= meanings.size and @extends(old self)
-  claim @lines == old @lines + window.lines(first + start, first + result)
+  claim @register.lines == old @register.lines + window.lines(first + start, first + result)
 
-  first_line = @line_count - start
+  first_line = @register.line_count - start
   (end, full) = add_until_event(
     edit @waiting,
     first_line,
@@ -179,18 +176,12 @@ inline fn Sorter.add_known(
     meanings,
     start,
     proof_only(@reader.auction),
-    proof_only(@labels.size),
+    proof_only(@register.labels.size),
   )
 
   spec lines = window.lines(first + start, first + end)
   spec due = taken(@reader.auction, first_line, tails, meanings, start, end)
-  spec read = due.map(one => one.landed(@labels))
-
-  proof landed.each_line_has_a_fish(read, lines, @lines.size, [@reader.header])
-  proof landed.reading_carries_on(@read, @lines, 0, read, lines, [@reader.header])
-  @line_count = first_line + end
-  (@lines, @due, @read) =
-    (proof_only(@lines + lines), proof_only(@due + due), proof_only(@read + read))
+  @register.add_all(end - start, proof_only(due), proof_only(lines))
   if full is some(species) { @grade(species) }
   end
 }
@@ -255,7 +246,9 @@ fn add_until_event(
 
 // Grades the fish of this species that are waiting.
 fn Sorter.grade(edit self, species: Size) {
-  claim @extends(old self) and @lines == old @lines and @read == old @read
+  claim @extends(old self)
+    and @register.lines == old @register.lines
+    and @register.read == old @register.read
   claim every at, queue in @waiting {
     if at == species or (old @waiting)[at].fish.is_empty() { queue.fish.is_empty() }
   }
@@ -265,15 +258,15 @@ fn Sorter.grade(edit self, species: Size) {
 
 // The line has its LF or CR LF, unless it's the log's last.
 pub fn Sorter.add_line(edit self, line: [u8]) {
-  claim @lines == old @lines + [line] and @reader.header == old @reader.header
+  claim @register.lines == old @register.lines + [line] and @reader.header == old @reader.header
 
   _ = @read_line(line)
 }
 
 // Returns what the line's head means, if the line is sound.
 fn Sorter.read_line(edit self, whole_line: [u8]) -> Meaning? {
-  require @line_count < max_lines
-  claim @lines == old @lines + [whole_line] and @extends(old self)
+  require @register.line_count < max_lines
+  claim @register.lines == old @register.lines + [whole_line] and @extends(old self)
   claim if result is some(meaning) { @is_last_meaning(meaning) }
 
   // The fish is handed on just as the reader gave it.
@@ -285,14 +278,11 @@ fn Sorter.read_line(edit self, whole_line: [u8]) -> Meaning? {
     last Reader.read_line returned Line.fish(:misread(given))
   }
 
-  match @reader.read_line(@line_count, whole_line) {
+  match @reader.read_line(@register.line_count, whole_line) {
     :fish(:measured(fish)) => return @add_measured(fish, proof_only(whole_line))
     :fish(:misread(fish)) => @hold_misread(fish, proof_only(whole_line))
     :different_header => @note_different_header(proof_only(whole_line))
-    :blank | :repeated_header => {
-      @line_count += 1
-      @lines = proof_only(@lines + [whole_line])
-    }
+    :blank | :repeated_header => @register.skip(proof_only(whole_line))
   }
 
   none
@@ -302,9 +292,9 @@ fn Sorter.read_line(edit self, whole_line: [u8]) -> Meaning? {
 // Until then an empty fish stands for the line, so that no claim on a batch needs an exception.
 fn Sorter.note_different_header(edit self, text: ProofOnly<List<u8>>) {
   proved require not landed.is_blank(text)
-  claim @lines == old @lines + [text] and @extends(old self)
+  claim @register.lines == old @register.lines + [text] and @extends(old self)
 
-  if @different_header is none { @different_header = @line_count }
+  if @different_header is none { @different_header = @register.line_count }
   @hold(Facts {}, none, Flaws.of_faults([:damaged_line]), text)
 }
 
@@ -314,10 +304,12 @@ inline fn Sorter.add_measured(
   text: ProofOnly<List<u8>>,
 ) -> Meaning {
   proved require @reader.knows(fish), not landed.is_blank(text)
-  claim @lines == old @lines + [text] and @extends(old self) and @is_last_meaning(result)
-  claim @read.last() == place_of_measured(fish, old @line_count, old @reader)
+  claim @register.lines == old @register.lines + [text]
+    and @extends(old self)
+    and @is_last_meaning(result)
+  claim @register.read.last() == place_of_measured(fish, old @register.line_count, old @reader)
 
-  (line, species, state) = (u16(@line_count), u32(Int(fish.species)), fish.reading.state)
+  (line, species, state) = (u16(@register.line_count), u32(Int(fish.species)), fish.reading.state)
   spec label = Label {
     boat: @reader.boats.all()[Int(fish.boat)],
     code: @reader.auction.species[species].code.bytes,
@@ -327,17 +319,11 @@ inline fn Sorter.add_measured(
   group = @group_id(fish.boat, species, state, proof_only(label))
   spec due =
     Ungraded { line, group, reading: fish.reading }.graded(@reader.auction.species[species])
-  proof one_more_line(@read, @lines, due.landed_as(label), text, [@reader.header])
 
   spec before = @waiting
   is_full = @waiting[species].add(line, group, fish.reading)
   proof one_more_waits(before, @waiting, species, due)
-  @line_count += 1
-  (@lines, @due, @read) = (
-    proof_only(@lines + [text]),
-    proof_only(@due + [due]),
-    proof_only(@read + [due.landed_as(label)]),
-  )
+  @register.add_fish(proof_only(due), text)
   if is_full { @grade(species) }
   Meaning { group, species, state }
 }
@@ -352,19 +338,23 @@ fn Sorter.group_id(
   proved require @reader.boats.all().get(Int(boat_id)) == label.boat,
     @codes.all().get(code) == label.code,
     state == label.state
-  claim @labels.get(result) == label and @extends(old self) and @lines == old @lines
+  claim @register.labels.get(result) == label
+    and @extends(old self)
+    and @register.lines == old @register.lines
 
   boat = u16(Int(boat_id))
   if @group_ids.get((boat, code, state)) is some(known) { return known }
 
   group = @piles.add_group(boat, code, state)
   @group_ids[(boat, code, state)] = group
-  @labels = proof_only(@labels + [label])
+  @register.add_label(label)
   group
 }
 
 fn Sorter.group_of(edit self, fish: Facts) -> u16 {
-  claim @labels.get(result) == Label.of(fish) and @extends(old self) and @lines == old @lines
+  claim @register.labels.get(result) == Label.of(fish)
+    and @extends(old self)
+    and @register.lines == old @register.lines
 
   boat = @reader.boat_id(fish.boat else unknown_name)
   code = @codes.number(fish.species_code else unknown_name)
@@ -373,8 +363,8 @@ fn Sorter.group_of(edit self, fish: Facts) -> u16 {
 
 fn Sorter.hold_misread(edit self, fish: Misread, text: ProofOnly<List<u8>>) {
   proved require not landed.is_blank(text)
-  claim @lines == old @lines + [text] and @extends(old self)
-  claim @read.last() == Landed.of(fish.facts, old @line_count, none)
+  claim @register.lines == old @register.lines + [text] and @extends(old self)
+  claim @register.read.last() == Landed.of(fish.facts, old @register.line_count, none)
 
   // An unusable cell hides no age or temperature check that the fish is known to fail.
   claim before Sorter.hold(_, facts, _, flaws, _) {
@@ -395,33 +385,25 @@ fn Sorter.hold(
   text: ProofOnly<List<u8>>,
 ) {
   proved require not landed.is_blank(text)
-  claim @lines == old @lines + [text] and @extends(old self)
-  claim @read == old @read + [Landed.of(fish, old @line_count, none)]
+  claim @register.lines == old @register.lines + [text] and @extends(old self)
+  claim @register.read == old @register.read + [Landed.of(fish, old @register.line_count, none)]
 
-  spec label = Label.of(fish)
   group = @group_of(fish)
-  (line, grams) = (u16(@line_count), fish.grams else 0)
+  (line, grams) = (u16(@register.line_count), fish.grams else 0)
   spec due = Graded { group, grade: none, fish: Weighed { line, grams } }
-  proof one_more_line(@read, @lines, due.landed_as(label), text, [@reader.header])
 
   @piles.hold(Held(line, group, flaws, fish), HeldTotal.of(fish.grams, whole_grams, flaws))
-  @line_count += 1
-  (@lines, @due, @read) = (
-    proof_only(@lines + [text]),
-    proof_only(@due + [due]),
-    proof_only(@read + [due.landed_as(label)]),
-  )
+  @register.add_fish(proof_only(due), text)
 }
 
 // Adds a fish from an earlier inspection list. The lines that are skipped count as blank, and for
 // the claims, a "?" stands for the fish's own.
 pub fn Sorter.add_judged(edit self, line: u16, fish: Facts, outcome: Outcome) {
-  require line >= @line_count
-  claim @read == old @read + [outcome.landed(fish, line, @reader.auction)]
+  require line >= @register.line_count
+  claim @register.read == old @register.read + [outcome.landed(fish, line, @reader.auction)]
   claim @reader.auction == old @reader.auction
 
-  @lines = proof_only(@lines + landed.blank_lines(line - @line_count))
-  @line_count = line
+  @register.skip_to(line)
   match outcome {
     :sold(grade) => @sell(fish, grade, proof_only(['?']))
     :held(flaws) => @hold(fish, @reader.whole_weight(fish), flaws, proof_only(['?']))
@@ -432,52 +414,48 @@ fn Sorter.sell(edit self, fish: Facts, grade: Grade, text: ProofOnly<List<u8>>) 
   require fish.grams != 0
   proved require not landed.is_blank(text)
   claim @extends(old self)
-  claim @read == old @read + [Outcome.sold(grade).landed(fish, old @line_count, @reader.auction)]
+  claim @register.read
+    == old @register.read
+      + [Outcome.sold(grade).landed(fish, old @register.line_count, @reader.auction)]
 
-  spec label = Label.of(fish)
-  (line, group) = (u16(@line_count), @group_of(fish))
+  (line, group) = (u16(@register.line_count), @group_of(fish))
   (some(species), some(grams), some(whole_grams)) = (
     @reader.species_of(fish),
     fish.grams,
     @reader.whole_weight(fish),
   ) else panic("a fish that's sold has a species and a weight")
   spec due = Graded { group, grade: grade.number(species), fish: Weighed { line, grams } }
-  proof one_more_line(@read, @lines, due.landed_as(label), text, [@reader.header])
 
   @piles.sell(line, group, grade, grams, whole_grams, species)
-  @line_count += 1
-  (@lines, @due, @read) = (
-    proof_only(@lines + [text]),
-    proof_only(@due + [due]),
-    proof_only(@read + [due.landed_as(label)]),
-  )
+  @register.add_fish(proof_only(due), text)
 }
 
 pub fn Sorter.finish(take self) -> Batch {
-  claim result.lines == old @lines and result.header == old @reader.header
-  claim result.read == old @read
+  claim result.lines == old @register.lines and result.header == old @reader.header
+  claim result.read == old @register.read
 
   var last = take self
   for species in 0..last.waiting.size {
-    invariant last.lines == old @lines and last.waiting.size == old @waiting.size
-    invariant last.reader.header == old @reader.header and last.read == old @read
+    invariant last.register.lines == old @register.lines and last.waiting.size == old @waiting.size
+    invariant last.reader.header == old @reader.header and last.register.read == old @register.read
     invariant every at in 0..species { last.waiting[at].fish.is_empty() }
 
     last.grade(species)
   }
 
   spec done = last
-  prove every fish: Graded { done.piles.copies(fish) == done.due.count_of(fish) } by {
+  prove every fish: Graded { done.piles.copies(fish) == done.register.due.count_of(fish) } by {
     sum_bounds(done.waiting, queue => queue.graded().count_of(fish), 0, 0)
   }
 
   proof lines_differ(done)
-  (line_count, boats, codes) = (last.line_count, last.reader.boats.list(), last.codes.list())
+  (line_count, boats, codes) =
+    (last.register.line_count, last.reader.boats.list(), last.codes.list())
   Sorter { piles, different_header, .. } = take last
   sorted = piles.finish()
-  prove batches.labels_of(sorted.groups, boats, codes) == done.labels
-  prove done.read == done.due.map(each => each.landed(done.labels))
-  proof batches.labels_keep_the_fish(sorted, done.due, done.labels)
+  prove batches.labels_of(sorted.groups, boats, codes) == done.register.labels
+  prove done.register.read == done.register.due.map(each => each.landed(done.register.labels))
+  proof batches.labels_keep_the_fish(sorted, done.register.due, done.register.labels)
   Batch(
     line_count,
     different_header,
@@ -485,7 +463,7 @@ pub fn Sorter.finish(take self) -> Batch {
     codes,
     sorted,
     proof_only(done.reader.header),
-    proof_only(done.lines),
-    proof_only(done.read),
+    proof_only(done.register.lines),
+    proof_only(done.register.read),
   )
 }

@@ -12,12 +12,6 @@ spec fn are_queues(waiting: [Waiting], auction: Rules, group_count: Int) -> Bool
   }
 }
 
-spec fn are_labeled(due: [Graded], labels: [Label], read: [Landed]) -> Bool {
-  read.size == due.size and every at, one in due {
-    0 <= one.group < labels.size and read[at] == one.landed_as(labels[one.group])
-  }
-}
-
 spec fn are_labels(
   labels: [Label],
   keys: [(u16, u32, State)],
@@ -42,7 +36,7 @@ spec fn is_meaning(meaning: Meaning, labels: [Label], auction: Rules) -> Bool {
 // Whether every number still stands for what it did.
 spec fn Sorter.extends(self, earlier: Sorter) -> Bool {
   @reader.auction == earlier.reader.auction
-    and earlier.labels.is_prefix_of(@labels)
+    and earlier.register.labels.is_prefix_of(@register.labels)
     and earlier.heads.all() == @heads.all()
     and @reader.sale_time == earlier.reader.sale_time
     and @reader.header == earlier.reader.header
@@ -58,10 +52,10 @@ spec fn place_of_measured(fish: conveyor.Measured, line: Int, reader: Reader) ->
 
 // Whether this is the meaning of the latest line.
 spec fn Sorter.is_last_meaning(self, meaning: Meaning) -> Bool {
-  is_meaning(meaning, @labels, @reader.auction)
-    and @read.last() is some(one)
-    and one.fish.line == @lines.size - 1
-    and @labels.get(meaning.group) == one.label
+  is_meaning(meaning, @register.labels, @reader.auction)
+    and @register.read.last() is some(one)
+    and one.fish.line == @register.lines.size - 1
+    and @register.labels.get(meaning.group) == one.label
 }
 
 spec fn was_read(known: Remembered, labels: [Label], read: [Landed], lines: [List<u8>]) -> Bool {
@@ -83,7 +77,7 @@ spec fn Sorter.can_take(
   meaning: Meaning,
 ) -> Bool {
   meaning == heads.unknown
-    or (is_meaning(meaning, @labels, @reader.auction)
+    or (is_meaning(meaning, @register.labels, @reader.auction)
       and 0 <= k < lines_at_once
       and tails.agrees(k, window, first + k, @reader.sale_time)
       and @heads.allows(window.line_at(first + k), tails.head_size[k], meaning)
@@ -142,21 +136,9 @@ proof fn found_line_is_sound(
   claim sorter.can_take(window, first, tails, k, meaning)
 }
 
-proof fn one_more_line(
-  read: [Landed],
-  lines: [List<u8>],
-  fish: Landed,
-  text: [u8],
-  headers: [Header],
-) {
-  require landed.are_read_from(read, lines, 0, headers), not landed.is_blank(text)
-  require fish.fish.line == lines.size, fish.grade is none or fish.fish.grams > 0
-  claim landed.are_read_from(read + [fish], lines + [text], 0, headers)
-}
-
 proof fn lines_differ(sorter: Sorter) {
-  claim every one in sorter.due {
-    every other in sorter.due {
+  claim every one in sorter.register.due {
+    every other in sorter.register.due {
       if one.fish.line == other.fish.line { one == other }
     }
   }
