@@ -116,12 +116,6 @@ fn sort_again(
       decided,
       reader.auction,
     )
-    prove is_settled(
-      listed[at],
-      moved(sorter.register.read[at], first_line),
-      decided,
-      reader.auction,
-    )
   }
 
   sorter.finish()

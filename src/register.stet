@@ -47,7 +47,6 @@ pub inline fn Register.add_all(
 
   spec placed = fish.map(one => one.landed(@labels))
   proof landed.each_line_has_a_fish(placed, lines, @lines.size, [@header])
-  proof landed.reading_carries_on(@read, @lines, 0, placed, lines, [@header])
   @line_count += count
   (@lines, @due, @read) =
     (proof_only(@lines + lines), proof_only(@due + fish), proof_only(@read + placed))

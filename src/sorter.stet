@@ -4,7 +4,7 @@ part sorter/windowed, sorter/judged, proofs/sorter
 
 import ./batches { Batch, max_lines }
 import ./boxing { Weighed }
-import ./conveyor { BoatId, Line, Misread, Reader }
+import ./conveyor { BoatId, Line, Measured, Misread, Reader }
 import ./facts { Facts }
 import ./flaws { Flaws }
 import ./grading { Grade, Reading, State }
@@ -124,11 +124,7 @@ fn Sorter.note_different_header(edit self, text: ProofOnly<List<u8>>) {
   @hold(Facts {}, none, Flaws.of_faults([:damaged_line]), text)
 }
 
-inline fn Sorter.add_measured(
-  edit self,
-  fish: conveyor.Measured,
-  text: ProofOnly<List<u8>>,
-) -> Meaning {
+inline fn Sorter.add_measured(edit self, fish: Measured, text: ProofOnly<List<u8>>) -> Meaning {
   proved require @reader.knows(fish), not landed.is_blank(text)
   claim @register.lines == old @register.lines + [text]
     and @extends(old self)

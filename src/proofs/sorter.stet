@@ -43,7 +43,7 @@ spec fn Sorter.extends(self, earlier: Sorter) -> Bool {
 }
 
 // Where a fish from the general reader has to end up. It's none if the ids aren't this reader's.
-spec fn place_of_measured(fish: conveyor.Measured, line: Int, reader: Reader) -> Landed? {
+spec fn place_of_measured(fish: Measured, line: Int, reader: Reader) -> Landed? {
   boat = try reader.boats.all().get(Int(fish.boat))
   species = try reader.auction.species.get(Int(fish.species))
   label = Label { boat, code: species.code.bytes, state: fish.reading.state }

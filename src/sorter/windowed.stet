@@ -56,6 +56,8 @@ fn Sorter.add_lines(
   var k: Size = 0
   while k < meanings.size {
     invariant k <= meanings.size and @register.line_count == first_line + k
+
+    // Each line so far was added once, whichever reader took it.
     invariant @register.lines == old @register.lines + window.lines(first, first + k)
     invariant every j, meaning in meanings { @can_take(window, first, tails, j, meaning) }
 
