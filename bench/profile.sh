@@ -24,3 +24,8 @@ awk -F, '
 ' tmp/boxes.csv > tmp/decisions.csv
 tmp/main --rules bench/rules.json --at 2027-01-07T06:00:00+01:00 --decisions tmp/decisions.csv \
   --packing-list tmp/boxes.csv tmp/odd.csv > tmp/report.txt || [ $? = 1 ]
+
+# Weeks later, every fish is too old, so this run's report is mostly its inspection list.
+head -n 300000 tmp/night.csv > tmp/stale.csv
+tmp/main --rules bench/rules.json --at 2027-01-27T06:00:00+01:00 \
+  --packing-list tmp/boxes.csv tmp/stale.csv > tmp/report.txt || [ $? = 1 ]

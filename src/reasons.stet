@@ -63,7 +63,7 @@ inline fn add_length(edit out: List<u8>, known: Millimeters?) {
 }
 
 // Rounds up, so that a fish that's past a limit never seems to be just at it.
-fn add_hours(edit out: List<u8>, known: AgeSeconds?) {
+inline fn add_hours(edit out: List<u8>, known: AgeSeconds?) {
   age = known else return out.push('?')
   tenths = (Int(age) * 10).ceil_div(seconds_per_hour)
   out.extend_number(tenths / 10, 10)
@@ -71,7 +71,7 @@ fn add_hours(edit out: List<u8>, known: AgeSeconds?) {
   out.extend_number(tenths % 10, 10)
 }
 
-fn add_degrees(edit out: List<u8>, known: Millidegrees?) {
+inline fn add_degrees(edit out: List<u8>, known: Millidegrees?) {
   temperature = known else return out.push('?')
   if temperature < 0 { out.push('-') }
   thousandths = Int(temperature).abs()
